@@ -23,6 +23,10 @@ svg.logo { width: 2.4rem; height: 1.3rem; flex: none }
 .eyebrow { color: var(--muted-foreground); font-size: 0.75rem; font-weight: 600; letter-spacing: 0.09em; text-transform: uppercase }
 .short-form { max-width: 28rem }
 
+/* Swatches */
+.dot { display: inline-block; flex: none; width: var(--dot, 1.75rem); height: var(--dot, 1.75rem); border-radius: 50%; box-shadow: inset 0 0 0 1px light-dark(#0002, #fff3) }
+.range { --dot: 1.1rem; display: flex; flex-wrap: wrap; gap: 2px }
+
 /* Signing in */
 .sign-in { width: 100%; max-width: 24rem; margin-inline: auto }
 .signed-out { visibility: hidden }

@@ -1,21 +1,33 @@
-// The foundations that staff keep a list of.
-import calls
+// The foundations and shades that staff keep a list of.
+import calls { Edit }
 import server/backend { Staff, Tx, User }
-import ./rows/products { Product }
+import ../share/tones { Swatch, Undertone }
+import ./rows/products { Product, Shade }
 import ./state { State }
 
 pub type Name = products.Name
 
 pub data ProductDetails { brand: Name, name: Name }
-pub data CatalogProduct { key id: Text, details: ProductDetails }
+
+pub data ShadeDetails {
+  name: Name,
+  swatch: Swatch = "#c99a74",
+  undertone: Undertone = :neutral,
+  is_retired: Bool = false,
+}
+
+pub data CatalogShade { key id: Text, details: ShadeDetails }
+
+// Its shades run from fair to deep.
+pub data CatalogProduct { key id: Text, details: ProductDetails, shades: List<CatalogShade> }
 
 // Gives the products in order of brand and name.
 export query list(_user: User, db: State) -> List<CatalogProduct> {
-  db.products.all_by(it => it.name).map(row => shown_product(row.key(), row.value()))
+  db.products.all_by(it => it.name).map(row => shown_product(db, row.key(), row.value()))
 }
 
-fn shown_product(id: Str, product: Product) -> CatalogProduct {
-  CatalogProduct { id, details: ProductDetails { brand: product.brand, name: product.name } }
+export query product(_user: User, db: State, id: Text) -> CatalogProduct {
+  shown_product(db, id, saved_product(db, id))
 }
 
 export mutation add_product(
@@ -29,11 +41,86 @@ export mutation add_product(
   id
 }
 
+export mutation update_product(
+  _: Staff,
+  edit db: State,
+  id: Text,
+  change: Edit<ProductDetails>,
+) -> ProductDetails {
+  details = change.over(product_details(saved_product(db, id)))
+  save_product(edit db, id, details)
+  details
+}
+
+export mutation add_shade(
+  _: Staff,
+  edit db: State,
+  edit tx: Tx,
+  product_id: Text,
+  details: ShadeDetails,
+) -> Text {
+  _ = saved_product(db, product_id)
+  id = tx.new_id()
+  save_shade(edit db, id, product_id, details)
+  id
+}
+
+export mutation update_shade(
+  _: Staff,
+  edit db: State,
+  id: Text,
+  change: Edit<ShadeDetails>,
+) -> ShadeDetails {
+  saved = saved_shade(db, id)
+  details = change.over(shade_details(saved))
+  save_shade(edit db, id, saved.product_id, details)
+  details
+}
+
+fn saved_product(db: State, id: Str) -> Product {
+  db.products.get(id) else fail calls.not_found("That product isn't in the catalog.")
+}
+
+fn saved_shade(db: State, id: Str) -> Shade {
+  db.shades.get(id) else fail calls.not_found("That shade isn't in the catalog.")
+}
+
+fn shown_product(db: State, id: Str, saved: Product) -> CatalogProduct {
+  shades = db.shades
+    .all_with_key(it => it.product, id)
+    .map(row => CatalogShade { id: row.key(), details: shade_details(row.value()) })
+
+  CatalogProduct {
+    id,
+    details: product_details(saved),
+    shades: shades.sorted_by(shade => tones.depth(shade.details.swatch)),
+  }
+}
+
+fn product_details(saved: Product) -> ProductDetails {
+  ProductDetails { brand: saved.brand, name: saved.name }
+}
+
+fn shade_details(saved: Shade) -> ShadeDetails {
+  Shade { name, swatch, undertone, is_retired, .. } = saved
+  ShadeDetails { name, swatch, undertone, is_retired }
+}
+
 fn save_product(edit db: State, id: Str, details: ProductDetails) {
-  product = Product { brand: details.brand, name: details.name }
-  if db.products.find(it => it.name, product.name_key()) is some((other_id, _)) and other_id != id {
+  row = Product { brand: details.brand, name: details.name }
+  if db.products.find(it => it.name, row.name_key()) is some((other_id, _)) and other_id != id {
     fail calls.invalid("That product is already in the catalog.", field: "name")
   }
 
-  db.products.put(id, product)
+  db.products.put(id, row)
+}
+
+fn save_shade(edit db: State, id: Str, product_id: Str, details: ShadeDetails) {
+  ShadeDetails { name, swatch, undertone, is_retired } = details
+  row = Shade { product_id, name, swatch, undertone, is_retired }
+  if db.shades.find(it => it.name, row.name_key()) is some((other_id, _)) and other_id != id {
+    fail calls.invalid("This product already has a shade with that name.", field: "name")
+  }
+
+  db.shades.put(id, row)
 }

@@ -5,23 +5,112 @@ import ./main { play }
 
 with scenarios, test_tabs
 
-test "staff add products, which are listed by brand, and can't add one twice" {
+// The ids of a small catalog's shades. The first two are Aurelle Silk's, and the rest Nuvo Matte's.
+pub data Shades { sand: Text, honey: Text, dune: Text, amber: Text, cocoa: Text }
+
+pub fn stock_catalog() -> Shades {
+  staff = signed_in("admin")
+  silk = staff.send(Server.catalog.add_product(ProductDetails { brand: "Aurelle", name: "Silk" }))
+  matte = staff.send(Server.catalog.add_product(ProductDetails { brand: "Nuvo", name: "Matte" }))
+  Shades {
+    honey: staff.send(Server.catalog.add_shade(silk, ShadeDetails {
+      name: "Honey",
+      swatch: "#c68e5f",
+    })),
+    sand: staff.send(Server.catalog.add_shade(silk, ShadeDetails {
+      name: "Sand",
+      swatch: "#e3bd97",
+    })),
+    dune: staff.send(Server.catalog.add_shade(matte, ShadeDetails {
+      name: "Dune",
+      swatch: "#e0b894",
+    })),
+    amber: staff.send(Server.catalog.add_shade(matte, ShadeDetails {
+      name: "Amber",
+      swatch: "#bf8757",
+    })),
+    cocoa: staff.send(Server.catalog.add_shade(matte, ShadeDetails {
+      name: "Cocoa",
+      swatch: "#6b4029",
+    })),
+  }
+}
+
+pub fn retire(shade_id: Str) {
+  staff = signed_in("admin")
+  for listed in staff.send(Server.catalog.list()) {
+    for shade in listed.shades {
+      if shade.id != shade_id { continue }
+      change = Edit.of(shade.details, ShadeDetails { ..shade.details, is_retired: true })
+      _ = staff.send(Server.catalog.update_shade(shade_id, change))
+    }
+  }
+}
+
+test "staff add a product and its shades, which run from fair to deep" {
   play(() => {
     tab = signed_in("admin").open_tab("/catalog")
-    for (brand, name) in [("Nuvo", "Matte"), ("aurelle", "Silk"), ("NUVO ", "matte")] {
-      tab.type("Brand", brand)
-      tab.type("Product name", name)
-      tab.click("Add product")
+    expect tab.is_visible("Add the first foundation to open the swap.")
+    tab.click("New product")
+    tab.type("Brand", "Nuvo")
+    tab.type("Product name", "Matte")
+    tab.click("Add product")
+    for (name, swatch) in [("Cocoa", "#6b4029"), ("Dune", "#e0b894"), ("cocoa ", "#000000")] {
+      tab.type("Shade name", name)
+      tab.type("Color", swatch)
+      tab.type("Undertone", "warm")
+      tab.click("Add shade")
     }
 
-    expect tab.is_visible("That product is already in the catalog.")
-    expect tab.texts(css("main li")) == ["aurelle Silk", "Nuvo Matte"]
+    expect tab.is_visible("This product already has a shade with that name.")
+    expect tab.texts(css("main li b")) == ["Dune", "Cocoa"]
+    expect tab.texts(css("main li small")) == ["Warm", "Warm"]
+  })
+}
+
+test "staff rename a product and retire a shade, which the table then doesn't count" {
+  play(() => {
+    _ = stock_catalog()
+    tab = signed_in("admin").open_tab("/catalog")
+    expect tab.texts(css("tbody td:last-child")) == ["2", "3"]
+    tab.click("Matte")
+    tab.click("Rename")
+    tab.type("Product name", "Velvet")
+    tab.click("Save")
+    tab.click("Edit Dune")
+    tab.click("Retired")
+    tab.click("Save")
+    tab.click("Catalog")
+    expect tab.texts(css("tbody a")) == ["Silk", "Velvet"]
+    expect tab.texts(css("tbody td:last-child")) == ["2", "2"]
+  })
+}
+
+test "a product can't be added twice, or edited from a screen that's behind" {
+  play(() => {
+    (staff, matte) = (signed_in("admin"), ProductDetails { brand: "Nuvo", name: "Matte" })
+    id = staff.send(Server.catalog.add_product(matte))
+    expect staff.send(Server.catalog.add_product(ProductDetails {
+      brand: "NUVO ",
+      name: "matte",
+    })) fails e and e.message == "That product is already in the catalog."
+
+    _ = staff.send(Server.catalog.update_product(id, Edit.of(matte, ProductDetails {
+      ..matte,
+      name: "Velvet",
+    })))
+
+    late =
+      Server.catalog.update_product(id, Edit.of(matte, ProductDetails { ..matte, name: "Glow" }))
+    expect staff.send(late) fails e and e.code == "changed_elsewhere"
   })
 }
 
 test "a customer can't change the catalog" {
   play(() => {
+    ann = joined("ann")
     adding = Server.catalog.add_product(ProductDetails { brand: "Nuvo", name: "Matte" })
-    expect joined("ann").send(adding) fails e and e.kind is :forbidden
+    expect ann.send(adding) fails e and e.kind is :forbidden
+    expect ann.open_tab("/catalog").is_visible("This page is for the counter's staff.")
   })
 }

@@ -3,7 +3,7 @@
 import server/members
 import server/saved_state
 import server/store
-import ./rows/products { Product, ProductIndexes }
+import ./rows/products { Product, ProductIndexes, Shade, ShadeIndexes }
 import ./roles { Role }
 
 // A form shows the message that follows each `where`.
@@ -13,6 +13,7 @@ pub type UserName = Text
 pub type State {
   pub names: store.Table<Text, UserName> = store.Table(),  // by user id
   pub products: store.Table<Text, Product, store.InMemory, ProductIndexes> = store.Table(),
+  pub shades: store.Table<Text, Shade, store.InMemory, ShadeIndexes> = store.Table(),
 }
 
 pub State is store.Tables
@@ -37,7 +38,7 @@ pub State is saved_state.Stored {
   // This runs after every change, whichever mutation, job or sign-up made it. If a rule is broken,
   // nothing is saved. Each `proved require` has `stet prove` show that no mutation can break it.
   fn rules(before: State, after: State, edit tx: saved_state.Tx) {
-    State { names, products } = after
+    State { names, products, shades } = after
     is_staff = tx.role >= Role.staff.rank()
 
     only_own_name = names.all_changes(before.names, (member_id, _, _) => member_id == tx.user_id)
@@ -45,7 +46,8 @@ pub State is saved_state.Stored {
 
     staff_keep_catalog = tx.keeps_rule(
       "only staff change the catalog, and nothing is deleted from it",
-      products.all_changes(before.products, (_, _, product) => is_staff and product is not none),
+      products.all_changes(before.products, (_, _, product) => is_staff and product is not none)
+        and shades.all_changes(before.shades, (_, _, shade) => is_staff and shade is not none),
     )
     proved require staff_keep_catalog
   }

@@ -2,14 +2,19 @@
 // would notice if a rule were weakened or removed.
 
 // Returns whether the rules let `user_id` make this edit, starting from a State whose catalog has
-// one product.
+// one product and one shade.
 fn is_allowed(user_id: Str, role: Int = 0, make_edit: fn(edit State)) -> Bool {
   var before = State {}
   before.products.insert("silk", Product { brand: "Aurelle", name: "Silk" })
+  before.shades.insert("sand", shade_named("Sand"))
   var after = copy before, tx = saved_state.fake_tx(user_id, Moment.epoch(), role)
   make_edit(edit after)
   saved_state.run_rules(before, after, edit tx)
   tx.broken_rule is none  // It's an Error, whose text() is the rule's message, or else its name.
+}
+
+fn shade_named(name: Str) -> Shade {
+  Shade { product_id: "silk", name, swatch: "#e3bd97", undertone: :warm, is_retired: false }
 }
 
 test "only staff can set someone else's name" {
@@ -23,4 +28,7 @@ test "only staff change the catalog, and nothing is deleted from it" {
   expect is_allowed("sam", Role.staff.rank(), db => db.products.put(id, product))
   expect not is_allowed("ann", db => db.products.put(id, product))
   expect not is_allowed("sam", Role.staff.rank(), db => db.products.remove("silk"))
+  expect is_allowed("sam", Role.staff.rank(), db => db.shades.put("sand", shade_named("Dune")))
+  expect not is_allowed("ann", db => db.shades.put("sand", shade_named("Dune")))
+  expect not is_allowed("sam", Role.staff.rank(), db => db.shades.remove("sand"))
 }

@@ -5,6 +5,7 @@ import ./layout { Layout }
 import ./account_screen
 import ./catalog_screen
 import ./people_screen
+import ./product_screen
 import ./reset_screens
 import ./welcome { Welcome }
 
