@@ -21,6 +21,15 @@ pub data CatalogShade { key id: Text, details: ShadeDetails }
 // Its shades run from fair to deep.
 pub data CatalogProduct { key id: Text, details: ProductDetails, shades: List<CatalogShade> }
 
+// A shade as it's named outside the catalog. `product` begins with the brand.
+pub data ShadeLabel {
+  key id: Text,
+  product: Text,
+  name: Text,
+  swatch: Swatch,
+  undertone: Undertone,
+}
+
 // Gives the products in order of brand and name.
 export query list(_user: User, db: State) -> List<CatalogProduct> {
   db.products.all_by(it => it.name).map(row => shown_product(db, row.key(), row.value()))
@@ -75,6 +84,19 @@ export mutation update_shade(
   details = change.over(shade_details(saved))
   save_shade(edit db, id, saved.product_id, details)
   details
+}
+
+pub fn label(db: State, id: Str) -> ShadeLabel {
+  Shade { product_id, name, swatch, undertone, .. } = saved_shade(db, id)
+  parent = saved_product(db, product_id)
+  ShadeLabel { id, product: "{parent.brand} {parent.name}", name, swatch, undertone }
+}
+
+// Refuses a shade that customers can't pick.
+pub fn check_offered(db: State, shade_id: Str) {
+  if saved_shade(db, shade_id).is_retired {
+    fail calls.invalid("The counter has retired that shade.")
+  }
 }
 
 fn saved_product(db: State, id: Str) -> Product {

@@ -1,9 +1,11 @@
 // What the server saves, and the rules that it follows. Rows are held in memory, and each change is
 // synced to a log on disk before the reply is sent.
 import server/members
+import server/private_rows { Private }
 import server/saved_state
 import server/store
 import ./rows/products { Product, ProductIndexes, Shade, ShadeIndexes }
+import ./rows/shade_lists { ShadeList }
 import ./roles { Role }
 
 // A form shows the message that follows each `where`.
@@ -14,6 +16,7 @@ pub type State {
   pub names: store.Table<Text, UserName> = store.Table(),  // by user id
   pub products: store.Table<Text, Product, store.InMemory, ProductIndexes> = store.Table(),
   pub shades: store.Table<Text, Shade, store.InMemory, ShadeIndexes> = store.Table(),
+  pub shade_lists: store.Table<Text, Private<ShadeList>> = store.Table(),  // by user id
 }
 
 pub State is store.Tables
@@ -38,7 +41,7 @@ pub State is saved_state.Stored {
   // This runs after every change, whichever mutation, job or sign-up made it. If a rule is broken,
   // nothing is saved. Each `proved require` has `stet prove` show that no mutation can break it.
   fn rules(before: State, after: State, edit tx: saved_state.Tx) {
-    State { names, products, shades } = after
+    State { names, products, shades, shade_lists } = after
     is_staff = tx.role >= Role.staff.rank()
 
     only_own_name = names.all_changes(before.names, (member_id, _, _) => member_id == tx.user_id)
@@ -50,5 +53,13 @@ pub State is saved_state.Stored {
         and shades.all_changes(before.shades, (_, _, shade) => is_staff and shade is not none),
     )
     proved require staff_keep_catalog
+
+    lists_are_own = tx.keeps_rule(
+      "only a customer can change their own shades",
+      shade_lists.all_changes(before.shade_lists, (id, _, list) => {
+        id == tx.user_id and (list is none or list?.owner == id)
+      }),
+    )
+    proved require lists_are_own
   }
 }

@@ -32,3 +32,12 @@ test "only staff change the catalog, and nothing is deleted from it" {
   expect not is_allowed("ann", db => db.shades.put("sand", shade_named("Dune")))
   expect not is_allowed("sam", Role.staff.rank(), db => db.shades.remove("sand"))
 }
+
+test "only a customer can change their own shades" {
+  list = ShadeList { shade_ids: ["sand"] }
+  expect is_allowed("ann", db => db.shade_lists.put("ann", Private("ann", list)))
+  expect not is_allowed("ann", db => db.shade_lists.put("ann", Private("bo", list)))
+  expect not is_allowed("sam", Role.admin.rank(), db => {
+    db.shade_lists.put("ann", Private(each("ann", "sam"), list))
+  })
+}

@@ -1,0 +1,100 @@
+// Where a customer records the shades that suit them.
+import icons { Icon }
+import text_search
+import ../../src/catalog { CatalogProduct, CatalogShade, ShadeLabel }
+import ../../src/my_shades
+import ./layout { Shell }
+import ./swatches { Dot }
+
+view MyShades(edit search: Text = "") at "/my-shades" in Shell {
+  live worn = await Server.my_shades.list()
+  live products = await Server.catalog.list()
+  live worn_ids = @worn.map(shade => shade.id)
+  live found = @products.map(it => narrowed(it, @search)).filter(it => not it.shades.is_empty())
+
+  <title>"My shades"</title>
+  <header>
+    <hgroup>
+      <h1>"My shades"</h1>
+      <p>"Only you can see this list. Other people just see counts."</p>
+    </hgroup>
+    if not @worn.is_empty() { <a class="button primary" href="/">"See my matches"</a> }
+  </header>
+  if @worn.is_empty() {
+    <p class="empty">"Tap each shade below that suits you. One is enough to start matching."</p>
+  } else {
+    <ul class="worn" aria-label="Shades that I wear">
+      for shade in @worn { <WornShade shade={shade}/> }
+    </ul>
+  }
+  <section>
+    <header>
+      <h2>"Which ones suit you?"</h2>
+      <input
+        type="search"
+        aria-label="Search"
+        placeholder="Brand, product or shade"
+        value={edit @search}
+      />
+    </header>
+    if @found.is_empty() {
+      <p class="empty">"No shades found. The counter's staff can add yours to the catalog."</p>
+    }
+    for product in @found { <ProductShades product={product} worn_ids={@worn_ids}/> }
+  </section>
+}
+
+// Keeps the shades that can be picked and that match every word of the search.
+fn narrowed(product: CatalogProduct, search: Str) -> CatalogProduct {
+  words = search.split(' ').list()
+  shades = product.shades.filter(shade => {
+    name = "{product.details.brand} {product.details.name} {shade.details.name}"
+    not shade.details.is_retired and words.all(word => text_search.contains(name, word))
+  })
+
+  CatalogProduct { ..product, shades }
+}
+
+view WornShade(shade: ShadeLabel) {
+  <li>
+    <Dot swatch={shade.swatch}/>
+    <div><b>{shade.name}</b><small class="muted">{shade.product}</small></div>
+    <button
+      class="ghost icon small"
+      aria-label="Remove {shade.product} {shade.name}"
+      on.click={await Server.my_shades.set_worn(shade.id, false)}
+    >
+      <Icon name={icons.x}/>
+    </button>
+  </li>
+}
+
+view ProductShades(product: CatalogProduct, worn_ids: [Text]) {
+  live name = "{product.details.brand} {product.details.name}"
+
+  <div class="product">
+    <div><p class="eyebrow">{product.details.brand}</p><h3>{product.details.name}</h3></div>
+    <div class="tiles" role="group" aria-label={@name}>
+      for shade in product.shades {
+        <ShadeTile shade={shade} product={@name} is_saved={worn_ids.has(shade.id)}/>
+      }
+    </div>
+  </div>
+}
+
+view ShadeTile(shade: CatalogShade, product: Str, is_saved: Bool) {
+  // A tap shows at once, and goes back if the server refuses it.
+  live is_worn = Server.my_shades.set_worn.pending_for(shade.id)?.is_worn else is_saved
+
+  <button
+    class="plain tile"
+    aria-label="{product} {shade.details.name}"
+    aria-pressed={@is_worn}
+    on.click={Server.my_shades.set_worn(shade.id, not @is_worn)}
+  >
+    <Dot swatch={shade.details.swatch}/>
+    if @is_worn { <span class="tick"><Icon name={icons.check}/></span> }
+    <span>{shade.details.name}</span>
+    <small class="muted">{shade.details.undertone.label}</small>
+  </button>
+}
