@@ -21,11 +21,24 @@ svg.logo { width: 2.4rem; height: 1.3rem; flex: none }
 
 /* Text and forms */
 .eyebrow { color: var(--muted-foreground); font-size: 0.75rem; font-weight: 600; letter-spacing: 0.09em; text-transform: uppercase }
+.tight { --gap: 0.35rem }
+.quiet { align-self: end; justify-self: end; color: var(--muted-foreground) }
 .short-form { max-width: 28rem }
 
 /* Swatches */
 .dot { display: inline-block; flex: none; width: var(--dot, 1.75rem); height: var(--dot, 1.75rem); border-radius: 50%; box-shadow: inset 0 0 0 1px light-dark(#0002, #fff3) }
 .range { --dot: 1.1rem; display: flex; flex-wrap: wrap; gap: 2px }
+.bottle-picture { display: grid; place-items: center; border-radius: var(--radius) }
+.bottle-picture svg { width: auto; height: var(--bottle-height, 5.5rem); margin-block: 0.9rem }
+.bottle-heading { display: grid; grid-template-columns: 5.5rem 1fr; align-items: start; gap: 1rem; overflow-wrap: anywhere }
+.bottle-heading h3 { margin-block: 0.1rem 0.35rem; font-size: 1.4rem; font-weight: 500 }
+
+/* A bottle on one side, and what's happening to it on the other */
+.swap-cards { display: grid; gap: 1rem; padding: 0; list-style: none }
+.swap-cards:empty { display: none }
+.swap-cards > li { display: grid; grid-template-columns: minmax(0, 2fr) minmax(0, 3fr); align-items: start; gap: 1rem 2rem }
+.outcome { text-align: end }
+@media (max-width: 46rem) { .swap-cards > li { grid-template-columns: minmax(0, 1fr) } }
 
 /* Signing in */
 .sign-in { width: 100%; max-width: 24rem; margin-inline: auto }

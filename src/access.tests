@@ -2,8 +2,11 @@ import server/access_test { Customer }
 import server/scenarios { anonymous }
 import server/two_worlds
 import ./account { joined, signed_in }
+import ./catalog { ProductDetails, ShadeDetails }
 import ./main { play }
+import ./my_bottles { listed }
 import ./people { invited }
+import ./my_shades
 
 // This fails if a user can see or change what's another's, or use what's only for staff. It finds
 // each export by itself, so only what's meant to be shared is listed.
@@ -12,6 +15,7 @@ test "each route keeps users apart" with scenarios {
   access_test.run(play, set_up_users, [
     :shared("/_calls/account/join"),
     :shared("/_calls/reset/*"),
+    :shared_input("/_calls/my_shades/set_worn /_calls/my_bottles/add", "shade_id"),
     :shared("/_calls/catalog/list /_calls/catalog/product"),
   ])
 }
@@ -44,6 +48,11 @@ fn set_up_users(name: Str) -> Customer {
   expect signed_out.post("/_calls/sign_out", "").status() == 204
   ((clerk, _), (leaver, leaver_id)) =
     (invited("clerk-{name}", :staff), invited("left-{name}", :staff))
+  product_id = admin.send(Server.catalog.add_product(ProductDetails { brand: name, name: "Silk" }))
+  shade_id =
+    admin.send(Server.catalog.add_shade(product_id, ShadeDetails { name, swatch: "#e3bd97" }))
+  user.send(Server.my_shades.set_worn(shade_id, true))
+  _ = listed(user, shade_id, "{name}'s note")
   Customer {
     people: [user],
     staff: [copy admin, copy clerk],  // They may see every user's data.

@@ -4,9 +4,11 @@ import server/members
 import server/private_rows { Private }
 import server/saved_state
 import server/store
+import ./rows/bottles { Bottle, BottleIndexes }
 import ./rows/products { Product, ProductIndexes, Shade, ShadeIndexes }
 import ./rows/shade_lists { ShadeList }
 import ./roles { Role }
+import ./rules { Actor }
 
 // A form shows the message that follows each `where`.
 pub type UserName = Text
@@ -17,6 +19,7 @@ pub type State {
   pub products: store.Table<Text, Product, store.InMemory, ProductIndexes> = store.Table(),
   pub shades: store.Table<Text, Shade, store.InMemory, ShadeIndexes> = store.Table(),
   pub shade_lists: store.Table<Text, Private<ShadeList>> = store.Table(),  // by user id
+  pub bottles: store.Table<Text, Bottle, store.InMemory, BottleIndexes> = store.Table(),
 }
 
 pub State is store.Tables
@@ -41,8 +44,9 @@ pub State is saved_state.Stored {
   // This runs after every change, whichever mutation, job or sign-up made it. If a rule is broken,
   // nothing is saved. Each `proved require` has `stet prove` show that no mutation can break it.
   fn rules(before: State, after: State, edit tx: saved_state.Tx) {
-    State { names, products, shades, shade_lists } = after
+    State { names, products, shades, shade_lists, bottles } = after
     is_staff = tx.role >= Role.staff.rank()
+    actor = Actor { id: tx.user_id, is_staff }
 
     only_own_name = names.all_changes(before.names, (member_id, _, _) => member_id == tx.user_id)
     tx.guard_rule("only staff can set someone else's name", only_own_name or is_staff)
@@ -61,5 +65,20 @@ pub State is saved_state.Stored {
       }),
     )
     proved require lists_are_own
+
+    bottles_stay_themselves = tx.keeps_rule(
+      "a bottle is listed by its owner, and its owner and shade never change",
+      bottles.all_changes(
+        before.bottles,
+        (_, was, now) => rules.bottle_stays_itself(actor, was, now),
+      ),
+    )
+    proved require bottles_stay_themselves
+
+    bottles_move_properly = tx.keeps_rule(
+      "a bottle only moves when the right person moves it",
+      bottles.all_changes(before.bottles, (_, was, now) => rules.bottle_may_move(actor, was, now)),
+    )
+    proved require bottles_move_properly
   }
 }

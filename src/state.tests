@@ -1,16 +1,27 @@
 // These tests break each rule in `State.rules` on purpose. The mutations never do, so nothing else
 // would notice if a rule were weakened or removed.
 
-// Returns whether the rules let `user_id` make this edit, starting from a State whose catalog has
-// one product and one shade.
+// Returns whether the rules let `user_id` make this edit, starting from a State in which Ann has
+// listed a bottle of the catalog's one shade.
 fn is_allowed(user_id: Str, role: Int = 0, make_edit: fn(edit State)) -> Bool {
   var before = State {}
   before.products.insert("silk", Product { brand: "Aurelle", name: "Silk" })
   before.shades.insert("sand", shade_named("Sand"))
+  before.bottles.insert("bottle", anns_bottle())
   var after = copy before, tx = saved_state.fake_tx(user_id, Moment.epoch(), role)
   make_edit(edit after)
   saved_state.run_rules(before, after, edit tx)
   tx.broken_rule is none  // It's an Error, whose text() is the rule's message, or else its name.
+}
+
+fn anns_bottle() -> Bottle {
+  Bottle {
+    owner_id: "ann",
+    shade_id: "sand",
+    note: "",
+    listed_at: Moment.epoch(),
+    place: :on_shelf,
+  }
 }
 
 fn shade_named(name: Str) -> Shade {
@@ -40,4 +51,29 @@ test "only a customer can change their own shades" {
   expect not is_allowed("sam", Role.admin.rank(), db => {
     db.shade_lists.put("ann", Private(each("ann", "sam"), list))
   })
+}
+
+test "a bottle is listed by its owner, and its owner and shade never change" {
+  expect is_allowed("ann", db => db.bottles.put("new", anns_bottle()))
+  expect not is_allowed("bo", db => db.bottles.put("new", anns_bottle()))
+  expect not is_allowed("bo", db => db.bottles.put("bottle", Bottle {
+    ..anns_bottle(),
+    owner_id: "bo",
+  }))
+
+  expect not is_allowed("ann", db => db.bottles.put("bottle", Bottle {
+    ..anns_bottle(),
+    shade_id: "dune",
+  }))
+
+  expect not is_allowed("ann", db => db.bottles.remove("bottle"))
+}
+
+test "only its owner withdraws a bottle, and only staff take one down" {
+  (withdrawn, removed) =
+    (Bottle { ..anns_bottle(), place: :withdrawn }, Bottle { ..anns_bottle(), place: :removed })
+  expect is_allowed("ann", db => db.bottles.put("bottle", withdrawn))
+  expect not is_allowed("bo", db => db.bottles.put("bottle", withdrawn))
+  expect is_allowed("sam", Role.staff.rank(), db => db.bottles.put("bottle", removed))
+  expect not is_allowed("bo", db => db.bottles.put("bottle", removed))
 }

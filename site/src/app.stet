@@ -4,6 +4,7 @@ import site
 import ./layout { Layout }
 import ./account_screen
 import ./catalog_screen
+import ./my_bottles_screen
 import ./my_shades_screen
 import ./people_screen
 import ./product_screen

@@ -40,6 +40,9 @@ pub view Shell(children: view()) in Layout {
         <NavLink href="/my-shades" is_current={@section == "my-shades"}>
           <Icon name={icons.palette}/>"My shades"
         </NavLink>
+        <NavLink href="/my-bottles" is_current={@section == "my-bottles"}>
+          <Icon name={icons.milk}/>"My bottles"
+        </NavLink>
         if @is_staff {
           <NavLink href="/catalog" is_current={@section is "catalog" | "people"}>
             <Icon name={icons.store}/>"Staff"

@@ -1,9 +1,9 @@
 // Where a customer records the shades that suit them.
 import icons { Icon }
-import text_search
 import ../../src/catalog { CatalogProduct, CatalogShade, ShadeLabel }
 import ../../src/my_shades
 import ./layout { Shell }
+import ./searching { matches }
 import ./swatches { Dot }
 
 view MyShades(edit search: Text = "") at "/my-shades" in Shell {
@@ -44,12 +44,11 @@ view MyShades(edit search: Text = "") at "/my-shades" in Shell {
   </section>
 }
 
-// Keeps the shades that can be picked and that match every word of the search.
+// Keeps the shades that can be picked and that match the search.
 fn narrowed(product: CatalogProduct, search: Str) -> CatalogProduct {
-  words = search.split(' ').list()
   shades = product.shades.filter(shade => {
     name = "{product.details.brand} {product.details.name} {shade.details.name}"
-    not shade.details.is_retired and words.all(word => text_search.contains(name, word))
+    not shade.details.is_retired and matches(name, search)
   })
 
   CatalogProduct { ..product, shades }

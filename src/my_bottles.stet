@@ -1,0 +1,76 @@
+// The owner's side of a swap.
+import calls
+import server/backend { Tx, User }
+import ./access
+import ./catalog { ShadeLabel }
+import ./rows/bottles { Bottle }
+import ./state { State }
+
+pub type Note = bottles.Note
+pub type BottleStatus = on_shelf | withdrawn | removed
+
+pub data OwnBottle {
+  key id: Text,
+  shade: ShadeLabel,
+  note: Text,
+  listed_at: Moment,
+  status: BottleStatus,
+}
+
+// Anyone can join, so this keeps one account from burying everyone else's bottles.
+const max_on_shelf = 20
+
+// Gives the newest first.
+export query list(user: User, db: State) -> List<OwnBottle> {
+  access.own_bottles(db, user).reversed().map(((id, bottle)) => shown(db, id, bottle))
+}
+
+fn shown(db: State, id: Str, bottle: Bottle) -> OwnBottle {
+  OwnBottle {
+    id,
+    shade: catalog.label(db, bottle.shade_id),
+    note: bottle.note,
+    listed_at: bottle.listed_at,
+    status: match bottle.place {
+      :on_shelf => :on_shelf
+      :withdrawn => :withdrawn
+      :removed => :removed
+    },
+  }
+}
+
+export mutation add(
+  user: User,
+  edit db: State,
+  edit tx: Tx,
+  shade_id: Text,
+  note: Note,
+  is_sealed: Bool,
+) -> Text {
+  catalog.check_offered(db, shade_id)
+  if not is_sealed {
+    fail calls.invalid("Only unopened bottles can be swapped.", field: "is_sealed")
+  }
+
+  if access.own_bottles(db, user).count(((_, bottle)) => bottle.place is :on_shelf)
+      >= max_on_shelf {
+    fail calls.invalid("You can have up to {max_on_shelf} bottles on the shelf at once.")
+  }
+
+  id = tx.new_id()
+  db.bottles.insert(id, Bottle {
+    owner_id: user.id,
+    shade_id,
+    note,
+    listed_at: tx.now,
+    place: :on_shelf,
+  })
+
+  id
+}
+
+export mutation withdraw(user: User, edit db: State, id: Text) {
+  bottle = access.own_bottle(db, user, id)
+  if bottle.place is not :on_shelf { fail calls.invalid("That bottle is no longer on the shelf.") }
+  db.bottles.put(id, Bottle { ..bottle, place: :withdrawn })
+}

@@ -1,0 +1,17 @@
+// The unopened bottles that customers have listed.
+import server/store
+
+pub type Note = Text where it.char_count() <= 200, "Keep it to 200 characters."
+
+pub type Place =
+  | on_shelf
+  | withdrawn  // Its owner has it back.
+  | removed    // Staff took it down.
+
+pub data Bottle { owner_id: Text, shade_id: Text, note: Note, listed_at: Moment, place: Place }
+
+pub data BottleIndexes { owner: store.Index<Text> }
+
+pub BottleIndexes is store.Indexes<Text, Bottle> {
+  fn add_keys(edit self, _id: Text, bottle: Bottle) { @owner.add(bottle.owner_id) }
+}
