@@ -7,6 +7,7 @@ import ./main { play }
 import ./my_bottles { listed }
 import ./people { invited }
 import ./my_shades
+import ./shelf
 
 // This fails if a user can see or change what's another's, or use what's only for staff. It finds
 // each export by itself, so only what's meant to be shared is listed.
@@ -16,6 +17,7 @@ test "each route keeps users apart" with scenarios {
     :shared("/_calls/account/join"),
     :shared("/_calls/reset/*"),
     :shared_input("/_calls/my_shades/set_worn /_calls/my_bottles/add", "shade_id"),
+    :shared("/_calls/shelf/list /_calls/shelf/bottle"),
     :shared("/_calls/catalog/list /_calls/catalog/product"),
   ])
 }
@@ -53,11 +55,13 @@ fn set_up_users(name: Str) -> Customer {
     admin.send(Server.catalog.add_shade(product_id, ShadeDetails { name, swatch: "#e3bd97" }))
   user.send(Server.my_shades.set_worn(shade_id, true))
   _ = listed(user, shade_id, "{name}'s note")
+  admin.send(Server.shelf.take_down(listed(user, shade_id)))
   Customer {
     people: [user],
     staff: [copy admin, copy clerk],  // They may see every user's data.
     staff_only: [
       "/_calls/people/*",
+      "/_calls/shelf/take_down",
       "/_calls/catalog/* except /_calls/catalog/list /_calls/catalog/product",
     ],
     refused: [(signed_out, "/_calls/account/my_name"), (clerk, only_for_admins)],

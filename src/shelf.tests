@@ -1,0 +1,73 @@
+import server/scenarios { TestClient }
+import ./account { signed_in }
+import ./catalog { Shades, stock_catalog }
+import ./main { play }
+import ./my_bottles { listed }
+import ./my_shades { wearing }
+
+with scenarios
+
+pub data Shop { shades: Shades, ann: TestClient, bo: TestClient, olas_dune: Text }
+
+// Ann's scores, worked out by hand. Each likely mistake gives a different one.
+// - Di's Honey is Ann's own shade. Bo and Cy wear it, and Ann doesn't count: 2.
+// - Ed's Dune has Bo, Cy and Ola. Bo shares two shades but counts once, and Di shares none: 3.
+// - Ola's Dune has the same people, apart from its owner: 2.
+// - Ola's Amber has Cy: 1.
+// - Bo's Cocoa is worn only by Di: 0.
+pub fn busy_shop() -> Shop {
+  shades = stock_catalog()
+  Shades { sand, honey, dune, amber, cocoa } = shades
+  (ann, bo) = (wearing("ann", [sand, honey]), wearing("bo", [sand, honey, dune]))
+  _ = wearing("cy", [honey, dune, amber])
+  (di, ed, ola) =
+    (wearing("di", [dune, cocoa]), wearing("ed", [sand]), wearing("ola", [sand, dune]))
+  _ = listed(ola, amber, "Ola's")
+  _ = listed(ed, dune, "Ed's")
+  _ = listed(di, honey, "Di's")
+  olas_dune = listed(ola, dune, "Ola's")
+  _ = listed(bo, cocoa, "Bo's")
+  _ = listed(ann, amber, "Ann's")
+  Shop { shades, ann, bo, olas_dune }
+}
+
+fn scores(viewer: TestClient) -> List<Text> {
+  viewer.send(Server.shelf.list()).map(it => "{it.note} {it.shade.name} {it.score}")
+}
+
+test "a score counts each twin once, and never the viewer or the owner" {
+  play(() => {
+    expect scores(busy_shop().ann)
+      == ["Di's Honey 2", "Ed's Dune 3", "Ola's Dune 2", "Ola's Amber 1", "Bo's Cocoa 0"]
+  })
+}
+
+test "scores follow what people wear now, and a tie goes to the newer bottle" {
+  play(() => {
+    shop = busy_shop()
+    shop.bo.send(Server.my_shades.set_worn(shop.shades.dune, false))
+    shop.ann.send(Server.my_shades.set_worn(shop.shades.honey, false))
+    expect scores(shop.ann)
+      == ["Di's Honey 1", "Ed's Dune 1", "Bo's Cocoa 0", "Ola's Dune 0", "Ola's Amber 0"]
+  })
+}
+
+test "a bottle's page says which of the viewer's shades its score comes through" {
+  play(() => {
+    shop = busy_shop()
+    page = shop.ann.send(Server.shelf.bottle(shop.olas_dune))
+    expect page.listing?.score == 2
+    expect page.links.map(link => "{link.shade.name} {link.count}") == ["Honey 2", "Sand 1"]
+  })
+}
+
+test "only staff take a bottle down, and it then has no listing" {
+  play(() => {
+    shop = busy_shop()
+    taking_down = Server.shelf.take_down(shop.olas_dune)
+    expect shop.ann.send(taking_down) fails e and e.kind is :forbidden
+    signed_in("admin").send(taking_down)
+    expect not scores(shop.ann).has("Ola's Dune 2")
+    expect shop.ann.send(Server.shelf.bottle(shop.olas_dune)).listing is none
+  })
+}
