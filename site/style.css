@@ -23,6 +23,7 @@ svg.logo { width: 2.4rem; height: 1.3rem; flex: none }
 .eyebrow { color: var(--muted-foreground); font-size: 0.75rem; font-weight: 600; letter-spacing: 0.09em; text-transform: uppercase }
 .tight { --gap: 0.35rem }
 .quiet { align-self: end; justify-self: end; color: var(--muted-foreground) }
+main header > input[type=search] { width: 18rem; max-width: 100% }
 .short-form { max-width: 28rem }
 
 /* Swatches */

@@ -1,11 +1,12 @@
-import server/scenarios { TestClient }
-import ./account { signed_in }
+import test_tabs { css }
+import server/scenarios { TestClient, becomes_true }
+import ./account { joined, signed_in }
 import ./catalog { Shades, stock_catalog }
 import ./main { play }
 import ./my_bottles { listed }
 import ./my_shades { wearing }
 
-with scenarios
+with scenarios, test_tabs
 
 pub data Shop { shades: Shades, ann: TestClient, bo: TestClient, olas_dune: Text }
 
@@ -69,5 +70,66 @@ test "only staff take a bottle down, and it then has no listing" {
     signed_in("admin").send(taking_down)
     expect not scores(shop.ann).has("Ola's Dune 2")
     expect shop.ann.send(Server.shelf.bottle(shop.olas_dune)).listing is none
+  })
+}
+
+// ## Through the page
+
+test "the shelf recommends the bottles that twins wear, and keeps up with other people" {
+  play(() => {
+    shop = busy_shop()
+    tab = shop.ann.open_tab("/")
+    expect tab.texts(css(".recommended h3")) == ["Honey", "Dune", "Dune", "Amber"]
+    expect tab.texts(css(".score"))
+      == ["2 twins wear it", "3 twins wear it", "2 twins wear it", "1 twin wears it"]
+    expect tab.texts(css(".others h3")) == ["Cocoa"] and tab.texts(css(".badge")) == ["Your shade"]
+
+    _ = wearing("flo", [shop.shades.sand, shop.shades.cocoa])
+    expect becomes_true(5s, () => tab.count(css(".recommended h3")) == 5)
+    tab.type("Search", "nuvo amb")
+    expect tab.texts(css("h3")) == ["Amber"]
+  })
+}
+
+test "a bottle in the viewer's own shade is recommended even if nobody else wears it" {
+  play(() => {
+    sand = stock_catalog().sand
+    _ = listed(joined("bo"), sand)
+    tab = wearing("ann", [sand]).open_tab("/")
+    expect tab.texts(css(".recommended h3")) == ["Sand"] and tab.count(css(".score")) == 0
+  })
+}
+
+test "a newcomer is asked for their shades, and can see the whole of a long shelf" {
+  play(() => {
+    (sand, ann) = (stock_catalog().sand, joined("ann"))
+    tab = ann.open_tab("/")
+    expect tab.is_visible("Add my shades") and tab.has_text(css("main"), "nothing on the shelf")
+    for owner in [joined("bo"), joined("cy")] {
+      for _ in 0..13 { _ = listed(owner, sand) }
+    }
+
+    tab.reload()
+    expect tab.count(css(".others h3")) == 24
+    tab.click("Show more")
+    expect tab.count(css(".others h3")) == 26 and not tab.is_visible("Show more")
+  })
+}
+
+test "a bottle's screen explains its score, and offers staff a way to take it down" {
+  play(() => {
+    shop = busy_shop()
+    tab = shop.ann.open_tab("/bottles/{shop.olas_dune}")
+    expect tab.texts(css(".headline")) == ["2 customers wear both this shade and one of yours"]
+    expect tab.texts(css(".evidence li"))
+      == ["2 wear your Aurelle Silk Honey", "1 wears your Aurelle Silk Sand"]
+    expect tab.count(css(".bar div[style*='100%']")) == 1
+      and tab.count(css(".bar div[style*='50%']")) == 1
+    expect not tab.is_visible("Take down")
+
+    desk = signed_in("admin").open_tab("/bottles/{shop.olas_dune}")
+    desk.click("Take down")
+    desk.click("Take it down")
+    expect becomes_true(5s, () => tab.is_visible("This bottle is no longer on the shelf."))
   })
 }

@@ -3,12 +3,14 @@ import calls { CallError }
 import site
 import ./layout { Layout }
 import ./account_screen
+import ./bottle_screen
 import ./catalog_screen
 import ./my_bottles_screen
 import ./my_shades_screen
 import ./people_screen
 import ./product_screen
 import ./reset_screens
+import ./shelf_screen
 import ./welcome { Welcome }
 
 // The page's settings, which an ordinary app leaves as they are.

@@ -88,5 +88,3 @@ view NewProduct(on.close) {
     </form>
   </dialog.Dialog>
 }
-
-view Home() at "/" in layout.Shell { <h1>"The shelf"</h1> }

@@ -37,6 +37,9 @@ pub view Shell(children: view()) in Layout {
     <header>
       <a class="brand" href="/"><Logo/>"Wrong Shade Swap"</a>
       <nav aria-label="Main">
+        <NavLink href="/" is_current={@section is "" | "bottles"}>
+          <Icon name={icons.sparkles}/>"Shelf"
+        </NavLink>
         <NavLink href="/my-shades" is_current={@section == "my-shades"}>
           <Icon name={icons.palette}/>"My shades"
         </NavLink>

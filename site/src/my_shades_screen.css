@@ -2,8 +2,6 @@
 .worn li { display: flex; align-items: center; gap: 0.75rem; padding: 0.5rem 0.75rem 0.5rem 0.5rem; border-radius: 3rem; background: var(--blush) }
 .worn small { display: block }
 
-input[type=search] { width: 18rem; max-width: 100% }
-
 .product { display: grid; grid-template-columns: 11rem 1fr; gap: 0.5rem 1rem; padding-block: 0.5rem }
 .product h3 { overflow-wrap: anywhere }
 .tiles { --dot: 3rem; display: grid; grid-template-columns: repeat(auto-fill, minmax(5.25rem, 1fr)); gap: 0.25rem }

@@ -1,0 +1,99 @@
+// One bottle, and why it's recommended.
+import icons { Icon }
+import router
+import widgets/dialog
+import widgets/relative_time { RelativeTime }
+import ../../share/tones { Swatch }
+import ../../src/account
+import ../../src/shelf { Link, Listing }
+import ./layout { Shell }
+import ./swatches { BottlePicture, Dot }
+
+view BottleScreen(id: Text) at "/bottles/{id}" in Shell {
+  live page = await Server.shelf.bottle(id)
+  live is_staff = await Server.account.is_staff()
+
+  <title>"{@page.shade.product} {@page.shade.name}"</title>
+  <a href="/" class="back"><Icon name={icons.arrow_left}/>"The shelf"</a>
+  <div class="bottle">
+    <BottlePicture swatch={@page.shade.swatch}/>
+    <div class="stack">
+      <hgroup>
+        <p class="eyebrow">{@page.shade.product}</p>
+        <h1>{@page.shade.name}</h1>
+        <p>
+          "{@page.shade.undertone.label} undertone"
+          if @page.listing is some(listing) {
+            " · Listed " <RelativeTime at={listing.listed_at} is_past={true}/>
+          }
+        </p>
+      </hgroup>
+      if @page.listing is some(listing) {
+        if not listing.note.is_blank() { <p>"“{listing.note}”"</p> }
+        <Evidence listing={listing} links={@page.links}/>
+        if @is_staff { <TakeDownButton id={id}/> }
+      } else if @page.is_mine {
+        <p class="alert">
+          <span>"This one is yours. " <a href="/my-bottles">"Go to my bottles"</a></span>
+        </p>
+      } else {
+        <p class="alert">"This bottle is no longer on the shelf."</p>
+      }
+    </div>
+  </div>
+}
+
+view Evidence(listing: Listing, links: [Link]) {
+  <div class="evidence stack">
+    if listing.is_my_shade {
+      <p><span class="badge success">"You wear this very shade"</span></p>
+    }
+    if listing.score == 0 {
+      <p>"None of your shade twins wears this yet. The counter can help you check the match."</p>
+    } else {
+      <p class="headline">
+        <b>"{listing.score}"</b>
+        if listing.score == 1 { " customer wears" } else { " customers wear" }
+        " both this shade and one of yours"
+      </p>
+      <ul>
+        for link in links key link.shade.id {
+          <LinkRow link={link} swatch={listing.shade.swatch} score={listing.score}/>
+        }
+      </ul>
+      <small class="muted">
+        "Each person counts once in the total. You and the bottle's owner don't count."
+      </small>
+    }
+  </div>
+}
+
+// The bottle's shade beside one of the viewer's, and how many people wear the two.
+view LinkRow(link: Link, swatch: Swatch, score: Int) {
+  <li>
+    <span class="pair"><Dot swatch={link.shade.swatch}/><Dot swatch={swatch}/></span>
+    <div>
+      <p>{link.count.with_noun("wears", "wear")} " your {link.shade.product} {link.shade.name}"</p>
+      <div class="bar"><div style.width="{100 * link.count / max(1, score)}%"></div></div>
+    </div>
+  </li>
+}
+
+view TakeDownButton(id: Str) {
+  <button
+    class="ghost small quiet"
+    on.click={
+      if await dialog.confirm(
+        "Take this bottle off the shelf?",
+        detail: "Its owner will see that the counter took it down.",
+        accept: "Take it down",
+        is_destructive: true,
+      ) {
+        await Server.shelf.take_down(id)
+        router.push("/")
+      }
+    }
+  >
+    <Icon name={icons.shield}/>"Take down"
+  </button>
+}
