@@ -4,12 +4,15 @@
 
 :root {
   --font-heading: "Iowan Old Style", "Palatino Linotype", Palatino, Georgia, "Liberation Serif", serif;
+  --font-size: 0.9375rem;
   --radius: 0.7rem;
-  --blush: light-dark(#fbf4ef, #261e1d);
+  --blush: light-dark(#f8eee7, #2b2220);
 }
 
 h1 { font-size: 2.1rem; font-weight: 500 }
-h2 { font-size: 1.4rem; font-weight: 500 }
+h2 { font-family: var(--font-heading); font-size: 1.5rem; font-weight: 500 }
+h3 { margin-block: 0; font-family: var(--font-heading); font-size: 1.3rem; font-weight: 500 }
+main section { border-top: 1px solid var(--border) }
 
 /* The frame */
 .brand { font-family: var(--font-heading); font-size: 1.15rem; white-space: nowrap }
@@ -22,8 +25,9 @@ svg.logo { width: 2.4rem; height: 1.3rem; flex: none }
 /* Text and forms */
 .eyebrow { color: var(--muted-foreground); font-size: 0.75rem; font-weight: 600; letter-spacing: 0.09em; text-transform: uppercase }
 .tight { --gap: 0.35rem }
+.tight input { width: 100% }
 .quiet { align-self: end; justify-self: end; color: var(--muted-foreground) }
-main header > input[type=search] { width: 18rem; max-width: 100% }
+main header > input[type=search] { flex: 0 1 18rem; width: 18rem }
 .short-form { max-width: 28rem }
 
 /* Swatches */
@@ -32,7 +36,7 @@ main header > input[type=search] { width: 18rem; max-width: 100% }
 .bottle-picture { display: grid; place-items: center; border-radius: var(--radius) }
 .bottle-picture svg { width: auto; height: var(--bottle-height, 5.5rem); margin-block: 0.9rem }
 .bottle-heading { display: grid; grid-template-columns: 5.5rem 1fr; align-items: start; gap: 1rem; overflow-wrap: anywhere }
-.bottle-heading h3 { margin-block: 0.1rem 0.35rem; font-size: 1.4rem; font-weight: 500 }
+.bottle-heading p { margin-block: 0.15rem 0 }
 
 /* A bottle on one side, and what's happening to it on the other */
 .swap-cards { display: grid; gap: 1rem; padding: 0; list-style: none }

@@ -24,7 +24,7 @@ test "a customer lists a bottle once they say that it's sealed, and then withdra
     expect tab.is_visible("Only unopened bottles can be swapped.")
     tab.click("It's unopened, and the seal is intact")
     tab.click("Put it on the shelf")
-    expect tab.texts(css(".swap-cards h3")) == ["Honey"] and tab.is_visible("Boxed")
+    expect tab.texts(css(".swap-cards h3")) == ["Honey"] and tab.is_visible("“Boxed”")
 
     tab.click("Withdraw Honey")
     tab.click("Withdraw it")

@@ -52,7 +52,7 @@ table outcome(status: BottleStatus) -> Str {
 view BottleCard(bottle: OwnBottle) {
   <li class="card">
     <BottleHeading shade={bottle.shade}>
-      if not bottle.note.is_blank() { <p>{bottle.note}</p> }
+      if not bottle.note.is_blank() { <p class="muted">"“{bottle.note}”"</p> }
       <p class="muted">"Listed " <RelativeTime at={bottle.listed_at} is_past={true}/></p>
     </BottleHeading>
     <div class="stack">

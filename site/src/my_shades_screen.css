@@ -3,7 +3,8 @@
 .worn small { display: block }
 
 .product { display: grid; grid-template-columns: 11rem 1fr; gap: 0.5rem 1rem; padding-block: 0.5rem }
-.product h3 { overflow-wrap: anywhere }
+.product h3 { margin: 0; font-size: 1.15rem; overflow-wrap: anywhere }
+.product .eyebrow { margin-block: 0.6rem 0.15rem }
 .tiles { --dot: 3rem; display: grid; grid-template-columns: repeat(auto-fill, minmax(5.25rem, 1fr)); gap: 0.25rem }
 .tile { position: relative; display: flex; flex-direction: column; align-items: center; justify-content: start; gap: 0.1rem; padding: 0.6rem 0.25rem; border-radius: var(--radius); font-size: 0.85rem; text-align: center; overflow-wrap: anywhere }
 .tile:hover { background: var(--muted) }

@@ -92,14 +92,13 @@ view Card(listing: Listing) {
   <li>
     <a href="/bottles/{listing.id}">
       <BottlePicture swatch={listing.shade.swatch}/>
-      <p class="eyebrow">{listing.shade.product}</p>
       <h3>{listing.shade.name}</h3>
       if listing.score > 0 {
         <p class="score">
           <Icon name={icons.users}/>{listing.score.with_noun("twin wears it", "twins wear it")}
         </p>
       }
-      if not listing.note.is_blank() { <p class="note muted">{listing.note}</p> }
+      <p class="product muted">{listing.shade.product}</p>
       <div class="badges">
         if listing.is_my_shade { <span class="badge success">"Your shade"</span> }
       </div>

@@ -28,8 +28,8 @@ pub view BottleHeading(shade: ShadeLabel, children: view()) {
   <div class="bottle-heading">
     <BottlePicture swatch={shade.swatch}/>
     <div>
-      <p class="eyebrow">{shade.product}</p>
       <h3>{shade.name}</h3>
+      <p>{shade.product}</p>
       children()
     </div>
   </div>

@@ -12,3 +12,4 @@
 h1 { font-size: clamp(2rem, 5vw, 3.25rem); line-height: 1.08 }
 ol { display: grid; gap: 0.75rem; padding-inline-start: 1.25rem; color: var(--muted-foreground) }
 b { color: var(--foreground) }
+.lineup { --bottle-height: 5rem; display: grid; grid-template-columns: repeat(5, 1fr); gap: 0.5rem }
