@@ -3,8 +3,11 @@
 import calls
 import server/backend { User }
 import server/private_rows
+import ./rows/asks { Ask }
 import ./rows/bottles { Bottle }
 import ./state { State }
+
+// ## Shades
 
 // The ids of the shades that the user wears. Nothing gives anyone else's.
 pub fn own_shades(db: State, user: User) -> List<Text> {
@@ -13,6 +16,8 @@ pub fn own_shades(db: State, user: User) -> List<Text> {
   stored = db.shade_lists.get(user.id) else return []
   stored.read(private_rows.read_as(user.id))?.shade_ids else []
 }
+
+// ## Bottles
 
 // The user's bottles with their ids, oldest first.
 pub fn own_bottles(db: State, user: User) -> List<(Text, Bottle)> {
@@ -40,4 +45,49 @@ pub fn offered_bottles(db: State, user: User) -> List<(Text, Bottle)> {
   claim every (id, bottle) in result { db.bottles.row(id) == bottle }
 
   db.bottles.all().to_list().filter(((_, bottle)) => is_offered_to(user, bottle))
+}
+
+// ## Asks
+
+// The rules would all hold if every ask were refused, so this claims exactly when one is allowed.
+pub fn check_may_ask(db: State, user: User, bottle_id: Str) {
+  claim succeeds
+    == (db.bottles.row(bottle_id) is some(wanted)
+      and wanted.place is :on_shelf
+      and wanted.owner_id != user.id
+      and standing_ask(db, user, bottle_id) is none)
+
+  bottle = any_bottle(db, bottle_id)
+  if owns(user, bottle) { fail calls.forbidden("That's your own bottle.") }
+  if standing_ask(db, user, bottle_id) is not none {
+    fail calls.invalid("You've already asked for this bottle.")
+  }
+
+  bottle.check_on_shelf()
+}
+
+// The user's ask for this bottle, with its id, unless they've let it go.
+pub fn standing_ask(db: State, user: User, bottle_id: Str) -> (Text, Ask)? {
+  db.asks.find(it => it.standing, (Text(bottle_id), user.id))
+}
+
+// The user's asks with their ids, oldest first.
+pub fn own_asks(db: State, user: User) -> List<(Text, Ask)> {
+  db.asks.all_with_key(it => it.asker, user.id).to_list()
+}
+
+pub fn own_ask(db: State, user: User, id: Str) -> Ask {
+  if db.asks.get(id) is some(ask) and ask.asker_id == user.id { return ask }
+  fail calls.not_found("That isn't one of your asks.")
+}
+
+// The asks for one of the user's bottles, with their ids, oldest first.
+pub fn asks_received(db: State, user: User, bottle_id: Str) -> List<(Text, Ask)> {
+  _ = own_bottle(db, user, bottle_id)
+  db.asks.all_with_key(it => it.bottle, bottle_id).to_list()
+}
+
+pub fn ask_received(db: State, user: User, id: Str) -> Ask {
+  if db.asks.get(id) is some(ask) and owns(user, any_bottle(db, ask.bottle_id)) { return ask }
+  fail calls.not_found("That isn't an ask for one of your bottles.")
 }

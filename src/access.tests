@@ -4,6 +4,7 @@ import server/two_worlds
 import ./account { joined, signed_in }
 import ./catalog { ProductDetails, ShadeDetails }
 import ./main { play }
+import ./my_asks { asked }
 import ./my_bottles { listed }
 import ./people { invited }
 import ./my_shades
@@ -17,6 +18,7 @@ test "each route keeps users apart" with scenarios {
     :shared("/_calls/account/join"),
     :shared("/_calls/reset/*"),
     :shared_input("/_calls/my_shades/set_worn /_calls/my_bottles/add", "shade_id"),
+    :shared_input("/_calls/my_asks/ask", "bottle_id"),
     :shared("/_calls/shelf/list /_calls/shelf/bottle"),
     :shared("/_calls/catalog/list /_calls/catalog/product"),
   ])
@@ -54,7 +56,9 @@ fn set_up_users(name: Str) -> Customer {
   shade_id =
     admin.send(Server.catalog.add_shade(product_id, ShadeDetails { name, swatch: "#e3bd97" }))
   user.send(Server.my_shades.set_worn(shade_id, true))
-  _ = listed(user, shade_id, "{name}'s note")
+  bottle_id = listed(user, shade_id, "{name}'s note")
+  _ = asked(clerk, bottle_id, "{name}'s message")
+  _ = asked(user, listed(clerk, shade_id))
   admin.send(Server.shelf.take_down(listed(user, shade_id)))
   Customer {
     people: [user],

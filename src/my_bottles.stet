@@ -5,16 +5,22 @@ import ./access
 import ./catalog { ShadeLabel }
 import ./rows/bottles { Bottle }
 import ./state { State }
+import ./swaps
 
 pub type Note = bottles.Note
 pub type BottleStatus = on_shelf | withdrawn | removed
 
+// An ask as the owner sees it, which doesn't say who it's from.
+pub data ReceivedAsk { key id: Text, message: Text, asked_at: Moment }
+
+// `asks` are those that are waiting for an answer, oldest first.
 pub data OwnBottle {
   key id: Text,
   shade: ShadeLabel,
   note: Text,
   listed_at: Moment,
   status: BottleStatus,
+  asks: List<ReceivedAsk>,
 }
 
 // Anyone can join, so this keeps one account from burying everyone else's bottles.
@@ -22,10 +28,11 @@ const max_on_shelf = 20
 
 // Gives the newest first.
 export query list(user: User, db: State) -> List<OwnBottle> {
-  access.own_bottles(db, user).reversed().map(((id, bottle)) => shown(db, id, bottle))
+  access.own_bottles(db, user).reversed().map(((id, bottle)) => shown(db, user, id, bottle))
 }
 
-fn shown(db: State, id: Str, bottle: Bottle) -> OwnBottle {
+fn shown(db: State, user: User, id: Str, bottle: Bottle) -> OwnBottle {
+  waiting = access.asks_received(db, user, id).filter(((_, ask)) => ask.stage is :waiting)
   OwnBottle {
     id,
     shade: catalog.label(db, bottle.shade_id),
@@ -36,6 +43,11 @@ fn shown(db: State, id: Str, bottle: Bottle) -> OwnBottle {
       :withdrawn => :withdrawn
       :removed => :removed
     },
+    asks: waiting.map(((ask_id, ask)) => ReceivedAsk {
+      id: ask_id,
+      message: ask.message,
+      asked_at: ask.changed_at,
+    }),
   }
 }
 
@@ -71,6 +83,12 @@ export mutation add(
 
 export mutation withdraw(user: User, edit db: State, id: Text) {
   bottle = access.own_bottle(db, user, id)
-  if bottle.place is not :on_shelf { fail calls.invalid("That bottle is no longer on the shelf.") }
+  bottle.check_on_shelf()
   db.bottles.put(id, Bottle { ..bottle, place: :withdrawn })
+}
+
+export mutation decline(user: User, edit db: State, edit tx: Tx, ask_id: Text) {
+  ask = access.ask_received(db, user, ask_id)
+  swaps.check_stage(ask, :waiting)
+  swaps.advance(edit db, edit tx, ask_id, ask, :declined)
 }

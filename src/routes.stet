@@ -4,6 +4,7 @@ import server/http
 import ./account
 import ./account_mail
 import ./catalog
+import ./my_asks
 import ./my_bottles
 import ./my_shades
 import ./people
@@ -22,6 +23,7 @@ pub fn config() -> http.Config {
 pub fn add(edit router: backend.Router) {
   account.add_routes(edit router)
   catalog.add_routes(edit router)
+  my_asks.add_routes(edit router)
   my_bottles.add_routes(edit router)
   my_shades.add_routes(edit router)
   people.add_routes(edit router)

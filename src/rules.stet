@@ -1,6 +1,8 @@
 // How each kind of row may change. `State.rules` asks these after every change, and passes none for
 // a row that didn't exist or no longer does.
+import ./rows/asks { Ask, Stage }
 import ./rows/bottles { Bottle }
+import ./state { State }
 
 // Who a change is made for.
 pub data Actor { id: Text, is_staff: Bool }
@@ -19,4 +21,31 @@ pub fn bottle_may_move(actor: Actor, before: Bottle?, after: Bottle?) -> Bool {
     (:on_shelf, :removed) => actor.is_staff
     (from, to) => from == to
   }
+}
+
+// An ask is made in the asker's name, for someone else's bottle that's on the shelf. After that it
+// only moves, and is never deleted.
+pub fn ask_stays_itself(db: State, actor: Actor, before: Ask?, after: Ask?) -> Bool {
+  ask = after else return false
+  if before is some(earlier) {
+    return ask == Ask { ..earlier, stage: ask.stage, changed_at: ask.changed_at }
+  }
+
+  bottle = db.bottles.get(ask.bottle_id) else return false
+  ask.asker_id == actor.id
+    and ask.stage is :waiting
+    and bottle.owner_id != actor.id
+    and bottle.place is :on_shelf
+}
+
+pub fn ask_may_move(db: State, actor: Actor, before: Ask?, after: Ask?) -> Bool {
+  (some(earlier), some(ask)) = (before, after) else return true
+  is_owner = db.bottles.get(ask.bottle_id)?.owner_id == actor.id
+  may_move(earlier.stage, ask.stage, ask.asker_id == actor.id, is_owner)
+}
+
+table may_move(from: Stage, to: Stage, is_asker: Bool, is_owner: Bool) -> Bool {
+  :waiting | :retracted | true | _    => true
+  :waiting | :declined  | _    | true => true
+  _        | _          | _    | _    => false
 }

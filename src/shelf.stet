@@ -1,5 +1,4 @@
 // The bottles that a customer can ask for, scored for them. Nothing here says whose they are.
-import calls
 import server/backend { Staff, User }
 import ./access
 import ./catalog { ShadeLabel }
@@ -66,7 +65,7 @@ export query bottle(user: User, db: State, id: Text) -> BottlePage {
 // For a listing that shouldn't be there. Staff do this without learning whose it is.
 export mutation take_down(_: Staff, edit db: State, id: Text) {
   saved = access.any_bottle(db, id)
-  if saved.place is not :on_shelf { fail calls.invalid("That bottle is no longer on the shelf.") }
+  saved.check_on_shelf()
   db.bottles.put(id, Bottle { ..saved, place: :removed })
 }
 

@@ -4,6 +4,7 @@ import server/members
 import server/private_rows { Private }
 import server/saved_state
 import server/store
+import ./rows/asks { Ask, AskIndexes }
 import ./rows/bottles { Bottle, BottleIndexes }
 import ./rows/products { Product, ProductIndexes, Shade, ShadeIndexes }
 import ./rows/shade_lists { ShadeList }
@@ -20,6 +21,7 @@ pub type State {
   pub shades: store.Table<Text, Shade, store.InMemory, ShadeIndexes> = store.Table(),
   pub shade_lists: store.Table<Text, Private<ShadeList>> = store.Table(),  // by user id
   pub bottles: store.Table<Text, Bottle, store.InMemory, BottleIndexes> = store.Table(),
+  pub asks: store.Table<Text, Ask, store.InMemory, AskIndexes> = store.Table(),
 }
 
 pub State is store.Tables
@@ -44,7 +46,7 @@ pub State is saved_state.Stored {
   // This runs after every change, whichever mutation, job or sign-up made it. If a rule is broken,
   // nothing is saved. Each `proved require` has `stet prove` show that no mutation can break it.
   fn rules(before: State, after: State, edit tx: saved_state.Tx) {
-    State { names, products, shades, shade_lists, bottles } = after
+    State { names, products, shades, shade_lists, bottles, asks } = after
     is_staff = tx.role >= Role.staff.rank()
     actor = Actor { id: tx.user_id, is_staff }
 
@@ -80,5 +82,20 @@ pub State is saved_state.Stored {
       bottles.all_changes(before.bottles, (_, was, now) => rules.bottle_may_move(actor, was, now)),
     )
     proved require bottles_move_properly
+
+    asks_stay_themselves = tx.keeps_rule(
+      "a customer asks in their own name, for someone else's bottle that's on the shelf",
+      asks.all_changes(
+        before.asks,
+        (_, was, now) => rules.ask_stays_itself(after, actor, was, now),
+      ),
+    )
+    proved require asks_stay_themselves
+
+    asks_move_properly = tx.keeps_rule(
+      "an ask only moves when the right person moves it",
+      asks.all_changes(before.asks, (_, was, now) => rules.ask_may_move(after, actor, was, now)),
+    )
+    proved require asks_move_properly
   }
 }

@@ -1,13 +1,15 @@
 // These tests break each rule in `State.rules` on purpose. The mutations never do, so nothing else
 // would notice if a rule were weakened or removed.
+import ./rows/asks { Stage }
 
 // Returns whether the rules let `user_id` make this edit, starting from a State in which Ann has
-// listed a bottle of the catalog's one shade.
+// listed a bottle of the catalog's one shade, and Bo and Cy have asked for it.
 fn is_allowed(user_id: Str, role: Int = 0, make_edit: fn(edit State)) -> Bool {
   var before = State {}
   before.products.insert("silk", Product { brand: "Aurelle", name: "Silk" })
   before.shades.insert("sand", shade_named("Sand"))
   before.bottles.insert("bottle", anns_bottle())
+  for asker_id in ["bo", "cy"] { before.asks.insert(asker_id, ask_by(asker_id, :waiting)) }
   var after = copy before, tx = saved_state.fake_tx(user_id, Moment.epoch(), role)
   make_edit(edit after)
   saved_state.run_rules(before, after, edit tx)
@@ -22,6 +24,10 @@ fn anns_bottle() -> Bottle {
     listed_at: Moment.epoch(),
     place: :on_shelf,
   }
+}
+
+fn ask_by(asker_id: Str, stage: Stage) -> Ask {
+  Ask { bottle_id: "bottle", asker_id, message: "", stage, changed_at: Moment.epoch() }
 }
 
 fn shade_named(name: Str) -> Shade {
@@ -76,4 +82,22 @@ test "only its owner withdraws a bottle, and only staff take one down" {
   expect not is_allowed("bo", db => db.bottles.put("bottle", withdrawn))
   expect is_allowed("sam", Role.staff.rank(), db => db.bottles.put("bottle", removed))
   expect not is_allowed("bo", db => db.bottles.put("bottle", removed))
+}
+
+test "a customer asks in their own name, for someone else's bottle that's on the shelf" {
+  expect is_allowed("di", db => db.asks.put("new", ask_by("di", :waiting)))
+  expect not is_allowed("bo", db => db.asks.put("new", ask_by("di", :waiting)))
+  expect not is_allowed("ann", db => db.asks.put("new", ask_by("ann", :waiting)))
+  expect not is_allowed("ann", db => db.asks.put("bo", ask_by("di", :declined)))
+  expect not is_allowed("bo", db => db.asks.remove("bo"))
+  expect not is_allowed("sam", Role.staff.rank(), db => {
+    db.bottles.put("bottle", Bottle { ..anns_bottle(), place: :removed })
+    db.asks.put("new", ask_by("sam", :waiting))
+  })
+}
+
+test "only the asker retracts an ask, and only the owner declines it" {
+  user_id = each("ann", "bo", "cy")
+  expect is_allowed(user_id, db => db.asks.put("bo", ask_by("bo", :retracted))) == (user_id == "bo")
+  expect is_allowed(user_id, db => db.asks.put("bo", ask_by("bo", :declined))) == (user_id == "ann")
 }

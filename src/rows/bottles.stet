@@ -1,4 +1,5 @@
 // The unopened bottles that customers have listed.
+import calls
 import server/store
 
 pub type Note = Text where it.char_count() <= 200, "Keep it to 200 characters."
@@ -9,6 +10,10 @@ pub type Place =
   | removed    // Staff took it down.
 
 pub data Bottle { owner_id: Text, shade_id: Text, note: Note, listed_at: Moment, place: Place }
+
+pub fn Bottle.check_on_shelf(self) {
+  if @place is not :on_shelf { fail calls.invalid("That bottle is no longer on the shelf.") }
+}
 
 pub data BottleIndexes { owner: store.Index<Text> }
 

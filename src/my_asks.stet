@@ -1,0 +1,71 @@
+// The asker's side of a swap.
+import server/backend { Tx, User }
+import ./access
+import ./catalog { ShadeLabel }
+import ./rows/asks { Ask }
+import ./rows/bottles { Bottle, Note }
+import ./state { State }
+import ./swaps
+
+pub type AskStatus =
+  | waiting
+  | gone  // The bottle left the shelf before the ask was answered.
+  | declined
+
+pub data OwnAsk {
+  key id: Text,
+  bottle_id: Text,
+  shade: ShadeLabel,
+  status: AskStatus,
+  since: Moment,
+}
+
+// Gives the newest first, without those that the user took back.
+export query list(user: User, db: State) -> List<OwnAsk> {
+  access.own_asks(db, user).reversed().filter_map(((id, saved)) => shown(db, id, saved))
+}
+
+pub fn shown(db: State, id: Str, saved: Ask) -> OwnAsk? {
+  bottle = access.any_bottle(db, saved.bottle_id)
+  OwnAsk {
+    id,
+    bottle_id: saved.bottle_id,
+    shade: catalog.label(db, bottle.shade_id),
+    status: try status_of(saved, bottle),
+    since: saved.changed_at,
+  }
+}
+
+fn status_of(saved: Ask, bottle: Bottle) -> AskStatus? {
+  match saved.stage {
+    :waiting => if bottle.place is :on_shelf { :waiting } else { :gone }
+    :retracted => none
+    :declined => :declined
+  }
+}
+
+export mutation ask(
+  user: User,
+  edit db: State,
+  edit tx: Tx,
+  bottle_id: Text,
+  message: Note,
+) -> Text {
+  access.check_may_ask(db, user, bottle_id)
+  id = tx.new_id()
+  db.asks.insert(id, Ask {
+    bottle_id,
+    asker_id: user.id,
+    message,
+    stage: :waiting,
+    changed_at: tx.now,
+  })
+
+  id
+}
+
+export mutation retract(user: User, edit db: State, edit tx: Tx, id: Text) {
+  saved = access.own_ask(db, user, id)
+  swaps.check_stage(saved, :waiting)
+  swaps.advance(edit db, edit tx, id, saved, :retracted)
+}

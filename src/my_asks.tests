@@ -1,0 +1,77 @@
+import server/scenarios { TestClient }
+import ./account { joined }
+import ./catalog { stock_catalog }
+import ./main { play }
+import ./my_bottles { listed }
+
+with scenarios
+
+// Asks for a bottle, and returns the ask's id.
+pub fn asked(asker: TestClient, bottle_id: Str, message: Str = "") -> Text {
+  asker.send(Server.my_asks.ask(bottle_id, message))
+}
+
+pub fn statuses(asker: TestClient) -> List<AskStatus> {
+  asker.send(Server.my_asks.list()).map(it => it.status)
+}
+
+fn messages(owner: TestClient) -> List<Text> {
+  owner.send(Server.my_bottles.list())[0].asks.map(it => it.message)
+}
+
+test "an owner sees the asks that are waiting, in the order that they came" {
+  play(() => {
+    (ann, bo, cy, di) = (joined("ann"), joined("bo"), joined("cy"), joined("di"))
+    bottle = listed(ann, stock_catalog().sand)
+    (first, _) = (asked(bo, bottle, "first"), asked(cy, bottle, "second"))
+    _ = asked(di, bottle, "third")
+    expect messages(ann) == ["first", "second", "third"]
+
+    bo.send(Server.my_asks.retract(first))
+    expect statuses(bo).is_empty()
+    _ = asked(bo, bottle, "again")
+    expect messages(ann) == ["second", "third", "again"] and statuses(bo) == [:waiting]
+  })
+}
+
+test "nobody asks for their own bottle, asks twice, or asks again after a no" {
+  play(() => {
+    (ann, bo) = (joined("ann"), joined("bo"))
+    bottle = listed(ann, stock_catalog().sand)
+    expect asked(ann, bottle) fails e and e.message == "That's your own bottle."
+    id = asked(bo, bottle)
+    expect asked(bo, bottle) fails e and e.message == "You've already asked for this bottle."
+
+    ann.send(Server.my_bottles.decline(id))
+    expect statuses(bo) == [:declined] and messages(ann).is_empty()
+    expect bo.send(Server.my_asks.retract(id)) fails e
+      and e.message == "That ask has been declined."
+    expect asked(bo, bottle) fails e and e.message == "You've already asked for this bottle."
+  })
+}
+
+test "only the asker takes an ask back, and only the owner declines it" {
+  play(() => {
+    (ann, bo, cy) = (joined("ann"), joined("bo"), joined("cy"))
+    id = asked(bo, listed(ann, stock_catalog().sand))
+    for other in [ann, copy cy] {
+      expect other.send(Server.my_asks.retract(id)) fails e and e.kind is :not_found
+    }
+
+    for other in [bo, cy] {
+      expect other.send(Server.my_bottles.decline(id)) fails e and e.kind is :not_found
+    }
+  })
+}
+
+test "once a bottle is withdrawn, its askers are told and nobody else can ask" {
+  play(() => {
+    (ann, bo) = (joined("ann"), joined("bo"))
+    bottle = listed(ann, stock_catalog().sand)
+    _ = asked(bo, bottle)
+    ann.send(Server.my_bottles.withdraw(bottle))
+    expect statuses(bo) == [:gone]
+    expect asked(joined("cy"), bottle) fails e
+      and e.message == "That bottle is no longer on the shelf."
+  })
+}

@@ -1,0 +1,28 @@
+// An ask is one customer's request for one bottle. Once it's accepted, it's the record of the swap.
+import server/store
+import ./bottles { Note }
+
+// rules.stet says who may move an ask from one stage to another.
+pub type Stage =
+  | waiting
+  | retracted  // The asker took it back before it was answered.
+  | declined
+
+// After these the customer may ask again. A declined ask stays, so that nobody can pester an owner.
+pub fn Stage.is_let_go(self) -> Bool { self is :retracted }
+
+pub data Ask { bottle_id: Text, asker_id: Text, message: Note, stage: Stage, changed_at: Moment }
+
+pub data AskIndexes {
+  bottle: store.Index<Text>,
+  asker: store.Index<Text>,
+  standing: store.Index<(Text, Text)>,  // by bottle and asker
+}
+
+pub AskIndexes is store.Indexes<Text, Ask> {
+  fn add_keys(edit self, _id: Text, ask: Ask) {
+    @bottle.add(ask.bottle_id)
+    @asker.add(ask.asker_id)
+    if not ask.stage.is_let_go() { @standing.add_unique((ask.bottle_id, ask.asker_id)) }
+  }
+}
