@@ -91,3 +91,27 @@ pub fn ask_received(db: State, user: User, id: Str) -> Ask {
   if db.asks.get(id) is some(ask) and owns(user, any_bottle(db, ask.bottle_id)) { return ask }
   fail calls.not_found("That isn't an ask for one of your bottles.")
 }
+
+// ## Swaps
+
+// An ask that the user has made or received.
+pub fn own_swap(db: State, user: User, ask_id: Str) -> Ask {
+  if db.asks.get(ask_id) is some(ask) and is_party_to(db, user, ask) { return ask }
+  fail calls.not_found("That isn't one of your swaps.")
+}
+
+fn is_party_to(db: State, user: User, ask: Ask) -> Bool {
+  ask.asker_id == user.id or db.bottles.get(ask.bottle_id)?.owner_id == user.id
+}
+
+// Returns none unless the user is one of the swap's two people. Being staff doesn't count.
+pub fn code(db: State, user: User, ask_id: Str) -> Text? {
+  claim if result is not none {
+    db.asks.row(ask_id) is some(swap)
+      and (swap.asker_id == user.id or db.bottles.row(swap.bottle_id)?.owner_id == user.id)
+  }
+
+  if not is_party_to(db, user, try db.asks.get(ask_id)) { return none }
+  stored = try db.codes.get(ask_id)
+  stored.read(private_rows.read_as(ask_id))?.text
+}

@@ -59,6 +59,7 @@ fn set_up_users(name: Str) -> Customer {
   bottle_id = listed(user, shade_id, "{name}'s note")
   _ = asked(clerk, bottle_id, "{name}'s message")
   _ = asked(user, listed(clerk, shade_id))
+  clerk.send(Server.my_bottles.accept(asked(user, listed(clerk, shade_id))))
   admin.send(Server.shelf.take_down(listed(user, shade_id)))
   Customer {
     people: [user],

@@ -5,12 +5,15 @@ import ./catalog { ShadeLabel }
 import ./rows/asks { Ask }
 import ./rows/bottles { Bottle, Note }
 import ./state { State }
-import ./swaps
+import ./swaps { Ticket }
 
 pub type AskStatus =
   | waiting
-  | gone  // The bottle left the shelf before the ask was answered.
+  | gone     // The bottle left the shelf before the ask was answered.
+  | in_line  // The bottle is promised to someone else, which may yet fall through.
   | declined
+  | promised
+  | called_off
 
 pub data OwnAsk {
   key id: Text,
@@ -18,14 +21,15 @@ pub data OwnAsk {
   shade: ShadeLabel,
   status: AskStatus,
   since: Moment,
+  ticket: Ticket?,
 }
 
 // Gives the newest first, without those that the user took back.
 export query list(user: User, db: State) -> List<OwnAsk> {
-  access.own_asks(db, user).reversed().filter_map(((id, saved)) => shown(db, id, saved))
+  access.own_asks(db, user).reversed().filter_map(((id, saved)) => shown(db, user, id, saved))
 }
 
-pub fn shown(db: State, id: Str, saved: Ask) -> OwnAsk? {
+pub fn shown(db: State, user: User, id: Str, saved: Ask) -> OwnAsk? {
   bottle = access.any_bottle(db, saved.bottle_id)
   OwnAsk {
     id,
@@ -33,14 +37,21 @@ pub fn shown(db: State, id: Str, saved: Ask) -> OwnAsk? {
     shade: catalog.label(db, bottle.shade_id),
     status: try status_of(saved, bottle),
     since: saved.changed_at,
+    ticket: swaps.ticket(db, user, id, saved),
   }
 }
 
 fn status_of(saved: Ask, bottle: Bottle) -> AskStatus? {
   match saved.stage {
-    :waiting => if bottle.place is :on_shelf { :waiting } else { :gone }
+    :waiting => match bottle.place {
+      :on_shelf => :waiting
+      :promised_to(_) => :in_line
+      :withdrawn | :removed => :gone
+    }
     :retracted => none
     :declined => :declined
+    :promised => :promised
+    :called_off => :called_off
   }
 }
 

@@ -5,10 +5,10 @@ import ./access
 import ./catalog { ShadeLabel }
 import ./rows/bottles { Bottle }
 import ./state { State }
-import ./swaps
+import ./swaps { Ticket }
 
 pub type Note = bottles.Note
-pub type BottleStatus = on_shelf | withdrawn | removed
+pub type BottleStatus = on_shelf | promised | withdrawn | removed
 
 // An ask as the owner sees it, which doesn't say who it's from.
 pub data ReceivedAsk { key id: Text, message: Text, asked_at: Moment }
@@ -21,6 +21,7 @@ pub data OwnBottle {
   listed_at: Moment,
   status: BottleStatus,
   asks: List<ReceivedAsk>,
+  ticket: Ticket?,
 }
 
 // Anyone can join, so this keeps one account from burying everyone else's bottles.
@@ -32,22 +33,29 @@ export query list(user: User, db: State) -> List<OwnBottle> {
 }
 
 fn shown(db: State, user: User, id: Str, bottle: Bottle) -> OwnBottle {
-  waiting = access.asks_received(db, user, id).filter(((_, ask)) => ask.stage is :waiting)
+  asks = access.asks_received(db, user, id)
+  waiting = asks.filter(((_, ask)) => ask.stage is :waiting)
   OwnBottle {
     id,
     shade: catalog.label(db, bottle.shade_id),
     note: bottle.note,
     listed_at: bottle.listed_at,
-    status: match bottle.place {
-      :on_shelf => :on_shelf
-      :withdrawn => :withdrawn
-      :removed => :removed
-    },
+    status: status_of(bottle),
     asks: waiting.map(((ask_id, ask)) => ReceivedAsk {
       id: ask_id,
       message: ask.message,
       asked_at: ask.changed_at,
     }),
+    ticket: asks.filter_map(((ask_id, ask)) => swaps.ticket(db, user, ask_id, ask)).first(),
+  }
+}
+
+fn status_of(bottle: Bottle) -> BottleStatus {
+  match bottle.place {
+    :on_shelf => :on_shelf
+    :promised_to(_) => :promised
+    :withdrawn => :withdrawn
+    :removed => :removed
   }
 }
 
@@ -85,6 +93,15 @@ export mutation withdraw(user: User, edit db: State, id: Text) {
   bottle = access.own_bottle(db, user, id)
   bottle.check_on_shelf()
   db.bottles.put(id, Bottle { ..bottle, place: :withdrawn })
+}
+
+// The bottle's other asks go on waiting, in case this swap falls through.
+export mutation accept(user: User, edit db: State, edit tx: Tx, ask_id: Text) {
+  ask = access.ask_received(db, user, ask_id)
+  swaps.check_stage(ask, :waiting)
+  access.own_bottle(db, user, ask.bottle_id).check_on_shelf()
+  swaps.advance(edit db, edit tx, ask_id, ask, :promised)
+  swaps.issue_code(edit db, ask_id)
 }
 
 export mutation decline(user: User, edit db: State, edit tx: Tx, ask_id: Text) {

@@ -14,11 +14,13 @@ pub fn bottle_stays_itself(actor: Actor, before: Bottle?, after: Bottle?) -> Boo
   bottle == Bottle { ..earlier, place: bottle.place }
 }
 
-pub fn bottle_may_move(actor: Actor, before: Bottle?, after: Bottle?) -> Bool {
+pub fn bottle_may_move(db: State, actor: Actor, before: Bottle?, after: Bottle?) -> Bool {
   (some(earlier), some(bottle)) = (before, after) else return true
   match (earlier.place, bottle.place) {
     (:on_shelf, :withdrawn) => actor.id == bottle.owner_id
     (:on_shelf, :removed) => actor.is_staff
+    (:on_shelf, :promised_to(ask_id)) => db.asks.get(ask_id)?.stage == some(:promised)
+    (:promised_to(ask_id), :on_shelf) => db.asks.get(ask_id)?.stage == some(:called_off)
     (from, to) => from == to
   }
 }
@@ -45,7 +47,9 @@ pub fn ask_may_move(db: State, actor: Actor, before: Ask?, after: Ask?) -> Bool 
 }
 
 table may_move(from: Stage, to: Stage, is_asker: Bool, is_owner: Bool) -> Bool {
-  :waiting | :retracted | true | _    => true
-  :waiting | :declined  | _    | true => true
-  _        | _          | _    | _    => false
+  :waiting  | :retracted             | true | _    => true
+  :waiting  | :declined or :promised | _    | true => true
+  :promised | :called_off            | true | _    => true
+  :promised | :called_off            | _    | true => true
+  _         | _                      | _    | _    => false
 }

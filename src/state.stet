@@ -4,8 +4,10 @@ import server/members
 import server/private_rows { Private }
 import server/saved_state
 import server/store
+import ./promises
 import ./rows/asks { Ask, AskIndexes }
 import ./rows/bottles { Bottle, BottleIndexes }
+import ./rows/codes { Code, CodeIndexes }
 import ./rows/products { Product, ProductIndexes, Shade, ShadeIndexes }
 import ./rows/shade_lists { ShadeList }
 import ./roles { Role }
@@ -22,6 +24,8 @@ pub type State {
   pub shade_lists: store.Table<Text, Private<ShadeList>> = store.Table(),  // by user id
   pub bottles: store.Table<Text, Bottle, store.InMemory, BottleIndexes> = store.Table(),
   pub asks: store.Table<Text, Ask, store.InMemory, AskIndexes> = store.Table(),
+  // by ask id
+  pub codes: store.Table<Text, Private<Code>, store.InMemory, CodeIndexes> = store.Table(),
 }
 
 pub State is store.Tables
@@ -46,7 +50,7 @@ pub State is saved_state.Stored {
   // This runs after every change, whichever mutation, job or sign-up made it. If a rule is broken,
   // nothing is saved. Each `proved require` has `stet prove` show that no mutation can break it.
   fn rules(before: State, after: State, edit tx: saved_state.Tx) {
-    State { names, products, shades, shade_lists, bottles, asks } = after
+    State { names, products, shades, shade_lists, bottles, asks, codes } = after
     is_staff = tx.role >= Role.staff.rank()
     actor = Actor { id: tx.user_id, is_staff }
 
@@ -77,11 +81,17 @@ pub State is saved_state.Stored {
     )
     proved require bottles_stay_themselves
 
-    bottles_move_properly = tx.keeps_rule(
-      "a bottle only moves when the right person moves it",
-      bottles.all_changes(before.bottles, (_, was, now) => rules.bottle_may_move(actor, was, now)),
+    bottles_move_properly = bottles.all_changes(
+      before.bottles,
+      (_, was, now) => rules.bottle_may_move(after, actor, was, now),
     )
-    proved require bottles_move_properly
+    tx.guard_rule("a bottle only moves when the right person moves it", bottles_move_properly)
+    if not tx.skips_proof {
+      // The second part proves that no mutation can break `invariants`' rule of one promise.
+      proved require if promises.are_recorded(before) {
+        bottles_move_properly and promises.are_recorded(after)
+      }
+    }
 
     asks_stay_themselves = tx.keeps_rule(
       "a customer asks in their own name, for someone else's bottle that's on the shelf",
@@ -97,5 +107,25 @@ pub State is saved_state.Stored {
       asks.all_changes(before.asks, (_, was, now) => rules.ask_may_move(after, actor, was, now)),
     )
     proved require asks_move_properly
+
+    swaps_keep_their_codes = tx.keeps_rule(
+      "an accepted ask gets a code, which never changes",
+      codes.all_old_rows(before.codes, _ => false)
+        and asks.all_changes(
+          before.asks,
+          (id, _, ask) => ask?.stage != some(:promised) or codes.has(id),
+        ),
+    )
+    proved require swaps_keep_their_codes
+  }
+
+  // These also run on all of the saved rows when a new release starts.
+  fn invariants(before: State, after: State, edit checks: saved_state.Checks) {
+    State { asks, bottles, .. } = after
+    asks_agree = asks.all_changes(before.asks, (id, _, ask) => promises.ask_agrees(after, id, ask))
+    checks.guard_rule("a bottle is promised to only one person", asks_agree)
+    bottles_agree =
+      bottles.all_changes(before.bottles, (_, was, now) => promises.bottle_agrees(after, was, now))
+    checks.guard_rule("a promised bottle stays promised until its swap ends", bottles_agree)
   }
 }

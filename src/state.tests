@@ -1,19 +1,45 @@
 // These tests break each rule in `State.rules` on purpose. The mutations never do, so nothing else
 // would notice if a rule were weakened or removed.
 import ./rows/asks { Stage }
+import ./rows/bottles { Place }
 
 // Returns whether the rules let `user_id` make this edit, starting from a State in which Ann has
 // listed a bottle of the catalog's one shade, and Bo and Cy have asked for it.
 fn is_allowed(user_id: Str, role: Int = 0, make_edit: fn(edit State)) -> Bool {
-  var before = State {}
-  before.products.insert("silk", Product { brand: "Aurelle", name: "Silk" })
-  before.shades.insert("sand", shade_named("Sand"))
-  before.bottles.insert("bottle", anns_bottle())
-  for asker_id in ["bo", "cy"] { before.asks.insert(asker_id, ask_by(asker_id, :waiting)) }
+  is_allowed_from(sample_state(), user_id, role, make_edit)
+}
+
+fn is_allowed_from(before: State, user_id: Str, role: Int = 0, make_edit: fn(edit State)) -> Bool {
   var after = copy before, tx = saved_state.fake_tx(user_id, Moment.epoch(), role)
   make_edit(edit after)
   saved_state.run_rules(before, after, edit tx)
-  tx.broken_rule is none  // It's an Error, whose text() is the rule's message, or else its name.
+  tx.broken_rule is none
+}
+
+fn sample_state() -> State {
+  var db = State {}
+  db.products.insert("silk", Product { brand: "Aurelle", name: "Silk" })
+  db.shades.insert("sand", shade_named("Sand"))
+  db.bottles.insert("bottle", anns_bottle())
+  for asker_id in ["bo", "cy"] { db.asks.insert(asker_id, ask_by(asker_id, :waiting)) }
+  db
+}
+
+fn promised_to_bo() -> State {
+  var db = sample_state()
+  force_promise(edit db, "bo")
+  db
+}
+
+// Saves all that an acceptance does, with none of its checks.
+fn force_promise(edit db: State, asker_id: Str) {
+  force_move(edit db, asker_id, :promised, :promised_to(asker_id))
+  db.codes.put(asker_id, Private(asker_id, Code { text: asker_id }))
+}
+
+fn force_move(edit db: State, asker_id: Str, stage: Stage, place: Place) {
+  db.asks.put(asker_id, ask_by(asker_id, stage))
+  db.bottles.put("bottle", Bottle { ..anns_bottle(), place })
 }
 
 fn anns_bottle() -> Bottle {
@@ -100,4 +126,30 @@ test "only the asker retracts an ask, and only the owner declines it" {
   user_id = each("ann", "bo", "cy")
   expect is_allowed(user_id, db => db.asks.put("bo", ask_by("bo", :retracted))) == (user_id == "bo")
   expect is_allowed(user_id, db => db.asks.put("bo", ask_by("bo", :declined))) == (user_id == "ann")
+}
+
+test "only the owner promises a bottle, and only its two people call the swap off" {
+  user_id = each("ann", "bo", "cy")
+  expect is_allowed(user_id, db => force_promise(edit db, "bo")) == (user_id == "ann")
+  expect is_allowed_from(
+    promised_to_bo(),
+    user_id,
+    db => force_move(edit db, "bo", :called_off, :on_shelf),
+  ) == (user_id != "cy")
+}
+
+test "a bottle is promised to only one person" {
+  expect not is_allowed_from(promised_to_bo(), "ann", db => force_promise(edit db, "cy"))
+  expect not is_allowed_from(promised_to_bo(), "ann", db => db.bottles.put("bottle", anns_bottle()))
+  expect not is_allowed("ann", db => {
+    force_promise(edit db, "bo")
+    force_promise(edit db, "cy")
+  })
+}
+
+test "an accepted ask gets a code, which never changes" {
+  expect not is_allowed("ann", db => force_move(edit db, "bo", :promised, :promised_to("bo")))
+  expect not is_allowed_from(promised_to_bo(), "ann", db => db.codes.put("bo", Private("bo", Code {
+    text: "other",
+  })))
 }

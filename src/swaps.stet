@@ -1,8 +1,28 @@
-// Moving an ask along, whoever does it.
+// Moving an ask along, and what its two people share once it's accepted.
 import calls
-import server/backend { Tx }
+import server/backend { Tx, User }
+import server/private_rows { Private }
+import ./access
 import ./rows/asks { Ask, Stage }
+import ./rows/bottles { Bottle, Place }
+import ./rows/codes { Code }
 import ./state { State }
+
+// What each of the two takes to the counter.
+pub data Ticket { ask_id: Text, code: Text }
+
+// Returns none unless the swap is under way.
+pub fn ticket(db: State, user: User, ask_id: Str, ask: Ask) -> Ticket? {
+  if ask.stage is not :promised { return none }
+  Ticket { ask_id, code: try access.code(db, user, ask_id) }
+}
+
+// Either of the two can do this. The bottle goes back on the shelf, and its code stops working.
+export mutation call_off(user: User, edit db: State, edit tx: Tx, ask_id: Text) {
+  ask = access.own_swap(db, user, ask_id)
+  check_stage(ask, :promised)
+  advance(edit db, edit tx, ask_id, ask, :called_off)
+}
 
 // Refuses a step if the ask isn't where the person's screen showed it, and says what has happened.
 pub fn check_stage(ask: Ask, expected: Stage) {
@@ -10,11 +30,35 @@ pub fn check_stage(ask: Ask, expected: Stage) {
 }
 
 table what_happened(stage: Stage) -> Str {
-  :waiting   => "That ask hasn't been accepted."
-  :retracted => "That ask has been taken back."
-  :declined  => "That ask has been declined."
+  :waiting    => "That ask hasn't been accepted."
+  :retracted  => "That ask has been taken back."
+  :declined   => "That ask has been declined."
+  :promised   => "That ask has been accepted, and the bottle is on its way to the counter."
+  :called_off => "That swap has been called off."
 }
 
+// Moves an ask to its next stage, and its bottle with it.
 pub fn advance(edit db: State, edit tx: Tx, id: Str, ask: Ask, stage: Stage) {
   db.asks.put(id, Ask { ..ask, stage, changed_at: tx.now })
+  if bottles_new_place(id, stage) is some(place) {
+    db.bottles.put(ask.bottle_id, Bottle { ..access.any_bottle(db, ask.bottle_id), place })
+  }
+}
+
+fn bottles_new_place(ask_id: Str, stage: Stage) -> Place? {
+  match stage {
+    :promised => :promised_to(ask_id)
+    :called_off => :on_shelf
+    :waiting | :retracted | :declined => none
+  }
+}
+
+// Old codes are kept, so one that has been used or called off never comes to mean another swap.
+pub fn issue_code(edit db: State, ask_id: Str) {
+  var code = Code.random()
+  while db.codes.find(it => it.lookup, codes.lookup_key(code.text)) is not none {
+    code = Code.random()
+  }
+
+  db.codes.insert(ask_id, Private(ask_id, code))
 }

@@ -45,6 +45,7 @@ view MyBottles() at "/my-bottles" in Shell {
 
 table outcome(status: BottleStatus) -> Str {
   :on_shelf  => "On the shelf"
+  :promised  => "Promised"
   :withdrawn => "Withdrawn"
   :removed   => "Taken down by the counter"
 }

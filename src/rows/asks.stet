@@ -7,9 +7,13 @@ pub type Stage =
   | waiting
   | retracted  // The asker took it back before it was answered.
   | declined
+  | promised
+  | called_off  // One of the two changed their mind after it was accepted.
+
+pub fn Stage.holds_bottle(self) -> Bool { self is :promised }
 
 // After these the customer may ask again. A declined ask stays, so that nobody can pester an owner.
-pub fn Stage.is_let_go(self) -> Bool { self is :retracted }
+pub fn Stage.is_let_go(self) -> Bool { self is :retracted | :called_off }
 
 pub data Ask { bottle_id: Text, asker_id: Text, message: Note, stage: Stage, changed_at: Moment }
 

@@ -6,12 +6,17 @@ pub type Note = Text where it.char_count() <= 200, "Keep it to 200 characters."
 
 pub type Place =
   | on_shelf
+  | promised_to(ask_id: Text)
   | withdrawn  // Its owner has it back.
   | removed    // Staff took it down.
 
 pub data Bottle { owner_id: Text, shade_id: Text, note: Note, listed_at: Moment, place: Place }
 
 pub fn Bottle.check_on_shelf(self) {
+  if @place is :promised_to(_) {
+    fail calls.invalid("That bottle has already been promised to someone.")
+  }
+
   if @place is not :on_shelf { fail calls.invalid("That bottle is no longer on the shelf.") }
 }
 
