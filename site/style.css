@@ -18,6 +18,8 @@ main section { border-top: 1px solid var(--border) }
 .brand { font-family: var(--font-heading); font-size: 1.15rem; white-space: nowrap }
 svg.logo { width: 2.4rem; height: 1.3rem; flex: none }
 .account { display: flex; text-decoration: none }
+.shell nav a { position: relative }
+.to-do { position: absolute; top: -0.2rem; right: -0.1rem; min-width: 1.1rem; padding-inline: 0.3rem; border-radius: 1rem; background: var(--primary); color: var(--primary-foreground); font-size: 0.7rem; font-weight: 700; line-height: 1.1rem; text-align: center }
 .staff-nav { display: flex; gap: 0.25rem }
 .staff-nav a { padding: 0.35rem 0.9rem; border-radius: 2rem; color: var(--muted-foreground); text-decoration: none }
 .staff-nav a[aria-current] { background: var(--selected); color: var(--primary-text); font-weight: 600 }
@@ -42,6 +44,9 @@ main header > input[type=search] { flex: 0 1 18rem; width: 18rem }
 .swap-cards { display: grid; gap: 1rem; padding: 0; list-style: none }
 .swap-cards:empty { display: none }
 .swap-cards > li { display: grid; grid-template-columns: minmax(0, 2fr) minmax(0, 3fr); align-items: start; gap: 1rem 2rem }
+.swap-cards .stack { --gap: 0.5rem }
+.waiting { display: flex; flex-wrap: wrap; align-items: center; justify-content: end; gap: 0.5rem; padding: 0.7rem 1rem; border: 1px solid var(--border); border-radius: var(--radius) }
+.waiting > div { display: grid; flex: 1 1 12rem; overflow-wrap: anywhere }
 .outcome { text-align: end }
 @media (max-width: 46rem) { .swap-cards > li { grid-template-columns: minmax(0, 1fr) } }
 

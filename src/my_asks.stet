@@ -17,7 +17,6 @@ pub type AskStatus =
 
 pub data OwnAsk {
   key id: Text,
-  bottle_id: Text,
   shade: ShadeLabel,
   status: AskStatus,
   since: Moment,
@@ -29,11 +28,15 @@ export query list(user: User, db: State) -> List<OwnAsk> {
   access.own_asks(db, user).reversed().filter_map(((id, saved)) => shown(db, user, id, saved))
 }
 
-pub fn shown(db: State, user: User, id: Str, saved: Ask) -> OwnAsk? {
+pub fn for_bottle(db: State, user: User, bottle_id: Str) -> OwnAsk? {
+  (id, saved) = try access.standing_ask(db, user, bottle_id)
+  shown(db, user, id, saved)
+}
+
+fn shown(db: State, user: User, id: Str, saved: Ask) -> OwnAsk? {
   bottle = access.any_bottle(db, saved.bottle_id)
   OwnAsk {
     id,
-    bottle_id: saved.bottle_id,
     shade: catalog.label(db, bottle.shade_id),
     status: try status_of(saved, bottle),
     since: saved.changed_at,

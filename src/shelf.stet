@@ -3,6 +3,7 @@ import server/backend { Staff, User }
 import ./access
 import ./catalog { ShadeLabel }
 import ./matching { Twins, score_by_the_brief }
+import ./my_asks { OwnAsk }
 import ./rows/bottles { Bottle }
 import ./state { State }
 
@@ -13,13 +14,20 @@ pub data Listing {
   listed_at: Moment,
   score: Int,
   is_my_shade: Bool,
+  has_asked: Bool,
 }
 
 // `count` of the people in a score wear this one of the viewer's shades.
 pub data Link { shade: ShadeLabel, count: Int }
 
 // `listing` is none for the viewer's own bottle, and for one that has left the shelf.
-pub data BottlePage { shade: ShadeLabel, is_mine: Bool, listing: Listing?, links: List<Link> }
+pub data BottlePage {
+  shade: ShadeLabel,
+  is_mine: Bool,
+  listing: Listing?,
+  links: List<Link>,
+  ask: OwnAsk?,
+}
 
 // Gives the viewer's own shades first, then the highest scores, and then the newest.
 export query list(user: User, db: State) -> List<Listing> {
@@ -32,7 +40,8 @@ export query list(user: User, db: State) -> List<Listing> {
   for (id, saved) in access.offered_bottles(db, user) {
     invariant every listing in listings { is_scored_right(db, user.id, listing) }
 
-    listings.push(listing_of(db, twins, own_shades, id, saved))
+    prove twins.score(saved) == score_by_the_brief(db, user.id, saved)
+    listings.push(listing_of(db, user, twins, own_shades, id, saved))
   }
 
   listings.reverse()
@@ -44,8 +53,9 @@ export query bottle(user: User, db: State, id: Text) -> BottlePage {
 
   saved = access.any_bottle(db, id)
   (shade, is_mine) = (catalog.label(db, saved.shade_id), access.owns(user, saved))
+  ask = my_asks.for_bottle(db, user, id)
   if not access.is_offered_to(user, saved) {
-    return BottlePage { shade, is_mine, listing: none, links: [] }
+    return BottlePage { shade, is_mine, listing: none, links: [], ask }
   }
 
   (twins, own_shades) = (matching.twins_of(db, user.id), access.own_shades(db, user))
@@ -57,8 +67,9 @@ export query bottle(user: User, db: State, id: Text) -> BottlePage {
   BottlePage {
     shade,
     is_mine,
-    listing: listing_of(db, twins, own_shades, id, saved),
+    listing: listing_of(db, user, twins, own_shades, id, saved),
     links: links.filter(link => link.count > 0).sorted_by(link => -link.count),
+    ask,
   }
 }
 
@@ -69,7 +80,16 @@ export mutation take_down(_: Staff, edit db: State, id: Text) {
   db.bottles.put(id, Bottle { ..saved, place: :removed })
 }
 
-fn listing_of(db: State, twins: Twins, own_shades: [Text], id: Str, saved: Bottle) -> Listing {
+fn listing_of(
+  db: State,
+  user: User,
+  twins: Twins,
+  own_shades: [Text],
+  id: Str,
+  saved: Bottle,
+) -> Listing {
+  claim if succeeds { result.id == id and result.score == twins.score(saved) }
+
   Listing {
     id,
     shade: catalog.label(db, saved.shade_id),
@@ -77,6 +97,7 @@ fn listing_of(db: State, twins: Twins, own_shades: [Text], id: Str, saved: Bottl
     listed_at: saved.listed_at,
     score: twins.score(saved),
     is_my_shade: own_shades.has(saved.shade_id),
+    has_asked: access.standing_ask(db, user, id) is not none,
   }
 }
 

@@ -1,5 +1,6 @@
 import tasks
-import server/scenarios { TestClient, kill, start }
+import test_tabs { css }
+import server/scenarios { TestClient, becomes_true, kill, start, wait }
 import ./account { joined }
 import ./catalog { stock_catalog }
 import ./main { play }
@@ -7,7 +8,7 @@ import ./my_asks { asked, statuses }
 import ./my_bottles { listed }
 import ./shelf
 
-with scenarios
+with scenarios, test_tabs
 
 // Ann has listed a bottle of Sand, and Bo and Cy have asked for it.
 pub data Rivals {
@@ -123,5 +124,85 @@ test "an acceptance is saved once through a crash, and its code outlasts a resta
     kill()
     start([])
     expect code is not none and askers_code(bo) == code and statuses(cy) == [:in_line]
+  })
+}
+
+// ## Through the page
+
+test "a customer asks, the owner accepts, and both screens show the same code" {
+  play(() => {
+    (ann, bo) = (joined("ann"), joined("bo"))
+    bottle = listed(ann, stock_catalog().sand)
+    (owner, asker) = (ann.open_tab("/my-bottles"), bo.open_tab("/bottles/{bottle}"))
+    expect owner.count(css(".to-do")) == 0
+    asker.type("A line for the owner (optional)", "Please!")
+    asker.click("Ask for this bottle")
+    expect asker.is_visible("Waiting for the owner's answer")
+    asker.click("Shelf")
+    expect asker.texts(css(".badge")) == ["Asked"]
+    asker.click("My asks")
+
+    expect becomes_true(5s, () => owner.texts(css(".message")) == ["“Please!”"])
+    expect owner.is_visible("1 customer is asking") and owner.texts(css(".to-do")) == ["1"]
+    wait(1s)
+    owner.click("Accept ask 1 for Sand")
+    code = owners_code(ann) else "none"
+    expect owner.texts(css(".code")) == [code]
+    expect becomes_true(5s, () => asker.texts(css(".code")) == [code])
+    expect asker.texts(css(".to-do")) == ["1"] and owner.has_text(css(".instructions"), "Bring")
+  })
+}
+
+test "the others stay in line, and are back to waiting when the swap is called off" {
+  play(() => {
+    Rivals { ann, bo, cy, bos_ask, .. } = rivals()
+    ann.send(Server.my_bottles.accept(bos_ask))
+    (bos_tab, cys_tab) = (bo.open_tab("/my-asks"), cy.open_tab("/my-asks"))
+    expect cys_tab.has_text(css(".progress"), "still in line")
+      and cys_tab.count(css(".code, .to-do")) == 0
+
+    bos_tab.click("Call off the swap of Sand")
+    bos_tab.click("Call it off")
+    expect bos_tab.texts(css(".outcome")) == ["Called off"] and bos_tab.count(css(".code")) == 0
+    expect becomes_true(5s, () => cys_tab.is_visible("Waiting for the owner's answer"))
+    wait(1s)
+    cys_tab.click("Take back the ask for Sand")
+    expect cys_tab.has_text(css("main"), "You aren't waiting for anything.")
+  })
+}
+
+test "an owner declines the ask that they pressed" {
+  play(() => {
+    Rivals { ann, bo, cy, .. } = rivals()
+    tab = ann.open_tab("/my-bottles")
+    expect tab.is_visible("2 customers are asking")
+    tab.click("Decline ask 2 for Sand")
+    tab.click(css("dialog button", text: "Decline"))
+    expect tab.texts(css(".message")) == ["“It's my summer shade”"] and statuses(bo) == [:waiting]
+    expect cy.open_tab("/my-asks").texts(css(".outcome")) == ["The owner declined"]
+  })
+}
+
+test "an owner whose screen is behind is told that the bottle is already promised" {
+  play(() => {
+    Rivals { ann, cy, bos_ask, .. } = rivals()
+    tab = ann.open_tab("/my-bottles")
+    tab.set_network(:late_request(2s))
+    tab.click("Accept ask 2 for Sand")
+    ann.send(Server.my_bottles.accept(bos_ask))
+    expect becomes_true(10s, () => tab.has_text(css("body"), "already been promised to someone"))
+    expect statuses(cy) == [:in_line]
+  })
+}
+
+test "an owner sees their code, whatever the network does to their acceptance" {
+  play(() => {
+    Rivals { ann, bo, .. } = rivals()
+    tab = ann.open_tab("/my-bottles")
+    tab.set_network(each(:lost_request(1), :lost_reply(1), :repeat(5s)))
+    tab.click("Accept ask 1 for Sand")
+    wait(45s)
+    expect tab.texts(css(".code")) == [askers_code(bo) else "none"]
+    expect not tab.has_text(css("body"), "That ask")
   })
 }

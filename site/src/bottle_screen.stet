@@ -5,8 +5,10 @@ import widgets/dialog
 import widgets/relative_time { RelativeTime }
 import ../../share/tones { Swatch }
 import ../../src/account
+import ../../src/my_asks
 import ../../src/shelf { Link, Listing }
 import ./layout { Shell }
+import ./my_asks_screen { AskProgress }
 import ./swatches { BottlePicture, Dot }
 
 view BottleScreen(id: Text) at "/bottles/{id}" in Shell {
@@ -31,7 +33,11 @@ view BottleScreen(id: Text) at "/bottles/{id}" in Shell {
       if @page.listing is some(listing) {
         if not listing.note.is_blank() { <p>"“{listing.note}”"</p> }
         <Evidence listing={listing} links={@page.links}/>
-        if @is_staff { <TakeDownButton id={id}/> }
+      }
+      if @page.ask is some(ask) {
+        <AskProgress ask={ask}/>
+      } else if @page.listing is not none {
+        <AskForm bottle_id={id}/>
       } else if @page.is_mine {
         <p class="alert">
           <span>"This one is yours. " <a href="/my-bottles">"Go to my bottles"</a></span>
@@ -39,8 +45,28 @@ view BottleScreen(id: Text) at "/bottles/{id}" in Shell {
       } else {
         <p class="alert">"This bottle is no longer on the shelf."</p>
       }
+      if @is_staff and @page.listing is not none { <TakeDownButton id={id}/> }
     </div>
   </div>
+}
+
+view AskForm(bottle_id: Str) {
+  <form
+    on.submit={
+      _ = await Server.my_asks.ask(bottle_id, form)
+      form.reset()
+    }
+  >
+    <label>
+      "A line for the owner (optional)"
+      <input
+        name="message"
+        autocomplete="off"
+        placeholder="They won't see your name or your shades"
+      />
+    </label>
+    <button class="primary">"Ask for this bottle"</button>
+  </form>
 }
 
 view Evidence(listing: Listing, links: [Link]) {

@@ -6,7 +6,10 @@ import router
 import widgets/dialog
 import widgets/toasts
 import ../../src/account
+import ../../src/my_asks
+import ../../src/my_bottles
 import ./sign_in { SignInAgain }
+import ./to_do
 
 // Goes around every screen.
 pub view Layout(children: view()) {
@@ -29,6 +32,8 @@ pub view Narrow(children: view()) in Layout { <main class="flow narrow">children
 pub view Shell(children: view()) in Layout {
   live name = await Server.account.my_name()
   live is_staff = await Server.account.is_staff()
+  live bottles = await Server.my_bottles.list()
+  live asks = await Server.my_asks.list()
   live section = router.segments().first() else ""
 
   task live { await Server.follow_changes() }
@@ -45,6 +50,11 @@ pub view Shell(children: view()) in Layout {
         </NavLink>
         <NavLink href="/my-bottles" is_current={@section == "my-bottles"}>
           <Icon name={icons.milk}/>"My bottles"
+          <Count count={@bottles.count(bottle => to_do.needs_owner(bottle))}/>
+        </NavLink>
+        <NavLink href="/my-asks" is_current={@section == "my-asks"}>
+          <Icon name={icons.ticket}/>"My asks"
+          <Count count={@asks.count(ask => to_do.needs_asker(ask))}/>
         </NavLink>
         if @is_staff {
           <NavLink href="/catalog" is_current={@section is "catalog" | "people"}>
@@ -81,6 +91,12 @@ view NavLink(is_current: Bool, children: view(), ...a) {
   <a aria-current={if is_current { "page" }} ...>
     children()
   </a>
+}
+
+view Count(count: Int) {
+  if count > 0 {
+    <span class="to-do" role="img" aria-label="{count} waiting for you">"{count}"</span>
+  }
 }
 
 pub view Logo() {

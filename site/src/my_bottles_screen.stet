@@ -3,16 +3,19 @@ import icons { Icon }
 import widgets/dialog
 import widgets/relative_time { RelativeTime }
 import ../../src/catalog
-import ../../src/my_bottles { BottleStatus, OwnBottle }
+import ../../src/my_bottles { BottleStatus, OwnBottle, ReceivedAsk }
 import ./layout { Shell }
 import ./new_bottle { NewBottle }
+import ./to_do { needs_owner }
 import ./swatches { BottleHeading, PastRow }
+import ./ticket { TicketCard }
 
 view MyBottles() at "/my-bottles" in Shell {
   live bottles = await Server.my_bottles.list()
   live products = await Server.catalog.list()
-  live current = @bottles.filter(bottle => bottle.status is :on_shelf)
-  live past = @bottles.filter(bottle => bottle.status is not :on_shelf)
+  live current =
+    @bottles.filter(bottle => is_open(bottle)).sorted_by(bottle => not needs_owner(bottle))
+  live past = @bottles.filter(bottle => not is_open(bottle))
   var is_adding = false
 
   <title>"My bottles"</title>
@@ -43,6 +46,8 @@ view MyBottles() at "/my-bottles" in Shell {
   }
 }
 
+fn is_open(bottle: OwnBottle) -> Bool { bottle.status is :on_shelf or bottle.ticket is not none }
+
 table outcome(status: BottleStatus) -> Str {
   :on_shelf  => "On the shelf"
   :promised  => "Promised"
@@ -57,9 +62,57 @@ view BottleCard(bottle: OwnBottle) {
       <p class="muted">"Listed " <RelativeTime at={bottle.listed_at} is_past={true}/></p>
     </BottleHeading>
     <div class="stack">
-      <WithdrawButton bottle={bottle}/>
+      if bottle.ticket is some(ticket) {
+        <TicketCard ticket={ticket} side={:giving} shade_name={bottle.shade.name}/>
+      } else {
+        <p class="ask-count">
+          if bottle.asks.is_empty() {
+            <span class="muted">"On the shelf. Nobody has asked for it yet."</span>
+          } else {
+            <b>{bottle.asks.size.with_noun("customer is asking", "customers are asking")}</b>
+          }
+        </p>
+        for i, ask in bottle.asks {
+          <AskRow ask={ask} name="ask {i + 1} for {bottle.shade.name}"/>
+        }
+        <WithdrawButton bottle={bottle}/>
+      }
     </div>
   </li>
+}
+
+view AskRow(ask: ReceivedAsk, name: Str) {
+  <div class="waiting">
+    <div>
+      <span class="message">
+        if ask.message.is_blank() { "No message" } else { "“{ask.message}”" }
+      </span>
+      <small class="muted">"Asked " <RelativeTime at={ask.asked_at} is_past={true}/></small>
+    </div>
+    <button
+      class="ghost small"
+      aria-label="Decline {name}"
+      on.click={
+        if await dialog.confirm(
+          "Decline this ask?",
+          detail: "They won't be able to ask for this bottle again.",
+          accept: "Decline",
+          is_destructive: true,
+        ) {
+          await Server.my_bottles.decline(ask.id)
+        }
+      }
+    >
+      "Decline"
+    </button>
+    <button
+      class="primary small"
+      aria-label="Accept {name}"
+      on.click={await Server.my_bottles.accept(ask.id)}
+    >
+      "Accept"
+    </button>
+  </div>
 }
 
 view WithdrawButton(bottle: OwnBottle) {

@@ -100,6 +100,7 @@ view Card(listing: Listing) {
       }
       <p class="product muted">{listing.shade.product}</p>
       <div class="badges">
+        if listing.has_asked { <span class="badge">"Asked"</span> }
         if listing.is_my_shade { <span class="badge success">"Your shade"</span> }
       </div>
     </a>

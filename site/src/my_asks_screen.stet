@@ -1,0 +1,74 @@
+// The bottles that a customer has asked for.
+import widgets/relative_time { RelativeTime }
+import ../../src/my_asks { AskStatus, OwnAsk }
+import ./layout { Shell }
+import ./swatches { BottleHeading, PastRow }
+import ./ticket { TicketCard }
+
+view MyAsks() at "/my-asks" in Shell {
+  live asks = await Server.my_asks.list()
+  live current = @asks.filter(ask => is_open(ask)).sorted_by(ask => ask.ticket is none)
+  live past = @asks.filter(ask => not is_open(ask))
+
+  <title>"My asks"</title>
+  <hgroup>
+    <h1>"My asks"</h1><p>"When an owner says yes, your code for the counter appears here."</p>
+  </hgroup>
+  if @current.is_empty() {
+    <p class="empty">
+      <span>"You aren't waiting for anything. " <a href="/">"Browse the shelf"</a></span>
+    </p>
+  }
+  <ul class="swap-cards">
+    for ask in @current {
+      <li class="card">
+        <BottleHeading shade={ask.shade}/>
+        <div class="stack"><AskProgress ask={ask}/></div>
+      </li>
+    }
+  </ul>
+  if not @past.is_empty() {
+    <section>
+      <h2>"Earlier"</h2>
+      <ul class="list">
+        for ask in @past {
+          <PastRow shade={ask.shade} outcome={outcome(ask.status)}/>
+        }
+      </ul>
+    </section>
+  }
+}
+
+fn is_open(ask: OwnAsk) -> Bool { ask.ticket is not none or ask.status is :waiting | :in_line }
+
+table outcome(status: AskStatus) -> Str {
+  :waiting    => "Waiting for the owner's answer"
+  :in_line    => "It's promised to someone else. You're still in line if that falls through."
+  :promised   => "Promised to you"
+  :gone       => "No longer available"
+  :declined   => "The owner declined"
+  :called_off => "Called off"
+}
+
+// Where an ask stands, and what its asker can do about it.
+pub view AskProgress(ask: OwnAsk) {
+  if ask.ticket is some(ticket) {
+    <TicketCard ticket={ticket} side={:getting} shade_name={ask.shade.name}/>
+  } else if is_open(ask) {
+    <div class="waiting">
+      <div>
+        <b class="progress">{outcome(ask.status)}</b>
+        <small class="muted">"You asked " <RelativeTime at={ask.since} is_past={true}/></small>
+      </div>
+      <button
+        class="small"
+        aria-label="Take back the ask for {ask.shade.name}"
+        on.click={await Server.my_asks.retract(ask.id)}
+      >
+        "Take back"
+      </button>
+    </div>
+  } else {
+    <p class="alert">{outcome(ask.status)}</p>
+  }
+}

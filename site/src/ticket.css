@@ -1,0 +1,8 @@
+.ticket { display: grid; grid-template-columns: auto 1fr; align-items: center; gap: 1rem 1.25rem; padding: 1.1rem 1.25rem; border-radius: var(--radius); background: var(--blush) }
+.stub { display: grid; align-content: center; align-self: stretch; padding-inline-end: 1.25rem; border-inline-end: 2px dashed var(--accent) }
+.code { color: var(--primary-text); font-family: ui-monospace, "Liberation Mono", monospace; font-size: 2rem; letter-spacing: 0.05em; line-height: 1.2; white-space: nowrap }
+
+@media (max-width: 62rem) {
+  .ticket { grid-template-columns: 1fr }
+  .stub { padding: 0 0 0.75rem; border-inline-end: 0; border-bottom: 2px dashed var(--accent); text-align: center }
+}
