@@ -1,10 +1,11 @@
 // Who may see and do what. Queries and mutations get their rows from these functions, and don't
 // test the user themselves.
 import calls
-import server/backend { User }
+import server/backend { Staff, User }
 import server/private_rows
 import ./rows/asks { Ask }
 import ./rows/bottles { Bottle }
+import ./rows/codes
 import ./state { State }
 
 // ## Shades
@@ -114,4 +115,10 @@ pub fn code(db: State, user: User, ask_id: Str) -> Text? {
   if not is_party_to(db, user, try db.asks.get(ask_id)) { return none }
   stored = try db.codes.get(ask_id)
   stored.read(private_rows.read_as(ask_id))?.text
+}
+
+// Staff can try a code that they've been shown, but can't read one.
+pub fn swap_with_code(db: State, _staff: Staff, typed: Str) -> (Text, Ask)? {
+  (ask_id, _) = try db.codes.find(it => it.lookup, codes.lookup_key(typed))
+  (ask_id, try db.asks.get(ask_id))
 }

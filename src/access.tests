@@ -1,5 +1,5 @@
 import server/access_test { Customer }
-import server/scenarios { anonymous }
+import server/scenarios { TestClient, anonymous }
 import server/two_worlds
 import ./account { joined, signed_in }
 import ./catalog { ProductDetails, ShadeDetails }
@@ -7,8 +7,10 @@ import ./main { play }
 import ./my_asks { asked }
 import ./my_bottles { listed }
 import ./people { invited }
+import ./swaps { askers_code }
 import ./my_shades
 import ./shelf
+import ./counter
 
 // This fails if a user can see or change what's another's, or use what's only for staff. It finds
 // each export by itself, so only what's meant to be shared is listed.
@@ -52,24 +54,38 @@ fn set_up_users(name: Str) -> Customer {
   expect signed_out.post("/_calls/sign_out", "").status() == 204
   ((clerk, _), (leaver, leaver_id)) =
     (invited("clerk-{name}", :staff), invited("left-{name}", :staff))
-  product_id = admin.send(Server.catalog.add_product(ProductDetails { brand: name, name: "Silk" }))
-  shade_id =
-    admin.send(Server.catalog.add_shade(product_id, ShadeDetails { name, swatch: "#e3bd97" }))
-  user.send(Server.my_shades.set_worn(shade_id, true))
-  bottle_id = listed(user, shade_id, "{name}'s note")
-  _ = asked(clerk, bottle_id, "{name}'s message")
-  _ = asked(user, listed(clerk, shade_id))
-  clerk.send(Server.my_bottles.accept(asked(user, listed(clerk, shade_id))))
-  admin.send(Server.shelf.take_down(listed(user, shade_id)))
+  set_up_swaps(name, user, clerk, admin)
   Customer {
     people: [user],
     staff: [copy admin, copy clerk],  // They may see every user's data.
     staff_only: [
       "/_calls/people/*",
+      "/_calls/counter/*",
       "/_calls/shelf/take_down",
       "/_calls/catalog/* except /_calls/catalog/list /_calls/catalog/product",
     ],
     refused: [(signed_out, "/_calls/account/my_name"), (clerk, only_for_admins)],
     leavers: [(leaver, admin.new_call(Server.people.set_disabled(leaver_id, true)))],
   }
+}
+
+// Uses each export that needs a row at some stage, so that the test can see how it's called.
+fn set_up_swaps(name: Str, user: TestClient, clerk: TestClient, admin: TestClient) {
+  product_id = admin.send(Server.catalog.add_product(ProductDetails { brand: name, name: "Silk" }))
+  details = ShadeDetails { name, swatch: "#e3bd97" }
+  shade_id = admin.send(Server.catalog.add_shade(product_id, details))
+  user.send(Server.my_shades.set_worn(shade_id, true))
+  _ = asked(clerk, listed(user, shade_id, "{name}'s note"), "{name}'s message")
+  _ = asked(user, listed(clerk, shade_id))
+  admin.send(Server.shelf.take_down(listed(user, shade_id)))
+
+  var codes = List<Text>()
+  for _ in 0..3 {
+    clerk.send(Server.my_bottles.accept(asked(user, listed(clerk, shade_id))))
+    codes.push(askers_code(user) else panic("accepting gives a code"))
+  }
+
+  admin.send(Server.counter.turn_away(codes[0]))
+  admin.send(Server.counter.check_in(codes[1]))
+  admin.send(Server.counter.hand_over(codes[1]))
 }

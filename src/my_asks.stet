@@ -14,6 +14,10 @@ pub type AskStatus =
   | declined
   | promised
   | called_off
+  | turned_away
+  | at_counter
+  | returned
+  | collected
 
 pub data OwnAsk {
   key id: Text,
@@ -38,23 +42,27 @@ fn shown(db: State, user: User, id: Str, saved: Ask) -> OwnAsk? {
   OwnAsk {
     id,
     shade: catalog.label(db, bottle.shade_id),
-    status: try status_of(saved, bottle),
+    status: try status_of(db, saved, bottle),
     since: saved.changed_at,
     ticket: swaps.ticket(db, user, id, saved),
   }
 }
 
-fn status_of(saved: Ask, bottle: Bottle) -> AskStatus? {
+fn status_of(db: State, saved: Ask, bottle: Bottle) -> AskStatus? {
   match saved.stage {
     :waiting => match bottle.place {
       :on_shelf => :waiting
-      :promised_to(_) => :in_line
-      :withdrawn | :removed => :gone
+      :promised_to(other_id) if db.asks.get(other_id)?.stage == some(:promised) => :in_line
+      else => :gone
     }
     :retracted => none
     :declined => :declined
     :promised => :promised
     :called_off => :called_off
+    :turned_away => :turned_away
+    :at_counter => :at_counter
+    :returned => :returned
+    :collected => :collected
   }
 }
 

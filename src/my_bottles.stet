@@ -3,12 +3,22 @@ import calls
 import server/backend { Tx, User }
 import ./access
 import ./catalog { ShadeLabel }
+import ./rows/asks { Stage }
 import ./rows/bottles { Bottle }
 import ./state { State }
 import ./swaps { Ticket }
 
 pub type Note = bottles.Note
-pub type BottleStatus = on_shelf | promised | withdrawn | removed
+
+pub type BottleStatus =
+  | on_shelf
+  | promised
+  | at_counter
+  | collected
+  | returned
+  | turned_away
+  | withdrawn
+  | removed
 
 // An ask as the owner sees it, which doesn't say who it's from.
 pub data ReceivedAsk { key id: Text, message: Text, asked_at: Moment }
@@ -33,29 +43,32 @@ export query list(user: User, db: State) -> List<OwnBottle> {
 }
 
 fn shown(db: State, user: User, id: Str, bottle: Bottle) -> OwnBottle {
-  asks = access.asks_received(db, user, id)
-  waiting = asks.filter(((_, ask)) => ask.stage is :waiting)
+  received = access.asks_received(db, user, id)
+  waiting = received.filter(((_, ask)) => ask.stage is :waiting)
   OwnBottle {
     id,
     shade: catalog.label(db, bottle.shade_id),
     note: bottle.note,
     listed_at: bottle.listed_at,
-    status: status_of(bottle),
+    status: status_of(bottle, received.map(((_, ask)) => ask.stage)),
     asks: waiting.map(((ask_id, ask)) => ReceivedAsk {
       id: ask_id,
       message: ask.message,
       asked_at: ask.changed_at,
     }),
-    ticket: asks.filter_map(((ask_id, ask)) => swaps.ticket(db, user, ask_id, ask)).first(),
+    ticket: received.filter_map(((ask_id, ask)) => swaps.ticket(db, user, ask_id, ask)).first(),
   }
 }
 
-fn status_of(bottle: Bottle) -> BottleStatus {
+// `stages` are those of all the bottle's asks. At most one of them has got as far as the counter.
+fn status_of(bottle: Bottle, stages: [Stage]) -> BottleStatus {
   match bottle.place {
     :on_shelf => :on_shelf
+    :promised_to(_) if stages.has(:collected) => :collected
+    :promised_to(_) if stages.has(:at_counter) => :at_counter
     :promised_to(_) => :promised
-    :withdrawn => :withdrawn
-    :removed => :removed
+    :withdrawn => if stages.has(:returned) { :returned } else { :withdrawn }
+    :removed => if stages.has(:turned_away) { :turned_away } else { :removed }
   }
 }
 

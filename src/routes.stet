@@ -4,6 +4,7 @@ import server/http
 import ./account
 import ./account_mail
 import ./catalog
+import ./counter
 import ./my_asks
 import ./my_bottles
 import ./my_shades
@@ -24,6 +25,7 @@ pub fn config() -> http.Config {
 pub fn add(edit router: backend.Router) {
   account.add_routes(edit router)
   catalog.add_routes(edit router)
+  counter.add_routes(edit router)
   my_asks.add_routes(edit router)
   my_bottles.add_routes(edit router)
   my_shades.add_routes(edit router)

@@ -21,6 +21,8 @@ pub fn bottle_may_move(db: State, actor: Actor, before: Bottle?, after: Bottle?)
     (:on_shelf, :removed) => actor.is_staff
     (:on_shelf, :promised_to(ask_id)) => db.asks.get(ask_id)?.stage == some(:promised)
     (:promised_to(ask_id), :on_shelf) => db.asks.get(ask_id)?.stage == some(:called_off)
+    (:promised_to(ask_id), :withdrawn) => db.asks.get(ask_id)?.stage == some(:returned)
+    (:promised_to(ask_id), :removed) => db.asks.get(ask_id)?.stage == some(:turned_away)
     (from, to) => from == to
   }
 }
@@ -43,13 +45,18 @@ pub fn ask_stays_itself(db: State, actor: Actor, before: Ask?, after: Ask?) -> B
 pub fn ask_may_move(db: State, actor: Actor, before: Ask?, after: Ask?) -> Bool {
   (some(earlier), some(ask)) = (before, after) else return true
   is_owner = db.bottles.get(ask.bottle_id)?.owner_id == actor.id
-  may_move(earlier.stage, ask.stage, ask.asker_id == actor.id, is_owner)
+  may_move(earlier.stage, ask.stage, ask.asker_id == actor.id, is_owner, actor.is_staff)
 }
 
-table may_move(from: Stage, to: Stage, is_asker: Bool, is_owner: Bool) -> Bool {
-  :waiting  | :retracted             | true | _    => true
-  :waiting  | :declined or :promised | _    | true => true
-  :promised | :called_off            | true | _    => true
-  :promised | :called_off            | _    | true => true
-  _         | _                      | _    | _    => false
+table may_move(from: Stage, to: Stage, is_asker: Bool, is_owner: Bool, is_staff: Bool) -> Bool {
+  :waiting    | :retracted              | true                 | _    | _    => true
+  :waiting    | :declined or :promised  | _                    | true | _    => true
+  :promised   | :called_off             | true                 | _    | _    => true
+  :promised   | :called_off             | _                    | true | _    => true
+  :promised   | :called_off or :turned_away or :at_counter | _ | _    | true => true
+  :at_counter | :returned or :collected | _                    | _    | true => true
+  _           | _                       | _                    | _    | _    => false
 }
+
+// A collected bottle can't be given out again, whoever tries.
+claim every to: Stage { not may_move(:collected, to, true, true, true) }

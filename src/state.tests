@@ -153,3 +153,26 @@ test "an accepted ask gets a code, which never changes" {
     text: "other",
   })))
 }
+
+test "only staff record what happens at the counter, one step at a time" {
+  (staff, user_id) = (Role.staff.rank(), each("ann", "bo"))
+  var db = promised_to_bo()
+  expect not is_allowed_from(
+    db,
+    "sam",
+    staff,
+    next => next.asks.put("bo", ask_by("bo", :collected)),
+  )
+  for stage in [Stage.at_counter, Stage.collected] {
+    expect not is_allowed_from(db, user_id, next => next.asks.put("bo", ask_by("bo", stage)))
+    expect is_allowed_from(db, "sam", staff, next => next.asks.put("bo", ask_by("bo", stage)))
+    db.asks.put("bo", ask_by("bo", stage))
+  }
+
+  expect not is_allowed_from(
+    db,
+    "sam",
+    staff,
+    next => force_move(edit next, "bo", :called_off, :on_shelf),
+  )
+}

@@ -9,12 +9,16 @@ import ./rows/codes { Code }
 import ./state { State }
 
 // What each of the two takes to the counter.
-pub data Ticket { ask_id: Text, code: Text }
+pub data Ticket { ask_id: Text, code: Text, is_at_counter: Bool }
 
 // Returns none unless the swap is under way.
 pub fn ticket(db: State, user: User, ask_id: Str, ask: Ask) -> Ticket? {
-  if ask.stage is not :promised { return none }
-  Ticket { ask_id, code: try access.code(db, user, ask_id) }
+  if ask.stage is not :promised | :at_counter { return none }
+  Ticket {
+    ask_id,
+    code: try access.code(db, user, ask_id),
+    is_at_counter: ask.stage is :at_counter,
+  }
 }
 
 // Either of the two can do this. The bottle goes back on the shelf, and its code stops working.
@@ -30,11 +34,15 @@ pub fn check_stage(ask: Ask, expected: Stage) {
 }
 
 table what_happened(stage: Stage) -> Str {
-  :waiting    => "That ask hasn't been accepted."
-  :retracted  => "That ask has been taken back."
-  :declined   => "That ask has been declined."
-  :promised   => "That ask has been accepted, and the bottle is on its way to the counter."
-  :called_off => "That swap has been called off."
+  :waiting     => "That ask hasn't been accepted."
+  :retracted   => "That ask has been taken back."
+  :declined    => "That ask has been declined."
+  :promised    => "That ask has been accepted, and the bottle is on its way to the counter."
+  :called_off  => "That swap has been called off."
+  :turned_away => "That bottle was turned away at the counter."
+  :at_counter  => "That bottle is already at the counter."
+  :returned    => "That bottle wasn't collected, and has gone back to its owner."
+  :collected   => "That bottle has already been collected."
 }
 
 // Moves an ask to its next stage, and its bottle with it.
@@ -49,7 +57,9 @@ fn bottles_new_place(ask_id: Str, stage: Stage) -> Place? {
   match stage {
     :promised => :promised_to(ask_id)
     :called_off => :on_shelf
-    :waiting | :retracted | :declined => none
+    :returned => :withdrawn
+    :turned_away => :removed
+    :waiting | :retracted | :declined | :at_counter | :collected => none
   }
 }
 

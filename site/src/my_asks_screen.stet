@@ -42,12 +42,16 @@ view MyAsks() at "/my-asks" in Shell {
 fn is_open(ask: OwnAsk) -> Bool { ask.ticket is not none or ask.status is :waiting | :in_line }
 
 table outcome(status: AskStatus) -> Str {
-  :waiting    => "Waiting for the owner's answer"
-  :in_line    => "It's promised to someone else. You're still in line if that falls through."
-  :promised   => "Promised to you"
-  :gone       => "No longer available"
-  :declined   => "The owner declined"
-  :called_off => "Called off"
+  :waiting     => "Waiting for the owner's answer"
+  :in_line     => "It's promised to someone else. You're still in line if that falls through."
+  :promised    => "Promised to you"
+  :gone        => "No longer available"
+  :declined    => "The owner declined"
+  :called_off  => "Called off"
+  :turned_away => "The bottle didn't pass the counter's check"
+  :at_counter  => "Ready to collect"
+  :returned    => "Not collected in time"
+  :collected   => "Collected"
 }
 
 // Where an ask stands, and what its asker can do about it.

@@ -49,10 +49,14 @@ view MyBottles() at "/my-bottles" in Shell {
 fn is_open(bottle: OwnBottle) -> Bool { bottle.status is :on_shelf or bottle.ticket is not none }
 
 table outcome(status: BottleStatus) -> Str {
-  :on_shelf  => "On the shelf"
-  :promised  => "Promised"
-  :withdrawn => "Withdrawn"
-  :removed   => "Taken down by the counter"
+  :on_shelf    => "On the shelf"
+  :promised    => "Promised"
+  :at_counter  => "At the counter"
+  :collected   => "Found a new home"
+  :returned    => "Not collected. Ask for it back at the counter."
+  :turned_away => "Didn't pass the counter's check"
+  :withdrawn   => "Withdrawn"
+  :removed     => "Taken down by the counter"
 }
 
 view BottleCard(bottle: OwnBottle) {

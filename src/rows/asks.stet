@@ -8,9 +8,13 @@ pub type Stage =
   | retracted  // The asker took it back before it was answered.
   | declined
   | promised
-  | called_off  // One of the two changed their mind after it was accepted.
+  | called_off   // It ended before the bottle came in, and the bottle went back on the shelf.
+  | turned_away  // The bottle failed the counter's check.
+  | at_counter
+  | returned  // It was never collected, so it's its owner's again.
+  | collected
 
-pub fn Stage.holds_bottle(self) -> Bool { self is :promised }
+pub fn Stage.holds_bottle(self) -> Bool { self is :promised | :at_counter | :collected }
 
 // After these the customer may ask again. A declined ask stays, so that nobody can pester an owner.
 pub fn Stage.is_let_go(self) -> Bool { self is :retracted | :called_off }

@@ -1,0 +1,88 @@
+// The staff's side of a swap. A bottle comes in and goes out only against its code, which staff
+// get from the customer in front of them.
+import calls { Seen }
+import server/backend { Staff, Tx }
+import ./access
+import ./account
+import ./catalog { ShadeLabel }
+import ./rows/asks { Ask }
+import ./state { State }
+import ./swaps
+
+pub type Stage = asks.Stage
+
+pub data Swap {
+  key id: Text,
+  shade: ShadeLabel,
+  owner: Text,
+  asker: Text,
+  stage: Stage,
+  since: Moment,
+}
+
+// `under_way` has the swap that has waited longest first.
+pub data Overview { under_way: List<Swap>, on_shelf: Int, collected: Int }
+
+export query overview(_: Staff, db: State) -> Overview {
+  all_asks = db.asks.all().to_list()
+  under_way = all_asks.filter(((_, ask)) => ask.stage is :promised | :at_counter)
+  Overview {
+    under_way: under_way.map(((id, ask)) => shown(db, id, ask)).sorted_by(swap => swap.since),
+    on_shelf: db.bottles.all().values().count(bottle => bottle.place is :on_shelf),
+    collected: all_asks.count(((_, ask)) => ask.stage is :collected),
+  }
+}
+
+// This finds a swap that's over too, so that staff can say what became of it.
+export query look_up(staff: Staff, db: State, code: Text) -> Swap? {
+  (id, ask) = try access.swap_with_code(db, staff, code)
+  shown(db, id, ask)
+}
+
+// The owner has brought the bottle in, and it's sealed.
+export mutation check_in(staff: Staff, edit db: State, edit tx: Tx, code: Text) {
+  step(edit db, edit tx, staff, code, :promised, :at_counter)
+}
+
+// The owner has brought it in, but it's opened or isn't the shade that was listed.
+export mutation turn_away(staff: Staff, edit db: State, edit tx: Tx, code: Text) {
+  step(edit db, edit tx, staff, code, :promised, :turned_away)
+}
+
+export mutation hand_over(staff: Staff, edit db: State, edit tx: Tx, code: Text) {
+  step(edit db, edit tx, staff, code, :at_counter, :collected)
+}
+
+// Ends a swap that nobody has come in for, and so needs no code.
+export mutation end(_: Staff, edit db: State, edit tx: Tx, seen: Seen<Swap>) {
+  id = seen.value.id
+  ask = db.asks.get(id) else fail calls.not_found("There's no such swap.")
+  if ask.stage is not :promised { swaps.check_stage(ask, :at_counter) }
+  seen.check_unchanged(shown(db, id, ask))
+  swaps.advance(
+    edit db,
+    edit tx,
+    id,
+    ask,
+    if ask.stage is :promised { :called_off } else { :returned },
+  )
+}
+
+fn step(edit db: State, edit tx: Tx, staff: Staff, code: Str, from: Stage, to: Stage) {
+  (id, ask) =
+    access.swap_with_code(db, staff, code) else fail calls.not_found("No swap has that code.")
+  swaps.check_stage(ask, from)
+  swaps.advance(edit db, edit tx, id, ask, to)
+}
+
+fn shown(db: State, id: Str, ask: Ask) -> Swap {
+  bottle = access.any_bottle(db, ask.bottle_id)
+  Swap {
+    id,
+    shade: catalog.label(db, bottle.shade_id),
+    owner: account.name_of(db, bottle.owner_id),
+    asker: account.name_of(db, ask.asker_id),
+    stage: ask.stage,
+    since: ask.changed_at,
+  }
+}

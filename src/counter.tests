@@ -1,0 +1,103 @@
+import tasks
+import server/scenarios { TestClient }
+import ./account { signed_in }
+import ./main { play }
+import ./my_asks { statuses }
+import ./my_bottles { BottleStatus }
+import ./people { invited }
+import ./swaps { Rivals, askers_code, owners_code, rivals }
+
+with scenarios
+
+// Ann accepts Bo's ask. Returns their code.
+pub fn promise_to_bo(people: Rivals) -> Text {
+  people.ann.send(Server.my_bottles.accept(people.bos_ask))
+  owners_code(people.ann) else panic("accepting gives a code")
+}
+
+fn bottle_status(owner: TestClient) -> BottleStatus {
+  owner.send(Server.my_bottles.list())[0].status
+}
+
+test "a bottle is checked in and then handed over, and its code works no more" {
+  play(() => {
+    (people, (sam, _)) = (rivals(), invited("sam", :staff))
+    code = promise_to_bo(people)
+    expect sam.send(Server.counter.hand_over(code)) fails e and e.message.contains("on its way")
+    sam.send(Server.counter.check_in(code.lower_ascii().replace("-", " ")))
+    expect statuses(people.bo) == [:at_counter] and bottle_status(people.ann) is :at_counter
+    expect askers_code(people.bo) == code and statuses(people.cy) == [:gone]
+    expect people.ann.send(Server.swaps.call_off(people.bos_ask)) fails e
+      and e.message.contains("at the counter")
+
+    sam.send(Server.counter.hand_over(code))
+    expect statuses(people.bo) == [:collected] and bottle_status(people.ann) is :collected
+    expect askers_code(people.bo) is none
+    expect sam.send(Server.counter.hand_over(code)) fails e
+      and e.message == "That bottle has already been collected."
+    expect people.ann.send(Server.my_bottles.accept(people.cys_ask)) fails e and e.kind is :invalid
+  })
+}
+
+test "a code that's wrong or called off gets no bottle, and nor does a customer's own call" {
+  play(() => {
+    (people, staff) = (rivals(), signed_in("admin"))
+    code = promise_to_bo(people)
+    expect staff.send(Server.counter.check_in(each("", "000-000"))) fails e
+      and e.message == "No swap has that code."
+    expect people.ann.send(Server.counter.check_in(code)) fails e and e.kind is :forbidden
+    expect people.cy.send(Server.counter.look_up(code)) fails e and e.kind is :forbidden
+
+    people.bo.send(Server.swaps.call_off(people.bos_ask))
+    people.ann.send(Server.my_bottles.accept(people.cys_ask))
+    expect staff.send(Server.counter.check_in(code)) fails e
+      and e.message == "That swap has been called off."
+  })
+}
+
+test "an opened bottle is turned away, and doesn't go back on the shelf" {
+  play(() => {
+    people = rivals()
+    signed_in("admin").send(Server.counter.turn_away(promise_to_bo(people)))
+    expect statuses(people.bo) == [:turned_away] and statuses(people.cy) == [:gone]
+    expect bottle_status(people.ann) is :turned_away
+  })
+}
+
+test "staff end a swap that nobody brought in, but not from a screen that's behind" {
+  play(() => {
+    (people, staff) = (rivals(), signed_in("admin"))
+    code = promise_to_bo(people)
+    ending = Server.counter.end(Seen.of(staff.send(Server.counter.overview()).under_way[0]))
+    if each(true, false) {
+      staff.send(ending)
+      expect statuses(people.bo) == [:called_off] and bottle_status(people.ann) is :on_shelf
+    } else {
+      staff.send(Server.counter.check_in(code))
+      expect staff.send(ending) fails e and e.code == "changed_elsewhere"
+    }
+  })
+}
+
+test "a bottle that isn't collected goes back to its owner" {
+  play(() => {
+    (people, staff) = (rivals(), signed_in("admin"))
+    code = promise_to_bo(people)
+    staff.send(Server.counter.check_in(code))
+    staff.send(Server.counter.end(Seen.of(staff.send(Server.counter.overview()).under_way[0])))
+    expect statuses(people.bo) == [:returned] and bottle_status(people.ann) is :returned
+    expect staff.send(Server.counter.hand_over(code)) fails e
+      and e.message.contains("wasn't collected")
+  })
+}
+
+test "two tills hand over the same bottle at once, and only one succeeds" {
+  play(() => {
+    (code, tills) = (promise_to_bo(rivals()), [signed_in("admin"), invited("sam", :staff).0])
+    tills[0].send(Server.counter.check_in(code))
+    simulate(only: [], () => {
+      replies = tasks.map_index(2, i => tills[i].post_call(Server.counter.hand_over(code)))
+      expect replies.count(reply => reply.status() == 200) == 1
+    })
+  })
+}
