@@ -35,6 +35,7 @@ main header > input[type=search] { flex: 0 1 18rem; width: 18rem }
 /* Swatches */
 .dot { display: inline-block; flex: none; width: var(--dot, 1.75rem); height: var(--dot, 1.75rem); border-radius: 50%; box-shadow: inset 0 0 0 1px light-dark(#0002, #fff3) }
 .range { --dot: 1.1rem; display: flex; flex-wrap: wrap; gap: 2px }
+.named-dot { --dot: 1.25rem; display: flex; align-items: center; gap: 0.5rem }
 .bottle-picture { display: grid; place-items: center; border-radius: var(--radius) }
 .bottle-picture svg { width: auto; height: var(--bottle-height, 5.5rem); margin-block: 0.9rem }
 .bottle-heading { display: grid; grid-template-columns: 5.5rem 1fr; align-items: start; gap: 1rem; overflow-wrap: anywhere }

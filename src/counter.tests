@@ -1,13 +1,15 @@
 import tasks
-import server/scenarios { TestClient }
+import test_tabs { BrowserTab, css }
+import server/scenarios { TestClient, becomes_true, wait }
 import ./account { signed_in }
 import ./main { play }
-import ./my_asks { statuses }
-import ./my_bottles { BottleStatus }
+import ./my_asks { asked, statuses }
+import ./my_bottles { BottleStatus, listed }
 import ./people { invited }
 import ./swaps { Rivals, askers_code, owners_code, rivals }
+import ./my_shades
 
-with scenarios
+with scenarios, test_tabs
 
 // Ann accepts Bo's ask. Returns their code.
 pub fn promise_to_bo(people: Rivals) -> Text {
@@ -99,5 +101,78 @@ test "two tills hand over the same bottle at once, and only one succeeds" {
       replies = tasks.map_index(2, i => tills[i].post_call(Server.counter.hand_over(code)))
       expect replies.count(reply => reply.status() == 200) == 1
     })
+  })
+}
+
+// ## Through the page
+
+fn look_up_by_form(desk: BrowserTab, code: Str) {
+  desk.type("Customer's code", code)
+  desk.click("Look up")
+}
+
+test "staff take a swap from drop-off to collection, and the new owner adds its shade" {
+  play(() => {
+    people = rivals()
+    code = promise_to_bo(people)
+    (desk, asker) = (signed_in("admin").open_tab("/counter"), people.bo.open_tab("/my-asks"))
+    look_up_by_form(desk, "000-000")
+    expect desk.is_visible("No swap has that code.") and not desk.received_text().contains(code)
+
+    look_up_by_form(desk, code)
+    expect desk.texts(css(".people")) == ["From ann for bo"] and not desk.is_visible("Hand over")
+    desk.click("Check in")
+    expect desk.value("Customer's code") == ""
+    expect becomes_true(5s, () => asker.has_text(css(".instructions"), "It's ready."))
+    expect asker.texts(css(".steps .done")) == ["Accepted", "At the counter"]
+    expect not asker.is_visible("Call off the swap of Sand")
+
+    look_up_by_form(desk, code)
+    desk.click("Hand over")
+    desk.click("Give it")
+    look_up_by_form(desk, code)
+    expect desk.is_visible("Already collected") and not desk.is_visible("Hand over")
+    expect people.ann.open_tab("/my-bottles").texts(css(".outcome")) == ["Found a new home"]
+
+    wait(2s)
+    asker.click("Sand suits me")
+    expect people.bo.send(Server.my_shades.list()).size == 1
+      and not asker.is_visible("Sand suits me")
+  })
+}
+
+test "staff turn a bottle away from the desk" {
+  play(() => {
+    (people, desk) = (rivals(), signed_in("admin").open_tab("/counter"))
+    look_up_by_form(desk, promise_to_bo(people))
+    desk.click("Turn away")
+    desk.click("Turn it away")
+    expect statuses(people.bo) == [:turned_away] and desk.is_visible("No swaps are under way.")
+  })
+}
+
+test "the counter counts the bottles at each stage, and lists the oldest swap first" {
+  play(() => {
+    (people, staff) = (rivals(), signed_in("admin"))
+    sand = people.ann.send(Server.my_bottles.list())[0].shade.id
+    for _ in 0..3 { _ = listed(people.bo, sand) }
+    people.bo.send(Server.my_bottles.withdraw(listed(people.bo, sand)))
+
+    // Of six swaps, the first three are collected, the next is held, and two are due in.
+    for number in 0..6 {
+      people.cy.send(Server.my_bottles.accept(asked(people.ann, listed(people.cy, sand))))
+      code = askers_code(people.ann) else "none"
+      if number < 4 { staff.send(Server.counter.check_in(code)) }
+      if number < 3 { staff.send(Server.counter.hand_over(code)) }
+      wait(1m)
+    }
+
+    desk = staff.open_tab("/counter")
+    expect desk.texts(css(".stats dd")) == ["4", "2", "1", "3"]
+    expect desk.texts(css("tbody .badge")) == ["Held here", "Due in", "Due in"]
+    expect desk.texts(css("tbody tr:first-child td"))[..3] == ["Aurelle Silk Sand", "cy", "ann"]
+    desk.click(css("tbody tr:last-child button"))
+    desk.click("End it")
+    expect desk.texts(css(".stats dd")) == ["5", "1", "1", "3"]
   })
 }

@@ -5,6 +5,7 @@ import ./layout { Layout }
 import ./account_screen
 import ./bottle_screen
 import ./catalog_screen
+import ./counter_screen
 import ./my_asks_screen
 import ./my_bottles_screen
 import ./my_shades_screen

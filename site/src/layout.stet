@@ -57,7 +57,7 @@ pub view Shell(children: view()) in Layout {
           <Count count={@asks.count(ask => to_do.needs_asker(ask))}/>
         </NavLink>
         if @is_staff {
-          <NavLink href="/catalog" is_current={@section is "catalog" | "people"}>
+          <NavLink href="/counter" is_current={@section is "counter" | "catalog" | "people"}>
             <Icon name={icons.store}/>"Staff"
           </NavLink>
         }
@@ -78,6 +78,7 @@ pub view StaffArea(children: view()) in Shell {
 
   if @is_staff {
     <nav class="staff-nav" aria-label="Staff">
+      <NavLink href="/counter" is_current={@section == "counter"}>"Counter"</NavLink>
       <NavLink href="/catalog" is_current={@section == "catalog"}>"Catalog"</NavLink>
       <NavLink href="/people" is_current={@section == "people"}>"People"</NavLink>
     </nav>

@@ -1,12 +1,16 @@
 // The bottles that a customer has asked for.
 import widgets/relative_time { RelativeTime }
+import widgets/toasts
+import ../../src/catalog { ShadeLabel }
 import ../../src/my_asks { AskStatus, OwnAsk }
+import ../../src/my_shades
 import ./layout { Shell }
 import ./swatches { BottleHeading, PastRow }
 import ./ticket { TicketCard }
 
 view MyAsks() at "/my-asks" in Shell {
   live asks = await Server.my_asks.list()
+  live worn = await Server.my_shades.list()
   live current = @asks.filter(ask => is_open(ask)).sorted_by(ask => ask.ticket is none)
   live past = @asks.filter(ask => not is_open(ask))
 
@@ -32,11 +36,29 @@ view MyAsks() at "/my-asks" in Shell {
       <h2>"Earlier"</h2>
       <ul class="list">
         for ask in @past {
-          <PastRow shade={ask.shade} outcome={outcome(ask.status)}/>
+          <PastRow shade={ask.shade} outcome={outcome(ask.status)}>
+            if ask.status is :collected and not @worn.any(shade => shade.id == ask.shade.id) {
+              <SuitsMeButton shade={ask.shade}/>
+            }
+          </PastRow>
         }
       </ul>
     </section>
   }
+}
+
+// A swap that worked out is the best evidence for the next person's match.
+view SuitsMeButton(shade: ShadeLabel) {
+  <button
+    class="small"
+    aria-label="{shade.name} suits me"
+    on.click={
+      await Server.my_shades.set_worn(shade.id, true)
+      toasts.show("Added to your shades.", kind: :success)
+    }
+  >
+    "It suits me"
+  </button>
 }
 
 fn is_open(ask: OwnAsk) -> Bool { ask.ticket is not none or ask.status is :waiting | :in_line }

@@ -36,10 +36,11 @@ pub view BottleHeading(shade: ShadeLabel, children: view()) {
 }
 
 // A line in a list of what's over and done with.
-pub view PastRow(shade: ShadeLabel, outcome: Str) {
+pub view PastRow(shade: ShadeLabel, outcome: Str, children: view()) {
   <li>
     <Dot swatch={shade.swatch}/>
     <div><b>{shade.name}</b><small>{shade.product}</small></div>
     <span class="muted outcome">{outcome}</span>
+    children()
   </li>
 }

@@ -4,9 +4,11 @@ import ../../src/swaps { Ticket }
 
 pub type Side = giving | getting
 
-table instructions(side: Side) -> Str {
-  :giving  => "Bring the sealed bottle to the counter, and show this code."
-  :getting => "It's yours. We'll tell you when it reaches the counter."
+table instructions(side: Side, is_at_counter: Bool) -> Str {
+  :giving  | false => "Bring the sealed bottle to the counter, and show this code."
+  :getting | false => "It's promised to you. The owner is bringing it to the counter."
+  :giving  | true  => "The counter has your bottle, so your part is done. Thank you!"
+  :getting | true  => "It's ready. Show this code at the counter to collect it."
 }
 
 pub view TicketCard(ticket: Ticket, side: Side, shade_name: Str) {
@@ -16,9 +18,24 @@ pub view TicketCard(ticket: Ticket, side: Side, shade_name: Str) {
       <strong class="code">{ticket.code}</strong>
     </div>
     <div class="stack">
-      <p class="instructions">{instructions(side)}</p>
+      <p class="instructions">{instructions(side, ticket.is_at_counter)}</p>
+      <ol class="steps">
+        <li class="done" aria-current={if not ticket.is_at_counter { "step" }}>
+          "Accepted"
+        </li>
+        <li class.done={ticket.is_at_counter} aria-current={if ticket.is_at_counter { "step" }}>
+          "At the counter"
+        </li>
+        <li>"Collected"</li>
+      </ol>
     </div>
   </div>
+  if not ticket.is_at_counter {
+    <CallOffButton ask_id={ticket.ask_id} shade_name={shade_name}/>
+  }
+}
+
+view CallOffButton(ask_id: Str, shade_name: Str) {
   <button
     class="ghost small quiet"
     aria-label="Call off the swap of {shade_name}"
@@ -30,7 +47,7 @@ pub view TicketCard(ticket: Ticket, side: Side, shade_name: Str) {
         decline: "Keep it",
         is_destructive: true,
       ) {
-        await Server.swaps.call_off(ticket.ask_id)
+        await Server.swaps.call_off(ask_id)
       }
     }
   >

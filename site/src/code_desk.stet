@@ -1,0 +1,127 @@
+// Where staff type a customer's code, and record what happens to the bottle.
+import widgets/dialog
+import widgets/toasts
+import ../../src/counter { Stage, Swap }
+import ./swatches { BottleHeading }
+
+pub table stage_label(stage: Stage) -> Str {
+  :promised                           => "Due in"
+  :at_counter                         => "Held here"
+  :collected                          => "Already collected"
+  :called_off                         => "Called off"
+  :turned_away                        => "Turned away"
+  :returned                           => "Returned to its owner"
+  :waiting or :retracted or :declined => "Not accepted"
+}
+
+pub view CodeDesk() {
+  var typed = ""
+  var code: Text? = none
+
+  // The next customer starts from an empty desk, so a second press can't take the following step.
+  fn clear() {
+    @typed = ""
+    @code = none
+    Window.focus("swap-code")
+  }
+
+  <div class="desk">
+    <form data-never-store="" on.submit={@code = @typed}>
+      <label>
+        "Customer's code"
+        <input
+          id="swap-code"
+          value={edit @typed}
+          on.input={@code = none}
+          placeholder="XXX-XXX"
+          autocomplete="off"
+          spellcheck="false"
+          required
+          autofocus
+        />
+      </label>
+      <button>"Look up"</button>
+    </form>
+    <div role="status">
+      if @code is some(code) {
+        <Lookup key={code} code={code} on.done={clear()}/>
+      } else {
+        <p class="muted hint">
+          "Both people have the same code. One brings the bottle in, and the other collects it."
+        </p>
+      }
+    </div>
+  </div>
+}
+
+view Lookup(code: Str, on.done) {
+  live answer = Server.counter.look_up(code)
+
+  match @answer {
+    none => <p class="muted hint">"Looking…"</p>
+    some(none) => <p class="alert warning">"No swap has that code."</p>
+    some(some(swap)) => {
+      <div class="card stack">
+        <BottleHeading shade={swap.shade}>
+          <p class="people">"From " <b>{swap.owner}</b> " for " <b>{swap.asker}</b></p>
+          <p><span class="badge">{stage_label(swap.stage)}</span></p>
+        </BottleHeading>
+        <NextStep swap={swap} code={code} on.done={on.done()}/>
+      </div>
+    }
+  }
+}
+
+view NextStep(swap: Swap, code: Str, on.done) {
+  match swap.stage {
+    :promised => {
+      <div class="row">
+        <p class="step">"Check the shade on the label, and that the seal is intact."</p>
+        <button
+          on.click={
+            if await dialog.confirm(
+              "Turn this bottle away?",
+              detail: "The swap ends, and the bottle won't go back on the shelf.",
+              accept: "Turn it away",
+              is_destructive: true,
+            ) {
+              await Server.counter.turn_away(code)
+              toasts.show("Turned away.")
+              await on.done()
+            }
+          }
+        >
+          "Turn away"
+        </button>
+        <button
+          class="primary"
+          on.click={
+            await Server.counter.check_in(code)
+            toasts.show("Checked in. Keep it for {swap.asker}.", kind: :success)
+            await on.done()
+          }
+        >
+          "Check in"
+        </button>
+      </div>
+    }
+    :at_counter => {
+      <div class="row">
+        <p class="step">"Check that this is {swap.asker}."</p>
+        <button
+          class="primary"
+          on.click={
+            if await dialog.confirm("Give the bottle to {swap.asker}?", accept: "Give it") {
+              await Server.counter.hand_over(code)
+              toasts.show("Handed over.", kind: :success)
+              await on.done()
+            }
+          }
+        >
+          "Hand over"
+        </button>
+      </div>
+    }
+    else => <p class="alert warning">"This swap is over, so its code no longer works."</p>
+  }
+}

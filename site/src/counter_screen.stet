@@ -1,0 +1,95 @@
+// The counter: a code to look up, and the swaps that are under way.
+import calls
+import fields
+import extra/data_table
+import widgets/dialog
+import widgets/relative_time { RelativeTime }
+import ../../src/counter { Swap }
+import ./code_desk { CodeDesk, stage_label }
+import ./layout { StaffArea }
+import ./swatches { Dot }
+
+data SwapRow { bottle: Text, owner: Text, asker: Text, stage: Text, since: Moment, id: Text }
+
+SwapRow is fields.Fields
+
+fn SwapRow.new(swap: Swap) -> SwapRow {
+  SwapRow {
+    bottle: "{swap.shade.product} {swap.shade.name}",
+    owner: swap.owner,
+    asker: swap.asker,
+    stage: stage_label(swap.stage),
+    since: swap.since,
+    id: swap.id,
+  }
+}
+
+view CounterScreen() at "/counter" in StaffArea {
+  live overview = await Server.counter.overview()
+  live swaps = @overview.under_way
+
+  <title>"Counter"</title>
+  <h1>"Counter"</h1>
+  <CodeDesk/>
+  <dl class="stats">
+    <div><dt>"On the shelf"</dt><dd>"{@overview.on_shelf}"</dd></div>
+    <div><dt>"Due in"</dt><dd>"{@swaps.count(swap => swap.stage is :promised)}"</dd></div>
+    <div><dt>"Held here"</dt><dd>"{@swaps.count(swap => swap.stage is :at_counter)}"</dd></div>
+    <div><dt>"Collected"</dt><dd>"{@overview.collected}"</dd></div>
+  </dl>
+  <section><SwapTable swaps={@swaps}/></section>
+}
+
+view SwapTable(swaps: [Swap]) {
+  live columns = [
+    data_table.column("bottle", "Bottle", cell_class: "wrap"),
+    data_table.column("owner", "From"),
+    data_table.column("asker", "For"),
+    data_table.column("stage", "Status"),
+    data_table.column("since", "Since", searchable: false),
+    data_table.actions_column("Actions", width: 80),
+  ]
+  live table =
+    data_table.table(swaps.map(it => SwapRow(it)), row => row.id, @columns, default_sort: "since")
+
+  <header><h2>"Under way"</h2><data_table.Search table={@table}/></header>
+  <data_table.Table table={@table} label="Swaps under way" empty="No swaps are under way.">
+    view cell(row, field) {
+      swap = swaps.first_where(it => it.id == row.id) else return
+      match field {
+        "bottle" => <span class="named-dot"><Dot swatch={swap.shade.swatch}/>{row.bottle}</span>
+        "stage" => <span class="badge" class.success={swap.stage is :at_counter}>{row.stage}</span>
+        "since" => <RelativeTime at={row.since} is_past={true}/>
+        "actions" => <EndButton swap={swap}/>
+        else => "{@table.cell_text(row, field)}"
+      }
+    }
+  </data_table.Table>
+  <data_table.Footer table={@table}/>
+}
+
+view EndButton(swap: Swap) {
+  live decision = calls.deciding_on(swap)
+  live detail = if swap.stage is :promised {
+    "The code will stop working, and the bottle goes back on the shelf."
+  } else {
+    "The code will stop working. Keep the bottle for {swap.owner} to take back."
+  }
+
+  <button
+    class="ghost small"
+    aria-label="End the swap for {swap.asker}"
+    on.click={
+      if await dialog.confirm(
+        "End this swap?",
+        detail: @detail,
+        accept: "End it",
+        is_destructive: true,
+      ) {
+        await Server.counter.end(@decision.seen)
+      }
+    }
+  >
+    "End"
+  </button>
+}
