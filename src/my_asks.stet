@@ -2,6 +2,7 @@
 import server/backend { Tx, User }
 import ./access
 import ./catalog { ShadeLabel }
+import ./notices
 import ./rows/asks { Ask }
 import ./rows/bottles { Bottle, Note }
 import ./state { State }
@@ -74,15 +75,14 @@ export mutation ask(
   message: Note,
 ) -> Text {
   access.check_may_ask(db, user, bottle_id)
-  id = tx.new_id()
-  db.asks.insert(id, Ask {
-    bottle_id,
-    asker_id: user.id,
-    message,
-    stage: :waiting,
-    changed_at: tx.now,
-  })
+  new_ask = Ask { bottle_id, asker_id: user.id, message, stage: :waiting, changed_at: tx.now }
 
+  // Otherwise asking and taking it back, over and over, would fill the owner's inbox.
+  is_repeat = access.own_asks(db, user).any(((_, earlier)) => earlier.bottle_id == bottle_id)
+  if not is_repeat { notices.announce(db, edit tx, new_ask) }
+
+  id = tx.new_id()
+  db.asks.insert(id, new_ask)
   id
 }
 

@@ -3,6 +3,7 @@ import calls
 import server/backend { Tx, User }
 import server/private_rows { Private }
 import ./access
+import ./notices
 import ./rows/asks { Ask, Stage }
 import ./rows/bottles { Bottle, Place }
 import ./rows/codes { Code }
@@ -45,9 +46,11 @@ table what_happened(stage: Stage) -> Str {
   :collected   => "That bottle has already been collected."
 }
 
-// Moves an ask to its next stage, and its bottle with it.
+// Moves an ask to its next stage, takes its bottle along, and tells whoever needs to know.
 pub fn advance(edit db: State, edit tx: Tx, id: Str, ask: Ask, stage: Stage) {
-  db.asks.put(id, Ask { ..ask, stage, changed_at: tx.now })
+  moved = Ask { ..ask, stage, changed_at: tx.now }
+  notices.announce(db, edit tx, moved)
+  db.asks.put(id, moved)
   if bottles_new_place(id, stage) is some(place) {
     db.bottles.put(ask.bottle_id, Bottle { ..access.any_bottle(db, ask.bottle_id), place })
   }

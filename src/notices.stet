@@ -1,0 +1,65 @@
+// The mail that tells a customer when a swap needs them. It never has a name or a code in it.
+import json { Json }
+import smtp
+import server/backend { Tx }
+import server/jobs
+import ./access
+import ./account_mail
+import ./catalog
+import ./mail_settings { Mailer }
+import ./rows/asks { Ask, Stage }
+import ./state { State, database }
+
+// The address is looked up when the mail is sent.
+data Notice { user_id: Text, is_owner: Bool, subject: Text, bottle: Text }
+
+Notice is Json { is_saved = true }
+
+data Notices {}
+
+Notices is jobs.Queue {
+  name = "notices"
+  Value = Notice
+}
+
+table subject_for(stage: Stage, is_owner: Bool) -> Str? {
+  :waiting     | true  => "Someone has asked for your bottle"
+  :promised    | false => "The owner said yes, and your code is ready"
+  :called_off  | _     => "Your swap has been called off"
+  :turned_away | false => "The bottle didn't pass the counter's check"
+  :at_counter  | false => "Your bottle is ready to collect"
+  :returned    | true  => "Your bottle wasn't collected, so please take it back"
+  :returned    | false => "The counter is no longer holding your bottle"
+  _            | _     => none
+}
+
+// Queues mail about the stage that an ask has reached, except to the person who took it there.
+pub fn announce(db: State, edit tx: Tx, ask: Ask) {
+  bottle = access.any_bottle(db, ask.bottle_id)
+  shade = catalog.label(db, bottle.shade_id)
+  for (user_id, is_owner) in [(bottle.owner_id, true), (ask.asker_id, false)] {
+    if user_id != tx.user_id and subject_for(ask.stage, is_owner) is some(subject) {
+      Notices {}.add(edit tx, user_id, Notice {
+        user_id,
+        is_owner,
+        subject,
+        bottle: "{shade.product} {shade.name}",
+      })
+    }
+  }
+}
+
+// Sends the queued mail until the server stops. account_mail logs what's wrong with the settings.
+pub fn send_queued() {
+  (mailer, site_url) = account_mail.read_settings() catch _ { return }
+  Notices {}.run_calls(database, :one_peer, job => send(mailer, site_url, job.value))
+}
+
+// If this fails, it's called again later.
+fn send(mailer: Mailer, site_url: Href, notice: Notice) {
+  member = database.members().get(notice.user_id) else return
+  if member.disabled { return }
+  address = smtp.Address.parse_international(member.name) else return
+  link: Href = if notice.is_owner { "{site_url}/my-bottles" } else { "{site_url}/my-asks" }
+  mailer.send(address, notice.subject, "{notice.subject}: {notice.bottle}.\n\n{link}\n")
+}

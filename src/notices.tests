@@ -1,0 +1,63 @@
+import server/scenarios { Checkpoint, checkpoint, last_as_reply, set_peer, wait }
+import ./account { joined, signed_in }
+import ./counter { promise_to_bo }
+import ./main { play }
+import ./my_asks { asked }
+import ./swaps { rivals }
+
+with scenarios
+
+// Lets any earlier mail go out first.
+fn from_now() -> Checkpoint {
+  wait(30s)
+  checkpoint()
+}
+
+fn mail_to(name: Str, since: Checkpoint) -> List<Text> {
+  wait(30s)
+  since.outgoing_calls("MAIL {name}@example.com")
+    .map(call => last_as_reply([call]).body.replace("\r", ""))
+}
+
+test "an owner is mailed once about each asker, however often they ask" {
+  play(() => {
+    (people, di) = (rivals(), joined("di"))
+    since = from_now()
+    for _ in 0..3 { di.send(Server.my_asks.retract(asked(di, people.bottle))) }
+    expect mail_to("ann", since) == [
+      "Someone has asked for your bottle: Aurelle Silk Sand.\n\nhttps://app.example/my-bottles\n",
+    ]
+    expect mail_to("di", since).is_empty()
+  })
+}
+
+test "an asker is mailed when they're accepted and when the bottle is in, without the code" {
+  play(() => {
+    people = rivals()
+    since = from_now()
+    code = promise_to_bo(people)
+    wait(1m)
+    signed_in("admin").send(Server.counter.check_in(code))
+    expect mail_to("bo", since) == [
+      "The owner said yes, and your code is ready: Aurelle Silk Sand.\n\nhttps://app.example/my-asks\n",
+      "Your bottle is ready to collect: Aurelle Silk Sand.\n\nhttps://app.example/my-asks\n",
+    ]
+    expect mail_to("ann", since).is_empty() and mail_to("cy", since).is_empty()
+  })
+}
+
+test "when one of the two calls a swap off, the other is mailed, even after an outage" {
+  play(() => {
+    people = rivals()
+    _ = promise_to_bo(people)
+    wait(30s)
+    set_peer("smtp", :down)
+    people.bo.send(Server.swaps.call_off(people.bos_ask))
+    since = from_now()
+    set_peer("smtp", :ok)
+    wait(20m)
+    expect mail_to("ann", since).map(text => text.starts_with("Your swap has been called off"))
+      == [true]
+    expect mail_to("bo", since).is_empty()
+  })
+}
