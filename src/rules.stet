@@ -50,6 +50,7 @@ pub fn ask_may_move(db: State, actor: Actor, before: Ask?, after: Ask?) -> Bool 
 
 table may_move(from: Stage, to: Stage, is_asker: Bool, is_owner: Bool, is_staff: Bool) -> Bool {
   :waiting    | :retracted              | true                 | _    | _    => true
+  :waiting    | :retracted              | _                    | _    | true => true  // when they disable the asker
   :waiting    | :declined or :promised  | _                    | true | _    => true
   :promised   | :called_off             | true                 | _    | _    => true
   :promised   | :called_off             | _                    | true | _    => true

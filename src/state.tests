@@ -122,7 +122,7 @@ test "a customer asks in their own name, for someone else's bottle that's on the
   })
 }
 
-test "only the asker retracts an ask, and only the owner declines it" {
+test "of all the customers, only the asker retracts an ask, and only the owner declines it" {
   user_id = each("ann", "bo", "cy")
   expect is_allowed(user_id, db => db.asks.put("bo", ask_by("bo", :retracted))) == (user_id == "bo")
   expect is_allowed(user_id, db => db.asks.put("bo", ask_by("bo", :declined))) == (user_id == "ann")

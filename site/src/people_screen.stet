@@ -1,76 +1,143 @@
-// The staff's list of accounts. For anyone else the query is refused, and they get the error page.
+// The staff's table of accounts.
+import fields
+import icons { Icon }
+import extra/data_table
+import widgets/dialog
+import widgets/menus
+import widgets/toasts
 import ../../src/account
 import ../../src/people { Person }
 import ../../src/roles { Role }
 import ./layout { Field, StaffArea }
 
+data PersonRow { name: Text, email: Text, role: Text, status: Text, id: Text }
+
+PersonRow is fields.Fields
+
+fn PersonRow.new(person: Person) -> PersonRow {
+  status = if person.is_disabled {
+    "Disabled"
+  } else if person.is_invited {
+    "Invited"
+  } else {
+    "Active"
+  }
+
+  PersonRow {
+    name: person.name,
+    email: person.email,
+    role: person.role.name,
+    status,
+    id: person.id,
+  }
+}
+
 view PeopleScreen() at "/people" in StaffArea {
   live everyone = await Server.people.list()
   live is_admin = await Server.account.is_admin()
+  live columns = [
+    data_table.column("name", "Name"),
+    data_table.column("email", "Email"),
+    data_table.column("role", "Role"),
+    data_table.column("status", "Status"),
+    data_table.actions_column("Actions"),
+  ]
+  live table = data_table.table(
+    @everyone.map(it => PersonRow(it)),
+    row => row.id,
+    @columns,
+    default_sort: "name",
+  )
+  var is_inviting = false
 
   <title>"People"</title>
-  <h1>"People"</h1>
-  <ul class="list">
-    for person in @everyone { <PersonRow person={person} is_admin={@is_admin}/> }
-  </ul>
-  <h2>"Invite someone"</h2>
-  <form
-    class="card"
-    on.submit={
-      await Server.people.invite(form)
-      form.reset()
+  <header>
+    <hgroup><h1>"People"</h1><p>"Customers can also join by themselves."</p></hgroup>
+    <button class="primary" on.click={@is_inviting = true}>
+      <Icon name={icons.plus}/>"Invite someone"
+    </button>
+  </header>
+  <data_table.Search table={@table}/>
+  <data_table.Table table={@table} label="People">
+    view cell(row, field) {
+      if field != "actions" {
+        "{@table.cell_text(row, field)}"
+      } else if @everyone.first_where(it => it.id == row.id) is some(person) and person.may_change {
+        <PersonMenu person={person} is_admin={@is_admin}/>
+      }
     }
-  >
-    <Field label="Their name" name="name" required autocomplete="off"/>
-    <Field label="Their email" name="email" type="email" required autocomplete="off"/>
-    <label>
-      "Their role"
-      <select name="role">
-        for role in Role.all.filter(it => @is_admin or it is :member) key role {
-          <option value={role}>{role.name}</option>
-        }
-      </select>
-    </label>
-    if @is_admin {
-      <p class="muted">"An admin can demote or disable any other admin, including you."</p>
-    }
-    <button class="primary">"Invite"</button>
-  </form>
+  </data_table.Table>
+  <data_table.Footer table={@table}/>
+  if @is_inviting {
+    <Invite is_admin={@is_admin} on.close={@is_inviting = false}/>
+  }
 }
 
-view PersonRow(person: Person, is_admin: Bool) {
-  <li tabindex="-1">
-    <div>
-      "{person.name} ({person.email})"
-      <small>
-        {person.role.name}
-        if person.is_invited { ", invited" }
-      </small>
-    </div>
-    if person.may_change {
-      for role in Role.all.filter(it => is_admin and it != person.role) key role {
-        <button
-          aria-label="Make {person.email} {role.name}"
-          on.click={await Server.people.set_role(person.id, role)}
-        >
-          "Make {role.name}"
-        </button>
-      }
-      verb = if person.is_disabled { "Enable" } else { "Disable" }
-      <button
-        aria-label="{verb} {person.email}"
-        on.click={await Server.people.set_disabled(person.id, not person.is_disabled)}
-      >
-        {verb}
-      </button>
-      if person.is_invited {
-        <button
-          aria-label="Delete {person.email}"
-          on.click={await Server.people.withdraw(person.id)}
-        >
-          "Delete"
-        </button>
-      }
+view PersonMenu(person: Person, is_admin: Bool) {
+  action disable() {
+    skip if running
+
+    detail =
+      "They'll be signed out. Their bottles come off the shelf, and their asks are taken back."
+    if await dialog.confirm(
+      "Disable {person.name}?",
+      detail: detail,
+      accept: "Disable them",
+      is_destructive: true,
+    ) {
+      await Server.people.set_disabled(person.id, true)
     }
-  </li>
+  }
+
+  <menus.Menu class="ghost icon small" aria-label="Change {person.email}">
+    view label() { <Icon name={icons.ellipsis}/> }
+    for role in Role.all.filter(it => is_admin and it != person.role) key role {
+      <menus.MenuItem on.click={Server.people.set_role(person.id, role)}>
+        "Make {role.name}"
+      </menus.MenuItem>
+    }
+    if person.is_disabled {
+      <menus.MenuItem on.click={Server.people.set_disabled(person.id, false)}>
+        "Enable"
+      </menus.MenuItem>
+    } else {
+      <menus.MenuItem on.click={disable()}>"Disable"</menus.MenuItem>
+    }
+    if person.is_invited {
+      <menus.MenuItem on.click={Server.people.withdraw(person.id)}>
+        "Withdraw the invitation"
+      </menus.MenuItem>
+    }
+  </menus.Menu>
+}
+
+view Invite(is_admin: Bool, on.close) {
+  <dialog.Dialog aria-label="Invitation" on.close={on.close()}>
+    <form
+      on.submit={
+        await Server.people.invite(form)
+        toasts.show("The invitation is on its way.", kind: :success)
+        on.close()
+      }
+    >
+      <h2>"Invite someone"</h2>
+      <Field label="Their name" name="name" required autocomplete="off"/>
+      <Field label="Their email" name="email" type="email" required autocomplete="off"/>
+      <label>
+        "Their role"
+        <select name="role">
+          for role in Role.all.filter(it => is_admin or it is :customer) key role {
+            <option value={role}>{role.name}</option>
+          }
+        </select>
+      </label>
+      if is_admin {
+        <p class="muted">"An admin can demote or disable any other admin, including you."</p>
+      }
+      <footer>
+        <button type="button" on.click={on.close()}>"Cancel"</button>
+        <button class="primary">"Invite"</button>
+      </footer>
+    </form>
+  </dialog.Dialog>
 }

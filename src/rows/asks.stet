@@ -5,7 +5,7 @@ import ./bottles { Note }
 // rules.stet says who may move an ask from one stage to another.
 pub type Stage =
   | waiting
-  | retracted  // The asker took it back before it was answered.
+  | retracted  // It was taken back before it was answered.
   | declined
   | promised
   | called_off   // It ended before the bottle came in, and the bottle went back on the shelf.
