@@ -7,8 +7,10 @@
   --font-size: 0.9375rem;
   --radius: 0.7rem;
   --blush: light-dark(#f8eee7, #2b2220);
+  --blush-line: light-dark(#e2cec2, #4d3c38);
 }
 
+h1, h2, h3, .eyebrow { overflow-wrap: anywhere }
 h1 { font-size: 2.1rem; font-weight: 500 }
 h2 { font-family: var(--font-heading); font-size: 1.5rem; font-weight: 500 }
 h3 { margin-block: 0; font-family: var(--font-heading); font-size: 1.3rem; font-weight: 500 }
@@ -16,20 +18,23 @@ main section { border-top: 1px solid var(--border) }
 
 /* The frame */
 .brand { font-family: var(--font-heading); font-size: 1.15rem; white-space: nowrap }
+@media (40rem < width < 62rem) { .brand span { display: none } }  /* A tablet needs the room for its nav. */
 svg.logo { width: 2.4rem; height: 1.3rem; flex: none }
 .account { display: flex; text-decoration: none }
-.shell nav a { position: relative }
-.to-do { position: absolute; top: -0.2rem; right: -0.1rem; min-width: 1.1rem; padding-inline: 0.3rem; border-radius: 1rem; background: var(--primary); color: var(--primary-foreground); font-size: 0.7rem; font-weight: 700; line-height: 1.1rem; text-align: center }
+.counted { position: relative; display: flex }
+[aria-current] > .counted { color: var(--primary-text) }
+.to-do { position: absolute; top: -0.6rem; right: -0.55rem; min-width: 1rem; padding-inline: 0.25rem; border-radius: 1rem; background: var(--primary); color: var(--primary-foreground); font-size: 0.7rem; font-weight: 700; line-height: 1rem; text-align: center }
 .staff-nav { display: flex; gap: 0.25rem }
 .staff-nav a { padding: 0.35rem 0.9rem; border-radius: 2rem; color: var(--muted-foreground); text-decoration: none }
 .staff-nav a[aria-current] { background: var(--selected); color: var(--primary-text); font-weight: 600 }
 
 /* Text and forms */
 .eyebrow { color: var(--muted-foreground); font-size: 0.75rem; font-weight: 600; letter-spacing: 0.09em; text-transform: uppercase }
+main header > input[type=search] { flex: 0 1 18rem; width: 18rem }
+@media (max-width: 40rem) { main header > input[type=search] { flex-grow: 1 } }
 .tight { --gap: 0.35rem }
 .tight input { width: 100% }
 .quiet { align-self: end; justify-self: end; color: var(--muted-foreground) }
-main header > input[type=search] { flex: 0 1 18rem; width: 18rem }
 .short-form { max-width: 28rem }
 
 /* Swatches */

@@ -29,7 +29,7 @@ view CounterScreen() at "/counter" in StaffArea {
   live swaps = @overview.under_way
 
   <title>"Counter"</title>
-  <h1>"Counter"</h1>
+  <header><h1>"Counter"</h1></header>
   <CodeDesk/>
   <dl class="stats">
     <div><dt>"On the shelf"</dt><dd>"{@overview.on_shelf}"</dd></div>

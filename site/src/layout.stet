@@ -40,7 +40,9 @@ pub view Shell(children: view()) in Layout {
 
   <div class="shell">
     <header>
-      <a class="brand" href="/"><Logo/>"Wrong Shade Swap"</a>
+      <a class="brand" href="/" aria-label="Wrong Shade Swap">
+        <Logo/><span>"Wrong Shade Swap"</span>
+      </a>
       <nav aria-label="Main">
         <NavLink href="/" is_current={@section is "" | "bottles"}>
           <Icon name={icons.sparkles}/>"Shelf"
@@ -49,12 +51,12 @@ pub view Shell(children: view()) in Layout {
           <Icon name={icons.palette}/>"My shades"
         </NavLink>
         <NavLink href="/my-bottles" is_current={@section == "my-bottles"}>
-          <Icon name={icons.milk}/>"My bottles"
-          <Count count={@bottles.count(bottle => to_do.needs_owner(bottle))}/>
+          <IconWithCount name={icons.milk} count={@bottles.count(it => to_do.needs_owner(it))}/>
+          "My bottles"
         </NavLink>
         <NavLink href="/my-asks" is_current={@section == "my-asks"}>
-          <Icon name={icons.ticket}/>"My asks"
-          <Count count={@asks.count(ask => to_do.needs_asker(ask))}/>
+          <IconWithCount name={icons.ticket} count={@asks.count(it => to_do.needs_asker(it))}/>
+          "My asks"
         </NavLink>
         if @is_staff {
           <NavLink href="/counter" is_current={@section is "counter" | "catalog" | "people"}>
@@ -94,10 +96,13 @@ view NavLink(is_current: Bool, children: view(), ...a) {
   </a>
 }
 
-view Count(count: Int) {
-  if count > 0 {
-    <span class="to-do" role="img" aria-label="{count} waiting for you">"{count}"</span>
-  }
+view IconWithCount(name: icons.Drawing, count: Int) {
+  <span class="counted">
+    <Icon name={name}/>
+    if count > 0 {
+      <span class="to-do" role="img" aria-label="{count} waiting for you in">"{count}"</span>
+    }
+  </span>
 }
 
 pub view Logo() {

@@ -15,9 +15,11 @@ view MyAsks() at "/my-asks" in Shell {
   live past = @asks.filter(ask => not is_open(ask))
 
   <title>"My asks"</title>
-  <hgroup>
-    <h1>"My asks"</h1><p>"When an owner says yes, your code for the counter appears here."</p>
-  </hgroup>
+  <header>
+    <hgroup>
+      <h1>"My asks"</h1><p>"When an owner says yes, your code for the counter appears here."</p>
+    </hgroup>
+  </header>
   if @current.is_empty() {
     <p class="empty">
       <span>"You aren't waiting for anything. " <a href="/">"Browse the shelf"</a></span>

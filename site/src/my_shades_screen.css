@@ -1,5 +1,7 @@
-.worn { --dot: 2.5rem; display: flex; flex-wrap: wrap; gap: 0.75rem; padding: 0; list-style: none }
-.worn li { display: flex; align-items: center; gap: 0.75rem; padding: 0.5rem 0.75rem 0.5rem 0.5rem; border-radius: 3rem; background: var(--blush) }
+/* The tray keeps one height, so that a tap doesn't move the tiles under the next one. */
+.tray { display: flex; align-items: center; height: 4.75rem; overflow-x: auto }
+.worn { --dot: 2.5rem; display: flex; gap: 0.75rem; margin: 0; padding: 0; list-style: none; white-space: nowrap }
+.worn li { display: flex; margin: 0; align-items: center; gap: 0.75rem; padding: 0.5rem 0.75rem 0.5rem 0.5rem; border-radius: 3rem; background: var(--blush) }
 .worn small { display: block }
 
 .product { display: grid; grid-template-columns: 11rem 1fr; gap: 0.5rem 1rem; padding-block: 0.5rem }

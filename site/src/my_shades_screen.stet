@@ -18,15 +18,17 @@ view MyShades(edit search: Text = "") at "/my-shades" in Shell {
       <h1>"My shades"</h1>
       <p>"Only you can see this list. Other people just see counts."</p>
     </hgroup>
-    if not @worn.is_empty() { <a class="button primary" href="/">"See my matches"</a> }
+    <a class="button primary" href="/">"See my matches"</a>
   </header>
-  if @worn.is_empty() {
-    <p class="empty">"Tap each shade below that suits you. One is enough to start matching."</p>
-  } else {
-    <ul class="worn" aria-label="Shades that I wear">
-      for shade in @worn { <WornShade shade={shade}/> }
-    </ul>
-  }
+  <div class="tray">
+    if @worn.is_empty() {
+      <p class="muted">"Tap each shade below that suits you. One is enough to start matching."</p>
+    } else {
+      <ul class="worn" aria-label="Shades that I wear">
+        for shade in @worn { <WornShade shade={shade}/> }
+      </ul>
+    }
+  </div>
   <section>
     <header>
       <h2>"Which ones suit you?"</h2>

@@ -93,12 +93,12 @@ view Card(listing: Listing) {
     <a href="/bottles/{listing.id}">
       <BottlePicture swatch={listing.shade.swatch}/>
       <h3>{listing.shade.name}</h3>
+      <p class="product muted">{listing.shade.product}</p>
       if listing.score > 0 {
         <p class="score">
           <Icon name={icons.users}/>{listing.score.with_noun("twin wears it", "twins wear it")}
         </p>
       }
-      <p class="product muted">{listing.shade.product}</p>
       <div class="badges">
         if listing.has_asked { <span class="badge">"Asked"</span> }
         if listing.is_my_shade { <span class="badge success">"Your shade"</span> }

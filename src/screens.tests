@@ -1,0 +1,47 @@
+// What every screen has to do, whatever it shows.
+import test_tabs { css }
+import server/scenarios
+import ./account { joined, signed_in }
+import ./catalog { ProductDetails, ShadeDetails }
+import ./main { play }
+import ./my_asks { asked }
+import ./my_bottles { listed }
+import ./my_shades
+
+with scenarios, test_tabs
+
+test "no screen spills off a phone or a tablet, even with the longest names and notes" {
+  set_time_limit(3m)
+  play(() => {
+    (staff, bo, name, note) = (signed_in("admin"), joined("bo"), "W".repeat(60), "W".repeat(200))
+    product_id = staff.send(Server.catalog.add_product(ProductDetails { brand: name, name }))
+    shade_id = staff.send(Server.catalog.add_shade(product_id, ShadeDetails { name }))
+    staff.send(Server.my_shades.set_worn(shade_id, true))
+    _ = asked(bo, listed(staff, shade_id, note), note)
+    staff.send(Server.my_bottles.withdraw(listed(staff, shade_id)))
+    bo.send(Server.my_bottles.accept(asked(staff, listed(bo, shade_id))))
+    bottle_id = listed(bo, shade_id, note)
+
+    tab = staff.open_tab("/")
+    addresses: List<Text> = [
+      "/",
+      "/bottles/{bottle_id}",
+      "/my-shades",
+      "/my-bottles",
+      "/my-asks",
+      "/counter",
+      "/catalog",
+      "/catalog/{product_id}",
+      "/people",
+    ]
+    for width in [360, 780] {
+      tab.resize(width, 800)
+      spilling = addresses.filter(address => {
+        tab.visit(address)
+        tab.overflows_horizontally(css("html"))
+      })
+
+      expect spilling.is_empty()
+    }
+  })
+}
