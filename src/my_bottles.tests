@@ -56,6 +56,16 @@ test "a bottle needs a shade that's on offer, and only its owner can withdraw it
   })
 }
 
+test "a retired shade isn't offered for a new bottle" {
+  play(() => {
+    retire(stock_catalog().sand)
+    tab = joined("ann").open_tab("/my-bottles")
+    tab.click("List a bottle")
+    tab.type("Shade", "silk")
+    expect tab.texts(css("[role=option]")) == ["Aurelle Silk Honey"]
+  })
+}
+
 test "a customer has up to 20 bottles on the shelf" {
   play(() => {
     (sand, ann) = (stock_catalog().sand, joined("ann"))

@@ -147,7 +147,7 @@ test "a customer asks, the owner accepts, and both screens show the same code" {
     wait(1s)
     owner.click("Accept ask 1 for Sand")
     code = owners_code(ann) else "none"
-    expect owner.texts(css(".code")) == [code]
+    expect owner.texts(css(".code")) == [code] and owner.texts(css(".to-do")) == ["1"]
     expect becomes_true(5s, () => asker.texts(css(".code")) == [code])
     expect asker.texts(css(".to-do")) == ["1"] and owner.has_text(css(".instructions"), "Bring")
   })
