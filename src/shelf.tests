@@ -97,6 +97,8 @@ test "a bottle in the viewer's own shade is recommended even if nobody else wear
     _ = listed(joined("bo"), sand)
     tab = wearing("ann", [sand]).open_tab("/")
     expect tab.texts(css(".recommended h3")) == ["Sand"] and tab.count(css(".score")) == 0
+    tab.click(css(".cards a"))
+    expect tab.is_visible("You wear this very shade") and tab.is_visible("Add more of your shades")
   })
 }
 

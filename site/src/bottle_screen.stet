@@ -75,7 +75,10 @@ view Evidence(listing: Listing, links: [Link]) {
       <p><span class="badge success">"You wear this very shade"</span></p>
     }
     if listing.score == 0 {
-      <p>"None of your shade twins wears this yet. The counter can help you check the match."</p>
+      <p>
+        "Nobody who shares a shade with you wears this one yet. "
+        <a href="/my-shades">"Add more of your shades"</a>
+      </p>
     } else {
       <p class="headline">
         <b>"{listing.score}"</b>
