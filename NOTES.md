@@ -20,7 +20,7 @@ Scores:
 
 Privacy:
 - Nobody sees my list of shades but me, not even staff. Others only see counts.
-- No customer is shown another's name. Staff see the two names on a swap.
+- No customer is shown another's name. Staff see the list of accounts, and the two names on a swap.
 - Only the two people in a swap are shown its code.
 
 Swaps:
@@ -29,3 +29,17 @@ Swaps:
 - Nobody can ask for their own bottle.
 - A bottle's owner and shade never change, so I get the bottle that I asked for.
 - Every accepted ask has a code, which never changes and is never used for another swap.
+
+## Other rules
+- The shelf shows bottles in my own shades first, then the highest scores, and then the newest. It leaves out my own bottles and those that are promised.
+- I can keep up to 30 shades, and can't list a bottle while I have 20 on the shelf. A note or a message has up to 200 characters.
+- A listing can't be edited. Its owner withdraws it and lists it again.
+- Staff retire a shade and never delete it. Nobody can pick it afterwards, but existing lists and bottles keep it. A correction to its name or color shows everywhere.
+- No two products have the same brand and name, and no product has two shades of one name, whatever their case.
+- I can ask for a bottle again after taking my ask back or after a swap is called off, but not after being declined.
+- When one ask is accepted, the others stay in line until the bottle reaches the counter.
+- Either person can call a swap off until the bottle is checked in. It then goes back on the shelf, and the code stops working.
+- Staff need the code to check a bottle in, turn it away or hand it over. One that's turned away doesn't go back on the shelf.
+- A swap has no deadline. Staff can end one without its code, and a bottle that they're holding then goes back to its owner.
+- An owner is mailed at each customer's first ask for a bottle. An asker is mailed when they're accepted, and when the bottle is checked in or turned away. Both are mailed when a swap is called off or ended, unless they did it. That mail has no names or codes.
+- Disabling an account takes its bottles off the shelf and takes back its waiting asks. Its shades still count, and its swaps that are under way are left to the counter.
