@@ -38,8 +38,8 @@ Swaps:
 - No two products have the same brand and name, and no product has two shades of one name, whatever their case.
 - I can ask for a bottle again after taking my ask back or after a swap is called off, but not after being declined.
 - When one ask is accepted, the others stay in line until the bottle reaches the counter.
-- Either person can call a swap off until the bottle is checked in. It then goes back on the shelf, and the code stops working.
+- Either person can call a swap off until the bottle is checked in. The code then stops working, and the bottle goes back on the shelf unless its owner is disabled.
 - Staff need the code to check a bottle in, turn it away or hand it over. One that's turned away doesn't go back on the shelf.
 - A swap has no deadline. Staff can end one without its code, and a bottle that they're holding then goes back to its owner.
 - An owner is mailed at each customer's first ask for a bottle. An asker is mailed when they're accepted, and when the bottle is checked in or turned away. Both are mailed when a swap is called off or ended, unless they did it. That mail has no names or codes.
-- Disabling an account takes its bottles off the shelf and takes back its waiting asks. Its shades still count, and its swaps that are under way are left to the counter.
+- Disabling an account takes its bottles off the shelf and takes back its waiting asks. Its shades still count, and its swaps that are under way are left to the counter. If one is called off while the bottle's owner is disabled, that bottle is taken down and doesn't go back on the shelf. A disabled account gets no mail.

@@ -17,7 +17,7 @@ pub fn promise_to_bo(people: Rivals) -> Text {
   owners_code(people.ann) else panic("accepting gives a code")
 }
 
-fn bottle_status(owner: TestClient) -> BottleStatus {
+pub fn bottle_status(owner: TestClient) -> BottleStatus {
   owner.send(Server.my_bottles.list())[0].status
 }
 

@@ -8,12 +8,12 @@ import ./swaps { rivals }
 with scenarios
 
 // Lets any earlier mail go out first.
-fn from_now() -> Checkpoint {
+pub fn from_now() -> Checkpoint {
   wait(30s)
   checkpoint()
 }
 
-fn mail_to(name: Str, since: Checkpoint) -> List<Text> {
+pub fn mail_to(name: Str, since: Checkpoint) -> List<Text> {
   wait(30s)
   since.outgoing_calls("MAIL {name}@example.com")
     .map(call => last_as_reply([call]).body.replace("\r", ""))

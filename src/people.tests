@@ -1,12 +1,17 @@
+import calls { Seen }
+import tasks
 import test_tabs { css }
 import server/scenarios { TestClient, anonymous, checkpoint }
 import ./account { mailed_code, signed_in }
+import ./counter { bottle_status, promise_to_bo }
 import ./main { play }
-import ./my_bottles { listed }
+import ./my_asks { AskStatus, statuses }
+import ./my_bottles { BottleStatus, listed }
+import ./notices { from_now, mail_to }
 import ./people
 import ./reset
 import ./roles { Role }
-import ./swaps { rivals }
+import ./swaps { askers_code, owners_code, rivals }
 import ./shelf
 
 // Returns someone whom the admin has invited, and their account's id.
@@ -17,7 +22,7 @@ pub fn invited(name: Str, role: Role = :customer) -> (TestClient, Text) {
   (signed_in(name), id_of(admin, name))
 }
 
-fn id_of(staff: TestClient, name: Str) -> Text {
+pub fn id_of(staff: TestClient, name: Str) -> Text {
   everyone = staff.send(Server.people.list())
   copy (everyone.first_where(it => it.email == "{name}@example.com") else panic("not listed")).id
 }
@@ -75,5 +80,116 @@ test "a disabled customer's bottles and asks go, and nobody else's do" with scen
     staff.send(Server.people.set_disabled(id_of(staff, "bo"), true))
     expect people.cy.send(Server.shelf.list()).map(it => it.id) == [people.bottle]
     expect people.ann.send(Server.my_bottles.list())[0].asks.map(it => it.id) == [people.cys_ask]
+  })
+}
+
+// ## Disabling someone whose swap is under way
+
+// Each way that Ann's swap with Bo can end, and what Bo is then shown.
+table Ending      | for_asker: AskStatus {
+  called_off      | :called_off
+  ended_by_staff  | :called_off
+  turned_away     | :turned_away
+  collected       | :collected
+  never_collected | :returned
+}
+
+// `remaining` is the one of the two who can still sign in.
+fn end_swap(ending: Ending, remaining: TestClient, staff: TestClient, code: Str) {
+  if ending is :collected | :never_collected { staff.send(Server.counter.check_in(code)) }
+  swap = copy staff.send(Server.counter.overview()).under_way[0]
+  match ending {
+    :called_off => remaining.send(Server.swaps.call_off(swap.id))
+    :ended_by_staff | :never_collected => staff.send(Server.counter.end(Seen.of(swap)))
+    :turned_away => staff.send(Server.counter.turn_away(code))
+    :collected => staff.send(Server.counter.hand_over(code))
+  }
+
+  expect staff.send(Server.counter.overview()).under_way.is_empty()
+}
+
+fn set_disabled_by_name(staff: TestClient, name: Str, is_disabled: Bool) {
+  staff.send(Server.people.set_disabled(id_of(staff, name), is_disabled))
+}
+
+test "however a disabled owner's swap ends, their bottle stays off the shelf" with scenarios {
+  set_time_limit(2m)
+  (ending, for_owner) = each(
+    (Ending.called_off, BottleStatus.removed),
+    (Ending.ended_by_staff, BottleStatus.removed),
+    (Ending.turned_away, BottleStatus.turned_away),
+    (Ending.collected, BottleStatus.collected),
+    (Ending.never_collected, BottleStatus.returned),
+  )
+
+  play(() => {
+    (people, staff) = (rivals(), signed_in("admin"))
+    (code, since) = (promise_to_bo(people), from_now())
+    set_disabled_by_name(staff, "ann", true)
+    expect statuses(people.bo) == [:promised] and askers_code(people.bo) == code
+
+    end_swap(ending, people.bo, staff, code)
+    expect people.bo.send(Server.shelf.list()).is_empty()
+    expect statuses(people.bo) == [ending.for_asker] and statuses(people.cy) == [:gone]
+    expect mail_to("ann", since).is_empty()
+
+    set_disabled_by_name(staff, "ann", false)
+    expect bottle_status(signed_in("ann")) == for_owner
+  })
+}
+
+test "a disabled asker's swap ends like any other, and they aren't mailed" with scenarios {
+  set_time_limit(2m)
+  (ending, for_owner) = each(
+    (Ending.called_off, BottleStatus.on_shelf),
+    (Ending.ended_by_staff, BottleStatus.on_shelf),
+    (Ending.turned_away, BottleStatus.turned_away),
+    (Ending.collected, BottleStatus.collected),
+    (Ending.never_collected, BottleStatus.returned),
+  )
+
+  play(() => {
+    (people, staff) = (rivals(), signed_in("admin"))
+    (code, since) = (promise_to_bo(people), from_now())
+    set_disabled_by_name(staff, "bo", true)
+    expect bottle_status(people.ann) is :promised and owners_code(people.ann) == code
+
+    end_swap(ending, people.ann, staff, code)
+    expect bottle_status(people.ann) == for_owner
+    expect statuses(people.cy) == [if for_owner is :on_shelf { :waiting } else { :gone }]
+    expect mail_to("bo", since).is_empty()
+
+    set_disabled_by_name(staff, "bo", false)
+    expect statuses(signed_in("bo")) == [ending.for_asker]
+  })
+}
+
+test "if its owner is enabled again in time, a bottle goes back on the shelf" with scenarios {
+  play(() => {
+    (people, staff) = (rivals(), signed_in("admin"))
+    _ = promise_to_bo(people)
+    for is_disabled in [true, false] { set_disabled_by_name(staff, "ann", is_disabled) }
+    people.bo.send(Server.swaps.call_off(people.bos_ask))
+    expect people.bo.send(Server.shelf.list()).map(it => it.id) == [people.bottle]
+  })
+}
+
+test "an owner is disabled as they list a bottle and as their swap is called off" with scenarios {
+  set_time_limit(2m)
+  play(() => {
+    (people, staff) = (rivals(), signed_in("admin"))
+    _ = promise_to_bo(people)
+    sand = people.ann.send(Server.my_bottles.list())[0].shade.id
+    requests = [
+      staff.new_call(Server.people.set_disabled(id_of(staff, "ann"), true)),
+      people.bo.new_call(Server.swaps.call_off(people.bos_ask)),
+      people.ann.new_call(Server.my_bottles.add(sand, "", true)),
+    ]
+
+    simulate(only: [], () => {
+      outcomes = tasks.map_index(3, i => requests[i].send().status())
+      expect outcomes == [200, 200, 200] or outcomes == [200, 200, 401]
+      expect people.cy.send(Server.shelf.list()).is_empty()
+    })
   })
 }

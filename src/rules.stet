@@ -1,11 +1,16 @@
 // How each kind of row may change. `State.rules` asks these after every change, and passes none for
 // a row that didn't exist or no longer does.
+import server/members { Members }
 import ./rows/asks { Ask, Stage }
 import ./rows/bottles { Bottle }
 import ./state { State }
 
 // Who a change is made for.
 pub data Actor { id: Text, is_staff: Bool }
+
+pub fn is_disabled(accounts: Members, user_id: Str) -> Bool {
+  accounts.get(user_id)?.disabled == true
+}
 
 // A bottle is listed in its owner's name. After that it only moves, and is never deleted.
 pub fn bottle_stays_itself(actor: Actor, before: Bottle?, after: Bottle?) -> Bool {
@@ -14,15 +19,24 @@ pub fn bottle_stays_itself(actor: Actor, before: Bottle?, after: Bottle?) -> Boo
   bottle == Bottle { ..earlier, place: bottle.place }
 }
 
-pub fn bottle_may_move(db: State, actor: Actor, before: Bottle?, after: Bottle?) -> Bool {
+pub fn bottle_may_move(
+  db: State,
+  accounts: Members,
+  actor: Actor,
+  before: Bottle?,
+  after: Bottle?,
+) -> Bool {
   (some(earlier), some(bottle)) = (before, after) else return true
+  is_owner_disabled = is_disabled(accounts, bottle.owner_id)
   match (earlier.place, bottle.place) {
     (:on_shelf, :withdrawn) => actor.id == bottle.owner_id
     (:on_shelf, :removed) => actor.is_staff
     (:on_shelf, :promised_to(ask_id)) => db.asks.get(ask_id)?.stage == some(:promised)
-    (:promised_to(ask_id), :on_shelf) => db.asks.get(ask_id)?.stage == some(:called_off)
+    (:promised_to(ask_id), :on_shelf) =>
+      db.asks.get(ask_id)?.stage == some(:called_off) and not is_owner_disabled
     (:promised_to(ask_id), :withdrawn) => db.asks.get(ask_id)?.stage == some(:returned)
     (:promised_to(ask_id), :removed) => db.asks.get(ask_id)?.stage == some(:turned_away)
+      or (db.asks.get(ask_id)?.stage == some(:called_off) and is_owner_disabled)
     (from, to) => from == to
   }
 }

@@ -83,7 +83,7 @@ pub State is saved_state.Stored {
 
     bottles_move_properly = bottles.all_changes(
       before.bottles,
-      (_, was, now) => rules.bottle_may_move(after, actor, was, now),
+      (_, was, now) => rules.bottle_may_move(after, tx.members, actor, was, now),
     )
     tx.guard_rule("a bottle only moves when the right person moves it", bottles_move_properly)
     if not tx.skips_proof {

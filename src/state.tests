@@ -176,3 +176,35 @@ test "only staff record what happens at the counter, one step at a time" {
     next => force_move(edit next, "bo", :called_off, :on_shelf),
   )
 }
+
+// As `is_allowed_from`, for an edit by staff. `state_for` is given the id of a disabled account.
+fn is_allowed_with_disabled(state_for: fn(Text) -> State, make_edit: fn(edit State)) -> Bool {
+  var tx = saved_state.fake_tx("sam", Moment.epoch(), Role.staff.rank())
+  id = members.add_account(edit tx, "left@example.com", members.no_password(), database).id
+  members.disable(edit tx, id, members.allowed_by_app(), database)
+  before = state_for(id)
+  var after = copy before
+  make_edit(edit after)
+  saved_state.run_rules(before, after, edit tx)
+  tx.broken_rule is none
+}
+
+test "a swap that's called off frees its bottle, unless the owner is disabled" {
+  (is_disabled, place) = (each(true, false), each(Place.on_shelf, Place.removed))
+  is_saved = is_allowed_with_disabled(
+    disabled_id => {
+      var db = promised_to_bo()
+      if is_disabled {
+        _ = db.bottles.update("bottle", it => { it.owner_id = disabled_id })
+      }
+
+      db
+    },
+    db => {
+      db.asks.put("bo", ask_by("bo", :called_off))
+      _ = db.bottles.update("bottle", it => { it.place = place })
+    },
+  )
+
+  expect is_saved == (place == if is_disabled { :removed } else { :on_shelf })
+}

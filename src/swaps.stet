@@ -7,6 +7,7 @@ import ./notices
 import ./rows/asks { Ask, Stage }
 import ./rows/bottles { Bottle, Place }
 import ./rows/codes { Code }
+import ./rules
 import ./state { State }
 
 // What each of the two takes to the counter.
@@ -22,7 +23,8 @@ pub fn ticket(db: State, user: User, ask_id: Str, ask: Ask) -> Ticket? {
   }
 }
 
-// Either of the two can do this. The bottle goes back on the shelf, and its code stops working.
+// Either of the two can do this. The code stops working, and the bottle goes back on the shelf
+// unless its owner has been disabled.
 export mutation call_off(user: User, edit db: State, edit tx: Tx, ask_id: Text) {
   ask = access.own_swap(db, user, ask_id)
   check_stage(ask, :promised)
@@ -51,14 +53,16 @@ pub fn advance(edit db: State, edit tx: Tx, id: Str, ask: Ask, stage: Stage) {
   moved = Ask { ..ask, stage, changed_at: tx.now }
   notices.announce(db, edit tx, moved)
   db.asks.put(id, moved)
-  if bottles_new_place(id, stage) is some(place) {
-    db.bottles.put(ask.bottle_id, Bottle { ..access.any_bottle(db, ask.bottle_id), place })
+  bottle = access.any_bottle(db, ask.bottle_id)
+  if bottles_new_place(id, stage, rules.is_disabled(tx.members, bottle.owner_id)) is some(place) {
+    db.bottles.put(ask.bottle_id, Bottle { ..bottle, place })
   }
 }
 
-fn bottles_new_place(ask_id: Str, stage: Stage) -> Place? {
+fn bottles_new_place(ask_id: Str, stage: Stage, is_owner_disabled: Bool) -> Place? {
   match stage {
     :promised => :promised_to(ask_id)
+    :called_off if is_owner_disabled => :removed  // Nobody could answer an ask for it.
     :called_off => :on_shelf
     :returned => :withdrawn
     :turned_away => :removed

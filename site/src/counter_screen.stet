@@ -71,7 +71,7 @@ view SwapTable(swaps: [Swap]) {
 view EndButton(swap: Swap) {
   live decision = calls.deciding_on(swap)
   live detail = if swap.stage is :promised {
-    "The code will stop working, and the bottle goes back on the shelf."
+    "The code will stop working, and the bottle goes back on the shelf unless its owner is disabled."
   } else {
     "The code will stop working. Keep the bottle for {swap.owner} to take back."
   }
