@@ -3,6 +3,7 @@
 import calls
 import server/backend { Staff, User }
 import server/private_rows
+import ./matching
 import ./rows/asks { Ask }
 import ./rows/bottles { Bottle }
 import ./rows/codes
@@ -12,7 +13,7 @@ import ./state { State }
 
 // The ids of the shades that the user wears. Nothing gives anyone else's.
 pub fn own_shades(db: State, user: User) -> List<Text> {
-  claim result.is_empty() or db.shade_lists.row(user.id)?.owner == user.id
+  claim result == matching.worn_by(db, user.id)
 
   stored = db.shade_lists.get(user.id) else return []
   stored.read(private_rows.read_as(user.id))?.shade_ids else []
@@ -43,7 +44,17 @@ pub fn is_offered_to(user: User, bottle: Bottle) -> Bool {
 
 // The bottles that the user could ask for, with their ids, oldest first.
 pub fn offered_bottles(db: State, user: User) -> List<(Text, Bottle)> {
-  claim every (id, bottle) in result { db.bottles.row(id) == bottle }
+  claim every (id, bottle) in result {
+    db.bottles.row(id) == bottle and is_offered_to(user, bottle)
+  }
+
+  claim every (id, bottle) in db.bottles.entries() {
+    if is_offered_to(user, bottle) { result.has((id, bottle)) }
+  }
+
+  claim every later in 0..result.size {
+    every earlier in 0..later { result[earlier].0 < result[later].0 }
+  }
 
   db.bottles.all().to_list().filter(((_, bottle)) => is_offered_to(user, bottle))
 }

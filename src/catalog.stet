@@ -2,6 +2,7 @@
 import calls { Edit }
 import server/backend { Staff, Tx, User }
 import ../share/tones { Swatch, Undertone }
+import ./matching
 import ./rows/products { Product, Shade }
 import ./state { State }
 
@@ -87,6 +88,9 @@ export mutation update_shade(
 }
 
 pub fn label(db: State, id: Str) -> ShadeLabel {
+  claim succeeds == has_label(db, id)
+  claim if succeeds { result.id == id }
+
   Shade { product_id, name, swatch, undertone, .. } = saved_shade(db, id)
   parent = saved_product(db, product_id)
   ShadeLabel { id, product: "{parent.brand} {parent.name}", name, swatch, undertone }
@@ -145,4 +149,26 @@ fn save_shade(edit db: State, id: Str, product_id: Str, details: ShadeDetails) {
   }
 
   db.shades.put(id, row)
+}
+
+// ## For proofs
+
+// Whatever a row names is in the catalog, so a reply never fails for want of a label. `State.rules`
+// has it proved that every mutation keeps this.
+pub spec fn is_whole(db: State) -> Bool {
+  shades_have_products = every id: Text { db.shades.row(id) is none or has_label(db, id) }
+  listed_shades_exist = every id: Text {
+    if db.bottles.row(id) is some(bottle) { has_label(db, bottle.shade_id) }
+  }
+  worn_shades_exist = every user_id: Text {
+    every shade_id in matching.worn_by(db, user_id) { has_label(db, shade_id) }
+  }
+
+  shades_have_products and listed_shades_exist and worn_shades_exist
+}
+
+pub proof fn starts_whole() { claim is_whole(State {}) }
+
+pub spec fn has_label(db: State, shade_id: Str) -> Bool {
+  db.shades.row(shade_id) is some(shade) and db.products.row(shade.product_id) is not none
 }

@@ -16,10 +16,14 @@ import ./access
 import ./matching
 import ./people
 import ./routes
+import ./shelf
 import ./state { database }
 
 // Only these functions can look inside a private row.
 claim never uses private_rows.read_as except [access.own_shades, access.code, matching.twins_of]
+
+// Only these two look at other people's shades, and their claims give each count that they send.
+claim never uses matching.twins_of except [shelf.list, shelf.bottle]
 
 fn main() {
   system.private_file_modes()  // so that this machine's other users can't read what it saves

@@ -1,6 +1,8 @@
 // Scores. This is the only module that reads other customers' shades, and it gives out nothing but
 // counts.
+import server/backend { User }
 import server/private_rows { Private }
+import ./access
 import ./rows/bottles { Bottle }
 import ./rows/shade_lists { ShadeList }
 import ./state { State }
@@ -11,9 +13,20 @@ data Wearer { id: Text, shade_ids: List<Text> }
 // takes a pass over everyone, so it's done once for a whole shelf.
 pub type Twins { members: List<Wearer> }
 
-pub fn twins_of(db: State, viewer_id: Str) -> Twins {
-  own = db.shade_lists.get(viewer_id) else return Twins { members: [] }
-  own_ids = own.read(private_rows.read_as(own.owner))?.shade_ids else []
+// Only sign-in can make a User, so nobody's twins are found for anyone else.
+pub fn twins_of(db: State, viewer: User) -> Twins {
+  claim every bottle: Bottle {
+    result.score(bottle) == score_by_the_brief(db, viewer.id, bottle)
+  }
+
+  claim every bottle: Bottle {
+    every own_id in worn_by(db, viewer.id) {
+      result.score_through(bottle, own_id) == share_of_score(db, viewer.id, bottle, own_id)
+    }
+  }
+
+  own_ids = access.own_shades(db, viewer)
+  if own_ids.is_empty() { return Twins { members: [] } }
   everyone = db.shade_lists.all().to_list().map(((id, list)) => Wearer {
     id,
     shade_ids: list.read(private_rows.read_as(list.owner))?.shade_ids else [],
@@ -21,7 +34,7 @@ pub fn twins_of(db: State, viewer_id: Str) -> Twins {
 
   Twins {
     members: everyone.filter(
-      other => other.id != viewer_id and own_ids.any(id => other.shade_ids.has(id))
+      other => other.id != viewer.id and own_ids.any(id => other.shade_ids.has(id))
     ),
   }
 }
@@ -48,9 +61,27 @@ pub spec fn score_by_the_brief(db: State, viewer_id: Str, bottle: Bottle) -> Int
     id != viewer_id
       and id != bottle.owner_id
       and shades_in(list).has(bottle.shade_id)
-      and db.shade_lists.row(viewer_id) is some(own)
-      and shades_in(own).any(mine => shades_in(list).has(mine))
+      and worn_by(db, viewer_id).any(mine => shades_in(list).has(mine))
   })
+}
+
+// How many of the people in that score also wear `own_shade_id`.
+pub spec fn share_of_score(db: State, viewer_id: Str, bottle: Bottle, own_shade_id: Str) -> Int {
+  db.shade_lists.entries().count(((id, list)) => {
+    id != viewer_id
+      and id != bottle.owner_id
+      and shades_in(list).has(bottle.shade_id)
+      and shades_in(list).has(own_shade_id)
+  })
+}
+
+// What's in the list that's saved under this customer's id, and in their name.
+pub spec fn worn_by(db: State, user_id: Str) -> [Text] {
+  if db.shade_lists.row(user_id) is some(list) and list.owner == user_id {
+    shades_in(list)
+  } else {
+    []
+  }
 }
 
 spec fn shades_in(list: Private<ShadeList>) -> [Text] {

@@ -2,7 +2,7 @@
 import server/backend { Staff, User }
 import ./access
 import ./catalog { ShadeLabel }
-import ./matching { Twins, score_by_the_brief }
+import ./matching { Twins, score_by_the_brief, share_of_score, worn_by }
 import ./my_asks { OwnAsk }
 import ./rows/bottles { Bottle }
 import ./state { State }
@@ -31,25 +31,59 @@ pub data BottlePage {
 
 // Gives the viewer's own shades first, then the highest scores, and then the newest.
 export query list(user: User, db: State) -> List<Listing> {
+  claim if catalog.is_whole(db) { succeeds }
   claim if succeeds {
-    every listing in result { is_scored_right(db, user.id, listing) }
+    every listing in result { is_listed_right(db, user.id, listing) }
   }
 
-  (twins, own_shades) = (matching.twins_of(db, user.id), access.own_shades(db, user))
-  var listings = List<Listing>()
-  for (id, saved) in access.offered_bottles(db, user) {
-    invariant every listing in listings { is_scored_right(db, user.id, listing) }
-
-    prove twins.score(saved) == score_by_the_brief(db, user.id, saved)
-    listings.push(listing_of(db, user, twins, own_shades, id, saved))
+  claim if succeeds {
+    every (id, saved) in db.bottles.entries() {
+      if is_offered(user.id, saved) {
+        any listing in result { listing.id == id }
+      }
+    }
   }
 
-  listings.reverse()
-  listings.sorted_by(listing => (not listing.is_my_shade, -listing.score))
+  // The order leaves no ties, so this also says that no bottle is listed twice.
+  claim if succeeds {
+    every later in 0..result.size {
+      every earlier in 0..later { comes_before(result[earlier], result[later]) }
+    }
+  }
+
+  twins = matching.twins_of(db, user)
+  own_shades = access.own_shades(db, user)
+  in_shelf_order(
+    access.offered_bottles(db, user)
+      .map(((id, saved)) => listing_of(db, user, twins, own_shades, id, saved))
+  )
+}
+
+fn in_shelf_order(oldest_first: [Listing]) -> List<Listing> {
+  proved require every later in 0..oldest_first.size {
+    every earlier in 0..later { oldest_first[earlier].id < oldest_first[later].id }
+  }
+
+  claim is_permutation(result, oldest_first)
+  claim every later in 0..result.size {
+    every earlier in 0..later { comes_before(result[earlier], result[later]) }
+  }
+
+  oldest_first.reversed().sorted_by(listing => (not listing.is_my_shade, -listing.score))
 }
 
 export query bottle(user: User, db: State, id: Text) -> BottlePage {
-  claim if succeeds and result.listing is some(listing) { is_scored_right(db, user.id, listing) }
+  claim if catalog.is_whole(db) { succeeds == (db.bottles.row(id) is not none) }
+  claim if succeeds and db.bottles.row(id) is some(found) {
+    if is_offered(user.id, found) {
+      result.listing is some(listing)
+        and listing.id == id
+        and is_listed_right(db, user.id, listing)
+        and are_linked_right(db, user.id, found, result.links)
+    } else {
+      result.listing is none and result.links.is_empty()
+    }
+  }
 
   saved = access.any_bottle(db, id)
   (shade, is_mine) = (catalog.label(db, saved.shade_id), access.owns(user, saved))
@@ -58,19 +92,49 @@ export query bottle(user: User, db: State, id: Text) -> BottlePage {
     return BottlePage { shade, is_mine, listing: none, links: [], ask }
   }
 
-  (twins, own_shades) = (matching.twins_of(db, user.id), access.own_shades(db, user))
+  (twins, own_shades) = (matching.twins_of(db, user), access.own_shades(db, user))
+  BottlePage {
+    shade,
+    is_mine,
+    listing: listing_of(db, user, twins, own_shades, id, saved),
+    links: links_of(db, twins, own_shades, saved),
+    ask,
+  }
+}
+
+fn links_of(db: State, twins: Twins, own_shades: [Text], saved: Bottle) -> List<Link> {
+  claim if every id in own_shades { catalog.has_label(db, id) } { succeeds }
+  claim if succeeds {
+    every link in result {
+      own_shades.has(link.shade.id)
+        and link.count == twins.score_through(saved, link.shade.id)
+        and link.count > 0
+    }
+  }
+
+  claim if succeeds {
+    every id in own_shades {
+      if twins.score_through(saved, id) > 0 {
+        any link in result { link.shade.id == id }
+      }
+    }
+  }
+
+  claim if succeeds {
+    every i in 1..result.size { result[i - 1].count >= result[i].count }
+  }
+
   links = own_shades.map(shade_id => Link {
     shade: catalog.label(db, shade_id),
     count: twins.score_through(saved, shade_id),
   })
 
-  BottlePage {
-    shade,
-    is_mine,
-    listing: listing_of(db, user, twins, own_shades, id, saved),
-    links: links.filter(link => link.count > 0).sorted_by(link => -link.count),
-    ask,
+  prove every i in 0..links.size {
+    links[i].shade.id == own_shades[i]
+      and links[i].count == twins.score_through(saved, own_shades[i])
   }
+
+  links.filter(link => link.count > 0).sorted_by(link => -link.count)
 }
 
 // For a listing that shouldn't be there. Staff do this without learning whose it is.
@@ -88,7 +152,13 @@ fn listing_of(
   id: Str,
   saved: Bottle,
 ) -> Listing {
-  claim if succeeds { result.id == id and result.score == twins.score(saved) }
+  claim succeeds == catalog.has_label(db, saved.shade_id)
+  claim if succeeds {
+    result.id == id
+      and result.shade.id == saved.shade_id
+      and result.score == twins.score(saved)
+      and result.is_my_shade == own_shades.has(saved.shade_id)
+  }
 
   Listing {
     id,
@@ -101,7 +171,44 @@ fn listing_of(
   }
 }
 
-spec fn is_scored_right(db: State, viewer_id: Str, listing: Listing) -> Bool {
+// ## What the shelf has to be
+// These are only for proofs, and share no code with the functions above.
+
+spec fn is_offered(viewer_id: Str, saved: Bottle) -> Bool {
+  saved.place is :on_shelf and saved.owner_id != viewer_id
+}
+
+spec fn is_listed_right(db: State, viewer_id: Str, listing: Listing) -> Bool {
   db.bottles.row(listing.id) is some(saved)
+    and is_offered(viewer_id, saved)
+    and listing.shade.id == saved.shade_id
     and listing.score == score_by_the_brief(db, viewer_id, saved)
+    and listing.is_my_shade == worn_by(db, viewer_id).has(saved.shade_id)
+}
+
+// A newer bottle has a later id.
+spec fn comes_before(first: Listing, second: Listing) -> Bool {
+  if first.is_my_shade != second.is_my_shade { return first.is_my_shade }
+  if first.score != second.score { return first.score > second.score }
+  first.id > second.id
+}
+
+// The links are the viewer's shades that some of the score comes through, with the most first.
+spec fn are_linked_right(db: State, viewer_id: Str, saved: Bottle, links: [Link]) -> Bool {
+  own_ids = worn_by(db, viewer_id)
+  are_exact = every link in links {
+    own_ids.has(link.shade.id)
+      and link.count == share_of_score(db, viewer_id, saved, link.shade.id)
+      and link.count > 0
+  }
+
+  none_is_missing = every own_id in own_ids {
+    if share_of_score(db, viewer_id, saved, own_id) > 0 {
+      any link in links { link.shade.id == own_id }
+    }
+  }
+
+  are_exact
+    and none_is_missing
+    and every i in 1..links.size { links[i - 1].count >= links[i].count }
 }

@@ -62,6 +62,25 @@ test "a bottle's page says which of the viewer's shades its score comes through"
   })
 }
 
+test "each bottle's split leaves out its owner, and the shades that nobody links to it" {
+  play(() => {
+    ann = busy_shop().ann
+    splits = ann.send(Server.shelf.list()).map(listing => {
+      links = ann.send(Server.shelf.bottle(listing.id)).links
+      "{listing.note} {listing.shade.name}: "
+        + links.map(link => "{link.shade.name} {link.count}").join(", ")
+    })
+
+    expect splits == [
+      "Di's Honey: Honey 2, Sand 1",
+      "Ed's Dune: Sand 2, Honey 2",
+      "Ola's Dune: Honey 2, Sand 1",
+      "Ola's Amber: Honey 1",
+      "Bo's Cocoa: ",
+    ]
+  })
+}
+
 test "only staff take a bottle down, and it then has no listing" {
   play(() => {
     shop = busy_shop()

@@ -4,6 +4,7 @@ import server/members
 import server/private_rows { Private }
 import server/saved_state
 import server/store
+import ./catalog
 import ./promises
 import ./rows/asks { Ask, AskIndexes }
 import ./rows/bottles { Bottle, BottleIndexes }
@@ -63,6 +64,9 @@ pub State is saved_state.Stored {
         and shades.all_changes(before.shades, (_, _, shade) => is_staff and shade is not none),
     )
     proved require staff_keep_catalog
+    if not tx.skips_proof {
+      proved require if catalog.is_whole(before) { catalog.is_whole(after) }
+    }
 
     lists_are_own = tx.keeps_rule(
       "only a customer can change their own shades",
