@@ -8,6 +8,7 @@ import ./rows/asks { Ask }
 import ./rows/bottles { Bottle }
 import ./rows/codes
 import ./state { State }
+import ./swaps
 
 // ## Shades
 
@@ -118,9 +119,11 @@ fn is_party_to(db: State, user: User, ask: Ask) -> Bool {
 
 // Returns none unless the user is one of the swap's two people. Being staff doesn't count.
 pub fn code(db: State, user: User, ask_id: Str) -> Text? {
-  claim if result is not none {
-    db.asks.row(ask_id) is some(swap)
-      and (swap.asker_id == user.id or db.bottles.row(swap.bottle_id)?.owner_id == user.id)
+  claim if db.asks.row(ask_id) is some(swap)
+      and (swap.asker_id == user.id or db.bottles.row(swap.bottle_id)?.owner_id == user.id) {
+    result == swaps.code_of(db, ask_id)
+  } else {
+    result is none
   }
 
   if not is_party_to(db, user, try db.asks.get(ask_id)) { return none }

@@ -89,7 +89,7 @@ export mutation update_shade(
 
 pub fn label(db: State, id: Str) -> ShadeLabel {
   claim succeeds == has_label(db, id)
-  claim if succeeds { result.id == id }
+  claim if succeeds { result.id == id and is_label(db, result) }
 
   Shade { product_id, name, swatch, undertone, .. } = saved_shade(db, id)
   parent = saved_product(db, product_id)
@@ -160,6 +160,7 @@ pub spec fn is_whole(db: State) -> Bool {
   listed_shades_exist = every id: Text {
     if db.bottles.row(id) is some(bottle) { has_label(db, bottle.shade_id) }
   }
+
   worn_shades_exist = every user_id: Text {
     every shade_id in matching.worn_by(db, user_id) { has_label(db, shade_id) }
   }
@@ -171,4 +172,14 @@ pub proof fn starts_whole() { claim is_whole(State {}) }
 
 pub spec fn has_label(db: State, shade_id: Str) -> Bool {
   db.shades.row(shade_id) is some(shade) and db.products.row(shade.product_id) is not none
+}
+
+pub spec fn is_label(db: State, shown: ShadeLabel) -> Bool {
+  ShadeLabel { id, product, name, swatch, undertone } = shown
+  db.shades.row(id) is some(shade)
+    and db.products.row(shade.product_id) is some(parent)
+    and product == "{parent.brand} {parent.name}"
+    and name == shade.name
+    and swatch == shade.swatch
+    and undertone == shade.undertone
 }

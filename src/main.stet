@@ -14,13 +14,31 @@ import server/private_rows
 import server/saved_state
 import ./access
 import ./matching
+import ./my_asks
+import ./my_bottles
+import ./my_shades
 import ./people
+import ./privacy
 import ./routes
+import ./rows/codes
 import ./shelf
 import ./state { database }
 
 // Only these functions can look inside a private row.
 claim never uses private_rows.read_as except [access.own_shades, access.code, matching.twins_of]
+
+// No mutation but `set_worn` reads a shade list, and none reads a code, so none can copy one.
+claim never uses access.own_shades except [
+  my_shades.list,
+  my_shades.set_worn,
+  shelf.list,
+  shelf.bottle,
+]
+
+claim never uses access.code except [my_asks.list, my_bottles.list, shelf.bottle]
+
+// An index's `add_keys` can look inside a row too.
+claim never uses private_rows.Private.read_for_index except [codes.CodeIndexes.add_keys]
 
 // Only these two look at other people's shades, and their claims give each count that they send.
 claim never uses matching.twins_of except [shelf.list, shelf.bottle]

@@ -30,22 +30,29 @@ pub data OwnAsk {
 
 // Gives the newest first, without those that the user took back.
 export query list(user: User, db: State) -> List<OwnAsk> {
-  access.own_asks(db, user).reversed().filter_map(((id, saved)) => shown(db, user, id, saved))
+  // privacy.stet's proof can follow the State through `map`, but not through `filter_map`.
+  own_asks = access.own_asks(db, user).reversed().map(((id, saved)) => shown(db, id, saved))
+  own_asks.filter_map(it => it).map(own => with_ticket(db, user, own))
 }
 
 pub fn for_bottle(db: State, user: User, bottle_id: Str) -> OwnAsk? {
   (id, saved) = try access.standing_ask(db, user, bottle_id)
-  shown(db, user, id, saved)
+  with_ticket(db, user, try shown(db, id, saved))
 }
 
-fn shown(db: State, user: User, id: Str, saved: Ask) -> OwnAsk? {
+// This is a step of its own, which can't fail, so that privacy.stet's proof can follow the code.
+fn with_ticket(db: State, user: User, own: OwnAsk) -> OwnAsk {
+  OwnAsk { ..own, ticket: swaps.ticket(db, user, own.id) }
+}
+
+fn shown(db: State, id: Str, saved: Ask) -> OwnAsk? {
   bottle = access.any_bottle(db, saved.bottle_id)
   OwnAsk {
     id,
     shade: catalog.label(db, bottle.shade_id),
     status: try status_of(db, saved, bottle),
     since: saved.changed_at,
-    ticket: swaps.ticket(db, user, id, saved),
+    ticket: none,
   }
 }
 

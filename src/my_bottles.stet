@@ -39,7 +39,15 @@ const max_on_shelf = 20
 
 // Gives the newest first.
 export query list(user: User, db: State) -> List<OwnBottle> {
-  access.own_bottles(db, user).reversed().map(((id, bottle)) => shown(db, user, id, bottle))
+  own_bottles =
+    access.own_bottles(db, user).reversed().map(((id, bottle)) => shown(db, user, id, bottle))
+  own_bottles.map(own => with_ticket(db, user, own))
+}
+
+// This is a step of its own, which can't fail, so that privacy.stet's proof can follow the code.
+fn with_ticket(db: State, user: User, own: OwnBottle) -> OwnBottle {
+  some(:promised_to(ask_id)) = db.bottles.get(own.id)?.place else return own
+  OwnBottle { ..own, ticket: swaps.ticket(db, user, ask_id) }
 }
 
 fn shown(db: State, user: User, id: Str, bottle: Bottle) -> OwnBottle {
@@ -56,7 +64,7 @@ fn shown(db: State, user: User, id: Str, bottle: Bottle) -> OwnBottle {
       message: ask.message,
       asked_at: ask.changed_at,
     }),
-    ticket: received.filter_map(((ask_id, ask)) => swaps.ticket(db, user, ask_id, ask)).first(),
+    ticket: none,
   }
 }
 

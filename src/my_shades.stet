@@ -21,7 +21,11 @@ export query list(user: User, db: State) -> List<ShadeLabel> {
 // This takes the new value and isn't a toggle, since the screen may be out of date.
 export mutation set_worn(user: User, edit db: State, shade_id: Text, is_worn: Bool) {
   claim if succeeds { worn_by(db, user.id).has(shade_id) == is_worn }
-  claim every id: Text { if id != shade_id { worn_by(db, user.id).has(id) == worn_by(old db, user.id).has(id) } }
+  claim every id: Text {
+    if id != shade_id {
+      worn_by(db, user.id).has(id) == worn_by(old db, user.id).has(id)
+    }
+  }
 
   // Nobody is kept from taking a shade back.
   claim is_worn or succeeds

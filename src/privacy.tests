@@ -1,6 +1,6 @@
 // Each test plays a scene twice, changing only a secret. The outsiders then try every export, and
 // the test fails if they're sent anything different.
-import server/scenarios { Reply, TestClient, anonymous }
+import server/scenarios { Reply, TestClient, anonymous, wait }
 import server/two_worlds
 import ./account { joined, signed_in }
 import ./catalog { stock_catalog }
@@ -8,6 +8,7 @@ import ./main { play }
 import ./my_asks { asked }
 import ./my_bottles { listed }
 import ./my_shades { wearing }
+import ./swaps { Rivals, rivals }
 
 with scenarios
 
@@ -70,6 +71,49 @@ test "an owner can't tell who is asking" {
       () => cy.post_call(asking),
     )
   })
+}
+
+// This fails unless Bo can tell the worlds apart, so it can't pass on two codes that are equal.
+test "another asker can't tell what a swap's code is, or try one" {
+  set_time_limit(5m)
+  two_worlds.run(play, worlds => {
+    Rivals { ann, bo, cy, bos_ask, .. } = rivals()
+    _ = worlds.secretly_either(
+      owner: bo,
+      outsiders: [cy, anonymous()],
+      () => accept_after([2s], ann, bos_ask),
+      () => accept_after([1s, 1s], ann, bos_ask),
+    )
+  })
+}
+
+// Outsiders are given every word that the secret's owner is sent, and staff are meant to recognize
+// a code that they're shown. So here that owner is Di, who tells the worlds apart by her own shade.
+test "staff can't tell what a swap's code is until they're shown it" {
+  set_time_limit(5m)
+  two_worlds.run(play, worlds => {
+    (shades, staff) = (stock_catalog(), signed_in("admin"))
+    (ann, bo, di) = (joined("ann"), joined("bo"), joined("di"))
+    bos_ask = asked(bo, listed(ann, shades.sand))
+    _ = worlds.secretly_either(
+      owner: di,
+      outsiders: [staff],
+      () => {
+        _ = accept_after([2s], ann, bos_ask)
+        put_on(di, shades.dune)
+      },
+      () => {
+        _ = accept_after([1s, 1s], ann, bos_ask)
+        put_on(di, shades.amber)
+      },
+    )
+  })
+}
+
+// Random numbers follow the scene's steps, so one more pause draws another code at the same moment.
+fn accept_after(pauses: [Duration], owner: TestClient, ask_id: Str) -> Reply {
+  for pause in pauses { wait(pause) }
+  owner.post_call(Server.my_bottles.accept(ask_id))
 }
 
 fn list_two_and_promise_one(owner: TestClient, asker: TestClient, shade_id: Str) -> Reply {

@@ -33,7 +33,7 @@ pub data BottlePage {
 export query list(user: User, db: State) -> List<Listing> {
   claim if catalog.is_whole(db) { succeeds }
   claim if succeeds {
-    every listing in result { is_listed_right(db, user.id, listing) }
+    every listing in result { is_listed_right(db, user, listing) }
   }
 
   claim if succeeds {
@@ -78,7 +78,7 @@ export query bottle(user: User, db: State, id: Text) -> BottlePage {
     if is_offered(user.id, found) {
       result.listing is some(listing)
         and listing.id == id
-        and is_listed_right(db, user.id, listing)
+        and is_listed_right(db, user, listing)
         and are_linked_right(db, user.id, found, result.links)
     } else {
       result.listing is none and result.links.is_empty()
@@ -155,6 +155,10 @@ fn listing_of(
   claim succeeds == catalog.has_label(db, saved.shade_id)
   claim if succeeds {
     result.id == id
+      and catalog.is_label(db, result.shade)
+      and result.note == saved.note
+      and result.listed_at == saved.listed_at
+      and result.has_asked == (access.standing_ask(db, user, id) is not none)
       and result.shade.id == saved.shade_id
       and result.score == twins.score(saved)
       and result.is_my_shade == own_shades.has(saved.shade_id)
@@ -178,12 +182,18 @@ spec fn is_offered(viewer_id: Str, saved: Bottle) -> Bool {
   saved.place is :on_shelf and saved.owner_id != viewer_id
 }
 
-spec fn is_listed_right(db: State, viewer_id: Str, listing: Listing) -> Bool {
-  db.bottles.row(listing.id) is some(saved)
-    and is_offered(viewer_id, saved)
-    and listing.shade.id == saved.shade_id
-    and listing.score == score_by_the_brief(db, viewer_id, saved)
-    and listing.is_my_shade == worn_by(db, viewer_id).has(saved.shade_id)
+// This names every field, so one that's added to carry more than a count won't compile.
+spec fn is_listed_right(db: State, viewer: User, listing: Listing) -> Bool {
+  Listing { id, shade, note, listed_at, score, is_my_shade, has_asked } = listing
+  db.bottles.row(id) is some(saved)
+    and is_offered(viewer.id, saved)
+    and shade.id == saved.shade_id
+    and catalog.is_label(db, shade)
+    and note == saved.note
+    and listed_at == saved.listed_at
+    and score == score_by_the_brief(db, viewer.id, saved)
+    and is_my_shade == worn_by(db, viewer.id).has(saved.shade_id)
+    and has_asked == (access.standing_ask(db, viewer, id) is not none)
 }
 
 // A newer bottle has a later id.

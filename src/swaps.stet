@@ -14,7 +14,8 @@ import ./state { State }
 pub data Ticket { ask_id: Text, code: Text, is_at_counter: Bool }
 
 // Returns none unless the swap is under way.
-pub fn ticket(db: State, user: User, ask_id: Str, ask: Ask) -> Ticket? {
+pub fn ticket(db: State, user: User, ask_id: Str) -> Ticket? {
+  ask = try db.asks.get(ask_id)
   if ask.stage is not :promised | :at_counter { return none }
   Ticket {
     ask_id,
@@ -78,4 +79,11 @@ pub fn issue_code(edit db: State, ask_id: Str) {
   }
 
   db.codes.insert(ask_id, Private(ask_id, code))
+}
+
+// ## For proofs
+
+pub spec fn code_of(db: State, ask_id: Str) -> Text? {
+  stored = try db.codes.row(ask_id)
+  stored.read(private_rows.read_as(ask_id))?.text
 }
