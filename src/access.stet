@@ -133,6 +133,10 @@ pub fn code(db: State, user: User, ask_id: Str) -> Text? {
 
 // Staff can try a code that they've been shown, but can't read one.
 pub fn swap_with_code(db: State, _staff: Staff, typed: Str) -> (Text, Ask)? {
+  claim if result is some((found_id, ask)) {
+    db.asks.row(found_id) == some(ask) and swaps.has_code(db, found_id, typed)
+  }
+
   (ask_id, _) = try db.codes.find(it => it.lookup, codes.lookup_key(typed))
   (ask_id, try db.asks.get(ask_id))
 }

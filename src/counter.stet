@@ -41,15 +41,21 @@ export query look_up(staff: Staff, db: State, code: Text) -> Swap? {
 
 // The owner has brought the bottle in, and it's sealed.
 export mutation check_in(staff: Staff, edit db: State, edit tx: Tx, code: Text) {
+  claim if succeeds { moves_by_code(old db, db, code, :promised, :at_counter) }
+
   step(edit db, edit tx, staff, code, :promised, :at_counter)
 }
 
 // The owner has brought it in, but it's opened or isn't the shade that was listed.
 export mutation turn_away(staff: Staff, edit db: State, edit tx: Tx, code: Text) {
+  claim if succeeds { moves_by_code(old db, db, code, :promised, :turned_away) }
+
   step(edit db, edit tx, staff, code, :promised, :turned_away)
 }
 
 export mutation hand_over(staff: Staff, edit db: State, edit tx: Tx, code: Text) {
+  claim if succeeds { moves_by_code(old db, db, code, :at_counter, :collected) }
+
   step(edit db, edit tx, staff, code, :at_counter, :collected)
 }
 
@@ -84,5 +90,17 @@ fn shown(db: State, id: Str, ask: Ask) -> Swap {
     asker: account.name_of(db, ask.asker_id),
     stage: ask.stage,
     since: ask.changed_at,
+  }
+}
+
+// ## For proofs
+
+// One swap moves from one stage to the other. It has this code, and no other ask changes.
+spec fn moves_by_code(before: State, after: State, typed: Str, from: Stage, to: Stage) -> Bool {
+  any id: Text {
+    swaps.has_code(before, id, typed)
+      and before.asks.row(id)?.stage == some(from)
+      and after.asks.row(id)?.stage == some(to)
+      and after.asks.differs_only_at(before.asks, id)
   }
 }

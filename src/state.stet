@@ -121,6 +121,19 @@ pub State is saved_state.Stored {
         ),
     )
     proved require swaps_keep_their_codes
+
+    // The index refuses a repeat too, but that would fail the acceptance. This proves that it
+    // won't.
+    codes_are_new = tx.keeps_rule(
+      "a code is made for the ask that's being accepted, and no other swap has had it",
+      codes.all_changes(before.codes, (id, _, code) => {
+        code is some(made)
+          and made.owner == id
+          and asks.get(id)?.stage == some(:promised)
+          and not before.codes.has_conflict(id, made)
+      }),
+    )
+    proved require codes_are_new
   }
 
   // These also run on all of the saved rows when a new release starts.

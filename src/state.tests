@@ -154,6 +154,28 @@ test "an accepted ask gets a code, which never changes" {
   })))
 }
 
+test "a code is never saved for a second swap, however it's spelled" {
+  var before = promised_to_bo()
+  before.codes.put("bo", Private("bo", Code { text: "K7M-4QX" }))
+  force_move(edit before, "bo", :called_off, :on_shelf)
+  (text, is_new) = each(("K7M-4QY", true), ("K7M-4QX", false), ("k7m4qx", false))
+  is_saved = is_allowed_from(before, "ann", db => {
+    force_move(edit db, "cy", :promised, :promised_to("cy"))
+    db.codes.put("cy", Private("cy", Code { text }))
+  })
+
+  expect is_saved == is_new
+}
+
+test "a code is only made for the ask that's being accepted" {
+  code = Code { text: "K7M-4QX" }
+  expect not is_allowed("ann", db => db.codes.put("bo", Private("bo", code)))
+  expect not is_allowed("ann", db => {
+    force_move(edit db, "bo", :promised, :promised_to("bo"))
+    db.codes.put("bo", Private("cy", code))
+  })
+}
+
 test "only staff record what happens at the counter, one step at a time" {
   (staff, user_id) = (Role.staff.rank(), each("ann", "bo"))
   var db = promised_to_bo()

@@ -73,12 +73,9 @@ fn bottles_new_place(ask_id: Str, stage: Stage, is_owner_disabled: Bool) -> Plac
 
 // Old codes are kept, so one that has been used or called off never comes to mean another swap.
 pub fn issue_code(edit db: State, ask_id: Str) {
-  var code = Code.random()
-  while db.codes.find(it => it.lookup, codes.lookup_key(code.text)) is not none {
-    code = Code.random()
-  }
-
-  db.codes.insert(ask_id, Private(ask_id, code))
+  var code = Private(ask_id, Code.random())
+  while db.codes.has_conflict(ask_id, code) { code = Private(ask_id, Code.random()) }
+  db.codes.insert(ask_id, code)
 }
 
 // ## For proofs
@@ -86,4 +83,10 @@ pub fn issue_code(edit db: State, ask_id: Str) {
 pub spec fn code_of(db: State, ask_id: Str) -> Text? {
   stored = try db.codes.row(ask_id)
   stored.read(private_rows.read_as(ask_id))?.text
+}
+
+pub spec fn has_code(db: State, ask_id: Str, typed: Str) -> Bool {
+  db.codes.row(ask_id) is some(stored)
+    and stored.read(private_rows.read_as(stored.owner)) is some(code)
+    and codes.lookup_key(code.text) == codes.lookup_key(typed)
 }

@@ -1,8 +1,9 @@
 import tasks
 import test_tabs { css }
-import server/scenarios { TestClient, becomes_true, kill, start, wait }
-import ./account { joined }
+import server/scenarios { TestClient, becomes_true, checkpoint, kill, start, wait }
+import ./account { joined, signed_in }
 import ./catalog { stock_catalog }
+import ./counter { promise_to_bo }
 import ./main { play }
 import ./my_asks { asked, statuses }
 import ./my_bottles { listed }
@@ -124,6 +125,32 @@ test "an acceptance is saved once through a crash, and its code outlasts a resta
     kill()
     start([])
     expect code is not none and askers_code(bo) == code and statuses(cy) == [:in_line]
+  })
+}
+
+test "a code that's drawn a second time is thrown back, even if its swap is long over" {
+  var db = State {}
+  for draw in [0, 0, 0, 1] {
+    for _ in 0..6 { Random.below.answer_next(draw) }
+  }
+
+  for ask_id in ["first", "second"] { issue_code(edit db, ask_id) }
+  for (text, ask_id) in [("222-222", "first"), ("333-333", "second")] {
+    expect db.codes.find(it => it.lookup, codes.lookup_key(text))?.0 == ask_id
+  }
+}
+
+test "a code is in no mail and no log, from the acceptance to the collection" {
+  play(() => {
+    (people, staff, since) = (rivals(), signed_in("admin"), checkpoint())
+    code = promise_to_bo(people)
+    _ = staff.send(Server.counter.look_up(code))
+    expect staff.send(Server.counter.hand_over(code)) fails e and e.kind is :invalid
+    staff.send(Server.counter.check_in(code))
+    staff.send(Server.counter.hand_over(code))
+    wait(1m)
+    expect since.places_reached("Aurelle Silk Sand").has(:mail("bo@example.com"))
+    expect since.places_reached(code).is_empty()
   })
 }
 

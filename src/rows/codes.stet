@@ -1,4 +1,6 @@
 // The code that both people show at the counter.
+import codec
+import sha256
 import server/private_rows { Private }
 import server/store
 
@@ -18,12 +20,15 @@ pub fn Code.random() -> Code {
   Code { text }
 }
 
-// What a code is looked up by, so that its case, dash and spaces don't matter.
+// What a code is looked up by, so that its case, dash and spaces don't matter. It's a hash because
+// any module can read an index's keys, and a page's cursor would show one.
 pub fn lookup_key(typed: Str) -> Text {
-  typed.trim().replace("-", "").replace(" ", "").upper_ascii()
+  codec.hex(sha256.sha256(typed.trim().replace("-", "").replace(" ", "").upper_ascii()))
 }
 
 expect lookup_key(" k7m 4qx\n") == lookup_key("K7M-4QX")
+expect lookup_key("K7M-4QX") != lookup_key(each("K7M-4QY", "J7M-4QX", "K7M-4Q", "K7M-4QXX", ""))
+expect not lookup_key("234-567").contains("234567")
 
 pub data CodeIndexes { lookup: store.Index<Text> }
 
