@@ -14,6 +14,7 @@ import ./roles
 import ./roles { Role }
 import ./rows/asks { Ask }
 import ./rows/bottles { Bottle }
+import ./rules
 import ./state { database, State }
 
 // If the role went to whoever joined first, a stranger could take over a new server. If no admin
@@ -91,10 +92,11 @@ export mutation set_disabled(
 ) {
   if is_disabled {
     members.disable(edit tx, id, members.as_staff(staff), database)
-    clear_away(edit db, tx.now, id)
   } else {
     members.enable(edit tx, id, members.as_staff(staff), database)
   }
+
+  if rules.is_disabled(tx.members, id) { clear_away(edit db, tx.now, id) }
 }
 
 // Nobody should wait on someone who can't answer. A swap that's under way is left to the counter.

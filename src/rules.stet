@@ -23,6 +23,7 @@ pub fn bottle_may_move(
   db: State,
   accounts: Members,
   actor: Actor,
+  id: Str,
   before: Bottle?,
   after: Bottle?,
 ) -> Bool {
@@ -31,7 +32,10 @@ pub fn bottle_may_move(
   match (earlier.place, bottle.place) {
     (:on_shelf, :withdrawn) => actor.id == bottle.owner_id
     (:on_shelf, :removed) => actor.is_staff
-    (:on_shelf, :promised_to(ask_id)) => db.asks.get(ask_id)?.stage == some(:promised)
+    (:on_shelf, :promised_to(ask_id)) => actor.id == bottle.owner_id
+      and db.asks.get(ask_id) is some(ask)
+      and ask.stage is :promised
+      and ask.bottle_id == id
     (:promised_to(ask_id), :on_shelf) =>
       db.asks.get(ask_id)?.stage == some(:called_off) and not is_owner_disabled
     (:promised_to(ask_id), :withdrawn) => db.asks.get(ask_id)?.stage == some(:returned)
@@ -60,6 +64,18 @@ pub fn ask_may_move(db: State, actor: Actor, before: Ask?, after: Ask?) -> Bool 
   (some(earlier), some(ask)) = (before, after) else return true
   is_owner = db.bottles.get(ask.bottle_id)?.owner_id == actor.id
   may_move(earlier.stage, ask.stage, ask.asker_id == actor.id, is_owner, actor.is_staff)
+}
+
+// Otherwise the bottle would be promised for good, to nobody.
+pub fn ask_lets_go(db: State, id: Str, after: Ask?) -> Bool {
+  ask = after else return true
+  ask.stage is not :called_off | :turned_away | :returned
+    or db.bottles.get(ask.bottle_id)?.place != some(:promised_to(id))
+}
+
+pub fn may_be_taken_back(accounts: Members, actor: Actor, after: Ask?) -> Bool {
+  ask = after else return true
+  ask.stage is not :retracted or ask.asker_id == actor.id or is_disabled(accounts, ask.asker_id)
 }
 
 table may_move(from: Stage, to: Stage, is_asker: Bool, is_owner: Bool, is_staff: Bool) -> Bool {

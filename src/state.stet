@@ -56,7 +56,9 @@ pub State is saved_state.Stored {
     actor = Actor { id: tx.user_id, is_staff }
 
     only_own_name = names.all_changes(before.names, (member_id, _, _) => member_id == tx.user_id)
-    tx.guard_rule("only staff can set someone else's name", only_own_name or is_staff)
+    names_are_own =
+      tx.keeps_rule("only staff can set someone else's name", only_own_name or is_staff)
+    proved require names_are_own
 
     staff_keep_catalog = tx.keeps_rule(
       "only staff change the catalog, and nothing is deleted from it",
@@ -87,7 +89,7 @@ pub State is saved_state.Stored {
 
     bottles_move_properly = bottles.all_changes(
       before.bottles,
-      (_, was, now) => rules.bottle_may_move(after, tx.members, actor, was, now),
+      (id, was, now) => rules.bottle_may_move(after, tx.members, actor, id, was, now),
     )
     tx.guard_rule("a bottle only moves when the right person moves it", bottles_move_properly)
     if not tx.skips_proof {
@@ -111,6 +113,18 @@ pub State is saved_state.Stored {
       asks.all_changes(before.asks, (_, was, now) => rules.ask_may_move(after, actor, was, now)),
     )
     proved require asks_move_properly
+
+    bottles_are_let_go = tx.keeps_rule(
+      "a swap that falls through lets go of its bottle",
+      asks.all_changes(before.asks, (id, _, now) => rules.ask_lets_go(after, id, now)),
+    )
+    proved require bottles_are_let_go
+
+    only_disabled_are_cleared = tx.keeps_rule(
+      "staff only take back the ask of someone who is disabled",
+      asks.all_changes(before.asks, (_, _, now) => rules.may_be_taken_back(tx.members, actor, now)),
+    )
+    proved require only_disabled_are_cleared
 
     swaps_keep_their_codes = tx.keeps_rule(
       "an accepted ask gets a code, which never changes",

@@ -230,3 +230,43 @@ test "a swap that's called off frees its bottle, unless the owner is disabled" {
 
   expect is_saved == (place == if is_disabled { :removed } else { :on_shelf })
 }
+
+test "a bottle can't be tied to an ask that was accepted for another" {
+  var before = promised_to_bo()
+  before.bottles.insert("other", anns_bottle())
+  expect not is_allowed_from(before, each("ann", "bo", "cy"), db => {
+    db.bottles.put("other", Bottle { ..anns_bottle(), place: :promised_to("bo") })
+  })
+}
+
+test "a swap that falls through lets go of its bottle" {
+  (from, to, place) = each(
+    (Stage.promised, Stage.called_off, Place.on_shelf),
+    (Stage.promised, Stage.turned_away, Place.removed),
+    (Stage.at_counter, Stage.returned, Place.withdrawn),
+  )
+
+  var before = promised_to_bo()
+  before.asks.put("bo", ask_by("bo", from))
+  for tried in [Place.on_shelf, Place.removed, Place.withdrawn, Place.promised_to("bo")] {
+    is_saved =
+      is_allowed_from(before, "sam", Role.staff.rank(), db => force_move(edit db, "bo", to, tried))
+    expect is_saved == (tried == place)
+  }
+}
+
+test "staff only take back the ask of someone who is disabled" {
+  is_disabled = each(true, false)
+  is_saved = is_allowed_with_disabled(
+    disabled_id => {
+      var db = sample_state()
+      if is_disabled { db.asks.put("bo", ask_by(disabled_id, :waiting)) }
+      db
+    },
+    db => {
+      _ = db.asks.update("bo", it => { it.stage = :retracted })
+    },
+  )
+
+  expect is_saved == is_disabled
+}
