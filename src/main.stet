@@ -10,6 +10,7 @@ import server/compression
 import server/config
 import server/earlier_pages
 import server/http
+import server/members
 import server/private_rows
 import server/saved_state
 import ./access
@@ -42,6 +43,9 @@ claim never uses private_rows.Private.read_for_index except [codes.CodeIndexes.a
 
 // Only these two look at other people's shades, and their claims give each count that they send.
 claim never uses matching.twins_of except [shelf.list, shelf.bottle]
+
+// These two claim that only an admin gives a role.
+claim never uses members.set_role except [people.set_role, people.Invitation.save]
 
 fn main() {
   system.private_file_modes()  // so that this machine's other users can't read what it saves

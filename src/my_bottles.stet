@@ -3,7 +3,7 @@ import calls
 import server/backend { Tx, User }
 import ./access
 import ./catalog { ShadeLabel }
-import ./rows/asks { Stage }
+import ./rows/asks { Ask, Stage }
 import ./rows/bottles { Bottle }
 import ./state { State }
 import ./swaps { Ticket }
@@ -118,11 +118,32 @@ export mutation withdraw(user: User, edit db: State, id: Text) {
 
 // The bottle's other asks go on waiting, in case this swap falls through.
 export mutation accept(user: User, edit db: State, edit tx: Tx, ask_id: Text) {
+  claim if succeeds {
+    db.asks.row(ask_id) is some(accepted)
+      and accepted.stage is :promised
+      and db.bottles.row(accepted.bottle_id)?.place == some(:promised_to(ask_id))
+      and swaps.code_of(db, ask_id) is not none
+      and db.asks.differs_only_at(old db.asks, ask_id)
+  }
+
+  ask = ask_to_accept(db, user, ask_id)
+  swaps.advance(edit db, edit tx, ask_id, ask, :promised)
+  swaps.issue_code(edit db, ask_id)
+}
+
+// The rules would all hold if every acceptance were refused, so this claims exactly when one isn't.
+fn ask_to_accept(db: State, user: User, ask_id: Str) -> Ask {
+  claim succeeds
+    == (db.asks.row(ask_id) is some(waiting)
+      and waiting.stage is :waiting
+      and db.bottles.row(waiting.bottle_id) is some(bottle)
+      and bottle.owner_id == user.id
+      and bottle.place is :on_shelf)
+
   ask = access.ask_received(db, user, ask_id)
   swaps.check_stage(ask, :waiting)
   access.own_bottle(db, user, ask.bottle_id).check_on_shelf()
-  swaps.advance(edit db, edit tx, ask_id, ask, :promised)
-  swaps.issue_code(edit db, ask_id)
+  ask
 }
 
 export mutation decline(user: User, edit db: State, edit tx: Tx, ask_id: Text) {

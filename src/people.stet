@@ -64,6 +64,8 @@ data Invitation { name: UserName, email: Text, role: Role }
 
 Invitation is backend.Change {
   fn save(self, staff: Staff, edit db: State, edit tx: Tx) {
+    claim if succeeds { @role is :customer or staff.role >= Role.admin.rank() }
+
     if @role is not :customer { roles.check_at_least(staff.role, :admin) }
     member = password_reset.invite(edit tx, @email, members.as_staff(staff), database)
     members.set_role(edit tx, member.id, @role.rank(), members.as_staff(staff), database)
@@ -78,6 +80,8 @@ export mutation withdraw(staff: Staff, edit db: State, edit tx: Tx, id: Text) {
 }
 
 export mutation set_role(staff: Staff, edit _db: State, edit tx: Tx, id: Text, role: Role) {
+  claim if succeeds { staff.role >= Role.admin.rank() }
+
   roles.check_at_least(staff.role, :admin)
   members.set_role(edit tx, id, role.rank(), members.as_staff(staff), database)
 }
@@ -101,6 +105,14 @@ export mutation set_disabled(
 
 // Nobody should wait on someone who can't answer. A swap that's under way is left to the counter.
 fn clear_away(edit db: State, now: Moment, user_id: Str) {
+  claim every id: Text {
+    if db.bottles.row(id) is some(left) and left.owner_id == user_id { left.place is not :on_shelf }
+  }
+
+  claim every id: Text {
+    if db.asks.row(id) is some(left) and left.asker_id == user_id { left.stage is not :waiting }
+  }
+
   for id in db.bottles.all_with_key(it => it.owner, user_id).keys() {
     if db.bottles.get(id) is some(bottle) and bottle.place is :on_shelf {
       db.bottles.put(id, Bottle { ..bottle, place: :removed })

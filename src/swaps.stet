@@ -15,6 +15,15 @@ pub data Ticket { ask_id: Text, code: Text, is_at_counter: Bool }
 
 // Returns none unless the swap is under way.
 pub fn ticket(db: State, user: User, ask_id: Str) -> Ticket? {
+  // Both people are given the code for as long as they need it.
+  claim if db.asks.row(ask_id) is some(swap)
+      and swap.stage is :promised | :at_counter
+      and (swap.asker_id == user.id or db.bottles.row(swap.bottle_id)?.owner_id == user.id) {
+    result?.code == code_of(db, ask_id)
+  } else {
+    result is none
+  }
+
   ask = try db.asks.get(ask_id)
   if ask.stage is not :promised | :at_counter { return none }
   Ticket {
