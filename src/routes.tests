@@ -1,0 +1,295 @@
+// Runs generated steps on both the server and a plain model, which is written from NOTES.md and
+// shares no code with it. After each step, it compares what everyone is shown.
+import calls { Seen }
+import server/scenarios { Reply, TestClient, kill, start }
+import ./account { joined, signed_in }
+import ./catalog { stock_catalog }
+import ./main { play }
+import ./my_asks { AskStatus }
+import ./people { id_of }
+
+// With so few of each, steps often meet.
+type Person = ann | bo | cy | di
+type Tone = sand | honey | dune
+type Pick = Int where 0 <= it < 12  // This picks one of the bottles or asks so far.
+
+type AskStep = retract | decline | accept | call_off | check_in | turn_away | hand_over | end
+
+type Step =
+  | wear(Person, Tone, Bool)
+  | list(Person, Tone)
+  | withdraw(Person, Pick)
+  | take_down(Pick)
+  | ask(Person, Pick)
+  | try_step(Person, Pick, AskStep)
+  | allowed_step(Pick)  // Chance alone would seldom take a swap to its end.
+  | switch_account(Person)
+  | restart
+
+type Steps = List<Step> where it.size <= 24
+
+data PlainBottle { id: Text, owner: Person, tone: Tone, is_gone: Bool = false }
+
+// `status` is none once it's taken back, and stays `waiting` whatever becomes of the bottle.
+data PlainAsk { id: Text, bottle: Int, asker: Person, status: AskStatus?, code: Text = "" }
+
+data Model {
+  worn: Set<(Person, Tone)> = Set(),
+  disabled: Set<Person> = Set(),
+  bottles: List<PlainBottle> = [],
+  asks: List<PlainAsk> = [],
+}
+
+// ## The model
+
+fn Model.has_ask_at(self, bottle: Int, status: AskStatus) -> Bool {
+  @asks.any(ask => ask.bottle == bottle and ask.status == some(status))
+}
+
+fn Model.is_on_shelf(self, bottle: Int) -> Bool {
+  not @bottles[bottle].is_gone and not @has_ask_at(bottle, :promised)
+}
+
+fn Model.may_ask(self, who: Person, bottle: Int) -> Bool {
+  is_standing = @asks.any(ask => {
+    ask.bottle == bottle and ask.asker == who and ask.status is not none | some(:called_off)
+  })
+
+  @is_on_shelf(bottle) and @bottles[bottle].owner != who and not is_standing
+}
+
+// The counter's steps are taken by staff, so `who` doesn't matter to those.
+fn Model.allows(self, who: Person, at: Int, step: AskStep) -> Bool {
+  ask = @asks[at]
+  is_here = not @disabled.has(who)
+  (is_asker, is_owner) =
+    (is_here and who == ask.asker, is_here and who == @bottles[ask.bottle].owner)
+  match (ask.status, step) {
+    (some(:waiting), :retract) => is_asker
+    (some(:waiting), :decline) => is_owner
+    (some(:waiting), :accept) => is_owner and @is_on_shelf(ask.bottle)
+    (some(:promised), :call_off) => is_asker or is_owner
+    (some(:promised), :check_in | :turn_away | :end) => true
+    (some(:at_counter), :hand_over | :end) => true
+    else => false
+  }
+}
+
+fn Model.move_ask(edit self, at: Int, step: AskStep) {
+  status: AskStatus? = match step {
+    :retract => none
+    :decline => :declined
+    :accept => :promised
+    :end if @asks[at].status == some(:at_counter) => :returned
+    :call_off | :end => :called_off
+    :check_in => :at_counter
+    :turn_away => :turned_away
+    :hand_over => :collected
+  }
+
+  @asks[at].status = status
+  edit bottle = @bottles[@asks[at].bottle]
+  if step is :check_in | :turn_away
+      or (status == some(:called_off) and @disabled.has(bottle.owner)) {
+    bottle.is_gone = true
+  }
+}
+
+fn Model.disable(edit self, who: Person) {
+  @disabled.add(who)
+  for at in 0..@bottles.size {
+    if @bottles[at].owner == who and @is_on_shelf(at) { @bottles[at].is_gone = true }
+  }
+
+  for edit ask in @asks {
+    if ask.asker == who and ask.status == some(:waiting) { ask.status = none }
+  }
+}
+
+// Counts the others who wear both the bottle's shade and one of `tones`.
+fn Model.twins(self, viewer: Person, bottle: PlainBottle, tones: [Tone]) -> Int {
+  Person.all.count(other => {
+    other != viewer
+      and other != bottle.owner
+      and @worn.has((other, bottle.tone))
+      and tones.any(tone => @worn.has((other, tone)))
+  })
+}
+
+fn Model.status_shown(self, ask: PlainAsk) -> AskStatus? {
+  if ask.status != some(:waiting) or @is_on_shelf(ask.bottle) { return ask.status }
+  if @has_ask_at(ask.bottle, :promised) { :in_line } else { :gone }
+}
+
+fn PlainAsk.code_shown(self) -> Text? {
+  if @status is some(:promised | :at_counter) { @code } else { none }
+}
+
+// ## The server beside it
+
+data Shop { staff: TestClient, customers: List<TestClient>, shade_ids: List<Text>, model: Model }
+
+fn Shop.take_step(edit self, step: Step) {
+  match step {
+    :wear(who, tone, is_worn) => {
+      reply =
+        @customers[Int(who)].post_call(Server.my_shades.set_worn(@shade_ids[Int(tone)], is_worn))
+      if not is_done(reply, not @model.disabled.has(who)) { return }
+      if is_worn { @model.worn.add((who, tone)) } else { @model.worn.swap_remove((who, tone)) }
+    }
+    :list(who, tone) => {
+      reply = @customers[Int(who)].post_call(Server.my_bottles.add(@shade_ids[Int(tone)], "", true))
+      if not is_done(reply, not @model.disabled.has(who)) { return }
+      @model.bottles.push(PlainBottle { id: reply.text_at(""), owner: who, tone })
+    }
+    :withdraw(who, pick) => {
+      at = pick % @model.bottles.size
+      reply = @customers[Int(who)].post_call(Server.my_bottles.withdraw(@model.bottles[at].id))
+      is_allowed = @model.is_on_shelf(at) and @model.bottles[at].owner == who
+      if is_done(reply, is_allowed) { @model.bottles[at].is_gone = true }
+    }
+    :take_down(pick) => {
+      at = pick % @model.bottles.size
+      reply = @staff.post_call(Server.shelf.take_down(@model.bottles[at].id))
+      if is_done(reply, @model.is_on_shelf(at)) { @model.bottles[at].is_gone = true }
+    }
+    :ask(who, pick) => {
+      bottle = pick % @model.bottles.size
+      reply = @customers[Int(who)].post_call(Server.my_asks.ask(@model.bottles[bottle].id, ""))
+      if not is_done(reply, not @model.disabled.has(who) and @model.may_ask(who, bottle)) { return }
+      @model.asks.push(PlainAsk { id: reply.text_at(""), bottle, asker: who, status: :waiting })
+    }
+    :try_step(who, pick, ask_step) => @try_step(who, pick % @model.asks.size, ask_step)
+    :allowed_step(pick) => {
+      var allowed = List<(Person, Int, AskStep)>()
+      for at in 0..@model.asks.size {
+        for ask_step in AskStep.all {
+          if Person.all.first_where(who => @model.allows(who, at, ask_step)) is some(who) {
+            allowed.push((who, at, ask_step))
+          }
+        }
+      }
+
+      if allowed.is_empty() { return }
+      (who, at, ask_step) = allowed[pick % allowed.size]
+      @try_step(who, at, ask_step)
+    }
+    :switch_account(who) => {
+      was_disabled = @model.disabled.has(who)
+      @staff.send(Server.people.set_disabled(id_of(@staff, who.name), not was_disabled))
+      if not was_disabled { return @model.disable(who) }
+      @model.disabled.swap_remove(who)
+      @customers[Int(who)] = signed_in(who.name)
+    }
+    :restart => {
+      kill()
+      start([])
+    }
+  }
+}
+
+fn Shop.try_step(edit self, who: Person, at: Int, step: AskStep) {
+  (customer, ask) = (@customers[Int(who)], copy @model.asks[at])
+  reply = match step {
+    :retract => customer.post_call(Server.my_asks.retract(ask.id))
+    :decline => customer.post_call(Server.my_bottles.decline(ask.id))
+    :accept => customer.post_call(Server.my_bottles.accept(ask.id))
+    :call_off => customer.post_call(Server.swaps.call_off(ask.id))
+    :check_in => @staff.post_call(Server.counter.check_in(ask.code))
+    :turn_away => @staff.post_call(Server.counter.turn_away(ask.code))
+    :hand_over => @staff.post_call(Server.counter.hand_over(ask.code))
+    :end => {
+      swap = @staff.send(Server.counter.look_up(ask.code)) else return
+      @staff.post_call(Server.counter.end(Seen.of(swap)))
+    }
+  }
+
+  if not is_done(reply, @model.allows(who, at, step)) { return }
+  @model.move_ask(at, step)
+  if step is not :accept { return }
+
+  tickets = customer.send(Server.my_bottles.list()).filter_map(bottle => bottle.ticket)
+  code = tickets.first_where(ticket => ticket.ask_id == ask.id)?.code else panic("no code")
+  expect @model.asks.all(other => other.code != code)
+  @model.asks[at].code = code
+}
+
+// A refusal has to be the export's own, and not the 500 of a broken rule.
+fn is_done(reply: Reply, is_allowed: Bool) -> Bool {
+  expect if is_allowed { reply.status() == 200 } else { 400 <= reply.status() < 500 }
+  is_allowed
+}
+
+fn Shop.compare_shelf(self, who: Person) {
+  (customer, own) = (@customers[Int(who)], Tone.all.filter(tone => @model.worn.has((who, tone))))
+  var offered = List<PlainBottle>()
+  for at, bottle in reverse @model.bottles {
+    if @model.is_on_shelf(at) and bottle.owner != who { offered.push(bottle) }
+  }
+
+  offered.sort_by(bottle => (not own.has(bottle.tone), -@model.twins(who, bottle, own)))
+  expect customer.send(Server.shelf.list()).map(it => (it.id, it.score))
+    == offered.map(bottle => (bottle.id, @model.twins(who, bottle, own)))
+
+  for bottle in offered {
+    split = own.map(tone => (@shade_ids[Int(tone)], @model.twins(who, bottle, [tone])))
+    links = customer.send(Server.shelf.bottle(bottle.id)).links
+    expect links.map(link => (link.shade.id, link.count)).sorted()
+      == split.filter(((_, count)) => count > 0).sorted()
+  }
+}
+
+fn Shop.compare_swaps(self, who: Person) {
+  customer = @customers[Int(who)]
+  made = @model.asks.reversed().filter(ask => ask.asker == who and ask.status is not none)
+  expect customer.send(Server.my_asks.list()).map(it => (it.id, some(it.status), it.ticket?.code))
+    == made.map(ask => (ask.id, @model.status_shown(ask), ask.code_shown()))
+
+  own_bottles = customer.send(Server.my_bottles.list())
+  expect own_bottles.map(it => it.id)
+    == @model.bottles.reversed().filter(bottle => bottle.owner == who).map(bottle => bottle.id)
+  for shown in own_bottles {
+    received = @model.asks.filter(ask => @model.bottles[ask.bottle].id == shown.id)
+    expect shown.ticket?.code == received.filter_map(ask => ask.code_shown()).first()
+    expect shown.asks.map(it => it.id)
+      == received.filter(ask => ask.status == some(:waiting)).map(ask => ask.id)
+  }
+}
+
+// Ann has promised a bottle to Bo, and Cy is in line for it. Ann has asked for Bo's.
+const opening: List<Step> = [
+  :list(:ann, :sand),
+  :list(:bo, :dune),
+  :ask(:bo, 0),
+  :ask(:cy, 0),
+  :ask(:ann, 1),
+  :try_step(:ann, 0, :accept),
+]
+
+test "the server agrees with a plain model" (outfits: [[Bool; 3]; 4], steps: Steps) with scenarios {
+  set_time_limit(5m)
+  play(() => {
+    shades = stock_catalog()
+    var shop = Shop {
+      staff: signed_in("admin"),
+      customers: Person.all.map(who => joined(who.name)),
+      shade_ids: [shades.sand, shades.honey, shades.dune],
+      model: Model {},
+    }
+
+    for who in Person.all {
+      for tone in Tone.all {
+        shop.take_step(:wear(who, tone, outfits[Int(who)][Int(tone)]))
+      }
+    }
+
+    for step in opening + steps {
+      shop.take_step(step)
+      for who in Person.all {
+        if shop.model.disabled.has(who) { continue }
+        shop.compare_shelf(who)
+        shop.compare_swaps(who)
+      }
+    }
+  })
+}
