@@ -104,6 +104,24 @@ test "two tills hand over the same bottle at once, and only one succeeds" {
   })
 }
 
+test "a swap is called off as it's checked in, so the bottle is either held or on the shelf" {
+  set_time_limit(2m)
+  play(() => {
+    (people, staff) = (rivals(), signed_in("admin"))
+    requests = [
+      staff.new_call(Server.counter.check_in(promise_to_bo(people))),
+      people.bo.new_call(Server.swaps.call_off(people.bos_ask)),
+    ]
+
+    simulate(only: [], () => {
+      are_done = tasks.map_index(2, i => requests[i].send().status() == 200)
+      expect are_done[0] != are_done[1]
+      expect bottle_status(people.ann) == if are_done[0] { :at_counter } else { :on_shelf }
+      expect statuses(people.bo) == [if are_done[0] { :at_counter } else { :called_off }]
+    })
+  })
+}
+
 // ## Through the page
 
 fn look_up_by_form(desk: BrowserTab, code: Str) {

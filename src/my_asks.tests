@@ -1,3 +1,4 @@
+import json
 import server/scenarios { TestClient }
 import ./account { joined }
 import ./catalog { stock_catalog }
@@ -73,5 +74,19 @@ test "once a bottle is withdrawn, its askers are told and nobody else can ask" {
     expect statuses(bo) == [:gone]
     expect asked(joined("cy"), bottle) fails e
       and e.message == "That bottle is no longer on the shelf."
+  })
+}
+
+test "a note and a message have up to 200 characters, whatever the page allows" {
+  play(() => {
+    (ann, bo, sand) = (joined("ann"), joined("bo"), stock_catalog().sand)
+    bottle = listed(ann, sand)
+    for (length, status) in [(201, 400), (200, 200)] {
+      text = "é".repeat(length)
+      listing = json.fill(`{"shade_id": ?, "note": ?, "is_sealed": true}`, sand, text)
+      expect ann.post("/_calls/my_bottles/add", listing).status() == status
+      asking = json.fill(`{"bottle_id": ?, "message": ?}`, bottle, text)
+      expect bo.post("/_calls/my_asks/ask", asking).status() == status
+    }
   })
 }

@@ -3,6 +3,7 @@ import ./account { joined, signed_in }
 import ./counter { promise_to_bo }
 import ./main { play }
 import ./my_asks { asked }
+import ./people { Ending, end_swap }
 import ./swaps { rivals }
 
 with scenarios
@@ -60,4 +61,33 @@ test "when one of the two calls a swap off, the other is mailed, even after an o
       == [true]
     expect mail_to("bo", since).is_empty()
   })
+}
+
+test "each end of a swap mails just the people who need to know, and names nobody" {
+  set_time_limit(2m)
+  (called_off, ready) = ("Your swap has been called off", "Your bottle is ready to collect")
+  (ending, to_owner, to_asker): (Ending, List<Text>, List<Text>) = each(
+    (Ending.called_off, [], [called_off]),
+    (Ending.ended_by_staff, [called_off], [called_off]),
+    (Ending.turned_away, [], ["The bottle didn't pass the counter's check"]),
+    (Ending.collected, [], [ready]),
+    (
+      Ending.never_collected,
+      ["Your bottle wasn't collected, so please take it back"],
+      [ready, "The counter is no longer holding your bottle"],
+    ),
+  )
+
+  play(() => {
+    people = rivals()
+    (code, since) = (promise_to_bo(people), from_now())
+    end_swap(ending, people.ann, signed_in("admin"), code)
+    expect mail_to("ann", since) == to_owner.map(subject => mail_text(subject, "my-bottles"))
+    expect mail_to("bo", since) == to_asker.map(subject => mail_text(subject, "my-asks"))
+    expect mail_to("cy", since).is_empty()
+  })
+}
+
+fn mail_text(subject: Str, screen: Str) -> Text {
+  "{subject}: Aurelle Silk Sand.\n\nhttps://app.example/{screen}\n"
 }

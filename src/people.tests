@@ -86,7 +86,7 @@ test "a disabled customer's bottles and asks go, and nobody else's do" with scen
 // ## Disabling someone whose swap is under way
 
 // Each way that Ann's swap with Bo can end, and what Bo is then shown.
-table Ending      | for_asker: AskStatus {
+pub table Ending      | for_asker: AskStatus {
   called_off      | :called_off
   ended_by_staff  | :called_off
   turned_away     | :turned_away
@@ -94,12 +94,12 @@ table Ending      | for_asker: AskStatus {
   never_collected | :returned
 }
 
-// `remaining` is the one of the two who can still sign in.
-fn end_swap(ending: Ending, remaining: TestClient, staff: TestClient, code: Str) {
+// `customer` is the one of the two who calls it off, if that's how it ends.
+pub fn end_swap(ending: Ending, customer: TestClient, staff: TestClient, code: Str) {
   if ending is :collected | :never_collected { staff.send(Server.counter.check_in(code)) }
   swap = copy staff.send(Server.counter.overview()).under_way[0]
   match ending {
-    :called_off => remaining.send(Server.swaps.call_off(swap.id))
+    :called_off => customer.send(Server.swaps.call_off(swap.id))
     :ended_by_staff | :never_collected => staff.send(Server.counter.end(Seen.of(swap)))
     :turned_away => staff.send(Server.counter.turn_away(code))
     :collected => staff.send(Server.counter.hand_over(code))
