@@ -41,7 +41,8 @@ pub fn twins_of(db: State, viewer: User) -> Twins {
 
 pub fn Twins.score(self, bottle: Bottle) -> Int { @members.count(twin => twin.vouches_for(bottle)) }
 
-// How many of the people in the score wear this one of the viewer's shades.
+// How many of the people in the score wear this one of the viewer's shades. `twins_of` claims the
+// exact count.
 pub fn Twins.score_through(self, bottle: Bottle, own_shade_id: Str) -> Int {
   claim result <= @score(bottle)
 

@@ -86,7 +86,7 @@ test "a disabled customer's bottles and asks go, and nobody else's do" with scen
 // ## Disabling someone whose swap is under way
 
 // Each way that Ann's swap with Bo can end, and what Bo is then shown.
-pub table Ending      | for_asker: AskStatus {
+pub table Ending  | for_asker: AskStatus {
   called_off      | :called_off
   ended_by_staff  | :called_off
   turned_away     | :turned_away

@@ -6,7 +6,7 @@ import server/backend { Staff, User }
 import server/private_rows { Private }
 import ./account { UserName }
 import ./catalog { CatalogProduct, ShadeLabel }
-import ./counter { Overview }
+import ./counter { Overview, Swap }
 import ./my_asks { OwnAsk }
 import ./my_bottles { OwnBottle }
 import ./my_shades
@@ -15,8 +15,7 @@ import ./rows/shade_lists { ShadeList }
 import ./shelf { BottlePage, Listing }
 import ./state { State }
 
-// Every query that's handed the State, with its arguments. Add a case for each new one. Only
-// `counter.look_up` is left out, since its job is to tell a right code from a wrong one.
+// Every query that's handed the State, with its arguments. Add a case for each new one.
 pub type Query =
   | my_name
   | catalog
@@ -27,8 +26,10 @@ pub type Query =
   | shelf
   | bottle(id: Text)
   | overview
+  | look_up(code: Text)
 
-// A swap's code makes no difference to anyone but its two people, whatever their role.
+// A swap's code makes no difference to anyone but its two people, whatever their role. The one
+// exception is `look_up`, whose job is to tell staff if a code is right.
 pub fn code_changes_no_reply(
   edit db: State,
   user: User,
@@ -38,6 +39,8 @@ pub fn code_changes_no_reply(
   other: Code,
 ) -> ProofOnly<Bool> fails nothing {
   claim result
+
+  if query is :look_up(_) { return proof_only(true) }
 
   // This doesn't ask access.stet, or a slip there would change the rule along with the code.
   if db.asks.get(ask_id) is some(ask)
@@ -82,7 +85,7 @@ pub fn name_changes_no_reply(
 ) -> ProofOnly<Bool> fails nothing {
   claim result
 
-  if named_id == user.id or query is :overview { return proof_only(true) }
+  if named_id == user.id or query is :overview | :look_up(_) { return proof_only(true) }
 
   before = reply_to(db, user, staff, query)
   db.names.put(named_id, other)
@@ -101,6 +104,7 @@ type Reply =
   | listings(List<Listing>)
   | bottle(BottlePage)
   | overview(Overview)
+  | swap(Swap?)
   | refused(CallError)
   | failed(error.Error)
 
@@ -124,5 +128,6 @@ fn run(db: State, user: User, staff: Staff, query: Query) -> Reply {
     :shelf => :listings(shelf.list(user, db))
     :bottle(id) => :bottle(shelf.bottle(user, db, id))
     :overview => :overview(counter.overview(staff, db))
+    :look_up(code) => :swap(counter.look_up(staff, db, code))
   }
 }

@@ -89,5 +89,23 @@ table may_move(from: Stage, to: Stage, is_asker: Bool, is_owner: Bool, is_staff:
   _           | _                       | _                    | _    | _    => false
 }
 
-// A collected bottle can't be given out again, whoever tries.
-claim every to: Stage { not may_move(:collected, to, true, true, true) }
+// The harms that no new row of that table may allow.
+pub proof fn no_move_does_harm(
+  from: Stage,
+  to: Stage,
+  is_asker: Bool,
+  is_owner: Bool,
+  is_staff: Bool,
+) {
+  require may_move(from, to, is_asker, is_owner, is_staff)
+
+  // A collected bottle can't be given out again, whoever tries.
+  claim from is not :collected
+
+  // Nobody gives away someone else's bottle, or promises one to someone who has stopped asking.
+  claim if to is :promised { is_owner and from is :waiting }
+
+  // Customers can't say that the counter has a bottle, and it can't give out one that it hasn't.
+  claim if to is :at_counter | :turned_away | :returned | :collected { is_staff }
+  claim if to is :collected { from is :at_counter }
+}

@@ -69,7 +69,9 @@ fn in_shelf_order(oldest_first: [Listing]) -> List<Listing> {
     every earlier in 0..later { comes_before(result[earlier], result[later]) }
   }
 
-  oldest_first.reversed().sorted_by(listing => (not listing.is_my_shade, -listing.score))
+  var listings = oldest_first.reversed()
+  listings.sort_by(listing => (not listing.is_my_shade, -listing.score))
+  listings
 }
 
 export query bottle(user: User, db: State, id: Text) -> BottlePage {

@@ -136,8 +136,7 @@ pub State is saved_state.Stored {
     )
     proved require swaps_keep_their_codes
 
-    // The index refuses a repeat too, but that would fail the acceptance. This proves that it
-    // won't.
+    // The index would refuse a repeat too, but only by failing the acceptance.
     codes_are_new = tx.keeps_rule(
       "a code is made for the ask that's being accepted, and no other swap has had it",
       codes.all_changes(before.codes, (id, _, code) => {
