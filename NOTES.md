@@ -3,6 +3,8 @@
 ## Open questions about the spec
 - **Does "ignores the bottle's owner" hide the owner too?** It's read as: the owner is never counted in the score. That makes two bottles of one shade score differently when one owner wears it, so a name on a listing would give away that owner's shades. Customers therefore never see each other's names.
 - **What does a bottle score if it's in a shade that the viewer already wears?** By the brief's words, every other customer who wears it counts. It's recommended first, even if that's nobody.
+- **May staff see scores?** They do, since they can be customers. But they also see who owns the bottle in a swap. If it goes back on the shelf, comparing its score with another's of that shade can tell them whether its owner wears it. Closing that would mean hiding scores or names from staff.
+- **What becomes of a disabled owner's bottle when its swap is called off?** It's taken down, like their other bottles. If they're enabled again, they can list it afresh.
 - **Is it one code or two?** One, which both people get. The counter sees their names, and so can tell who is who.
 - **What does the owner get in return?** The brief doesn't say, so the app records no price, credit or second bottle.
 
@@ -27,6 +29,9 @@ Swaps:
 - A bottle is promised to only one person at a time, and is handed over only once.
 - Only a bottle's owner can promise it, and only to someone who is asking for it.
 - Nobody can ask for their own bottle.
+- Only I can take back my ask, unless my account is disabled.
+- A bottle is never left promised once its swap has fallen through.
+- A disabled account has no bottle on the shelf.
 - A bottle's owner and shade never change, so I get the bottle that I asked for.
 - Every accepted ask has a code, which never changes and is never used for another swap.
 
@@ -42,4 +47,4 @@ Swaps:
 - Staff need the code to check a bottle in, turn it away or hand it over. One that's turned away doesn't go back on the shelf.
 - A swap has no deadline. Staff can end one without its code, and a bottle that they're holding then goes back to its owner.
 - An owner is mailed at each customer's first ask for a bottle. An asker is mailed when they're accepted, and when the bottle is checked in or turned away. Both are mailed when a swap is called off or ended, unless they did it. That mail has no names or codes.
-- Disabling an account takes its bottles off the shelf and takes back its waiting asks. Its shades still count, and its swaps that are under way are left to the counter. If one is called off while the bottle's owner is disabled, that bottle is taken down and doesn't go back on the shelf. A disabled account gets no mail.
+- Disabling an account takes its bottles off the shelf and takes back its waiting asks. Its shades still count, and its swaps that are under way are left to the counter. A disabled account gets no mail.

@@ -13,25 +13,40 @@ Open http://127.0.0.1:8081, sign in, and add a foundation and its shades under S
     stet test --scripts     # runs the tests, and opens the built server's page in Chromium
 
 ## What's proved
-- **Scores.** Each score that the server sends, for the shelf or for one bottle, is exactly the number of customers who wear its shade and one of yours. Each counts once, and you and the owner don't count.
-- **One promise.** Starting from an empty server, no call can leave a bottle promised to, held for or collected by two people, and a collected swap never changes stage again. The first of these is also checked at every save.
-- **Who changes what.** Only you change your shades, or list or ask in your name. Only staff change the catalog, or check a bottle in and out. Only a bottle's owner accepts an ask. Nobody asks for their own bottle, and a bottle's owner and shade never change.
-- **Codes.** An accepted ask has a code, which never changes. The function that reads a code gives it only to the swap's two people.
+- **The shelf.** It has every bottle that's on the shelf and isn't yours, once each, and no other. Your own shades come first, then the highest scores, and then the newest. Neither the shelf nor a bottle's page is ever refused for a shade that's missing from the catalog.
+- **Scores.** Each score is exactly the number of customers who wear the bottle's shade and one of yours. Each counts once, and you and the owner don't count. A bottle's page gives the exact count for each of your shades that has one.
+- **Shades.** You're sent just the list that's saved as yours, and ticking a shade changes only that shade. Someone else's list makes no difference to any query but the shelf and a bottle's page. In those, a listing takes nothing from it but the score, and a split nothing but its counts.
+- **Names.** Someone else's name makes no difference to any query that a customer can make.
+- **Codes.** An accepted ask has a code, which never changes and which no other swap has had. The function that makes a ticket gives it to both people while the swap is under way. It makes no difference to any query of anyone else's, staff included, apart from the counter's look-up. Checking in, turning away and handing over each move only the swap whose code was typed.
+- **One promise.** No call can leave a bottle promised to, held for or collected by two people, and a collected swap never changes stage again. An owner's check passes for any waiting ask whose bottle is on the shelf, and accepting changes no other ask. A swap that falls through lets go of its bottle.
+- **Who changes what.** Only you change your shades, or list or ask in your name. Only staff change the catalog, set someone else's name, or check a bottle in and out. Only a bottle's owner accepts an ask. Nobody asks for their own bottle, and a bottle's owner and shade never change. Only an admin can change a role or invite staff.
+- **Disabling.** It leaves none of that account's bottles on the shelf, and none of its asks waiting. A swap that's called off doesn't put a disabled owner's bottle back. Staff can take back nobody else's ask.
 
-The compiler also checks that just three functions can look inside a saved shade list or code, which src/main.stet names. The proofs take Stet's store and sign-in on trust.
+The compiler also checks which functions can look inside a saved shade list or code, and which may call those. src/main.stet names them.
+
+### Where the proofs stop
+- They take Stet's store and sign-in on trust, and say nothing of a call that panics, or of how long one takes.
+- Rules about saved rows are proved of each change that this release makes, starting from an empty server. Of rows that another release saved, only the rule of one promise is checked, when a new release starts.
+- The proofs of privacy cover the queries that src/privacy.stet lists, refusals included. That's all of today's that are handed the saved rows. They don't cover mutations' replies, mail, the log or the staff's list of people.
+- The counter compares codes by a hash that ignores case, dashes and spaces. That it tells different codes apart is only tested.
+
+## What's checked at run time
+Each rule in src/state.stet is also checked at every save. These are checked there and not proved:
+- No two products have the same name, and no two shades of one product.
+- Nobody has two standing asks for one bottle.
 
 ## What's only tested
-- Which bottles are on your shelf, their order, and how a score splits among your shades.
-- That replies don't tell a customer who listed a bottle or is asking for one, or tell anyone which of two people wears a shade. Those tests play a scene twice and compare every reply.
-- That the counter needs the right code. That no two swaps share one is checked at every save.
-- That allowed calls succeed and save what was asked for, through races, lost replies, crashes and restarts.
+- That replies don't tell a customer who listed a bottle or is asking for one, or tell anyone which of two people wears a shade, and that mutations don't give away a code. Those tests play a scene twice and compare every reply, apart from that to setting a password by a mailed link.
+- That allowed calls succeed and save what was asked for, and that My asks and My bottles show the right rows, stages and tickets. Generated steps compare the server with a plain model, and scenes add races, lost replies, crashes and restarts.
+- That someone who is signed out or disabled can't call anything, and that customers can't call what's for staff.
+- That no mail or log has a code in it.
 - Accounts, mail, limits and everything on the page.
 
 Scores are exact counts. So someone who already knows who else uses the app, or who owns a bottle, may be able to infer some of their shades. Notes and messages are shown as they're typed, so people can name themselves in them.
 
 ## Finding your way
 - NOTES.md has the rules, and the open questions about the brief.
-- src/ is the server. Begin with state.stet and rows/ for the data, rules.stet for how it may change, access.stet for who may see it, and matching.stet for scores.
+- src/ is the server. Begin with state.stet and rows/ for the data, rules.stet for how it may change, access.stet for who may see it, and matching.stet for scores. privacy.stet proves that secrets are kept, and routes.tests has the plain model.
 - site/ is the page, which starts in site/src/app.stet. share/ has what both sides use.
 - After changing a saved type, run `stet accept`.
 
