@@ -18,9 +18,9 @@ Open http://127.0.0.1:8081, sign in, and add a foundation and its shades under S
 - **Shades.** You're sent just the list that's saved as yours, and ticking a shade changes only that shade. Someone else's list makes no difference to any query but the shelf and a bottle's page. In those, a listing takes nothing from it but the score, and a split nothing but its counts.
 - **Names.** Someone else's name makes no difference to any query that a customer can make.
 - **Codes.** An accepted ask has a code, which never changes and which no other swap has had. The function that makes a ticket gives it to both people while the swap is under way. It makes no difference to any query of anyone else's, staff included, apart from the counter's look-up. Checking in, turning away and handing over each move only the swap whose code was typed.
-- **One promise.** No call can leave a bottle promised to, held for or collected by two people, and a collected swap never changes stage again. An owner's check passes for any waiting ask whose bottle is on the shelf, and accepting changes no other ask. A swap that falls through lets go of its bottle.
+- **One promise.** No call can leave a bottle promised to, held for or collected by two people, and a collected swap never changes stage again. The check before an acceptance lets an owner choose any waiting ask while the bottle is on the shelf, and accepting changes no other ask. A swap that falls through lets go of its bottle.
 - **Who changes what.** Only you change your shades, or list or ask in your name. Only staff change the catalog, set someone else's name, or check a bottle in and out. Only a bottle's owner accepts an ask. Nobody asks for their own bottle, and a bottle's owner and shade never change. Only an admin can change a role or invite staff.
-- **Disabling.** It leaves none of that account's bottles on the shelf, and none of its asks waiting. A swap that's called off doesn't put a disabled owner's bottle back. Staff can take back nobody else's ask.
+- **Disabling.** It leaves none of that account's bottles on the shelf, and none of its asks waiting. A swap that's called off doesn't put a disabled owner's bottle back. Staff can't take back the ask of a customer who isn't disabled.
 
 The compiler also checks which functions can look inside a saved shade list or code, and which may call those. src/main.stet names them.
 
@@ -31,7 +31,7 @@ The compiler also checks which functions can look inside a saved shade list or c
 - The counter compares codes by a hash that ignores case, dashes and spaces. That it tells different codes apart is only tested.
 
 ## What's checked at run time
-Each rule in src/state.stet is also checked at every save. These are checked there and not proved:
+Each named rule in src/state.stet is also checked at every save. These are checked there and not proved:
 - No two products have the same name, and no two shades of one product.
 - Nobody has two standing asks for one bottle.
 

@@ -94,6 +94,8 @@ export mutation set_disabled(
   id: Text,
   is_disabled: Bool,
 ) {
+  claim if succeeds and tx.members.get(id)?.disabled == true { is_cleared_away(db, id) }
+
   if is_disabled {
     members.disable(edit tx, id, members.as_staff(staff), database)
   } else {
@@ -105,13 +107,7 @@ export mutation set_disabled(
 
 // Nobody should wait on someone who can't answer. A swap that's under way is left to the counter.
 fn clear_away(edit db: State, now: Moment, user_id: Str) {
-  claim every id: Text {
-    if db.bottles.row(id) is some(left) and left.owner_id == user_id { left.place is not :on_shelf }
-  }
-
-  claim every id: Text {
-    if db.asks.row(id) is some(left) and left.asker_id == user_id { left.stage is not :waiting }
-  }
+  claim is_cleared_away(db, user_id)
 
   for id in db.bottles.all_with_key(it => it.owner, user_id).keys() {
     if db.bottles.get(id) is some(bottle) and bottle.place is :on_shelf {
@@ -124,4 +120,16 @@ fn clear_away(edit db: State, now: Moment, user_id: Str) {
       db.asks.put(id, Ask { ..ask, stage: :retracted, changed_at: now })
     }
   }
+}
+
+spec fn is_cleared_away(db: State, user_id: Str) -> Bool {
+  has_no_listing = every id: Text {
+    if db.bottles.row(id) is some(left) and left.owner_id == user_id { left.place is not :on_shelf }
+  }
+
+  has_no_waiting_ask = every id: Text {
+    if db.asks.row(id) is some(left) and left.asker_id == user_id { left.stage is not :waiting }
+  }
+
+  has_no_listing and has_no_waiting_ask
 }
