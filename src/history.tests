@@ -2,7 +2,10 @@
 // finished with mustn't add to the cost of a query.
 import tasks
 import server/backend { fake_user }
+import ./catalog
+import ./my_asks
 import ./my_bottles
+import ./my_shades
 import ./rows/asks { Ask }
 import ./rows/bottles { Bottle }
 import ./rows/products { Product, Shade }
@@ -52,4 +55,15 @@ test "an owner's bottles open, however many asks have been taken back" {
   (db, ann) = (after_eves_visit(), fake_user("ann"))
   own = tasks.isolated(limits: small_request, () => my_bottles.list(ann, db))
   expect own.map(it => (it.id, it.asks.size)) == [("ann's", 0)]
+}
+
+// An index can hold the pile too, which the claim in privacy.stet wouldn't notice.
+test "no customer's screen pays for someone else's pile" {
+  (db, user) = (after_eves_visit(), fake_user(each("ann", "bo")))
+  bottle_id: Text = each("ann's", "0")
+  expect tasks.isolated(limits: small_request, () => {
+    _ = (catalog.list(user, db), my_shades.list(user, db))
+    _ = (my_bottles.list(user, db), my_asks.list(user, db))
+    _ = (shelf.list(user, db), shelf.bottle(user, db, bottle_id))
+  }) succeeds
 }

@@ -4,9 +4,11 @@ import calls { CallError }
 import error
 import server/backend { Staff, User }
 import server/private_rows { Private }
+import server/store
 import ./account { UserName }
 import ./catalog { CatalogProduct, ShadeLabel }
 import ./counter { Overview, Swap }
+import ./matching
 import ./my_asks { OwnAsk }
 import ./my_bottles { OwnBottle }
 import ./my_shades
@@ -118,6 +120,10 @@ fn reply_to(db: State, user: User, staff: Staff, query: Query) -> Reply fails no
 }
 
 fn run(db: State, user: User, staff: Staff, query: Query) -> Reply {
+  // Bottles and asks pile up for good, so a query finds its rows by an index. Scores do need every
+  // shade list, but an account has only one of those.
+  claim never uses store.Table.all except [matching.twins_of]
+
   match query {
     :my_name => :name(account.my_name(user, db))
     :catalog => :products(catalog.list(user, db))
