@@ -57,7 +57,10 @@ pub fn offered_bottles(db: State, user: User) -> List<(Text, Bottle)> {
     every earlier in 0..later { result[earlier].0 < result[later].0 }
   }
 
-  db.bottles.all().to_list().filter(((_, bottle)) => is_offered_to(user, bottle))
+  db.bottles
+    .all_with_key(it => it.is_on_shelf, true)
+    .to_list()
+    .filter(((_, bottle)) => is_offered_to(user, bottle))
 }
 
 // ## Asks
@@ -94,10 +97,11 @@ pub fn own_ask(db: State, user: User, id: Str) -> Ask {
   fail calls.not_found("That isn't one of your asks.")
 }
 
-// The asks for one of the user's bottles, with their ids, oldest first.
+// The asks for one of the user's bottles, with their ids, oldest first. It leaves out those that
+// were let go.
 pub fn asks_received(db: State, user: User, bottle_id: Str) -> List<(Text, Ask)> {
   _ = own_bottle(db, user, bottle_id)
-  db.asks.all_with_key(it => it.bottle, bottle_id).to_list()
+  db.asks.all_with_key(it => it.standing_for, bottle_id).to_list()
 }
 
 pub fn ask_received(db: State, user: User, id: Str) -> Ask {

@@ -24,13 +24,16 @@ pub data Swap {
 pub data Overview { under_way: List<Swap>, on_shelf: Int, collected: Int }
 
 export query overview(_: Staff, db: State) -> Overview {
-  all_asks = db.asks.all().to_list()
-  under_way = all_asks.filter(((_, ask)) => ask.stage is :promised | :at_counter)
+  under_way = asks_at(db, :promised) + asks_at(db, :at_counter)
   Overview {
     under_way: under_way.map(((id, ask)) => shown(db, id, ask)).sorted_by(swap => swap.since),
-    on_shelf: db.bottles.all().values().count(bottle => bottle.place is :on_shelf),
-    collected: all_asks.count(((_, ask)) => ask.stage is :collected),
+    on_shelf: db.bottles.count_by(it => it.is_on_shelf, true),
+    collected: db.asks.count_by(it => it.stage, Stage.collected.name),
   }
+}
+
+fn asks_at(db: State, stage: Stage) -> List<(Text, Ask)> {
+  db.asks.all_with_key(it => it.stage, stage.name).to_list()
 }
 
 // This finds a swap that's over too, so that staff can say what became of it.

@@ -68,7 +68,7 @@ fn shown(db: State, user: User, id: Str, bottle: Bottle) -> OwnBottle {
   }
 }
 
-// `stages` are those of all the bottle's asks. At most one of them has got as far as the counter.
+// `stages` are those of the bottle's standing asks. At most one has got as far as the counter.
 fn status_of(bottle: Bottle, stages: [Stage]) -> BottleStatus {
   match bottle.place {
     :on_shelf => :on_shelf

@@ -22,15 +22,19 @@ pub fn Stage.is_let_go(self) -> Bool { self is :retracted | :called_off }
 pub data Ask { bottle_id: Text, asker_id: Text, message: Note, stage: Stage, changed_at: Moment }
 
 pub data AskIndexes {
-  bottle: store.Index<Text>,
   asker: store.Index<Text>,
+  stage: store.Index<Text>,             // by its name
   standing: store.Index<(Text, Text)>,  // by bottle and asker
+  standing_for: store.Index<Text>,      // by bottle
 }
 
 pub AskIndexes is store.Indexes<Text, Ask> {
   fn add_keys(edit self, _id: Text, ask: Ask) {
-    @bottle.add(ask.bottle_id)
     @asker.add(ask.asker_id)
-    if not ask.stage.is_let_go() { @standing.add_unique((ask.bottle_id, ask.asker_id)) }
+    @stage.add(ask.stage.name)
+    if not ask.stage.is_let_go() {
+      @standing.add_unique((ask.bottle_id, ask.asker_id))
+      @standing_for.add(ask.bottle_id)
+    }
   }
 }

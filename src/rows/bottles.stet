@@ -20,8 +20,11 @@ pub fn Bottle.check_on_shelf(self) {
   if @place is not :on_shelf { fail calls.invalid("That bottle is no longer on the shelf.") }
 }
 
-pub data BottleIndexes { owner: store.Index<Text> }
+pub data BottleIndexes { owner: store.Index<Text>, is_on_shelf: store.Index<Bool> }
 
 pub BottleIndexes is store.Indexes<Text, Bottle> {
-  fn add_keys(edit self, _id: Text, bottle: Bottle) { @owner.add(bottle.owner_id) }
+  fn add_keys(edit self, _id: Text, bottle: Bottle) {
+    @owner.add(bottle.owner_id)
+    @is_on_shelf.add(bottle.place is :on_shelf)
+  }
 }
