@@ -1,10 +1,13 @@
 // Bottles and asks are never deleted, and anyone can join and make more. So what other people have
-// finished with mustn't add to the cost of a query.
+// finished with mustn't add to the cost of a query, and one account can only add so many.
 import tasks
 import server/backend { fake_user }
-import ./catalog
-import ./my_asks
-import ./my_bottles
+import server/scenarios { wait }
+import ./account { joined }
+import ./catalog { stock_catalog }
+import ./main { play }
+import ./my_asks { asked }
+import ./my_bottles { listed }
 import ./my_shades
 import ./rows/asks { Ask }
 import ./rows/bottles { Bottle }
@@ -66,4 +69,39 @@ test "no customer's screen pays for someone else's pile" {
     _ = (my_bottles.list(user, db), my_asks.list(user, db))
     _ = (shelf.list(user, db), shelf.bottle(user, db, bottle_id))
   }) succeeds
+}
+
+test "an account lists up to 100 bottles in a day, even if it withdraws them" with scenarios {
+  set_time_limit(2m)
+  play(() => {
+    (sand, eve) = (stock_catalog().sand, joined("eve"))
+    for _ in 0..99 { eve.send(Server.my_bottles.withdraw(listed(eve, sand))) }
+    last = listed(eve, sand)
+    wait(23h)
+    expect listed(eve, sand) fails e and e.message.contains("100 bottles in a day")
+
+    // She can still withdraw one, and nobody else is held up.
+    eve.send(Server.my_bottles.withdraw(last))
+    _ = listed(joined("bo"), sand)
+    wait(1h)
+    expect listed(eve, sand) succeeds
+  })
+}
+
+test "an account makes up to 100 asks in a day, even if it takes them back" with scenarios {
+  set_time_limit(2m)
+  play(() => {
+    (sand, ann, eve) = (stock_catalog().sand, joined("ann"), joined("eve"))
+    (first, second) = (listed(ann, sand), listed(ann, sand))
+    for _ in 0..99 { eve.send(Server.my_asks.retract(asked(eve, first))) }
+    last = asked(eve, first)
+    wait(23h)
+    expect asked(eve, second) fails e and e.message.contains("100 asks in a day")
+
+    // Her last ask can still be answered, and nobody else is held up.
+    ann.send(Server.my_bottles.accept(last))
+    _ = asked(joined("bo"), second)
+    wait(1h)
+    expect asked(eve, second) succeeds
+  })
 }
