@@ -38,6 +38,7 @@ Swaps:
 ## Other rules
 - The shelf shows bottles in my own shades first, then the highest scores, and then the newest. It leaves out my own bottles and those that are promised.
 - I can keep up to 30 shades, and can't list a bottle while I have 20 on the shelf. A note or a message has up to 200 characters.
+- In any 24 hours I can list up to 100 bottles and make up to 100 asks, including those that I take back. An ask counts from when it last moved.
 - A listing can't be edited. Its owner withdraws it and lists it again.
 - Staff retire a shade and never delete it. Nobody can pick it afterwards, but existing lists and bottles keep it. A correction to its name or color shows everywhere.
 - No two products have the same brand and name, and no product has two shades of one name, whatever their case.

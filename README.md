@@ -34,6 +34,7 @@ The compiler also checks which functions can look inside a saved shade list or c
 Each named rule in src/state.stet is also checked at every save. These are checked there and not proved:
 - No two products have the same name, and no two shades of one product.
 - Nobody has two standing asks for one bottle.
+- No account goes over the day's limit on bottles or asks.
 
 ## What's only tested
 - That replies don't tell a customer who listed a bottle or is asking for one, or tell anyone which of two people wears a shade, and that mutations don't give away a code. Those tests play a scene twice and compare every reply, apart from that to setting a password by a mailed link.

@@ -65,7 +65,8 @@ pub fn offered_bottles(db: State, user: User) -> List<(Text, Bottle)> {
 
 // ## Asks
 
-// The rules would all hold if every ask were refused, so this claims exactly when one is allowed.
+// The rules would all hold if every ask were refused, so this claims exactly when one passes.
+// `State.rules` then holds it to the day's limit.
 pub fn check_may_ask(db: State, user: User, bottle_id: Str) {
   claim succeeds
     == (db.bottles.row(bottle_id) is some(wanted)

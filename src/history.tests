@@ -1,6 +1,7 @@
 // Bottles and asks are never deleted, and anyone can join and make more. So what other people have
 // finished with mustn't add to the cost of a query, and one account can only add so many.
 import tasks
+import test_tabs
 import server/backend { fake_user }
 import server/scenarios { wait }
 import ./account { joined }
@@ -88,7 +89,8 @@ test "an account lists up to 100 bottles in a day, even if it withdraws them" wi
   })
 }
 
-test "an account makes up to 100 asks in a day, even if it takes them back" with scenarios {
+test "an account makes up to 100 asks in a day, even if it takes them back"
+    with scenarios, test_tabs {
   set_time_limit(2m)
   play(() => {
     (sand, ann, eve) = (stock_catalog().sand, joined("ann"), joined("eve"))
@@ -97,6 +99,9 @@ test "an account makes up to 100 asks in a day, even if it takes them back" with
     last = asked(eve, first)
     wait(23h)
     expect asked(eve, second) fails e and e.message.contains("100 asks in a day")
+    tab = eve.open_tab("/bottles/{second}")
+    tab.click("Ask for this bottle")
+    expect tab.is_visible("You can make up to 100 asks in a day. Try again tomorrow.")
 
     // Her last ask can still be answered, and nobody else is held up.
     ann.send(Server.my_bottles.accept(last))

@@ -78,6 +78,21 @@ pub fn may_be_taken_back(accounts: Members, actor: Actor, after: Ask?) -> Bool {
   ask.stage is not :retracted or ask.asker_id == actor.id or is_disabled(accounts, ask.asker_id)
 }
 
+// Anyone can join, and no bottle or ask is ever deleted, so this keeps one account from filling the
+// server. It's enough to list a full shelf of 20 five times. The messages in state.stet name it.
+const max_in_a_day = 100
+
+pub fn bottles_are_within_limit(db: State, owner_id: Str, now: Moment) -> Bool {
+  newest = db.bottles.all_with_key(it => it.owner, owner_id).reversed().limit(max_in_a_day + 1)
+  newest.values().count(bottle => now - bottle.listed_at < 24h) <= max_in_a_day
+}
+
+// An ask only records when it last moved, so an older one that moved today counts too.
+pub fn asks_are_within_limit(db: State, asker_id: Str, now: Moment) -> Bool {
+  newest = db.asks.all_with_key(it => it.asker, asker_id).reversed().limit(max_in_a_day + 1)
+  newest.values().count(ask => now - ask.changed_at < 24h) <= max_in_a_day
+}
+
 table may_move(from: Stage, to: Stage, is_asker: Bool, is_owner: Bool, is_staff: Bool) -> Bool {
   :waiting    | :retracted              | true                 | _    | _    => true
   :waiting    | :retracted              | _                    | _    | true => true  // when they disable the asker

@@ -147,6 +147,28 @@ pub State is saved_state.Stored {
       }),
     )
     proved require codes_are_new
+
+    // An honest call can go over these two, so they have a message and the mutations don't test
+    // them.
+    tx.guard_rule(
+      "an account only lists so many bottles in a day",
+      bottles.all_new_values(
+        before.bottles,
+        bottle => bottle.owner_id,
+        id => rules.bottles_are_within_limit(after, id, tx.now),
+      ),
+      message: "You can list up to 100 bottles in a day. Try again tomorrow.",
+    )
+
+    tx.guard_rule(
+      "an account only makes so many asks in a day",
+      asks.all_new_values(
+        before.asks,
+        ask => ask.asker_id,
+        id => rules.asks_are_within_limit(after, id, tx.now),
+      ),
+      message: "You can make up to 100 asks in a day. Try again tomorrow.",
+    )
   }
 
   // These also run on all of the saved rows when a new release starts.
