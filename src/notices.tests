@@ -5,6 +5,7 @@ import ./main { play }
 import ./my_asks { asked }
 import ./people { Ending, end_swap }
 import ./swaps { rivals }
+import ./my_bottles
 
 with scenarios
 
@@ -90,4 +91,36 @@ test "each end of a swap mails just the people who need to know, and names nobod
 
 fn mail_text(subject: Str, screen: Str) -> Text {
   "{subject}: Aurelle Silk Sand.\n\nhttps://app.example/{screen}\n"
+}
+
+// ## Mail that's held up
+
+test "after an outage, an asker isn't told that a swap is on once it's been called off" {
+  play(() => {
+    people = rivals()
+    wait(30s)
+    set_peer("smtp", :down)
+    _ = promise_to_bo(people)
+    wait(5m)
+    people.ann.send(Server.swaps.call_off(people.bos_ask))
+    since = from_now()
+    set_peer("smtp", :ok)
+    wait(20m)
+    expect mail_to("bo", since) == [mail_text("Your swap has been called off", "my-asks")]
+  })
+}
+
+test "after an outage, an owner isn't told that a swap is off once they've agreed another" {
+  play(() => {
+    people = rivals()
+    _ = promise_to_bo(people)
+    wait(30s)
+    set_peer("smtp", :down)
+    people.bo.send(Server.swaps.call_off(people.bos_ask))
+    people.ann.send(Server.my_bottles.accept(people.cys_ask))
+    since = from_now()
+    set_peer("smtp", :ok)
+    wait(20m)
+    expect mail_to("ann", since).is_empty()
+  })
 }
