@@ -1,10 +1,11 @@
-import server/scenarios { Checkpoint, checkpoint, last_as_reply, set_peer, wait }
+import calls { Seen }
+import server/scenarios { TestClient, Checkpoint, checkpoint, last_as_reply, set_peer, wait }
 import ./account { joined, signed_in }
-import ./counter { promise_to_bo }
+import ./counter { bottle_status, promise_to_bo }
 import ./main { play }
-import ./my_asks { asked }
+import ./my_asks { AskStatus, asked, statuses }
 import ./people { Ending, end_swap }
-import ./swaps { rivals }
+import ./swaps { Rivals, rivals }
 import ./my_bottles
 
 with scenarios
@@ -122,5 +123,95 @@ test "after an outage, an owner isn't told that a swap is off once they've agree
     set_peer("smtp", :ok)
     wait(20m)
     expect mail_to("ann", since).is_empty()
+  })
+}
+
+type Move =
+  | accept_oldest
+  | accept_newest
+  | owner_calls_off
+  | asker_calls_off
+  | check_in
+  | turn_away
+  | hand_over
+  | end
+
+type Moves = List<Move> where it.size <= 10
+
+// Makes a move if it's possible. Bo and Cy ask again whenever they can.
+fn try_move(people: Rivals, staff: TestClient, move: Move) {
+  for asker in [copy people.bo, copy people.cy] {
+    _ = asker.post_call(Server.my_asks.ask(people.bottle, ""))
+  }
+
+  bottle = copy people.ann.send(Server.my_bottles.list())[0]
+  if bottle.ticket is some(ticket) {
+    calling_off = Server.swaps.call_off(ticket.ask_id)
+    swap = copy staff.send(Server.counter.overview()).under_way[0]
+    _ = match move {
+      :accept_oldest | :accept_newest => return
+      :owner_calls_off => people.ann.post_call(calling_off)
+      :asker_calls_off =>
+        (if swap.asker == "bo" { people.bo } else { people.cy }).post_call(calling_off)
+      :check_in => staff.post_call(Server.counter.check_in(ticket.code))
+      :turn_away => staff.post_call(Server.counter.turn_away(ticket.code))
+      :hand_over => staff.post_call(Server.counter.hand_over(ticket.code))
+      :end => staff.post_call(Server.counter.end(Seen.of(swap)))
+    }
+  } else if bottle.status is :on_shelf {
+    ask = bottle.asks[if move is :accept_newest { bottle.asks.size - 1 } else { 0 }]
+    people.ann.send(Server.my_bottles.accept(ask.id))
+  }
+}
+
+// What an asker has to be told, if their latest swap stands here.
+table news_for_asker(status: AskStatus) -> Str? {
+  :promised    => "The owner said yes, and your code is ready"
+  :at_counter  => "Your bottle is ready to collect"
+  :turned_away => "The bottle didn't pass the counter's check"
+  :returned    => "The counter is no longer holding your bottle"
+  else         => none
+}
+
+fn subjects_to(name: Str, since: Checkpoint) -> List<Text> {
+  mail_to(name, since).map(text => Text(text.cut(':').0))
+}
+
+test "whatever happens during an outage, the mail that follows agrees with the screens" (
+  moves: Moves,
+) {
+  set_time_limit(5m)
+  play(() => {
+    (people, staff) = (rivals(), signed_in("admin"))
+    wait(30s)
+    set_peer("smtp", :down)
+    for move in moves {
+      try_move(people, staff, move)
+      wait(1m)
+    }
+
+    since = from_now()
+    set_peer("smtp", :ok)
+    wait(30m)
+
+    called_off = "Your swap has been called off"
+    for (name, asker) in [("bo", copy people.bo), ("cy", copy people.cy)] {
+      latest = statuses(asker).first_where(it => it is not :waiting | :in_line | :gone)
+      subjects = subjects_to(name, since)
+      if latest is some(:called_off) {
+        expect subjects.all(it => it == called_off)
+      } else if latest is some(status) and news_for_asker(status) is some(news) {
+        expect subjects == [Text(news)]
+      } else {
+        expect subjects.is_empty()
+      }
+    }
+
+    subjects = subjects_to("ann", since)
+    match bottle_status(people.ann) {
+      :on_shelf => expect subjects.all(it => it == called_off)
+      :returned => expect subjects == ["Your bottle wasn't collected, so please take it back"]
+      else => expect subjects.is_empty()
+    }
   })
 }
