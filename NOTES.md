@@ -48,4 +48,5 @@ Swaps:
 - Staff need the code to check a bottle in, turn it away or hand it over. One that's turned away doesn't go back on the shelf.
 - A swap has no deadline. Staff can end one without its code, and a bottle that they're holding then goes back to its owner.
 - An owner is mailed at each customer's first ask for a bottle. An asker is mailed when they're accepted, and when the bottle is checked in or turned away. Both are mailed when a swap is called off or ended, unless they did it. That mail has no names or codes.
+- Mail about a swap is dropped if the swap has moved on before it can be sent. So is mail about a call-off, if its reader has since agreed another swap of that bottle.
 - Disabling an account takes its bottles off the shelf and takes back its waiting asks. Its shades still count, and its swaps that are under way are left to the counter. A disabled account gets no mail.

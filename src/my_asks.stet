@@ -82,13 +82,13 @@ export mutation ask(
   message: Note,
 ) -> Text {
   access.check_may_ask(db, user, bottle_id)
+  id = tx.new_id()
   new_ask = Ask { bottle_id, asker_id: user.id, message, stage: :waiting, changed_at: tx.now }
 
   // Otherwise asking and taking it back, over and over, would fill the owner's inbox.
   is_repeat = access.own_asks(db, user).any(((_, earlier)) => earlier.bottle_id == bottle_id)
-  if not is_repeat { notices.announce(db, edit tx, new_ask) }
+  if not is_repeat { notices.announce(db, edit tx, id, new_ask) }
 
-  id = tx.new_id()
   db.asks.insert(id, new_ask)
   id
 }

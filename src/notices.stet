@@ -10,8 +10,11 @@ import ./mail_settings { Mailer }
 import ./rows/asks { Ask, Stage }
 import ./state { State, database }
 
-// The address is looked up when the mail is sent.
-data Notice { user_id: Text, is_owner: Bool, subject: Text, bottle: Text }
+// The address is looked up when the mail is sent. `news` is none in one that an earlier release
+// queued.
+data Notice { user_id: Text, is_owner: Bool, subject: Text, bottle: Text, news: News? }
+
+data News { ask_id: Text, stage: Stage }
 
 Notice is Json { is_saved = true }
 
@@ -34,7 +37,7 @@ table subject_for(stage: Stage, is_owner: Bool) -> Str? {
 }
 
 // Queues mail about the stage that an ask has reached, except to the person who took it there.
-pub fn announce(db: State, edit tx: Tx, ask: Ask) {
+pub fn announce(db: State, edit tx: Tx, ask_id: Str, ask: Ask) {
   bottle = access.any_bottle(db, ask.bottle_id)
   shade = catalog.label(db, bottle.shade_id)
   for (user_id, is_owner) in [(bottle.owner_id, true), (ask.asker_id, false)] {
@@ -44,6 +47,7 @@ pub fn announce(db: State, edit tx: Tx, ask: Ask) {
         is_owner,
         subject,
         bottle: "{shade.product} {shade.name}",
+        news: News { ask_id, stage: ask.stage },
       })
     }
   }
@@ -58,8 +62,28 @@ pub fn send_queued() {
 // If this fails, it's called again later.
 fn send(mailer: Mailer, site_url: Href, notice: Notice) {
   member = database.members().get(notice.user_id) else return
-  if member.disabled { return }
+  if member.disabled or is_overtaken(database.state(), notice) { return }
   address = smtp.Address.parse_international(member.name) else return
   link: Href = if notice.is_owner { "{site_url}/my-bottles" } else { "{site_url}/my-asks" }
   mailer.send(address, notice.subject, "{notice.subject}: {notice.bottle}.\n\n{link}\n")
+}
+
+// Mail that's held up is tried again in any order, so old news could be the last that someone
+// reads.
+fn is_overtaken(db: State, notice: Notice) -> Bool {
+  news = notice.news else return false
+  ask = db.asks.get(news.ask_id) else panic("an ask is never deleted")
+  match news.stage {
+    :waiting => false  // They may have asked again, which sends no second mail.
+    :called_off => has_later_swap(db, notice, ask.bottle_id)
+    else => ask.stage != news.stage
+  }
+}
+
+// Whether the reader has another swap of this bottle that hasn't been called off.
+fn has_later_swap(db: State, notice: Notice, bottle_id: Str) -> Bool {
+  db.asks.all_with_key(it => it.standing_for, bottle_id).values().any(other => {
+    other.stage is not :waiting | :declined
+      and (notice.is_owner or other.asker_id == notice.user_id)
+  })
 }

@@ -126,6 +126,21 @@ test "after an outage, an owner isn't told that a swap is off once they've agree
   })
 }
 
+test "after an outage, an asker still hears of a call-off if the bottle went to someone else" {
+  play(() => {
+    people = rivals()
+    _ = promise_to_bo(people)
+    wait(30s)
+    set_peer("smtp", :down)
+    people.ann.send(Server.swaps.call_off(people.bos_ask))
+    people.ann.send(Server.my_bottles.accept(people.cys_ask))
+    since = from_now()
+    set_peer("smtp", :ok)
+    wait(20m)
+    expect mail_to("bo", since) == [mail_text("Your swap has been called off", "my-asks")]
+  })
+}
+
 type Move =
   | accept_oldest
   | accept_newest

@@ -61,7 +61,7 @@ table what_happened(stage: Stage) -> Str {
 // Moves an ask to its next stage, takes its bottle along, and tells whoever needs to know.
 pub fn advance(edit db: State, edit tx: Tx, id: Str, ask: Ask, stage: Stage) {
   moved = Ask { ..ask, stage, changed_at: tx.now }
-  notices.announce(db, edit tx, moved)
+  notices.announce(db, edit tx, id, moved)
   db.asks.put(id, moved)
   bottle = access.any_bottle(db, ask.bottle_id)
   if bottles_new_place(id, stage, rules.is_disabled(tx.members, bottle.owner_id)) is some(place) {
