@@ -114,3 +114,12 @@ test "a customer can't change the catalog" {
     expect ann.open_tab("/catalog").is_visible("This page is for the counter's staff.")
   })
 }
+
+test "a product can't be added again with a second space in its name" {
+  play(() => {
+    (staff, details) = (signed_in("admin"), ProductDetails { brand: "Nuvo", name: "Soft Matte" })
+    _ = staff.send(Server.catalog.add_product(details))
+    again = Server.catalog.add_product(ProductDetails { ..details, name: "Soft  Matte" })
+    expect staff.send(again) fails e and e.message == "That product is already in the catalog."
+  })
+}
