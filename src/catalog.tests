@@ -123,3 +123,30 @@ test "a product can't be added again with a second space in its name" {
     expect staff.send(again) fails e and e.message == "That product is already in the catalog."
   })
 }
+
+test "however a name's words are spaced, adding or renaming can't repeat it" {
+  // A page shows each of these as a space.
+  first: Str = each(" ", "  ", "\u{a0}")
+  second: Str = each(" ", "\t", " \u{a0}", "\u{202f}", "\n")
+  play(() => {
+    staff = signed_in("admin")
+    (name, again): (Name, Name) = ("Soft{first}Matte", "soft{second}matte{second}")
+    id = staff.send(Server.catalog.add_product(ProductDetails { brand: name, name }))
+    _ = staff.send(Server.catalog.add_shade(id, ShadeDetails { name }))
+
+    (product, shade) = (ProductDetails { brand: again, name: again }, ShadeDetails { name: again })
+    expect staff.send(Server.catalog.add_product(product)) fails e and e.message.contains("already")
+    expect staff.send(Server.catalog.add_shade(id, shade)) fails e and e.message.contains("already")
+
+    // Without the space, it's another name.
+    (other_product, other_shade) =
+      (ProductDetails { brand: name, name: "SoftMatte" }, ShadeDetails { name: "SoftMatte" })
+    other_id = staff.send(Server.catalog.add_product(other_product))
+    saved = staff.send(Server.catalog.product(other_id)).details
+    expect staff.send(Server.catalog.update_product(other_id, Edit.of(saved, product))) fails e
+      and e.message.contains("already")
+    shade_id = staff.send(Server.catalog.add_shade(id, other_shade))
+    expect staff.send(Server.catalog.update_shade(shade_id, Edit.of(other_shade, shade))) fails e
+      and e.message.contains("already")
+  })
+}
