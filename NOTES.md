@@ -41,7 +41,7 @@ Swaps:
 - In any 24 hours I can list up to 100 bottles and make up to 100 asks, including those that I take back. An ask counts from when it last moved.
 - A listing can't be edited. Its owner withdraws it and lists it again.
 - Staff retire a shade and never delete it. Nobody can pick it afterwards, but existing lists and bottles keep it. A correction to its name or color shows everywhere.
-- No two products have the same brand and name, and no product has two shades of one name, whatever their case.
+- No two products have the same brand and name, and no product has two shades of one name, whatever their case. A name is saved with one space between its words.
 - I can ask for a bottle again after taking my ask back or after a swap is called off, but not after being declined.
 - When one ask is accepted, the others stay in line until the bottle reaches the counter.
 - Either person can call a swap off until the bottle is checked in. The code then stops working, and the bottle goes back on the shelf unless its owner is disabled.

@@ -1,5 +1,6 @@
 // The foundations and shades that staff keep a list of.
 import calls { Edit }
+import unicode
 import server/backend { Staff, Tx, User }
 import ../share/tones { Swatch, Undertone }
 import ./matching
@@ -59,7 +60,7 @@ export mutation update_product(
 ) -> ProductDetails {
   details = change.over(product_details(saved_product(db, id)))
   save_product(edit db, id, details)
-  details
+  product_details(saved_product(db, id))
 }
 
 export mutation add_shade(
@@ -84,7 +85,7 @@ export mutation update_shade(
   saved = saved_shade(db, id)
   details = change.over(shade_details(saved))
   save_shade(edit db, id, saved.product_id, details)
-  details
+  shade_details(saved_shade(db, id))
 }
 
 pub fn label(db: State, id: Str) -> ShadeLabel {
@@ -132,8 +133,11 @@ fn shade_details(saved: Shade) -> ShadeDetails {
   ShadeDetails { name, swatch, undertone, is_retired }
 }
 
+// A page shows any gap as one space, so names that differed only in their gaps would look alike.
+fn single_spaced(name: Name) -> Name { unicode.words(name).join(" ") }
+
 fn save_product(edit db: State, id: Str, details: ProductDetails) {
-  row = Product { brand: details.brand, name: details.name }
+  row = Product { brand: single_spaced(details.brand), name: single_spaced(details.name) }
   if db.products.find(it => it.name, row.name_key()) is some((other_id, _)) and other_id != id {
     fail calls.invalid("That product is already in the catalog.", field: "name")
   }
@@ -143,7 +147,7 @@ fn save_product(edit db: State, id: Str, details: ProductDetails) {
 
 fn save_shade(edit db: State, id: Str, product_id: Str, details: ShadeDetails) {
   ShadeDetails { name, swatch, undertone, is_retired } = details
-  row = Shade { product_id, name, swatch, undertone, is_retired }
+  row = Shade { product_id, name: single_spaced(name), swatch, undertone, is_retired }
   if db.shades.find(it => it.name, row.name_key()) is some((other_id, _)) and other_id != id {
     fail calls.invalid("This product already has a shade with that name.", field: "name")
   }

@@ -150,3 +150,18 @@ test "however a name's words are spaced, adding or renaming can't repeat it" {
       and e.message.contains("already")
   })
 }
+
+test "a correction is saved with single spaces, and can be corrected again" {
+  play(() => {
+    _ = stock_catalog()
+    tab = signed_in("admin").open_tab("/catalog")
+    tab.click("Matte")
+    for (shown, typed) in [("Dune", " Pale  Dune "), ("Pale Dune", "Warm  Dune")] {
+      tab.click("Edit {shown}")
+      tab.type(css("dialog input[required]"), typed)
+      tab.click("Save")
+    }
+
+    expect signed_in("admin").send(Server.catalog.list())[1].shades[0].details.name == "Warm Dune"
+  })
+}
