@@ -64,6 +64,17 @@ test "staff can't give a role, or change their equals or an admin" with scenario
   })
 }
 
+test "staff can't demote someone by inviting them again" with scenarios {
+  play(() => {
+    (admin, (ann, _), role) =
+      (signed_in("admin"), invited("ann", :staff), each(Role.staff, Role.admin))
+    admin.send(Server.people.invite("bo", "bo@example.com", role))
+    expect ann.send(Server.people.invite("bo", "bo@example.com", :customer)) fails e
+      and e.kind is :forbidden
+    expect admin.send(Server.people.list()).last()?.role == some(role)
+  })
+}
+
 test "an admin can disable another, even the first, but not themselves" with scenarios {
   play(() => {
     ((ann, ann_id), first) = (invited("ann", :admin), signed_in("admin"))

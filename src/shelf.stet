@@ -77,6 +77,12 @@ fn in_shelf_order(oldest_first: [Listing]) -> List<Listing> {
 export query bottle(user: User, db: State, id: Text) -> BottlePage {
   claim if catalog.is_whole(db) { succeeds == (db.bottles.row(id) is not none) }
   claim if succeeds and db.bottles.row(id) is some(found) {
+    result.shade.id == found.shade_id
+      and catalog.is_label(db, result.shade)
+      and result.is_mine == (found.owner_id == user.id)
+  }
+
+  claim if succeeds and db.bottles.row(id) is some(found) {
     if is_offered(user.id, found) {
       result.listing is some(listing)
         and listing.id == id
