@@ -1,11 +1,15 @@
 # Notes
 
 ## Open questions about the spec
+- **May someone list a bottle in a shade that they wear?** They may, and it can give their whole list away. A bottle's counts leave out its owner, so its page differs from that of another bottle of that shade by just the owner's shades, among those that the viewer has ticked. Staff can note both pages, and later read the owner's name on the swap. Hiding scores from staff wouldn't help, since they can join again as customers. Refusing to let anyone wear and list one shade at once would close it, but would turn away a spare bottle of one's own shade.
+- **Should a disabled account's shades still count?** They do, so staff can't undo scores that someone has padded with extra accounts. Leaving them out would let staff read a named customer's shades, by disabling them and seeing which counts fall.
+- **Who looks after a bottle that wasn't collected?** Once staff end its swap, it drops off the counter's screen and its owner no longer sees the code, though the counter still has it. Staff have to label it themselves. The alternative is to list it until they record that it was given back.
+- **How far are staff trusted?** Fully, with bottles. They can check in and hand over their own swap, and nothing limits how many codes they try. A script tries some 60,000 a second, out of 887 million. The alternatives are a second member of staff for their own swaps, and a limit on wrong codes.
+- **Should anyone be able to join?** They can, with any address that gets mail. Each account's bottles and asks are limited by the day, but nothing is ever deleted, so thousands of accounts could still fill the server or bury the shelf. share/joining.stet can make it by invitation only.
 - **Does "ignores the bottle's owner" hide the owner too?** It's read as: the owner is never counted in the score. That makes two bottles of one shade score differently when one owner wears it, so a name on a listing would give away that owner's shades. Customers therefore never see each other's names.
 - **What does a bottle score if it's in a shade that the viewer already wears?** By the brief's words, every other customer who wears it counts. It's recommended first, even if that's nobody.
-- **May staff see scores?** They do, since they can be customers. But they also see who owns the bottle in a swap. If it goes back on the shelf, comparing its score with another's of that shade can tell them whether its owner wears it. Closing that would mean hiding scores or names from staff.
 - **What becomes of a disabled owner's bottle when its swap is called off?** It's taken down, like their other bottles. If they're enabled again, they can list it afresh.
-- **Is it one code or two?** One, which both people get. The counter sees their names, and so can tell who is who.
+- **Is it one code or two?** One, which both people get. The counter tells them apart by name, but people choose their own names, and two can be alike. So an asker could bring in some other bottle and have the owner's turned away, or an owner could collect their own. A code for each would prevent that.
 - **What does the owner get in return?** The brief doesn't say, so the app records no price, credit or second bottle.
 
 ## Rules that must always hold
@@ -21,7 +25,7 @@ Scores:
 - I'm never counted, and nor is the bottle's owner.
 
 Privacy:
-- Nobody sees my list of shades but me, not even staff. Others only see counts.
+- Nobody sees my list of shades but me, not even staff. Others only see counts, though the first question above says what those can give away.
 - No customer is shown another's name. Staff see the list of accounts, and the two names on a swap.
 - Only the two people in a swap are shown its code.
 
@@ -49,4 +53,4 @@ Swaps:
 - A swap has no deadline. Staff can end one without its code, and a bottle that they're holding then goes back to its owner.
 - An owner is mailed at each customer's first ask for a bottle. An asker is mailed when they're accepted, and when the bottle is checked in or turned away. Both are mailed when a swap is called off or ended, unless they did it. That mail has no names or codes.
 - Mail about a swap is dropped if the swap has moved on before it can be sent. So is mail about a call-off, if its reader has since agreed another swap of that bottle.
-- Disabling an account takes its bottles off the shelf and takes back its waiting asks. Its shades still count, and its swaps that are under way are left to the counter. A disabled account gets no mail.
+- Disabling an account takes its bottles off the shelf and takes back its waiting asks. Its shades still count, and its swaps that are under way are left to the counter. It gets no mail about swaps, and no link to reset its password.

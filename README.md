@@ -14,15 +14,15 @@ Open http://127.0.0.1:8081, sign in, and add a foundation and its shades under S
 
 ## What's proved
 - **The shelf.** It has every bottle that's on the shelf and isn't yours, once each, and no other. Your own shades come first, then the highest scores, and then the newest. Neither the shelf nor a bottle's page is ever refused for a shade that's missing from the catalog.
-- **Scores.** Each score is exactly the number of customers who wear the bottle's shade and one of yours. Each counts once, and you and the owner don't count. A bottle's page gives the exact count for each of your shades that has one.
+- **Scores.** Each score is exactly the number of customers who wear the bottle's shade and one of yours. Each counts once, and you and the owner don't count. A bottle's page names its shade, and gives the exact count for each of your shades that has one.
 - **Shades.** You're sent just the list that's saved as yours, and ticking a shade changes only that shade. Someone else's list makes no difference to any query but the shelf and a bottle's page. In those, a listing takes nothing from it but the score, and a split nothing but its counts.
 - **Names.** Someone else's name makes no difference to any query that a customer can make.
 - **Codes.** An accepted ask has a code, which never changes and which no other swap has had. The function that makes a ticket gives it to both people while the swap is under way. It makes no difference to any query of anyone else's, staff included, apart from the counter's look-up. Checking in, turning away and handing over each move only the swap whose code was typed.
 - **One promise.** No call can leave a bottle promised to, held for or collected by two people, and a collected swap never changes stage again. The check before an acceptance lets an owner choose any waiting ask while the bottle is on the shelf, and accepting changes no other ask. A swap that falls through lets go of its bottle.
-- **Who changes what.** Only you change your shades, or list or ask in your name. Only staff change the catalog, set someone else's name, or check a bottle in and out. Only a bottle's owner accepts an ask. Nobody asks for their own bottle, and a bottle's owner and shade never change. Only an admin can change a role or invite staff.
+- **Who changes what.** Only you change your shades, or list or ask in your name. Only staff change the catalog, set someone else's name, or check a bottle in and out. Only a bottle's owner accepts an ask. Nobody asks for their own bottle, and a bottle's owner and shade never change. Only an admin can give a role or invite staff, and the role that's given is the one that they chose.
 - **Disabling.** It leaves none of that account's bottles on the shelf, and none of its asks waiting. A swap that's called off doesn't put a disabled owner's bottle back. Staff can't take back the ask of a customer who isn't disabled.
 
-The compiler also checks which functions can look inside a saved shade list or code, and which may call those. src/main.stet names them.
+The compiler also checks which functions can look inside a saved shade list or code, and which may call those. src/main.stet names them. It checks too that no query goes through every bottle or ask ever saved.
 
 ### Where the proofs stop
 - They take Stet's store and sign-in on trust, and say nothing of a call that panics, or of how long one takes.
@@ -40,10 +40,12 @@ Each named rule in src/state.stet is also checked at every save. These are check
 - That replies don't tell a customer who listed a bottle or is asking for one, or tell anyone which of two people wears a shade, and that mutations don't give away a code. Those tests play a scene twice and compare every reply, apart from that to setting a password by a mailed link.
 - That allowed calls succeed and save what was asked for, and that My asks and My bottles show the right rows, stages and tickets. Generated steps compare the server with a plain model, and scenes add races, lost replies, crashes and restarts.
 - That someone who is signed out or disabled can't call anything, and that customers can't call what's for staff.
-- That no mail or log has a code in it.
+- That staff can't demote someone by inviting them again.
+- That no mail or log has a code in it, and that mail which was held up agrees with the screens.
+- That other people's withdrawn bottles and retracted asks don't add to the memory that a customer's screens need.
 - Accounts, mail, limits and everything on the page.
 
-Scores are exact counts. So someone who already knows who else uses the app, or who owns a bottle, may be able to infer some of their shades. Notes and messages are shown as they're typed, so people can name themselves in them.
+Scores are exact counts. So someone who knows who else uses the app, or who owns a bottle, may be able to work out their shades, and staff know both. If an owner wears the shade that they've listed, that can be their whole list (NOTES.md, first question). Notes and messages are shown as they're typed, so people can name themselves in them.
 
 ## Finding your way
 - NOTES.md has the rules, and the open questions about the brief.
