@@ -22,7 +22,7 @@ Open http://127.0.0.1:8081, sign in, and add a foundation and its shades under S
 - **Who changes what.** Only you change your shades, or list or ask in your name. Only staff change the catalog, set someone else's name, or check a bottle in and out. Only a bottle's owner accepts an ask. Nobody asks for their own bottle, and a bottle's owner and shade never change. Only an admin can give a role or invite staff, and the role that's given is the one that they chose.
 - **Disabling.** It leaves none of that account's bottles on the shelf, and none of its asks waiting. A swap that's called off doesn't put a disabled owner's bottle back. Staff can't take back the ask of a customer who isn't disabled.
 
-The compiler also checks which functions can look inside a saved shade list or code, and which may call those. src/main.stet names them. It checks too that no query goes through every bottle or ask ever saved.
+The compiler also checks which functions can look inside a saved shade list or code, and which may call those. src/main.stet names them. It checks too that queries find bottles and asks only by id or by an index.
 
 ### Where the proofs stop
 - They take Stet's store and sign-in on trust, and say nothing of a call that panics, or of how long one takes.
