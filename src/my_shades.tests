@@ -9,11 +9,15 @@ with scenarios, test_tabs
 // Returns a new customer who wears these shades.
 pub fn wearing(name: Str, shade_ids: [Text]) -> TestClient {
   customer = joined(name)
-  for id in shade_ids { customer.send(Server.my_shades.set_worn(id, true)) }
+  tick(customer, shade_ids)
   customer
 }
 
-fn names_worn(customer: TestClient) -> List<Text> {
+pub fn tick(customer: TestClient, shade_ids: [Text]) {
+  for id in shade_ids { customer.send(Server.my_shades.set_worn(id, true)) }
+}
+
+pub fn names_worn(customer: TestClient) -> List<Text> {
   customer.send(Server.my_shades.list()).map(shade => Text(shade.name))
 }
 

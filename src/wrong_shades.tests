@@ -1,0 +1,124 @@
+// Nobody wears a shade and offers a bottle of it, since its counts would give away their list.
+import tasks
+import test_tabs { css }
+import server/scenarios { TestClient, becomes_true }
+import ./cast { Cast, new_cast }
+import ./main { play }
+import ./my_asks { asked }
+import ./my_bottles { listed }
+import ./my_shades { names_worn, tick }
+import ./swaps { askers_code }
+import ./counter
+import ./shelf
+
+with scenarios, test_tabs
+
+const listing_refused = "That's one of your own shades, and the swap is only for wrong ones."
+const tick_refused = "You've listed a bottle of that shade as a wrong one. You can add it once that's withdrawn or checked in."
+
+// A bottle's score, and the shades that it comes through.
+fn counts(viewer: TestClient, bottle_id: Str) -> Text {
+  page = viewer.send(Server.shelf.bottle(bottle_id))
+  listing = page.listing else panic("it isn't on the shelf")
+  "{listing.score}" + page.links.map(link => ", {link.count} through {link.shade.name}").join("")
+}
+
+test "a bottle in its owner's shade is refused, so two of one shade have the same counts" {
+  play(() => {
+    Cast { sam, ann, bo, cy, n1, n2, n3, .. } = new_cast()
+    tick(ann, [n1, n2, n3])
+    expect listed(ann, n1) fails e and e.message == listing_refused
+    expect ann.send(Server.my_bottles.list()).is_empty() and names_worn(ann) == ["1N", "2N", "3N"]
+
+    ann.send(Server.my_shades.set_worn(n1, false))
+    (anns, bos) = (listed(ann, n1), listed(bo, n1))
+    tick(cy, [n1, n2])
+    expect counts(sam, anns) == "1, 1 through 2N" and counts(sam, bos) == "1, 1 through 2N"
+  })
+}
+
+test "a shade can't be ticked until the last bottle of it is withdrawn" {
+  play(() => {
+    Cast { bo, n1, .. } = new_cast()
+    for bottle in [listed(bo, n1), listed(bo, n1)] {
+      expect tick(bo, [n1]) fails e and e.message == tick_refused
+      expect names_worn(bo).is_empty()
+      bo.send(Server.my_bottles.withdraw(bottle))
+    }
+
+    tick(bo, [n1])
+    expect names_worn(bo) == ["1N"]
+  })
+}
+
+test "an owner can't tick a promised bottle's shade until it's checked in, but its asker can" {
+  play(() => {
+    Cast { sam, bo, cy, n1, .. } = new_cast()
+    bottle = listed(bo, n1)
+    ask = asked(cy, bottle)
+    bo.send(Server.my_bottles.accept(ask))
+    expect tick(bo, [n1]) fails e and e.message == tick_refused
+    tick(cy, [n1])
+    cy.send(Server.swaps.call_off(ask))
+    expect tick(bo, [n1]) fails e and e.message == tick_refused
+
+    bo.send(Server.my_bottles.accept(asked(cy, bottle)))
+    sam.send(Server.counter.check_in(askers_code(cy) else "none"))
+    tick(bo, [n1])
+    expect names_worn(bo) == ["1N"] and names_worn(cy) == ["1N"]
+  })
+}
+
+test "a shade is ticked and listed at the same moment, and only one of those works" {
+  play(() => {
+    Cast { ann, n1, .. } = new_cast()
+    requests = [
+      ann.new_call(Server.my_shades.set_worn(n1, true)),
+      ann.new_call(Server.my_bottles.add(n1, "", true)),
+    ]
+
+    simulate(only: [], () => {
+      outcomes = tasks.map_index(2, i => requests[i].send().status())
+      saved = (names_worn(ann).size, ann.send(Server.my_bottles.list()).size)
+      expect (outcomes == [200, 400] and saved == (1, 0))
+        or (outcomes == [400, 200] and saved == (0, 1))
+    })
+  })
+}
+
+// ## Through the page
+
+test "the form says why a bottle in one's own shade is refused, and takes another shade" {
+  play(() => {
+    tab = new_cast().sam.open_tab("/my-bottles")
+    tab.click("List a bottle")
+    tab.type("Shade", "2N")
+    tab.click("Nuvo Skin 2N")
+    tab.click("It's unopened, and the seal is intact")
+    tab.click("Put it on the shelf")
+    expect tab.has_text(css("dialog form"), listing_refused)
+    expect tab.count(css(".swap-cards h3")) == 0
+
+    tab.type("Shade", "1N")
+    tab.click("Nuvo Skin 1N")
+    tab.click("Put it on the shelf")
+    expect tab.texts(css(".swap-cards h3")) == ["1N"]
+  })
+}
+
+test "a tick and \"It suits me\" both say why a listed shade can't be added" {
+  (address, button) = each(("/my-shades", "Nuvo Skin 1N"), ("/my-asks", "1N suits me"))
+  play(() => {
+    Cast { sam, bo, cy, n1, .. } = new_cast()
+    cy.send(Server.my_bottles.accept(asked(bo, listed(cy, n1))))
+    code = askers_code(bo) else "none"
+    sam.send(Server.counter.check_in(code))
+    sam.send(Server.counter.hand_over(code))
+    _ = listed(bo, n1)
+
+    tab = bo.open_tab(address)
+    tab.click(button)
+    expect becomes_true(5s, () => tab.has_text(css("body"), tick_refused))
+    expect names_worn(bo).is_empty() and tab.attribute(button, "aria-pressed") != "true"
+  })
+}
