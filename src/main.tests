@@ -3,7 +3,15 @@ import server/scenarios
 import ./account { joined }  // so that stet eval has it
 
 // Starts the server and runs a scene.
-pub fn play(scene: fn()) {
+pub fn play(scene: fn()) { play_on([], scene) }
+
+// A data folder that was saved by the release before owners were kept from wearing their bottles'
+// shades. cast.tests says what's in it. No later release could save these rows, so don't remake it.
+const earlier_disk = embed "earlier_disk/"
+
+pub fn play_on_earlier_data(scene: fn()) { play_on(earlier_disk, scene) }
+
+fn play_on(files: [(Str, [u8])], scene: fn()) {
   settings: [Str] = [
     "ADMIN_EMAIL=admin@example.com",
     "ADMIN_PASSWORD=a-password",
@@ -12,5 +20,5 @@ pub fn play(scene: fn()) {
     "SITE_URL=https://app.example",
   ]
 
-  scenarios.run(main, settings: settings, scene)
+  scenarios.run(main, settings: settings, files: files, scene)
 }

@@ -2,8 +2,8 @@
 import tasks
 import test_tabs { css }
 import server/scenarios { TestClient, becomes_true }
-import ./cast { Cast, new_cast }
-import ./main { play }
+import ./cast { Cast, earlier_cast, new_cast }
+import ./main { play, play_on_earlier_data }
 import ./my_asks { asked }
 import ./my_bottles { listed }
 import ./my_shades { names_worn, tick }
@@ -83,6 +83,38 @@ test "a shade is ticked and listed at the same moment, and only one of those wor
       expect (outcomes == [200, 400] and saved == (1, 0))
         or (outcomes == [400, 200] and saved == (0, 1))
     })
+  })
+}
+
+// ## A list and a bottle that an earlier release saved together
+
+test "an owner who already wears their bottle's shade keeps both, and is left out of its counts" {
+  play_on_earlier_data(() => {
+    Cast { sam, ann, cy, n1, n2, .. } = earlier_cast()
+    bottle = copy ann.send(Server.my_bottles.list())[0].id
+    expect names_worn(ann) == ["1N", "2N"] and counts(sam, bottle) == "0"
+    tick(cy, [n1, n2])
+    expect counts(sam, bottle) == "1, 1 through 2N"
+    expect sam.send(Server.shelf.list()).map(it => (it.id, it.score)) == [(bottle, 1)]
+  })
+}
+
+test "such an owner can do anything but list that shade again, or tick it again" {
+  play_on_earlier_data(() => {
+    Cast { ann, cy, n1, n4, n5, .. } = earlier_cast()
+    bottle = copy ann.send(Server.my_bottles.list())[0].id
+    tick(ann, [n5, n1])  // A screen that's behind may tick a shade that's already hers.
+    other = listed(ann, n4)
+    expect listed(ann, n1) fails e and e.message == listing_refused
+
+    ask = asked(cy, bottle)
+    ann.send(Server.my_bottles.accept(ask))
+    cy.send(Server.swaps.call_off(ask))
+    expect cy.send(Server.shelf.list()).map(it => it.id) == [other, bottle]
+
+    ann.send(Server.my_shades.set_worn(n1, false))
+    expect tick(ann, [n1]) fails e and e.message == tick_refused
+    expect names_worn(ann) == ["2N", "5N"]
   })
 }
 

@@ -1,0 +1,2 @@
+
+582236131 22512 54 2 5211

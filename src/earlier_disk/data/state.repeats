@@ -1,0 +1,1 @@
+זעEע¥*[fשSסüא"yu7ה°ן7‏ÙM״- 8ך:kT
