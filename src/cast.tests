@@ -21,14 +21,17 @@ pub data Cast {
 pub fn new_cast() -> Cast {
   (sam, _) = invited("sam", :staff)
   product = sam.send(Server.catalog.add_product(ProductDetails { brand: "Nuvo", name: "Skin" }))
-  for n in 1..=5 { _ = sam.send(Server.catalog.add_shade(product, ShadeDetails { name: "{n}N" })) }
+  for n in 1..=5 {
+    _ = sam.send(Server.catalog.add_shade(product, ShadeDetails { name: "{n}N" }))
+  }
+
   cast = cast_of(sam, joined("ann"), joined("bo"), joined("cy"))
   tick(sam, [cast.n2, cast.n3, cast.n4])
   cast
 }
 
-// The same people, in `play_on_earlier_data`. Ann wears 1N and 2N, and has a 1N on the shelf. Bo's 5N
-// was checked in for Cy with the code VN8-VR6, and Sam ended that swap. Bo's 3N is held for Cy.
+// The same people, in `play_on_earlier_data`. Ann wears 1N and 2N, and has a 1N on the shelf. Bo's
+// 5N was checked in for Cy with the code VN8-VR6, and Sam ended that swap. Bo's 3N is held for Cy.
 pub fn earlier_cast() -> Cast {
   cast_of(returning("sam"), returning("ann"), returning("bo"), returning("cy"))
 }

@@ -231,11 +231,16 @@ fn Shop.compare_shelf(self, who: Person) {
   expect customer.send(Server.shelf.list()).map(it => (it.id, it.score))
     == offered.map(bottle => (bottle.id, @model.twins(who, bottle, own)))
 
+  var counts_by_tone = Map<Tone, (Int?, List<(Text, Int)>)>()
   for bottle in offered {
     split = own.map(tone => (@shade_ids[Int(tone)], @model.twins(who, bottle, [tone])))
-    links = customer.send(Server.shelf.bottle(bottle.id)).links
-    expect links.map(link => (link.shade.id, link.count)).sorted()
-      == split.filter(((_, count)) => count > 0).sorted()
+    page = customer.send(Server.shelf.bottle(bottle.id))
+    links = page.links.map(link => (link.shade.id, link.count)).sorted()
+    expect links == split.filter(((_, count)) => count > 0).sorted()
+
+    // Any difference between two bottles of one shade would be a clue to their owners' lists.
+    counts = (page.listing?.score, links)
+    expect counts_by_tone.get_or_insert(bottle.tone, counts) == counts
   }
 }
 

@@ -13,6 +13,7 @@ import ./rows/products { Product, ProductIndexes, Shade, ShadeIndexes }
 import ./rows/shade_lists { ShadeList }
 import ./roles { Role }
 import ./rules { Actor }
+import ./wrong_shades
 
 // A form shows the message that follows each `where`.
 pub type UserName = Text
@@ -96,6 +97,11 @@ pub State is saved_state.Stored {
       // The second part proves that no mutation can break `invariants`' rule of one promise.
       proved require if promises.are_recorded(before) {
         bottles_move_properly and promises.are_recorded(after)
+      }
+
+      // This has no guard, since one would have to look inside everyone's shades.
+      proved require if promises.are_recorded(before) {
+        wrong_shades.nobody_comes_to_wear_and_offer(before, after)
       }
     }
 
