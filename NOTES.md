@@ -1,7 +1,6 @@
 # Notes
 
 ## Open questions about the spec
-- **May someone list a bottle in a shade that they wear?** They may, and it can give their whole list away. A bottle's counts leave out its owner, so its page differs from that of another bottle of that shade by just the owner's shades, among those that the viewer has ticked. Staff can note both pages, and later read the owner's name on the swap. Hiding scores from staff wouldn't help, since they can join again as customers. Refusing to let anyone wear and list one shade at once would close it, but would turn away a spare bottle of one's own shade.
 - **Should a disabled account's shades still count?** They do, so staff can't undo scores that someone has padded with extra accounts. Leaving them out would let staff read a named customer's shades, by disabling them and seeing which counts fall.
 - **Who looks after a bottle that wasn't collected?** Once staff end its swap, it drops off the counter's screen and its owner no longer sees the code, though the counter still has it. Staff have to label it themselves. The alternative is to list it until they record that it was given back.
 - **How far are staff trusted?** Fully, with bottles. They can check in and hand over their own swap, and nothing limits how many codes they try. A script tries some 60,000 a second, out of 887 million. The alternatives are a second member of staff for their own swaps, and a limit on wrong codes.
@@ -25,7 +24,8 @@ Scores:
 - I'm never counted, and nor is the bottle's owner.
 
 Privacy:
-- Nobody sees my list of shades but me, not even staff. Others only see counts, though the first question above says what those can give away.
+- Nobody sees my list of shades but me, not even staff. Others only see counts.
+- Nobody can come to wear a shade while their own bottle of it is on the shelf or could go back there, whichever they do first.
 - No customer is shown another's name. Staff see the list of accounts, and the two names on a swap.
 - Only the two people in a swap are shown its code.
 
@@ -42,6 +42,8 @@ Swaps:
 ## Other rules
 - The shelf shows bottles in my own shades first, then the highest scores, and then the newest. It leaves out my own bottles and those that are promised.
 - I can keep up to 30 shades, and can't list a bottle while I have 20 on the shelf. A note or a message has up to 200 characters.
+- I can't list a bottle in one of my own shades. Nor can I tick a shade, or say that it suits me, while I have a bottle of it that's on the shelf, or promised and not yet checked in. A refusal says why and changes nothing. I can always take a shade off my list.
+- A list and a bottle that an earlier release saved together both stay, and nothing else is refused because of them.
 - In any 24 hours I can list up to 100 bottles and make up to 100 asks, including those that I take back. An ask counts from when it last moved.
 - A listing can't be edited. Its owner withdraws it and lists it again.
 - Staff retire a shade and never delete it. Nobody can pick it afterwards, but existing lists and bottles keep it. A correction to its name or color shows everywhere.

@@ -2,6 +2,8 @@
 
 A beauty counter's exchange for unopened foundation that was bought in the wrong shade. Customers record the shades that suit them and list their mistakes. The shelf recommends a bottle when other customers wear both its shade and one of yours, and says how many do. You ask, the owner accepts, and you both get a code. The owner drops the bottle at the counter with it, and you collect it. Customers never see each other's names.
 
+It's only for wrong shades, so you can't list a spare bottle of one that you wear. Nor can you add a shade to your list while you have a bottle of it on the shelf, or promised and not yet checked in.
+
 ## Starting it
 It's written in Stet, and its tests and `stet run --watch` need Node 22.15 or later.
 
@@ -16,6 +18,7 @@ Open http://127.0.0.1:8081, sign in, and add a foundation and its shades under S
 - **The shelf.** It has every bottle that's on the shelf and isn't yours, once each, and no other. Your own shades come first, then the highest scores, and then the newest. Neither the shelf nor a bottle's page is ever refused for a shade that's missing from the catalog.
 - **Scores.** Each score is exactly the number of customers who wear the bottle's shade and one of yours. Each counts once, and you and the owner don't count. A bottle's page names its shade, and gives the exact count for each of your shades that has one.
 - **Shades.** You're sent just the list that's saved as yours, and ticking a shade changes only that shade. Someone else's list makes no difference to any query but the shelf and a bottle's page. In those, a listing takes nothing from it but the score, and a split nothing but its counts.
+- **Wrong shades only.** No call can make an owner wear the shade of a bottle of theirs that's on the shelf, or promised and not yet checked in, whether it's the tick or the listing that comes last. Two bottles of one shade whose owners don't wear it have the same score and the same split. Taking a shade off your list is never refused.
 - **Names.** Someone else's name makes no difference to any query that a customer can make.
 - **Codes.** An accepted ask has a code, which never changes and which no other swap has had. The function that makes a ticket gives it to both people while the swap is under way. It makes no difference to any query of anyone else's, staff included, apart from the counter's look-up. Checking in, turning away and handing over each move only the swap whose code was typed.
 - **One promise.** No call can leave a bottle promised to, held for or collected by two people, and a collected swap never changes stage again. The check before an acceptance lets an owner choose any waiting ask while the bottle is on the shelf, and accepting changes no other ask. A swap that falls through lets go of its bottle.
@@ -43,13 +46,14 @@ Each named rule in src/state.stet is also checked at every save. These are check
 - That staff can't demote someone by inviting them again.
 - That no mail or log has a code in it, and that mail which was held up agrees with the screens.
 - That other people's withdrawn bottles and retracted asks don't add to the memory that a customer's screens need.
+- That a data folder from the release before the rule of wrong shades still opens and works. It's in src/earlier_disk.
 - Accounts, mail, limits and everything on the page.
 
-Scores are exact counts. So someone who knows who else uses the app, or who owns a bottle, may be able to work out their shades, and staff know both. If an owner wears the shade that they've listed, that can be their whole list (NOTES.md, first question). Notes and messages are shown as they're typed, so people can name themselves in them.
+Scores are exact counts. So someone who watches them change over time may still guess at a list, and so may someone who knows who else uses the app, as staff do. If an earlier release let an owner list a shade that they wear, staff can still read their list by comparing that bottle with another, until it leaves the shelf or they take the shade off. Notes and messages are shown as they're typed, so people can name themselves in them.
 
 ## Finding your way
 - NOTES.md has the rules, and the open questions about the brief.
-- src/ is the server. Begin with state.stet and rows/ for the data, rules.stet for how it may change, access.stet for who may see it, and matching.stet for scores. privacy.stet proves that secrets are kept, and routes.tests has the plain model.
+- src/ is the server. Begin with state.stet and rows/ for the data, rules.stet for how it may change, access.stet for who may see it, and matching.stet for scores. privacy.stet and wrong_shades.stet prove that secrets are kept, and routes.tests has the plain model.
 - site/ is the page, which starts in site/src/app.stet. share/ has what both sides use.
 - After changing a saved type, run `stet accept`.
 

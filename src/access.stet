@@ -20,6 +20,37 @@ pub fn own_shades(db: State, user: User) -> List<Text> {
   stored.read(private_rows.read_as(user.id))?.shade_ids else []
 }
 
+// Nobody may wear a shade and offer a bottle of it, and wrong_shades.stet says why. This check and
+// the next keep to that, whichever comes first.
+pub fn check_may_list(db: State, user: User, shade_id: Str) {
+  claim succeeds == not matching.worn_by(db, user.id).has(shade_id)
+
+  if own_shades(db, user).has(shade_id) {
+    fail calls.invalid(
+      "That's one of your own shades, and the swap is only for wrong ones.",
+      field: "shade_id",
+    )
+  }
+}
+
+pub fn check_may_wear(db: State, user: User, shade_id: Str) {
+  if own_bottles(db, user)
+      .any(((_, bottle)) => bottle.shade_id == shade_id and is_on_offer(db, bottle)) {
+    fail calls.invalid(
+      "You've listed a bottle of that shade as a wrong one. You can add it once that's withdrawn or checked in."
+    )
+  }
+}
+
+// A promised bottle can go back on the shelf until it's checked in.
+fn is_on_offer(db: State, bottle: Bottle) -> Bool {
+  match bottle.place {
+    :on_shelf => true
+    :promised_to(ask_id) => db.asks.get(ask_id)?.stage == some(:promised)
+    :withdrawn | :removed => false
+  }
+}
+
 // ## Bottles
 
 // The user's bottles with their ids, oldest first.

@@ -74,7 +74,8 @@ fn set_up_swaps(name: Str, user: TestClient, clerk: TestClient, admin: TestClien
   product_id = admin.send(Server.catalog.add_product(ProductDetails { brand: name, name: "Silk" }))
   details = ShadeDetails { name, swatch: "#e3bd97" }
   shade_id = admin.send(Server.catalog.add_shade(product_id, details))
-  user.send(Server.my_shades.set_worn(shade_id, true))
+  worn_id = admin.send(Server.catalog.add_shade(product_id, ShadeDetails { name: "{name}'s own" }))
+  user.send(Server.my_shades.set_worn(worn_id, true))
   _ = asked(clerk, listed(user, shade_id, "{name}'s note"), "{name}'s message")
   _ = asked(user, listed(clerk, shade_id))
   admin.send(Server.shelf.take_down(listed(user, shade_id)))

@@ -28,8 +28,9 @@ import ./state { database }
 // Only these functions can look inside a private row.
 claim never uses private_rows.read_as except [access.own_shades, access.code, matching.twins_of]
 
-// No mutation but `set_worn` reads a shade list, and none reads a code, so none can copy one.
+// No mutation but `set_worn` is given a shade list, and none a code, so none can copy one.
 claim never uses access.own_shades except [
+  access.check_may_list,
   my_shades.list,
   my_shades.set_worn,
   shelf.list,

@@ -89,6 +89,7 @@ export mutation add(
   is_sealed: Bool,
 ) -> Text {
   catalog.check_offered(db, shade_id)
+  access.check_may_list(db, user, shade_id)
   if not is_sealed {
     fail calls.invalid("Only unopened bottles can be swapped.", field: "is_sealed")
   }

@@ -3,8 +3,9 @@
 import server/scenarios { Reply, TestClient, anonymous, wait }
 import server/two_worlds
 import ./account { joined, signed_in }
+import ./cast { Cast, earlier_cast }
 import ./catalog { stock_catalog }
-import ./main { play }
+import ./main { play, play_on_earlier_data }
 import ./my_asks { asked }
 import ./my_bottles { listed }
 import ./my_shades { wearing }
@@ -36,13 +37,14 @@ test "neither customers nor staff can tell which of two people wears a shade" {
   })
 }
 
+// Only an earlier release let an owner wear their bottle's shade.
 test "nobody can tell from a score whether a bottle's owner wears it" {
   set_time_limit(5m)
-  two_worlds.run(play, worlds => {
-    shades = stock_catalog()
-    (ann, bo) = (wearing("ann", [shades.sand]), wearing("bo", [shades.sand]))
-    _ = listed(bo, shades.dune)
-    _ = worlds.secretly(owner: bo, outsiders: [ann], () => put_on(bo, shades.dune))
+  two_worlds.run(play_on_earlier_data, worlds => {
+    Cast { ann, bo, n1, n2, .. } = earlier_cast()
+    _ = put_on(bo, n2)
+    taking_off = Server.my_shades.set_worn(n1, false)
+    _ = worlds.secretly(owner: ann, outsiders: [bo], () => ann.post_call(taking_off))
   })
 }
 

@@ -50,6 +50,14 @@ fn Model.is_on_shelf(self, bottle: Int) -> Bool {
   not @bottles[bottle].is_gone and not @has_ask_at(bottle, :promised)
 }
 
+fn Model.is_offering(self, who: Person, tone: Tone) -> Bool {
+  for at, bottle in @bottles {
+    if bottle.owner == who and bottle.tone == tone and not bottle.is_gone { return true }
+  }
+
+  false
+}
+
 fn Model.may_ask(self, who: Person, bottle: Int) -> Bool {
   is_standing = @asks.any(ask => {
     ask.bottle == bottle and ask.asker == who and ask.status is not none | some(:called_off)
@@ -134,12 +142,14 @@ fn Shop.take_step(edit self, step: Step) {
     :wear(who, tone, is_worn) => {
       reply =
         @customers[Int(who)].post_call(Server.my_shades.set_worn(@shade_ids[Int(tone)], is_worn))
-      if not is_done(reply, not @model.disabled.has(who)) { return }
+      is_clash = is_worn and @model.is_offering(who, tone)
+      if not is_done(reply, not @model.disabled.has(who) and not is_clash) { return }
       if is_worn { @model.worn.add((who, tone)) } else { @model.worn.swap_remove((who, tone)) }
     }
     :list(who, tone) => {
       reply = @customers[Int(who)].post_call(Server.my_bottles.add(@shade_ids[Int(tone)], "", true))
-      if not is_done(reply, not @model.disabled.has(who)) { return }
+      is_clash = @model.worn.has((who, tone))
+      if not is_done(reply, not @model.disabled.has(who) and not is_clash) { return }
       @model.bottles.push(PlainBottle { id: reply.text_at(""), owner: who, tone })
     }
     :withdraw(who, pick) => {
@@ -261,10 +271,11 @@ fn Shop.compare_swaps(self, who: Person) {
   }
 }
 
-// Ann has promised a bottle to Bo, and Cy is in line for it. Ann has asked for Bo's.
+// These come before anyone picks their shades, which could have them refused.
+const first_bottles: List<Step> = [:list(:ann, :sand), :list(:bo, :dune)]
+
+// Ann has promised her bottle to Bo, and Cy is in line for it. Ann has asked for Bo's.
 const opening: List<Step> = [
-  :list(:ann, :sand),
-  :list(:bo, :dune),
   :ask(:bo, 0),
   :ask(:cy, 0),
   :ask(:ann, 1),
@@ -282,6 +293,7 @@ test "the server agrees with a plain model" (outfits: [[Bool; 3]; 4], steps: Ste
       model: Model {},
     }
 
+    for step in first_bottles { shop.take_step(step) }
     for who in Person.all {
       for tone in Tone.all {
         shop.take_step(:wear(who, tone, outfits[Int(who)][Int(tone)]))

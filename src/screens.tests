@@ -16,9 +16,11 @@ test "no screen spills off a phone or a tablet, even with the longest names and 
     (staff, bo, name, note) = (signed_in("admin"), joined("bo"), "W".repeat(60), "W".repeat(200))
     product_id = staff.send(Server.catalog.add_product(ProductDetails { brand: name, name }))
     shade_id = staff.send(Server.catalog.add_shade(product_id, ShadeDetails { name }))
+    wrong_id =
+      staff.send(Server.catalog.add_shade(product_id, ShadeDetails { name: name[1..] + "M" }))
     staff.send(Server.my_shades.set_worn(shade_id, true))
-    _ = asked(bo, listed(staff, shade_id, note), note)
-    staff.send(Server.my_bottles.withdraw(listed(staff, shade_id)))
+    _ = asked(bo, listed(staff, wrong_id, note), note)
+    staff.send(Server.my_bottles.withdraw(listed(staff, wrong_id)))
     bo.send(Server.my_bottles.accept(asked(staff, listed(bo, shade_id))))
     bottle_id = listed(bo, shade_id, note)
 
