@@ -1,7 +1,8 @@
 import tasks
 import test_tabs { BrowserTab, css }
-import server/scenarios { TestClient, becomes_true, wait }
+import server/scenarios { TestClient, becomes_true, kill, start, wait }
 import ./account { signed_in }
+import ./cast { Cast, new_cast }
 import ./main { play }
 import ./my_asks { asked, statuses }
 import ./my_bottles { BottleStatus, listed }
@@ -192,5 +193,46 @@ test "the counter counts the bottles at each stage, and lists the oldest swap fi
     desk.click(css("tbody tr:last-child button"))
     desk.click("End it")
     expect desk.texts(css(".stats dd")) == ["5", "1", "1", "3"]
+  })
+}
+
+// ## A bottle that isn't collected
+
+// Bo's 5N is checked in for Cy, and Sam ends the swap. Returns its code.
+fn leave_uncollected(cast: Cast) -> Text {
+  cast.bo.send(Server.my_bottles.accept(asked(cast.cy, listed(cast.bo, cast.n5))))
+  code = askers_code(cast.cy) else panic("accepting gives a code")
+  cast.sam.send(Server.counter.check_in(code))
+  wait(2h)
+  cast.sam.send(Server.counter.end(as_seen(cast.sam, code)))
+  code
+}
+
+pub fn as_seen(staff: TestClient, code: Str) -> Seen<Swap> {
+  Seen.of(staff.send(Server.counter.look_up(code)) else panic("no swap has that code"))
+}
+
+test "a bottle that isn't collected stays on the counter's screen, and its owner keeps the code" {
+  play(() => {
+    cast = new_cast()
+    code = leave_uncollected(cast)
+    wait(5m)
+    if each(false, true) {
+      kill()
+      start([])
+    }
+
+    desk = cast.sam.open_tab("/counter")
+    expect desk.texts(css(".stats dd")) == ["0", "0", "1", "0"]
+    expect desk.texts(css("tbody td"))[..5]
+      == ["Nuvo Skin 5N", "bo", "Its owner", "To give back", "5 minutes ago"]
+
+    (owner, asker) = (cast.bo.open_tab("/my-bottles"), cast.cy.open_tab("/my-asks"))
+    expect owner.texts(css(".code")) == [code] and owner.texts(css(".to-do")) == ["1"]
+    expect owner.texts(css(".instructions"))
+      == ["It wasn't collected, and is waiting at the counter. Show this code to take it back."]
+    expect not owner.is_visible("Call off the swap of 5N")
+    expect asker.texts(css(".outcome")) == ["Not collected in time"]
+    expect asker.count(css(".code, .to-do")) == 0 and not asker.received_text().contains(code)
   })
 }
