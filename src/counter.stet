@@ -5,6 +5,7 @@ import server/backend { Staff, Tx }
 import ./access
 import ./account
 import ./catalog { ShadeLabel }
+import ./promises
 import ./rows/asks { Ask }
 import ./state { State }
 import ./swaps
@@ -24,6 +25,15 @@ pub data Swap {
 pub data Overview { under_way: List<Swap>, on_shelf: Int, collected: Int }
 
 export query overview(_: Staff, db: State) -> Overview {
+  claim if catalog.is_whole(db) and promises.are_recorded(db) { succeeds }
+  claim if succeeds {
+    every (id, ask) in db.asks.entries() {
+      if ask.stage.is_in_drawer() {
+        any swap in result.under_way { swap.id == id and swap.stage == ask.stage }
+      }
+    }
+  }
+
   under_way = asks_at(db, :promised) + asks_at(db, :at_counter)
   Overview {
     under_way: under_way.map(((id, ask)) => shown(db, id, ask)).sorted_by(swap => swap.since),

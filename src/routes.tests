@@ -38,6 +38,7 @@ data Model {
   disabled: Set<Person> = Set(),
   bottles: List<PlainBottle> = [],
   asks: List<PlainAsk> = [],
+  drawer: Set<Text> = Set(),  // The ids of the asks whose bottles the counter has.
 }
 
 // ## The model
@@ -96,6 +97,8 @@ fn Model.move_ask(edit self, at: Int, step: AskStep) {
   }
 
   @asks[at].status = status
+  if step is :check_in { @drawer.add(@asks[at].id) }
+  if step is :hand_over { @drawer.swap_remove(@asks[at].id) }
   edit bottle = @bottles[@asks[at].bottle]
   if step is :check_in | :turn_away
       or (status == some(:called_off) and @disabled.has(bottle.owner)) {
@@ -271,6 +274,18 @@ fn Shop.compare_swaps(self, who: Person) {
   }
 }
 
+fn Shop.compare_counter(self) {
+  overview = @staff.send(Server.counter.overview())
+  on_screen = @model.asks.filter(ask => ask.status == some(:promised) or @model.drawer.has(ask.id))
+  expect overview.under_way.map(swap => (swap.id, swap.owner, swap.stage is :promised)).sorted()
+    == on_screen
+      .map(ask => {
+        (ask.id, Text(@model.bottles[ask.bottle].owner.name), not @model.drawer.has(ask.id))
+      })
+      .sorted()
+  expect overview.collected == @model.asks.count(ask => ask.status == some(:collected))
+}
+
 // These come before anyone picks their shades, which could have them refused.
 const first_bottles: List<Step> = [:list(:ann, :sand), :list(:bo, :dune)]
 
@@ -302,6 +317,7 @@ test "the server agrees with a plain model" (outfits: [[Bool; 3]; 4], steps: Ste
 
     for step in opening + steps {
       shop.take_step(step)
+      shop.compare_counter()
       for who in Person.all {
         if shop.model.disabled.has(who) { continue }
         shop.compare_shelf(who)

@@ -123,4 +123,7 @@ pub proof fn no_move_does_harm(
   // Customers can't say that the counter has a bottle, and it can't give out one that it hasn't.
   claim if to is :at_counter | :turned_away | :returned | :collected { is_staff }
   claim if to is :collected { from is :at_counter }
+
+  // Ending a swap doesn't take its bottle out of the drawer. `counter.overview` lists what's there.
+  claim if to is :at_counter or (from is :at_counter and to is not :collected) { to.is_in_drawer() }
 }

@@ -16,6 +16,9 @@ pub type Stage =
 
 pub fn Stage.holds_bottle(self) -> Bool { self is :promised | :at_counter | :collected }
 
+// Whether the counter has the bottle in its drawer.
+pub fn Stage.is_in_drawer(self) -> Bool { self is :at_counter }
+
 // After these the customer may ask again. A declined ask stays, so that nobody can pester an owner.
 pub fn Stage.is_let_go(self) -> Bool { self is :retracted | :called_off }
 
