@@ -2,7 +2,6 @@
 
 ## Open questions about the spec
 - **Should a disabled account's shades still count?** They do, so staff can't undo scores that someone has padded with extra accounts. Leaving them out would let staff read a named customer's shades, by disabling them and seeing which counts fall.
-- **Who looks after a bottle that wasn't collected?** Once staff end its swap, it drops off the counter's screen and its owner no longer sees the code, though the counter still has it. Staff have to label it themselves. The alternative is to list it until they record that it was given back.
 - **How far are staff trusted?** Fully, with bottles. They can check in and hand over their own swap, and nothing limits how many codes they try. A script tries some 60,000 a second, out of 887 million. The alternatives are a second member of staff for their own swaps, and a limit on wrong codes.
 - **Should anyone be able to join?** They can, with any address that gets mail. Each account's bottles and asks are limited by the day, but nothing is ever deleted, so thousands of accounts could still fill the server or bury the shelf. share/joining.stet can make it by invitation only.
 - **Does "ignores the bottle's owner" hide the owner too?** It's read as: the owner is never counted in the score. That makes two bottles of one shade score differently when one owner wears it, so a name on a listing would give away that owner's shades. Customers therefore never see each other's names.
@@ -44,7 +43,7 @@ Swaps:
 - I can keep up to 30 shades, and can't list a bottle while I have 20 on the shelf. A note or a message has up to 200 characters.
 - I can't list a bottle in one of my own shades. Nor can I tick a shade, or say that it suits me, while I have a bottle of it that's on the shelf, or promised and not yet checked in. A refusal says why and changes nothing. I can always take a shade off my list.
 - A list and a bottle that an earlier release saved together both stay, and nothing else is refused because of them.
-- In any 24 hours I can list up to 100 bottles and make up to 100 asks, including those that I take back. An ask counts from when it last moved.
+- In any 24 hours I can list up to 100 bottles and make up to 100 asks, including those that I take back. An ask counts from when it last moved, or from when staff ended its swap.
 - A listing can't be edited. Its owner withdraws it and lists it again.
 - Staff retire a shade and never delete it. Nobody can pick it afterwards, but existing lists and bottles keep it. A correction to its name or color shows everywhere.
 - No two products have the same brand and name, and no product has two shades of one name, whatever their case. A name is saved with one space between its words.
@@ -52,7 +51,8 @@ Swaps:
 - When one ask is accepted, the others stay in line until the bottle reaches the counter.
 - Either person can call a swap off until the bottle is checked in. The code then stops working, and the bottle goes back on the shelf unless its owner is disabled.
 - Staff need the code to check a bottle in, turn it away or hand it over. One that's turned away doesn't go back on the shelf.
-- A swap has no deadline. Staff can end one without its code, and a bottle that they're holding then goes back to its owner.
+- A swap has no deadline, and staff can end one without its code. A bottle that they're holding then stays on their screen as "To give back", with its shade, its owner's name and when the swap ended, and counts in "Held here". Its owner keeps the code, and the asker no longer sees it.
+- That code then only lets staff give the bottle back to its owner, and works no more once they have. That sends no mail, and doesn't put the bottle back on the shelf. A swap that an earlier release ended counts as given back.
 - An owner is mailed at each customer's first ask for a bottle. An asker is mailed when they're accepted, and when the bottle is checked in or turned away. Both are mailed when a swap is called off or ended, unless they did it. That mail has no names or codes.
-- Mail about a swap is dropped if the swap has moved on before it can be sent. So is mail about a call-off, if its reader has since agreed another swap of that bottle.
+- Mail about a swap is dropped if the swap has moved on before it can be sent. So is mail about a call-off, if its reader has since agreed another swap of that bottle. An owner isn't told to come for a bottle that the counter no longer has, but its asker is still told that the swap ended.
 - Disabling an account takes its bottles off the shelf and takes back its waiting asks. Its shades still count, and its swaps that are under way are left to the counter. It gets no mail about swaps, and no link to reset its password.

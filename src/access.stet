@@ -150,7 +150,11 @@ pub fn own_swap(db: State, user: User, ask_id: Str) -> Ask {
 }
 
 fn is_party_to(db: State, user: User, ask: Ask) -> Bool {
-  ask.asker_id == user.id or db.bottles.get(ask.bottle_id)?.owner_id == user.id
+  ask.asker_id == user.id or is_giver(db, user, ask)
+}
+
+pub fn is_giver(db: State, user: User, ask: Ask) -> Bool {
+  db.bottles.get(ask.bottle_id)?.owner_id == user.id
 }
 
 // Returns none unless the user is one of the swap's two people. Being staff doesn't count.

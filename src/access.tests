@@ -10,7 +10,7 @@ import ./people { invited }
 import ./swaps { askers_code }
 import ./my_shades
 import ./shelf
-import ./counter
+import ./counter { as_seen }
 
 // This fails if a user can see or change what's another's, or use what's only for staff. It finds
 // each export by itself, so only what's meant to be shared is listed.
@@ -81,7 +81,7 @@ fn set_up_swaps(name: Str, user: TestClient, clerk: TestClient, admin: TestClien
   admin.send(Server.shelf.take_down(listed(user, shade_id)))
 
   var codes = List<Text>()
-  for _ in 0..3 {
+  for _ in 0..4 {
     clerk.send(Server.my_bottles.accept(asked(user, listed(clerk, shade_id))))
     codes.push(askers_code(user) else panic("accepting gives a code"))
   }
@@ -89,4 +89,7 @@ fn set_up_swaps(name: Str, user: TestClient, clerk: TestClient, admin: TestClien
   admin.send(Server.counter.turn_away(codes[0]))
   admin.send(Server.counter.check_in(codes[1]))
   admin.send(Server.counter.hand_over(codes[1]))
+  admin.send(Server.counter.check_in(codes[2]))
+  admin.send(Server.counter.end(as_seen(admin, codes[2])))
+  admin.send(Server.counter.give_back(codes[2]))
 }

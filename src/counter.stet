@@ -21,7 +21,7 @@ pub data Swap {
   since: Moment,
 }
 
-// `under_way` has the swap that has waited longest first.
+// `under_way` includes the bottles to give back, and has the one that has waited longest first.
 pub data Overview { under_way: List<Swap>, on_shelf: Int, collected: Int }
 
 export query overview(_: Staff, db: State) -> Overview {
@@ -34,7 +34,11 @@ export query overview(_: Staff, db: State) -> Overview {
     }
   }
 
-  under_way = asks_at(db, :promised) + asks_at(db, :at_counter)
+  under_way = asks_at(db, :promised) + asks_at(db, :at_counter) + asks_at(db, :to_give_back)
+  prove every (id, ask) in db.asks.entries() {
+    if ask.stage.is_in_drawer() { under_way.has((id, ask)) }
+  }
+
   Overview {
     under_way: under_way.map(((id, ask)) => shown(db, id, ask)).sorted_by(swap => swap.since),
     on_shelf: db.bottles.count_by(it => it.is_on_shelf, true),
@@ -72,6 +76,13 @@ export mutation hand_over(staff: Staff, edit db: State, edit tx: Tx, code: Text)
   step(edit db, edit tx, staff, code, :at_counter, :collected)
 }
 
+// The owner has come for a bottle that wasn't collected.
+export mutation give_back(staff: Staff, edit db: State, edit tx: Tx, code: Text) {
+  claim if succeeds { moves_by_code(old db, db, code, :to_give_back, :returned) }
+
+  step(edit db, edit tx, staff, code, :to_give_back, :returned)
+}
+
 // Ends a swap that nobody has come in for, and so needs no code.
 export mutation end(_: Staff, edit db: State, edit tx: Tx, seen: Seen<Swap>) {
   id = seen.value.id
@@ -83,7 +94,7 @@ export mutation end(_: Staff, edit db: State, edit tx: Tx, seen: Seen<Swap>) {
     edit tx,
     id,
     ask,
-    if ask.stage is :promised { :called_off } else { :returned },
+    if ask.stage is :promised { :called_off } else { :to_give_back },
   )
 }
 

@@ -2,13 +2,15 @@ import tasks
 import test_tabs { BrowserTab, css }
 import server/scenarios { TestClient, becomes_true, kill, start, wait }
 import ./account { signed_in }
-import ./cast { Cast, new_cast }
-import ./main { play }
+import ./cast { Cast, earlier_cast, new_cast }
+import ./main { play, play_on_earlier_data }
 import ./my_asks { asked, statuses }
 import ./my_bottles { BottleStatus, listed }
+import ./notices { from_now, mail_to }
 import ./people { invited }
 import ./swaps { Rivals, askers_code, owners_code, rivals }
 import ./my_shades
+import ./shelf
 
 with scenarios, test_tabs
 
@@ -88,9 +90,13 @@ test "a bottle that isn't collected goes back to its owner" {
     code = promise_to_bo(people)
     staff.send(Server.counter.check_in(code))
     staff.send(Server.counter.end(Seen.of(staff.send(Server.counter.overview()).under_way[0])))
-    expect statuses(people.bo) == [:returned] and bottle_status(people.ann) is :returned
+    expect statuses(people.bo) == [:returned] and bottle_status(people.ann) is :to_take_back
     expect staff.send(Server.counter.hand_over(code)) fails e
       and e.message.contains("wasn't collected")
+
+    staff.send(Server.counter.give_back(code))
+    expect statuses(people.bo) == [:returned] and bottle_status(people.ann) is :returned
+    expect statuses(people.cy) == [:gone] and people.cy.send(Server.shelf.list()).is_empty()
   })
 }
 
@@ -234,5 +240,47 @@ test "a bottle that isn't collected stays on the counter's screen, and its owner
     expect not owner.is_visible("Call off the swap of 5N")
     expect asker.texts(css(".outcome")) == ["Not collected in time"]
     expect asker.count(css(".code, .to-do")) == 0 and not asker.received_text().contains(code)
+  })
+}
+
+test "staff give a bottle back by its code, once, and nobody is mailed" {
+  play(() => {
+    cast = new_cast()
+    code = leave_uncollected(cast)
+    (since, asks_before) = (from_now(), cast.cy.send(Server.my_asks.list()))
+    desk = cast.sam.open_tab("/counter")
+    look_up_by_form(desk, code)
+    expect desk.texts(css(".people")) == ["For its owner, bo"]
+    expect desk.texts(css(".desk .card button")) == ["Give back"]
+    desk.click("Give back")
+    expect desk.is_visible("Give the bottle back to bo?")
+    desk.click("Give it")
+    expect desk.is_visible("No swaps are under way.")
+    expect desk.texts(css(".stats dd")) == ["0", "0", "0", "0"]
+
+    look_up_by_form(desk, code)
+    expect desk.is_visible("Returned to its owner") and desk.count(css(".desk .card button")) == 0
+    expect cast.sam.send(Server.counter.give_back(code)) fails e
+      and e.message == "That bottle wasn't collected, and has gone back to its owner."
+
+    owner = cast.bo.open_tab("/my-bottles")
+    expect owner.texts(css(".outcome")) == ["Not collected. You have it back."]
+    expect owner.count(css(".code, .to-do")) == 0
+    expect cast.cy.send(Server.my_asks.list()) == asks_before
+    expect mail_to("bo", since).is_empty() and mail_to("cy", since).is_empty()
+  })
+}
+
+test "a swap that an earlier release ended counts as given back, and one that it left open doesn't" {
+  play_on_earlier_data(() => {
+    Cast { sam, bo, cy, .. } = earlier_cast()
+    expect sam.send(Server.counter.give_back("VN8-VR6")) fails e
+      and e.message.contains("has gone back to its owner")
+
+    sam.send(Server.counter.end(as_seen(sam, askers_code(cy) else "none")))
+    expect sam.send(Server.counter.overview()).under_way.map(it => (Text(it.shade.name), it.stage))
+      == [("3N", Stage.to_give_back)]
+    expect bo.send(Server.my_bottles.list()).map(it => (it.status, it.ticket is none))
+      == [(BottleStatus.to_take_back, false), (BottleStatus.returned, true)]
   })
 }

@@ -15,6 +15,7 @@ pub type BottleStatus =
   | promised
   | at_counter
   | collected
+  | to_take_back
   | returned
   | turned_away
   | withdrawn
@@ -74,6 +75,7 @@ fn status_of(bottle: Bottle, stages: [Stage]) -> BottleStatus {
     :on_shelf => :on_shelf
     :promised_to(_) if stages.has(:collected) => :collected
     :promised_to(_) if stages.has(:at_counter) => :at_counter
+    :promised_to(_) if stages.has(:to_give_back) => :to_take_back
     :promised_to(_) => :promised
     :withdrawn => if stages.has(:returned) { :returned } else { :withdrawn }
     :removed => if stages.has(:turned_away) { :turned_away } else { :removed }

@@ -26,14 +26,14 @@ Notices is jobs.Queue {
 }
 
 table subject_for(stage: Stage, is_owner: Bool) -> Str? {
-  :waiting     | true  => "Someone has asked for your bottle"
-  :promised    | false => "The owner said yes, and your code is ready"
-  :called_off  | _     => "Your swap has been called off"
-  :turned_away | false => "The bottle didn't pass the counter's check"
-  :at_counter  | false => "Your bottle is ready to collect"
-  :returned    | true  => "Your bottle wasn't collected, so please take it back"
-  :returned    | false => "The counter is no longer holding your bottle"
-  _            | _     => none
+  :waiting      | true  => "Someone has asked for your bottle"
+  :promised     | false => "The owner said yes, and your code is ready"
+  :called_off   | _     => "Your swap has been called off"
+  :turned_away  | false => "The bottle didn't pass the counter's check"
+  :at_counter   | false => "Your bottle is ready to collect"
+  :to_give_back | true  => "Your bottle wasn't collected, so please take it back"
+  :to_give_back | false => "The counter is no longer holding your bottle"
+  _             | _     => none
 }
 
 // Queues mail about the stage that an ask has reached, except to the person who took it there.
@@ -76,6 +76,9 @@ fn is_overtaken(db: State, notice: Notice) -> Bool {
   match news.stage {
     :waiting => false  // They may have asked again, which sends no second mail.
     :called_off => has_later_swap(db, notice, ask.bottle_id)
+    // The asker's news stays true whatever becomes of the bottle. An earlier release queued both
+    // people's as `returned`.
+    :to_give_back | :returned => notice.is_owner and ask.stage is not :to_give_back
     else => ask.stage != news.stage
   }
 }

@@ -141,6 +141,38 @@ test "after an outage, an asker still hears of a call-off if the bottle went to 
   })
 }
 
+test "after an outage, an owner isn't called in for a bottle that the counter no longer has" {
+  play(() => {
+    (people, staff) = (rivals(), signed_in("admin"))
+    code = promise_to_bo(people)
+    wait(30s)
+    set_peer("smtp", :down)
+    end_swap(:never_collected, people.ann, staff, code)
+    staff.send(Server.counter.give_back(code))
+    since = from_now()
+    set_peer("smtp", :ok)
+    wait(20m)
+    expect mail_to("ann", since).is_empty()
+    expect mail_to("bo", since)
+      == [mail_text("The counter is no longer holding your bottle", "my-asks")]
+  })
+}
+
+test "of the mail that an earlier release queued as it ended a swap, only the asker's is sent" {
+  var db = State {}
+  db.asks.insert("ask", Ask {
+    bottle_id: "bottle",
+    asker_id: "bo",
+    message: "",
+    stage: :returned,
+    changed_at: Moment.epoch(),
+  })
+
+  (is_owner, news) = (each(true, false), News { ask_id: "ask", stage: :returned })
+  expect is_overtaken(db, Notice { user_id: "", is_owner, subject: "", bottle: "", news })
+    == is_owner
+}
+
 type Move =
   | accept_oldest
   | accept_newest
@@ -150,6 +182,7 @@ type Move =
   | turn_away
   | hand_over
   | end
+  | give_back
 
 type Moves = List<Move> where it.size <= 10
 
@@ -171,6 +204,7 @@ fn try_move(people: Rivals, staff: TestClient, move: Move) {
       :check_in => staff.post_call(Server.counter.check_in(ticket.code))
       :turn_away => staff.post_call(Server.counter.turn_away(ticket.code))
       :hand_over => staff.post_call(Server.counter.hand_over(ticket.code))
+      :give_back => staff.post_call(Server.counter.give_back(ticket.code))
       :end => staff.post_call(Server.counter.end(Seen.of(swap)))
     }
   } else if bottle.status is :on_shelf {
@@ -225,7 +259,7 @@ test "whatever happens during an outage, the mail that follows agrees with the s
     subjects = subjects_to("ann", since)
     match bottle_status(people.ann) {
       :on_shelf => expect subjects.all(it => it == called_off)
-      :returned => expect subjects == ["Your bottle wasn't collected, so please take it back"]
+      :to_take_back => expect subjects == ["Your bottle wasn't collected, so please take it back"]
       else => expect subjects.is_empty()
     }
   })

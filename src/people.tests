@@ -116,7 +116,8 @@ pub fn end_swap(ending: Ending, customer: TestClient, staff: TestClient, code: S
     :collected => staff.send(Server.counter.hand_over(code))
   }
 
-  expect staff.send(Server.counter.overview()).under_way.is_empty()
+  expect staff.send(Server.counter.overview()).under_way.map(it => it.stage)
+    == if ending is :never_collected { [:to_give_back] } else { [] }
 }
 
 fn set_disabled_by_name(staff: TestClient, name: Str, is_disabled: Bool) {
@@ -130,7 +131,7 @@ test "however a disabled owner's swap ends, their bottle stays off the shelf" wi
     (Ending.ended_by_staff, BottleStatus.removed),
     (Ending.turned_away, BottleStatus.turned_away),
     (Ending.collected, BottleStatus.collected),
-    (Ending.never_collected, BottleStatus.returned),
+    (Ending.never_collected, BottleStatus.to_take_back),
   )
 
   play(() => {
@@ -156,7 +157,7 @@ test "a disabled asker's swap ends like any other, and they aren't mailed" with 
     (Ending.ended_by_staff, BottleStatus.on_shelf),
     (Ending.turned_away, BottleStatus.turned_away),
     (Ending.collected, BottleStatus.collected),
-    (Ending.never_collected, BottleStatus.returned),
+    (Ending.never_collected, BottleStatus.to_take_back),
   )
 
   play(() => {

@@ -13,7 +13,16 @@ type Person = ann | bo | cy | di
 type Tone = sand | honey | dune
 type Pick = Int where 0 <= it < 12  // This picks one of the bottles or asks so far.
 
-type AskStep = retract | decline | accept | call_off | check_in | turn_away | hand_over | end
+type AskStep =
+  | retract
+  | decline
+  | accept
+  | call_off
+  | check_in
+  | turn_away
+  | hand_over
+  | end
+  | give_back
 
 type Step =
   | wear(Person, Tone, Bool)
@@ -80,6 +89,7 @@ fn Model.allows(self, who: Person, at: Int, step: AskStep) -> Bool {
     (some(:promised), :call_off) => is_asker or is_owner
     (some(:promised), :check_in | :turn_away | :end) => true
     (some(:at_counter), :hand_over | :end) => true
+    (some(:returned), :give_back) => @drawer.has(ask.id)
     else => false
   }
 }
@@ -94,11 +104,12 @@ fn Model.move_ask(edit self, at: Int, step: AskStep) {
     :check_in => :at_counter
     :turn_away => :turned_away
     :hand_over => :collected
+    :give_back => :returned
   }
 
   @asks[at].status = status
   if step is :check_in { @drawer.add(@asks[at].id) }
-  if step is :hand_over { @drawer.swap_remove(@asks[at].id) }
+  if step is :hand_over | :give_back { @drawer.swap_remove(@asks[at].id) }
   edit bottle = @bottles[@asks[at].bottle]
   if step is :check_in | :turn_away
       or (status == some(:called_off) and @disabled.has(bottle.owner)) {
@@ -211,6 +222,7 @@ fn Shop.try_step(edit self, who: Person, at: Int, step: AskStep) {
     :check_in => @staff.post_call(Server.counter.check_in(ask.code))
     :turn_away => @staff.post_call(Server.counter.turn_away(ask.code))
     :hand_over => @staff.post_call(Server.counter.hand_over(ask.code))
+    :give_back => @staff.post_call(Server.counter.give_back(ask.code))
     :end => {
       swap = @staff.send(Server.counter.look_up(ask.code)) else return
       @staff.post_call(Server.counter.end(Seen.of(swap)))
@@ -268,7 +280,9 @@ fn Shop.compare_swaps(self, who: Person) {
     == @model.bottles.reversed().filter(bottle => bottle.owner == who).map(bottle => bottle.id)
   for shown in own_bottles {
     received = @model.asks.filter(ask => @model.bottles[ask.bottle].id == shown.id)
-    expect shown.ticket?.code == received.filter_map(ask => ask.code_shown()).first()
+    in_hand =
+      received.first_where(ask => ask.status == some(:promised) or @model.drawer.has(ask.id))
+    expect shown.ticket?.code == in_hand?.code
     expect shown.asks.map(it => it.id)
       == received.filter(ask => ask.status == some(:waiting)).map(ask => ask.id)
   }

@@ -94,14 +94,15 @@ pub fn asks_are_within_limit(db: State, asker_id: Str, now: Moment) -> Bool {
 }
 
 table may_move(from: Stage, to: Stage, is_asker: Bool, is_owner: Bool, is_staff: Bool) -> Bool {
-  :waiting    | :retracted              | true                 | _    | _    => true
-  :waiting    | :retracted              | _                    | _    | true => true  // when they disable the asker
-  :waiting    | :declined or :promised  | _                    | true | _    => true
-  :promised   | :called_off             | true                 | _    | _    => true
-  :promised   | :called_off             | _                    | true | _    => true
-  :promised   | :called_off or :turned_away or :at_counter | _ | _    | true => true
-  :at_counter | :returned or :collected | _                    | _    | true => true
-  _           | _                       | _                    | _    | _    => false
+  :waiting      | :retracted                  | true             | _    | _    => true
+  :waiting      | :retracted                  | _                | _    | true => true  // when they disable the asker
+  :waiting      | :declined or :promised      | _                | true | _    => true
+  :promised     | :called_off                 | true             | _    | _    => true
+  :promised     | :called_off                 | _                | true | _    => true
+  :promised     | :called_off or :turned_away or :at_counter | _ | _    | true => true
+  :at_counter   | :to_give_back or :collected | _                | _    | true => true
+  :to_give_back | :returned                   | _                | _    | true => true
+  _             | _                           | _                | _    | _    => false
 }
 
 // The harms that no new row of that table may allow.
@@ -114,16 +115,18 @@ pub proof fn no_move_does_harm(
 ) {
   require may_move(from, to, is_asker, is_owner, is_staff)
 
-  // A collected bottle can't be given out again, whoever tries.
-  claim from is not :collected
+  // A bottle that has left the counter can't be given out again, whoever tries.
+  claim from is not :collected | :returned
 
   // Nobody gives away someone else's bottle, or promises one to someone who has stopped asking.
   claim if to is :promised { is_owner and from is :waiting }
 
   // Customers can't say that the counter has a bottle, and it can't give out one that it hasn't.
-  claim if to is :at_counter | :turned_away | :returned | :collected { is_staff }
+  claim if to is :at_counter | :turned_away | :to_give_back | :returned | :collected { is_staff }
   claim if to is :collected { from is :at_counter }
+  claim if to is :returned { from is :to_give_back }
 
   // Ending a swap doesn't take its bottle out of the drawer. `counter.overview` lists what's there.
   claim if to is :at_counter or (from is :at_counter and to is not :collected) { to.is_in_drawer() }
+  claim if from is :to_give_back { to is :returned }
 }

@@ -243,7 +243,7 @@ test "a swap that falls through lets go of its bottle" {
   (from, to, place) = each(
     (Stage.promised, Stage.called_off, Place.on_shelf),
     (Stage.promised, Stage.turned_away, Place.removed),
-    (Stage.at_counter, Stage.returned, Place.withdrawn),
+    (Stage.to_give_back, Stage.returned, Place.withdrawn),
   )
 
   var before = promised_to_bo()

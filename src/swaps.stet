@@ -13,23 +13,22 @@ import ./state { State }
 // What each of the two takes to the counter.
 pub data Ticket { ask_id: Text, code: Text, is_at_counter: Bool }
 
-// Returns none unless the swap is under way.
+// Returns none unless the swap is under way, or the user has a bottle to take back.
 pub fn ticket(db: State, user: User, ask_id: Str) -> Ticket? {
-  // Both people are given the code for as long as they need it.
-  claim if db.asks.row(ask_id) is some(swap)
-      and swap.stage is :promised | :at_counter
-      and (swap.asker_id == user.id or db.bottles.row(swap.bottle_id)?.owner_id == user.id) {
+  // Each of the two is given the code for as long as they need it.
+  claim if db.asks.row(ask_id) is some(swap) and needs_code(db, user.id, swap) {
     result?.code == code_of(db, ask_id)
   } else {
     result is none
   }
 
   ask = try db.asks.get(ask_id)
-  if ask.stage is not :promised | :at_counter { return none }
+  is_to_take_back = ask.stage is :to_give_back and access.is_giver(db, user, ask)
+  if ask.stage is not :promised | :at_counter and not is_to_take_back { return none }
   Ticket {
     ask_id,
     code: try access.code(db, user, ask_id),
-    is_at_counter: ask.stage is :at_counter,
+    is_at_counter: ask.stage.is_in_drawer(),
   }
 }
 
@@ -47,20 +46,23 @@ pub fn check_stage(ask: Ask, expected: Stage) {
 }
 
 table what_happened(stage: Stage) -> Str {
-  :waiting     => "That ask hasn't been accepted."
-  :retracted   => "That ask has been taken back."
-  :declined    => "That ask has been declined."
-  :promised    => "That ask has been accepted, and the bottle is on its way to the counter."
-  :called_off  => "That swap has been called off."
-  :turned_away => "That bottle was turned away at the counter."
-  :at_counter  => "That bottle is already at the counter."
-  :returned    => "That bottle wasn't collected, and has gone back to its owner."
-  :collected   => "That bottle has already been collected."
+  :waiting      => "That ask hasn't been accepted."
+  :retracted    => "That ask has been taken back."
+  :declined     => "That ask has been declined."
+  :promised     => "That ask has been accepted, and the bottle is on its way to the counter."
+  :called_off   => "That swap has been called off."
+  :turned_away  => "That bottle was turned away at the counter."
+  :at_counter   => "That bottle is already at the counter."
+  :to_give_back => "That bottle wasn't collected, and is going back to its owner."
+  :returned     => "That bottle wasn't collected, and has gone back to its owner."
+  :collected    => "That bottle has already been collected."
 }
 
 // Moves an ask to its next stage, takes its bottle along, and tells whoever needs to know.
 pub fn advance(edit db: State, edit tx: Tx, id: Str, ask: Ask, stage: Stage) {
-  moved = Ask { ..ask, stage, changed_at: tx.now }
+  // A swap that has ended is over for its asker, and mustn't count against their daily limit again.
+  changed_at = if ask.stage is :to_give_back { ask.changed_at } else { tx.now }
+  moved = Ask { ..ask, stage, changed_at }
   notices.announce(db, edit tx, id, moved)
   db.asks.put(id, moved)
   bottle = access.any_bottle(db, ask.bottle_id)
@@ -76,7 +78,7 @@ fn bottles_new_place(ask_id: Str, stage: Stage, is_owner_disabled: Bool) -> Plac
     :called_off => :on_shelf
     :returned => :withdrawn
     :turned_away => :removed
-    :waiting | :retracted | :declined | :at_counter | :collected => none
+    :waiting | :retracted | :declined | :at_counter | :to_give_back | :collected => none
   }
 }
 
@@ -88,6 +90,15 @@ pub fn issue_code(edit db: State, ask_id: Str) {
 }
 
 // ## For proofs
+
+spec fn needs_code(db: State, user_id: Str, swap: Ask) -> Bool {
+  is_owner = db.bottles.row(swap.bottle_id)?.owner_id == user_id
+  match swap.stage {
+    :promised | :at_counter => is_owner or swap.asker_id == user_id
+    :to_give_back => is_owner
+    else => false
+  }
+}
 
 pub spec fn code_of(db: State, ask_id: Str) -> Text? {
   stored = try db.codes.row(ask_id)

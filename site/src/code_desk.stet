@@ -7,6 +7,7 @@ import ./swatches { BottleHeading }
 pub table stage_label(stage: Stage) -> Str {
   :promised                           => "Due in"
   :at_counter                         => "Held here"
+  :to_give_back                       => "To give back"
   :collected                          => "Already collected"
   :called_off                         => "Called off"
   :turned_away                        => "Turned away"
@@ -63,7 +64,11 @@ view Lookup(code: Str, on.done) {
     some(some(swap)) => {
       <div class="card stack">
         <BottleHeading shade={swap.shade}>
-          <p class="people">"From " <b>{swap.owner}</b> " for " <b>{swap.asker}</b></p>
+          if swap.stage is :to_give_back {
+            <p class="people">"For its owner, " <b>{swap.owner}</b></p>
+          } else {
+            <p class="people">"From " <b>{swap.owner}</b> " for " <b>{swap.asker}</b></p>
+          }
           <p><span class="badge">{stage_label(swap.stage)}</span></p>
         </BottleHeading>
         <NextStep swap={swap} code={code} on.done={on.done()}/>
@@ -119,6 +124,23 @@ view NextStep(swap: Swap, code: Str, on.done) {
           }
         >
           "Hand over"
+        </button>
+      </div>
+    }
+    :to_give_back => {
+      <div class="row">
+        <p class="step">"This swap has ended. Check that this is {swap.owner}."</p>
+        <button
+          class="primary"
+          on.click={
+            if await dialog.confirm("Give the bottle back to {swap.owner}?", accept: "Give it") {
+              await Server.counter.give_back(code)
+              toasts.show("Given back.", kind: :success)
+              await on.done()
+            }
+          }
+        >
+          "Give back"
         </button>
       </div>
     }

@@ -17,7 +17,7 @@ fn SwapRow.new(swap: Swap) -> SwapRow {
   SwapRow {
     bottle: "{swap.shade.product} {swap.shade.name}",
     owner: swap.owner,
-    asker: swap.asker,
+    asker: if swap.stage is :to_give_back { "Its owner" } else { swap.asker },
     stage: stage_label(swap.stage),
     since: swap.since,
     id: swap.id,
@@ -34,7 +34,10 @@ view CounterScreen() at "/counter" in StaffArea {
   <dl class="stats">
     <div><dt>"On the shelf"</dt><dd>"{@overview.on_shelf}"</dd></div>
     <div><dt>"Due in"</dt><dd>"{@swaps.count(swap => swap.stage is :promised)}"</dd></div>
-    <div><dt>"Held here"</dt><dd>"{@swaps.count(swap => swap.stage is :at_counter)}"</dd></div>
+    <div>
+      <dt>"Held here"</dt>
+      <dd>"{@swaps.count(swap => swap.stage is :at_counter | :to_give_back)}"</dd>
+    </div>
     <div><dt>"Collected"</dt><dd>"{@overview.collected}"</dd></div>
   </dl>
   <section><SwapTable swaps={@swaps}/></section>
@@ -58,9 +61,15 @@ view SwapTable(swaps: [Swap]) {
       swap = swaps.first_where(it => it.id == row.id) else return
       match field {
         "bottle" => <span class="named-dot"><Dot swatch={swap.shade.swatch}/>{row.bottle}</span>
-        "stage" => <span class="badge" class.success={swap.stage is :at_counter}>{row.stage}</span>
+        "stage" => <span
+          class="badge"
+          class.success={swap.stage is :at_counter}
+          class.warning={swap.stage is :to_give_back}
+        >
+          {row.stage}
+        </span>
         "since" => <RelativeTime at={row.since} is_past={true}/>
-        "actions" => <EndButton swap={swap}/>
+        "actions" => if swap.stage is not :to_give_back { <EndButton swap={swap}/> }
         else => "{@table.cell_text(row, field)}"
       }
     }
@@ -73,7 +82,7 @@ view EndButton(swap: Swap) {
   live detail = if swap.stage is :promised {
     "The code will stop working, and the bottle goes back on the shelf unless its owner is disabled."
   } else {
-    "The code will stop working. Keep the bottle for {swap.owner} to take back."
+    "{swap.asker} won't be able to collect the bottle. It stays on this list until {swap.owner} takes it back."
   }
 
   <button

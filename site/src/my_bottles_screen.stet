@@ -8,7 +8,7 @@ import ./layout { Shell }
 import ./new_bottle { NewBottle }
 import ./to_do { needs_owner }
 import ./swatches { BottleHeading, PastRow }
-import ./ticket { TicketCard }
+import ./ticket { Side, TicketCard }
 
 view MyBottles() at "/my-bottles" in Shell {
   live bottles = await Server.my_bottles.list()
@@ -49,14 +49,15 @@ view MyBottles() at "/my-bottles" in Shell {
 fn is_open(bottle: OwnBottle) -> Bool { bottle.status is :on_shelf or bottle.ticket is not none }
 
 table outcome(status: BottleStatus) -> Str {
-  :on_shelf    => "On the shelf"
-  :promised    => "Promised"
-  :at_counter  => "At the counter"
-  :collected   => "Found a new home"
-  :returned    => "Not collected. Ask for it back at the counter."
-  :turned_away => "Didn't pass the counter's check"
-  :withdrawn   => "Withdrawn"
-  :removed     => "Taken down by the counter"
+  :on_shelf     => "On the shelf"
+  :promised     => "Promised"
+  :at_counter   => "At the counter"
+  :collected    => "Found a new home"
+  :to_take_back => "Waiting for you at the counter"
+  :returned     => "Not collected. You have it back."
+  :turned_away  => "Didn't pass the counter's check"
+  :withdrawn    => "Withdrawn"
+  :removed      => "Taken down by the counter"
 }
 
 view BottleCard(bottle: OwnBottle) {
@@ -67,7 +68,8 @@ view BottleCard(bottle: OwnBottle) {
     </BottleHeading>
     <div class="stack">
       if bottle.ticket is some(ticket) {
-        <TicketCard ticket={ticket} side={:giving} shade_name={bottle.shade.name}/>
+        side: Side = if bottle.status is :to_take_back { :taking_back } else { :giving }
+        <TicketCard ticket={ticket} side={side} shade_name={bottle.shade.name}/>
       } else {
         <p class="ask-count">
           if bottle.asks.is_empty() {

@@ -2,13 +2,14 @@
 import widgets/dialog
 import ../../src/swaps { Ticket }
 
-pub type Side = giving | getting
+pub type Side = giving | getting | taking_back
 
 table instructions(side: Side, is_at_counter: Bool) -> Str {
-  :giving  | false => "Bring the sealed bottle to the counter, and show this code."
-  :getting | false => "It's promised to you. The owner is bringing it to the counter."
-  :giving  | true  => "The counter has your bottle, so your part is done. Thank you!"
-  :getting | true  => "It's ready. Show this code at the counter to collect it."
+  :giving      | false => "Bring the sealed bottle to the counter, and show this code."
+  :getting     | false => "It's promised to you. The owner is bringing it to the counter."
+  :giving      | true  => "The counter has your bottle, so your part is done. Thank you!"
+  :getting     | true  => "It's ready. Show this code at the counter to collect it."
+  :taking_back | _     => "It wasn't collected, and is waiting at the counter. Show this code to take it back."
 }
 
 pub view TicketCard(ticket: Ticket, side: Side, shade_name: Str) {
@@ -26,7 +27,9 @@ pub view TicketCard(ticket: Ticket, side: Side, shade_name: Str) {
         <li class.done={ticket.is_at_counter} aria-current={if ticket.is_at_counter { "step" }}>
           "At the counter"
         </li>
-        <li>"Collected"</li>
+        <li>
+          if side is :taking_back { "Back with you" } else { "Collected" }
+        </li>
       </ol>
     </div>
   </div>

@@ -11,13 +11,16 @@ pub type Stage =
   | called_off   // It ended before the bottle came in, and the bottle went back on the shelf.
   | turned_away  // The bottle failed the counter's check.
   | at_counter
-  | returned  // It was never collected, so it's its owner's again.
+  | to_give_back  // Staff ended the swap, and still have the bottle.
+  | returned      // It was never collected, and its owner has it back.
   | collected
 
-pub fn Stage.holds_bottle(self) -> Bool { self is :promised | :at_counter | :collected }
+pub fn Stage.holds_bottle(self) -> Bool {
+  self is :promised | :at_counter | :to_give_back | :collected
+}
 
 // Whether the counter has the bottle in its drawer.
-pub fn Stage.is_in_drawer(self) -> Bool { self is :at_counter }
+pub fn Stage.is_in_drawer(self) -> Bool { self is :at_counter | :to_give_back }
 
 // After these the customer may ask again. A declined ask stays, so that nobody can pester an owner.
 pub fn Stage.is_let_go(self) -> Bool { self is :retracted | :called_off }
