@@ -34,6 +34,7 @@ Swaps:
 - Nobody can ask for their own bottle.
 - Only I can take back my ask, unless my account is disabled.
 - A bottle is never left promised once its swap has fallen through.
+- Every bottle that's checked in stays on the counter's screen until staff record that it was handed over, given back or cleared, and only one of those ever happens to it.
 - A disabled account has no bottle on the shelf.
 - A bottle's owner and shade never change, so I get the bottle that I asked for.
 - Every accepted ask has a code, which never changes and is never used for another swap.
@@ -52,7 +53,7 @@ Swaps:
 - Either person can call a swap off until the bottle is checked in. The code then stops working, and the bottle goes back on the shelf unless its owner is disabled.
 - Staff need the code to check a bottle in, turn it away or hand it over. One that's turned away doesn't go back on the shelf.
 - A swap has no deadline, and staff can end one without its code. A bottle that they're holding then stays on their screen as "To give back", with its shade, its owner's name and when the swap ended, and counts in "Held here". Its owner keeps the code, and the asker no longer sees it.
-- That code then only lets staff give the bottle back to its owner, and works no more once they have. That sends no mail, and doesn't put the bottle back on the shelf. A swap that an earlier release ended counts as given back.
+- That code then only lets staff give the bottle back to its owner, and for an owner who never comes, they can clear it without the code, after confirming. Either way the code stops working, and the owner sees which it was. Neither sends mail or puts the bottle back on the shelf. A swap that an earlier release ended counts as given back.
 - An owner is mailed at each customer's first ask for a bottle. An asker is mailed when they're accepted, and when the bottle is checked in or turned away. Both are mailed when a swap is called off or ended, unless they did it. That mail has no names or codes.
 - Mail about a swap is dropped if the swap has moved on before it can be sent. So is mail about a call-off, if its reader has since agreed another swap of that bottle. An owner isn't told to come for a bottle that the counter no longer has, but its asker is still told that the swap ended.
 - Disabling an account takes its bottles off the shelf and takes back its waiting asks. Its shades still count, and its swaps that are under way are left to the counter. It gets no mail about swaps, and no link to reset its password.

@@ -1,6 +1,6 @@
 # The Wrong Shade Swap
 
-A beauty counter's exchange for unopened foundation that was bought in the wrong shade. Customers record the shades that suit them and list their mistakes. The shelf recommends a bottle when other customers wear both its shade and one of yours, and says how many do. You ask, the owner accepts, and you both get a code. The owner drops the bottle at the counter with it, and you collect it. Customers never see each other's names.
+A beauty counter's exchange for unopened foundation that was bought in the wrong shade. Customers record the shades that suit them and list their mistakes. The shelf recommends a bottle when other customers wear both its shade and one of yours, and says how many do. You ask, the owner accepts, and you both get a code. The owner drops the bottle at the counter with it, and you collect it. If you don't, the counter keeps track of it until its owner takes it back with the same code, or staff clear it. Customers never see each other's names.
 
 It's only for wrong shades, so you can't list a spare bottle of one that you wear. Nor can you add a shade to your list while you have a bottle of it on the shelf, or promised and not yet checked in.
 
@@ -20,8 +20,9 @@ Open http://127.0.0.1:8081, sign in, and add a foundation and its shades under S
 - **Shades.** You're sent just the list that's saved as yours, and ticking a shade changes only that shade. Someone else's list makes no difference to any query but the shelf and a bottle's page. In those, a listing takes nothing from it but the score, and a split nothing but its counts.
 - **Wrong shades only.** No call can make an owner wear the shade of a bottle of theirs that's on the shelf, or promised and not yet checked in, whether it's the tick or the listing that comes last. Two bottles of one shade whose owners don't wear it have the same score and the same split. Taking a shade off your list is never refused.
 - **Names.** Someone else's name makes no difference to any query that a customer can make.
-- **Codes.** An accepted ask has a code, which never changes and which no other swap has had. The function that makes a ticket gives it to both people while the swap is under way. It makes no difference to any query of anyone else's, staff included, apart from the counter's look-up. Checking in, turning away and handing over each move only the swap whose code was typed.
-- **One promise.** No call can leave a bottle promised to, held for or collected by two people, and a collected swap never changes stage again. The check before an acceptance lets an owner choose any waiting ask while the bottle is on the shelf, and accepting changes no other ask. A swap that falls through lets go of its bottle.
+- **Codes.** An accepted ask has a code, which never changes and which no other swap has had. The function that makes a ticket gives it to both people while the swap is under way, and only to the owner while the bottle waits to be given back. It makes no difference to any query of anyone else's, staff included, apart from the counter's look-up. Checking in, turning away, handing over and giving back each move only the swap whose code was typed.
+- **One promise.** No call can leave a bottle promised to, held for or collected by two people. The check before an acceptance lets an owner choose any waiting ask while the bottle is on the shelf, and accepting changes no other ask. A swap that falls through lets go of its bottle.
+- **The counter's bottles.** A bottle that's checked in is in the list that staff are sent until they record that it was handed over, given back or cleared. After any of those, its swap never changes stage again. It can only be handed over before the swap is ended, and only given back or cleared afterwards. Drawing that list, and the names and counts on it, are only tested.
 - **Who changes what.** Only you change your shades, or list or ask in your name. Only staff change the catalog, set someone else's name, or check a bottle in and out. Only a bottle's owner accepts an ask. Nobody asks for their own bottle, and a bottle's owner and shade never change. Only an admin can give a role or invite staff, and the role that's given is the one that they chose.
 - **Disabling.** It leaves none of that account's bottles on the shelf, and none of its asks waiting. A swap that's called off doesn't put a disabled owner's bottle back. Staff can't take back the ask of a customer who isn't disabled.
 

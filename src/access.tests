@@ -81,7 +81,7 @@ fn set_up_swaps(name: Str, user: TestClient, clerk: TestClient, admin: TestClien
   admin.send(Server.shelf.take_down(listed(user, shade_id)))
 
   var codes = List<Text>()
-  for _ in 0..4 {
+  for _ in 0..5 {
     clerk.send(Server.my_bottles.accept(asked(user, listed(clerk, shade_id))))
     codes.push(askers_code(user) else panic("accepting gives a code"))
   }
@@ -89,7 +89,11 @@ fn set_up_swaps(name: Str, user: TestClient, clerk: TestClient, admin: TestClien
   admin.send(Server.counter.turn_away(codes[0]))
   admin.send(Server.counter.check_in(codes[1]))
   admin.send(Server.counter.hand_over(codes[1]))
-  admin.send(Server.counter.check_in(codes[2]))
-  admin.send(Server.counter.end(as_seen(admin, codes[2])))
+  for code in codes[2..4] {
+    admin.send(Server.counter.check_in(code))
+    admin.send(Server.counter.end(as_seen(admin, code)))
+  }
+
   admin.send(Server.counter.give_back(codes[2]))
+  admin.send(Server.counter.clear(as_seen(admin, codes[3])))
 }

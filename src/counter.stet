@@ -1,5 +1,5 @@
-// The staff's side of a swap. A bottle comes in and goes out only against its code, which staff
-// get from the customer in front of them.
+// The staff's side of a swap. A bottle is taken from a customer or given to one only against its
+// code, which staff get from the customer in front of them.
 import calls { Seen }
 import server/backend { Staff, Tx }
 import ./access
@@ -85,8 +85,7 @@ export mutation give_back(staff: Staff, edit db: State, edit tx: Tx, code: Text)
 
 // Ends a swap that nobody has come in for, and so needs no code.
 export mutation end(_: Staff, edit db: State, edit tx: Tx, seen: Seen<Swap>) {
-  id = seen.value.id
-  ask = db.asks.get(id) else fail calls.not_found("There's no such swap.")
+  (id, ask) = (seen.value.id, saved_swap(db, seen.value.id))
   if ask.stage is not :promised { swaps.check_stage(ask, :at_counter) }
   seen.check_unchanged(shown(db, id, ask))
   swaps.advance(
@@ -96,6 +95,24 @@ export mutation end(_: Staff, edit db: State, edit tx: Tx, seen: Seen<Swap>) {
     ask,
     if ask.stage is :promised { :called_off } else { :to_give_back },
   )
+}
+
+// Stops holding a bottle that its owner never came back for, and so needs no code.
+export mutation clear(_: Staff, edit db: State, edit tx: Tx, seen: Seen<Swap>) {
+  claim if succeeds {
+    (old db).asks.row(seen.value.id)?.stage == some(:to_give_back)
+      and db.asks.row(seen.value.id)?.stage == some(:cleared)
+      and db.asks.differs_only_at(old db.asks, seen.value.id)
+  }
+
+  (id, ask) = (seen.value.id, saved_swap(db, seen.value.id))
+  swaps.check_stage(ask, :to_give_back)
+  seen.check_unchanged(shown(db, id, ask))
+  swaps.advance(edit db, edit tx, id, ask, :cleared)
+}
+
+fn saved_swap(db: State, id: Str) -> Ask {
+  db.asks.get(id) else fail calls.not_found("There's no such swap.")
 }
 
 fn step(edit db: State, edit tx: Tx, staff: Staff, code: Str, from: Stage, to: Stage) {

@@ -271,6 +271,69 @@ test "staff give a bottle back by its code, once, and nobody is mailed" {
   })
 }
 
+test "staff clear a bottle without its code, once they've confirmed, and nobody is mailed" {
+  play(() => {
+    cast = new_cast()
+    code = leave_uncollected(cast)
+    (since, asks_before) = (from_now(), cast.cy.send(Server.my_asks.list()))
+    desk = cast.sam.open_tab("/counter")
+    desk.click("Clear bo's 5N")
+    desk.click("Cancel")
+    expect owners_code(cast.bo) == code
+    desk.click("Clear bo's 5N")
+    desk.click("Clear it")
+    expect desk.is_visible("No swaps are under way.")
+    expect desk.texts(css(".stats dd")) == ["0", "0", "0", "0"]
+
+    look_up_by_form(desk, code)
+    expect desk.is_visible("Cleared") and desk.count(css(".desk .card button")) == 0
+    expect cast.sam.send(Server.counter.give_back(code)) fails e
+      and e.message == "That bottle wasn't collected, and the counter no longer holds it."
+
+    owner = cast.bo.open_tab("/my-bottles")
+    expect owner.texts(css(".outcome")) == ["Not collected. The counter no longer holds it."]
+    expect owner.count(css(".code, .to-do")) == 0
+    expect cast.cy.send(Server.my_asks.list()) == asks_before
+    expect mail_to("bo", since).is_empty() and mail_to("cy", since).is_empty()
+  })
+}
+
+test "only staff give a bottle back or clear it, and not while it's waiting for its asker" {
+  play(() => {
+    (people, staff) = (rivals(), signed_in("admin"))
+    code = promise_to_bo(people)
+    staff.send(Server.counter.check_in(code))
+    for call in [Server.counter.give_back(code), Server.counter.clear(as_seen(staff, code))] {
+      expect staff.send(call) fails e and e.message == "That bottle is already at the counter."
+    }
+
+    staff.send(Server.counter.end(as_seen(staff, code)))
+    for call in [Server.counter.give_back(code), Server.counter.clear(as_seen(staff, code))] {
+      expect people.ann.send(call) fails e and e.kind is :forbidden
+      expect people.bo.send(call) fails e and e.kind is :forbidden
+    }
+
+    expect bottle_status(people.ann) is :to_take_back
+  })
+}
+
+test "one till gives a bottle back as another clears it, and only one succeeds" {
+  play(() => {
+    cast = new_cast()
+    code = leave_uncollected(cast)
+    requests = [
+      cast.sam.new_call(Server.counter.give_back(code)),
+      signed_in("admin").new_call(Server.counter.clear(as_seen(cast.sam, code))),
+    ]
+
+    simulate(only: [], () => {
+      are_done = tasks.map_index(2, i => requests[i].send().status() == 200)
+      expect are_done[0] != are_done[1]
+      expect bottle_status(cast.bo) == if are_done[0] { :returned } else { :cleared }
+    })
+  })
+}
+
 test "a swap that an earlier release ended counts as given back, and one that it left open doesn't" {
   play_on_earlier_data(() => {
     Cast { sam, bo, cy, .. } = earlier_cast()

@@ -69,7 +69,7 @@ fn status_of(db: State, saved: Ask, bottle: Bottle) -> AskStatus? {
     :called_off => :called_off
     :turned_away => :turned_away
     :at_counter => :at_counter
-    :to_give_back | :returned => :returned
+    :to_give_back | :returned | :cleared => :returned
     :collected => :collected
   }
 }

@@ -17,6 +17,7 @@ pub type BottleStatus =
   | collected
   | to_take_back
   | returned
+  | cleared
   | turned_away
   | withdrawn
   | removed
@@ -78,6 +79,7 @@ fn status_of(bottle: Bottle, stages: [Stage]) -> BottleStatus {
     :promised_to(_) if stages.has(:to_give_back) => :to_take_back
     :promised_to(_) => :promised
     :withdrawn => if stages.has(:returned) { :returned } else { :withdrawn }
+    :removed if stages.has(:cleared) => :cleared
     :removed => if stages.has(:turned_away) { :turned_away } else { :removed }
   }
 }

@@ -1,7 +1,7 @@
 import calls { Seen }
 import server/scenarios { TestClient, Checkpoint, checkpoint, last_as_reply, set_peer, wait }
 import ./account { joined, signed_in }
-import ./counter { bottle_status, promise_to_bo }
+import ./counter { as_seen, bottle_status, promise_to_bo }
 import ./main { play }
 import ./my_asks { AskStatus, asked, statuses }
 import ./people { Ending, end_swap }
@@ -148,7 +148,7 @@ test "after an outage, an owner isn't called in for a bottle that the counter no
     wait(30s)
     set_peer("smtp", :down)
     end_swap(:never_collected, people.ann, staff, code)
-    staff.send(Server.counter.give_back(code))
+    staff.send(each(Server.counter.give_back(code), Server.counter.clear(as_seen(staff, code))))
     since = from_now()
     set_peer("smtp", :ok)
     wait(20m)
@@ -183,6 +183,7 @@ type Move =
   | hand_over
   | end
   | give_back
+  | clear
 
 type Moves = List<Move> where it.size <= 10
 
@@ -205,6 +206,7 @@ fn try_move(people: Rivals, staff: TestClient, move: Move) {
       :turn_away => staff.post_call(Server.counter.turn_away(ticket.code))
       :hand_over => staff.post_call(Server.counter.hand_over(ticket.code))
       :give_back => staff.post_call(Server.counter.give_back(ticket.code))
+      :clear => staff.post_call(Server.counter.clear(Seen.of(swap)))
       :end => staff.post_call(Server.counter.end(Seen.of(swap)))
     }
   } else if bottle.status is :on_shelf {

@@ -23,6 +23,7 @@ type AskStep =
   | hand_over
   | end
   | give_back
+  | clear
 
 type Step =
   | wear(Person, Tone, Bool)
@@ -89,7 +90,7 @@ fn Model.allows(self, who: Person, at: Int, step: AskStep) -> Bool {
     (some(:promised), :call_off) => is_asker or is_owner
     (some(:promised), :check_in | :turn_away | :end) => true
     (some(:at_counter), :hand_over | :end) => true
-    (some(:returned), :give_back) => @drawer.has(ask.id)
+    (some(:returned), :give_back | :clear) => @drawer.has(ask.id)
     else => false
   }
 }
@@ -104,12 +105,12 @@ fn Model.move_ask(edit self, at: Int, step: AskStep) {
     :check_in => :at_counter
     :turn_away => :turned_away
     :hand_over => :collected
-    :give_back => :returned
+    :give_back | :clear => :returned
   }
 
   @asks[at].status = status
   if step is :check_in { @drawer.add(@asks[at].id) }
-  if step is :hand_over | :give_back { @drawer.swap_remove(@asks[at].id) }
+  if step is :hand_over | :give_back | :clear { @drawer.swap_remove(@asks[at].id) }
   edit bottle = @bottles[@asks[at].bottle]
   if step is :check_in | :turn_away
       or (status == some(:called_off) and @disabled.has(bottle.owner)) {
@@ -223,9 +224,11 @@ fn Shop.try_step(edit self, who: Person, at: Int, step: AskStep) {
     :turn_away => @staff.post_call(Server.counter.turn_away(ask.code))
     :hand_over => @staff.post_call(Server.counter.hand_over(ask.code))
     :give_back => @staff.post_call(Server.counter.give_back(ask.code))
-    :end => {
-      swap = @staff.send(Server.counter.look_up(ask.code)) else return
-      @staff.post_call(Server.counter.end(Seen.of(swap)))
+    :end | :clear => {
+      seen = Seen.of(@staff.send(Server.counter.look_up(ask.code)) else return)
+      @staff.post_call(
+        if step is :end { Server.counter.end(seen) } else { Server.counter.clear(seen) }
+      )
     }
   }
 

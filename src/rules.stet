@@ -39,7 +39,7 @@ pub fn bottle_may_move(
     (:promised_to(ask_id), :on_shelf) =>
       db.asks.get(ask_id)?.stage == some(:called_off) and not is_owner_disabled
     (:promised_to(ask_id), :withdrawn) => db.asks.get(ask_id)?.stage == some(:returned)
-    (:promised_to(ask_id), :removed) => db.asks.get(ask_id)?.stage == some(:turned_away)
+    (:promised_to(ask_id), :removed) => db.asks.get(ask_id)?.stage is some(:turned_away | :cleared)
       or (db.asks.get(ask_id)?.stage == some(:called_off) and is_owner_disabled)
     (from, to) => from == to
   }
@@ -69,7 +69,7 @@ pub fn ask_may_move(db: State, actor: Actor, before: Ask?, after: Ask?) -> Bool 
 // Otherwise the bottle would be promised for good, to nobody.
 pub fn ask_lets_go(db: State, id: Str, after: Ask?) -> Bool {
   ask = after else return true
-  ask.stage is not :called_off | :turned_away | :returned
+  ask.stage is not :called_off | :turned_away | :returned | :cleared
     or db.bottles.get(ask.bottle_id)?.place != some(:promised_to(id))
 }
 
@@ -101,7 +101,7 @@ table may_move(from: Stage, to: Stage, is_asker: Bool, is_owner: Bool, is_staff:
   :promised     | :called_off                 | _                | true | _    => true
   :promised     | :called_off or :turned_away or :at_counter | _ | _    | true => true
   :at_counter   | :to_give_back or :collected | _                | _    | true => true
-  :to_give_back | :returned                   | _                | _    | true => true
+  :to_give_back | :returned or :cleared       | _                | _    | true => true
   _             | _                           | _                | _    | _    => false
 }
 
@@ -116,17 +116,19 @@ pub proof fn no_move_does_harm(
   require may_move(from, to, is_asker, is_owner, is_staff)
 
   // A bottle that has left the counter can't be given out again, whoever tries.
-  claim from is not :collected | :returned
+  claim from is not :collected | :returned | :cleared
 
   // Nobody gives away someone else's bottle, or promises one to someone who has stopped asking.
   claim if to is :promised { is_owner and from is :waiting }
 
   // Customers can't say that the counter has a bottle, and it can't give out one that it hasn't.
-  claim if to is :at_counter | :turned_away | :to_give_back | :returned | :collected { is_staff }
+  claim if to is :at_counter | :turned_away | :to_give_back | :returned | :cleared | :collected {
+    is_staff
+  }
+
   claim if to is :collected { from is :at_counter }
-  claim if to is :returned { from is :to_give_back }
 
   // Ending a swap doesn't take its bottle out of the drawer. `counter.overview` lists what's there.
   claim if to is :at_counter or (from is :at_counter and to is not :collected) { to.is_in_drawer() }
-  claim if from is :to_give_back { to is :returned }
+  claim (from is :to_give_back) == (to is :returned | :cleared)
 }

@@ -3,10 +3,12 @@ import test_tabs { css }
 import server/scenarios
 import ./account { joined, signed_in }
 import ./catalog { ProductDetails, ShadeDetails }
+import ./counter { as_seen }
 import ./main { play }
 import ./my_asks { asked }
 import ./my_bottles { listed }
 import ./my_shades
+import ./swaps { askers_code }
 
 with scenarios, test_tabs
 
@@ -22,6 +24,10 @@ test "no screen spills off a phone or a tablet, even with the longest names and 
     _ = asked(bo, listed(staff, wrong_id, note), note)
     staff.send(Server.my_bottles.withdraw(listed(staff, wrong_id)))
     bo.send(Server.my_bottles.accept(asked(staff, listed(bo, shade_id))))
+    staff.send(Server.my_bottles.accept(asked(bo, listed(staff, wrong_id))))
+    code = askers_code(bo) else panic("accepting gives a code")
+    staff.send(Server.counter.check_in(code))
+    staff.send(Server.counter.end(as_seen(staff, code)))
     bottle_id = listed(bo, shade_id, note)
 
     tab = staff.open_tab("/")

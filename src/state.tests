@@ -199,6 +199,22 @@ test "only staff record what happens at the counter, one step at a time" {
   )
 }
 
+test "a bottle leaves the counter in one of three ways, and only staff record it" {
+  from = each(Stage.at_counter, Stage.to_give_back, Stage.collected, Stage.returned, Stage.cleared)
+  (to, place, needed) = each(
+    (Stage.collected, Place.promised_to("bo"), Stage.at_counter),
+    (Stage.returned, Place.withdrawn, Stage.to_give_back),
+    (Stage.cleared, Place.removed, Stage.to_give_back),
+  )
+
+  var before = promised_to_bo()
+  before.asks.put("bo", Ask { ..ask_by("bo", from), changed_at: Moment.epoch() - 1h })
+  for (user_id, role) in [("ann", 0), ("bo", 0), ("sam", Role.staff.rank())] {
+    is_saved = is_allowed_from(before, user_id, role, db => force_move(edit db, "bo", to, place))
+    expect is_saved == (from == needed and user_id == "sam")
+  }
+}
+
 // As `is_allowed_from`, for an edit by staff. `state_for` is given the id of a disabled account.
 fn is_allowed_with_disabled(state_for: fn(Text) -> State, make_edit: fn(edit State)) -> Bool {
   var tx = saved_state.fake_tx("sam", Moment.epoch(), Role.staff.rank())
@@ -244,6 +260,7 @@ test "a swap that falls through lets go of its bottle" {
     (Stage.promised, Stage.called_off, Place.on_shelf),
     (Stage.promised, Stage.turned_away, Place.removed),
     (Stage.to_give_back, Stage.returned, Place.withdrawn),
+    (Stage.to_give_back, Stage.cleared, Place.removed),
   )
 
   var before = promised_to_bo()

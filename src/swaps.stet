@@ -55,6 +55,7 @@ table what_happened(stage: Stage) -> Str {
   :at_counter   => "That bottle is already at the counter."
   :to_give_back => "That bottle wasn't collected, and is going back to its owner."
   :returned     => "That bottle wasn't collected, and has gone back to its owner."
+  :cleared      => "That bottle wasn't collected, and the counter no longer holds it."
   :collected    => "That bottle has already been collected."
 }
 
@@ -77,7 +78,7 @@ fn bottles_new_place(ask_id: Str, stage: Stage, is_owner_disabled: Bool) -> Plac
     :called_off if is_owner_disabled => :removed  // Nobody could answer an ask for it.
     :called_off => :on_shelf
     :returned => :withdrawn
-    :turned_away => :removed
+    :turned_away | :cleared => :removed
     :waiting | :retracted | :declined | :at_counter | :to_give_back | :collected => none
   }
 }

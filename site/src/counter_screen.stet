@@ -69,7 +69,11 @@ view SwapTable(swaps: [Swap]) {
           {row.stage}
         </span>
         "since" => <RelativeTime at={row.since} is_past={true}/>
-        "actions" => if swap.stage is not :to_give_back { <EndButton swap={swap}/> }
+        "actions" => if swap.stage is :to_give_back {
+          <ClearButton swap={swap}/>
+        } else {
+          <EndButton swap={swap}/>
+        }
         else => "{@table.cell_text(row, field)}"
       }
     }
@@ -100,5 +104,26 @@ view EndButton(swap: Swap) {
     }
   >
     "End"
+  </button>
+}
+
+view ClearButton(swap: Swap) {
+  live decision = calls.deciding_on(swap)
+
+  <button
+    class="ghost small"
+    aria-label="Clear {swap.owner}'s {swap.shade.name}"
+    on.click={
+      if await dialog.confirm(
+        "Clear {swap.owner}'s {swap.shade.name}?",
+        detail: "This is for an owner who never comes. The code will stop working, and they'll see that the counter no longer holds the bottle.",
+        accept: "Clear it",
+        is_destructive: true,
+      ) {
+        await Server.counter.clear(@decision.seen)
+      }
+    }
+  >
+    "Clear"
   </button>
 }

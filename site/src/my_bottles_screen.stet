@@ -55,6 +55,7 @@ table outcome(status: BottleStatus) -> Str {
   :collected    => "Found a new home"
   :to_take_back => "Waiting for you at the counter"
   :returned     => "Not collected. You have it back."
+  :cleared      => "Not collected. The counter no longer holds it."
   :turned_away  => "Didn't pass the counter's check"
   :withdrawn    => "Withdrawn"
   :removed      => "Taken down by the counter"

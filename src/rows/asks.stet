@@ -13,6 +13,7 @@ pub type Stage =
   | at_counter
   | to_give_back  // Staff ended the swap, and still have the bottle.
   | returned      // It was never collected, and its owner has it back.
+  | cleared       // Its owner never came for it either, so staff stopped holding it.
   | collected
 
 pub fn Stage.holds_bottle(self) -> Bool {

@@ -8,7 +8,7 @@ pub type Place =
   | on_shelf
   | promised_to(ask_id: Text)  // It stays so at the counter, and once it's collected.
   | withdrawn                  // Its owner has it back.
-  | removed                    // Staff took it down.
+  | removed                    // Staff took it down, turned it away or cleared it.
 
 pub data Bottle { owner_id: Text, shade_id: Text, note: Note, listed_at: Moment, place: Place }
 
