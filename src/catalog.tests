@@ -36,12 +36,14 @@ pub fn stock_catalog() -> Shades {
   }
 }
 
-pub fn retire(shade_id: Str) {
+pub fn retire(shade_id: Str) { set_retired(shade_id, true) }
+
+pub fn set_retired(shade_id: Str, is_retired: Bool) {
   staff = signed_in("admin")
   for listed in staff.send(Server.catalog.list()) {
     for shade in listed.shades {
       if shade.id != shade_id { continue }
-      change = Edit.of(shade.details, ShadeDetails { ..shade.details, is_retired: true })
+      change = Edit.of(shade.details, ShadeDetails { ..shade.details, is_retired })
       _ = staff.send(Server.catalog.update_shade(shade_id, change))
     }
   }

@@ -20,6 +20,14 @@ pub fn promise_to_bo(people: Rivals) -> Text {
   owners_code(people.ann) else panic("accepting gives a code")
 }
 
+// Takes a bottle from the shelf to its new owner.
+pub fn collect(asker: TestClient, bottle_id: Str, owner: TestClient, staff: TestClient) {
+  owner.send(Server.my_bottles.accept(asked(asker, bottle_id)))
+  code = askers_code(asker) else panic("accepting gives a code")
+  staff.send(Server.counter.check_in(code))
+  staff.send(Server.counter.hand_over(code))
+}
+
 pub fn bottle_status(owner: TestClient) -> BottleStatus {
   owner.send(Server.my_bottles.list())[0].status
 }

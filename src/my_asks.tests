@@ -1,9 +1,13 @@
 import json
-import server/scenarios { TestClient }
+import test_tabs { css }
+import server/scenarios { TestClient, becomes_true, wait }
 import ./account { joined }
-import ./catalog { stock_catalog }
+import ./cast { Cast, new_cast }
+import ./catalog { retire, set_retired, stock_catalog }
+import ./counter { collect }
 import ./main { play }
 import ./my_bottles { listed }
+import ./my_shades { names_worn }
 
 with scenarios
 
@@ -88,5 +92,21 @@ test "a note and a message have up to 200 characters, whatever the page allows" 
       asking = json.fill(`{"bottle_id": ?, "message": ?}`, bottle, text)
       expect bo.post("/_calls/my_asks/ask", asking).status() == status
     }
+  })
+}
+
+test "\"It suits me\" isn't offered while the shade is retired" with test_tabs {
+  play(() => {
+    Cast { sam, bo, cy, n4, .. } = new_cast()
+    collect(bo, listed(cy, n4), cy, sam)
+    retire(n4)
+    tab = bo.open_tab("/my-asks")
+    expect tab.texts(css(".outcome")) == ["Collected"] and not tab.is_visible("4N suits me")
+
+    set_retired(n4, false)
+    expect becomes_true(5s, () => tab.is_visible("4N suits me"))
+    wait(1s)
+    tab.click("4N suits me")
+    expect names_worn(bo) == ["4N"]
   })
 }

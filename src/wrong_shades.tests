@@ -3,12 +3,12 @@ import tasks
 import test_tabs { css }
 import server/scenarios { TestClient, becomes_true }
 import ./cast { Cast, earlier_cast, new_cast }
+import ./counter { collect }
 import ./main { play, play_on_earlier_data }
 import ./my_asks { asked }
 import ./my_bottles { listed }
 import ./my_shades { names_worn, tick }
 import ./swaps { askers_code }
-import ./counter
 import ./shelf
 
 with scenarios, test_tabs
@@ -142,10 +142,7 @@ test "a tick and \"It suits me\" both say why a listed shade can't be added" {
   (address, button) = each(("/my-shades", "Nuvo Skin 1N"), ("/my-asks", "1N suits me"))
   play(() => {
     Cast { sam, bo, cy, n1, .. } = new_cast()
-    cy.send(Server.my_bottles.accept(asked(bo, listed(cy, n1))))
-    code = askers_code(bo) else "none"
-    sam.send(Server.counter.check_in(code))
-    sam.send(Server.counter.hand_over(code))
+    collect(bo, listed(cy, n1), cy, sam)
     _ = listed(bo, n1)
 
     tab = bo.open_tab(address)
