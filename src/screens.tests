@@ -1,13 +1,14 @@
 // What every screen has to do, whatever it shows.
 import test_tabs { css }
-import server/scenarios
+import server/scenarios { wait }
 import ./account { joined, signed_in }
-import ./catalog { ProductDetails, ShadeDetails }
-import ./counter { as_seen }
+import ./cast { Cast, new_cast }
+import ./catalog { ProductDetails, ShadeDetails, retire }
+import ./counter { as_seen, collect }
 import ./main { play }
 import ./my_asks { asked }
 import ./my_bottles { listed }
-import ./my_shades
+import ./my_shades { tick }
 import ./swaps { askers_code }
 
 with scenarios, test_tabs
@@ -50,6 +51,30 @@ test "no screen spills off a phone or a tablet, even with the longest names and 
       })
 
       expect spilling.is_empty()
+    }
+  })
+}
+
+test "no button on a customer's screen is refused because its shade is retired" {
+  set_time_limit(3m)
+  play(() => {
+    Cast { sam, bo, cy, n1, n2, n3, n4, .. } = new_cast()
+    tick(bo, [n1])
+    _ = listed(bo, n2)
+    on_shelf = listed(cy, n3)
+    collect(bo, listed(cy, n4), cy, sam)
+    for shade_id in [n1, n2, n3, n4] { retire(shade_id) }
+
+    tab = bo.open_tab("/")
+    addresses: List<Text> = ["/", "/bottles/{on_shelf}", "/my-shades", "/my-bottles", "/my-asks"]
+    for address in addresses {
+      tab.visit(address)
+      for label in tab.texts(css("main button")) {
+        tab.click(css("main button", text: label))
+        wait(1s)
+        expect not tab.screen().contains("has retired that shade")
+        tab.reload()
+      }
     }
   })
 }
