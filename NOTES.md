@@ -46,7 +46,7 @@ Swaps:
 - A list and a bottle that an earlier release saved together both stay, and nothing else is refused because of them.
 - In any 24 hours I can list up to 100 bottles and make up to 100 asks, including those that I take back. An ask counts from when it last moved, or from when staff ended its swap.
 - A listing can't be edited. Its owner withdraws it and lists it again.
-- Staff retire a shade and never delete it. Nobody can pick it afterwards, but existing lists and bottles keep it. A correction to its name or color shows everywhere.
+- Staff retire a shade and never delete it. While it's retired nobody can pick it, and "It suits me" isn't offered for it, but existing lists and bottles keep it. A correction to its name or color shows everywhere.
 - No two products have the same brand and name, and no product has two shades of one name, whatever their case. A name is saved with one space between its words.
 - I can ask for a bottle again after taking my ask back or after a swap is called off, but not after being declined.
 - When one ask is accepted, the others stay in line until the bottle reaches the counter.

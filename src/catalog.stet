@@ -97,11 +97,11 @@ pub fn label(db: State, id: Str) -> ShadeLabel {
   ShadeLabel { id, product: "{parent.brand} {parent.name}", name, swatch, undertone }
 }
 
+pub fn is_retired(db: State, shade_id: Str) -> Bool { saved_shade(db, shade_id).is_retired }
+
 // Refuses a shade that customers can't pick.
 pub fn check_offered(db: State, shade_id: Str) {
-  if saved_shade(db, shade_id).is_retired {
-    fail calls.invalid("The counter has retired that shade.")
-  }
+  if is_retired(db, shade_id) { fail calls.invalid("The counter has retired that shade.") }
 }
 
 fn saved_product(db: State, id: Str) -> Product {

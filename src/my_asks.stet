@@ -23,6 +23,7 @@ pub type AskStatus =
 pub data OwnAsk {
   key id: Text,
   shade: ShadeLabel,
+  is_shade_retired: Bool,
   status: AskStatus,
   since: Moment,
   ticket: Ticket?,
@@ -50,6 +51,7 @@ fn shown(db: State, id: Str, saved: Ask) -> OwnAsk? {
   OwnAsk {
     id,
     shade: catalog.label(db, bottle.shade_id),
+    is_shade_retired: catalog.is_retired(db, bottle.shade_id),
     status: try status_of(db, saved, bottle),
     since: saved.changed_at,
     ticket: none,

@@ -39,7 +39,9 @@ view MyAsks() at "/my-asks" in Shell {
       <ul class="list">
         for ask in @past {
           <PastRow shade={ask.shade} outcome={outcome(ask.status)}>
-            if ask.status is :collected and not @worn.any(shade => shade.id == ask.shade.id) {
+            if ask.status is :collected
+                and not ask.is_shade_retired
+                and not @worn.any(shade => shade.id == ask.shade.id) {
               <SuitsMeButton shade={ask.shade}/>
             }
           </PastRow>
