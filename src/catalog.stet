@@ -157,7 +157,7 @@ fn save_shade(edit db: State, id: Str, product_id: Str, details: ShadeDetails) {
 
 // ## For proofs
 
-// Whatever a row names is in the catalog, so a reply never fails for want of a label. `State.rules`
+// Whatever a row names is there, so a reply never fails for want of a label. `State.rules`
 // has it proved that every mutation keeps this.
 pub spec fn is_whole(db: State) -> Bool {
   shades_have_products = every id: Text { db.shades.row(id) is none or has_label(db, id) }
@@ -169,7 +169,11 @@ pub spec fn is_whole(db: State) -> Bool {
     every shade_id in matching.worn_by(db, user_id) { has_label(db, shade_id) }
   }
 
-  shades_have_products and listed_shades_exist and worn_shades_exist
+  asked_bottles_exist = every id: Text {
+    if db.asks.row(id) is some(ask) { db.bottles.row(ask.bottle_id) is not none }
+  }
+
+  shades_have_products and listed_shades_exist and worn_shades_exist and asked_bottles_exist
 }
 
 pub proof fn starts_whole() { claim is_whole(State {}) }

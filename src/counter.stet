@@ -5,7 +5,6 @@ import server/backend { Staff, Tx }
 import ./access
 import ./account
 import ./catalog { ShadeLabel }
-import ./promises
 import ./rows/asks { Ask }
 import ./state { State }
 import ./swaps
@@ -25,7 +24,7 @@ pub data Swap {
 pub data Overview { under_way: List<Swap>, on_shelf: Int, collected: Int }
 
 export query overview(_: Staff, db: State) -> Overview {
-  claim if catalog.is_whole(db) and promises.are_recorded(db) { succeeds }
+  claim if catalog.is_whole(db) { succeeds }
   claim if succeeds {
     every (id, ask) in db.asks.entries() {
       if ask.stage.is_in_drawer() {
@@ -85,6 +84,11 @@ export mutation give_back(staff: Staff, edit db: State, edit tx: Tx, code: Text)
 
 // Ends a swap that nobody has come in for, and so needs no code.
 export mutation end(_: Staff, edit db: State, edit tx: Tx, seen: Seen<Swap>) {
+  claim if succeeds {
+    db.asks.row(seen.value.id)?.stage is some(:called_off | :to_give_back)
+      and db.asks.differs_only_at(old db.asks, seen.value.id)
+  }
+
   (id, ask) = (seen.value.id, saved_swap(db, seen.value.id))
   if ask.stage is not :promised { swaps.check_stage(ask, :at_counter) }
   seen.check_unchanged(shown(db, id, ask))

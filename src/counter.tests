@@ -101,6 +101,8 @@ test "a bottle that isn't collected goes back to its owner" {
     expect statuses(people.bo) == [:returned] and bottle_status(people.ann) is :to_take_back
     expect staff.send(Server.counter.hand_over(code)) fails e
       and e.message.contains("wasn't collected")
+    expect people.ann.send(Server.my_bottles.accept(people.cys_ask)) fails e
+      and e.message == "That bottle is no longer on the shelf."
 
     staff.send(Server.counter.give_back(code))
     expect statuses(people.bo) == [:returned] and bottle_status(people.ann) is :returned
@@ -303,6 +305,19 @@ test "staff clear a bottle without its code, once they've confirmed, and nobody 
     expect owner.count(css(".code, .to-do")) == 0
     expect cast.cy.send(Server.my_asks.list()) == asks_before
     expect mail_to("bo", since).is_empty() and mail_to("cy", since).is_empty()
+  })
+}
+
+test "the question about clearing a bottle goes away if another till gives it back" {
+  play(() => {
+    cast = new_cast()
+    (code, desk) = (leave_uncollected(cast), cast.sam.open_tab("/counter"))
+    desk.click("Clear bo's 5N")
+    _ = leave_uncollected(cast)
+    cast.sam.send(Server.counter.give_back(code))
+    wait(5s)
+    expect not desk.is_visible("Clear it")
+    expect cast.bo.send(Server.my_bottles.list()).map(it => it.status) == [:to_take_back, :returned]
   })
 }
 

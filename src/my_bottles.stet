@@ -48,7 +48,11 @@ export query list(user: User, db: State) -> List<OwnBottle> {
 
 // This is a step of its own, which can't fail, so that privacy.stet's proof can follow the code.
 fn with_ticket(db: State, user: User, own: OwnBottle) -> OwnBottle {
-  some(:promised_to(ask_id)) = db.bottles.get(own.id)?.place else return own
+  if own.status is not :promised | :at_counter | :to_take_back { return own }
+  standing = db.asks.all_with_key(it => it.standing_for, own.id).to_list()
+  (ask_id, _) = standing.first_where(
+    ((_, ask)) => ask.stage is :promised or ask.stage.is_in_drawer()
+  ) else return own
   OwnBottle { ..own, ticket: swaps.ticket(db, user, ask_id) }
 }
 
@@ -76,10 +80,10 @@ fn status_of(bottle: Bottle, stages: [Stage]) -> BottleStatus {
     :on_shelf => :on_shelf
     :promised_to(_) if stages.has(:collected) => :collected
     :promised_to(_) if stages.has(:at_counter) => :at_counter
-    :promised_to(_) if stages.has(:to_give_back) => :to_take_back
     :promised_to(_) => :promised
+    :withdrawn if stages.has(:to_give_back) => :to_take_back
+    :withdrawn if stages.has(:cleared) => :cleared
     :withdrawn => if stages.has(:returned) { :returned } else { :withdrawn }
-    :removed if stages.has(:cleared) => :cleared
     :removed => if stages.has(:turned_away) { :turned_away } else { :removed }
   }
 }

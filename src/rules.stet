@@ -38,8 +38,8 @@ pub fn bottle_may_move(
       and ask.bottle_id == id
     (:promised_to(ask_id), :on_shelf) =>
       db.asks.get(ask_id)?.stage == some(:called_off) and not is_owner_disabled
-    (:promised_to(ask_id), :withdrawn) => db.asks.get(ask_id)?.stage == some(:returned)
-    (:promised_to(ask_id), :removed) => db.asks.get(ask_id)?.stage is some(:turned_away | :cleared)
+    (:promised_to(ask_id), :withdrawn) => db.asks.get(ask_id)?.stage == some(:to_give_back)
+    (:promised_to(ask_id), :removed) => db.asks.get(ask_id)?.stage == some(:turned_away)
       or (db.asks.get(ask_id)?.stage == some(:called_off) and is_owner_disabled)
     (from, to) => from == to
   }
@@ -69,7 +69,7 @@ pub fn ask_may_move(db: State, actor: Actor, before: Ask?, after: Ask?) -> Bool 
 // Otherwise the bottle would be promised for good, to nobody.
 pub fn ask_lets_go(db: State, id: Str, after: Ask?) -> Bool {
   ask = after else return true
-  ask.stage is not :called_off | :turned_away | :returned | :cleared
+  ask.stage is not :called_off | :turned_away | :to_give_back
     or db.bottles.get(ask.bottle_id)?.place != some(:promised_to(id))
 }
 

@@ -201,16 +201,22 @@ test "only staff record what happens at the counter, one step at a time" {
 
 test "a bottle leaves the counter in one of three ways, and only staff record it" {
   from = each(Stage.at_counter, Stage.to_give_back, Stage.collected, Stage.returned, Stage.cleared)
-  (to, place, needed) = each(
-    (Stage.collected, Place.promised_to("bo"), Stage.at_counter),
-    (Stage.returned, Place.withdrawn, Stage.to_give_back),
-    (Stage.cleared, Place.removed, Stage.to_give_back),
+  (to, needed) = each(
+    (Stage.collected, Stage.at_counter),
+    (Stage.returned, Stage.to_give_back),
+    (Stage.cleared, Stage.to_give_back),
   )
 
   var before = promised_to_bo()
-  before.asks.put("bo", Ask { ..ask_by("bo", from), changed_at: Moment.epoch() - 1h })
+  force_move(
+    edit before,
+    "bo",
+    from,
+    if from.holds_bottle() { :promised_to("bo") } else { :withdrawn },
+  )
+  moved = Ask { ..ask_by("bo", to), changed_at: Moment.epoch() + 1h }
   for (user_id, role) in [("ann", 0), ("bo", 0), ("sam", Role.staff.rank())] {
-    is_saved = is_allowed_from(before, user_id, role, db => force_move(edit db, "bo", to, place))
+    is_saved = is_allowed_from(before, user_id, role, db => db.asks.put("bo", moved))
     expect is_saved == (from == needed and user_id == "sam")
   }
 }
@@ -259,8 +265,7 @@ test "a swap that falls through lets go of its bottle" {
   (from, to, place) = each(
     (Stage.promised, Stage.called_off, Place.on_shelf),
     (Stage.promised, Stage.turned_away, Place.removed),
-    (Stage.to_give_back, Stage.returned, Place.withdrawn),
-    (Stage.to_give_back, Stage.cleared, Place.removed),
+    (Stage.at_counter, Stage.to_give_back, Place.withdrawn),
   )
 
   var before = promised_to_bo()

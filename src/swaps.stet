@@ -77,9 +77,9 @@ fn bottles_new_place(ask_id: Str, stage: Stage, is_owner_disabled: Bool) -> Plac
     :promised => :promised_to(ask_id)
     :called_off if is_owner_disabled => :removed  // Nobody could answer an ask for it.
     :called_off => :on_shelf
-    :returned => :withdrawn
-    :turned_away | :cleared => :removed
-    :waiting | :retracted | :declined | :at_counter | :to_give_back | :collected => none
+    :to_give_back => :withdrawn
+    :turned_away => :removed
+    :waiting | :retracted | :declined | :at_counter | :returned | :cleared | :collected => none
   }
 }
 

@@ -16,9 +16,7 @@ pub type Stage =
   | cleared       // Its owner never came for it either, so staff stopped holding it.
   | collected
 
-pub fn Stage.holds_bottle(self) -> Bool {
-  self is :promised | :at_counter | :to_give_back | :collected
-}
+pub fn Stage.holds_bottle(self) -> Bool { self is :promised | :at_counter | :collected }
 
 // Whether the counter has the bottle in its drawer.
 pub fn Stage.is_in_drawer(self) -> Bool { self is :at_counter | :to_give_back }

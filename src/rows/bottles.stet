@@ -7,8 +7,8 @@ pub type Note = Text where it.char_count() <= 200, "Keep it to 200 characters."
 pub type Place =
   | on_shelf
   | promised_to(ask_id: Text)  // It stays so at the counter, and once it's collected.
-  | withdrawn                  // Its owner has it back.
-  | removed                    // Staff took it down, turned it away or cleared it.
+  | withdrawn                  // Its owner took it back, or it wasn't collected.
+  | removed                    // Staff took it down.
 
 pub data Bottle { owner_id: Text, shade_id: Text, note: Note, listed_at: Moment, place: Place }
 
