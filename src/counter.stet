@@ -34,19 +34,34 @@ export query overview(_: Staff, db: State) -> Overview {
   }
 
   under_way = asks_at(db, :promised) + asks_at(db, :at_counter) + asks_at(db, :to_give_back)
-  prove every (id, ask) in db.asks.entries() {
-    if ask.stage.is_in_drawer() { under_way.has((id, ask)) }
-  }
-
   Overview {
-    under_way: under_way.map(((id, ask)) => shown(db, id, ask)).sorted_by(swap => swap.since),
+    under_way: longest_waiting_first(db, under_way),
     on_shelf: db.bottles.count_by(it => it.is_on_shelf, true),
     collected: db.asks.count_by(it => it.stage, Stage.collected.name),
   }
 }
 
 fn asks_at(db: State, stage: Stage) -> List<(Text, Ask)> {
+  claim every (id, ask) in result { db.asks.row(id) == some(ask) }
+  claim every (id, ask) in db.asks.entries() {
+    if ask.stage == stage { result.has((id, ask)) }
+  }
+
   db.asks.all_with_key(it => it.stage, stage.name).to_list()
+}
+
+fn longest_waiting_first(db: State, saved: [(Text, Ask)]) -> List<Swap> {
+  claim if catalog.is_whole(db) and every (id, ask) in saved { db.asks.row(id) == some(ask) } {
+    succeeds
+  }
+
+  claim if succeeds {
+    every (id, ask) in saved {
+      any swap in result { swap.id == id and swap.stage == ask.stage }
+    }
+  }
+
+  saved.map(((id, ask)) => shown(db, id, ask)).sorted_by(swap => swap.since)
 }
 
 // This finds a swap that's over too, so that staff can say what became of it.
