@@ -219,7 +219,7 @@ fn leave_uncollected(cast: Cast) -> Text {
   cast.bo.send(Server.my_bottles.accept(asked(cast.cy, listed(cast.bo, cast.n5))))
   code = askers_code(cast.cy) else panic("accepting gives a code")
   cast.sam.send(Server.counter.check_in(code))
-  wait(2h)
+  wait(2m)  // so that the check-in and the end have different times
   cast.sam.send(Server.counter.end(as_seen(cast.sam, code)))
   code
 }
