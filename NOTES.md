@@ -20,10 +20,11 @@ Privacy:
 - Nobody can come to wear a shade while their own bottle of it is on the shelf or could go back there, whichever they do first.
 - No customer is shown another's name. Staff see the list of accounts, and the two names on a swap.
 - Only the two people in a swap are shown its code.
+- An asker is shown nothing of how the bottle that they offer suits the owner.
 
 Swaps:
-- A bottle is promised to only one person at a time, and is handed over only once.
-- Only a bottle's owner can promise it, and only to someone who is asking for it.
+- A bottle is promised to only one person at a time, by trade or by gift, and is handed over only once.
+- Only a bottle's owner can promise it, by accepting an ask for it or by offering it in an ask of their own. It's only promised to someone who is asking for it, or who takes that offer.
 - Nobody can ask for their own bottle.
 - Only I can take back my ask, unless my account is disabled.
 - A bottle is never left promised once its swap has fallen through.
@@ -32,9 +33,14 @@ Swaps:
 - A bottle's owner and shade never change, so I get the bottle that I asked for.
 - Every accepted ask has a code, which never changes and is never used for another swap.
 
+Trades:
+- A trade's two bottles are promised together or not at all.
+- Neither is handed over until both have been checked in.
+- Once one is handed over, the other is never given back or put back on the shelf.
+
 ## Other rules
 - Anyone may join, with any address that gets mail.
-- The shelf shows bottles in my own shades first, then the highest scores, and then the newest. It leaves out my own bottles and those that are promised.
+- The shelf shows bottles in my own shades first, then the highest scores, and then the newest. It leaves out my own bottles and those that are promised. Each card has its bottle's note, and when it was listed.
 - A bottle in one of my own shades is recommended first, even if nobody else wears it. Every other customer who does counts in its score, apart from its owner.
 - I can keep up to 30 shades, and can't list a bottle while I have 20 on the shelf. A note or a message has up to 200 characters.
 - I can't list a bottle in one of my own shades. Nor can I tick a shade, or say that it suits me, while I have a bottle of it that's on the shelf, or promised and not yet checked in. A refusal says why and changes nothing. I can always take a shade off my list.
@@ -46,7 +52,7 @@ Swaps:
 - I can ask for a bottle again after taking my ask back or after a swap is called off, but not after being declined.
 - When one ask is accepted, the others stay in line until the bottle reaches the counter.
 - A swap has one code, which both people get. Staff tell the two apart by name, though two people can have the same one.
-- The owner gets nothing in return, so the app records no price, credit or second bottle.
+- The owner gets nothing in return unless they trade, and the app records no price or credit.
 - Either person can call a swap off until the bottle is checked in. The code then stops working, and the bottle goes back on the shelf. If its owner is disabled, it's taken down instead, and they can list it afresh if they're enabled again.
 - Staff are trusted with bottles and codes. They can check in and hand over their own swap, and nothing limits how many codes they try.
 - Staff need the code to check a bottle in, turn it away or hand it over. One that's turned away doesn't go back on the shelf.
@@ -55,3 +61,20 @@ Swaps:
 - An owner is mailed at each customer's first ask for a bottle. An asker is mailed when they're accepted, and when the bottle is checked in or turned away. Both are mailed when a swap is called off or ended, unless they did it. That mail has no names or codes.
 - Mail about a swap is dropped if the swap has moved on before it can be sent. So is mail about a call-off, if its reader has since agreed another swap of that bottle. An owner isn't told to come for a bottle that the counter no longer has, but its asker is still told that the swap ended.
 - Disabling an account takes its bottles off the shelf and takes back its waiting asks. Its shades still count in scores, and its swaps that are under way are left to the counter. It gets no mail about swaps, and no link to reset its password.
+
+Offers:
+- An ask may offer one of my own bottles that's on the shelf. It stays there, and can be offered in several asks. An offer can't be edited.
+- Beside the ask, the owner sees the offered bottle's shade, note, score and "Your shade" mark, as their shelf gives them. They can trade, just give their bottle, or decline. The asker sees what they offered.
+- While the offered bottle is off the shelf, both see just its shade and that it's unavailable, and the owner can only give or decline. If it comes back, they can trade again.
+
+Trades, where they differ from other swaps:
+- A trade is two swaps tied together, one for each bottle, and each has its own code. It's refused, and nothing changes, if either bottle has left the shelf.
+- The owner's side is an ask of theirs. It's in My asks and counts toward their daily asks, so they can't trade once they've made 100.
+- It replaces any waiting or declined ask of theirs for that bottle, along with that ask's offer. The replaced ask doesn't come back if the trade is called off, and they may then ask again. It counts toward the daily limit only as it did before.
+- Both people see that it's a trade, both shades, which code is for bringing and which for collecting, and what it's waiting for. The counter's list and look-up mark it, and show the other bottle's shade and status.
+- The bottles are checked in separately, in either order, and neither is called ready until both are in. Then each person collects when they like.
+- Either person can call the whole trade off until the first check-in. After that only staff can end it, and once a bottle is collected nobody can.
+- Calling off, ending or turning away either swap ends both. A checked-in bottle becomes "To give back", for its own owner, and a turned-away one stays off the shelf. Any other goes back on it, or is taken down if its owner is disabled.
+- Once one bottle is collected, the other stays held for its collector. If they never come, staff can clear it without the code, after confirming. Its code then stops working, both people see that the counter no longer holds it, and nobody is mailed.
+- After the ask, a trade has its own mail, and nobody is mailed about their own action. When it's agreed, the asker is told to bring their bottle. At the first check-in, the other person is told that it's waiting for theirs. At the second, each is told that theirs is ready. If it falls through, each gets one mail, which tells them to come only if their bottle is to be given back.
+- That mail is dropped if what it asks for has been overtaken. So is news that a trade fell through, if its reader has since agreed another swap of either bottle.
