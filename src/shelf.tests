@@ -1,5 +1,5 @@
 import test_tabs { css }
-import server/scenarios { TestClient, becomes_true }
+import server/scenarios { TestClient, becomes_true, wait }
 import ./account { joined, signed_in }
 import ./catalog { Shades, stock_catalog }
 import ./main { play }
@@ -116,8 +116,24 @@ test "a bottle in the viewer's own shade is recommended even if nobody else wear
     _ = listed(joined("bo"), sand)
     tab = wearing("ann", [sand]).open_tab("/")
     expect tab.texts(css(".recommended h3")) == ["Sand"] and tab.count(css(".score")) == 0
+    expect tab.has_text(css(".recommended hgroup"), "Bottles in your own shades, and in those")
     tab.click(css(".cards a"))
     expect tab.is_visible("You wear this very shade") and tab.is_visible("Add more of your shades")
+  })
+}
+
+test "bottles of one shade are told apart by their notes and by when they were listed" {
+  play(() => {
+    (sand, ann, bo) = (stock_catalog().sand, joined("ann"), joined("bo"))
+    for note in ["30 ml", " ", "Boxed"] {
+      _ = listed(bo, sand, note)
+      wait(5m)
+    }
+
+    tab = ann.open_tab("/")
+    expect tab.texts(css(".cards .note")) == ["“Boxed”", "“30 ml”"]
+    expect tab.texts(css(".cards .listed"))
+      == ["Listed 5 minutes ago", "Listed 10 minutes ago", "Listed 15 minutes ago"]
   })
 }
 

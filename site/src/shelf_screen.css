@@ -9,7 +9,7 @@
 .cards h3 { margin-top: 0.5rem }
 .cards p { margin: 0 }
 .score { display: flex; align-items: center; gap: 0.4rem; color: var(--primary-text); font-weight: 600 }
-.product { font-size: 0.875rem }
+.product, .note, .listed { font-size: 0.875rem }
 .badges { display: flex; flex-wrap: wrap; gap: 0.25rem; margin-top: 0.15rem }
 .more { justify-self: center; align-self: center }
 

@@ -1,5 +1,6 @@
 // The first screen: the bottles that are recommended to the viewer, and then the rest.
 import icons { Icon }
+import widgets/relative_time { RelativeTime }
 import ../../src/my_shades
 import ../../src/shelf { Listing }
 import ./layout { Shell }
@@ -38,7 +39,10 @@ view ShelfScreen(edit search: Text = "") at "/" in Shell {
       <header>
         <hgroup>
           <h2>"Picked for you"</h2>
-          <p>"Your shade twins wear these. A twin is a customer who wears one of your shades."</p>
+          <p>
+            "Bottles in your own shades, and in those that your twins wear. "
+            "A twin is a customer who wears one of your shades."
+          </p>
         </hgroup>
         <a class="my-range" href="/my-shades">
           <span class="range">
@@ -99,6 +103,8 @@ view Card(listing: Listing) {
           <Icon name={icons.users}/>{listing.score.with_noun("twin wears it", "twins wear it")}
         </p>
       }
+      if not listing.note.is_blank() { <p class="note">"“{listing.note}”"</p> }
+      <p class="listed muted">"Listed " <RelativeTime at={listing.listed_at} is_past={true}/></p>
       <div class="badges">
         if listing.has_asked { <span class="badge">"Asked"</span> }
         if listing.is_my_shade { <span class="badge success">"Your shade"</span> }
