@@ -114,6 +114,20 @@ pub fn check_may_ask(db: State, user: User, bottle_id: Str) {
   bottle.check_on_shelf()
 }
 
+pub fn check_may_offer(db: State, user: User, bottle_id: Str) {
+  claim succeeds
+    == (db.bottles.row(bottle_id) is some(offered)
+      and offered.owner_id == user.id
+      and offered.place is :on_shelf)
+
+  if own_bottle(db, user, bottle_id).place is not :on_shelf {
+    fail calls.invalid(
+      "The bottle that you're offering is no longer on the shelf.",
+      field: "offered_id",
+    )
+  }
+}
+
 // The user's ask for this bottle, with its id, unless they've let it go.
 pub fn standing_ask(db: State, user: User, bottle_id: Str) -> (Text, Ask)? {
   db.asks.find(it => it.standing, (Text(bottle_id), user.id))
@@ -134,6 +148,21 @@ pub fn own_ask(db: State, user: User, id: Str) -> Ask {
 pub fn asks_received(db: State, user: User, bottle_id: Str) -> List<(Text, Ask)> {
   _ = own_bottle(db, user, bottle_id)
   db.asks.all_with_key(it => it.standing_for, bottle_id).to_list()
+}
+
+// The bottles that the user could have in a trade, once each and with their ids.
+pub fn offered_in_return(db: State, user: User) -> List<(Text, Bottle)> {
+  var ids = Set<Text>()
+  for (own_id, own) in own_bottles(db, user) {
+    if own.place is not :on_shelf { continue }
+    for (_, ask) in asks_received(db, user, own_id) {
+      if ask.stage is :waiting and ask.offered_id is some(id) { ids.add(id) }
+    }
+  }
+
+  ids.into_list()
+    .map(id => (id, any_bottle(db, id)))
+    .filter(((_, bottle)) => is_offered_to(user, bottle))
 }
 
 pub fn ask_received(db: State, user: User, id: Str) -> Ask {

@@ -4,7 +4,7 @@ import server/two_worlds
 import ./account { joined, signed_in }
 import ./catalog { ProductDetails, ShadeDetails }
 import ./main { play }
-import ./my_asks { asked }
+import ./my_asks { asked, offering }
 import ./my_bottles { listed }
 import ./people { invited }
 import ./swaps { askers_code }
@@ -77,6 +77,8 @@ fn set_up_swaps(name: Str, user: TestClient, clerk: TestClient, admin: TestClien
   worn_id = admin.send(Server.catalog.add_shade(product_id, ShadeDetails { name: "{name}'s own" }))
   user.send(Server.my_shades.set_worn(worn_id, true))
   _ = asked(clerk, listed(user, shade_id, "{name}'s note"), "{name}'s message")
+  _ = offering(clerk, listed(user, shade_id), listed(clerk, shade_id, "offered to {name}"))
+  _ = offering(user, listed(clerk, shade_id), listed(user, shade_id))
   _ = asked(user, listed(clerk, shade_id))
   admin.send(Server.shelf.take_down(listed(user, shade_id)))
 

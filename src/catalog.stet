@@ -170,7 +170,10 @@ pub spec fn is_whole(db: State) -> Bool {
   }
 
   asked_bottles_exist = every id: Text {
-    if db.asks.row(id) is some(ask) { db.bottles.row(ask.bottle_id) is not none }
+    if db.asks.row(id) is some(ask) {
+      db.bottles.row(ask.bottle_id) is not none
+        and if ask.offered_id is some(offered_id) { db.bottles.row(offered_id) is not none }
+    }
   }
 
   shades_have_products and listed_shades_exist and worn_shades_exist and asked_bottles_exist

@@ -68,7 +68,7 @@ test "no customer's screen pays for someone else's pile" {
   expect tasks.isolated(limits: small_request, () => {
     _ = (catalog.list(user, db), my_shades.list(user, db))
     _ = (my_bottles.list(user, db), my_asks.list(user, db))
-    _ = (shelf.list(user, db), shelf.bottle(user, db, bottle_id))
+    _ = (shelf.list(user, db), shelf.offers(user, db), shelf.bottle(user, db, bottle_id))
   }) succeeds
 }
 

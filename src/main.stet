@@ -34,6 +34,7 @@ claim never uses access.own_shades except [
   my_shades.list,
   my_shades.set_worn,
   shelf.list,
+  shelf.offers,
   shelf.bottle,
 ]
 
@@ -42,8 +43,8 @@ claim never uses access.code except [my_asks.list, my_bottles.list, shelf.bottle
 // An index's `add_keys` can look inside a row too.
 claim never uses private_rows.Private.read_for_index except [codes.CodeIndexes.add_keys]
 
-// Only these two look at other people's shades, and their claims give each count that they send.
-claim never uses matching.twins_of except [shelf.list, shelf.bottle]
+// Only these three look at other people's shades, and their claims give each count that they send.
+claim never uses matching.twins_of except [shelf.list, shelf.offers, shelf.bottle]
 
 // These two claim that only an admin gives a role.
 claim never uses members.set_role except [people.set_role, people.Invitation.save]

@@ -3,6 +3,7 @@ import server/backend { Tx, User }
 import ./access
 import ./catalog { ShadeLabel }
 import ./notices
+import ./offers { Offer }
 import ./rows/asks { Ask }
 import ./rows/bottles { Bottle, Note }
 import ./state { State }
@@ -26,6 +27,7 @@ pub data OwnAsk {
   is_shade_retired: Bool,
   status: AskStatus,
   since: Moment,
+  offer: Offer?,
   ticket: Ticket?,
 }
 
@@ -54,6 +56,7 @@ fn shown(db: State, id: Str, saved: Ask) -> OwnAsk? {
     is_shade_retired: catalog.is_retired(db, bottle.shade_id),
     status: try status_of(db, saved, bottle),
     since: saved.changed_at,
+    offer: offers.made_by(db, saved),
     ticket: none,
   }
 }
@@ -82,10 +85,19 @@ export mutation ask(
   edit tx: Tx,
   bottle_id: Text,
   message: Note,
+  offered_id: Text? = none,
 ) -> Text {
   access.check_may_ask(db, user, bottle_id)
+  if offered_id is some(own_id) { access.check_may_offer(db, user, own_id) }
   id = tx.new_id()
-  new_ask = Ask { bottle_id, asker_id: user.id, message, stage: :waiting, changed_at: tx.now }
+  new_ask = Ask {
+    bottle_id,
+    asker_id: user.id,
+    message,
+    stage: :waiting,
+    changed_at: tx.now,
+    offered_id,
+  }
 
   // Otherwise asking and taking it back, over and over, would fill the owner's inbox.
   is_repeat = access.own_asks(db, user).any(((_, earlier)) => earlier.bottle_id == bottle_id)

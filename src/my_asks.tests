@@ -16,6 +16,11 @@ pub fn asked(asker: TestClient, bottle_id: Str, message: Str = "") -> Text {
   asker.send(Server.my_asks.ask(bottle_id, message))
 }
 
+// Asks for a bottle and offers another for it. Returns the ask's id.
+pub fn offering(asker: TestClient, bottle_id: Str, offered_id: Str) -> Text {
+  asker.send(Server.my_asks.ask(bottle_id, "", Text(offered_id)))
+}
+
 pub fn statuses(asker: TestClient) -> List<AskStatus> {
   asker.send(Server.my_asks.list()).map(it => it.status)
 }

@@ -3,6 +3,7 @@ import calls
 import server/backend { Tx, User }
 import ./access
 import ./catalog { ShadeLabel }
+import ./offers { Offer }
 import ./rows/asks { Ask, Stage }
 import ./rows/bottles { Bottle }
 import ./state { State }
@@ -23,7 +24,7 @@ pub type BottleStatus =
   | removed
 
 // An ask as the owner sees it, which doesn't say who it's from.
-pub data ReceivedAsk { key id: Text, message: Text, asked_at: Moment }
+pub data ReceivedAsk { key id: Text, message: Text, asked_at: Moment, offer: Offer? }
 
 // `asks` are those that are waiting for an answer, oldest first.
 pub data OwnBottle {
@@ -69,6 +70,7 @@ fn shown(db: State, user: User, id: Str, bottle: Bottle) -> OwnBottle {
       id: ask_id,
       message: ask.message,
       asked_at: ask.changed_at,
+      offer: offers.made_by(db, ask),
     }),
     ticket: none,
   }

@@ -26,6 +26,7 @@ pub type Query =
   | my_bottles
   | my_asks
   | shelf
+  | offers
   | bottle(id: Text)
   | overview
   | look_up(code: Text)
@@ -57,7 +58,7 @@ pub fn code_changes_no_reply(
 }
 
 // Someone else's shades make no difference to any reply that has no score in it. The claims in
-// shelf.stet say what's in the two that do.
+// shelf.stet say what's in the three that do.
 pub fn shades_change_no_other_reply(
   edit db: State,
   user: User,
@@ -68,7 +69,7 @@ pub fn shades_change_no_other_reply(
 ) -> ProofOnly<Bool> fails nothing {
   claim result
 
-  if wearer_id == user.id or query is :shelf | :bottle(_) { return proof_only(true) }
+  if wearer_id == user.id or query is :shelf | :offers | :bottle(_) { return proof_only(true) }
 
   before = reply_to(db, user, staff, query)
   db.shade_lists.put(wearer_id, Private(wearer_id, other))
@@ -132,6 +133,7 @@ fn run(db: State, user: User, staff: Staff, query: Query) -> Reply {
     :my_bottles => :bottles(my_bottles.list(user, db))
     :my_asks => :asks(my_asks.list(user, db))
     :shelf => :listings(shelf.list(user, db))
+    :offers => :listings(shelf.offers(user, db))
     :bottle(id) => :bottle(shelf.bottle(user, db, id))
     :overview => :overview(counter.overview(staff, db))
     :look_up(code) => :swap(counter.look_up(staff, db, code))

@@ -45,8 +45,8 @@ pub fn bottle_may_move(
   }
 }
 
-// An ask is made in the asker's name, for someone else's bottle that's on the shelf. After that it
-// only moves, and is never deleted.
+// An ask is made in the asker's name, for someone else's bottle that's on the shelf, and may offer
+// one of their own that's there too. After that it only moves, and is never deleted.
 pub fn ask_stays_itself(db: State, actor: Actor, before: Ask?, after: Ask?) -> Bool {
   ask = after else return false
   if before is some(earlier) {
@@ -58,6 +58,12 @@ pub fn ask_stays_itself(db: State, actor: Actor, before: Ask?, after: Ask?) -> B
     and ask.stage is :waiting
     and bottle.owner_id != actor.id
     and bottle.place is :on_shelf
+    and offer_is_own(db, ask)
+}
+
+fn offer_is_own(db: State, ask: Ask) -> Bool {
+  offered = db.bottles.get(ask.offered_id else return true) else return false
+  offered.owner_id == ask.asker_id and offered.place is :on_shelf
 }
 
 pub fn ask_may_move(db: State, actor: Actor, before: Ask?, after: Ask?) -> Bool {

@@ -74,6 +74,20 @@ fn in_shelf_order(oldest_first: [Listing]) -> List<Listing> {
   listings
 }
 
+// The listings of the bottles that waiting asks offer the viewer. One that's off the shelf has
+// none, since its owner may wear its shade by now. These aren't part of `my_bottles.list`, which
+// every screen loads, and which is proved to take nothing from anyone else's shades.
+export query offers(user: User, db: State) -> List<Listing> {
+  claim if succeeds {
+    every listing in result { is_listed_right(db, user, listing) }
+  }
+
+  offered = access.offered_in_return(db, user)
+  if offered.is_empty() { return [] }
+  (twins, own_shades) = (matching.twins_of(db, user), access.own_shades(db, user))
+  offered.map(((id, saved)) => listing_of(db, user, twins, own_shades, id, saved))
+}
+
 export query bottle(user: User, db: State, id: Text) -> BottlePage {
   claim if catalog.is_whole(db) { succeeds == (db.bottles.row(id) is not none) }
   claim if succeeds and db.bottles.row(id) is some(found) {

@@ -122,6 +122,20 @@ test "a customer asks in their own name, for someone else's bottle that's on the
   })
 }
 
+test "an ask only offers the asker's own bottle from the shelf, and its offer never changes" {
+  var before = sample_state()
+  (owner_id, place) = (each("di", "bo"), each(Place.on_shelf, Place.withdrawn))
+  before.bottles.insert("offered", Bottle { ..anns_bottle(), owner_id, place })
+  is_saved = is_allowed_from(before, "di", db => {
+    db.asks.put("new", Ask { ..ask_by("di", :waiting), offered_id: "offered" })
+  })
+
+  expect is_saved == (owner_id == "di" and place is :on_shelf)
+  expect not is_allowed_from(before, "bo", db => {
+    db.asks.put("bo", Ask { ..ask_by("bo", :retracted), offered_id: "offered" })
+  })
+}
+
 test "of all the customers, only the asker retracts an ask, and only the owner declines it" {
   user_id = each("ann", "bo", "cy")
   expect is_allowed(user_id, db => db.asks.put("bo", ask_by("bo", :retracted))) == (user_id == "bo")

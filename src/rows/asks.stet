@@ -24,7 +24,14 @@ pub fn Stage.is_in_drawer(self) -> Bool { self is :at_counter | :to_give_back }
 // After these the customer may ask again. A declined ask stays, so that nobody can pester an owner.
 pub fn Stage.is_let_go(self) -> Bool { self is :retracted | :called_off }
 
-pub data Ask { bottle_id: Text, asker_id: Text, message: Note, stage: Stage, changed_at: Moment }
+pub data Ask {
+  bottle_id: Text,
+  asker_id: Text,
+  message: Note,
+  stage: Stage,
+  changed_at: Moment,
+  offered_id: Text? = none,  // A bottle of the asker's, which the owner may have in return.
+}
 
 pub data AskIndexes {
   asker: store.Index<Text>,
