@@ -53,6 +53,7 @@ main header > input[type=search] { flex: 0 1 18rem; width: 18rem }
 .swap-cards .stack { --gap: 0.5rem }
 .waiting { display: flex; flex-wrap: wrap; align-items: center; justify-content: end; gap: 0.5rem; padding: 0.7rem 1rem; border: 1px solid var(--border); border-radius: var(--radius) }
 .waiting > div { display: grid; flex: 1 1 12rem; overflow-wrap: anywhere }
+.waiting.with-offer > div { flex-basis: 100% }
 .outcome { max-width: 50%; text-align: end }
 @media (max-width: 46rem) { .swap-cards > li { grid-template-columns: minmax(0, 1fr) } }
 

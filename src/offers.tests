@@ -1,4 +1,5 @@
-import server/scenarios { TestClient }
+import test_tabs { css }
+import server/scenarios { TestClient, becomes_true }
 import ./cast { Traders, traders }
 import ./main { play }
 import ./my_asks { asked, offering, statuses }
@@ -7,7 +8,7 @@ import ./my_shades { tick }
 import ./shelf
 import ./swaps
 
-with scenarios
+with scenarios, test_tabs
 
 // The offers beside the asks for the owner's newest bottle.
 fn offers_received(owner: TestClient) -> List<Text?> {
@@ -85,5 +86,64 @@ test "an offer is unavailable, and has no score, while its bottle is off the she
     cy.send(Server.swaps.call_off(cys_ask))
     expect offers_received(ann) == [some("2N")]
     expect ann.send(Server.shelf.offers()).map(it => it.score) == [1]
+  })
+}
+
+// ## Through the page
+
+test "an asker picks a bottle to offer from those that they have on the shelf, or none" {
+  play(() => {
+    Traders { ann, cy, anns_3n, n4, n5, .. } = traders()
+    tab = cy.open_tab("/bottles/{anns_3n}")
+    expect not tab.is_visible("Offer a bottle in return (optional)")
+    cy.send(Server.my_bottles.withdraw(listed(cy, n4)))
+    _ = (listed(cy, n5, "30 ml"), listed(cy, n4))
+    tab.reload()
+    expect tab.texts(css("option")) == ["No bottle", "Nuvo Skin 4N", "Nuvo Skin 5N “30 ml”"]
+
+    is_offering = each(true, false)
+    if is_offering {
+      tab.type("Offer a bottle in return (optional)", "Nuvo Skin 5N “30 ml”")
+    }
+
+    tab.click("Ask for this bottle")
+    expect offers_received(ann) == [some("2N"), if is_offering { some("5N") } else { none }]
+    expect tab.texts(css(".offer"))
+      == if is_offering { ["You offered your Nuvo Skin 5N"] } else { [] }
+  })
+}
+
+test "the owner's screen shows how each offer suits them, until it's unavailable" {
+  play(() => {
+    Traders { ann, bo, cy, anns_3n, bos_2n, n2, n5, .. } = traders()
+    _ = offering(cy, anns_3n, listed(cy, n5))
+    (owner, asker) = (ann.open_tab("/my-bottles"), bo.open_tab("/my-asks"))
+    expect owner.texts(css(".offered")) == ["They offer Nuvo Skin 2N", "They offer Nuvo Skin 5N"]
+    expect owner.texts(css(".offer .note")) == ["“Boxed”"]
+    expect owner.texts(css(".offer .score")) == ["1 twin wears it", "0 twins wear it"]
+    expect owner.count(css(".offer .badge")) == 0
+
+    tick(ann, [n2])
+    expect becomes_true(5s, () => owner.texts(css(".offer .badge")) == ["Your shade"])
+    expect asker.texts(css(".offer")) == ["You offered your Nuvo Skin 2N"]
+
+    bo.send(Server.my_bottles.withdraw(bos_2n))
+    expect becomes_true(5s, () => owner.texts(css(".offer .badge")) == ["Unavailable"])
+    expect owner.texts(css(".offer .score")) == ["0 twins wear it"]
+    expect becomes_true(5s, () => asker.texts(css(".offer .badge")) == ["Unavailable"])
+  })
+}
+
+test "an asker still sees what they offered once they're given the bottle, or declined" {
+  play(() => {
+    Traders { ann, bo, bos_ask, .. } = traders()
+    if each(true, false) {
+      ann.send(Server.my_bottles.accept(bos_ask))
+      expect bo.open_tab("/my-asks").texts(css(".gift"))
+        == ["You offered your 2N, but this is a gift, so don't bring it."]
+    } else {
+      ann.send(Server.my_bottles.decline(bos_ask))
+      expect bo.open_tab("/my-asks").texts(css(".detail")) == ["You offered your 2N"]
+    }
   })
 }

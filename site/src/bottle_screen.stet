@@ -6,6 +6,7 @@ import widgets/relative_time { RelativeTime }
 import ../../share/tones { Swatch }
 import ../../src/account
 import ../../src/my_asks
+import ../../src/my_bottles { OwnBottle }
 import ../../src/shelf { Link, Listing }
 import ./layout { Shell }
 import ./my_asks_screen { AskProgress }
@@ -13,6 +14,7 @@ import ./swatches { BottlePicture, Dot }
 
 view BottleScreen(id: Text) at "/bottles/{id}" in Shell {
   live page = await Server.shelf.bottle(id)
+  live own_bottles = await Server.my_bottles.list()
   live is_staff = await Server.account.is_staff()
 
   <title>"{@page.shade.product} {@page.shade.name}"</title>
@@ -37,7 +39,7 @@ view BottleScreen(id: Text) at "/bottles/{id}" in Shell {
       if @page.ask is some(ask) {
         <AskProgress ask={ask}/>
       } else if @page.listing is not none {
-        <AskForm bottle_id={id}/>
+        <AskForm bottle_id={id} spare={@own_bottles.filter(it => it.status is :on_shelf)}/>
       } else if @page.is_mine {
         <p class="alert">
           <span>"This one is yours. " <a href="/my-bottles">"Go to my bottles"</a></span>
@@ -50,7 +52,8 @@ view BottleScreen(id: Text) at "/bottles/{id}" in Shell {
   </div>
 }
 
-view AskForm(bottle_id: Str) {
+// `spare` are the viewer's own bottles on the shelf.
+view AskForm(bottle_id: Str, spare: [OwnBottle]) {
   <form
     on.submit={
       _ = await Server.my_asks.ask(bottle_id, form)
@@ -65,8 +68,19 @@ view AskForm(bottle_id: Str) {
         placeholder="They won't see your name or your shades"
       />
     </label>
+    <label hidden={spare.is_empty()}>
+      "Offer a bottle in return (optional)"
+      <select name="offered_id">
+        <option value="">"No bottle"</option>
+        for own in spare { <option value={own.id}>{described(own)}</option> }
+      </select>
+    </label>
     <button class="primary">"Ask for this bottle"</button>
   </form>
+}
+
+fn described(own: OwnBottle) -> Text {
+  "{own.shade.product} {own.shade.name}" + if own.note.is_blank() { "" } else { " “{own.note}”" }
 }
 
 view Evidence(listing: Listing, links: [Link]) {

@@ -5,6 +5,7 @@ import ../../src/catalog { ShadeLabel }
 import ../../src/my_asks { AskStatus, OwnAsk }
 import ../../src/my_shades
 import ./layout { Shell }
+import ./offer { OfferedBottle }
 import ./swatches { BottleHeading, PastRow }
 import ./ticket { TicketCard }
 
@@ -38,7 +39,7 @@ view MyAsks() at "/my-asks" in Shell {
       <h2>"Earlier"</h2>
       <ul class="list">
         for ask in @past {
-          <PastRow shade={ask.shade} outcome={outcome(ask.status)}>
+          <PastRow shade={ask.shade} outcome={outcome(ask.status)} detail={in_return(ask)}>
             if ask.status is :collected
                 and not ask.is_shade_retired
                 and not @worn.any(shade => shade.id == ask.shade.id) {
@@ -65,6 +66,8 @@ view SuitsMeButton(shade: ShadeLabel) {
   </button>
 }
 
+fn in_return(ask: OwnAsk) -> Text? { "You offered your {(try ask.offer).shade.name}" }
+
 fn is_open(ask: OwnAsk) -> Bool { ask.ticket is not none or ask.status is :waiting | :in_line }
 
 table outcome(status: AskStatus) -> Str {
@@ -84,11 +87,17 @@ table outcome(status: AskStatus) -> Str {
 pub view AskProgress(ask: OwnAsk) {
   if ask.ticket is some(ticket) {
     <TicketCard ticket={ticket} side={:getting} shade_name={ask.shade.name}/>
+    if ask.offer is some(offer) {
+      <p class="gift muted">
+        "You offered your {offer.shade.name}, but this is a gift, so don't bring it."
+      </p>
+    }
   } else if is_open(ask) {
-    <div class="waiting">
+    <div class="waiting" class.with-offer={ask.offer is not none}>
       <div>
         <b class="progress">{outcome(ask.status)}</b>
         <small class="muted">"You asked " <RelativeTime at={ask.since} is_past={true}/></small>
+        if ask.offer is some(offer) { <OfferedBottle offer={offer} lead="You offered your"/> }
       </div>
       <button
         class="small"

@@ -4,14 +4,17 @@ import widgets/dialog
 import widgets/relative_time { RelativeTime }
 import ../../src/catalog
 import ../../src/my_bottles { BottleStatus, OwnBottle, ReceivedAsk }
+import ../../src/shelf { Listing }
 import ./layout { Shell }
 import ./new_bottle { NewBottle }
+import ./offer { OfferedBottle }
 import ./to_do { needs_owner }
 import ./swatches { BottleHeading, PastRow }
 import ./ticket { Side, TicketCard }
 
 view MyBottles() at "/my-bottles" in Shell {
   live bottles = await Server.my_bottles.list()
+  live offered = await Server.shelf.offers()
   live products = await Server.catalog.list()
   live current =
     @bottles.filter(bottle => is_open(bottle)).sorted_by(bottle => not needs_owner(bottle))
@@ -29,7 +32,7 @@ view MyBottles() at "/my-bottles" in Shell {
   </header>
   if @current.is_empty() { <p class="empty">"You have no bottles on the shelf."</p> }
   <ul class="swap-cards">
-    for bottle in @current { <BottleCard bottle={bottle}/> }
+    for bottle in @current { <BottleCard bottle={bottle} offered={@offered}/> }
   </ul>
   if not @past.is_empty() {
     <section>
@@ -61,7 +64,7 @@ table outcome(status: BottleStatus) -> Str {
   :removed      => "Taken down by the counter"
 }
 
-view BottleCard(bottle: OwnBottle) {
+view BottleCard(bottle: OwnBottle, offered: [Listing]) {
   <li class="card">
     <BottleHeading shade={bottle.shade}>
       if not bottle.note.is_blank() { <p class="muted">"“{bottle.note}”"</p> }
@@ -80,7 +83,8 @@ view BottleCard(bottle: OwnBottle) {
           }
         </p>
         for i, ask in bottle.asks {
-          <AskRow ask={ask} name="ask {i + 1} for {bottle.shade.name}"/>
+          listing = offered.first_where(it => it.id == ask.offer?.bottle_id)
+          <AskRow ask={ask} listing={listing} name="ask {i + 1} for {bottle.shade.name}"/>
         }
         <WithdrawButton bottle={bottle}/>
       }
@@ -88,13 +92,17 @@ view BottleCard(bottle: OwnBottle) {
   </li>
 }
 
-view AskRow(ask: ReceivedAsk, name: Str) {
-  <div class="waiting">
+// `listing` is that of the bottle that the ask offers.
+view AskRow(ask: ReceivedAsk, listing: Listing?, name: Str) {
+  <div class="waiting" class.with-offer={ask.offer is not none}>
     <div>
       <span class="message">
         if ask.message.is_blank() { "No message" } else { "“{ask.message}”" }
       </span>
       <small class="muted">"Asked " <RelativeTime at={ask.asked_at} is_past={true}/></small>
+      if ask.offer is some(offer) {
+        <OfferedBottle offer={offer} lead="They offer" listing={listing}/>
+      }
     </div>
     <button
       class="ghost small"

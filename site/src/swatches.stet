@@ -36,10 +36,14 @@ pub view BottleHeading(shade: ShadeLabel, children: view()) {
 }
 
 // A line in a list of what's over and done with.
-pub view PastRow(shade: ShadeLabel, outcome: Str, children: view()) {
+pub view PastRow(shade: ShadeLabel, outcome: Str, detail: Text? = none, children: view()) {
   <li>
     <Dot swatch={shade.swatch}/>
-    <div><b>{shade.name}</b><small>{shade.product}</small></div>
+    <div>
+      <b>{shade.name}</b>
+      <small>{shade.product}</small>
+      if detail is some(text) { <small class="detail">{text}</small> }
+    </div>
     <span class="muted outcome">{outcome}</span>
     children()
   </li>
