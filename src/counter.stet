@@ -105,15 +105,9 @@ export mutation end(_: Staff, edit db: State, edit tx: Tx, seen: Seen<Swap>) {
   }
 
   (id, ask) = (seen.value.id, saved_swap(db, seen.value.id))
-  if ask.stage is not :promised { swaps.check_stage(ask, :at_counter) }
+  ended = swaps.stage_once_ended(ask)
   seen.check_unchanged(shown(db, id, ask))
-  swaps.advance(
-    edit db,
-    edit tx,
-    id,
-    ask,
-    if ask.stage is :promised { :called_off } else { :to_give_back },
-  )
+  swaps.advance(edit db, edit tx, id, ask, ended)
 }
 
 // Stops holding a bottle that its owner never came back for, and so needs no code.

@@ -31,7 +31,7 @@ pub data OwnAsk {
   ticket: Ticket?,
 }
 
-// Gives the newest first, without those that the user took back.
+// Gives the newest first, without those that the user took back or that a trade replaced.
 export query list(user: User, db: State) -> List<OwnAsk> {
   // privacy.stet's proof can follow the State through `map`, but not through `filter_map`.
   own_asks = access.own_asks(db, user).reversed().map(((id, saved)) => shown(db, id, saved))
@@ -68,7 +68,7 @@ fn status_of(db: State, saved: Ask, bottle: Bottle) -> AskStatus? {
       :promised_to(other_id) if db.asks.get(other_id)?.stage == some(:promised) => :in_line
       else => :gone
     }
-    :retracted => none
+    :retracted | :replaced => none
     :declined => :declined
     :promised => :promised
     :called_off => :called_off

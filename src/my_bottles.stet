@@ -157,6 +157,44 @@ fn ask_to_accept(db: State, user: User, ask_id: Str) -> Ask {
   ask
 }
 
+// Accepts an ask and takes the bottle that it offers, for which the user gets an ask of their own.
+export mutation trade(user: User, edit db: State, edit tx: Tx, ask_id: Text) {
+  (ask, offered_id) = ask_to_trade(db, user, ask_id)
+  if access.standing_ask(db, user, offered_id) is some((earlier_id, earlier))
+      and earlier.stage is :waiting | :declined {
+    swaps.move(edit db, tx, earlier_id, earlier, :replaced)
+  }
+
+  own_id = tx.new_id()
+  own = Ask {
+    bottle_id: offered_id,
+    asker_id: user.id,
+    message: "",
+    stage: :waiting,
+    changed_at: tx.now,
+    tied_to: ask_id,
+  }
+
+  db.asks.insert(own_id, own)
+  swaps.move(edit db, tx, own_id, own, :promised)
+  swaps.advance(edit db, edit tx, ask_id, Ask { ..ask, tied_to: own_id }, :promised)
+  swaps.issue_code(edit db, ask_id)
+  swaps.issue_code(edit db, own_id)
+}
+
+// Gives the ask, and the id of the bottle that it offers.
+fn ask_to_trade(db: State, user: User, ask_id: Str) -> (Ask, Text) {
+  ask = ask_to_accept(db, user, ask_id)
+  offered_id = ask.offered_id else fail calls.invalid("That ask doesn't offer a bottle.")
+  offered = access.any_bottle(db, offered_id)
+  if offered.owner_id != ask.asker_id { panic("an ask only offers its asker's own bottle") }
+  if not access.is_offered_to(user, offered) {
+    fail calls.invalid("The bottle that they offered is no longer on the shelf.")
+  }
+
+  (ask, offered_id)
+}
+
 export mutation decline(user: User, edit db: State, edit tx: Tx, ask_id: Text) {
   ask = access.ask_received(db, user, ask_id)
   swaps.check_stage(ask, :waiting)

@@ -3,10 +3,10 @@
 import server/scenarios { Reply, TestClient, anonymous, wait }
 import server/two_worlds
 import ./account { joined, signed_in }
-import ./cast { Cast, earlier_cast }
+import ./cast { Cast, Traders, earlier_cast, traders }
 import ./catalog { stock_catalog }
 import ./main { play, play_on_earlier_data }
-import ./my_asks { asked }
+import ./my_asks { asked, offering }
 import ./my_bottles { listed }
 import ./my_shades { wearing }
 import ./swaps { Rivals, rivals }
@@ -15,6 +15,11 @@ with scenarios
 
 fn put_on(customer: TestClient, shade_id: Str) -> Reply {
   customer.post_call(Server.my_shades.set_worn(shade_id, true))
+}
+
+// Gives the owner a trade to try.
+fn offer_a_trade(asker: TestClient, owner: TestClient, shade_id: Str) {
+  _ = offering(asker, listed(owner, shade_id), listed(asker, shade_id))
 }
 
 test "neither customers nor staff can tell which of two people wears a shade" {
@@ -28,12 +33,21 @@ test "neither customers nor staff can tell which of two people wears a shade" {
 
     // Bo is in a swap with Ann, so the counter has both of their names.
     ann.send(Server.my_bottles.accept(asked(bo, listed(ann, shades.honey))))
+    offer_a_trade(bo, ann, shades.amber)
     _ = worlds.secretly_either(
       owner: bo,
       outsiders: [ann, staff, anonymous()],
       () => put_on(bo, shades.dune),
       () => put_on(cy, shades.dune),
     )
+  })
+}
+
+test "an asker can't tell whether the bottle that they offer suits its owner" {
+  set_time_limit(5m)
+  two_worlds.run(play, worlds => {
+    Traders { ann, bo, n2, .. } = traders()
+    _ = worlds.secretly(owner: ann, outsiders: [bo], () => put_on(ann, n2))
   })
 }
 
@@ -52,6 +66,7 @@ test "a customer can't tell who listed a bottle, even once it's promised to them
   set_time_limit(5m)
   two_worlds.run(play, worlds => {
     (sand, ann, bo, cy) = (stock_catalog().sand, joined("ann"), joined("bo"), joined("cy"))
+    offer_a_trade(joined("di"), ann, sand)
     _ = worlds.secretly_either(
       owner: bo,
       outsiders: [ann, anonymous()],
@@ -61,16 +76,23 @@ test "a customer can't tell who listed a bottle, even once it's promised to them
   })
 }
 
-test "an owner can't tell who is asking" {
+test "an owner can't tell who is asking, or whose bottle they're offered" {
   set_time_limit(5m)
   two_worlds.run(play, worlds => {
     (ann, bo, cy) = (joined("ann"), joined("bo"), joined("cy"))
-    asking = Server.my_asks.ask(listed(ann, stock_catalog().sand), "Please!")
+    sand = stock_catalog().sand
+    asking = Server.my_asks.ask(listed(ann, sand), "Please!")
     _ = worlds.secretly_either(
       owner: bo,
       outsiders: [ann],
-      () => bo.post_call(asking),
-      () => cy.post_call(asking),
+      () => {
+        offer_a_trade(bo, ann, sand)
+        bo.post_call(asking)
+      },
+      () => {
+        offer_a_trade(cy, ann, sand)
+        cy.post_call(asking)
+      },
     )
   })
 }
@@ -80,6 +102,7 @@ test "another asker can't tell what a swap's code is, or try one" {
   set_time_limit(5m)
   two_worlds.run(play, worlds => {
     Rivals { ann, bo, cy, bos_ask, .. } = rivals()
+    offer_a_trade(joined("di"), cy, ann.send(Server.my_bottles.list())[0].shade.id)
     _ = worlds.secretly_either(
       owner: bo,
       outsiders: [cy, anonymous()],

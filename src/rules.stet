@@ -20,6 +20,7 @@ pub fn bottle_stays_itself(actor: Actor, before: Bottle?, after: Bottle?) -> Boo
 }
 
 pub fn bottle_may_move(
+  db_before: State,
   db: State,
   accounts: Members,
   actor: Actor,
@@ -32,8 +33,8 @@ pub fn bottle_may_move(
   match (earlier.place, bottle.place) {
     (:on_shelf, :withdrawn) => actor.id == bottle.owner_id
     (:on_shelf, :removed) => actor.is_staff
-    (:on_shelf, :promised_to(ask_id)) => actor.id == bottle.owner_id
-      and db.asks.get(ask_id) is some(ask)
+    (:on_shelf, :promised_to(ask_id)) => db.asks.get(ask_id) is some(ask)
+      and (actor.id == bottle.owner_id or takes_offer(db_before, db, actor, ask))
       and ask.stage is :promised
       and ask.bottle_id == id
     (:promised_to(ask_id), :on_shelf) =>
@@ -46,19 +47,41 @@ pub fn bottle_may_move(
 }
 
 // An ask is made in the asker's name, for someone else's bottle that's on the shelf, and may offer
-// one of their own that's there too. After that it only moves, and is never deleted.
-pub fn ask_stays_itself(db: State, actor: Actor, before: Ask?, after: Ask?) -> Bool {
+// one of their own that's there too. An owner's side of a trade is promised from the start. After
+// that an ask only moves, and is never deleted. It can only join a trade as it's accepted.
+pub fn ask_stays_itself(
+  db_before: State,
+  db: State,
+  actor: Actor,
+  before: Ask?,
+  after: Ask?,
+) -> Bool {
   ask = after else return false
   if before is some(earlier) {
-    return ask == Ask { ..earlier, stage: ask.stage, changed_at: ask.changed_at }
+    is_accepted = earlier.stage is :waiting and ask.stage is :promised
+    tied_to = if is_accepted { ask.tied_to } else { earlier.tied_to }
+    return ask == Ask { ..earlier, stage: ask.stage, changed_at: ask.changed_at, tied_to }
   }
 
   bottle = db.bottles.get(ask.bottle_id) else return false
+  if ask.asker_id != actor.id or bottle.owner_id == actor.id { return false }
+  match ask.stage {
+    :waiting => bottle.place is :on_shelf and offer_is_own(db, ask)
+    :promised => takes_offer(db_before, db, actor, ask)
+    else => false
+  }
+}
+
+// Whether this is the actor's side of a trade that they're agreeing now. The bottle's owner has
+// agreed already, by offering it in an ask that was waiting.
+fn takes_offer(db_before: State, db: State, actor: Actor, ask: Ask) -> Bool {
+  other_id = ask.tied_to else return false
+  offering = db_before.asks.get(other_id) else return false
   ask.asker_id == actor.id
-    and ask.stage is :waiting
-    and bottle.owner_id != actor.id
-    and bottle.place is :on_shelf
-    and offer_is_own(db, ask)
+    and offering.stage is :waiting
+    and offering.offered_id == ask.bottle_id
+    and db.bottles.get(ask.bottle_id)?.owner_id == offering.asker_id
+    and db.asks.get(other_id)?.stage == some(:promised)
 }
 
 fn offer_is_own(db: State, ask: Ask) -> Bool {
@@ -77,6 +100,14 @@ pub fn ask_lets_go(db: State, id: Str, after: Ask?) -> Bool {
   ask = after else return true
   ask.stage is not :called_off | :turned_away | :to_give_back
     or db.bottles.get(ask.bottle_id)?.place != some(:promised_to(id))
+}
+
+// Otherwise someone who was declined could clear their way to ask again.
+pub fn may_be_replaced(db: State, after: Ask?) -> Bool {
+  ask = after else return true
+  if ask.stage is not :replaced { return true }
+  some(:promised_to(new_id)) = db.bottles.get(ask.bottle_id)?.place else return false
+  db.asks.get(new_id) is some(new) and new.asker_id == ask.asker_id and new.tied_to is not none
 }
 
 pub fn may_be_taken_back(accounts: Members, actor: Actor, after: Ask?) -> Bool {
@@ -100,15 +131,16 @@ pub fn asks_are_within_limit(db: State, asker_id: Str, now: Moment) -> Bool {
 }
 
 table may_move(from: Stage, to: Stage, is_asker: Bool, is_owner: Bool, is_staff: Bool) -> Bool {
-  :waiting      | :retracted                  | true             | _    | _    => true
-  :waiting      | :retracted                  | _                | _    | true => true  // when they disable the asker
-  :waiting      | :declined or :promised      | _                | true | _    => true
-  :promised     | :called_off                 | true             | _    | _    => true
-  :promised     | :called_off                 | _                | true | _    => true
-  :promised     | :called_off or :turned_away or :at_counter | _ | _    | true => true
-  :at_counter   | :to_give_back or :collected | _                | _    | true => true
-  :to_give_back | :returned or :cleared       | _                | _    | true => true
-  _             | _                           | _                | _    | _    => false
+  :waiting              | :retracted                  | true             | _    | _    => true
+  :waiting              | :retracted                  | _                | _    | true => true  // when they disable the asker
+  :waiting              | :declined or :promised      | _                | true | _    => true
+  :waiting or :declined | :replaced                   | true             | _    | _    => true
+  :promised             | :called_off                 | true             | _    | _    => true
+  :promised             | :called_off                 | _                | true | _    => true
+  :promised             | :called_off or :turned_away or :at_counter | _ | _    | true => true
+  :at_counter           | :to_give_back or :collected | _                | _    | true => true
+  :to_give_back         | :returned or :cleared       | _                | _    | true => true
+  _                     | _                           | _                | _    | _    => false
 }
 
 // The harms that no new row of that table may allow.

@@ -13,6 +13,7 @@ import ./rows/products { Product, ProductIndexes, Shade, ShadeIndexes }
 import ./rows/shade_lists { ShadeList }
 import ./roles { Role }
 import ./rules { Actor }
+import ./trades
 import ./wrong_shades
 
 // A form shows the message that follows each `where`.
@@ -90,7 +91,7 @@ pub State is saved_state.Stored {
 
     bottles_move_properly = bottles.all_changes(
       before.bottles,
-      (id, was, now) => rules.bottle_may_move(after, tx.members, actor, id, was, now),
+      (id, was, now) => rules.bottle_may_move(before, after, tx.members, actor, id, was, now),
     )
     tx.guard_rule("a bottle only moves when the right person moves it", bottles_move_properly)
     if not tx.skips_proof {
@@ -109,7 +110,7 @@ pub State is saved_state.Stored {
       "a customer asks in their own name, for someone else's bottle that's on the shelf",
       asks.all_changes(
         before.asks,
-        (_, was, now) => rules.ask_stays_itself(after, actor, was, now),
+        (_, was, now) => rules.ask_stays_itself(before, after, actor, was, now),
       ),
     )
     proved require asks_stay_themselves
@@ -131,6 +132,12 @@ pub State is saved_state.Stored {
       asks.all_changes(before.asks, (_, _, now) => rules.may_be_taken_back(tx.members, actor, now)),
     )
     proved require only_disabled_are_cleared
+
+    only_trades_replace = tx.keeps_rule(
+      "an ask is only replaced by its asker's side of a trade",
+      asks.all_changes(before.asks, (_, _, now) => rules.may_be_replaced(after, now)),
+    )
+    proved require only_trades_replace
 
     swaps_keep_their_codes = tx.keeps_rule(
       "an accepted ask gets a code, which never changes",
@@ -185,5 +192,7 @@ pub State is saved_state.Stored {
     bottles_agree =
       bottles.all_changes(before.bottles, (_, was, now) => promises.bottle_agrees(after, was, now))
     checks.guard_rule("a promised bottle stays promised until its swap ends", bottles_agree)
+    trades_agree = asks.all_changes(before.asks, (id, _, ask) => trades.ask_agrees(after, id, ask))
+    checks.guard_rule("a trade's two swaps keep in step", trades_agree)
   }
 }

@@ -9,6 +9,7 @@ import ./rows/bottles { Bottle, Place }
 import ./rows/codes { Code }
 import ./rules
 import ./state { State }
+import ./trades
 
 // What each of the two takes to the counter.
 pub data Ticket { ask_id: Text, code: Text, is_at_counter: Bool }
@@ -33,10 +34,16 @@ pub fn ticket(db: State, user: User, ask_id: Str) -> Ticket? {
 }
 
 // Either of the two can do this. The code stops working, and the bottle goes back on the shelf
-// unless its owner has been disabled.
+// unless its owner has been disabled. In a trade, that goes for both bottles.
 export mutation call_off(user: User, edit db: State, edit tx: Tx, ask_id: Text) {
   ask = access.own_swap(db, user, ask_id)
   check_stage(ask, :promised)
+  if ask.tied_to is some(other_id) and access.own_swap(db, user, other_id).stage is not :promised {
+    fail calls.invalid(
+      "One of the two bottles has been checked in, so only staff can end the trade."
+    )
+  }
+
   advance(edit db, edit tx, ask_id, ask, :called_off)
 }
 
@@ -49,6 +56,7 @@ table what_happened(stage: Stage) -> Str {
   :waiting      => "That ask hasn't been accepted."
   :retracted    => "That ask has been taken back."
   :declined     => "That ask has been declined."
+  :replaced     => "That ask has been replaced by a trade."
   :promised     => "That ask has been accepted, and the bottle is on its way to the counter."
   :called_off   => "That swap has been called off."
   :turned_away  => "That bottle was turned away at the counter."
@@ -59,13 +67,30 @@ table what_happened(stage: Stage) -> Str {
   :collected    => "That bottle has already been collected."
 }
 
-// Moves an ask to its next stage, takes its bottle along, and tells whoever needs to know.
+// Where a swap goes if it's ended now. This refuses one that isn't under way.
+pub fn stage_once_ended(ask: Ask) -> Stage {
+  if ask.stage is :promised { return :called_off }
+  check_stage(ask, :at_counter)
+  :to_give_back
+}
+
+// Moves an ask to its next stage, and tells whoever needs to know. If that ends one swap of a
+// trade, it ends the other too.
 pub fn advance(edit db: State, edit tx: Tx, id: Str, ask: Ask, stage: Stage) {
-  // A swap that has ended is over for its asker, and mustn't count against their daily limit again.
-  changed_at = if ask.stage is :to_give_back { ask.changed_at } else { tx.now }
-  moved = Ask { ..ask, stage, changed_at }
-  notices.announce(db, edit tx, id, moved)
-  db.asks.put(id, moved)
+  move(edit db, tx, id, ask, stage)
+  if stage is :called_off | :turned_away | :to_give_back
+      and trades.other_swap(db, ask) is some((other_id, other)) {
+    move(edit db, tx, other_id, other, stage_once_ended(other))
+  }
+
+  notices.announce(db, edit tx, id, Ask { ..ask, stage })
+}
+
+// Moves just this ask, and takes its bottle along.
+pub fn move(edit db: State, tx: Tx, id: Str, ask: Ask, stage: Stage) {
+  // These only tidy up after an ask, and mustn't count against its asker's daily limit again.
+  changed_at = if stage is :replaced | :returned | :cleared { ask.changed_at } else { tx.now }
+  db.asks.put(id, Ask { ..ask, stage, changed_at })
   bottle = access.any_bottle(db, ask.bottle_id)
   if bottles_new_place(id, stage, rules.is_disabled(tx.members, bottle.owner_id)) is some(place) {
     db.bottles.put(ask.bottle_id, Bottle { ..bottle, place })
@@ -79,7 +104,8 @@ fn bottles_new_place(ask_id: Str, stage: Stage, is_owner_disabled: Bool) -> Plac
     :called_off => :on_shelf
     :to_give_back => :withdrawn
     :turned_away => :removed
-    :waiting | :retracted | :declined | :at_counter | :returned | :cleared | :collected => none
+    :waiting | :retracted | :declined | :replaced => none
+    :at_counter | :returned | :cleared | :collected => none
   }
 }
 

@@ -5,15 +5,15 @@ import ../../src/counter { Stage, Swap }
 import ./swatches { BottleHeading }
 
 pub table stage_label(stage: Stage) -> Str {
-  :promised                           => "Due in"
-  :at_counter                         => "Held here"
-  :to_give_back                       => "To give back"
-  :collected                          => "Already collected"
-  :called_off                         => "Called off"
-  :turned_away                        => "Turned away"
-  :returned                           => "Returned to its owner"
-  :cleared                            => "Cleared"
-  :waiting or :retracted or :declined => "Not accepted"
+  :promised                                        => "Due in"
+  :at_counter                                      => "Held here"
+  :to_give_back                                    => "To give back"
+  :collected                                       => "Already collected"
+  :called_off                                      => "Called off"
+  :turned_away                                     => "Turned away"
+  :returned                                        => "Returned to its owner"
+  :cleared                                         => "Cleared"
+  :waiting or :retracted or :declined or :replaced => "Not accepted"
 }
 
 pub view CodeDesk() {

@@ -7,6 +7,7 @@ pub type Stage =
   | waiting
   | retracted  // It was taken back before it was answered.
   | declined
+  | replaced  // Its asker was offered the bottle and traded for it, which made a new ask.
   | promised
   | called_off   // It ended before the bottle came in, and the bottle went back on the shelf.
   | turned_away  // The bottle failed the counter's check.
@@ -18,11 +19,15 @@ pub type Stage =
 
 pub fn Stage.holds_bottle(self) -> Bool { self is :promised | :at_counter | :collected }
 
+pub fn Stage.has_fallen_through(self) -> Bool {
+  self is :called_off | :turned_away | :to_give_back | :returned | :cleared
+}
+
 // Whether the counter has the bottle in its drawer.
 pub fn Stage.is_in_drawer(self) -> Bool { self is :at_counter | :to_give_back }
 
 // After these the customer may ask again. A declined ask stays, so that nobody can pester an owner.
-pub fn Stage.is_let_go(self) -> Bool { self is :retracted | :called_off }
+pub fn Stage.is_let_go(self) -> Bool { self is :retracted | :replaced | :called_off }
 
 pub data Ask {
   bottle_id: Text,
@@ -31,6 +36,7 @@ pub data Ask {
   stage: Stage,
   changed_at: Moment,
   offered_id: Text? = none,  // A bottle of the asker's, which the owner may have in return.
+  tied_to: Text? = none,     // In a trade, the ask for the other bottle.
 }
 
 pub data AskIndexes {

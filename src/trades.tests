@@ -1,0 +1,213 @@
+import tasks
+import server/scenarios { TestClient, wait }
+import ./cast { Traders, traders }
+import ./counter
+import ./main { play }
+import ./my_asks { asked, offering, statuses }
+import ./my_bottles
+import ./shelf
+import ./swaps { askers_code, owners_code }
+
+with scenarios
+
+// Ann trades. Returns the codes of her 3N and of Bo's 2N.
+pub fn agree(people: Traders) -> (Text, Text) {
+  people.ann.send(Server.my_bottles.trade(people.bos_ask))
+  [for_3n, for_2n] = [owners_code(people.ann), owners_code(people.bo)].filter_map(it => it)
+    else panic("trading gives each bottle a code")
+  (for_3n, for_2n)
+}
+
+pub fn newest_ask(asker: TestClient) -> Text { asker.send(Server.my_asks.list())[0].id }
+
+fn on_shelf(viewer: TestClient) -> List<Text> {
+  viewer.send(Server.shelf.list()).map(it => Text(it.shade.name))
+}
+
+fn at_the_counter(staff: TestClient) -> List<Text> {
+  swaps = staff.send(Server.counter.overview()).under_way
+  swaps.map(it => "{it.owner}'s {it.shade.name} {it.stage.name}").sorted()
+}
+
+// ## Agreeing
+
+test "trading promises both bottles, each with a code that only the two of them see" {
+  play(() => {
+    people = traders()
+    Traders { sam, ann, bo, cy, anns_3n, bos_2n, .. } = people
+    _ = (asked(cy, anns_3n), asked(cy, bos_2n))
+    (for_3n, for_2n) = agree(people)
+    expect for_3n != for_2n and askers_code(bo) == for_3n and askers_code(ann) == for_2n
+    expect on_shelf(cy).is_empty()
+    expect at_the_counter(sam) == ["ann's 3N promised", "bo's 2N promised"]
+    expect cy.send(Server.my_asks.list()).map(it => (it.status, it.ticket))
+      == [(:in_line, none), (:in_line, none)]
+  })
+}
+
+test "only the owner trades, and only on an ask that offers a bottle" {
+  play(() => {
+    Traders { sam, ann, bo, cy, anns_3n, bos_ask, .. } = traders()
+    for other in [sam, bo, copy cy] {
+      expect other.send(Server.my_bottles.trade(bos_ask)) fails e and e.kind is :not_found
+    }
+
+    expect ann.send(Server.my_bottles.trade(asked(cy, anns_3n))) fails e
+      and e.message == "That ask doesn't offer a bottle."
+    expect on_shelf(cy).size == 2
+  })
+}
+
+test "a trade is refused while the offered bottle is off the shelf, and the owner can just give" {
+  play(() => {
+    people = traders()
+    Traders { sam, ann, bo, cy, bos_2n, bos_ask, .. } = people
+    cys_ask = asked(cy, bos_2n)
+    bo.send(Server.my_bottles.accept(cys_ask))
+    expect agree(people) fails e
+      and e.message == "The bottle that they offered is no longer on the shelf."
+    expect on_shelf(cy) == ["3N"] and statuses(bo) == [:waiting] and statuses(ann).is_empty()
+
+    cy.send(Server.swaps.call_off(cys_ask))
+    if each(true, false) {
+      expect agree(people) succeeds
+      return
+    }
+
+    ann.send(Server.my_bottles.accept(bos_ask))
+    code = askers_code(bo) else "none"
+    sam.send(Server.counter.check_in(code))
+    sam.send(Server.counter.hand_over(code))
+    expect on_shelf(cy) == ["2N"] and statuses(bo) == [:collected] and statuses(ann).is_empty()
+  })
+}
+
+test "a trade is refused once the owner's own bottle has left the shelf" {
+  play(() => {
+    people = traders()
+    people.ann.send(Server.my_bottles.accept(asked(people.cy, people.anns_3n)))
+    expect agree(people) fails e
+      and e.message == "That bottle has already been promised to someone."
+    expect on_shelf(people.cy) == ["2N"] and statuses(people.ann).is_empty()
+  })
+}
+
+test "an offered bottle is traded as it's given to someone else, and only one of those works" {
+  set_time_limit(2m)
+  play(() => {
+    Traders { ann, bo, cy, bos_2n, bos_ask, .. } = traders()
+    requests = [
+      ann.new_call(Server.my_bottles.trade(bos_ask)),
+      bo.new_call(Server.my_bottles.accept(asked(cy, bos_2n))),
+    ]
+
+    simulate(only: [], () => {
+      outcomes = tasks.map_index(2, i => requests[i].send().status())
+      if outcomes == [200, 400] {
+        expect statuses(cy) == [:in_line]
+          and statuses(bo) == [:promised]
+          and on_shelf(cy).is_empty()
+      } else {
+        expect outcomes == [400, 200] and statuses(cy) == [:promised]
+        expect on_shelf(cy) == ["3N"] and statuses(bo) == [:waiting] and statuses(ann).is_empty()
+      }
+    })
+  })
+}
+
+test "two people each trade on the other's offer at once, and one trade is made" {
+  set_time_limit(2m)
+  play(() => {
+    Traders { sam, ann, bo, anns_3n, bos_2n, bos_ask, .. } = traders()
+    requests = [
+      ann.new_call(Server.my_bottles.trade(bos_ask)),
+      bo.new_call(Server.my_bottles.trade(offering(ann, bos_2n, anns_3n))),
+    ]
+
+    simulate(only: [], () => {
+      expect tasks.map_index(2, i => requests[i].send().status()).sorted() == [200, 400]
+      expect at_the_counter(sam) == ["ann's 3N promised", "bo's 2N promised"]
+      expect statuses(ann) == [:promised] and statuses(bo) == [:promised]
+    })
+  })
+}
+
+test "the owner's side replaces their waiting or declined ask, which doesn't come back" {
+  play(() => {
+    people = traders()
+    Traders { ann, bo, anns_3n, bos_2n, bos_ask, .. } = people
+    anns_ask = offering(ann, bos_2n, anns_3n)
+    if each(true, false) { bo.send(Server.my_bottles.decline(anns_ask)) }
+    _ = agree(people)
+    expect ann.send(Server.my_asks.list()).map(it => (it.status, it.offer)) == [(:promised, none)]
+
+    bo.send(Server.swaps.call_off(bos_ask))
+    expect statuses(ann) == [:called_off] and bo.send(Server.my_bottles.list())[0].asks.is_empty()
+    expect bo.send(Server.my_bottles.trade(anns_ask)) fails e
+      and e.message == "That ask has been replaced by a trade."
+    expect asked(ann, bos_2n) succeeds
+  })
+}
+
+test "the owner's side counts toward their daily asks" {
+  set_time_limit(2m)
+  play(() => {
+    people = traders()
+    Traders { ann, bo, cy, anns_3n, bos_2n, bos_ask, .. } = people
+    for _ in 0..99 { ann.send(Server.my_asks.retract(asked(ann, bos_2n))) }
+    _ = agree(people)
+    bo.send(Server.swaps.call_off(bos_ask))
+    trading = Server.my_bottles.trade(offering(bo, anns_3n, bos_2n))
+    expect ann.send(trading) fails e and e.message.contains("100 asks in a day")
+    expect on_shelf(cy).size == 2 and statuses(bo) == [:waiting, :called_off]
+    wait(24h)
+    expect ann.send(trading) succeeds
+  })
+}
+
+test "a trade is saved whole and once through a crash" {
+  set_time_limit(2m)
+  play(() => {
+    Traders { sam, ann, bos_ask, .. } = traders()
+    same_call = ann.with_header("idempotency-key", "trade")
+    _ = simulate(() => same_call.post_call(Server.my_bottles.trade(bos_ask)))
+    expect at_the_counter(sam).size is 0 | 2
+    same_call.send(Server.my_bottles.trade(bos_ask))
+    expect at_the_counter(sam) == ["ann's 3N promised", "bo's 2N promised"]
+    expect statuses(ann) == [:promised]
+  })
+}
+
+// ## Calling off
+
+test "either person calls off both swaps, by either one" {
+  play(() => {
+    people = traders()
+    Traders { sam, ann, bo, cy, bos_ask, .. } = people
+    (for_3n, for_2n) = agree(people)
+    calling_off = Server.swaps.call_off(each(copy bos_ask, newest_ask(ann)))
+    expect cy.send(calling_off) fails e and e.kind is :not_found
+    each(copy ann, copy bo).send(calling_off)
+    expect on_shelf(cy).sorted() == ["2N", "3N"]
+      and statuses(ann) + statuses(bo) == [:called_off, :called_off]
+    for code in [for_3n, for_2n] {
+      expect sam.send(Server.counter.check_in(code)) fails e
+        and e.message == "That swap has been called off."
+    }
+  })
+}
+
+test "once one bottle is checked in, neither person can call off either swap" {
+  play(() => {
+    people = traders()
+    Traders { sam, ann, bo, bos_ask, .. } = people
+    sam.send(Server.counter.check_in(agree(people).0))
+    for customer in [copy ann, bo] {
+      expect customer.send(Server.swaps.call_off(bos_ask)) fails e
+        and e.message == "That bottle is already at the counter."
+      expect customer.send(Server.swaps.call_off(newest_ask(ann))) fails e
+        and e.message
+          == "One of the two bottles has been checked in, so only staff can end the trade."
+    }
+  })
+}
