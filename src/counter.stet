@@ -8,6 +8,7 @@ import ./catalog { ShadeLabel }
 import ./rows/asks { Ask }
 import ./state { State }
 import ./swaps
+import ./trades
 
 pub type Stage = asks.Stage
 
@@ -18,7 +19,10 @@ pub data Swap {
   asker: Text,
   stage: Stage,
   since: Moment,
+  traded_for: OtherBottle?,
 }
+
+pub data OtherBottle { shade: ShadeLabel, stage: Stage }
 
 // `under_way` includes the bottles to give back, and has the one that has waited longest first.
 pub data Overview { under_way: List<Swap>, on_shelf: Int, collected: Int }
@@ -105,12 +109,17 @@ export mutation end(_: Staff, edit db: State, edit tx: Tx, seen: Seen<Swap>) {
   }
 
   (id, ask) = (seen.value.id, saved_swap(db, seen.value.id))
+  if trades.other_stage(db, ask) == some(:collected) {
+    fail calls.invalid("The other bottle has been collected, so this trade can't be ended.")
+  }
+
   ended = swaps.stage_once_ended(ask)
   seen.check_unchanged(shown(db, id, ask))
   swaps.advance(edit db, edit tx, id, ask, ended)
 }
 
-// Stops holding a bottle that its owner never came back for, and so needs no code.
+// Stops holding a bottle that its owner never came back for, or the second bottle of a trade that
+// its collector never came for. So it needs no code.
 export mutation clear(_: Staff, edit db: State, edit tx: Tx, seen: Seen<Swap>) {
   claim if succeeds {
     (old db).asks.row(seen.value.id)?.stage == some(:to_give_back)
@@ -119,9 +128,10 @@ export mutation clear(_: Staff, edit db: State, edit tx: Tx, seen: Seen<Swap>) {
   }
 
   (id, ask) = (seen.value.id, saved_swap(db, seen.value.id))
-  swaps.check_stage(ask, :to_give_back)
+  is_left_behind = trades.other_stage(db, ask) == some(:collected)
+  swaps.check_stage(ask, if is_left_behind { :at_counter } else { :to_give_back })
   seen.check_unchanged(shown(db, id, ask))
-  swaps.advance(edit db, edit tx, id, ask, :cleared)
+  swaps.advance(edit db, edit tx, id, ask, if is_left_behind { :unclaimed } else { :cleared })
 }
 
 fn saved_swap(db: State, id: Str) -> Ask {
@@ -132,6 +142,10 @@ fn step(edit db: State, edit tx: Tx, staff: Staff, code: Str, from: Stage, to: S
   (id, ask) =
     access.swap_with_code(db, staff, code) else fail calls.not_found("No swap has that code.")
   swaps.check_stage(ask, from)
+  if to is :collected and trades.other_stage(db, ask) == some(:promised) {
+    fail calls.invalid("This is a trade, and its other bottle hasn't been checked in yet.")
+  }
+
   swaps.advance(edit db, edit tx, id, ask, to)
 }
 
@@ -144,7 +158,14 @@ fn shown(db: State, id: Str, ask: Ask) -> Swap {
     asker: account.name_of(db, ask.asker_id),
     stage: ask.stage,
     since: ask.changed_at,
+    traded_for: other_bottle(db, ask),
   }
+}
+
+fn other_bottle(db: State, ask: Ask) -> OtherBottle? {
+  (_, other) = try trades.other_swap(db, ask)
+  shade_id = access.any_bottle(db, other.bottle_id).shade_id
+  OtherBottle { shade: catalog.label(db, shade_id), stage: other.stage }
 }
 
 // ## For proofs

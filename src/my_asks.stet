@@ -20,6 +20,7 @@ pub type AskStatus =
   | at_counter
   | returned
   | collected
+  | unclaimed
 
 pub data OwnAsk {
   key id: Text,
@@ -76,6 +77,7 @@ fn status_of(db: State, saved: Ask, bottle: Bottle) -> AskStatus? {
     :at_counter => :at_counter
     :to_give_back | :returned | :cleared => :returned
     :collected => :collected
+    :unclaimed => :unclaimed
   }
 }
 

@@ -81,6 +81,7 @@ fn status_of(bottle: Bottle, stages: [Stage]) -> BottleStatus {
   match bottle.place {
     :on_shelf => :on_shelf
     :promised_to(_) if stages.has(:collected) => :collected
+    :promised_to(_) if stages.has(:unclaimed) => :cleared
     :promised_to(_) if stages.has(:at_counter) => :at_counter
     :promised_to(_) => :promised
     :withdrawn if stages.has(:to_give_back) => :to_take_back

@@ -33,8 +33,8 @@ pub proof fn one_person_per_bottle(db: State, first_id: Text, second_id: Text) {
   claim if db.asks.row(first_id) is some(first)
       and db.asks.row(second_id) is some(second)
       and first.bottle_id == second.bottle_id
-      and first.stage is :promised | :at_counter | :collected
-      and second.stage is :promised | :at_counter | :collected {
+      and first.stage is :promised | :at_counter | :collected | :unclaimed
+      and second.stage is :promised | :at_counter | :collected | :unclaimed {
     first_id == second_id
   }
 }

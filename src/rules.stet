@@ -130,17 +130,18 @@ pub fn asks_are_within_limit(db: State, asker_id: Str, now: Moment) -> Bool {
   newest.values().count(ask => now - ask.changed_at < 24h) <= max_in_a_day
 }
 
+// `trades.go_together` narrows these for a trade, and keeps `unclaimed` for trades alone.
 table may_move(from: Stage, to: Stage, is_asker: Bool, is_owner: Bool, is_staff: Bool) -> Bool {
-  :waiting              | :retracted                  | true             | _    | _    => true
-  :waiting              | :retracted                  | _                | _    | true => true  // when they disable the asker
-  :waiting              | :declined or :promised      | _                | true | _    => true
-  :waiting or :declined | :replaced                   | true             | _    | _    => true
-  :promised             | :called_off                 | true             | _    | _    => true
-  :promised             | :called_off                 | _                | true | _    => true
-  :promised             | :called_off or :turned_away or :at_counter | _ | _    | true => true
-  :at_counter           | :to_give_back or :collected | _                | _    | true => true
-  :to_give_back         | :returned or :cleared       | _                | _    | true => true
-  _                     | _                           | _                | _    | _    => false
+  :waiting              | :retracted                                | true | _    | _    => true
+  :waiting              | :retracted                                | _    | _    | true => true  // when they disable the asker
+  :waiting              | :declined or :promised                    | _    | true | _    => true
+  :waiting or :declined | :replaced                                 | true | _    | _    => true
+  :promised             | :called_off                               | true | _    | _    => true
+  :promised             | :called_off                               | _    | true | _    => true
+  :promised             | :called_off or :turned_away or :at_counter | _   | _    | true => true
+  :at_counter           | :to_give_back or :collected or :unclaimed | _    | _    | true => true
+  :to_give_back         | :returned or :cleared                     | _    | _    | true => true
+  _                     | _                                         | _    | _    | _    => false
 }
 
 // The harms that no new row of that table may allow.
@@ -154,19 +155,23 @@ pub proof fn no_move_does_harm(
   require may_move(from, to, is_asker, is_owner, is_staff)
 
   // A bottle that has left the counter can't be given out again, whoever tries.
-  claim from is not :collected | :returned | :cleared
+  claim from is not :collected | :returned | :cleared | :unclaimed
 
   // Nobody gives away someone else's bottle, or promises one to someone who has stopped asking.
   claim if to is :promised { is_owner and from is :waiting }
 
   // Customers can't say that the counter has a bottle, and it can't give out one that it hasn't.
-  claim if to is :at_counter | :turned_away | :to_give_back | :returned | :cleared | :collected {
+  claim if to is :at_counter | :turned_away | :to_give_back | :returned | :cleared | :collected
+      | :unclaimed {
     is_staff
   }
 
-  claim if to is :collected { from is :at_counter }
+  claim if to is :collected | :unclaimed { from is :at_counter }
 
   // Ending a swap doesn't take its bottle out of the drawer. `counter.overview` lists what's there.
-  claim if to is :at_counter or (from is :at_counter and to is not :collected) { to.is_in_drawer() }
+  claim if to is :at_counter or (from is :at_counter and to is not :collected | :unclaimed) {
+    to.is_in_drawer()
+  }
+
   claim (from is :to_give_back) == (to is :returned | :cleared)
 }

@@ -53,18 +53,18 @@ pub fn check_stage(ask: Ask, expected: Stage) {
 }
 
 table what_happened(stage: Stage) -> Str {
-  :waiting      => "That ask hasn't been accepted."
-  :retracted    => "That ask has been taken back."
-  :declined     => "That ask has been declined."
-  :replaced     => "That ask has been replaced by a trade."
-  :promised     => "That ask has been accepted, and the bottle is on its way to the counter."
-  :called_off   => "That swap has been called off."
-  :turned_away  => "That bottle was turned away at the counter."
-  :at_counter   => "That bottle is already at the counter."
-  :to_give_back => "That bottle wasn't collected, and is going back to its owner."
-  :returned     => "That bottle wasn't collected, and has gone back to its owner."
-  :cleared      => "That bottle wasn't collected, and the counter no longer holds it."
-  :collected    => "That bottle has already been collected."
+  :waiting               => "That ask hasn't been accepted."
+  :retracted             => "That ask has been taken back."
+  :declined              => "That ask has been declined."
+  :replaced              => "That ask has been replaced by a trade."
+  :promised              => "That ask has been accepted, and the bottle is on its way to the counter."
+  :called_off            => "That swap has been called off."
+  :turned_away           => "That bottle was turned away at the counter."
+  :at_counter            => "That bottle is already at the counter."
+  :to_give_back          => "That bottle wasn't collected, and is going back to its owner."
+  :returned              => "That bottle wasn't collected, and has gone back to its owner."
+  :cleared or :unclaimed => "That bottle wasn't collected, and the counter no longer holds it."
+  :collected             => "That bottle has already been collected."
 }
 
 // Where a swap goes if it's ended now. This refuses one that isn't under way.
@@ -89,7 +89,12 @@ pub fn advance(edit db: State, edit tx: Tx, id: Str, ask: Ask, stage: Stage) {
 // Moves just this ask, and takes its bottle along.
 pub fn move(edit db: State, tx: Tx, id: Str, ask: Ask, stage: Stage) {
   // These only tidy up after an ask, and mustn't count against its asker's daily limit again.
-  changed_at = if stage is :replaced | :returned | :cleared { ask.changed_at } else { tx.now }
+  changed_at = if stage is :replaced | :returned | :cleared | :unclaimed {
+    ask.changed_at
+  } else {
+    tx.now
+  }
+
   db.asks.put(id, Ask { ..ask, stage, changed_at })
   bottle = access.any_bottle(db, ask.bottle_id)
   if bottles_new_place(id, stage, rules.is_disabled(tx.members, bottle.owner_id)) is some(place) {
@@ -105,7 +110,7 @@ fn bottles_new_place(ask_id: Str, stage: Stage, is_owner_disabled: Bool) -> Plac
     :to_give_back => :withdrawn
     :turned_away => :removed
     :waiting | :retracted | :declined | :replaced => none
-    :at_counter | :returned | :cleared | :collected => none
+    :at_counter | :returned | :cleared | :collected | :unclaimed => none
   }
 }
 

@@ -1,10 +1,12 @@
 import tasks
-import server/scenarios { TestClient, wait }
+import server/scenarios { TestClient, kill, start, wait }
 import ./cast { Traders, traders }
-import ./counter
+import ./counter { as_seen, bottle_status }
 import ./main { play }
 import ./my_asks { asked, offering, statuses }
 import ./my_bottles
+import ./my_shades { tick }
+import ./people { id_of }
 import ./shelf
 import ./swaps { askers_code, owners_code }
 
@@ -209,5 +211,170 @@ test "once one bottle is checked in, neither person can call off either swap" {
         and e.message
           == "One of the two bottles has been checked in, so only staff can end the trade."
     }
+  })
+}
+
+// ## At the counter
+
+// Ann trades, and Sam checks both bottles in. Returns the codes, as `agree` does.
+pub fn bring_both(people: Traders) -> (Text, Text) {
+  codes = agree(people)
+  for code in [copy codes.0, copy codes.1] { people.sam.send(Server.counter.check_in(code)) }
+  codes
+}
+
+test "neither bottle is handed over until both are in, whichever comes first" {
+  play(() => {
+    people = traders()
+    Traders { sam, ann, bo, .. } = people
+    (for_3n, for_2n) = agree(people)
+    (first, second) = each((copy for_3n, copy for_2n), (copy for_2n, copy for_3n))
+    sam.send(Server.counter.check_in(first))
+    if each(false, true) {
+      kill()
+      start([])
+    }
+
+    expect sam.send(Server.counter.hand_over(first)) fails e
+      and e.message == "This is a trade, and its other bottle hasn't been checked in yet."
+    expect sam.send(Server.counter.hand_over(second)) fails e and e.message.contains("on its way")
+
+    sam.send(Server.counter.check_in(second))
+    for code in [for_2n, for_3n] { sam.send(Server.counter.hand_over(code)) }
+    expect at_the_counter(sam).is_empty() and sam.send(Server.counter.overview()).collected == 2
+    expect statuses(ann) == [:collected] and statuses(bo) == [:collected]
+  })
+}
+
+test "when one bottle is turned away, the other is given back or goes back on the shelf" {
+  play(() => {
+    people = traders()
+    Traders { sam, ann, bo, cy, n2, .. } = people
+    ((for_3n, for_2n), is_3n_in) = (agree(people), each(true, false))
+    if is_3n_in { sam.send(Server.counter.check_in(for_3n)) }
+    expect tick(bo, [n2]) fails e and e.message.contains("as a wrong one")
+
+    sam.send(Server.counter.turn_away(for_2n))
+    expect bottle_status(bo) is :turned_away and statuses(ann) == [:turned_away]
+    if is_3n_in {
+      expect at_the_counter(sam) == ["ann's 3N to_give_back"] and on_shelf(cy).is_empty()
+    } else {
+      expect at_the_counter(sam).is_empty() and on_shelf(cy) == ["3N"]
+    }
+  })
+}
+
+test "ending either swap ends both, and a disabled owner's bottle isn't put back" {
+  set_time_limit(2m)
+  play(() => {
+    people = traders()
+    Traders { sam, cy, .. } = people
+    ((for_3n, for_2n), is_bo_disabled) = (agree(people), each(false, true))
+    sam.send(Server.counter.check_in(for_3n))
+    sam.send(Server.people.set_disabled(id_of(sam, "bo"), is_bo_disabled))
+    sam.send(Server.counter.end(as_seen(sam, each(for_3n, for_2n))))
+    expect at_the_counter(sam) == ["ann's 3N to_give_back"]
+    expect on_shelf(cy) == if is_bo_disabled { [] } else { ["2N"] }
+  })
+}
+
+test "staff can't end a trade from a screen that hasn't seen its other bottle come in" {
+  play(() => {
+    people = traders()
+    (for_3n, for_2n) = agree(people)
+    ending = Server.counter.end(as_seen(people.sam, for_2n))
+    people.sam.send(Server.counter.check_in(for_3n))
+    expect people.sam.send(ending) fails e and e.code == "changed_elsewhere"
+  })
+}
+
+test "if a trade is ended with both bottles in, each goes back to its own owner" {
+  play(() => {
+    people = traders()
+    Traders { sam, ann, bo, .. } = people
+    (for_3n, for_2n) = bring_both(people)
+    sam.send(Server.counter.end(as_seen(sam, each(copy for_3n, copy for_2n))))
+    expect at_the_counter(sam) == ["ann's 3N to_give_back", "bo's 2N to_give_back"]
+    expect owners_code(ann) == for_3n and owners_code(bo) == for_2n
+    for (customer, others_code) in [(ann, copy for_2n), (bo, copy for_3n)] {
+      expect not customer.post_call(Server.my_asks.list()).contains(others_code)
+      expect not customer.post_call(Server.my_bottles.list()).contains(others_code)
+      expect sam.send(Server.counter.hand_over(others_code)) fails e
+        and e.message.contains("is going back to its owner")
+    }
+
+    sam.send(Server.counter.give_back(for_3n))
+    expect at_the_counter(sam) == ["bo's 2N to_give_back"]
+    sam.send(Server.counter.clear(as_seen(sam, for_2n)))
+    expect at_the_counter(sam).is_empty()
+  })
+}
+
+test "once one bottle is collected, the other is held until it's collected or cleared" {
+  play(() => {
+    people = traders()
+    Traders { sam, ann, bo, cy, .. } = people
+    (for_3n, for_2n) = bring_both(people)
+    for code in [copy for_3n, copy for_2n] {
+      expect sam.send(Server.counter.clear(as_seen(sam, code))) fails e
+        and e.message == "That bottle is already at the counter."
+    }
+
+    sam.send(Server.counter.hand_over(for_2n))
+    expect sam.send(Server.counter.end(as_seen(sam, for_3n))) fails e
+      and e.message == "The other bottle has been collected, so this trade can't be ended."
+    expect sam.send(Server.counter.give_back(for_3n)) fails e
+      and e.message == "That bottle is already at the counter."
+    expect at_the_counter(sam) == ["ann's 3N at_counter"] and askers_code(bo) == for_3n
+
+    sam.send(Server.counter.clear(as_seen(sam, for_3n)))
+    expect at_the_counter(sam).is_empty() and sam.send(Server.counter.overview()).collected == 1
+    for call in [Server.counter.hand_over(for_3n), Server.counter.give_back(for_3n)] {
+      expect sam.send(call) fails e
+        and e.message == "That bottle wasn't collected, and the counter no longer holds it."
+    }
+
+    expect bottle_status(ann) is :cleared
+      and statuses(bo) == [:unclaimed]
+      and on_shelf(cy).is_empty()
+    expect owners_code(ann) is none and askers_code(bo) is none
+  })
+}
+
+test "one till hands a bottle over as another ends the trade, and only one succeeds" {
+  set_time_limit(2m)
+  play(() => {
+    people = traders()
+    (sam, (for_3n, for_2n)) = (copy people.sam, bring_both(people))
+    requests = [
+      sam.new_call(Server.counter.hand_over(for_2n)),
+      sam.new_call(Server.counter.end(as_seen(sam, for_3n))),
+    ]
+
+    simulate(only: [], () => {
+      outcomes = tasks.map_index(2, i => requests[i].send().status())
+      left = at_the_counter(sam)
+      expect (outcomes == [200, 400] and left == ["ann's 3N at_counter"])
+        or (outcomes == [400, 200] and left == ["ann's 3N to_give_back", "bo's 2N to_give_back"])
+    })
+  })
+}
+
+test "one swap is called off as the other is checked in, and only one of those works" {
+  set_time_limit(2m)
+  play(() => {
+    people = traders()
+    Traders { sam, bo, cy, bos_ask, .. } = people
+    requests = [
+      sam.new_call(Server.counter.check_in(agree(people).1)),
+      bo.new_call(Server.swaps.call_off(bos_ask)),
+    ]
+
+    simulate(only: [], () => {
+      outcomes = tasks.map_index(2, i => requests[i].send().status())
+      left = at_the_counter(sam)
+      expect (outcomes == [200, 400] and left == ["ann's 3N promised", "bo's 2N at_counter"])
+        or (outcomes == [400, 200] and left.is_empty() and on_shelf(cy).size == 2)
+    })
   })
 }

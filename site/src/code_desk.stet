@@ -12,7 +12,7 @@ pub table stage_label(stage: Stage) -> Str {
   :called_off                                      => "Called off"
   :turned_away                                     => "Turned away"
   :returned                                        => "Returned to its owner"
-  :cleared                                         => "Cleared"
+  :cleared or :unclaimed                           => "Cleared"
   :waiting or :retracted or :declined or :replaced => "Not accepted"
 }
 

@@ -81,6 +81,7 @@ table outcome(status: AskStatus) -> Str {
   :at_counter  => "Ready to collect"
   :returned    => "Not collected in time"
   :collected   => "Collected"
+  :unclaimed   => "Not collected. The counter no longer holds it."
 }
 
 // Where an ask stands, and what its asker can do about it.

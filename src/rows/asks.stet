@@ -16,8 +16,12 @@ pub type Stage =
   | returned      // It was never collected, and its owner has it back.
   | cleared       // Its owner never came for it either, so staff stopped holding it.
   | collected
+  // In a trade, only the other bottle was collected, and staff stopped holding this one.
+  | unclaimed
 
-pub fn Stage.holds_bottle(self) -> Bool { self is :promised | :at_counter | :collected }
+pub fn Stage.holds_bottle(self) -> Bool {
+  self is :promised | :at_counter | :collected | :unclaimed
+}
 
 pub fn Stage.has_fallen_through(self) -> Bool {
   self is :called_off | :turned_away | :to_give_back | :returned | :cleared

@@ -6,7 +6,7 @@ pub type Note = Text where it.char_count() <= 200, "Keep it to 200 characters."
 
 pub type Place =
   | on_shelf
-  | promised_to(ask_id: Text)  // It stays so at the counter, and once it's collected.
+  | promised_to(ask_id: Text)  // It stays so at the counter, and once it's collected or unclaimed.
   | withdrawn                  // Its owner took it back, or it wasn't collected.
   | removed                    // Staff took it down.
 
