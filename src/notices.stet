@@ -9,12 +9,14 @@ import ./catalog
 import ./mail_settings { Mailer }
 import ./rows/asks { Ask, Stage }
 import ./state { State, database }
+import ./trades
 
 // The address is looked up when the mail is sent. `news` is none in one that an earlier release
 // queued.
 data Notice { user_id: Text, is_owner: Bool, subject: Text, bottle: Text, news: News? }
 
-data News { ask_id: Text, stage: Stage }
+// `other_stage` is that of the other swap, in a trade.
+data News { ask_id: Text, stage: Stage, other_stage: Stage? = none }
 
 Notice is Json { is_saved = true }
 
@@ -36,18 +38,43 @@ table subject_for(stage: Stage, is_owner: Bool) -> Str? {
   _             | _     => none
 }
 
+// Each person is the owner in one of a trade's swaps and the asker in the other, and hears about
+// just one of the two.
+table trade_subject_for(stage: Stage, other_stage: Stage, is_owner: Bool) -> Str? {
+  :promised                   | :promised   | true  => "Your trade is agreed, so please bring your bottle to the counter"
+  :promised                   | :at_counter | true  => "Your trade is waiting for your bottle"
+  :at_counter                 | :at_counter | false => "Your bottle is ready to collect"
+  :called_off or :turned_away | _           | true  => "Your trade has fallen through"
+  :to_give_back               | _           | true  => "Your trade has fallen through, so please come and take your bottle back"
+  _                           | _           | _     => none
+}
+
 // Queues mail about the stage that an ask has reached, except to the person who took it there.
 pub fn announce(db: State, edit tx: Tx, ask_id: Str, ask: Ask) {
+  (other_id, other) = trades.other_swap(db, ask) else return queue(db, edit tx, ask_id, ask, none)
+
+  // A bottle that leaves the counter changes nothing for the other, so there's no news of that one.
+  if ask.stage is :collected | :unclaimed | :returned | :cleared { return }
+  queue(db, edit tx, ask_id, ask, other.stage)
+  queue(db, edit tx, other_id, other, ask.stage)
+}
+
+fn queue(db: State, edit tx: Tx, ask_id: Str, ask: Ask, other_stage: Stage?) {
   bottle = access.any_bottle(db, ask.bottle_id)
   shade = catalog.label(db, bottle.shade_id)
   for (user_id, is_owner) in [(bottle.owner_id, true), (ask.asker_id, false)] {
-    if user_id != tx.user_id and subject_for(ask.stage, is_owner) is some(subject) {
+    news = match other_stage {
+      some(other) => trade_subject_for(ask.stage, other, is_owner)
+      none => subject_for(ask.stage, is_owner)
+    }
+
+    if user_id != tx.user_id and news is some(subject) {
       Notices {}.add(edit tx, user_id, Notice {
         user_id,
         is_owner,
         subject,
         bottle: "{shade.product} {shade.name}",
-        news: News { ask_id, stage: ask.stage },
+        news: News { ask_id, stage: ask.stage, other_stage },
       })
     }
   }
@@ -75,7 +102,10 @@ fn is_overtaken(db: State, notice: Notice) -> Bool {
   ask = db.asks.get(news.ask_id) else panic("an ask is never deleted")
   match news.stage {
     :waiting => false  // They may have asked again, which sends no second mail.
-    :called_off => has_later_swap(db, notice, ask.bottle_id)
+    :promised => ask.stage is not :promised or trades.other_stage(db, ask) != news.other_stage
+    :called_off | :turned_away => has_later_swap(db, ask, notice.user_id, notice.is_owner)
+      or (trades.other_swap(db, ask) is some((_, other))
+        and has_later_swap(db, other, notice.user_id, false))
     // The asker's news stays true whatever becomes of the bottle. An earlier release queued both
     // people's as `returned`.
     :to_give_back | :returned => notice.is_owner and ask.stage is not :to_give_back
@@ -83,10 +113,10 @@ fn is_overtaken(db: State, notice: Notice) -> Bool {
   }
 }
 
-// Whether the reader has another swap of this bottle that hasn't been called off.
-fn has_later_swap(db: State, notice: Notice, bottle_id: Str) -> Bool {
-  db.asks.all_with_key(it => it.standing_for, bottle_id).values().any(other => {
-    other.stage is not :waiting | :declined
-      and (notice.is_owner or other.asker_id == notice.user_id)
+// Whether this swap was called off, and the reader has another of its bottle that hasn't been.
+fn has_later_swap(db: State, ask: Ask, reader_id: Str, is_owner: Bool) -> Bool {
+  if ask.stage is not :called_off { return false }
+  db.asks.all_with_key(it => it.standing_for, ask.bottle_id).values().any(other => {
+    other.stage is not :waiting | :declined and (is_owner or other.asker_id == reader_id)
   })
 }

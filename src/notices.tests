@@ -1,11 +1,13 @@
 import calls { Seen }
 import server/scenarios { TestClient, Checkpoint, checkpoint, last_as_reply, set_peer, wait }
 import ./account { joined, signed_in }
+import ./cast { Traders, traders }
 import ./counter { as_seen, bottle_status, promise_to_bo }
 import ./main { play }
 import ./my_asks { AskStatus, asked, statuses }
-import ./people { Ending, end_swap }
+import ./people { Ending, end_swap, id_of }
 import ./swaps { Rivals, rivals }
+import ./trades { agree, bring_both }
 import ./my_bottles
 
 with scenarios
@@ -264,5 +266,163 @@ test "whatever happens during an outage, the mail that follows agrees with the s
       :to_take_back => expect subjects == ["Your bottle wasn't collected, so please take it back"]
       else => expect subjects.is_empty()
     }
+  })
+}
+
+// ## Trades
+
+fn about(subject: Str, shade: Str, screen: Str = "my-bottles") -> Text {
+  "{subject}: Nuvo Skin {shade}.\n\nhttps://app.example/{screen}\n"
+}
+
+const agreed = "Your trade is agreed, so please bring your bottle to the counter"
+const awaited = "Your trade is waiting for your bottle"
+const fell_through = "Your trade has fallen through"
+const come_back = "Your trade has fallen through, so please come and take your bottle back"
+
+fn ready_with(shade: Str) -> Text { about("Your bottle is ready to collect", shade, "my-asks") }
+
+// The mail that a step sends to Ann, and to Bo.
+fn mail_from(step: fn()) -> (List<Text>, List<Text>) {
+  since = from_now()
+  step()
+  (mail_to("ann", since), mail_to("bo", since))
+}
+
+test "a trade mails whoever has to bring a bottle, and then both when theirs are ready" {
+  play(() => {
+    people = traders()
+    since = from_now()
+    (sam, (for_3n, for_2n)) = (copy people.sam, agree(people))
+    expect mail_to("ann", since).is_empty() and mail_to("bo", since) == [about(agreed, "2N")]
+
+    is_3n_first = each(true, false)
+    (first, second) = if is_3n_first { (for_3n, for_2n) } else { (for_2n, for_3n) }
+    expect mail_from(() => sam.send(Server.counter.check_in(first)))
+      == if is_3n_first { ([], [about(awaited, "2N")]) } else { ([about(awaited, "3N")], []) }
+    expect mail_from(() => sam.send(Server.counter.check_in(second)))
+      == ([ready_with("2N")], [ready_with("3N")])
+    expect mail_from(() => {
+      sam.send(Server.counter.hand_over(first))
+      sam.send(each(Server.counter.hand_over(second), Server.counter.clear(as_seen(sam, second))))
+    }) == ([], [])
+  })
+}
+
+test "when one person calls a trade off, the other gets one mail" {
+  play(() => {
+    people = traders()
+    _ = agree(people)
+    expect mail_from(() => people.bo.send(Server.swaps.call_off(people.bos_ask)))
+      == ([about(fell_through, "3N")], [])
+  })
+}
+
+test "when a trade falls through at the counter, each gets one mail, and comes if their bottle is in" {
+  set_time_limit(3m)
+  play(() => {
+    people = traders()
+    (sam, (for_3n, for_2n)) = (copy people.sam, agree(people))
+    (is_3n_in, is_2n_in) = (each(true, false), each(true, false))
+    if is_3n_in { sam.send(Server.counter.check_in(for_3n)) }
+    if is_2n_in { sam.send(Server.counter.check_in(for_2n)) }
+    is_turned_away = not is_2n_in and each(true, false)
+    ending = if is_turned_away {
+      Server.counter.turn_away(for_2n)
+    } else {
+      Server.counter.end(as_seen(sam, for_2n))
+    }
+
+    expect mail_from(() => sam.send(ending))
+      == (
+        [about(if is_3n_in { come_back } else { fell_through }, "3N")],
+        [about(if is_2n_in { come_back } else { fell_through }, "2N")],
+      )
+
+    if is_3n_in {
+      expect mail_from(() => sam.send(Server.counter.give_back(for_3n))) == ([], [])
+    }
+  })
+}
+
+test "staff aren't mailed about what they do to their own trade" {
+  play(() => {
+    people = traders()
+    admin = signed_in("admin")
+    admin.send(Server.people.set_role(id_of(admin, "bo"), :staff))
+    (bo, (for_3n, for_2n)) = (signed_in("bo"), agree(people))
+    expect mail_from(() => bo.send(Server.counter.check_in(for_3n))) == ([], [])
+    expect mail_from(() => bo.send(Server.counter.check_in(for_2n))) == ([ready_with("2N")], [])
+    expect mail_from(() => bo.send(Server.counter.end(as_seen(bo, for_3n))))
+      == ([about(come_back, "3N")], [])
+  })
+}
+
+// The mail that Ann and Bo get once an outage is over, if these steps are taken during it.
+fn mail_held_up(steps: fn()) -> (List<Text>, List<Text>) {
+  wait(30s)
+  set_peer("smtp", :down)
+  steps()
+  mail_from(() => {
+    set_peer("smtp", :ok)
+    wait(20m)
+  })
+}
+
+test "after an outage, each person hears only where their trade now stands" {
+  set_time_limit(3m)
+  play(() => {
+    people = traders()
+    (sam, steps_taken) = (copy people.sam, each(0..4))
+    mail = mail_held_up(() => {
+      (for_3n, for_2n) = agree(people)
+      steps = [
+        Server.counter.check_in(for_3n),
+        Server.counter.check_in(for_2n),
+        Server.counter.hand_over(for_2n),
+      ]
+
+      for step in steps[..steps_taken] { sam.send(step) }
+    })
+
+    expect mail == match steps_taken {
+      0 => ([], [about(agreed, "2N")])
+      1 => ([], [about(awaited, "2N")])
+      2 => ([ready_with("2N")], [ready_with("3N")])
+      else => ([], [ready_with("3N")])
+    }
+  })
+}
+
+test "after an outage, nobody is called in for a trade's bottle that they already have back" {
+  play(() => {
+    people = traders()
+    mail = mail_held_up(() => {
+      (for_3n, _) = bring_both(people)
+      people.sam.send(Server.counter.end(as_seen(people.sam, for_3n)))
+      people.sam.send(Server.counter.give_back(for_3n))
+    })
+
+    expect mail == ([], [about(come_back, "2N")])
+  })
+}
+
+test "after an outage, a trade isn't called off to someone who has since swapped either bottle" {
+  play(() => {
+    people = traders()
+    Traders { sam, ann, bo, cy, anns_3n, .. } = people
+    is_for_bo = each(true, false)
+    mail = mail_held_up(() => {
+      sam.send(Server.counter.turn_away(agree(people).1))
+      ann.send(Server.my_bottles.accept(asked(if is_for_bo { bo } else { cy }, anns_3n)))
+    })
+
+    expect mail.0.all(it => it.starts_with("Someone has asked"))
+    expect mail.1
+      == if is_for_bo {
+        [about("The owner said yes, and your code is ready", "3N", "my-asks")]
+      } else {
+        [about(fell_through, "2N")]
+      }
   })
 }
