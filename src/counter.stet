@@ -164,8 +164,7 @@ fn shown(db: State, id: Str, ask: Ask) -> Swap {
 
 fn other_bottle(db: State, ask: Ask) -> OtherBottle? {
   (_, other) = try trades.other_swap(db, ask)
-  shade_id = access.any_bottle(db, other.bottle_id).shade_id
-  OtherBottle { shade: catalog.label(db, shade_id), stage: other.stage }
+  OtherBottle { shade: trades.shade_of(db, other), stage: other.stage }
 }
 
 // ## For proofs

@@ -8,6 +8,7 @@ import ./rows/asks { Ask }
 import ./rows/bottles { Bottle, Note }
 import ./state { State }
 import ./swaps { Ticket }
+import ./trades { Trade }
 
 pub type AskStatus =
   | waiting
@@ -29,6 +30,7 @@ pub data OwnAsk {
   status: AskStatus,
   since: Moment,
   offer: Offer?,
+  trade: Trade?,
   ticket: Ticket?,
 }
 
@@ -58,6 +60,7 @@ fn shown(db: State, id: Str, saved: Ask) -> OwnAsk? {
     status: try status_of(db, saved, bottle),
     since: saved.changed_at,
     offer: offers.made_by(db, saved),
+    trade: trades.for_asker(db, saved),
     ticket: none,
   }
 }

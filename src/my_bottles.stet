@@ -8,6 +8,7 @@ import ./rows/asks { Ask, Stage }
 import ./rows/bottles { Bottle }
 import ./state { State }
 import ./swaps { Ticket }
+import ./trades { Trade }
 
 pub type Note = bottles.Note
 
@@ -34,6 +35,7 @@ pub data OwnBottle {
   listed_at: Moment,
   status: BottleStatus,
   asks: List<ReceivedAsk>,
+  trade: Trade?,
   ticket: Ticket?,
 }
 
@@ -60,6 +62,7 @@ fn with_ticket(db: State, user: User, own: OwnBottle) -> OwnBottle {
 fn shown(db: State, user: User, id: Str, bottle: Bottle) -> OwnBottle {
   received = access.asks_received(db, user, id)
   waiting = received.filter(((_, ask)) => ask.stage is :waiting)
+  traded = received.first_where(((_, ask)) => ask.tied_to is not none)
   OwnBottle {
     id,
     shade: catalog.label(db, bottle.shade_id),
@@ -72,6 +75,7 @@ fn shown(db: State, user: User, id: Str, bottle: Bottle) -> OwnBottle {
       asked_at: ask.changed_at,
       offer: offers.made_by(db, ask),
     }),
+    trade: if traded is some((_, ask)) { trades.for_owner(db, ask) } else { none },
     ticket: none,
   }
 }

@@ -126,10 +126,13 @@ test "the owner's screen shows how each offer suits them, until it's unavailable
     tick(ann, [n2])
     expect becomes_true(5s, () => owner.texts(css(".offer .badge")) == ["Your shade"])
     expect asker.texts(css(".offer")) == ["You offered your Nuvo Skin 2N"]
+    expect owner.is_visible("Trade on ask 1 for 3N")
 
     bo.send(Server.my_bottles.withdraw(bos_2n))
     expect becomes_true(5s, () => owner.texts(css(".offer .badge")) == ["Unavailable"])
     expect owner.texts(css(".offer .score")) == ["0 twins wear it"]
+    expect owner.texts(css(".waiting button"))
+      == ["Decline", "Just give it", "Decline", "Just give it", "Trade"]
     expect becomes_true(5s, () => asker.texts(css(".offer .badge")) == ["Unavailable"])
   })
 }
@@ -138,7 +141,7 @@ test "an asker still sees what they offered once they're given the bottle, or de
   play(() => {
     Traders { ann, bo, bos_ask, .. } = traders()
     if each(true, false) {
-      ann.send(Server.my_bottles.accept(bos_ask))
+      ann.open_tab("/my-bottles").click("Just give it to ask 1 for 3N")
       expect bo.open_tab("/my-asks").texts(css(".gift"))
         == ["You offered your 2N, but this is a gift, so don't bring it."]
     } else {

@@ -11,8 +11,8 @@ import ./rules
 import ./state { State }
 import ./trades
 
-// What each of the two takes to the counter.
-pub data Ticket { ask_id: Text, code: Text, is_at_counter: Bool }
+// What each of the two takes to the counter. `other_code` is for the other swap of a trade.
+pub data Ticket { ask_id: Text, code: Text, other_code: Text?, is_at_counter: Bool }
 
 // Returns none unless the swap is under way, or the user has a bottle to take back.
 pub fn ticket(db: State, user: User, ask_id: Str) -> Ticket? {
@@ -24,13 +24,19 @@ pub fn ticket(db: State, user: User, ask_id: Str) -> Ticket? {
   }
 
   ask = try db.asks.get(ask_id)
-  is_to_take_back = ask.stage is :to_give_back and access.is_giver(db, user, ask)
-  if ask.stage is not :promised | :at_counter and not is_to_take_back { return none }
   Ticket {
     ask_id,
-    code: try access.code(db, user, ask_id),
+    code: try code_in_use(db, user, ask_id),
+    other_code: if ask.tied_to is some(other_id) { code_in_use(db, user, other_id) } else { none },
     is_at_counter: ask.stage.is_in_drawer(),
   }
+}
+
+fn code_in_use(db: State, user: User, ask_id: Str) -> Text? {
+  ask = try db.asks.get(ask_id)
+  is_to_take_back = ask.stage is :to_give_back and access.is_giver(db, user, ask)
+  if ask.stage is not :promised | :at_counter and not is_to_take_back { return none }
+  access.code(db, user, ask_id)
 }
 
 // Either of the two can do this. The code stops working, and the bottle goes back on the shelf

@@ -1,5 +1,6 @@
-// A trade is two swaps, one for each bottle, whose asks name each other. This file says how far
-// apart the two may be. `State.invariants` guards that.
+// A trade is two swaps, one for each bottle, whose asks name each other.
+import ./access
+import ./catalog { ShadeLabel }
 import ./rows/asks { Ask, Stage }
 import ./state { State }
 
@@ -11,7 +12,47 @@ pub fn other_swap(db: State, ask: Ask) -> (Text, Ask)? {
 
 pub fn other_stage(db: State, ask: Ask) -> Stage? { other_swap(db, ask)?.1.stage }
 
-// Tests an ask that has changed.
+// ## As one of its two people sees it
+
+pub type TradeStatus =
+  | waiting_for_both
+  | waiting_for_yours
+  | waiting_for_theirs
+  | ready
+  | done  // They have nothing left to bring or collect.
+  | fell_through
+
+pub data Trade { giving: ShadeLabel, getting: ShadeLabel, status: TradeStatus }
+
+// These two return none unless the ask is part of a trade.
+pub fn for_asker(db: State, ask: Ask) -> Trade? { shown(db, (try other_swap(db, ask)).1, ask) }
+
+pub fn for_owner(db: State, ask: Ask) -> Trade? { shown(db, ask, (try other_swap(db, ask)).1) }
+
+fn shown(db: State, giving: Ask, getting: Ask) -> Trade {
+  Trade {
+    giving: shade_of(db, giving),
+    getting: shade_of(db, getting),
+    status: status_of(giving.stage, getting.stage),
+  }
+}
+
+pub fn shade_of(db: State, ask: Ask) -> ShadeLabel {
+  catalog.label(db, access.any_bottle(db, ask.bottle_id).shade_id)
+}
+
+table status_of(giving: Stage, getting: Stage) -> TradeStatus {
+  :promised                 | :promised                => :waiting_for_both
+  :promised                 | :at_counter              => :waiting_for_yours
+  :at_counter               | :promised                => :waiting_for_theirs
+  :at_counter or :collected | :at_counter              => :ready
+  _                         | :collected or :unclaimed => :done
+  _                         | _                        => :fell_through
+}
+
+// ## How far apart its two swaps may be
+
+// Tests an ask that has changed. `State.invariants` guards this.
 pub fn ask_agrees(db: State, id: Str, changed: Ask?) -> Bool {
   ask = changed else return true
   other_id = ask.tied_to else return ask.stage is not :unclaimed

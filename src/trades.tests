@@ -1,4 +1,5 @@
 import tasks
+import test_tabs { css }
 import server/scenarios { TestClient, kill, start, wait }
 import ./cast { Traders, traders }
 import ./counter { as_seen, bottle_status }
@@ -10,7 +11,7 @@ import ./people { id_of }
 import ./shelf
 import ./swaps { askers_code, owners_code }
 
-with scenarios
+with scenarios, test_tabs
 
 // Ann trades. Returns the codes of her 3N and of Bo's 2N.
 pub fn agree(people: Traders) -> (Text, Text) {
@@ -376,5 +377,110 @@ test "one swap is called off as the other is checked in, and only one of those w
       expect (outcomes == [200, 400] and left == ["ann's 3N promised", "bo's 2N at_counter"])
         or (outcomes == [400, 200] and left.is_empty() and on_shelf(cy).size == 2)
     })
+  })
+}
+
+// ## Through the customers' pages
+
+// The shades, the codes and what they're for, and the instructions.
+fn trade_card(customer: TestClient, address: Str) -> List<Text> {
+  customer.open_tab(address)
+    .texts(css(".trade :is(.badge, .traded, .eyebrow, .code, .instructions)"))
+}
+
+fn earlier(customer: TestClient, address: Str) -> List<Text> {
+  customer.open_tab(address).texts(css("section .list :is(b, .detail, .outcome)"))
+}
+
+test "an owner trades, and both see both shades and which code is for what, on every screen" {
+  play(() => {
+    Traders { ann, bo, anns_3n, bos_2n, .. } = traders()
+    ann.open_tab("/my-bottles").click("Trade on ask 1 for 3N")
+    (for_3n, for_2n) = (askers_code(bo) else "none", askers_code(ann) else "none")
+    for (customer, wanted, own, own_code, other, other_code) in [
+      (ann, bos_2n, "3N", copy for_3n, "2N", copy for_2n),
+      (bo, anns_3n, "2N", copy for_2n, "3N", copy for_3n),
+    ] {
+      addresses: List<Text> = ["/my-bottles", "/my-asks", "/bottles/{wanted}"]
+      for address in addresses {
+        expect trade_card(customer, address) == [
+          "Trade",
+          "Your Nuvo Skin {own}",
+          "Code for bringing",
+          own_code,
+          "For their Nuvo Skin {other}",
+          "Code for collecting",
+          other_code,
+          "It's waiting for both bottles. Bring yours to the counter, sealed, and show the code for bringing.",
+        ]
+      }
+    }
+  })
+}
+
+test "a trade is called off from either screen" {
+  play(() => {
+    people = traders()
+    _ = agree(people)
+    tab = people.bo.open_tab(each("/my-bottles", "/my-asks"))
+    tab.click("Call off the trade of 2N")
+    tab.click("Call it off")
+    expect on_shelf(people.cy).size == 2 and tab.count(css(".code")) == 0
+    expect earlier(people.ann, "/my-asks") == ["2N", "In a trade for your 3N", "Called off"]
+  })
+}
+
+// What a trade is waiting for, as the first sentence on the customer's two screens has it.
+fn waiting_for(customer: TestClient) -> List<Text> {
+  ["/my-bottles", "/my-asks"].flat_map(address => {
+    tab = customer.open_tab(address)
+    expect tab.count(css("main .quiet")) == 0  // There's no calling it off by now.
+    tab.texts(css(".instructions")).map(text => Text(text.cut('.').0))
+  })
+}
+
+test "both people see what their trade is waiting for, and it's only ready once both are in" {
+  set_time_limit(2m)
+  play(() => {
+    people = traders()
+    Traders { sam, ann, bo, .. } = people
+    (for_3n, for_2n) = agree(people)
+    sam.send(Server.counter.check_in(for_3n))
+    expect waiting_for(ann)
+      == List.filled(2, Text("The counter has your bottle, and it's waiting for theirs"))
+    expect waiting_for(bo) == List.filled(2, Text("Theirs is in, and it's waiting for your bottle"))
+
+    sam.send(Server.counter.check_in(for_2n))
+    expect waiting_for(ann) + waiting_for(bo) == List.filled(4, Text("It's ready"))
+
+    sam.send(Server.counter.hand_over(for_2n))
+    expect waiting_for(ann) == ["You've collected theirs, so your part is done"]
+    expect waiting_for(bo) == ["It's ready"]
+      and bo.open_tab("/my-asks").texts(css(".code")) == [copy for_3n]
+    expect ann.open_tab("/my-asks").is_visible("2N suits me")
+
+    sam.send(Server.counter.clear(as_seen(sam, for_3n)))
+    no_longer_held = "Not collected. The counter no longer holds it."
+    expect earlier(ann, "/my-bottles") == ["3N", "In a trade for their 2N", no_longer_held]
+    expect earlier(bo, "/my-asks") == ["3N", "In a trade for your 2N", no_longer_held]
+  })
+}
+
+test "when a trade is ended, each person has just the code that takes their own bottle back" {
+  play(() => {
+    people = traders()
+    (for_3n, _) = bring_both(people)
+    people.sam.send(Server.counter.end(as_seen(people.sam, for_3n)))
+    expect trade_card(people.ann, "/my-bottles") == [
+      "Trade",
+      "Your Nuvo Skin 3N",
+      "Code for taking back",
+      for_3n,
+      "For their Nuvo Skin 2N",
+      "The trade fell through, and your bottle is waiting at the counter. Show this code to take it back.",
+    ]
+
+    expect earlier(people.ann, "/my-asks")
+      == ["2N", "In a trade for your 3N", "The trade fell through"]
   })
 }

@@ -7,7 +7,7 @@ import ../../src/my_shades
 import ./layout { Shell }
 import ./offer { OfferedBottle }
 import ./swatches { BottleHeading, PastRow }
-import ./ticket { TicketCard }
+import ./ticket { TicketCard, TradeCard }
 
 view MyAsks() at "/my-asks" in Shell {
   live asks = await Server.my_asks.list()
@@ -39,7 +39,7 @@ view MyAsks() at "/my-asks" in Shell {
       <h2>"Earlier"</h2>
       <ul class="list">
         for ask in @past {
-          <PastRow shade={ask.shade} outcome={outcome(ask.status)} detail={in_return(ask)}>
+          <PastRow shade={ask.shade} outcome={outcome_of(ask)} detail={in_return(ask)}>
             if ask.status is :collected
                 and not ask.is_shade_retired
                 and not @worn.any(shade => shade.id == ask.shade.id) {
@@ -66,7 +66,16 @@ view SuitsMeButton(shade: ShadeLabel) {
   </button>
 }
 
-fn in_return(ask: OwnAsk) -> Text? { "You offered your {(try ask.offer).shade.name}" }
+fn in_return(ask: OwnAsk) -> Text? {
+  if ask.trade is some(trade) { return "In a trade for your {trade.giving.name}" }
+  "You offered your {(try ask.offer).shade.name}"
+}
+
+// A trade's bottle can go back to its owner without ever having been ready to collect.
+fn outcome_of(ask: OwnAsk) -> Str {
+  if ask.trade is not none and ask.status is :returned { return "The trade fell through" }
+  outcome(ask.status)
+}
 
 fn is_open(ask: OwnAsk) -> Bool { ask.ticket is not none or ask.status is :waiting | :in_line }
 
@@ -86,7 +95,9 @@ table outcome(status: AskStatus) -> Str {
 
 // Where an ask stands, and what its asker can do about it.
 pub view AskProgress(ask: OwnAsk) {
-  if ask.ticket is some(ticket) {
+  if ask.ticket is some(ticket) and ask.trade is some(trade) {
+    <TradeCard trade={trade} ticket={ticket} side={:getting}/>
+  } else if ask.ticket is some(ticket) {
     <TicketCard ticket={ticket} side={:getting} shade_name={ask.shade.name}/>
     if ask.offer is some(offer) {
       <p class="gift muted">
@@ -109,6 +120,6 @@ pub view AskProgress(ask: OwnAsk) {
       </button>
     </div>
   } else {
-    <p class="alert">{outcome(ask.status)}</p>
+    <p class="alert">{outcome_of(ask)}</p>
   }
 }

@@ -10,7 +10,7 @@ import ./new_bottle { NewBottle }
 import ./offer { OfferedBottle }
 import ./to_do { needs_owner }
 import ./swatches { BottleHeading, PastRow }
-import ./ticket { Side, TicketCard }
+import ./ticket { Side, TicketCard, TradeCard }
 
 view MyBottles() at "/my-bottles" in Shell {
   live bottles = await Server.my_bottles.list()
@@ -39,7 +39,11 @@ view MyBottles() at "/my-bottles" in Shell {
       <h2>"Earlier"</h2>
       <ul class="list past">
         for bottle in @past {
-          <PastRow shade={bottle.shade} outcome={outcome(bottle.status)}/>
+          <PastRow
+            shade={bottle.shade}
+            outcome={outcome(bottle.status)}
+            detail={bottle.trade.map(it => "In a trade for their {it.getting.name}")}
+          />
         }
       </ul>
     </section>
@@ -73,7 +77,11 @@ view BottleCard(bottle: OwnBottle, offered: [Listing]) {
     <div class="stack">
       if bottle.ticket is some(ticket) {
         side: Side = if bottle.status is :to_take_back { :taking_back } else { :giving }
-        <TicketCard ticket={ticket} side={side} shade_name={bottle.shade.name}/>
+        if bottle.trade is some(trade) {
+          <TradeCard trade={trade} ticket={ticket} side={side}/>
+        } else {
+          <TicketCard ticket={ticket} side={side} shade_name={bottle.shade.name}/>
+        }
       } else {
         <p class="ask-count">
           if bottle.asks.is_empty() {
@@ -94,6 +102,8 @@ view BottleCard(bottle: OwnBottle, offered: [Listing]) {
 
 // `listing` is that of the bottle that the ask offers.
 view AskRow(ask: ReceivedAsk, listing: Listing?, name: Str) {
+  live can_trade = ask.offer?.is_available == true
+
   <div class="waiting" class.with-offer={ask.offer is not none}>
     <div>
       <span class="message">
@@ -121,12 +131,22 @@ view AskRow(ask: ReceivedAsk, listing: Listing?, name: Str) {
       "Decline"
     </button>
     <button
-      class="primary small"
-      aria-label="Accept {name}"
+      class="small"
+      class.primary={not @can_trade}
+      aria-label={if ask.offer is none { "Accept {name}" } else { "Just give it to {name}" }}
       on.click={await Server.my_bottles.accept(ask.id)}
     >
-      "Accept"
+      if ask.offer is none { "Accept" } else { "Just give it" }
     </button>
+    if @can_trade {
+      <button
+        class="primary small"
+        aria-label="Trade on {name}"
+        on.click={await Server.my_bottles.trade(ask.id)}
+      >
+        "Trade"
+      </button>
+    }
   </div>
 }
 

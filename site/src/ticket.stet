@@ -1,6 +1,9 @@
 // The code that one of a swap's two people takes to the counter.
 import widgets/dialog
+import ../../src/catalog { ShadeLabel }
 import ../../src/swaps { Ticket }
+import ../../src/trades { Trade, TradeStatus }
+import ./swatches { Dot }
 
 pub type Side = giving | getting | taking_back
 
@@ -38,14 +41,68 @@ pub view TicketCard(ticket: Ticket, side: Side, shade_name: Str) {
   }
 }
 
-view CallOffButton(ask_id: Str, shade_name: Str) {
+table trade_instructions(status: TradeStatus) -> Str {
+  :waiting_for_both   => "It's waiting for both bottles. Bring yours to the counter, sealed, and show the code for bringing."
+  :waiting_for_yours  => "Theirs is in, and it's waiting for your bottle. Bring it to the counter, sealed, and show the code for bringing."
+  :waiting_for_theirs => "The counter has your bottle, and it's waiting for theirs. We'll mail you when you can collect."
+  :ready              => "It's ready. Show the code for collecting at the counter."
+  :done               => "You've collected theirs, so your part is done. The counter is holding yours for them."
+  :fell_through       => "The trade fell through, and your bottle is waiting at the counter. Show this code to take it back."
+}
+
+// The whole trade, which looks the same from either of its swaps. `side` is that of `ticket`.
+pub view TradeCard(trade: Trade, ticket: Ticket, side: Side) {
+  live giving_code = if side is :getting { ticket.other_code } else { some(ticket.code) }
+  live getting_code = if side is :getting { some(ticket.code) } else { ticket.other_code }
+
+  <div class="trade stack">
+    <p><span class="badge primary">"Trade"</span></p>
+    <div class="halves">
+      <TradeHalf
+        lead="Your"
+        shade={trade.giving}
+        purpose={if side is :taking_back { "taking back" } else { "bringing" }}
+        code={@giving_code}
+      />
+      <TradeHalf lead="For their" shade={trade.getting} purpose="collecting" code={@getting_code}/>
+    </div>
+    <p class="instructions">{trade_instructions(trade.status)}</p>
+  </div>
+  if trade.status is :waiting_for_both {
+    <CallOffButton ask_id={ticket.ask_id} shade_name={trade.giving.name} is_trade={true}/>
+  }
+}
+
+view TradeHalf(lead: Str, shade: ShadeLabel, purpose: Str, code: Text?) {
+  <div class="half">
+    <p class="named-dot">
+      <Dot swatch={shade.swatch}/>
+      <span class="traded">"{lead} " <b>"{shade.product} {shade.name}"</b></span>
+    </p>
+    if code is some(shown) {
+      <div class="half-code">
+        <span class="eyebrow">"Code for {purpose}"</span>
+        <strong class="code">{shown}</strong>
+      </div>
+    }
+  </div>
+}
+
+view CallOffButton(ask_id: Str, shade_name: Str, is_trade: Bool = false) {
+  live kind = if is_trade { "trade" } else { "swap" }
+  live detail = if is_trade {
+    "Both codes will stop working, and both bottles go back on the shelf."
+  } else {
+    "The code will stop working, and the bottle goes back on the shelf."
+  }
+
   <button
     class="ghost small quiet"
-    aria-label="Call off the swap of {shade_name}"
+    aria-label="Call off the {@kind} of {shade_name}"
     on.click={
       if await dialog.confirm(
-        "Call off this swap?",
-        detail: "The code will stop working, and the bottle goes back on the shelf.",
+        "Call off this {@kind}?",
+        detail: @detail,
         accept: "Call it off",
         decline: "Keep it",
         is_destructive: true,
