@@ -2,13 +2,14 @@ import tasks
 import test_tabs { BrowserTab, css }
 import server/scenarios { TestClient, becomes_true, kill, start, wait }
 import ./account { signed_in }
-import ./cast { Cast, earlier_cast, new_cast }
+import ./cast { Cast, earlier_cast, new_cast, traders }
 import ./main { play, play_on_earlier_data }
 import ./my_asks { asked, statuses }
 import ./my_bottles { BottleStatus, listed }
 import ./notices { from_now, mail_to }
 import ./people { invited }
 import ./swaps { Rivals, askers_code, owners_code, rivals }
+import ./trades { agree, bring_both }
 import ./my_shades
 import ./shelf
 
@@ -368,5 +369,78 @@ test "a swap that an earlier release ended counts as given back, and one that it
       == [("3N", Stage.to_give_back)]
     expect bo.send(Server.my_bottles.list()).map(it => (it.status, it.ticket is none))
       == [(BottleStatus.to_take_back, false), (BottleStatus.returned, true)]
+  })
+}
+
+// ## Trades
+
+test "the counter marks a trade, and offers to hand a bottle over only once both are in" {
+  set_time_limit(2m)
+  play(() => {
+    people = traders()
+    ((for_3n, for_2n), desk) = (agree(people), people.sam.open_tab("/counter"))
+    expect desk.texts(css(".stats dd")) == ["0", "2", "0", "0"]
+    look_up_by_form(desk, for_3n)
+    expect desk.texts(css(".desk .trade-mark")) == ["Trade for Nuvo Skin 2N · Due in"]
+    desk.click("Check in")
+    expect desk.texts(css("tbody .trade-mark")).sorted()
+      == ["Trade for Nuvo Skin 2N · Due in", "Trade for Nuvo Skin 3N · Held here"]
+
+    look_up_by_form(desk, for_3n)
+    expect desk.is_visible("Keep this one until the trade's other bottle has been checked in.")
+    expect desk.count(css(".desk .card button")) == 0
+    look_up_by_form(desk, for_2n)
+    desk.click("Check in")
+    for (code, collector) in [(for_2n, "ann"), (for_3n, "bo")] {
+      look_up_by_form(desk, code)
+      desk.click("Hand over")
+      expect desk.is_visible("Give the bottle to {collector}?")
+      desk.click("Give it")
+    }
+
+    expect desk.texts(css(".stats dd")) == ["0", "0", "0", "2"]
+  })
+}
+
+test "a trade's checked-in bottle waits for its owner once the other is turned away or ended" {
+  play(() => {
+    people = traders()
+    (for_3n, for_2n) = agree(people)
+    people.sam.send(Server.counter.check_in(for_3n))
+    (desk, is_turned_away) = (people.sam.open_tab("/counter"), each(true, false))
+    if is_turned_away {
+      look_up_by_form(desk, for_2n)
+      desk.click("Turn away")
+      desk.click("Turn it away")
+    } else {
+      desk.click("End the swap for ann")
+      expect desk.has_text(css("dialog"), "It's a trade, so both of its swaps end.")
+      desk.click("End it")
+    }
+
+    expect desk.texts(css(".stats dd")) == [if is_turned_away { "0" } else { "1" }, "0", "1", "0"]
+    expect desk.texts(css("tbody td"))[1..4] == ["ann", "Its owner", "To give back"]
+    expect desk.texts(css("tbody .trade-mark"))
+      == ["Trade for Nuvo Skin 2N · {if is_turned_away { "Turned away" } else { "Called off" }}"]
+  })
+}
+
+test "staff can only clear a trade's second bottle, and confirm that first" {
+  play(() => {
+    people = traders()
+    (for_3n, for_2n) = bring_both(people)
+    expect people.sam.open_tab("/counter").texts(css("tbody button")) == ["End", "End"]
+    people.sam.send(Server.counter.hand_over(for_2n))
+
+    desk = people.sam.open_tab("/counter")
+    expect desk.texts(css("tbody button")) == ["Clear"]
+    desk.click("Clear bo's 3N")
+    desk.click("Cancel")
+    expect desk.texts(css(".stats dd")) == ["0", "0", "1", "1"]
+    desk.click("Clear bo's 3N")
+    desk.click("Clear it")
+    expect desk.texts(css(".stats dd")) == ["0", "0", "0", "1"]
+    look_up_by_form(desk, for_3n)
+    expect desk.is_visible("Cleared") and desk.count(css(".desk .card button")) == 0
   })
 }

@@ -6,7 +6,7 @@ import ./cast { Cast, new_cast }
 import ./catalog { ProductDetails, ShadeDetails, retire }
 import ./counter { as_seen, collect }
 import ./main { play }
-import ./my_asks { asked }
+import ./my_asks { asked, offering }
 import ./my_bottles { listed }
 import ./my_shades { tick }
 import ./swaps { askers_code }
@@ -30,6 +30,9 @@ test "no screen spills off a phone or a tablet, even with the longest names and 
     staff.send(Server.counter.check_in(code))
     staff.send(Server.counter.end(as_seen(staff, code)))
     bottle_id = listed(bo, shade_id, note)
+    _ = offering(bo, listed(staff, wrong_id), bottle_id)
+    _ = offering(staff, listed(bo, shade_id), listed(staff, wrong_id, note))
+    staff.send(Server.my_bottles.trade(offering(bo, listed(staff, wrong_id), listed(bo, shade_id))))
 
     tab = staff.open_tab("/")
     addresses: List<Text> = [

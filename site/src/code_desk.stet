@@ -1,7 +1,7 @@
 // Where staff type a customer's code, and record what happens to the bottle.
 import widgets/dialog
 import widgets/toasts
-import ../../src/counter { Stage, Swap }
+import ../../src/counter { OtherBottle, Stage, Swap }
 import ./swatches { BottleHeading }
 
 pub table stage_label(stage: Stage) -> Str {
@@ -14,6 +14,13 @@ pub table stage_label(stage: Stage) -> Str {
   :returned                                        => "Returned to its owner"
   :cleared or :unclaimed                           => "Cleared"
   :waiting or :retracted or :declined or :replaced => "Not accepted"
+}
+
+pub view TradeMark(other: OtherBottle) {
+  <p class="trade-mark">
+    <span class="tag">"Trade"</span>
+    " for {other.shade.product} {other.shade.name} · {stage_label(other.stage)}"
+  </p>
 }
 
 pub view CodeDesk() {
@@ -71,6 +78,7 @@ view Lookup(code: Str, on.done) {
             <p class="people">"From " <b>{swap.owner}</b> " for " <b>{swap.asker}</b></p>
           }
           <p><span class="badge">{stage_label(swap.stage)}</span></p>
+          if swap.traded_for is some(other) { <TradeMark other={other}/> }
         </BottleHeading>
         <NextStep swap={swap} code={code} on.done={on.done()}/>
       </div>
@@ -79,6 +87,12 @@ view Lookup(code: Str, on.done) {
 }
 
 view NextStep(swap: Swap, code: Str, on.done) {
+  live turning_away = if swap.traded_for is none {
+    "The swap ends, and the bottle won't go back on the shelf."
+  } else {
+    "The whole trade ends, and this bottle won't go back on the shelf."
+  }
+
   match swap.stage {
     :promised => {
       <div class="row">
@@ -87,7 +101,7 @@ view NextStep(swap: Swap, code: Str, on.done) {
           on.click={
             if await dialog.confirm(
               "Turn this bottle away?",
-              detail: "The swap ends, and the bottle won't go back on the shelf.",
+              detail: @turning_away,
               accept: "Turn it away",
               is_destructive: true,
             ) {
@@ -111,6 +125,9 @@ view NextStep(swap: Swap, code: Str, on.done) {
         </button>
       </div>
     }
+    :at_counter if swap.traded_for?.stage == some(:promised) => <p class="alert warning">
+      "Keep this one until the trade's other bottle has been checked in."
+    </p>
     :at_counter => {
       <div class="row">
         <p class="step">"Check that this is {swap.asker}."</p>

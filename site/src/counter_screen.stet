@@ -5,7 +5,7 @@ import extra/data_table
 import widgets/dialog
 import widgets/relative_time { RelativeTime }
 import ../../src/counter { Swap }
-import ./code_desk { CodeDesk, stage_label }
+import ./code_desk { CodeDesk, TradeMark, stage_label }
 import ./layout { StaffArea }
 import ./swatches { Dot }
 
@@ -60,7 +60,10 @@ view SwapTable(swaps: [Swap]) {
     view cell(row, field) {
       swap = swaps.first_where(it => it.id == row.id) else return
       match field {
-        "bottle" => <span class="named-dot"><Dot swatch={swap.shade.swatch}/>{row.bottle}</span>
+        "bottle" => <div>
+          <span class="named-dot"><Dot swatch={swap.shade.swatch}/>{row.bottle}</span>
+          if swap.traded_for is some(other) { <TradeMark other={other}/> }
+        </div>
         "stage" => <span
           class="badge"
           class.success={swap.stage is :at_counter}
@@ -69,7 +72,7 @@ view SwapTable(swaps: [Swap]) {
           {row.stage}
         </span>
         "since" => <RelativeTime at={row.since} is_past={true}/>
-        "actions" => if swap.stage is :to_give_back {
+        "actions" => if swap.stage is :to_give_back or swap.traded_for?.stage == some(:collected) {
           <ClearButton swap={swap}/>
         } else {
           <EndButton swap={swap}/>
@@ -83,7 +86,9 @@ view SwapTable(swaps: [Swap]) {
 
 view EndButton(swap: Swap) {
   live decision = calls.deciding_on(swap)
-  live detail = if swap.stage is :promised {
+  live detail = if swap.traded_for is not none {
+    "It's a trade, so both of its swaps end. A bottle that's held here stays on this list until its owner takes it back. Any other goes back on the shelf unless its owner is disabled."
+  } else if swap.stage is :promised {
     "The code will stop working, and the bottle goes back on the shelf unless its owner is disabled."
   } else {
     "{swap.asker} won't be able to collect the bottle. It stays on this list until {swap.owner} takes it back."
@@ -109,14 +114,20 @@ view EndButton(swap: Swap) {
 
 view ClearButton(swap: Swap) {
   live decision = calls.deciding_on(swap)
+  live held_for = if swap.stage is :to_give_back { swap.owner } else { swap.asker }
+  live detail = if swap.stage is :to_give_back {
+    "This is for an owner who never comes. The code will stop working, and they'll see that the counter no longer holds the bottle."
+  } else {
+    "This is for someone who never comes for what they traded for. The code will stop working, and both people will see that the counter no longer holds the bottle."
+  }
 
   <button
     class="ghost small"
-    aria-label="Clear {swap.owner}'s {swap.shade.name}"
+    aria-label="Clear {@held_for}'s {swap.shade.name}"
     on.click={
       if await dialog.confirm(
-        "Clear {swap.owner}'s {swap.shade.name}?",
-        detail: "This is for an owner who never comes. The code will stop working, and they'll see that the counter no longer holds the bottle.",
+        "Clear {@held_for}'s {swap.shade.name}?",
+        detail: @detail,
         accept: "Clear it",
         is_destructive: true,
       ) {
