@@ -1,5 +1,5 @@
 import test_tabs { css }
-import server/scenarios { TestClient, becomes_true }
+import server/scenarios { TestClient, becomes_true, wait }
 import ./cast { Traders, traders }
 import ./main { play }
 import ./my_asks { asked, offering, statuses }
@@ -95,7 +95,8 @@ test "an asker picks a bottle to offer from those that they have on the shelf, o
   play(() => {
     Traders { ann, cy, anns_3n, n4, n5, .. } = traders()
     tab = cy.open_tab("/bottles/{anns_3n}")
-    expect not tab.is_visible("Offer a bottle in return (optional)")
+    expect tab.texts(css("option")) == ["No bottle"]
+      and tab.is_visible("You have none on the shelf.")
     cy.send(Server.my_bottles.withdraw(listed(cy, n4)))
     _ = (listed(cy, n5, "30 ml"), listed(cy, n4))
     tab.reload()
@@ -113,6 +114,24 @@ test "an asker picks a bottle to offer from those that they have on the shelf, o
   })
 }
 
+test "if the bottle that was picked leaves the shelf, the asker has to choose again" {
+  play(() => {
+    Traders { ann, cy, anns_3n, n4, n5, .. } = traders()
+    if each(true, false) { _ = listed(cy, n4) }
+    picked = listed(cy, n5)
+    tab = cy.open_tab("/bottles/{anns_3n}")
+    tab.type("Offer a bottle in return (optional)", "Nuvo Skin 5N")
+    cy.send(Server.my_bottles.withdraw(picked))
+    wait(5s)
+    tab.click("Ask for this bottle")
+    expect statuses(cy).is_empty()
+
+    tab.type(css("select"), "No bottle")
+    tab.click("Ask for this bottle")
+    expect offers_received(ann) == [some("2N"), none]
+  })
+}
+
 test "the owner's screen shows how each offer suits them, until it's unavailable" {
   play(() => {
     Traders { ann, bo, cy, anns_3n, bos_2n, n2, n5, .. } = traders()
@@ -126,12 +145,12 @@ test "the owner's screen shows how each offer suits them, until it's unavailable
     tick(ann, [n2])
     expect becomes_true(5s, () => owner.texts(css(".offer .badge")) == ["Your shade"])
     expect asker.texts(css(".offer")) == ["You offered your Nuvo Skin 2N"]
-    expect owner.is_visible("Trade on ask 1 for 3N")
+    expect not owner.is_disabled("Trade on ask 1 for 3N")
 
     bo.send(Server.my_bottles.withdraw(bos_2n))
     expect becomes_true(5s, () => owner.texts(css(".offer .badge")) == ["Unavailable"])
     expect owner.texts(css(".offer .score")) == ["0 twins wear it"]
-    expect owner.texts(css(".waiting button"))
+    expect owner.texts(css(".waiting button:enabled"))
       == ["Decline", "Just give it", "Decline", "Just give it", "Trade"]
     expect becomes_true(5s, () => asker.texts(css(".offer .badge")) == ["Unavailable"])
   })

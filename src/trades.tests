@@ -384,8 +384,7 @@ test "one swap is called off as the other is checked in, and only one of those w
 
 // The shades, the codes and what they're for, and the instructions.
 fn trade_card(customer: TestClient, address: Str) -> List<Text> {
-  customer.open_tab(address)
-    .texts(css(".trade :is(.badge, .traded, .eyebrow, .code, .instructions)"))
+  customer.open_tab(address).texts(css(".trade :is(h3, .traded, .eyebrow, .code, .instructions)"))
 }
 
 fn earlier(customer: TestClient, address: Str) -> List<Text> {

@@ -68,12 +68,13 @@ view AskForm(bottle_id: Str, spare: [OwnBottle]) {
         placeholder="They won't see your name or your shades"
       />
     </label>
-    <label hidden={spare.is_empty()}>
+    <label>
       "Offer a bottle in return (optional)"
       <select name="offered_id">
         <option value="">"No bottle"</option>
         for own in spare { <option value={own.id}>{described(own)}</option> }
       </select>
+      if spare.is_empty() { <small>"You have none on the shelf."</small> }
     </label>
     <button class="primary">"Ask for this bottle"</button>
   </form>

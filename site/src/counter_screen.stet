@@ -66,7 +66,7 @@ view SwapTable(swaps: [Swap]) {
         </div>
         "stage" => <span
           class="badge"
-          class.success={swap.stage is :at_counter}
+          class.success={swap.stage is :at_counter and swap.traded_for?.stage != some(:promised)}
           class.warning={swap.stage is :to_give_back}
         >
           {row.stage}

@@ -102,8 +102,6 @@ view BottleCard(bottle: OwnBottle, offered: [Listing]) {
 
 // `listing` is that of the bottle that the ask offers.
 view AskRow(ask: ReceivedAsk, listing: Listing?, name: Str) {
-  live can_trade = ask.offer?.is_available == true
-
   <div class="waiting" class.with-offer={ask.offer is not none}>
     <div>
       <span class="message">
@@ -132,16 +130,18 @@ view AskRow(ask: ReceivedAsk, listing: Listing?, name: Str) {
     </button>
     <button
       class="small"
-      class.primary={not @can_trade}
+      class.primary={ask.offer is none}
       aria-label={if ask.offer is none { "Accept {name}" } else { "Just give it to {name}" }}
       on.click={await Server.my_bottles.accept(ask.id)}
     >
       if ask.offer is none { "Accept" } else { "Just give it" }
     </button>
-    if @can_trade {
+    // This stays when it can't be used, or "Just give it" could slide under a press meant for it.
+    if ask.offer is some(offer) {
       <button
         class="primary small"
         aria-label="Trade on {name}"
+        disabled={not offer.is_available}
         on.click={await Server.my_bottles.trade(ask.id)}
       >
         "Trade"

@@ -56,7 +56,7 @@ pub view TradeCard(trade: Trade, ticket: Ticket, side: Side) {
   live getting_code = if side is :getting { some(ticket.code) } else { ticket.other_code }
 
   <div class="trade stack">
-    <p><span class="badge primary">"Trade"</span></p>
+    <h3>"Trade"</h3>
     <div class="halves">
       <TradeHalf
         lead="Your"
