@@ -17,6 +17,7 @@ type AskStep =
   | retract
   | decline
   | accept
+  | trade
   | call_off
   | check_in
   | turn_away
@@ -31,6 +32,8 @@ type Step =
   | withdraw(Person, Pick)
   | take_down(Pick)
   | ask(Person, Pick)
+  | offer(Person, wanted: Pick, offered: Pick)
+  | own_offer(wanted: Pick, offered: Pick)  // The offered bottle's owner makes this one.
   | try_step(Person, Pick, AskStep)
   | allowed_step(Pick)  // Chance alone would seldom take a swap to its end.
   | switch_account(Person)
@@ -40,8 +43,17 @@ type Steps = List<Step> where it.size <= 24
 
 data PlainBottle { id: Text, owner: Person, tone: Tone, is_gone: Bool = false }
 
-// `status` is none once it's taken back, and stays `waiting` whatever becomes of the bottle.
-data PlainAsk { id: Text, bottle: Int, asker: Person, status: AskStatus?, code: Text = "" }
+// `status` is none once it's taken back or replaced, and stays `waiting` whatever becomes of the
+// bottle. `offered` is a bottle, and `other` is the other ask of a trade.
+data PlainAsk {
+  id: Text,
+  bottle: Int,
+  asker: Person,
+  status: AskStatus?,
+  code: Text = "",
+  offered: Int? = none,
+  other: Int? = none,
+}
 
 data Model {
   worn: Set<(Person, Tone)> = Set(),
@@ -83,13 +95,20 @@ fn Model.allows(self, who: Person, at: Int, step: AskStep) -> Bool {
   is_here = not @disabled.has(who)
   (is_asker, is_owner) =
     (is_here and who == ask.asker, is_here and who == @bottles[ask.bottle].owner)
+  other = if ask.other is some(other_at) { @asks[other_at].status } else { none }
   match (ask.status, step) {
     (some(:waiting), :retract) => is_asker
     (some(:waiting), :decline) => is_owner
     (some(:waiting), :accept) => is_owner and @is_on_shelf(ask.bottle)
-    (some(:promised), :call_off) => is_asker or is_owner
+    (some(:waiting), :trade) => is_owner
+      and @is_on_shelf(ask.bottle)
+      and ask.offered is some(offered)
+      and @is_on_shelf(offered)
+    (some(:promised), :call_off) => (is_asker or is_owner) and other != some(:at_counter)
     (some(:promised), :check_in | :turn_away | :end) => true
-    (some(:at_counter), :hand_over | :end) => true
+    (some(:at_counter), :hand_over) => other != some(:promised)
+    (some(:at_counter), :end) => other != some(:collected)
+    (some(:at_counter), :clear) => other == some(:collected)
     (some(:returned), :give_back | :clear) => @drawer.has(ask.id)
     else => false
   }
@@ -99,12 +118,13 @@ fn Model.move_ask(edit self, at: Int, step: AskStep) {
   status: AskStatus? = match step {
     :retract => none
     :decline => :declined
-    :accept => :promised
+    :accept | :trade => :promised
     :end if @asks[at].status == some(:at_counter) => :returned
     :call_off | :end => :called_off
     :check_in => :at_counter
     :turn_away => :turned_away
     :hand_over => :collected
+    :clear if @asks[at].status == some(:at_counter) => :unclaimed
     :give_back | :clear => :returned
   }
 
@@ -116,6 +136,19 @@ fn Model.move_ask(edit self, at: Int, step: AskStep) {
       or (status == some(:called_off) and @disabled.has(bottle.owner)) {
     bottle.is_gone = true
   }
+}
+
+// Adds the owner's side of a trade.
+fn Model.tie(edit self, at: Int, new_id: Text) {
+  (owner, bottle) = (@bottles[@asks[at].bottle].owner, @asks[at].offered else panic("no offer"))
+  for edit ask in @asks {
+    if ask.asker == owner and ask.bottle == bottle and ask.status is some(:waiting | :declined) {
+      ask.status = none
+    }
+  }
+
+  @asks[at].other = @asks.size
+  @asks.push(PlainAsk { id: new_id, bottle, asker: owner, status: :promised, other: at })
 }
 
 fn Model.disable(edit self, who: Person) {
@@ -178,12 +211,11 @@ fn Shop.take_step(edit self, step: Step) {
       reply = @staff.post_call(Server.shelf.take_down(@model.bottles[at].id))
       if is_done(reply, @model.is_on_shelf(at)) { @model.bottles[at].is_gone = true }
     }
-    :ask(who, pick) => {
-      bottle = pick % @model.bottles.size
-      reply = @customers[Int(who)].post_call(Server.my_asks.ask(@model.bottles[bottle].id, ""))
-      if not is_done(reply, not @model.disabled.has(who) and @model.may_ask(who, bottle)) { return }
-      @model.asks.push(PlainAsk { id: reply.text_at(""), bottle, asker: who, status: :waiting })
-    }
+    :ask(who, pick) => @ask(who, pick % @model.bottles.size, none)
+    :offer(who, wanted, offered) =>
+      @ask(who, wanted % @model.bottles.size, offered % @model.bottles.size)
+    :own_offer(wanted, offered) =>
+      @take_step(:offer(@model.bottles[offered % @model.bottles.size].owner, wanted, offered))
     :try_step(who, pick, ask_step) => @try_step(who, pick % @model.asks.size, ask_step)
     :allowed_step(pick) => {
       var allowed = List<(Person, Int, AskStep)>()
@@ -213,12 +245,35 @@ fn Shop.take_step(edit self, step: Step) {
   }
 }
 
+fn Shop.ask(edit self, who: Person, bottle: Int, offered: Int?) {
+  offered_id = offered.map(at => @model.bottles[at].id)
+  reply =
+    @customers[Int(who)].post_call(Server.my_asks.ask(@model.bottles[bottle].id, "", offered_id))
+  may_offer =
+    offered.map(at => @model.bottles[at].owner == who and @model.is_on_shelf(at)) else true
+  if not is_done(
+    reply,
+    not @model.disabled.has(who) and @model.may_ask(who, bottle) and may_offer,
+  ) {
+    return
+  }
+
+  @model.asks.push(PlainAsk {
+    id: reply.text_at(""),
+    bottle,
+    asker: who,
+    status: :waiting,
+    offered,
+  })
+}
+
 fn Shop.try_step(edit self, who: Person, at: Int, step: AskStep) {
   (customer, ask) = (@customers[Int(who)], copy @model.asks[at])
   reply = match step {
     :retract => customer.post_call(Server.my_asks.retract(ask.id))
     :decline => customer.post_call(Server.my_bottles.decline(ask.id))
     :accept => customer.post_call(Server.my_bottles.accept(ask.id))
+    :trade => customer.post_call(Server.my_bottles.trade(ask.id))
     :call_off => customer.post_call(Server.swaps.call_off(ask.id))
     :check_in => @staff.post_call(Server.counter.check_in(ask.code))
     :turn_away => @staff.post_call(Server.counter.turn_away(ask.code))
@@ -234,10 +289,23 @@ fn Shop.try_step(edit self, who: Person, at: Int, step: AskStep) {
 
   if not is_done(reply, @model.allows(who, at, step)) { return }
   @model.move_ask(at, step)
-  if step is not :accept { return }
+  if step is :call_off | :turn_away | :end and ask.other is some(other) {
+    @model.move_ask(other, :end)
+  }
+
+  if step is not :accept | :trade { return }
 
   tickets = customer.send(Server.my_bottles.list()).filter_map(bottle => bottle.ticket)
-  code = tickets.first_where(ticket => ticket.ask_id == ask.id)?.code else panic("no code")
+  @record_code(at, tickets.first_where(ticket => ticket.ask_id == ask.id)?.code)
+  if step is :trade {
+    own_side = copy customer.send(Server.my_asks.list())[0]
+    @model.tie(at, own_side.id)
+    @record_code(@model.asks.size - 1, own_side.ticket?.code)
+  }
+}
+
+fn Shop.record_code(edit self, at: Int, shown: Text?) {
+  code = shown else panic("no code")
   expect @model.asks.all(other => other.code != code)
   @model.asks[at].code = code
 }
@@ -259,6 +327,18 @@ fn Shop.compare_shelf(self, who: Person) {
   expect customer.send(Server.shelf.list()).map(it => (it.id, it.score))
     == offered.map(bottle => (bottle.id, @model.twins(who, bottle, own)))
 
+  in_return = offered.filter(bottle => {
+    @model.asks.any(ask => {
+      ask.status == some(:waiting)
+        and ask.offered.map(at => @model.bottles[at].id) == bottle.id
+        and @model.bottles[ask.bottle].owner == who
+        and @model.is_on_shelf(ask.bottle)
+    })
+  })
+
+  expect customer.send(Server.shelf.offers()).map(it => (it.id, it.score, it.is_my_shade)).sorted()
+    == in_return.map(it => (it.id, @model.twins(who, it, own), own.has(it.tone))).sorted()
+
   var counts_by_tone = Map<Tone, (Int?, List<(Text, Int)>)>()
   for bottle in offered {
     split = own.map(tone => (@shade_ids[Int(tone)], @model.twins(who, bottle, [tone])))
@@ -277,6 +357,9 @@ fn Shop.compare_swaps(self, who: Person) {
   made = @model.asks.reversed().filter(ask => ask.asker == who and ask.status is not none)
   expect customer.send(Server.my_asks.list()).map(it => (it.id, some(it.status), it.ticket?.code))
     == made.map(ask => (ask.id, @model.status_shown(ask), ask.code_shown()))
+  expect customer.send(Server.my_asks.list())
+      .map(it => (it.trade?.giving.id, it.ticket?.other_code))
+    == made.map(ask => (@other_shade(ask), @other_code(ask)))
 
   own_bottles = customer.send(Server.my_bottles.list())
   expect own_bottles.map(it => it.id)
@@ -286,9 +369,25 @@ fn Shop.compare_swaps(self, who: Person) {
     in_hand =
       received.first_where(ask => ask.status == some(:promised) or @model.drawer.has(ask.id))
     expect shown.ticket?.code == in_hand?.code
-    expect shown.asks.map(it => it.id)
-      == received.filter(ask => ask.status == some(:waiting)).map(ask => ask.id)
+    expect shown.asks.map(it => (it.id, it.offer?.is_available))
+      == received
+        .filter(ask => ask.status == some(:waiting))
+        .map(ask => (ask.id, ask.offered.map(at => @model.is_on_shelf(at))))
+    if in_hand is some(ask) {
+      expect (shown.trade?.getting.id, shown.ticket?.other_code)
+        == (@other_shade(ask), @other_code(ask))
+    }
   }
+}
+
+fn Shop.other_shade(self, ask: PlainAsk) -> Text? {
+  @shade_ids[Int(@model.bottles[@model.asks[try ask.other].bottle].tone)]
+}
+
+// A trade's ticket has both codes, while both swaps are under way.
+fn Shop.other_code(self, ask: PlainAsk) -> Text? {
+  _ = try ask.code_shown()
+  @model.asks[try ask.other].code_shown()
 }
 
 fn Shop.compare_counter(self) {
@@ -300,6 +399,8 @@ fn Shop.compare_counter(self) {
         (ask.id, Text(@model.bottles[ask.bottle].owner.name), not @model.drawer.has(ask.id))
       })
       .sorted()
+  expect overview.under_way.sorted_by(swap => swap.id).map(swap => swap.traded_for?.shade.id)
+    == on_screen.map(ask => @other_shade(ask))
   expect overview.collected == @model.asks.count(ask => ask.status == some(:collected))
 }
 
@@ -307,15 +408,41 @@ fn Shop.compare_counter(self) {
 const first_bottles: List<Step> = [:list(:ann, :sand), :list(:bo, :dune)]
 
 // Ann has promised her bottle to Bo, and Cy is in line for it. Ann has asked for Bo's.
-const opening: List<Step> = [
+const gift_opening: List<Step> = [
   :ask(:bo, 0),
   :ask(:cy, 0),
   :ask(:ann, 1),
   :try_step(:ann, 0, :accept),
 ]
 
+// Ann and Bo have each offered their bottle for the other's, and Cy has asked for Bo's.
+const offers: List<Step> = [:own_offer(0, 1), :own_offer(1, 0), :ask(:cy, 1)]
+
+// Ann trades, both bottles come in, and Bo collects. A test takes none, some or all of these steps.
+const trading: List<Step> = [
+  :try_step(:ann, 0, :trade),
+  :try_step(:ann, 3, :check_in),
+  :try_step(:ann, 0, :check_in),
+  :try_step(:ann, 0, :hand_over),
+]
+
+type Progress = Int where 0 <= it <= 4
+
 test "the server agrees with a plain model" (outfits: [[Bool; 3]; 4], steps: Steps) with scenarios {
   set_time_limit(5m)
+  compare_after_each(outfits, gift_opening + steps)
+}
+
+test "the server agrees with the model from any point in a trade" (
+  outfits: [[Bool; 3]; 4],
+  progress: Progress,
+  steps: Steps,
+) with scenarios {
+  set_time_limit(5m)
+  compare_after_each(outfits, offers + trading[..progress] + steps)
+}
+
+fn compare_after_each(outfits: [[Bool; 3]; 4], steps: [Step]) {
   play(() => {
     shades = stock_catalog()
     var shop = Shop {
@@ -332,7 +459,7 @@ test "the server agrees with a plain model" (outfits: [[Bool; 3]; 4], steps: Ste
       }
     }
 
-    for step in opening + steps {
+    for step in steps {
       shop.take_step(step)
       shop.compare_counter()
       for who in Person.all {

@@ -306,3 +306,120 @@ test "staff only take back the ask of someone who is disabled" {
 
   expect is_saved == is_disabled
 }
+
+// ## Trades
+
+// Bo has listed a bottle too, and his ask offers it.
+fn with_offer() -> State {
+  var db = sample_state()
+  db.bottles.insert("bo's", Bottle { ..anns_bottle(), owner_id: "bo" })
+  db.asks.put("bo", Ask { ..ask_by("bo", :waiting), offered_id: "bo's" })
+  db
+}
+
+fn anns_ask(stage: Stage) -> Ask { Ask { ..ask_by("ann", stage), bottle_id: "bo's" } }
+
+// Saves Bo's swap in a trade, with none of the checks. The next does the same for Ann's.
+fn force_bos_side(edit db: State, stage: Stage) {
+  force_side(edit db, "bo", Ask { ..ask_by("bo", stage), offered_id: "bo's", tied_to: "ann" })
+}
+
+fn force_anns_side(edit db: State, stage: Stage) {
+  force_side(edit db, "ann", Ask { ..anns_ask(stage), tied_to: "bo" })
+}
+
+fn force_side(edit db: State, id: Str, ask: Ask) {
+  place: Place = match ask.stage {
+    :called_off => :on_shelf
+    :turned_away => :removed
+    :to_give_back => :withdrawn
+    else => :promised_to(id)
+  }
+
+  db.asks.put(id, ask)
+  _ = db.bottles.update(ask.bottle_id, it => { it.place = place })
+  if not db.codes.has(id) { db.codes.put(id, Private(id, Code { text: id })) }
+}
+
+fn force_trade(edit db: State, bos: Stage = :promised, anns: Stage = :promised) {
+  force_bos_side(edit db, bos)
+  force_anns_side(edit db, anns)
+}
+
+test "a trade's bottles are promised together, by the owner who was offered one" {
+  user_id = each("ann", "bo", "cy")
+  expect is_allowed_from(with_offer(), user_id, db => force_trade(edit db)) == (user_id == "ann")
+  expect not is_allowed_from(with_offer(), user_id, db => force_bos_side(edit db, :promised))
+  expect not is_allowed_from(with_offer(), user_id, db => force_anns_side(edit db, :promised))
+}
+
+test "nobody trades for a bottle that wasn't offered, has left the shelf, or was given for free" {
+  var before = with_offer()
+  match each(0..3) {
+    0 => {
+      before.bottles.insert("spare", Bottle { ..anns_bottle(), owner_id: "bo" })
+      _ = before.asks.update("bo", it => { it.offered_id = "spare" })
+    }
+    1 => _ = before.bottles.update("bo's", it => { it.place = :withdrawn })
+    else => force_side(edit before, "bo", Ask { ..ask_by("bo", :promised), offered_id: "bo's" })
+  }
+
+  expect not is_allowed_from(before, "ann", db => {
+    force_trade(edit db)
+    _ = db.asks.update("bo", it => { it.offered_id = before.asks.get("bo")?.offered_id })
+  })
+}
+
+test "an ask is only replaced by its asker's side of a trade" {
+  var before = with_offer()
+  before.asks.insert("earlier", anns_ask(each(Stage.waiting, Stage.declined)))
+  is_trading = each(true, false)
+  is_saved = is_allowed_from(before, "ann", db => {
+    db.asks.put("earlier", anns_ask(:replaced))
+    if is_trading { force_trade(edit db) }
+  })
+
+  expect is_saved == is_trading
+}
+
+// Whether staff may take a trade's two swaps from one pair of stages to another.
+fn may_take_trade(from: (Stage, Stage), to: (Stage, Stage)) -> Bool {
+  var before = with_offer()
+  force_trade(edit before, from.0, from.1)
+  is_allowed_from(before, "sam", Role.staff.rank(), db => force_trade(edit db, to.0, to.1))
+}
+
+test may_take_trade {
+  (:promised, :promised), (:at_counter, :promised)        => true
+  (:promised, :promised), (:called_off, :called_off)      => true
+  (:promised, :promised), (:called_off, :promised)        => false
+  (:promised, :promised), (:promised, :turned_away)       => false
+  (:at_counter, :promised), (:to_give_back, :turned_away) => true
+  (:at_counter, :promised), (:at_counter, :called_off)    => false
+  (:at_counter, :promised), (:collected, :promised)       => false
+  (:at_counter, :promised), (:collected, :called_off)     => false
+  (:at_counter, :at_counter), (:collected, :at_counter)   => true
+  (:at_counter, :at_counter), (:unclaimed, :at_counter)   => false
+  (:at_counter, :at_counter), (:collected, :to_give_back) => false
+  (:collected, :at_counter), (:collected, :unclaimed)     => true
+  (:collected, :at_counter), (:collected, :to_give_back)  => false
+}
+
+test "a trade can't be untied, and a gift can't be left unclaimed" {
+  var traded = with_offer(), given = promised_to_bo()
+  force_trade(edit traded)
+  expect not is_allowed_from(traded, "sam", Role.staff.rank(), db => {
+    force_trade(edit db, :at_counter, :at_counter)
+    for id in ["ann", "bo"] {
+      _ = db.asks.update(id, it => { it.tied_to = none })
+    }
+  })
+
+  given.asks.put("bo", ask_by("bo", :at_counter))
+  expect not is_allowed_from(
+    given,
+    "sam",
+    Role.staff.rank(),
+    db => db.asks.put("bo", ask_by("bo", :unclaimed)),
+  )
+}
