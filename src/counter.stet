@@ -105,7 +105,7 @@ export mutation give_back(staff: Staff, edit db: State, edit tx: Tx, code: Text)
 export mutation end(_: Staff, edit db: State, edit tx: Tx, seen: Seen<Swap>) {
   claim if succeeds {
     db.asks.row(seen.value.id)?.stage is some(:called_off | :to_give_back)
-      and db.asks.differs_only_at(old db.asks, seen.value.id)
+      and ends_no_other_swap(old db, db, seen.value.id)
   }
 
   (id, ask) = (seen.value.id, saved_swap(db, seen.value.id))
@@ -122,8 +122,10 @@ export mutation end(_: Staff, edit db: State, edit tx: Tx, seen: Seen<Swap>) {
 // its collector never came for. So it needs no code.
 export mutation clear(_: Staff, edit db: State, edit tx: Tx, seen: Seen<Swap>) {
   claim if succeeds {
-    (old db).asks.row(seen.value.id)?.stage == some(:to_give_back)
-      and db.asks.row(seen.value.id)?.stage == some(:cleared)
+    ((old db).asks.row(seen.value.id)?.stage, db.asks.row(seen.value.id)?.stage) is (
+      some(:to_give_back),
+      some(:cleared),
+    ) | (some(:at_counter), some(:unclaimed))
       and db.asks.differs_only_at(old db.asks, seen.value.id)
   }
 
@@ -169,12 +171,26 @@ fn other_bottle(db: State, ask: Ask) -> OtherBottle? {
 
 // ## For proofs
 
-// One swap moves from one stage to the other. It has this code, and no other ask changes.
+// One swap moves from one stage to the other. It has this code, and no other ask changes, unless
+// turning its bottle away ends a trade.
 spec fn moves_by_code(before: State, after: State, typed: Str, from: Stage, to: Stage) -> Bool {
   any id: Text {
     swaps.has_code(before, id, typed)
       and before.asks.row(id)?.stage == some(from)
       and after.asks.row(id)?.stage == some(to)
-      and after.asks.differs_only_at(before.asks, id)
+      and if to is :turned_away {
+        ends_no_other_swap(before, after, id)
+      } else {
+        after.asks.differs_only_at(before.asks, id)
+      }
+  }
+}
+
+// No ask changes but this one and, in a trade, the one that it's tied to.
+spec fn ends_no_other_swap(before: State, after: State, id: Str) -> Bool {
+  every other_id: Text {
+    other_id == id
+      or before.asks.row(id)?.tied_to == other_id
+      or identical(after.asks.row(other_id), before.asks.row(other_id))
   }
 }

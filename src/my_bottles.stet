@@ -164,6 +164,17 @@ fn ask_to_accept(db: State, user: User, ask_id: Str) -> Ask {
 
 // Accepts an ask and takes the bottle that it offers, for which the user gets an ask of their own.
 export mutation trade(user: User, edit db: State, edit tx: Tx, ask_id: Text) {
+  claim if succeeds {
+    db.asks.row(ask_id) is some(accepted)
+      and accepted.tied_to is some(other_id)
+      and db.asks.row(other_id) is some(other)
+      and accepted.offered_id == other.bottle_id
+      and other.asker_id == user.id
+      and is_promised_with_code(db, ask_id, accepted)
+      and is_promised_with_code(db, other_id, other)
+      and swaps.code_of(db, ask_id) != swaps.code_of(db, other_id)
+  }
+
   (ask, offered_id) = ask_to_trade(db, user, ask_id)
   if access.standing_ask(db, user, offered_id) is some((earlier_id, earlier))
       and earlier.stage is :waiting | :declined {
@@ -183,12 +194,22 @@ export mutation trade(user: User, edit db: State, edit tx: Tx, ask_id: Text) {
   db.asks.insert(own_id, own)
   swaps.move(edit db, tx, own_id, own, :promised)
   swaps.advance(edit db, edit tx, ask_id, Ask { ..ask, tied_to: own_id }, :promised)
-  swaps.issue_code(edit db, ask_id)
-  swaps.issue_code(edit db, own_id)
+  swaps.issue_two_codes(edit db, ask_id, own_id)
 }
 
 // Gives the ask, and the id of the bottle that it offers.
 fn ask_to_trade(db: State, user: User, ask_id: Str) -> (Ask, Text) {
+  claim succeeds
+    == (db.asks.row(ask_id) is some(waiting)
+      and waiting.stage is :waiting
+      and db.bottles.row(waiting.bottle_id) is some(own)
+      and own.owner_id == user.id
+      and own.place is :on_shelf
+      and waiting.offered_id is some(other_id)
+      and db.bottles.row(other_id) is some(other)
+      and other.owner_id != user.id
+      and other.place is :on_shelf)
+
   ask = ask_to_accept(db, user, ask_id)
   offered_id = ask.offered_id else fail calls.invalid("That ask doesn't offer a bottle.")
   offered = access.any_bottle(db, offered_id)
@@ -204,4 +225,12 @@ export mutation decline(user: User, edit db: State, edit tx: Tx, ask_id: Text) {
   ask = access.ask_received(db, user, ask_id)
   swaps.check_stage(ask, :waiting)
   swaps.advance(edit db, edit tx, ask_id, ask, :declined)
+}
+
+// ## For proofs
+
+spec fn is_promised_with_code(db: State, ask_id: Str, ask: Ask) -> Bool {
+  ask.stage is :promised
+    and db.bottles.row(ask.bottle_id)?.place == some(:promised_to(ask_id))
+    and swaps.code_of(db, ask_id) is not none
 }

@@ -100,6 +100,9 @@ pub State is saved_state.Stored {
         bottles_move_properly and promises.are_recorded(after)
       }
 
+      // This proves that no mutation can break `invariants`' rule about trades.
+      proved require if trades.are_in_step(before) { trades.are_in_step(after) }
+
       // This has no guard, since one would have to look inside everyone's shades.
       proved require if promises.are_recorded(before) {
         wrong_shades.nobody_comes_to_wear_and_offer(before, after)

@@ -23,6 +23,16 @@ pub fn ticket(db: State, user: User, ask_id: Str) -> Ticket? {
     result is none
   }
 
+  claim if result is some(given) {
+    if db.asks.row(ask_id)?.tied_to is some(other_id)
+        and db.asks.row(other_id) is some(other)
+        and needs_code(db, user.id, other) {
+      given.other_code == code_of(db, other_id)
+    } else {
+      given.other_code is none
+    }
+  }
+
   ask = try db.asks.get(ask_id)
   Ticket {
     ask_id,
@@ -120,11 +130,29 @@ fn bottles_new_place(ask_id: Str, stage: Stage, is_owner_disabled: Bool) -> Plac
   }
 }
 
-// Old codes are kept, so one that has been used or called off never comes to mean another swap.
 pub fn issue_code(edit db: State, ask_id: Str) {
-  var code = Private(ask_id, Code.random())
-  while db.codes.has_conflict(ask_id, code) { code = Private(ask_id, Code.random()) }
-  db.codes.insert(ask_id, code)
+  db.codes.insert(ask_id, Private(ask_id, unused_code(db, ask_id)))
+}
+
+// Both are drawn before either is saved, since `State.rules` compares each with the earlier codes.
+pub fn issue_two_codes(edit db: State, first_id: Str, second_id: Str) {
+  claim identical(db, State { ..old db, codes: db.codes })
+  claim code_of(db, first_id) is some(one)
+    and code_of(db, second_id) is some(other)
+    and one != other
+
+  first = unused_code(db, first_id)
+  var second = unused_code(db, second_id)
+  while second == first { second = unused_code(db, second_id) }
+  db.codes.insert(first_id, Private(first_id, first))
+  db.codes.insert(second_id, Private(second_id, second))
+}
+
+// Old codes are kept, so one that has been used or called off never comes to mean another swap.
+fn unused_code(db: State, ask_id: Str) -> Code {
+  var code = Code.random()
+  while db.codes.has_conflict(ask_id, Private(ask_id, code)) { code = Code.random() }
+  code
 }
 
 // ## For proofs

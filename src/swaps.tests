@@ -140,6 +140,19 @@ test "a code that's drawn a second time is thrown back, even if its swap is long
   }
 }
 
+test "a trade's second code is thrown back if it's the same as the first, or as an earlier one" {
+  var db = State {}
+  for draw in [0, 1, 1, 0, 2] {
+    for _ in 0..6 { Random.below.answer_next(draw) }
+  }
+
+  issue_code(edit db, "gift")
+  issue_two_codes(edit db, "first", "second")
+  for (text, ask_id) in [("222-222", "gift"), ("333-333", "first"), ("444-444", "second")] {
+    expect db.codes.find(it => it.lookup, codes.lookup_key(text))?.0 == ask_id
+  }
+}
+
 test "a code is in no mail and no log, from the acceptance to the collection" {
   play(() => {
     (people, staff, since) = (rivals(), signed_in("admin"), checkpoint())

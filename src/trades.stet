@@ -1,6 +1,7 @@
 // A trade is two swaps, one for each bottle, whose asks name each other.
 import ./access
 import ./catalog { ShadeLabel }
+import ./promises
 import ./rows/asks { Ask, Stage }
 import ./state { State }
 
@@ -69,4 +70,42 @@ table go_together(one: Stage, other: Stage) -> Bool {
   :collected                | :unclaimed                => true
   :unclaimed                | :collected                => true
   _                         | _                         => one.has_fallen_through() and other.has_fallen_through()
+}
+
+// ## For proofs
+
+// `State.rules` has it proved that every mutation keeps this.
+pub spec fn are_in_step(db: State) -> Bool {
+  every id: Text { ask_agrees(db, id, db.asks.row(id)) }
+}
+
+pub proof fn a_new_server_has_none() { claim are_in_step(State {}) }
+
+// The harm would be for someone to part with their bottle and get nothing. This names the stages
+// itself, so that a slip in `go_together` can't hide from it.
+pub proof fn nobody_gives_without_getting(
+  db: State,
+  id: Text,
+  other_id: Text,
+  ask: Ask,
+  other: Ask,
+) {
+  require are_in_step(db) and promises.are_recorded(db)
+  require db.asks.row(id) == some(ask) and ask.tied_to == other_id
+  require db.asks.row(other_id) == some(other)
+
+  // Each of the two gets the other's bottle.
+  claim db.bottles.row(ask.bottle_id)?.owner_id == other.asker_id
+  claim db.bottles.row(other.bottle_id)?.owner_id == ask.asker_id
+
+  // For as long as one bottle is promised, so is the other.
+  claim if ask.stage is :promised | :at_counter | :collected | :unclaimed {
+    db.bottles.row(other.bottle_id)?.place == some(:promised_to(other_id))
+  }
+
+  // A collected swap never moves again, so this is true from the hand-over on.
+  claim if ask.stage is :collected { other.stage is :at_counter | :collected | :unclaimed }
+
+  // The counter doesn't let go of someone's bottle until they've had theirs.
+  claim if ask.stage is :unclaimed { other.stage is :collected }
 }
