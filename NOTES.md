@@ -69,7 +69,7 @@ Offers:
 
 Trades, where they differ from other swaps:
 - A trade is two swaps tied together, one for each bottle, and each has its own code. It's refused, and nothing changes, if either bottle has left the shelf.
-- The owner's side is an ask of theirs. It's in My asks and counts toward their daily asks, so they can't trade once they've made 100.
+- The owner's side is an ask of theirs. It's in My asks and counts toward their daily asks, so they can't trade once they've made 100. It also counts as their first ask for that bottle, so a later one sends no mail.
 - It replaces any waiting or declined ask of theirs for that bottle, along with that ask's offer. The replaced ask doesn't come back if the trade is called off, and they may then ask again. It counts toward the daily limit only as it did before.
 - Both people see that it's a trade, both shades, which code is for bringing and which for collecting, and what it's waiting for. The counter's list and look-up mark it, and show the other bottle's shade and status.
 - The bottles are checked in separately, in either order, and neither is called ready until both are in. Then each person collects when they like.
