@@ -130,6 +130,10 @@ pub fn check_may_offer(db: State, user: User, bottle_id: Str) {
 
 // The user's ask for this bottle, with its id, unless they've let it go.
 pub fn standing_ask(db: State, user: User, bottle_id: Str) -> (Text, Ask)? {
+  claim if result is some((id, ask)) {
+    db.asks.row(id) == some(ask) and ask.bottle_id == bottle_id and ask.asker_id == user.id
+  }
+
   db.asks.find(it => it.standing, (Text(bottle_id), user.id))
 }
 

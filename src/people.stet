@@ -112,6 +112,9 @@ export mutation set_disabled(
 // Nobody should wait on someone who can't answer. A swap that's under way is left to the counter.
 fn clear_away(edit db: State, now: Moment, user_id: Str) {
   claim is_cleared_away(db, user_id)
+  claim every id: Text {
+    identical(db.asks.row(id), (old db).asks.row(id)) or db.asks.row(id)?.asker_id == user_id
+  }
 
   for id in db.bottles.all_with_key(it => it.owner, user_id).keys() {
     if db.bottles.get(id) is some(bottle) and bottle.place is :on_shelf {
