@@ -1,7 +1,8 @@
 # Notes
 
 ## Open questions about the spec
-There are none.
+- **May an owner wait until their bottle is collected to tick its shade?** For now they have to, where they used to wait only for the check-in. An undo means that a held bottle could go back on the shelf, and nobody may come to wear the shade of such a bottle. Refusing the undo instead would tell staff that the owner wears it.
+- **What should staff do if they find a trade's check-in was a mistake after its other bottle is collected?** For now the undo is refused, since the trade could then be ended and the bottle put back on the shelf. They can still hand it over if it turns up, or clear it.
 
 ## Rules that must always hold
 Who may see and do what:
@@ -28,7 +29,9 @@ Swaps:
 - Nobody can ask for their own bottle.
 - Only I can take back my ask, unless my account is disabled.
 - A bottle is never left promised once its swap has fallen through.
-- Every bottle that's checked in stays on the counter's screen until staff record that it was handed over, given back or cleared, and only one of those ever happens to it.
+- Every bottle that's checked in stays on the counter's screen until staff record that it was handed over, given back or cleared, and only one of those ever happens to it. A check-in that's undone no longer counts as having happened, here or in any other rule.
+- Only staff can undo a check-in, and doing so changes no code and no other swap.
+- A bottle whose check-in was undone isn't handed over until it has been checked in again.
 - A disabled account has no bottle on the shelf.
 - A bottle's owner and shade never change, so I get the bottle that I asked for.
 - Every accepted ask has a code, which never changes and is never used for another swap.
@@ -43,8 +46,8 @@ Trades:
 - The shelf shows bottles in my own shades first, then the highest scores, and then the newest. It leaves out my own bottles and those that are promised. Each card has its bottle's note, and when it was listed.
 - A bottle in one of my own shades is recommended first, even if nobody else wears it. Every other customer who does counts in its score, apart from its owner.
 - I can keep up to 30 shades, and can't list a bottle while I have 20 on the shelf. A note or a message has up to 200 characters.
-- I can't list a bottle in one of my own shades. Nor can I tick a shade, or say that it suits me, while I have a bottle of it that's on the shelf, or promised and not yet checked in. A refusal says why and changes nothing. I can always take a shade off my list.
-- A list and a bottle that an earlier release saved together both stay, and nothing else is refused because of them.
+- I can't list a bottle in one of my own shades. Nor can I tick a shade, or say that it suits me, while I have a bottle of it that's on the shelf, due in, or held with a check-in that staff could still undo. A refusal says why and changes nothing. I can always take a shade off my list.
+- A list and a bottle that an earlier release saved together both stay, and nothing else is refused because of them, not even an undo of that bottle's check-in.
 - In any 24 hours I can list up to 100 bottles and make up to 100 asks, including those that I take back. An ask counts from when it last moved, or from when staff ended its swap.
 - A listing can't be edited. Its owner withdraws it and lists it again.
 - Staff retire a shade and never delete it. While it's retired nobody can pick it, and "It suits me" isn't offered for it, but existing lists and bottles keep it. A correction to its name or color shows everywhere.
@@ -61,6 +64,13 @@ Trades:
 - An owner is mailed at each customer's first ask for a bottle. An asker is mailed when they're accepted, and when the bottle is checked in or turned away. Both are mailed when a swap is called off or ended, unless they did it. That mail has no names or codes.
 - Mail about a swap is dropped if the swap has moved on before it can be sent. So is mail about a call-off, if its reader has since agreed another swap of that bottle. An owner isn't told to come for a bottle that the counter no longer has, but its asker is still told that the swap ended.
 - Disabling an account takes its bottles off the shelf and takes back its waiting asks. Its shades still count in scores, and its swaps that are under way are left to the counter. It gets no mail about swaps, and no link to reset its password.
+
+Undoing a check-in:
+- A bottle that's "Held here" has "Undo check-in" on the counter's list, where it needs no code, and in the look-up. Staff confirm first, and are told the shade and its owner. A bottle that's "To give back" has none, and nor has a trade's bottle once the other is collected.
+- The swap is "Due in" again, with the same code, and "Since" is the time of the undo. It goes on like any other that's due in, and the bottle's other asks are in line again. In a trade, only that bottle's check-in is undone.
+- An undo is refused if the swap, or the other swap of its trade, has moved since the screen showed it, even if it has moved back. A refusal says why and changes nothing.
+- The owner is mailed that the check-in was a mistake, and to bring the bottle. The other person is mailed that it isn't at the counter after all. Neither is mailed if they did it, or if that swap has moved on before the mail can be sent.
+- An undo drops the mail that's still held up from before it, such as "ready to collect" for either bottle of a trade, apart from news of an undo of the other bottle. The next check-in sends its usual mail.
 
 Offers:
 - An ask may offer one of my own bottles that's on the shelf. It stays there, and can be offered in several asks. An offer can't be edited.
