@@ -4,7 +4,7 @@ A beauty counter's exchange for unopened foundation that was bought in the wrong
 
 An ask can offer one of your own bottles in return. The owner sees how it suits them, and can trade, just give theirs, or decline. A trade is two swaps tied together, so you get a code for bringing and a code for collecting. The counter hands over neither bottle until it has both, and if one swap falls through, so does the other.
 
-It's only for wrong shades, so you can't list a spare bottle of one that you wear. Nor can you add a shade to your list while you have a bottle of it on the shelf, or promised and not yet checked in.
+It's only for wrong shades, so you can't list a spare bottle of one that you wear. Nor can you add a shade to your list while you have a bottle of it that's on the shelf or could go back there, as one that the counter is holding still can.
 
 ## Starting it
 It's written in Stet, and its tests and `stet run --watch` need Node 22.15 or later.

@@ -9,6 +9,7 @@ import ./rows/bottles { Bottle }
 import ./rows/codes
 import ./state { State }
 import ./swaps
+import ./trades
 
 // ## Shades
 
@@ -37,16 +38,19 @@ pub fn check_may_wear(db: State, user: User, shade_id: Str) {
   if own_bottles(db, user)
       .any(((_, bottle)) => bottle.shade_id == shade_id and is_on_offer(db, bottle)) {
     fail calls.invalid(
-      "You've listed a bottle of that shade as a wrong one. You can add it once that's withdrawn or checked in."
+      "You've listed a bottle of that shade as a wrong one. You can add it once that's withdrawn or collected."
     )
   }
 }
 
-// A promised bottle can go back on the shelf until it's checked in.
+// A promised bottle can go back on the shelf while it's due in, or its check-in could be undone.
+// Refusing the undo instead would tell staff that the owner wears its shade.
 fn is_on_offer(db: State, bottle: Bottle) -> Bool {
   match bottle.place {
     :on_shelf => true
-    :promised_to(ask_id) => db.asks.get(ask_id)?.stage == some(:promised)
+    :promised_to(ask_id) => db.asks.get(ask_id) is some(ask)
+      and (ask.stage is :promised
+        or (ask.stage is :at_counter and trades.other_stage(db, ask) != some(:collected)))
     :withdrawn | :removed => false
   }
 }

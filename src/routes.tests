@@ -75,10 +75,16 @@ fn Model.is_on_shelf(self, bottle: Int) -> Bool {
 
 fn Model.is_offering(self, who: Person, tone: Tone) -> Bool {
   for at, bottle in @bottles {
-    if bottle.owner == who and bottle.tone == tone and not bottle.is_gone { return true }
+    could_go_back = not bottle.is_gone or @asks.any(ask => ask.bottle == at and @may_undo(ask))
+    if bottle.owner == who and bottle.tone == tone and could_go_back { return true }
   }
 
   false
+}
+
+fn Model.may_undo(self, ask: PlainAsk) -> Bool {
+  ask.status == some(:at_counter)
+    and not (ask.other is some(other) and @asks[other].status == some(:collected))
 }
 
 fn Model.may_ask(self, who: Person, bottle: Int) -> Bool {

@@ -1,19 +1,25 @@
 // Why a bottle's counts say nothing about its owner. They leave the owner out, so if the owner wore
 // its shade, they'd differ from another bottle's by the owner's list. This file is only for proofs.
 import ./matching { score_by_the_brief, share_of_score, worn_by }
+import ./rows/asks { Ask }
 import ./rows/bottles { Bottle }
 import ./state { State }
 
 // Whether a bottle's owner wears its shade, while it's on the shelf or a call-off could put it
-// back.
+// back. That includes a call-off that follows the undoing of a check-in.
 spec fn is_worn_and_offered(db: State, id: Str) -> Bool {
   bottle = db.bottles.row(id) else return false
   could_go_back = bottle.place is :promised_to(ask_id)
     and db.asks.row(ask_id) is some(ask)
     and ask.bottle_id == id
-    and ask.stage is :promised
+    and (ask.stage is :promised or (ask.stage is :at_counter and not is_other_collected(db, ask)))
 
   (bottle.place is :on_shelf or could_go_back) and worn_by(db, bottle.owner_id).has(bottle.shade_id)
+}
+
+// Whether this swap is part of a trade whose other bottle has been handed over.
+spec fn is_other_collected(db: State, ask: Ask) -> Bool {
+  ask.tied_to is some(other_id) and db.asks.row(other_id)?.stage == some(:collected)
 }
 
 // `State.rules` has this proved of every change. It allows for the lists and bottles that an

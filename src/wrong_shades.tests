@@ -2,19 +2,20 @@
 import tasks
 import test_tabs { css }
 import server/scenarios { TestClient, becomes_true }
-import ./cast { Cast, earlier_cast, new_cast }
-import ./counter { collect }
+import ./cast { Cast, earlier_cast, new_cast, traders }
+import ./counter { as_seen, collect }
 import ./main { play, play_on_earlier_data }
 import ./my_asks { asked }
 import ./my_bottles { listed }
 import ./my_shades { names_worn, tick }
 import ./swaps { askers_code }
+import ./trades { bring_both }
 import ./shelf
 
 with scenarios, test_tabs
 
 const listing_refused = "That's one of your own shades, and the swap is only for wrong ones."
-const tick_refused = "You've listed a bottle of that shade as a wrong one. You can add it once that's withdrawn or checked in."
+const tick_refused = "You've listed a bottle of that shade as a wrong one. You can add it once that's withdrawn or collected."
 
 // A bottle's score, and the shades that it comes through.
 fn counts(viewer: TestClient, bottle_id: Str) -> Text {
@@ -51,7 +52,7 @@ test "a shade can't be ticked until the last bottle of it is withdrawn" {
   })
 }
 
-test "an owner can't tick a promised bottle's shade until it's checked in, but its asker can" {
+test "an owner can't tick a promised bottle's shade until it's collected, but its asker can" {
   play(() => {
     Cast { sam, bo, cy, n1, .. } = new_cast()
     bottle = listed(bo, n1)
@@ -63,9 +64,25 @@ test "an owner can't tick a promised bottle's shade until it's checked in, but i
     expect tick(bo, [n1]) fails e and e.message == tick_refused
 
     bo.send(Server.my_bottles.accept(asked(cy, bottle)))
-    sam.send(Server.counter.check_in(askers_code(cy) else "none"))
+    code = askers_code(cy) else "none"
+    sam.send(Server.counter.check_in(code))
+    expect tick(bo, [n1]) fails e and e.message == tick_refused
+
+    // Either of these keeps it off the shelf for good.
+    sam.send(each(Server.counter.hand_over(code), Server.counter.end(as_seen(sam, code))))
     tick(bo, [n1])
     expect names_worn(bo) == ["1N"] and names_worn(cy) == ["1N"]
+  })
+}
+
+test "in a trade, an owner can tick their bottle's shade once they've collected the other" {
+  play(() => {
+    people = traders()
+    (for_3n, _) = bring_both(people)
+    expect tick(people.bo, [people.n2]) fails e and e.message == tick_refused
+    people.sam.send(Server.counter.hand_over(for_3n))
+    tick(people.bo, [people.n2])
+    expect names_worn(people.bo) == ["3N", "2N"]
   })
 }
 
