@@ -96,6 +96,8 @@ fn set_up_swaps(name: Str, user: TestClient, clerk: TestClient, admin: TestClien
     admin.send(Server.counter.end(as_seen(admin, code)))
   }
 
+  admin.send(Server.counter.check_in(codes[4]))
+  admin.send(Server.counter.undo_check_in(as_seen(admin, codes[4])))
   admin.send(Server.counter.give_back(codes[2]))
   admin.send(Server.counter.clear(as_seen(admin, codes[3])))
 }

@@ -19,6 +19,7 @@ pub data Swap {
   asker: Text,
   stage: Stage,
   since: Moment,
+  undos: Int,  // With this, a screen that's behind can't pass for one that saw a later check-in.
   traded_for: OtherBottle?,
 }
 
@@ -79,6 +80,25 @@ export mutation check_in(staff: Staff, edit db: State, edit tx: Tx, code: Text) 
   claim if succeeds { moves_by_code(old db, db, code, :promised, :at_counter) }
 
   step(edit db, edit tx, staff, code, :promised, :at_counter)
+}
+
+// The bottle was checked in by mistake. The customer has usually gone, so this needs no code.
+export mutation undo_check_in(_: Staff, edit db: State, edit tx: Tx, seen: Seen<Swap>) {
+  (id, ask) = (seen.value.id, saved_swap(db, seen.value.id))
+  check_may_undo(db, ask)
+  seen.check_unchanged(shown(db, id, ask))
+  swaps.move(edit db, tx, id, Ask { ..ask, undos: ask.undos + 1 }, :promised)
+}
+
+fn check_may_undo(db: State, ask: Ask) {
+  if ask.stage is :promised {
+    fail calls.invalid("That bottle is due in, so it has no check-in to undo.")
+  }
+
+  swaps.check_stage(ask, :at_counter)
+  if trades.other_stage(db, ask) == some(:collected) {
+    fail calls.invalid("The other bottle has been collected, so this check-in can't be undone.")
+  }
 }
 
 // The owner has brought it in, but it's opened or isn't the shade that was listed.
@@ -160,6 +180,7 @@ fn shown(db: State, id: Str, ask: Ask) -> Swap {
     asker: account.name_of(db, ask.asker_id),
     stage: ask.stage,
     since: ask.changed_at,
+    undos: ask.undos,
     traded_for: other_bottle(db, ask),
   }
 }

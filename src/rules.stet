@@ -60,7 +60,9 @@ pub fn ask_stays_itself(
   if before is some(earlier) {
     is_accepted = earlier.stage is :waiting and ask.stage is :promised
     tied_to = if is_accepted { ask.tied_to } else { earlier.tied_to }
-    return ask == Ask { ..earlier, stage: ask.stage, changed_at: ask.changed_at, tied_to }
+    is_undone = earlier.stage is :at_counter and ask.stage is :promised
+    undos = if is_undone { earlier.undos + 1 } else { earlier.undos }
+    return ask == Ask { ..earlier, stage: ask.stage, changed_at: ask.changed_at, tied_to, undos }
   }
 
   bottle = db.bottles.get(ask.bottle_id) else return false
@@ -140,6 +142,7 @@ table may_move(from: Stage, to: Stage, is_asker: Bool, is_owner: Bool, is_staff:
   :promised             | :called_off                               | _    | true | _    => true
   :promised             | :called_off or :turned_away or :at_counter | _   | _    | true => true
   :at_counter           | :to_give_back or :collected or :unclaimed | _    | _    | true => true
+  :at_counter | :promised | _ | _ | true => true  // when they undo the check-in
   :to_give_back         | :returned or :cleared                     | _    | _    | true => true
   _                     | _                                         | _    | _    | _    => false
 }
@@ -158,7 +161,10 @@ pub proof fn no_move_does_harm(
   claim from is not :collected | :returned | :cleared | :unclaimed
 
   // Nobody gives away someone else's bottle, or promises one to someone who has stopped asking.
-  claim if to is :promised { is_owner and from is :waiting }
+  claim if to is :promised and from is not :at_counter { is_owner and from is :waiting }
+
+  // Customers can't say that the counter doesn't have a bottle after all.
+  claim if from is :at_counter { is_staff }
 
   // Customers can't say that the counter has a bottle, and it can't give out one that it hasn't.
   claim if to is :at_counter | :turned_away | :to_give_back | :returned | :cleared | :collected
@@ -169,7 +175,7 @@ pub proof fn no_move_does_harm(
   claim if to is :collected | :unclaimed { from is :at_counter }
 
   // Ending a swap doesn't take its bottle out of the drawer. `counter.overview` lists what's there.
-  claim if to is :at_counter or (from is :at_counter and to is not :collected | :unclaimed) {
+  claim if to is :at_counter or (from is :at_counter and to is not :promised | :collected | :unclaimed) {
     to.is_in_drawer()
   }
 

@@ -145,10 +145,10 @@ pub State is saved_state.Stored {
     swaps_keep_their_codes = tx.keeps_rule(
       "an accepted ask gets a code, which never changes",
       codes.all_old_rows(before.codes, _ => false)
-        and asks.all_changes(
-          before.asks,
-          (id, _, ask) => ask?.stage != some(:promised) or codes.has(id),
-        ),
+        and asks.all_changes(before.asks, (id, was, ask) => {
+          is_accepted = ask?.stage == some(:promised) and was?.stage != some(:at_counter)
+          not is_accepted or codes.has(id)
+        }),
     )
     proved require swaps_keep_their_codes
 

@@ -23,11 +23,11 @@ pub fn agree(people: Traders) -> (Text, Text) {
 
 pub fn newest_ask(asker: TestClient) -> Text { asker.send(Server.my_asks.list())[0].id }
 
-fn on_shelf(viewer: TestClient) -> List<Text> {
+pub fn on_shelf(viewer: TestClient) -> List<Text> {
   viewer.send(Server.shelf.list()).map(it => Text(it.shade.name))
 }
 
-fn at_the_counter(staff: TestClient) -> List<Text> {
+pub fn at_the_counter(staff: TestClient) -> List<Text> {
   swaps = staff.send(Server.counter.overview()).under_way
   swaps.map(it => "{it.owner}'s {it.shade.name} {it.stage.name}").sorted()
 }
