@@ -20,6 +20,7 @@ type AskStep =
   | trade
   | call_off
   | check_in
+  | undo
   | turn_away
   | hand_over
   | end
@@ -113,6 +114,7 @@ fn Model.allows(self, who: Person, at: Int, step: AskStep) -> Bool {
     (some(:promised), :call_off) => (is_asker or is_owner) and other != some(:at_counter)
     (some(:promised), :check_in | :turn_away | :end) => true
     (some(:at_counter), :hand_over) => other != some(:promised)
+    (some(:at_counter), :undo) => @may_undo(ask)
     (some(:at_counter), :end) => other != some(:collected)
     (some(:at_counter), :clear) => other == some(:collected)
     (some(:returned), :give_back | :clear) => @drawer.has(ask.id)
@@ -124,7 +126,7 @@ fn Model.move_ask(edit self, at: Int, step: AskStep) {
   status: AskStatus? = match step {
     :retract => none
     :decline => :declined
-    :accept | :trade => :promised
+    :accept | :trade | :undo => :promised
     :end if @asks[at].status == some(:at_counter) => :returned
     :call_off | :end => :called_off
     :check_in => :at_counter
@@ -136,8 +138,9 @@ fn Model.move_ask(edit self, at: Int, step: AskStep) {
 
   @asks[at].status = status
   if step is :check_in { @drawer.add(@asks[at].id) }
-  if step is :hand_over | :give_back | :clear { @drawer.swap_remove(@asks[at].id) }
+  if step is :undo | :hand_over | :give_back | :clear { @drawer.swap_remove(@asks[at].id) }
   edit bottle = @bottles[@asks[at].bottle]
+  if step is :undo { bottle.is_gone = false }
   if step is :check_in | :turn_away
       or (status == some(:called_off) and @disabled.has(bottle.owner)) {
     bottle.is_gone = true
@@ -285,11 +288,13 @@ fn Shop.try_step(edit self, who: Person, at: Int, step: AskStep) {
     :turn_away => @staff.post_call(Server.counter.turn_away(ask.code))
     :hand_over => @staff.post_call(Server.counter.hand_over(ask.code))
     :give_back => @staff.post_call(Server.counter.give_back(ask.code))
-    :end | :clear => {
+    :undo | :end | :clear => {
       seen = Seen.of(@staff.send(Server.counter.look_up(ask.code)) else return)
-      @staff.post_call(
-        if step is :end { Server.counter.end(seen) } else { Server.counter.clear(seen) }
-      )
+      @staff.post_call(match step {
+        :undo => Server.counter.undo_check_in(seen)
+        :end => Server.counter.end(seen)
+        else => Server.counter.clear(seen)
+      })
     }
   }
 
@@ -446,6 +451,23 @@ test "the server agrees with the model from any point in a trade" (
 ) with scenarios {
   set_time_limit(5m)
   compare_after_each(outfits, offers + trading[..progress] + steps)
+}
+
+// Ann tries to tick her bottle's shade while it's held, and it then goes back on the shelf.
+test "the server agrees with the model after a check-in is undone" (
+  outfits: [[Bool; 3]; 4],
+  progress: Progress,
+  steps: Steps,
+) with scenarios {
+  set_time_limit(5m)
+  undoing: List<Step> = [
+    :try_step(:ann, 0, :check_in),
+    :wear(:ann, :sand, true),
+    :try_step(:ann, 0, :undo),
+    :try_step(:bo, 0, :call_off),
+  ]
+
+  compare_after_each(outfits, gift_opening + undoing[..progress] + steps)
 }
 
 fn compare_after_each(outfits: [[Bool; 3]; 4], steps: [Step]) {

@@ -235,6 +235,26 @@ test "a bottle leaves the counter in one of three ways, and only staff record it
   }
 }
 
+test "only staff undo a check-in, and each undo is counted" {
+  var before = promised_to_bo()
+  from = each(Stage.at_counter, Stage.collected)
+  before.asks.put("bo", ask_by("bo", from))
+  undone = Ask { ..ask_by("bo", :promised), undos: each(0, 1, 2) }
+  for (user_id, role) in [("ann", 0), ("bo", 0), ("sam", Role.staff.rank())] {
+    is_saved = is_allowed_from(before, user_id, role, db => db.asks.put("bo", undone))
+    expect is_saved == (from is :at_counter and undone.undos == 1 and user_id == "sam")
+  }
+}
+
+test "an undo can't change the swap's code" {
+  var before = promised_to_bo()
+  before.asks.put("bo", ask_by("bo", :at_counter))
+  expect not is_allowed_from(before, "sam", Role.staff.rank(), db => {
+    db.asks.put("bo", Ask { ..ask_by("bo", :promised), undos: 1 })
+    db.codes.put("bo", Private("bo", Code { text: "other" }))
+  })
+}
+
 // As `is_allowed_from`, for an edit by staff. `state_for` is given the id of a disabled account.
 fn is_allowed_with_disabled(state_for: fn(Text) -> State, make_edit: fn(edit State)) -> Bool {
   var tx = saved_state.fake_tx("sam", Moment.epoch(), Role.staff.rank())
@@ -403,6 +423,20 @@ test may_take_trade {
   (:at_counter, :at_counter), (:collected, :to_give_back) => false
   (:collected, :at_counter), (:collected, :unclaimed)     => true
   (:collected, :at_counter), (:collected, :to_give_back)  => false
+}
+
+test "a trade's check-in can't be undone once its other bottle is collected" {
+  var before = with_offer()
+  other = each(Stage.promised, Stage.at_counter, Stage.collected)
+  force_trade(edit before, :at_counter, other)
+  is_saved = is_allowed_from(before, "sam", Role.staff.rank(), db => {
+    _ = db.asks.update("bo", it => {
+      it.stage = :promised
+      it.undos = 1
+    })
+  })
+
+  expect is_saved == (other is not :collected)
 }
 
 test "a trade can't be untied, and a gift can't be left unclaimed" {
