@@ -70,7 +70,7 @@ Undoing a check-in:
 - The swap is "Due in" again, with the same code, and "Since" is the time of the undo. It goes on like any other that's due in, and the bottle's other asks are in line again. In a trade, only that bottle's check-in is undone.
 - An undo is refused if the swap, or the other swap of its trade, has moved since the screen showed it, even if it has moved back. A refusal says why and changes nothing.
 - The owner is mailed that the check-in was a mistake, and to bring the bottle. The other person is mailed that it isn't at the counter after all. Neither is mailed if they did it, or if that swap has moved on before the mail can be sent.
-- An undo drops the mail that's still held up from before it, such as "ready to collect" for either bottle of a trade, apart from news of an undo of the other bottle. The next check-in sends its usual mail.
+- An undo drops the held-up mail about that swap. In a trade it also drops what that check-in told the two about the other bottle, which is "ready to collect" or "waiting for your bottle". The next check-in sends its usual mail.
 
 Offers:
 - An ask may offer one of my own bottles that's on the shelf. It stays there, and can be offered in several asks. An offer can't be edited.

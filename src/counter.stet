@@ -5,6 +5,7 @@ import server/backend { Staff, Tx }
 import ./access
 import ./account
 import ./catalog { ShadeLabel }
+import ./notices
 import ./rows/asks { Ask }
 import ./state { State }
 import ./swaps
@@ -87,7 +88,9 @@ export mutation undo_check_in(_: Staff, edit db: State, edit tx: Tx, seen: Seen<
   (id, ask) = (seen.value.id, saved_swap(db, seen.value.id))
   check_may_undo(db, ask)
   seen.check_unchanged(shown(db, id, ask))
-  swaps.move(edit db, tx, id, Ask { ..ask, undos: ask.undos + 1 }, :promised)
+  undone = Ask { ..ask, undos: ask.undos + 1 }
+  swaps.move(edit db, tx, id, undone, :promised)
+  notices.announce_undo(db, edit tx, id, undone)
 }
 
 fn check_may_undo(db: State, ask: Ask) {

@@ -15,8 +15,26 @@ import ./trades
 // queued.
 data Notice { user_id: Text, is_owner: Bool, subject: Text, bottle: Text, news: News? }
 
-// `other_stage` is that of the other swap, in a trade.
-data News { ask_id: Text, stage: Stage, other_stage: Stage? = none }
+// `other_stage` and `other_undos` are those of the other swap, in a trade. News of an undo leaves
+// them out, since it stays true whatever becomes of that swap.
+data News {
+  ask_id: Text,
+  stage: Stage,
+  other_stage: Stage? = none,
+  undos: Int = 0,
+  other_undos: Int = 0,
+  is_undo: Bool = false,
+}
+
+fn News.new(ask_id: Str, ask: Ask, other: Ask?) -> News {
+  News {
+    ask_id,
+    stage: ask.stage,
+    other_stage: other?.stage,
+    undos: ask.undos,
+    other_undos: other?.undos else 0,
+  }
+}
 
 Notice is Json { is_saved = true }
 
@@ -49,34 +67,48 @@ table trade_subject_for(stage: Stage, other_stage: Stage, is_owner: Bool) -> Str
   _                           | _           | _     => none
 }
 
+table undo_subject_for(is_owner: Bool) -> Str {
+  true  => "The check-in was a mistake, so please bring your bottle to the counter"
+  false => "The bottle isn't at the counter after all"
+}
+
 // Queues mail about the stage that an ask has reached, except to the person who took it there.
 pub fn announce(db: State, edit tx: Tx, ask_id: Str, ask: Ask) {
-  (other_id, other) = trades.other_swap(db, ask) else return queue(db, edit tx, ask_id, ask, none)
+  (other_id, other) =
+    trades.other_swap(db, ask) else return queue(db, edit tx, ask, News(ask_id, ask, none))
 
   // A bottle that leaves the counter changes nothing for the other, so there's no news of that one.
   if ask.stage is :collected | :unclaimed | :returned | :cleared { return }
-  queue(db, edit tx, ask_id, ask, other.stage)
-  queue(db, edit tx, other_id, other, ask.stage)
+  queue(db, edit tx, ask, News(ask_id, ask, other))
+  queue(db, edit tx, other, News(other_id, other, ask))
 }
 
-fn queue(db: State, edit tx: Tx, ask_id: Str, ask: Ask, other_stage: Stage?) {
+// Queues mail about an undone check-in, which is the same in a trade.
+pub fn announce_undo(db: State, edit tx: Tx, ask_id: Str, ask: Ask) {
+  queue(db, edit tx, ask, News { ask_id, stage: :promised, undos: ask.undos, is_undo: true })
+}
+
+fn queue(db: State, edit tx: Tx, ask: Ask, news: News) {
   bottle = access.any_bottle(db, ask.bottle_id)
   shade = catalog.label(db, bottle.shade_id)
   for (user_id, is_owner) in [(bottle.owner_id, true), (ask.asker_id, false)] {
-    news = match other_stage {
-      some(other) => trade_subject_for(ask.stage, other, is_owner)
-      none => subject_for(ask.stage, is_owner)
-    }
-
-    if user_id != tx.user_id and news is some(subject) {
+    if user_id != tx.user_id and news.subject(is_owner) is some(subject) {
       Notices {}.add(edit tx, user_id, Notice {
         user_id,
         is_owner,
         subject,
         bottle: "{shade.product} {shade.name}",
-        news: News { ask_id, stage: ask.stage, other_stage },
+        news,
       })
     }
+  }
+}
+
+fn News.subject(self, is_owner: Bool) -> Text? {
+  if @is_undo { return undo_subject_for(is_owner) }
+  match @other_stage {
+    some(other) => trade_subject_for(@stage, other, is_owner)
+    none => subject_for(@stage, is_owner)
   }
 }
 
@@ -102,6 +134,8 @@ fn is_overtaken(db: State, notice: Notice) -> Bool {
   ask = db.asks.get(news.ask_id) else panic("an ask is never deleted")
   match news.stage {
     :waiting => false  // They may have asked again, which sends no second mail.
+    :promised | :at_counter if is_undone_since(db, ask, news) => true
+    :promised if news.is_undo => ask.stage is not :promised
     :promised => ask.stage is not :promised or trades.other_stage(db, ask) != news.other_stage
     :called_off | :turned_away => has_later_swap(db, ask, notice.user_id, notice.is_owner)
       or (trades.other_swap(db, ask) is some((_, other))
@@ -111,6 +145,14 @@ fn is_overtaken(db: State, notice: Notice) -> Bool {
     :to_give_back | :returned => notice.is_owner and ask.stage is not :to_give_back
     else => ask.stage != news.stage
   }
+}
+
+// Whether a check-in of this swap has been undone since the news, or the other bottle's check-in
+// that it told of. The stages can't show that, since they may have come round again.
+fn is_undone_since(db: State, ask: Ask, news: News) -> Bool {
+  ask.undos != news.undos
+    or (news.other_stage == some(:at_counter)
+      and trades.other_swap(db, ask)?.1.undos != news.other_undos)
 }
 
 // Whether this swap was called off, and the reader has another of its bottle that hasn't been.

@@ -8,6 +8,7 @@ import ./my_asks { AskStatus, asked, statuses }
 import ./people { Ending, end_swap, id_of }
 import ./swaps { Rivals, rivals }
 import ./trades { agree, bring_both }
+import ./undo { give, give_and_check_in, undo }
 import ./my_bottles
 
 with scenarios
@@ -181,6 +182,7 @@ type Move =
   | owner_calls_off
   | asker_calls_off
   | check_in
+  | undo
   | turn_away
   | hand_over
   | end
@@ -205,6 +207,7 @@ fn try_move(people: Rivals, staff: TestClient, move: Move) {
       :asker_calls_off =>
         (if swap.asker == "bo" { people.bo } else { people.cy }).post_call(calling_off)
       :check_in => staff.post_call(Server.counter.check_in(ticket.code))
+      :undo => staff.post_call(Server.counter.undo_check_in(Seen.of(swap)))
       :turn_away => staff.post_call(Server.counter.turn_away(ticket.code))
       :hand_over => staff.post_call(Server.counter.hand_over(ticket.code))
       :give_back => staff.post_call(Server.counter.give_back(ticket.code))
@@ -238,8 +241,11 @@ test "whatever happens during an outage, the mail that follows agrees with the s
     (people, staff) = (rivals(), signed_in("admin"))
     wait(30s)
     set_peer("smtp", :down)
+    var is_undone = false  // Whether the bottle is due in, and an undo was its last move.
     for move in moves {
+      was_held = bottle_status(people.ann) is :at_counter
       try_move(people, staff, move)
+      is_undone = bottle_status(people.ann) is :promised and (was_held or is_undone)
       wait(1m)
     }
 
@@ -253,6 +259,8 @@ test "whatever happens during an outage, the mail that follows agrees with the s
       subjects = subjects_to(name, since)
       if latest is some(:called_off) {
         expect subjects.all(it => it == called_off)
+      } else if latest is some(:promised) and is_undone {
+        expect subjects == [Text(not_here)]
       } else if latest is some(status) and news_for_asker(status) is some(news) {
         expect subjects == [Text(news)]
       } else {
@@ -263,6 +271,7 @@ test "whatever happens during an outage, the mail that follows agrees with the s
     subjects = subjects_to("ann", since)
     match bottle_status(people.ann) {
       :on_shelf => expect subjects.all(it => it == called_off)
+      :promised if is_undone => expect subjects == [Text(mistake)]
       :to_take_back => expect subjects == ["Your bottle wasn't collected, so please take it back"]
       else => expect subjects.is_empty()
     }
@@ -424,5 +433,136 @@ test "after an outage, a trade isn't called off to someone who has since swapped
       } else {
         [about(fell_through, "2N")]
       }
+  })
+}
+
+// ## Undoing a check-in
+
+const mistake = "The check-in was a mistake, so please bring your bottle to the counter"
+const not_here = "The bottle isn't at the counter after all"
+
+fn not_here_with(shade: Str) -> Text { about(not_here, shade, "my-asks") }
+
+test "an undo mails each of the two once, and the next check-in sends its usual mail" {
+  play(() => {
+    people = traders()
+    _ = asked(people.cy, people.anns_3n)
+    (sam, code, since) = (copy people.sam, give_and_check_in(people), from_now())
+    expect mail_from(() => undo(sam, code)) == ([about(mistake, "3N")], [not_here_with("3N")])
+    expect mail_from(() => sam.send(Server.counter.check_in(code))) == ([], [ready_with("3N")])
+    expect mail_to("cy", since).is_empty()
+  })
+}
+
+test "an undo in a trade mails each of the two once, and only asks for that bottle" {
+  play(() => {
+    people = traders()
+    (sam, (for_3n, for_2n), is_3n_in) = (copy people.sam, agree(people), each(false, true))
+    if is_3n_in { sam.send(Server.counter.check_in(for_3n)) }
+    sam.send(Server.counter.check_in(for_2n))
+    expect mail_from(() => undo(sam, for_2n)) == ([not_here_with("2N")], [about(mistake, "2N")])
+    expect mail_from(
+      () => sam.send(Server.counter.check_in(if is_3n_in { for_2n } else { for_3n }))
+    )
+      == if is_3n_in {
+        ([ready_with("2N")], [ready_with("3N")])
+      } else {
+        ([], [about(awaited, "2N")])
+      }
+  })
+}
+
+test "staff aren't mailed about undoing their own swap's check-in" {
+  play(() => {
+    people = traders()
+    (admin, code, name) = (signed_in("admin"), give_and_check_in(people), each("ann", "bo"))
+    admin.send(Server.people.set_role(id_of(admin, name), :staff))
+    expect mail_from(() => undo(signed_in(name), code))
+      == if name == "ann" { ([], [not_here_with("3N")]) } else { ([about(mistake, "3N")], []) }
+  })
+}
+
+test "an undo that's refused sends no mail" {
+  play(() => {
+    people = traders()
+    Traders { sam, ann, bo, cy, .. } = people
+    code = give(people)
+    expect mail_from(() => { expect undo(sam, code) fails e and e.kind is :invalid }) == ([], [])
+    sam.send(Server.counter.check_in(code))
+    undoing = Server.counter.undo_check_in(as_seen(sam, code))
+    for customer in [ann, bo, cy] {
+      expect mail_from(() => { expect customer.post_call(undoing).status() == 403 }) == ([], [])
+    }
+
+    sam.send(Server.counter.end(as_seen(sam, code)))
+    expect mail_from(() => { expect undo(sam, code) fails e and e.kind is :invalid }) == ([], [])
+  })
+}
+
+test "after an outage, only the last of a bottle's check-ins and undos is told, and just once" {
+  set_time_limit(2m)
+  play(() => {
+    people = traders()
+    (sam, code, steps_taken) = (copy people.sam, give(people), each(2..=5))
+    mail = mail_held_up(() => {
+      for step in 0..steps_taken {
+        if step % 2 == 0 { sam.send(Server.counter.check_in(code)) } else { undo(sam, code) }
+      }
+    })
+
+    expect mail
+      == if steps_taken % 2 == 0 {
+        ([about(mistake, "3N")], [not_here_with("3N")])
+      } else {
+        ([], [ready_with("3N")])
+      }
+  })
+}
+
+test "after an outage, neither of a trade's bottles is called ready if one's check-in was undone" {
+  play(() => {
+    people = traders()
+    (sam, is_in_again) = (copy people.sam, each(false, true))
+    mail = mail_held_up(() => {
+      (_, for_2n) = bring_both(people)
+      undo(sam, for_2n)
+      if is_in_again { sam.send(Server.counter.check_in(for_2n)) }
+    })
+
+    expect mail
+      == if is_in_again {
+        ([ready_with("2N")], [ready_with("3N")])
+      } else {
+        ([not_here_with("2N")], [about(mistake, "2N")])
+      }
+  })
+}
+
+test "after an outage, news of an undo outlasts a check-in of the trade's other bottle" {
+  play(() => {
+    people = traders()
+    (sam, (for_3n, for_2n)) = (copy people.sam, agree(people))
+    (to_ann, to_bo) = mail_held_up(() => {
+      sam.send(Server.counter.check_in(for_2n))
+      undo(sam, for_2n)
+      sam.send(Server.counter.check_in(for_3n))
+    })
+
+    expect to_ann == [not_here_with("2N")]
+    expect to_bo.sorted() == [about(mistake, "2N"), about(awaited, "2N")]
+  })
+}
+
+test "after an outage, someone is told once that a trade is waiting for them, despite an undo" {
+  play(() => {
+    people = traders()
+    (sam, (for_3n, _)) = (copy people.sam, agree(people))
+    mail = mail_held_up(() => {
+      sam.send(Server.counter.check_in(for_3n))
+      undo(sam, for_3n)
+      sam.send(Server.counter.check_in(for_3n))
+    })
+
+    expect mail == ([], [about(awaited, "2N")])
   })
 }
