@@ -24,7 +24,7 @@ pub data Swap {
   traded_for: OtherBottle?,
 }
 
-pub data OtherBottle { shade: ShadeLabel, stage: Stage }
+pub data OtherBottle { shade: ShadeLabel, stage: Stage, undos: Int }
 
 // `under_way` includes the bottles to give back, and has the one that has waited longest first.
 pub data Overview { under_way: List<Swap>, on_shelf: Int, collected: Int }
@@ -190,7 +190,7 @@ fn shown(db: State, id: Str, ask: Ask) -> Swap {
 
 fn other_bottle(db: State, ask: Ask) -> OtherBottle? {
   (_, other) = try trades.other_swap(db, ask)
-  OtherBottle { shade: trades.shade_of(db, other), stage: other.stage }
+  OtherBottle { shade: trades.shade_of(db, other), stage: other.stage, undos: other.undos }
 }
 
 // ## For proofs

@@ -142,7 +142,7 @@ test "a swap is called off as it's checked in, so the bottle is either held or o
 
 // ## Through the page
 
-fn look_up_by_form(desk: BrowserTab, code: Str) {
+pub fn look_up_by_form(desk: BrowserTab, code: Str) {
   desk.type("Customer's code", code)
   desk.click("Look up")
 }
@@ -388,7 +388,7 @@ test "the counter marks a trade, and offers to hand a bottle over only once both
 
     look_up_by_form(desk, for_3n)
     expect desk.is_visible("Keep this one until the trade's other bottle has been checked in.")
-    expect desk.count(css(".desk .card button")) == 0
+    expect desk.texts(css(".desk .card button")) == ["Undo check-in"]
     look_up_by_form(desk, for_2n)
     desk.click("Check in")
     for (code, collector) in [(for_2n, "ann"), (for_3n, "bo")] {
@@ -429,7 +429,8 @@ test "staff can only clear a trade's second bottle, and confirm that first" {
   play(() => {
     people = traders()
     (for_3n, for_2n) = bring_both(people)
-    expect people.sam.open_tab("/counter").texts(css("tbody button")) == ["End", "End"]
+    expect people.sam.open_tab("/counter").texts(css("tbody button"))
+      == ["Undo check-in", "End", "Undo check-in", "End"]
     people.sam.send(Server.counter.hand_over(for_2n))
 
     desk = people.sam.open_tab("/counter")

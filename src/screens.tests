@@ -29,6 +29,8 @@ test "no screen spills off a phone or a tablet, even with the longest names and 
     code = askers_code(bo) else panic("accepting gives a code")
     staff.send(Server.counter.check_in(code))
     staff.send(Server.counter.end(as_seen(staff, code)))
+    staff.send(Server.my_bottles.accept(asked(bo, listed(staff, wrong_id))))
+    staff.send(Server.counter.check_in(askers_code(bo) else panic("accepting gives a code")))
     bottle_id = listed(bo, shade_id, note)
     _ = offering(bo, listed(staff, wrong_id), bottle_id)
     _ = offering(staff, listed(bo, shade_id), listed(staff, wrong_id, note))

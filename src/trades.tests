@@ -430,7 +430,7 @@ test "a trade is called off from either screen" {
 }
 
 // What a trade is waiting for, as the first sentence on the customer's two screens has it.
-fn waiting_for(customer: TestClient) -> List<Text> {
+pub fn waiting_for(customer: TestClient) -> List<Text> {
   ["/my-bottles", "/my-asks"].flat_map(address => {
     tab = customer.open_tab(address)
     expect tab.count(css("main .quiet")) == 0  // There's no calling it off by now.

@@ -1,18 +1,19 @@
 // Undoing a mistaken check-in.
 import tasks
-import server/scenarios { TestClient, kill, start }
+import test_tabs { css }
+import server/scenarios { TestClient, kill, start, wait }
 import ./account { signed_in }
 import ./cast { Traders, traders }
-import ./counter { as_seen, bottle_status }
+import ./counter { as_seen, bottle_status, look_up_by_form }
 import ./main { play }
 import ./my_asks { asked, statuses }
 import ./my_bottles
 import ./people { id_of }
 import ./shelf
 import ./swaps { askers_code, owners_code }
-import ./trades { agree, at_the_counter, bring_both, newest_ask, on_shelf }
+import ./trades { agree, at_the_counter, bring_both, newest_ask, on_shelf, waiting_for }
 
-with scenarios
+with scenarios, test_tabs
 
 // Ann just gives her 3N to Bo. Returns their code.
 pub fn give(people: Traders) -> Text {
@@ -193,5 +194,166 @@ test "a check-in isn't undone once the trade's other bottle has been collected" 
     expect undo(sam, for_2n) fails e
       and e.message == "The other bottle has been collected, so this check-in can't be undone."
     expect at_the_counter(sam) == ["bo's 2N at_counter"]
+  })
+}
+
+// ## Through the page
+
+test "staff undo a check-in from the list, once they've confirmed, and everyone's screen follows" {
+  set_time_limit(2m)
+  play(() => {
+    people = traders()
+    Traders { sam, ann, bo, cy, anns_3n, .. } = people
+    _ = asked(cy, anns_3n)
+    code = give_and_check_in(people)
+    wait(20m)
+    desk = sam.open_tab("/counter")
+    desk.click("Undo check-in of ann's 3N")
+    expect desk.is_visible("Undo the check-in of ann's 3N?")
+    desk.click("Cancel")
+    expect desk.texts(css(".stats dd")) == ["1", "0", "1", "0"]
+    expect cy.open_tab("/my-asks").texts(css(".outcome")) == ["No longer available"]
+
+    desk.click("Undo check-in of ann's 3N")
+    desk.click("Undo it")
+    expect desk.texts(css(".stats dd")) == ["1", "1", "0", "0"]
+    expect desk.texts(css("tbody button")) == ["End"]
+    wait(5m)
+    desk.reload()
+    expect desk.texts(css("tbody td"))[..5]
+      == ["Nuvo Skin 3N", "ann", "bo", "Due in", "5 minutes ago"]
+
+    expect cy.open_tab("/my-asks").has_text(css(".progress"), "You're still in line")
+    expect ann.open_tab("/my-bottles").texts(css(".code, .instructions"))
+      == [copy code, "Bring the sealed bottle to the counter, and show this code."]
+    expect bo.open_tab("/my-asks").texts(css(".code, .instructions"))
+      == [code, "It's promised to you. The owner is bringing it to the counter."]
+  })
+}
+
+test "staff undo a check-in from the look-up, which then offers to check it in again" {
+  play(() => {
+    people = traders()
+    (code, desk) = (give_and_check_in(people), people.sam.open_tab("/counter"))
+    look_up_by_form(desk, code)
+    expect desk.texts(css(".desk .card button")) == ["Undo check-in", "Hand over"]
+    desk.click(css(".desk .card button", text: "Undo check-in"))
+    expect desk.is_visible("Undo the check-in of ann's 3N?")
+    desk.click("Undo it")
+    expect desk.value("Customer's code") == ""
+
+    look_up_by_form(desk, code)
+    expect desk.texts(css(".desk .card button")) == ["Turn away", "Check in"]
+  })
+}
+
+test "a question about an undo that's left open doesn't undo another till's later check-in" {
+  play(() => {
+    people = traders()
+    (code, desk) = (give_and_check_in(people), people.sam.open_tab("/counter"))
+    desk.click("Undo check-in of ann's 3N")
+    other_till = signed_in("admin")
+    undo(other_till, code)
+    other_till.send(Server.counter.check_in(code))
+    wait(5s)
+    desk.click("Undo it")
+    expect at_the_counter(people.sam) == ["ann's 3N at_counter"]
+  })
+}
+
+test "once a trade's only check-in is undone, both see that it's waiting for both bottles" {
+  play(() => {
+    people = traders()
+    (_, for_2n) = agree(people)
+    people.sam.send(Server.counter.check_in(for_2n))
+    desk = people.sam.open_tab("/counter")
+    look_up_by_form(desk, for_2n)
+    desk.click(css(".desk .card button", text: "Undo check-in"))
+    expect desk.is_visible("Undo the check-in of bo's 2N?")
+    desk.click("Undo it")
+    expect desk.value("Customer's code") == ""
+    expect desk.texts(css(".stats dd")) == ["0", "2", "0", "0"]
+    for (customer, shade) in [(copy people.ann, "3N"), (copy people.bo, "2N")] {
+      tab = customer.open_tab("/my-asks")
+      expect tab.has_text(css(".instructions"), "It's waiting for both bottles.")
+      expect tab.is_visible("Call off the trade of {shade}")
+    }
+  })
+}
+
+test "once one of a trade's two check-ins is undone, neither bottle is called ready" {
+  set_time_limit(2m)
+  play(() => {
+    people = traders()
+    _ = bring_both(people)
+    desk = people.sam.open_tab("/counter")
+    desk.click("Undo check-in of bo's 2N")
+    desk.click("Undo it")
+    expect desk.texts(css(".stats dd")) == ["0", "1", "1", "0"]
+    expect waiting_for(people.ann)
+      == List.filled(2, Text("The counter has your bottle, and it's waiting for theirs"))
+    expect waiting_for(people.bo)
+      == List.filled(2, Text("Theirs is in, and it's waiting for your bottle"))
+  })
+}
+
+test "after their own undo in a trade, staff's next press on either row works the first time" {
+  set_time_limit(2m)
+  (button, answer, left): (Text, Text, List<Text>) = each(
+    ("End the swap for ann", "End it", ["ann's 3N to_give_back"]),
+    ("End the swap for bo", "End it", ["ann's 3N to_give_back"]),
+    ("Undo check-in of ann's 3N", "Undo it", ["ann's 3N promised", "bo's 2N promised"]),
+  )
+
+  play(() => {
+    people = traders()
+    ((_, for_2n), desk) = (bring_both(people), people.sam.open_tab("/counter"))
+    if each(true, false) {
+      desk.click("Undo check-in of bo's 2N")
+    } else {
+      look_up_by_form(desk, for_2n)
+      desk.click(css(".desk .card button", text: "Undo check-in"))
+    }
+
+    desk.click("Undo it")
+    desk.click(button)
+    desk.click(answer)
+    expect at_the_counter(people.sam) == left
+  })
+}
+
+test "a check-in that's made at another till can be undone from an open list, time after time" {
+  play(() => {
+    people = traders()
+    (code, desk, other_till) = (give(people), people.sam.open_tab("/counter"), signed_in("admin"))
+    for _ in 0..2 {
+      other_till.send(Server.counter.check_in(code))
+      wait(5s)
+      desk.click("Undo check-in of ann's 3N")
+      desk.click("Undo it")
+      expect at_the_counter(people.sam) == ["ann's 3N promised"]
+    }
+  })
+}
+
+test "the question about ending a trade goes away if another till undoes its other check-in" {
+  play(() => {
+    people = traders()
+    ((_, for_2n), desk) = (bring_both(people), people.sam.open_tab("/counter"))
+    desk.click("End the swap for bo")
+    undo(signed_in("admin"), for_2n)
+    wait(5s)
+    expect not desk.is_visible("End it")
+  })
+}
+
+test "the look-up offers no undo once the trade's other bottle has been collected" {
+  play(() => {
+    people = traders()
+    (for_3n, for_2n) = bring_both(people)
+    people.sam.send(Server.counter.hand_over(for_3n))
+    desk = people.sam.open_tab("/counter")
+    look_up_by_form(desk, for_2n)
+    expect desk.texts(css(".desk .card button")) == ["Hand over"]
   })
 }

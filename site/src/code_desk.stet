@@ -1,4 +1,5 @@
 // Where staff type a customer's code, and record what happens to the bottle.
+import calls
 import widgets/dialog
 import widgets/toasts
 import ../../src/counter { OtherBottle, Stage, Swap }
@@ -21,6 +22,28 @@ pub view TradeMark(other: OtherBottle) {
     <span class="tag">"Trade"</span>
     " for {other.shade.product} {other.shade.name} · {stage_label(other.stage)}"
   </p>
+}
+
+pub view UndoButton(swap: Swap, on.done, ...button) {
+  live decision = calls.deciding_on(swap)
+
+  <button
+    on.click={
+      if await dialog.confirm(
+        "Undo the check-in of {swap.owner}'s {swap.shade.name}?",
+        detail: "This is for a bottle that the counter doesn't have. It will be due in again, with the same code.",
+        accept: "Undo it",
+        is_destructive: true,
+      ) {
+        await Server.counter.undo_check_in(@decision.seen)
+        toasts.show("Check-in undone.")
+        await on.done()
+      }
+    }
+    ...
+  >
+    "Undo check-in"
+  </button>
 }
 
 pub view CodeDesk() {
@@ -125,12 +148,20 @@ view NextStep(swap: Swap, code: Str, on.done) {
         </button>
       </div>
     }
-    :at_counter if swap.traded_for?.stage == some(:promised) => <p class="alert warning">
-      "Keep this one until the trade's other bottle has been checked in."
-    </p>
+    :at_counter if swap.traded_for?.stage == some(:promised) => {
+      <div class="row">
+        <p class="step alert warning">
+          "Keep this one until the trade's other bottle has been checked in."
+        </p>
+        <UndoButton swap={swap} on.done={on.done()}/>
+      </div>
+    }
     :at_counter => {
       <div class="row">
         <p class="step">"Check that this is {swap.asker}."</p>
+        if swap.traded_for?.stage != some(:collected) {
+          <UndoButton swap={swap} on.done={on.done()}/>
+        }
         <button
           class="primary"
           on.click={

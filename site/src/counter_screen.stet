@@ -5,7 +5,7 @@ import extra/data_table
 import widgets/dialog
 import widgets/relative_time { RelativeTime }
 import ../../src/counter { Swap }
-import ./code_desk { CodeDesk, TradeMark, stage_label }
+import ./code_desk { CodeDesk, TradeMark, UndoButton, stage_label }
 import ./layout { StaffArea }
 import ./swatches { Dot }
 
@@ -50,7 +50,7 @@ view SwapTable(swaps: [Swap]) {
     data_table.column("asker", "For"),
     data_table.column("stage", "Status"),
     data_table.column("since", "Since", searchable: false),
-    data_table.actions_column("Actions", width: 80),
+    data_table.actions_column("Actions", width: 200),
   ]
   live table =
     data_table.table(swaps.map(it => SwapRow(it)), row => row.id, @columns, default_sort: "since")
@@ -75,13 +75,26 @@ view SwapTable(swaps: [Swap]) {
         "actions" => if swap.stage is :to_give_back or swap.traded_for?.stage == some(:collected) {
           <ClearButton swap={swap}/>
         } else {
-          <EndButton swap={swap}/>
+          // An undo changes both rows of a trade. With this key the other row starts afresh, and
+          // doesn't take that for someone else's change and refuse the next press.
+          <UnderWayButtons key={swap.traded_for?.undos else 0} swap={swap}/>
         }
         else => "{@table.cell_text(row, field)}"
       }
     }
   </data_table.Table>
   <data_table.Footer table={@table}/>
+}
+
+view UnderWayButtons(swap: Swap) {
+  if swap.stage is :at_counter {
+    <UndoButton
+      swap={swap}
+      class="ghost small"
+      aria-label="Undo check-in of {swap.owner}'s {swap.shade.name}"
+    />
+  }
+  <EndButton swap={swap}/>
 }
 
 view EndButton(swap: Swap) {
