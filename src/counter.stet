@@ -85,6 +85,17 @@ export mutation check_in(staff: Staff, edit db: State, edit tx: Tx, code: Text) 
 
 // The bottle was checked in by mistake. The customer has usually gone, so this needs no code.
 export mutation undo_check_in(_: Staff, edit db: State, edit tx: Tx, seen: Seen<Swap>) {
+  claim if succeeds {
+    (old db).asks.row(seen.value.id) is some(held)
+      and held.stage is :at_counter
+      and (held.changed_at, held.undos) == (seen.value.since, seen.value.undos)
+      and db.asks.row(seen.value.id) is some(due)
+      and due.stage is :promised
+      and due.changed_at == (old tx).now
+      and db.asks.differs_only_at(old db.asks, seen.value.id)
+      and identical(db.codes, old db.codes)
+  }
+
   (id, ask) = (seen.value.id, saved_swap(db, seen.value.id))
   check_may_undo(db, ask)
   seen.check_unchanged(shown(db, id, ask))
@@ -93,7 +104,12 @@ export mutation undo_check_in(_: Staff, edit db: State, edit tx: Tx, seen: Seen<
   notices.announce_undo(db, edit tx, id, undone)
 }
 
+// The rules would all hold if every undo were refused, so this claims exactly when one isn't.
 fn check_may_undo(db: State, ask: Ask) {
+  claim succeeds
+    == (ask.stage is :at_counter
+      and not (ask.tied_to is some(other_id) and db.asks.row(other_id)?.stage == some(:collected)))
+
   if ask.stage is :promised {
     fail calls.invalid("That bottle is due in, so it has no check-in to undo.")
   }

@@ -142,7 +142,7 @@ table may_move(from: Stage, to: Stage, is_asker: Bool, is_owner: Bool, is_staff:
   :promised             | :called_off                               | _    | true | _    => true
   :promised             | :called_off or :turned_away or :at_counter | _   | _    | true => true
   :at_counter           | :to_give_back or :collected or :unclaimed | _    | _    | true => true
-  :at_counter | :promised | _ | _ | true => true  // when they undo the check-in
+  :at_counter           | :promised                                 | _    | _    | true => true  // when they undo the check-in
   :to_give_back         | :returned or :cleared                     | _    | _    | true => true
   _                     | _                                         | _    | _    | _    => false
 }
@@ -172,10 +172,13 @@ pub proof fn no_move_does_harm(
     is_staff
   }
 
+  // So a bottle whose check-in was undone has to be checked in again before it's handed over.
   claim if to is :collected | :unclaimed { from is :at_counter }
+  claim if to is :at_counter { from is :promised }
 
   // Ending a swap doesn't take its bottle out of the drawer. `counter.overview` lists what's there.
-  claim if to is :at_counter or (from is :at_counter and to is not :promised | :collected | :unclaimed) {
+  claim if to is :at_counter
+      or (from is :at_counter and to is not :promised | :collected | :unclaimed) {
     to.is_in_drawer()
   }
 

@@ -9,7 +9,6 @@ import ./main { play }
 import ./my_asks { asked, statuses }
 import ./my_bottles
 import ./people { id_of }
-import ./shelf
 import ./swaps { askers_code, owners_code }
 import ./trades { agree, at_the_counter, bring_both, newest_ask, on_shelf, waiting_for }
 

@@ -41,7 +41,8 @@ pub data Ask {
   changed_at: Moment,
   offered_id: Text? = none,  // A bottle of the asker's, which the owner may have in return.
   tied_to: Text? = none,     // In a trade, the ask for the other bottle.
-  undos: Int = 0,  // How many of its check-ins were undone, since that makes a stage come round again.
+  // How many of its check-ins were undone, since that makes a stage come round again.
+  undos: Int = 0,
 }
 
 pub data AskIndexes {
