@@ -3,9 +3,9 @@ import tasks
 import test_tabs { css }
 import server/scenarios { TestClient, kill, start, wait }
 import ./account { signed_in }
-import ./cast { Traders, traders }
+import ./cast { Cast, Traders, earlier_cast, traders }
 import ./counter { as_seen, bottle_status, look_up_by_form }
-import ./main { play }
+import ./main { play, play_on_earlier_data }
 import ./my_asks { asked, statuses }
 import ./my_bottles
 import ./people { id_of }
@@ -127,6 +127,15 @@ test "one till undoes a check-in as another hands the bottle over, and only one 
       expect (outcomes == [200, 400] and left == ["ann's 3N promised"] and collected == 0)
         or (outcomes == [400, 200] and left.is_empty() and collected == 1)
     })
+  })
+}
+
+test "a check-in that an earlier release saved can be undone" {
+  play_on_earlier_data(() => {
+    Cast { sam, cy, .. } = earlier_cast()
+    code = askers_code(cy) else panic("Bo's 3N is held for Cy")
+    undo(sam, code)
+    expect at_the_counter(sam) == ["bo's 3N promised"] and askers_code(cy) == code
   })
 }
 
