@@ -1,7 +1,7 @@
 # Notes
 
 ## Open questions about the spec
-- **May an owner wait until their bottle is collected to tick its shade?** For now they have to, where they used to wait only for the check-in. An undo means that a held bottle could go back on the shelf, and nobody may come to wear the shade of such a bottle. Refusing the undo instead would tell staff that the owner wears it.
+- **May an owner wait until their bottle is collected to tick its shade?** For now they have to, where they used to wait only for the check-in. An undo means that a held bottle could go back on the shelf, and nobody may come to wear the shade of such a bottle. Refusing the undo instead would tell staff that the owner wears it. For the same reason, a tick that the last release allowed on a held bottle doesn't stop its undo.
 - **What should staff do if they find a trade's check-in was a mistake after its other bottle is collected?** For now the undo is refused, since the trade could then be ended and the bottle put back on the shelf. They can still hand it over if it turns up, or clear it.
 
 ## Rules that must always hold
