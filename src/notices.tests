@@ -191,6 +191,11 @@ type Move =
 
 type Moves = List<Move> where it.size <= 10
 
+// Chance alone would seldom reach an undo. A test starts with none, some or all of these moves.
+const up_to_an_undo: List<Move> = [:accept_oldest, :check_in, :undo]
+
+type Progress = Int where 0 <= it <= 3
+
 // Makes a move if it's possible. Bo and Cy ask again whenever they can.
 fn try_move(people: Rivals, staff: TestClient, move: Move) {
   for asker in [copy people.bo, copy people.cy] {
@@ -234,6 +239,7 @@ fn subjects_to(name: Str, since: Checkpoint) -> List<Text> {
 }
 
 test "whatever happens during an outage, the mail that follows agrees with the screens" (
+  progress: Progress,
   moves: Moves,
 ) {
   set_time_limit(5m)
@@ -242,7 +248,7 @@ test "whatever happens during an outage, the mail that follows agrees with the s
     wait(30s)
     set_peer("smtp", :down)
     var is_undone = false  // Whether the bottle is due in, and an undo was its last move.
-    for move in moves {
+    for move in up_to_an_undo[..progress] + moves {
       was_held = bottle_status(people.ann) is :at_counter
       try_move(people, staff, move)
       is_undone = bottle_status(people.ann) is :promised and (was_held or is_undone)
