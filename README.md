@@ -17,33 +17,38 @@ Open http://127.0.0.1:8081, sign in, and add a foundation and its shades under S
     stet test --scripts     # runs the tests, and opens the built server's page in Chromium
 
 ## What's proved
-- **The shelf.** It has every bottle that's on the shelf and isn't yours, once each, and no other. Your own shades come first, then the highest scores, and then the newest. Neither the shelf nor a bottle's page is ever refused for a shade that's missing from the catalog.
-- **Scores.** Each score is exactly the number of customers who wear the bottle's shade and one of yours. Each counts once, and you and the owner don't count. A bottle's page names its shade, and gives the exact count for each of your shades that has one.
-- **Shades.** You're sent just the list that's saved as yours, and ticking a shade changes only that shade. Someone else's list makes no difference to any query but the shelf, a bottle's page and the listings of what you're offered. In those, a listing takes nothing from it but the score, and a split nothing but its counts.
-- **Wrong shades only.** No call can make an owner wear the shade of a bottle of theirs that's on the shelf, due in, or held with a check-in that could be undone, whether it's the tick or the listing that comes last. Two bottles of one shade whose owners don't wear it have the same score and the same split. Taking a shade off your list is never refused.
-- **Names.** Someone else's name makes no difference to any query that a customer can make.
-- **Codes.** An accepted ask has a code, which never changes and which no other swap has had. The function that makes a ticket gives it to both people while the swap is under way, and only to the owner while the bottle waits to be given back. It makes no difference to any query of anyone else's, staff included, apart from the counter's look-up. A trade's second code is on a ticket by the same rule. Checking in, handing over and giving back each move only the swap whose code was typed, and turning away only that one and the other swap of its trade.
-- **One promise.** No call can leave a bottle promised to, held for or collected by two people. The check before an acceptance lets an owner choose any waiting ask while the bottle is on the shelf, and accepting changes no other ask. A swap that falls through lets go of its bottle.
-- **Offers.** An ask can only offer a bottle that's the asker's own and on the shelf, and its offer never changes. Any listing that an owner is sent for an offer is just what their shelf would give, so there's none for a bottle that's off the shelf. That each available offer has one is only tested.
-- **Trades.** A trade that succeeds promises the bottle that was asked for and the one that was offered, each to the other's owner, with two different codes. The check before it passes whenever both are on the shelf and the ask is waiting. No call can leave one of the two promised without the other, or hand one over before both have been checked in. Once one is handed over, the other can only be held, handed over or cleared, and never goes back on the shelf. An ask is only replaced by its own asker's side of a trade.
-- **The counter's bottles.** A bottle that's checked in is in the list that staff are sent until they undo the check-in, or record that it was handed over, given back or cleared. After any of those three, its swap never changes stage again. It can only be handed over before the swap is ended, and only given back or cleared afterwards, except that a trade's second bottle can be cleared once the first is collected. Drawing that list, and the names and counts on it, are only tested.
-- **Undoing a check-in.** Only staff can. An undo that succeeds takes a held swap back to due in, as of that moment, and changes no code and no other swap. It fails if that swap's time or its count of undos isn't what the screen showed. The check before it passes for every held swap, unless its trade's other bottle has been collected. No call can hand over a bottle that's due in, so staff have to check it in again first.
-- **Who changes what.** Only you change your shades, or list or ask in your name. Only staff change the catalog, set someone else's name, or check a bottle in and out. Only a bottle's owner accepts an ask, and nobody else promises their bottle unless a waiting ask of theirs offers it to that person. Nobody asks for their own bottle, and a bottle's owner and shade never change. Only an admin can give a role or invite staff, and the role that's given is the one that they chose.
+These hold for the server, whatever calls it's sent. The next section says where the proofs stop.
+
+- **The shelf.** It has every bottle that's on the shelf and isn't yours, once each, and no other. Your own shades come first, then the highest scores, and then the newest. The shelf and a bottle's page always find their shades in the catalog.
+- **Scores.** A score is exactly the number of customers who wear the bottle's shade and one of yours, disabled accounts included. Each counts once, and you and the owner don't count. A bottle's page also says exactly how many of them wear each of your shades.
+- **Shades.** You're sent just your own list. Ticking a shade changes only that shade, and taking one off is never refused. Someone else's list can only affect the shelf, a bottle's page and the bottles that you're offered, and a listing there takes nothing from it but counts. Those counts can still give a list away, as "What isn't kept secret" explains.
+- **Wrong shades only.** You can't come to wear a shade while a bottle of yours in it is on the shelf or could go back there, whether you tick it or list it first. So the counts for a bottle are the same whoever owns it, unless an earlier release let its owner wear its shade.
+- **Names.** Someone else's name makes no difference to anything that a customer can look up.
+- **Codes.** An accepted ask has a code, which never changes and which no other swap has had. A swap's ticket has that code for both people while it's under way, and only for the owner while the bottle waits to be given back. Nobody else can look a code up, though staff can try one that they're shown. Checking in, handing over and giving back move only the swap whose code was typed. Turning away moves only that one and the other swap of its trade.
+- **One promise.** A bottle is never promised to, held for or collected by two people. While it's on the shelf, its owner may choose any waiting ask, and accepting one changes no other. A swap that falls through lets go of its bottle.
+- **Offers.** You can only offer a bottle that's yours and on the shelf, and an offer never changes. Any note or score that the owner is sent with it is what their shelf would show, so they get neither once it has left the shelf.
+- **Trades.** An owner may trade whenever both bottles are on the shelf and the ask is waiting, within their limit of asks for the day. That promises each bottle to the other's owner, with two different codes. Neither is ever promised without the other, or handed over before both have been checked in. Once one is handed over, the other can only be held, handed over or cleared, and never goes back on the shelf. Nobody else's trade can replace an ask of yours.
+- **The counter's bottles.** A checked-in bottle stays in the list that staff are sent until they undo the check-in, hand it over, give it back or clear it. The last three are final. It can only be handed over before its swap is ended, and only given back or cleared afterwards. The exception is a trade's second bottle, which can be cleared once the first is collected.
+- **Undoing a check-in.** Only staff can. They may for any bottle that's held for its asker, unless its trade's other bottle has been collected. The swap is due in again from that moment, and no code or other swap changes. The bottle can't be handed over until another check-in reaches the server, though that may be one that was pressed before the undo (see REVIEWS.md). An undo is refused if that swap has moved since the screen showed it. That it's also refused if the trade's other swap has moved isn't proved.
+- **Who changes what.** Only you change your shades, or list or ask in your name. Only staff change the catalog, set someone else's name, or check a bottle in and out. Only you can promise your bottle, by accepting an ask for it or by offering it in one that's still waiting. Nobody asks for their own bottle, and a bottle's owner and shade never change. Only an admin can give a role or invite staff. A change of role gives the one that they chose, but that an invitation does is only tested.
 - **Disabling.** It leaves none of that account's bottles on the shelf, and none of its asks waiting. A swap that's called off doesn't put a disabled owner's bottle back. Staff can't take back the ask of a customer who isn't disabled.
 
-The compiler also checks which functions can look inside a saved shade list or code, and which may call those. src/main.stet names them. It checks too that queries find bottles and asks only by id or by an index.
+The compiler also checks that only the functions named in src/main.stet can look inside a saved shade list or code, and that queries find bottles and asks by id or by an index.
 
 ### Where the proofs stop
 - They take Stet's store and sign-in on trust, and say nothing of a call that panics, or of how long one takes.
-- Rules about saved rows are proved of each change that this release makes, starting from an empty server. Of rows that another release saved, only the rule of one promise and the rule that keeps a trade's swaps in step are checked, when a new release starts.
-- The proofs of privacy cover the queries that src/privacy.stet lists, refusals included. That's all of today's that are handed the saved rows. They don't cover mutations' replies, mail, the log or the staff's list of people.
-- The counter compares codes by a hash that ignores case, dashes and spaces. That it tells different codes apart is only tested.
+- "May" means that the check before the call passes. That the whole call then succeeds is only tested.
+- They don't cover the page or mail. Nor do they cover the names and counts at the counter, or whether your screens are sent each ticket and offered bottle that they should be.
+- They cover what staff record, and not who walks away with a bottle. Both people have the same code, so staff tell them apart by name.
+- Working out who is staff, an admin or disabled is only tested. So is telling one typed code from another, which ignores case, dashes and spaces.
+- The proofs about shades, names and codes cover the queries that src/privacy.stet lists, refusals included. That's every query that's handed the saved rows. They don't cover the replies to changes, the log or the staff's list of people. That a customer can't tell who listed or asked for a bottle by something other than a name is only tested.
+- Rules about saved rows are proved of each change that this release makes, starting from an empty server. Rows that another release saved are checked when a new release starts, but only for the rule of one promise and the rule that keeps a trade's swaps in step.
 
 ## What's checked at run time
 Each named rule in src/state.stet is also checked at every save. These are checked there and not proved:
 - No two products have the same name, and no two shades of one product.
 - Nobody has two standing asks for one bottle.
-- No account goes over the day's limit on bottles or asks.
+- No account lists more than 100 bottles, or makes more than 100 asks, in a day.
 
 ## What's only tested
 - That replies don't tell a customer who listed a bottle or is asking for one, or tell anyone which of two people wears a shade, and that mutations don't give away a code. Those tests play a scene twice and compare every reply, apart from that to setting a password by a mailed link.
@@ -55,10 +60,14 @@ Each named rule in src/state.stet is also checked at every save. These are check
 - That a data folder from the release before the rule of wrong shades still opens and works. It's in src/earlier_disk.
 - Accounts, mail, limits and everything on the page.
 
-Scores are exact counts. So someone who watches them change over time may still guess at a list, and so may someone who knows who else uses the app, as staff do. If an earlier release let an owner list a shade that they wear, staff can still read their list by comparing that bottle with another, until it leaves the shelf or they take the shade off. So can they if an earlier release let an owner tick a held bottle's shade, and that bottle goes back on the shelf after an undo. An offer tells the owner that one person has both that bottle and that ask, though not who. Notes and messages are shown as they're typed, so people can name themselves in them.
+## What isn't kept secret
+- Scores are exact counts. Someone who knows when you add a shade can work out others of yours from the scores that change, and staff may know that, having just handed you the bottle. Knowing who else uses the app, as staff do, can give a list away too.
+- If an earlier release let an owner list a shade that they wear, staff can read their list by comparing that bottle with another, until it leaves the shelf or they take the shade off. The same goes if it let an owner tick a held bottle's shade, and that bottle goes back on the shelf after an undo.
+- An offer tells the owner that one person has both that bottle and that ask, though not who.
+- Notes and messages are shown as they're typed, so people can name themselves in them.
 
 ## Finding your way
-- NOTES.md has the rules, and the open questions about the brief.
+- NOTES.md has the rules, and the open questions about the brief. REVIEWS.md has what reviews found.
 - src/ is the server. Begin with state.stet and rows/ for the data, rules.stet for how it may change, access.stet for who may see it, matching.stet for scores, and trades.stet for what ties two swaps together. privacy.stet and wrong_shades.stet prove that secrets are kept, and routes.tests has the plain model.
 - site/ is the page, which starts in site/src/app.stet. share/ has what both sides use.
 - After changing a saved type, run `stet accept`.
