@@ -2,7 +2,7 @@
 import server/scenarios { TestClient, anonymous, checkpoint, kill, start }
 import ./account { mailed_code, signed_in }
 import ./main { play }
-import ./people { id_of, invited }
+import ./people { Person, id_of, invited }
 import ./reset
 import ./roles { Role }
 
@@ -63,5 +63,73 @@ test "invitations stay when it's a customer, staff or an invited admin who is re
     sam.send(Server.people.withdraw(id_of(sam, "hal")))
     expect follow_link(gus)
     expect listed_people(sam) == ["Admin admin", "ann customer", "bo staff", "gus staff"]
+  })
+}
+
+// ## Whatever is done to accounts
+
+type Someone = eve | gus | hal | ivy
+
+// Each of these is tried by Sam or by Eve, who both begin as admins.
+type Act = invite(Role) | join | set_role(Role) | set_disabled(Bool) | withdraw
+
+data Step { is_by_eve: Bool, who: Someone, act: Act }
+
+type Steps = List<Step> where it.size <= 6
+
+// Eve has joined as an admin, and an invitation is waiting for each role.
+const opening: List<Step> = [
+  Step { is_by_eve: true, who: :gus, act: :invite(:admin) },
+  Step { is_by_eve: false, who: :hal, act: :invite(:staff) },
+  Step { is_by_eve: true, who: :ivy, act: :invite(:customer) },
+]
+
+// This goes by what People showed before and after, and not by which call was made.
+fn has_lost_an_admin(before: [Person], after: [Person]) -> Bool {
+  before.filter(was => was.role is :admin and not was.is_invited).any(was => {
+    not after.any(now => {
+      now.id == was.id and now.role is :admin and (was.is_disabled or not now.is_disabled)
+    })
+  })
+}
+
+// Chance alone would seldom pick on Eve, so Sam always does something to her in the middle.
+test "just when an admin is lost, the invitations to a role go, and their links never work" (
+  earlier: Steps,
+  later: Steps,
+) {
+  set_time_limit(5m)
+  to_eve = each(Act.set_disabled(true), Act.set_role(:staff), Act.set_role(:admin))
+  steps = opening + earlier + [Step { is_by_eve: false, who: :eve, act: to_eve }] + later
+  play(() => {
+    (sam, (eve, _)) = (signed_in("admin"), invited("eve", :admin))
+    var links = Map<Text, Text>(), dead_links = List<Text>()
+    for Step { is_by_eve, who, act } in steps {
+      (before, since) = (sam.send(Server.people.list()), checkpoint())
+      id = before.first_where(it => it.name == who.name)?.id else "nobody"
+      actor = if is_by_eve { eve } else { sam }
+      match act {
+        :invite(role) => {
+          reply = actor.post_call(Server.people.invite(who.name, "{who.name}@example.com", role))
+          if reply.status() == 200 { links[who.name] = mailed_code(who.name, since) }
+        }
+        :join => if follow_link(links.get(who.name) else continue) { links.swap_remove(who.name) }
+        :set_role(role) => _ = actor.post_call(Server.people.set_role(id, role))
+        :set_disabled(is_disabled) =>
+          _ = actor.post_call(Server.people.set_disabled(id, is_disabled))
+        :withdraw => _ = actor.post_call(Server.people.withdraw(id))
+      }
+
+      after = sam.send(Server.people.list())
+      gone = before.filter(was => not after.any(now => now.id == was.id))
+      if has_lost_an_admin(before, after) {
+        expect gone == before.filter(it => it.is_invited and it.role is not :customer)
+        for person in gone { dead_links.push(links[person.name]) }
+      } else {
+        expect gone.all(it => act is :withdraw and it.id == id)
+      }
+
+      expect dead_links.all(link => not follow_link(link))
+    }
   })
 }
