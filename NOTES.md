@@ -10,6 +10,7 @@ Who may see and do what:
 - A customer sees the catalog and the shelf, and their own shades, bottles and asks. Only they can change their shades, or list a bottle or ask for one in their name.
 - Only staff change the catalog, take someone else's bottle off the shelf, or record what happens at the counter. Staff can be customers too.
 - Only admins give roles.
+- Once an admin is disabled or demoted, no invitation that was waiting then can make anyone staff or an admin.
 
 Scores:
 - A bottle's score is the number of customers who wear both its shade and at least one of mine.
@@ -64,6 +65,11 @@ Trades:
 - An owner is mailed at each customer's first ask for a bottle. An asker is mailed when they're accepted, and when the bottle is checked in or turned away. Both are mailed when a swap is called off or ended, unless they did it. That mail has no names or codes.
 - Mail about a swap is dropped if the swap has moved on before it can be sent. So is mail about a call-off, if its reader has since agreed another swap of that bottle. An owner isn't told to come for a bottle that the counter no longer has, but its asker is still told that the swap ended.
 - Disabling an account takes its bottles off the shelf and takes back its waiting asks. Its shades still count in scores, and its swaps that are under way are left to the counter. It gets no mail about swaps, and no link to reset its password.
+
+Removing an admin:
+- When an admin who has joined is disabled or given a lower role, every unaccepted invitation as staff or admin is withdrawn, whoever sent it. That includes demoting one who is already disabled, but not disabling them twice. Enabling or promoting them brings none back.
+- People shows the admin who did it each one's name, address and role, until they dismiss that or reload. They can invite those addresses again, and only the new link works.
+- Customers' invitations stay, and an admin can still give such a person a role.
 
 Undoing a check-in:
 - A bottle that's "Held here" has "Undo check-in" on the counter's list, where it needs no code, and in the look-up. Staff confirm first, and are told the shade and its owner. A bottle that's "To give back" has none, and nor has a trade's bottle once the other is collected.

@@ -13,6 +13,8 @@ It's written in Stet, and its tests and `stet run --watch` need Node 22.15 or la
 
 Open http://127.0.0.1:8081, sign in, and add a foundation and its shades under Staff → Catalog. Customers join by themselves, with a code that's mailed to them, and `stet run` prints that mail. Under Staff → People, staff invite and disable customers, and admins give roles. Any admin can demote or disable another.
 
+Demoting or disabling an admin withdraws every unaccepted invitation as staff or admin, whoever sent it, and says which, so that you can send them again. Customers' invitations stay, and so do accounts that have already joined. So if you don't trust that admin, look through People for any other account of theirs that has a role. If an earlier release removed them, withdraw their invitations by hand.
+
     stet prove              # proves the claims
     stet test --scripts     # runs the tests, and opens the built server's page in Chromium
 
@@ -55,6 +57,7 @@ Each named rule in src/state.stet is also checked at every save. These are check
 - That allowed calls succeed and save what was asked for, and that My asks and My bottles show the right rows, stages, offers and tickets, including what a trade is waiting for. Generated steps compare the server with a plain model, and scenes add races, lost replies, crashes and restarts.
 - That someone who is signed out or disabled can't call anything, and that customers can't call what's for staff.
 - That staff can't demote someone by inviting them again.
+- That removing an admin withdraws just the invitations as staff or admin, and that their links never work again.
 - That no mail or log has a code in it, and that mail which was held up agrees with the screens.
 - That other people's withdrawn bottles and retracted asks don't add to the memory that a customer's screens need.
 - That a data folder from the release before the rule of wrong shades still opens and works. It's in src/earlier_disk.

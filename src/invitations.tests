@@ -1,12 +1,14 @@
 // What becomes of the waiting invitations when an admin is disabled or given a lower role.
-import server/scenarios { TestClient, anonymous, checkpoint, kill, start }
+import tasks
+import test_tabs { css }
+import server/scenarios { TestClient, anonymous, checkpoint, kill, start, wait }
 import ./account { mailed_code, signed_in }
 import ./main { play }
 import ./people { Person, id_of, invited }
 import ./reset
 import ./roles { Role }
 
-with scenarios
+with scenarios, test_tabs
 
 // Returns the code in the link that they're mailed.
 fn invite(staff: TestClient, name: Str, role: Role) -> Text {
@@ -17,9 +19,12 @@ fn invite(staff: TestClient, name: Str, role: Role) -> Text {
 
 // Returns whether the link worked.
 fn follow_link(code: Str) -> Bool {
-  status = anonymous().post_call(Server.reset.set_password(code, "a-password")).status()
-  expect status is 200 | 403
-  status == 200
+  anonymous().send(Server.reset.set_password(code, "a-password")) catch e {
+    expect e.code == "bad-link"
+    return false
+  }
+
+  true
 }
 
 fn listed_people(staff: TestClient) -> List<Text> {
@@ -35,16 +40,17 @@ test "disabling or demoting an admin ends every invitation as staff or admin, fo
     (sam, (eve, eve_id)) = (signed_in("admin"), invited("eve", :admin))
     (eve2, flo) = (invite(eve, "eve2", :admin), invite(eve, "flo", :customer))
     gus = invite(sam, "gus", :staff)
-    sam.send(match lower_role {
+    withdrawn = sam.send(match lower_role {
       some(role) => Server.people.set_role(eve_id, role)
       none => Server.people.set_disabled(eve_id, true)
     })
 
+    expect withdrawn.map(it => it.name) == ["eve2", "gus"]
     expect not follow_link(eve2) and not follow_link(gus)
     kill()
     start([])
-    sam.send(Server.people.set_disabled(eve_id, false))
-    sam.send(Server.people.set_role(eve_id, :admin))
+    _ = sam.send(Server.people.set_disabled(eve_id, false))
+    _ = sam.send(Server.people.set_role(eve_id, :admin))
     expect not follow_link(eve2) and not follow_link(gus)
     expect listed_people(sam) == ["Admin admin", "eve admin", "flo customer invited"]
 
@@ -58,11 +64,56 @@ test "invitations stay when it's a customer, staff or an invited admin who is re
   play(() => {
     (sam, (_, ann_id), (_, bo_id)) = (signed_in("admin"), invited("ann"), invited("bo", :staff))
     (gus, _) = (invite(sam, "gus", :staff), invite(sam, "hal", :admin))
-    for id in [ann_id, bo_id] { sam.send(Server.people.set_disabled(id, true)) }
-    sam.send(Server.people.set_role(id_of(sam, "hal"), :staff))
+    for id in [ann_id, bo_id] { _ = sam.send(Server.people.set_disabled(id, true)) }
+    _ = sam.send(Server.people.set_role(id_of(sam, "hal"), :staff))
     sam.send(Server.people.withdraw(id_of(sam, "hal")))
     expect follow_link(gus)
     expect listed_people(sam) == ["Admin admin", "ann customer", "bo staff", "gus staff"]
+  })
+}
+
+test "an invitation that an admin sends as they're removed is either refused or withdrawn" {
+  set_time_limit(2m)
+  play(() => {
+    (sam, (eve, eve_id)) = (signed_in("admin"), invited("eve", :admin))
+    requests = [
+      sam.new_call(
+        each(Server.people.set_disabled(eve_id, true), Server.people.set_role(eve_id, :staff))
+      ),
+      eve.new_call(Server.people.invite("eve2", "eve2@example.com", :admin)),
+    ]
+
+    simulate(only: [], () => {
+      expect tasks.map_index(2, i => requests[i].send().status())[0] == 200
+      expect sam.send(Server.people.list()).map(it => it.name) == ["Admin", "eve"]
+    })
+  })
+}
+
+test "People says which invitations were withdrawn, until that's dismissed" {
+  set_time_limit(2m)
+  play(() => {
+    (sam, (eve, _)) = (signed_in("admin"), invited("eve", :admin))
+    _ = (invite(eve, "eve2", :admin), invite(eve, "flo", :customer), invite(sam, "gus", :staff))
+    office = sam.open_tab("/people")
+
+    // With this search, Eve's row leaves the table as she's demoted.
+    office.type(css("input[type=search]"), "admin")
+    office.click("Change eve@example.com")
+    choice: Text = each("Disable", "Make staff", "Make customer")
+    office.click(choice)
+    if choice == "Disable" { office.click("Disable them") }
+    expect office.is_visible(
+      "Some invitations were withdrawn. They're listed at the top of People."
+    )
+    wait(1m)
+    office.type(css("input[type=search]"), "")
+    expect office.texts(css(".withdrawn li"))
+      == ["eve2 (eve2@example.com), as admin", "gus (gus@example.com), as staff"]
+    expect office.texts(css("tbody td:first-child")) == ["Admin", "eve", "flo"]
+
+    office.click("Dismiss")
+    expect office.count(css(".withdrawn")) == 0
   })
 }
 

@@ -364,7 +364,7 @@ test "staff aren't mailed about what they do to their own trade" {
   play(() => {
     people = traders()
     admin = signed_in("admin")
-    admin.send(Server.people.set_role(id_of(admin, "bo"), :staff))
+    _ = admin.send(Server.people.set_role(id_of(admin, "bo"), :staff))
     (bo, (for_3n, for_2n)) = (signed_in("bo"), agree(people))
     expect mail_from(() => bo.send(Server.counter.check_in(for_3n))) == ([], [])
     expect mail_from(() => bo.send(Server.counter.check_in(for_2n))) == ([ready_with("2N")], [])
@@ -482,7 +482,7 @@ test "staff aren't mailed about undoing their own swap's check-in" {
   play(() => {
     people = traders()
     (admin, code, name) = (signed_in("admin"), give_and_check_in(people), each("ann", "bo"))
-    admin.send(Server.people.set_role(id_of(admin, name), :staff))
+    _ = admin.send(Server.people.set_role(id_of(admin, name), :staff))
     expect mail_from(() => undo(signed_in(name), code))
       == if name == "ann" { ([], [not_here_with("3N")]) } else { ([about(mistake, "3N")], []) }
   })

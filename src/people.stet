@@ -5,7 +5,7 @@
 // Nothing here sets a password or an address, since whoever can do that can sign in as anyone, and
 // read what's private to them. People choose their own passwords, by a link that's mailed to them.
 import server/backend { After, Staff, Tx }
-import server/members
+import server/members { Member }
 import server/password_reset
 import ./account
 import ./account { UserName }
@@ -40,16 +40,20 @@ pub data Person {
 }
 
 export query list(staff: Staff) -> List<Person> {
-  database.members().list().items.map(member => Person {
+  database.members().list().items.map(member => shown(database.state(), staff, member))
+}
+
+fn shown(db: State, staff: Staff, member: Member) -> Person {
+  Person {
     id: member.id,
-    name: account.name_of(database.state(), member.id),
+    name: account.name_of(db, member.id),
     email: member.name,
     role: roles.with_rank(member.role),
     is_invited: member.invited,
     is_disabled: member.disabled,
     may_change: member.role < staff.role
       or (member.role == staff.role and staff.role >= Role.admin.rank() and member.id != staff.id),
-  })
+  }
 }
 
 // Adds a member, and mails them a link. Until they've used it, inviting them again sends a new one.
@@ -80,33 +84,67 @@ export mutation withdraw(staff: Staff, edit db: State, edit tx: Tx, id: Text) {
   db.names.remove(id)
 }
 
-export mutation set_role(staff: Staff, edit _db: State, edit tx: Tx, id: Text, role: Role) {
+// Returns the people whose invitations this withdrew.
+export mutation set_role(
+  staff: Staff,
+  edit db: State,
+  edit tx: Tx,
+  id: Text,
+  role: Role,
+) -> List<Person> {
   claim if succeeds { staff.role >= Role.admin.rank() }
   claim before members.set_role(_, member_id, rank, _, _) {
     member_id == id and rank == role.rank()
   }
 
   roles.check_at_least(staff.role, :admin)
+  was = tx.members.get(id)
   members.set_role(edit tx, id, role.rank(), members.as_staff(staff), database)
+  withdraw_if_admin_removed(staff, edit db, edit tx, id, was)
 }
 
-// For someone who has left. They're signed out and can't sign in.
+// For someone who has left. They're signed out and can't sign in. Returns the people whose
+// invitations this withdrew.
 export mutation set_disabled(
   staff: Staff,
   edit db: State,
   edit tx: Tx,
   id: Text,
   is_disabled: Bool,
-) {
+) -> List<Person> {
   claim if succeeds and tx.members.get(id)?.disabled == true { is_cleared_away(db, id) }
 
+  was = tx.members.get(id)
   if is_disabled {
     members.disable(edit tx, id, members.as_staff(staff), database)
   } else {
     members.enable(edit tx, id, members.as_staff(staff), database)
   }
 
+  withdrawn = withdraw_if_admin_removed(staff, edit db, edit tx, id, was)
   if rules.is_disabled(tx.members, id) { clear_away(edit db, tx.now, id) }
+  withdrawn
+}
+
+// An admin could come back by an invitation to a second address of theirs, whoever first sent it.
+// So every invitation as staff or admin goes when they do. `was` is their account before the
+// change.
+fn withdraw_if_admin_removed(
+  staff: Staff,
+  edit db: State,
+  edit tx: Tx,
+  id: Str,
+  was: Member?,
+) -> List<Person> {
+  (some(before), some(after)) = (was, tx.members.get(id)) else return []
+  is_removed = after.role < before.role or (after.disabled and not before.disabled)
+  if before.invited or before.role < Role.admin.rank() or not is_removed { return [] }
+
+  waiting = tx.members.list().items
+    .filter(member => member.invited and member.role >= Role.staff.rank())
+    .map(member => shown(db, staff, member))
+  for person in waiting { withdraw(staff, edit db, edit tx, person.id) }
+  waiting
 }
 
 // Nobody should wait on someone who can't answer. A swap that's under way is left to the counter.

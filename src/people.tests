@@ -78,7 +78,7 @@ test "staff can't demote someone by inviting them again" with scenarios {
 test "an admin can disable another, even the first, but not themselves" with scenarios {
   play(() => {
     ((ann, ann_id), first) = (invited("ann", :admin), signed_in("admin"))
-    ann.send(Server.people.set_disabled(id_of(ann, "admin"), true))
+    _ = ann.send(Server.people.set_disabled(id_of(ann, "admin"), true))
     expect first.send(Server.people.list()) fails e and e.kind is :signed_out
     expect ann.send(Server.people.set_disabled(ann_id, true)) fails e and e.kind is :forbidden
   })
@@ -88,7 +88,7 @@ test "a disabled customer's bottles and asks go, and nobody else's do" with scen
   play(() => {
     (people, staff) = (rivals(), signed_in("admin"))
     _ = listed(people.bo, people.ann.send(Server.my_bottles.list())[0].shade.id)
-    staff.send(Server.people.set_disabled(id_of(staff, "bo"), true))
+    _ = staff.send(Server.people.set_disabled(id_of(staff, "bo"), true))
     expect people.cy.send(Server.shelf.list()).map(it => it.id) == [people.bottle]
     expect people.ann.send(Server.my_bottles.list())[0].asks.map(it => it.id) == [people.cys_ask]
   })
@@ -121,7 +121,7 @@ pub fn end_swap(ending: Ending, customer: TestClient, staff: TestClient, code: S
 }
 
 fn set_disabled_by_name(staff: TestClient, name: Str, is_disabled: Bool) {
-  staff.send(Server.people.set_disabled(id_of(staff, name), is_disabled))
+  _ = staff.send(Server.people.set_disabled(id_of(staff, name), is_disabled))
 }
 
 test "however a disabled owner's swap ends, their bottle stays off the shelf" with scenarios {

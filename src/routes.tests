@@ -242,7 +242,7 @@ fn Shop.take_step(edit self, step: Step) {
     }
     :switch_account(who) => {
       was_disabled = @model.disabled.has(who)
-      @staff.send(Server.people.set_disabled(id_of(@staff, who.name), not was_disabled))
+      _ = @staff.send(Server.people.set_disabled(id_of(@staff, who.name), not was_disabled))
       if not was_disabled { return @model.disable(who) }
       @model.disabled.swap_remove(who)
       @customers[Int(who)] = signed_in(who.name)

@@ -272,7 +272,7 @@ test "ending either swap ends both, and a disabled owner's bottle isn't put back
     Traders { sam, cy, .. } = people
     ((for_3n, for_2n), is_bo_disabled) = (agree(people), each(false, true))
     sam.send(Server.counter.check_in(for_3n))
-    sam.send(Server.people.set_disabled(id_of(sam, "bo"), is_bo_disabled))
+    _ = sam.send(Server.people.set_disabled(id_of(sam, "bo"), is_bo_disabled))
     sam.send(Server.counter.end(as_seen(sam, each(for_3n, for_2n))))
     expect at_the_counter(sam) == ["ann's 3N to_give_back"]
     expect on_shelf(cy) == if is_bo_disabled { [] } else { ["2N"] }

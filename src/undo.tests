@@ -72,7 +72,7 @@ test "ending an undone swap leaves nothing to give back, and shelves no disabled
   play(() => {
     people = traders()
     (sam, code, is_disabled) = (copy people.sam, give_and_check_in(people), each(false, true))
-    sam.send(Server.people.set_disabled(id_of(sam, "ann"), is_disabled))
+    _ = sam.send(Server.people.set_disabled(id_of(sam, "ann"), is_disabled))
     undo(sam, code)
     sam.send(Server.counter.end(as_seen(sam, code)))
     expect at_the_counter(sam).is_empty() and on_shelf(people.cy).has("3N") == not is_disabled

@@ -32,6 +32,28 @@ fn PersonRow.new(person: Person) -> PersonRow {
   }
 }
 
+// The invitations that went when this tab removed an admin. The server doesn't keep them, so they're
+// kept here until they're dismissed, even if the admin's row or the whole screen has gone.
+var withdrawn = List<Person>()
+
+action set_role(id: Text, role: Role) {
+  overlap if running
+
+  tell_withdrawn(await Server.people.set_role(id, role))
+}
+
+action set_disabled(id: Text, is_disabled: Bool) {
+  overlap if running
+
+  tell_withdrawn(await Server.people.set_disabled(id, is_disabled))
+}
+
+fn tell_withdrawn(people: [Person]) {
+  if people.is_empty() { return }
+  @withdrawn.extend(people)
+  toasts.show("Some invitations were withdrawn. They're listed at the top of People.", kind: :warning)
+}
+
 view PeopleScreen() at "/people" in StaffArea {
   live everyone = await Server.people.list()
   live is_admin = await Server.account.is_admin()
@@ -57,6 +79,7 @@ view PeopleScreen() at "/people" in StaffArea {
       <Icon name={icons.plus}/>"Invite someone"
     </button>
   </header>
+  if not @withdrawn.is_empty() { <WithdrawnNotice/> }
   <data_table.Search table={@table}/>
   <data_table.Table table={@table} label="People">
     view cell(row, field) {
@@ -73,6 +96,19 @@ view PeopleScreen() at "/people" in StaffArea {
   }
 }
 
+view WithdrawnNotice() {
+  <div class="alert warning withdrawn">
+    <div class="stack">
+      <p>"An admin was disabled or given a lower role, so these invitations were withdrawn:"</p>
+      <ul>
+        for person in @withdrawn { <li>"{person.name} ({person.email}), as {person.role.name}"</li> }
+      </ul>
+      <p>"If you know whose address one is, you can send it again with “Invite someone”."</p>
+      <p><button class="small" on.click={@withdrawn.clear()}>"Dismiss"</button></p>
+    </div>
+  </div>
+}
+
 view PersonMenu(person: Person, is_admin: Bool) {
   action disable() {
     skip if running
@@ -85,19 +121,19 @@ view PersonMenu(person: Person, is_admin: Bool) {
       accept: "Disable them",
       is_destructive: true,
     ) {
-      await Server.people.set_disabled(person.id, true)
+      set_disabled(person.id, true)
     }
   }
 
   <menus.Menu class="ghost icon small" aria-label="Change {person.email}">
     view label() { <Icon name={icons.ellipsis}/> }
     for role in Role.all.filter(it => is_admin and it != person.role) key role {
-      <menus.MenuItem on.click={Server.people.set_role(person.id, role)}>
+      <menus.MenuItem on.click={set_role(person.id, role)}>
         "Make {role.name}"
       </menus.MenuItem>
     }
     if person.is_disabled {
-      <menus.MenuItem on.click={Server.people.set_disabled(person.id, false)}>
+      <menus.MenuItem on.click={set_disabled(person.id, false)}>
         "Enable"
       </menus.MenuItem>
     } else {
