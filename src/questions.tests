@@ -4,12 +4,12 @@ import test_tabs { css }
 import server/scenarios { TestClient, wait }
 import ./account { joined, signed_in }
 import ./cast { Cast, new_cast, traders }
+import ./counter { Swap, as_seen }
 import ./main { play }
-import ./my_asks { asked }
+import ./my_asks { asked, offering }
 import ./my_bottles { listed }
 import ./swaps { askers_code }
 import ./trades { agree, at_the_counter }
-import ./counter
 
 with scenarios, test_tabs
 
@@ -50,5 +50,74 @@ test "on either row of a trade, the question about ending it names both bottles 
     expect desk.has_text(css("dialog"), named)
     desk.click("End it")
     expect at_the_counter(people.sam).is_empty()
+  })
+}
+
+// ## Every button in a list
+
+// Between them, these swaps have a row of each kind. Returns the code of the oldest, which is due
+// in.
+fn fill_the_counter(cast: Cast) -> Text {
+  Cast { sam, ann, bo, cy, n1, n2, n3, n4, n5 } = cast
+  oldest = promise(ann, n1, cy)
+  sam.send(Server.counter.check_in(promise(bo, n2, cy)))
+  uncollected = promise(cy, n5, ann)
+  sam.send(Server.counter.check_in(uncollected))
+  sam.send(Server.counter.end(as_seen(sam, uncollected)))
+  ann.send(Server.my_bottles.trade(offering(bo, listed(ann, n3), listed(bo, n4))))
+  sam.send(Server.counter.check_in(askers_code(bo) else panic("trading gives a code")))
+  oldest
+}
+
+test "whichever row's button staff press, only swaps that its question named can change" {
+  set_time_limit(3m)
+  (row, button) = each((1, 1), (2, 1), (2, 2), (3, 1), (4, 1), (5, 1), (5, 2))
+  play(() => {
+    cast = new_cast()
+    (oldest, desk) = (fill_the_counter(cast), cast.sam.open_tab("/counter"))
+    expect desk.count(css("tbody button")) == 7
+    desk.click(css("tbody tr:nth-child({row}) button:nth-of-type({button})"))
+    question = desk.texts(css("dialog"))[0]
+
+    // This takes the first row to the end, so every other row moves.
+    signed_in("admin").send(Server.counter.check_in(oldest))
+    wait(5s)
+    before = cast.sam.send(Server.counter.overview()).under_way
+    desk.click(css("dialog button.danger"))
+    after = cast.sam.send(Server.counter.overview()).under_way
+    changed = before.filter(was => not after.any(now => (now.id, now.stage) == (was.id, was.stage)))
+
+    // The first row's question was about a swap that has since moved on.
+    expect changed.is_empty() == (row == 1)
+    for Swap { shade, owner, asker, .. } in changed {
+      expect question.contains("{shade.product} {shade.name}")
+      expect question.contains(" {owner}") and question.contains(" {asker}")
+    }
+  })
+}
+
+test "each question on a customer's cards names that card's product and shade" {
+  set_time_limit(3m)
+  play(() => {
+    cast = new_cast()
+    Cast { ann, bo, cy, n1, n2, n3, n4, n5, .. } = cast
+    _ = (promise(ann, n1, cy), promise(cy, n5, ann), asked(cy, listed(ann, n2)))
+    ann.send(Server.my_bottles.trade(offering(bo, listed(ann, n3), listed(bo, n4))))
+    (address, questions): (Text, Int) = each(("/my-bottles", 4), ("/my-asks", 2))
+    tab = ann.open_tab(address)
+
+    // These are the buttons that ask first.
+    var seen = 0
+    for at, shade in tab.texts(css(".swap-cards .bottle-heading h3")) {
+      buttons = ".swap-cards > li:nth-child({at + 1}) button.ghost"
+      for label in tab.texts(css(buttons)) {
+        tab.click(css(buttons, text: label))
+        expect tab.has_text(css("dialog"), "Nuvo Skin {shade}")
+        tab.press("escape")
+        seen += 1
+      }
+    }
+
+    expect seen == questions
   })
 }
