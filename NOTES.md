@@ -60,6 +60,7 @@ Trades:
 - Either person can call a swap off until the bottle is checked in. The code then stops working, and the bottle goes back on the shelf. If its owner is disabled, it's taken down instead, and they can list it afresh if they're enabled again.
 - Staff are trusted with bottles and codes. They can check in and hand over their own swap, and nothing limits how many codes they try.
 - Staff need the code to check a bottle in, turn it away or hand it over. One that's turned away doesn't go back on the shelf.
+- On the counter's list, the question before an end, an undo or a clear names the product, the shade and both people, and for a trade both bottles. Confirming acts only on that swap or trade, however the rows have moved. A customer's question before a call-off, a decline or a withdrawal names the product and the shade.
 - A swap has no deadline, and staff can end one without its code. A bottle that they're holding then stays on their screen as "To give back", with its shade, its owner's name and when the swap ended, and counts in "Held here". Its owner keeps the code, and the asker no longer sees it.
 - That code then only lets staff give the bottle back to its owner, and for an owner who never comes, they can clear it without the code, after confirming. Either way the code stops working, and the owner sees which it was. Neither sends mail or puts the bottle back on the shelf. A swap that an earlier release ended counts as given back.
 - An owner is mailed at each customer's first ask for a bottle. An asker is mailed when they're accepted, and when the bottle is checked in or turned away. Both are mailed when a swap is called off or ended, unless they did it. That mail has no names or codes.

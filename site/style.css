@@ -10,7 +10,7 @@
   --blush-line: light-dark(#e2cec2, #4d3c38);
 }
 
-h1, h2, h3, .eyebrow { overflow-wrap: anywhere }
+h1, h2, h3, .eyebrow, dialog p { overflow-wrap: anywhere }
 h1 { font-size: 2.1rem; font-weight: 500 }
 h2 { font-family: var(--font-heading); font-size: 1.5rem; font-weight: 500 }
 h3 { margin-block: 0; font-family: var(--font-heading); font-size: 1.3rem; font-weight: 500 }

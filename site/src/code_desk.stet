@@ -24,6 +24,13 @@ pub view TradeMark(other: OtherBottle) {
   </p>
 }
 
+// Rows move as other tills work, so each question about one has to say which was pressed.
+pub fn described(swap: Swap) -> Text {
+  named = "{swap.shade.product} {swap.shade.name}, from {swap.owner} for {swap.asker}"
+  other = swap.traded_for else return "{named}."
+  "{named}, in a trade for {swap.asker}'s {other.shade.product} {other.shade.name}."
+}
+
 pub view UndoButton(swap: Swap, on.done, ...button) {
   live decision = calls.deciding_on(swap)
 
@@ -31,7 +38,7 @@ pub view UndoButton(swap: Swap, on.done, ...button) {
     on.click={
       if await dialog.confirm(
         "Undo the check-in of {swap.owner}'s {swap.shade.name}?",
-        detail: "This is for a bottle that the counter doesn't have. It will be due in again, with the same code.",
+        detail: "{described(swap)} This is for a bottle that the counter doesn't have. It will be due in again, with the same code.",
         accept: "Undo it",
         is_destructive: true,
       ) {

@@ -5,7 +5,7 @@ import extra/data_table
 import widgets/dialog
 import widgets/relative_time { RelativeTime }
 import ../../src/counter { Swap }
-import ./code_desk { CodeDesk, TradeMark, UndoButton, stage_label }
+import ./code_desk { CodeDesk, TradeMark, UndoButton, described, stage_label }
 import ./layout { StaffArea }
 import ./swatches { Dot }
 
@@ -99,6 +99,11 @@ view UnderWayButtons(swap: Swap) {
 
 view EndButton(swap: Swap) {
   live decision = calls.deciding_on(swap)
+  live question = if swap.traded_for is some(other) {
+    "End the trade of {swap.owner}'s {swap.shade.name} for {swap.asker}'s {other.shade.name}?"
+  } else {
+    "End the swap of {swap.owner}'s {swap.shade.name} for {swap.asker}?"
+  }
   live detail = if swap.traded_for is not none {
     "It's a trade, so both of its swaps end. A bottle that's held here stays on this list until its owner takes it back. Any other goes back on the shelf unless its owner is disabled."
   } else if swap.stage is :promised {
@@ -112,8 +117,8 @@ view EndButton(swap: Swap) {
     aria-label="End the swap for {swap.asker}"
     on.click={
       if await dialog.confirm(
-        "End this swap?",
-        detail: @detail,
+        @question,
+        detail: "{described(swap)} {@detail}",
         accept: "End it",
         is_destructive: true,
       ) {
@@ -140,7 +145,7 @@ view ClearButton(swap: Swap) {
     on.click={
       if await dialog.confirm(
         "Clear {@held_for}'s {swap.shade.name}?",
-        detail: @detail,
+        detail: "{described(swap)} {@detail}",
         accept: "Clear it",
         is_destructive: true,
       ) {

@@ -98,7 +98,7 @@ pub view AskProgress(ask: OwnAsk) {
   if ask.ticket is some(ticket) and ask.trade is some(trade) {
     <TradeCard trade={trade} ticket={ticket} side={:getting}/>
   } else if ask.ticket is some(ticket) {
-    <TicketCard ticket={ticket} side={:getting} shade_name={ask.shade.name}/>
+    <TicketCard ticket={ticket} side={:getting} shade={ask.shade}/>
     if ask.offer is some(offer) {
       <p class="gift muted">
         "You offered your {offer.shade.name}, but this is a gift, so don't bring it."

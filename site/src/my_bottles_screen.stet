@@ -2,7 +2,7 @@
 import icons { Icon }
 import widgets/dialog
 import widgets/relative_time { RelativeTime }
-import ../../src/catalog
+import ../../src/catalog { ShadeLabel }
 import ../../src/my_bottles { BottleStatus, OwnBottle, ReceivedAsk }
 import ../../src/shelf { Listing }
 import ./layout { Shell }
@@ -80,7 +80,7 @@ view BottleCard(bottle: OwnBottle, offered: [Listing]) {
         if bottle.trade is some(trade) {
           <TradeCard trade={trade} ticket={ticket} side={side}/>
         } else {
-          <TicketCard ticket={ticket} side={side} shade_name={bottle.shade.name}/>
+          <TicketCard ticket={ticket} side={side} shade={bottle.shade}/>
         }
       } else {
         <p class="ask-count">
@@ -92,7 +92,7 @@ view BottleCard(bottle: OwnBottle, offered: [Listing]) {
         </p>
         for i, ask in bottle.asks {
           listing = offered.first_where(it => it.id == ask.offer?.bottle_id)
-          <AskRow ask={ask} listing={listing} name="ask {i + 1} for {bottle.shade.name}"/>
+          <AskRow ask={ask} number={i + 1} shade={bottle.shade} listing={listing}/>
         }
         <WithdrawButton bottle={bottle}/>
       }
@@ -101,12 +101,13 @@ view BottleCard(bottle: OwnBottle, offered: [Listing]) {
 }
 
 // `listing` is that of the bottle that the ask offers.
-view AskRow(ask: ReceivedAsk, listing: Listing?, name: Str) {
+view AskRow(ask: ReceivedAsk, number: Int, shade: ShadeLabel, listing: Listing?) {
+  live name = "ask {number} for {shade.name}"
+  live message = if ask.message.is_blank() { "No message" } else { "“{ask.message}”" }
+
   <div class="waiting" class.with-offer={ask.offer is not none}>
     <div>
-      <span class="message">
-        if ask.message.is_blank() { "No message" } else { "“{ask.message}”" }
-      </span>
+      <span class="message">{@message}</span>
       <small class="muted">"Asked " <RelativeTime at={ask.asked_at} is_past={true}/></small>
       if ask.offer is some(offer) {
         <OfferedBottle offer={offer} lead="They offer" listing={listing}/>
@@ -114,11 +115,11 @@ view AskRow(ask: ReceivedAsk, listing: Listing?, name: Str) {
     </div>
     <button
       class="ghost small"
-      aria-label="Decline {name}"
+      aria-label="Decline {@name}"
       on.click={
         if await dialog.confirm(
           "Decline this ask?",
-          detail: "They won't be able to ask for this bottle again.",
+          detail: "It's ask {number} for your {shade.product} {shade.name} ({@message}). They won't be able to ask for this bottle again.",
           accept: "Decline",
           is_destructive: true,
         ) {
@@ -131,7 +132,7 @@ view AskRow(ask: ReceivedAsk, listing: Listing?, name: Str) {
     <button
       class="small"
       class.primary={ask.offer is none}
-      aria-label={if ask.offer is none { "Accept {name}" } else { "Just give it to {name}" }}
+      aria-label={if ask.offer is none { "Accept {@name}" } else { "Just give it to {@name}" }}
       on.click={await Server.my_bottles.accept(ask.id)}
     >
       if ask.offer is none { "Accept" } else { "Just give it" }
@@ -140,7 +141,7 @@ view AskRow(ask: ReceivedAsk, listing: Listing?, name: Str) {
     if ask.offer is some(offer) {
       <button
         class="primary small"
-        aria-label="Trade on {name}"
+        aria-label="Trade on {@name}"
         disabled={not offer.is_available}
         on.click={await Server.my_bottles.trade(ask.id)}
       >
@@ -157,6 +158,7 @@ view WithdrawButton(bottle: OwnBottle) {
     on.click={
       if await dialog.confirm(
         "Take {bottle.shade.name} off the shelf?",
+        detail: "It's your {bottle.shade.product} {bottle.shade.name}.",
         accept: "Withdraw it",
         decline: "Leave it",
         is_destructive: true,

@@ -15,7 +15,7 @@ table instructions(side: Side, is_at_counter: Bool) -> Str {
   :taking_back | _     => "It wasn't collected, and is waiting at the counter. Show this code to take it back."
 }
 
-pub view TicketCard(ticket: Ticket, side: Side, shade_name: Str) {
+pub view TicketCard(ticket: Ticket, side: Side, shade: ShadeLabel) {
   <div class="ticket">
     <div class="stub">
       <span class="eyebrow">"Your code"</span>
@@ -37,7 +37,7 @@ pub view TicketCard(ticket: Ticket, side: Side, shade_name: Str) {
     </div>
   </div>
   if not ticket.is_at_counter {
-    <CallOffButton ask_id={ticket.ask_id} shade_name={shade_name}/>
+    <CallOffButton ask_id={ticket.ask_id} shade={shade}/>
   }
 }
 
@@ -69,7 +69,7 @@ pub view TradeCard(trade: Trade, ticket: Ticket, side: Side) {
     <p class="instructions">{trade_instructions(trade.status)}</p>
   </div>
   if trade.status is :waiting_for_both {
-    <CallOffButton ask_id={ticket.ask_id} shade_name={trade.giving.name} is_trade={true}/>
+    <CallOffButton ask_id={ticket.ask_id} shade={trade.giving} traded_for={trade.getting}/>
   }
 }
 
@@ -88,17 +88,17 @@ view TradeHalf(lead: Str, shade: ShadeLabel, purpose: Str, code: Text?) {
   </div>
 }
 
-view CallOffButton(ask_id: Str, shade_name: Str, is_trade: Bool = false) {
-  live kind = if is_trade { "trade" } else { "swap" }
-  live detail = if is_trade {
-    "Both codes will stop working, and both bottles go back on the shelf."
+view CallOffButton(ask_id: Str, shade: ShadeLabel, traded_for: ShadeLabel? = none) {
+  live kind = if traded_for is none { "swap" } else { "trade" }
+  live detail = if traded_for is some(other) {
+    "It's your {shade.product} {shade.name} for their {other.product} {other.name}. Both codes will stop working, and both bottles go back on the shelf."
   } else {
-    "The code will stop working, and the bottle goes back on the shelf."
+    "It's for {shade.product} {shade.name}. The code will stop working, and the bottle goes back on the shelf."
   }
 
   <button
     class="ghost small quiet"
-    aria-label="Call off the {@kind} of {shade_name}"
+    aria-label="Call off the {@kind} of {shade.name}"
     on.click={
       if await dialog.confirm(
         "Call off this {@kind}?",
