@@ -1,6 +1,6 @@
 // Runs generated steps on both the server and a plain model, which is written from NOTES.md and
 // shares no code with it. After each step, it compares what everyone is shown.
-import calls { Seen }
+import calls { ExportCall, Seen }
 import server/scenarios { Reply, TestClient, kill, start }
 import ./account { joined, signed_in }
 import ./catalog { stock_catalog }
@@ -37,6 +37,8 @@ type Step =
   | own_offer(wanted: Pick, offered: Pick)  // The offered bottle's owner makes this one.
   | try_step(Person, Pick, AskStep)
   | allowed_step(Pick)  // Chance alone would seldom take a swap to its end.
+  | press_offline       // Each step that's allowed now is pressed, and held up on its way.
+  | arrive(Pick)        // One of those reaches the server.
   | switch_account(Person)
   | restart
 
@@ -45,7 +47,7 @@ type Steps = List<Step> where it.size <= 24
 data PlainBottle { id: Text, owner: Person, tone: Tone, is_gone: Bool = false }
 
 // `status` is none once it's taken back or replaced, and stays `waiting` whatever becomes of the
-// bottle. `offered` is a bottle, and `other` is the other ask of a trade.
+// bottle. `offered` is a bottle, and `other` is the other ask of a trade. Times are `Model.now`.
 data PlainAsk {
   id: Text,
   bottle: Int,
@@ -54,6 +56,8 @@ data PlainAsk {
   code: Text = "",
   offered: Int? = none,
   other: Int? = none,
+  moved_at: Int = 0,
+  undone_at: Int = 0,
 }
 
 data Model {
@@ -62,7 +66,10 @@ data Model {
   bottles: List<PlainBottle> = [],
   asks: List<PlainAsk> = [],
   drawer: Set<Text> = Set(),  // The ids of the asks whose bottles the counter has.
+  now: Int = 0,               // How many times an ask has moved.
 }
+
+data Press { who: Person, at: Int, step: AskStep, pressed_at: Int, call: ExportCall<()> }
 
 // ## The model
 
@@ -122,6 +129,30 @@ fn Model.allows(self, who: Person, at: Int, step: AskStep) -> Bool {
   }
 }
 
+fn Model.allowed_steps(self) -> List<(Person, Int, AskStep)> {
+  var allowed = List<(Person, Int, AskStep)>()
+  for at in 0..@asks.size {
+    for step in AskStep.all {
+      if Person.all.first_where(who => @allows(who, at, step)) is some(who) {
+        allowed.push((who, at, step))
+      }
+    }
+  }
+
+  allowed
+}
+
+// Whether something that has happened since the press rules it out.
+fn Model.is_too_late(self, press: Press) -> Bool {
+  ask = @asks[press.at]
+  both = [copy ask, copy @asks[ask.other else press.at]]
+  match press.step {
+    :undo | :end | :clear => both.any(swap => swap.moved_at > press.pressed_at)
+    :call_off => both.any(swap => swap.undone_at > press.pressed_at)
+    else => ask.undone_at > press.pressed_at
+  }
+}
+
 fn Model.move_ask(edit self, at: Int, step: AskStep) {
   status: AskStatus? = match step {
     :retract => none
@@ -136,7 +167,10 @@ fn Model.move_ask(edit self, at: Int, step: AskStep) {
     :give_back | :clear => :returned
   }
 
+  @now += 1
   @asks[at].status = status
+  @asks[at].moved_at = @now
+  if step is :undo { @asks[at].undone_at = @now }
   if step is :check_in { @drawer.add(@asks[at].id) }
   if step is :undo | :hand_over | :give_back | :clear { @drawer.swap_remove(@asks[at].id) }
   edit bottle = @bottles[@asks[at].bottle]
@@ -192,7 +226,13 @@ fn PlainAsk.code_shown(self) -> Text? {
 
 // ## The server beside it
 
-data Shop { staff: TestClient, customers: List<TestClient>, shade_ids: List<Text>, model: Model }
+data Shop {
+  staff: TestClient,
+  customers: List<TestClient>,
+  shade_ids: List<Text>,
+  model: Model,
+  held_up: List<Press> = [],
+}
 
 fn Shop.take_step(edit self, step: Step) {
   match step {
@@ -227,18 +267,19 @@ fn Shop.take_step(edit self, step: Step) {
       @take_step(:offer(@model.bottles[offered % @model.bottles.size].owner, wanted, offered))
     :try_step(who, pick, ask_step) => @try_step(who, pick % @model.asks.size, ask_step)
     :allowed_step(pick) => {
-      var allowed = List<(Person, Int, AskStep)>()
-      for at in 0..@model.asks.size {
-        for ask_step in AskStep.all {
-          if Person.all.first_where(who => @model.allows(who, at, ask_step)) is some(who) {
-            allowed.push((who, at, ask_step))
-          }
-        }
-      }
-
+      allowed = @model.allowed_steps()
       if allowed.is_empty() { return }
       (who, at, ask_step) = allowed[pick % allowed.size]
       @try_step(who, at, ask_step)
+    }
+    :press_offline => {
+      @held_up =
+        @model.allowed_steps().filter_map(((who, at, ask_step)) => @press(who, at, ask_step))
+    }
+    :arrive(pick) => {
+      if @held_up.is_empty() { return }
+      press = @held_up.remove(pick % @held_up.size)
+      @deliver(press)
     }
     :switch_account(who) => {
       was_disabled = @model.disabled.has(who)
@@ -277,28 +318,42 @@ fn Shop.ask(edit self, who: Person, bottle: Int, offered: Int?) {
 }
 
 fn Shop.try_step(edit self, who: Person, at: Int, step: AskStep) {
-  (customer, ask) = (@customers[Int(who)], copy @model.asks[at])
-  reply = match step {
-    :retract => customer.post_call(Server.my_asks.retract(ask.id))
-    :decline => customer.post_call(Server.my_bottles.decline(ask.id))
-    :accept => customer.post_call(Server.my_bottles.accept(ask.id))
-    :trade => customer.post_call(Server.my_bottles.trade(ask.id))
-    :call_off => customer.post_call(Server.swaps.call_off(ask.id))
-    :check_in => @staff.post_call(Server.counter.check_in(ask.code))
-    :turn_away => @staff.post_call(Server.counter.turn_away(ask.code))
-    :hand_over => @staff.post_call(Server.counter.hand_over(ask.code))
-    :give_back => @staff.post_call(Server.counter.give_back(ask.code))
-    :undo | :end | :clear => {
-      seen = Seen.of(@staff.send(Server.counter.look_up(ask.code)) else return)
-      @staff.post_call(match step {
-        :undo => Server.counter.undo_check_in(seen)
-        :end => Server.counter.end(seen)
-        else => Server.counter.clear(seen)
-      })
-    }
+  if @press(who, at, step) is some(press) { @deliver(press) }
+}
+
+// Makes the call that a page would send, from what it shows now.
+fn Shop.press(self, who: Person, at: Int, step: AskStep) -> Press? {
+  ask = @model.asks[at]
+  swap = @staff.send(Server.counter.look_up(ask.code))
+  call = match step {
+    :retract => Server.my_asks.retract(ask.id)
+    :decline => Server.my_bottles.decline(ask.id)
+    :accept => Server.my_bottles.accept(ask.id)
+    :trade => Server.my_bottles.trade(ask.id)
+    :call_off => Server.swaps.call_off(ask.id)
+    :check_in => Server.counter.check_in(ask.code)
+    :turn_away => Server.counter.turn_away(ask.code)
+    :hand_over => Server.counter.hand_over(ask.code)
+    :give_back => Server.counter.give_back(ask.code)
+    :undo => Server.counter.undo_check_in(Seen.of(try swap))
+    :end => Server.counter.end(Seen.of(try swap))
+    :clear => Server.counter.clear(Seen.of(try swap))
   }
 
-  if not is_done(reply, @model.allows(who, at, step)) { return }
+  Press { who, at, step, pressed_at: @model.now, call }
+}
+
+fn Shop.deliver(edit self, press: Press) {
+  Press { who, at, step, .. } = press
+  (customer, ask) = (@customers[Int(who)], copy @model.asks[at])
+  sender = if step is :retract | :decline | :accept | :trade | :call_off {
+    customer
+  } else {
+    @staff
+  }
+
+  is_allowed = @model.allows(who, at, step) and not @model.is_too_late(press)
+  if not is_done(sender.post_call(press.call), is_allowed) { return }
   @model.move_ask(at, step)
   if step is :call_off | :turn_away | :end and ask.other is some(other) {
     @model.move_ask(other, :end)
@@ -468,6 +523,26 @@ test "the server agrees with the model after a check-in is undone" (
   ]
 
   compare_after_each(outfits, gift_opening + undoing[..progress] + steps)
+}
+
+type Arrivals = List<Pick> where it.size <= 2
+
+// Everything is pressed on a gift or a trade, and Ann's bottle then has a check-in undone. The
+// presses arrive oldest first, after any that `first` picks.
+test "the server agrees with the model about presses that an undo overtakes" (first: Arrivals)
+    with scenarios {
+  set_time_limit(5m)
+  check_in: List<Step> = [:try_step(:ann, 0, :check_in)]
+  opening = match each(0..3) {
+    0 => gift_opening
+    1 => gift_opening + check_in
+    else => offers + trading[..each(1..=3)]
+  }
+
+  var steps = opening + [Step.press_offline] + check_in + [Step.try_step(:ann, 0, :undo)]
+  if each(false, true) { steps += check_in }
+  for pick in first + List.filled(12, Pick(0)) { steps.push(:arrive(pick)) }
+  compare_after_each([[false; 3]; 4], steps)
 }
 
 fn compare_after_each(outfits: [[Bool; 3]; 4], steps: [Step]) {
