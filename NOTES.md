@@ -1,6 +1,7 @@
 # Notes
 
 ## Open questions about the spec
+- **Should turning one of a trade's bottles away be refused if it was pressed before an undo of the other's check-in?** For now it isn't, since what happens to the other bottle is to refuse no such press. But it ends the whole trade, so it's the one way that an older press can move a swap after its undo.
 - **May an owner wait until their bottle is collected to tick its shade?** For now they have to, where they used to wait only for the check-in. An undo means that a held bottle could go back on the shelf, and nobody may come to wear the shade of such a bottle. Refusing the undo instead would tell staff that the owner wears it. For the same reason, a tick that the last release allowed on a held bottle doesn't stop its undo.
 - **What should staff do if they find a trade's check-in was a mistake after its other bottle is collected?** For now the undo is refused, since the trade could then be ended and the bottle put back on the shelf. They can still hand it over if it turns up, or clear it.
 
@@ -33,6 +34,7 @@ Swaps:
 - Every bottle that's checked in stays on the counter's screen until staff record that it was handed over, given back or cleared, and only one of those ever happens to it. A check-in that's undone no longer counts as having happened, here or in any other rule.
 - Only staff can undo a check-in, and doing so changes no code and no other swap.
 - A bottle whose check-in was undone isn't handed over until it has been checked in again.
+- Nothing that was pressed for a swap before an undo moves that swap after it.
 - A disabled account has no bottle on the shelf.
 - A bottle's owner and shade never change, so I get the bottle that I asked for.
 - Every accepted ask has a code, which never changes and is never used for another swap.
@@ -76,6 +78,9 @@ Undoing a check-in:
 - A bottle that's "Held here" has "Undo check-in" on the counter's list, where it needs no code, and in the look-up. Staff confirm first, and are told the shade and its owner. A bottle that's "To give back" has none, and nor has a trade's bottle once the other is collected.
 - The swap is "Due in" again, with the same code, and "Since" is the time of the undo. It goes on like any other that's due in, and the bottle's other asks are in line again. In a trade, only that bottle's check-in is undone.
 - An undo is refused if the swap, or the other swap of its trade, has moved since the screen showed it, even if it has moved back. A refusal says why and changes nothing.
+- A check-in, turning away, hand-over or call-off is refused if that swap has had an undo since the screen showed it, as it has if the press came first. The refusal says why and changes nothing, and a fresh press works. A press that asks first counts from when its question opened.
+- What happens to a trade's other bottle holds up no check-in, turning away or hand-over in that way. A call-off is of the whole trade, so an undo of either bottle refuses it.
+- A tab that's still on the release before that rule has to be reloaded to move a swap that has ever had an undo.
 - The owner is mailed that the check-in was a mistake, and to bring the bottle. The other person is mailed that it isn't at the counter after all. Neither is mailed if they did it, or if that swap has moved on before the mail can be sent.
 - An undo drops the held-up mail about that swap. In a trade it also drops what that check-in told the two about the other bottle, which is "ready to collect" or "waiting for your bottle". The next check-in sends its usual mail.
 

@@ -1,5 +1,6 @@
 // The staff's side of a swap. A bottle is taken from a customer or given to one only against its
-// code, which staff get from the customer in front of them.
+// code, which staff get from the customer in front of them. Each step also takes the `undos` that
+// their screen showed, and a page that sends none is taken to have seen none.
 import calls { Seen }
 import server/backend { Staff, Tx }
 import ./access
@@ -77,10 +78,12 @@ export query look_up(staff: Staff, db: State, code: Text) -> Swap? {
 }
 
 // The owner has brought the bottle in, and it's sealed.
-export mutation check_in(staff: Staff, edit db: State, edit tx: Tx, code: Text) {
-  claim if succeeds { moves_by_code(old db, db, code, :promised, :at_counter) }
+export mutation check_in(staff: Staff, edit db: State, edit tx: Tx, code: Text, undos: Int = 0) {
+  claim if succeeds {
+    moves_by_code(old db, db, code, undos, :promised, :at_counter)
+  }
 
-  step(edit db, edit tx, staff, code, :promised, :at_counter)
+  step(edit db, edit tx, staff, code, undos, :promised, :at_counter)
 }
 
 // The bottle was checked in by mistake. The customer has usually gone, so this needs no code.
@@ -121,29 +124,36 @@ fn check_may_undo(db: State, ask: Ask) {
 }
 
 // The owner has brought it in, but it's opened or isn't the shade that was listed.
-export mutation turn_away(staff: Staff, edit db: State, edit tx: Tx, code: Text) {
-  claim if succeeds { moves_by_code(old db, db, code, :promised, :turned_away) }
+export mutation turn_away(staff: Staff, edit db: State, edit tx: Tx, code: Text, undos: Int = 0) {
+  claim if succeeds {
+    moves_by_code(old db, db, code, undos, :promised, :turned_away)
+  }
 
-  step(edit db, edit tx, staff, code, :promised, :turned_away)
+  step(edit db, edit tx, staff, code, undos, :promised, :turned_away)
 }
 
-export mutation hand_over(staff: Staff, edit db: State, edit tx: Tx, code: Text) {
-  claim if succeeds { moves_by_code(old db, db, code, :at_counter, :collected) }
+export mutation hand_over(staff: Staff, edit db: State, edit tx: Tx, code: Text, undos: Int = 0) {
+  claim if succeeds {
+    moves_by_code(old db, db, code, undos, :at_counter, :collected)
+  }
 
-  step(edit db, edit tx, staff, code, :at_counter, :collected)
+  step(edit db, edit tx, staff, code, undos, :at_counter, :collected)
 }
 
 // The owner has come for a bottle that wasn't collected.
-export mutation give_back(staff: Staff, edit db: State, edit tx: Tx, code: Text) {
-  claim if succeeds { moves_by_code(old db, db, code, :to_give_back, :returned) }
+export mutation give_back(staff: Staff, edit db: State, edit tx: Tx, code: Text, undos: Int = 0) {
+  claim if succeeds {
+    moves_by_code(old db, db, code, undos, :to_give_back, :returned)
+  }
 
-  step(edit db, edit tx, staff, code, :to_give_back, :returned)
+  step(edit db, edit tx, staff, code, undos, :to_give_back, :returned)
 }
 
 // Ends a swap that nobody has come in for, and so needs no code.
 export mutation end(_: Staff, edit db: State, edit tx: Tx, seen: Seen<Swap>) {
   claim if succeeds {
     db.asks.row(seen.value.id)?.stage is some(:called_off | :to_give_back)
+      and (old db).asks.row(seen.value.id)?.undos == seen.value.undos
       and ends_no_other_swap(old db, db, seen.value.id)
   }
 
@@ -165,6 +175,7 @@ export mutation clear(_: Staff, edit db: State, edit tx: Tx, seen: Seen<Swap>) {
       some(:to_give_back),
       some(:cleared),
     ) | (some(:at_counter), some(:unclaimed))
+      and (old db).asks.row(seen.value.id)?.undos == seen.value.undos
       and db.asks.differs_only_at(old db.asks, seen.value.id)
   }
 
@@ -179,9 +190,10 @@ fn saved_swap(db: State, id: Str) -> Ask {
   db.asks.get(id) else fail calls.not_found("There's no such swap.")
 }
 
-fn step(edit db: State, edit tx: Tx, staff: Staff, code: Str, from: Stage, to: Stage) {
+fn step(edit db: State, edit tx: Tx, staff: Staff, code: Str, undos: Int, from: Stage, to: Stage) {
   (id, ask) =
     access.swap_with_code(db, staff, code) else fail calls.not_found("No swap has that code.")
+  swaps.check_not_undone_since(undos, ask.undos)
   swaps.check_stage(ask, from)
   if to is :collected and trades.other_stage(db, ask) == some(:promised) {
     fail calls.invalid("This is a trade, and its other bottle hasn't been checked in yet.")
@@ -211,11 +223,19 @@ fn other_bottle(db: State, ask: Ask) -> OtherBottle? {
 
 // ## For proofs
 
-// One swap moves from one stage to the other. It has this code, and no other ask changes, unless
-// turning its bottle away ends a trade.
-spec fn moves_by_code(before: State, after: State, typed: Str, from: Stage, to: Stage) -> Bool {
+// One swap moves from one stage to the other. It has this code and this many undos, and no other
+// ask changes, unless turning its bottle away ends a trade.
+spec fn moves_by_code(
+  before: State,
+  after: State,
+  typed: Str,
+  undos: Int,
+  from: Stage,
+  to: Stage,
+) -> Bool {
   any id: Text {
     swaps.has_code(before, id, typed)
+      and before.asks.row(id)?.undos == undos
       and before.asks.row(id)?.stage == some(from)
       and after.asks.row(id)?.stage == some(to)
       and if to is :turned_away {

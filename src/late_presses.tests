@@ -2,12 +2,15 @@
 import test_tabs { BrowserTab, css }
 import server/scenarios { TestClient, wait }
 import ./account { signed_in }
-import ./cast { traders }
+import ./cast { Traders, traders }
 import ./counter { look_up_by_form }
 import ./main { play }
+import ./my_asks { asked }
+import ./my_bottles { listed }
 import ./notices { from_now, mail_to }
-import ./trades { agree, at_the_counter }
-import ./undo { give, undo }
+import ./swaps { askers_code }
+import ./trades { agree, at_the_counter, on_shelf }
+import ./undo { check_in, give, give_and_check_in, undo }
 
 with scenarios, test_tabs
 
@@ -23,7 +26,7 @@ fn press_offline(tab: BrowserTab, buttons: [Text], meanwhile: fn()) {
 }
 
 fn check_in_by_mistake(till: TestClient, code: Str) {
-  till.send(Server.counter.check_in(code))
+  check_in(till, code)
   wait(5s)
   undo(till, code)
 }
@@ -42,6 +45,8 @@ test "a check-in or a turning away that was pressed before an undo is refused, a
     expect mail_to("bo", since).map(text => Text(text.cut(':').0))
       == ["Your bottle is ready to collect", "The bottle isn't at the counter after all"]
     expect mail_to("ann", since).size == 1
+    expect other_till.send(Server.counter.hand_over(code, undos: 1)) fails e
+      and e.message.contains("on its way")
 
     desk.click("Check in")
     expect at_the_counter(people.sam) == ["ann's 3N at_counter"]
@@ -66,5 +71,108 @@ test "what happens to a trade's other bottle doesn't stop a check-in that's on i
 
     expect at_the_counter(people.sam)
       == ["ann's 3N at_counter", if is_undone { "bo's 2N promised" } else { "bo's 2N at_counter" }]
+  })
+}
+
+test "nor does it stop a turning away, which ends the whole trade" {
+  play(() => {
+    people = traders()
+    ((for_3n, for_2n), desk) = (agree(people), people.sam.open_tab("/counter"))
+    look_up_by_form(desk, for_3n)
+    press_offline(
+      desk,
+      ["Turn away", "Turn it away"],
+      () => check_in_by_mistake(people.sam, for_2n),
+    )
+    expect at_the_counter(people.sam).is_empty() and on_shelf(people.cy) == ["2N"]
+  })
+}
+
+test "a hand-over that was pressed before an undo is refused, though the bottle is in again" {
+  play(() => {
+    people = traders()
+    (code, desk) = (give_and_check_in(people), people.sam.open_tab("/counter"))
+    look_up_by_form(desk, code)
+    press_offline(desk, ["Hand over", "Give it"], () => {
+      undo(people.sam, code)
+      check_in(people.sam, code)
+    })
+
+    expect at_the_counter(people.sam) == ["ann's 3N at_counter"] and desk.is_visible(undone_since)
+  })
+}
+
+test "a call-off that was pressed before an undo of either bottle is refused, and works afresh" {
+  set_time_limit(2m)
+  play(() => {
+    people = traders()
+    (code, button): (Text, Text) = if each(true, false) {
+      (give(people), "Call off the swap of 3N")
+    } else {
+      (for_3n, for_2n) = agree(people)
+      (each(for_3n, for_2n), "Call off the trade of 2N")
+    }
+
+    (tab, due_in) = (people.bo.open_tab("/my-asks"), at_the_counter(people.sam))
+    press_offline(tab, [copy button, "Call it off"], () => check_in_by_mistake(people.sam, code))
+    expect at_the_counter(people.sam) == due_in and tab.is_visible(undone_since)
+
+    tab.click(button)
+    tab.click("Call it off")
+    expect at_the_counter(people.sam).is_empty()
+  })
+}
+
+// The screen misses the stage in between, so the question stays open while the swap behind it
+// changes.
+test "a question that was opened before an undo can't be confirmed after it" {
+  set_time_limit(3m)
+  (button, answer, is_held): (Text, Text, Bool) = each(
+    ("Turn away", "Turn it away", false),
+    ("End the swap for bo", "End it", false),
+    ("Call off the swap of 3N", "Call it off", false),
+    ("Hand over", "Give it", true),
+    ("Undo check-in of ann's 3N", "Undo it", true),
+  )
+
+  play(() => {
+    people = traders()
+    (sam, code) = (copy people.sam, if is_held { give_and_check_in(people) } else { give(people) })
+    is_customers = answer == "Call it off"
+    tab = if is_customers { people.bo.open_tab("/my-asks") } else { sam.open_tab("/counter") }
+    if not is_customers { look_up_by_form(tab, code) }
+    shown = at_the_counter(sam)
+    press_offline(tab, [copy button], () => {
+      if not is_held { check_in(sam, code) }
+      undo(sam, code)
+      if is_held { check_in(sam, code) }
+    })
+
+    tab.click(answer)
+    expect at_the_counter(sam) == shown
+  })
+}
+
+// A page can take what comes with the reply to its own press for that person's own change.
+test "nor can it if news of the undo comes with the reply to another press" {
+  set_time_limit(2m)
+  (button, answer, is_held): (Text, Text, Bool) =
+    each(("End the swap for bo", "End it", false), ("Undo check-in of ann's 3N", "Undo it", true))
+  play(() => {
+    people = traders()
+    Traders { sam, ann, cy, n4, .. } = people
+    code = if is_held { give_and_check_in(people) } else { give(people) }
+    ann.send(Server.my_bottles.accept(asked(cy, listed(ann, n4))))
+    desk = sam.open_tab("/counter")
+    look_up_by_form(desk, askers_code(cy) else panic("accepting gives a code"))
+    press_offline(desk, ["Check in", copy button], () => {
+      if not is_held { check_in(sam, code) }
+      undo(sam, code)
+      if is_held { check_in(sam, code) }
+    })
+
+    desk.click(answer)
+    expect at_the_counter(sam)
+      == [if is_held { "ann's 3N at_counter" } else { "ann's 3N promised" }, "ann's 4N at_counter"]
   })
 }

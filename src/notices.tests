@@ -8,7 +8,7 @@ import ./my_asks { AskStatus, asked, statuses }
 import ./people { Ending, end_swap, id_of }
 import ./swaps { Rivals, rivals }
 import ./trades { agree, bring_both }
-import ./undo { give, give_and_check_in, undo }
+import ./undo { check_in, give, give_and_check_in, undo }
 import ./my_bottles
 
 with scenarios
@@ -204,18 +204,18 @@ fn try_move(people: Rivals, staff: TestClient, move: Move) {
 
   bottle = copy people.ann.send(Server.my_bottles.list())[0]
   if bottle.ticket is some(ticket) {
-    calling_off = Server.swaps.call_off(ticket.ask_id)
+    calling_off = Server.swaps.call_off(ticket.ask_id, ticket.undos)
     swap = copy staff.send(Server.counter.overview()).under_way[0]
     _ = match move {
       :accept_oldest | :accept_newest => return
       :owner_calls_off => people.ann.post_call(calling_off)
       :asker_calls_off =>
         (if swap.asker == "bo" { people.bo } else { people.cy }).post_call(calling_off)
-      :check_in => staff.post_call(Server.counter.check_in(ticket.code))
+      :check_in => staff.post_call(Server.counter.check_in(ticket.code, swap.undos))
       :undo => staff.post_call(Server.counter.undo_check_in(Seen.of(swap)))
-      :turn_away => staff.post_call(Server.counter.turn_away(ticket.code))
-      :hand_over => staff.post_call(Server.counter.hand_over(ticket.code))
-      :give_back => staff.post_call(Server.counter.give_back(ticket.code))
+      :turn_away => staff.post_call(Server.counter.turn_away(ticket.code, swap.undos))
+      :hand_over => staff.post_call(Server.counter.hand_over(ticket.code, swap.undos))
+      :give_back => staff.post_call(Server.counter.give_back(ticket.code, swap.undos))
       :clear => staff.post_call(Server.counter.clear(Seen.of(swap)))
       :end => staff.post_call(Server.counter.end(Seen.of(swap)))
     }
@@ -455,7 +455,7 @@ test "an undo mails each of the two once, and the next check-in sends its usual 
     _ = asked(people.cy, people.anns_3n)
     (sam, code, since) = (copy people.sam, give_and_check_in(people), from_now())
     expect mail_from(() => undo(sam, code)) == ([about(mistake, "3N")], [not_here_with("3N")])
-    expect mail_from(() => sam.send(Server.counter.check_in(code))) == ([], [ready_with("3N")])
+    expect mail_from(() => check_in(sam, code)) == ([], [ready_with("3N")])
     expect mail_to("cy", since).is_empty()
   })
 }
@@ -467,9 +467,7 @@ test "an undo in a trade mails each of the two once, and only asks for that bott
     if is_3n_in { sam.send(Server.counter.check_in(for_3n)) }
     sam.send(Server.counter.check_in(for_2n))
     expect mail_from(() => undo(sam, for_2n)) == ([not_here_with("2N")], [about(mistake, "2N")])
-    expect mail_from(
-      () => sam.send(Server.counter.check_in(if is_3n_in { for_2n } else { for_3n }))
-    )
+    expect mail_from(() => check_in(sam, if is_3n_in { for_2n } else { for_3n }))
       == if is_3n_in {
         ([ready_with("2N")], [ready_with("3N")])
       } else {
@@ -512,7 +510,7 @@ test "after an outage, only the last of a bottle's check-ins and undos is told, 
     (sam, code, steps_taken) = (copy people.sam, give(people), each(2..=5))
     mail = mail_held_up(() => {
       for step in 0..steps_taken {
-        if step % 2 == 0 { sam.send(Server.counter.check_in(code)) } else { undo(sam, code) }
+        if step % 2 == 0 { check_in(sam, code) } else { undo(sam, code) }
       }
     })
 
@@ -532,7 +530,7 @@ test "after an outage, neither of a trade's bottles is called ready if one's che
     mail = mail_held_up(() => {
       (_, for_2n) = bring_both(people)
       undo(sam, for_2n)
-      if is_in_again { sam.send(Server.counter.check_in(for_2n)) }
+      if is_in_again { check_in(sam, for_2n) }
     })
 
     expect mail
@@ -566,7 +564,7 @@ test "after an outage, someone is told once that a trade is waiting for them, de
     mail = mail_held_up(() => {
       sam.send(Server.counter.check_in(for_3n))
       undo(sam, for_3n)
-      sam.send(Server.counter.check_in(for_3n))
+      check_in(sam, for_3n)
     })
 
     expect mail == ([], [about(awaited, "2N")])

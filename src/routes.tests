@@ -7,6 +7,7 @@ import ./catalog { stock_catalog }
 import ./main { play }
 import ./my_asks { AskStatus }
 import ./people { id_of }
+import ./swaps { Ticket }
 
 // With so few of each, steps often meet.
 type Person = ann | bo | cy | di
@@ -325,22 +326,31 @@ fn Shop.try_step(edit self, who: Person, at: Int, step: AskStep) {
 fn Shop.press(self, who: Person, at: Int, step: AskStep) -> Press? {
   ask = @model.asks[at]
   swap = @staff.send(Server.counter.look_up(ask.code))
+  undos = swap?.undos else 0
   call = match step {
     :retract => Server.my_asks.retract(ask.id)
     :decline => Server.my_bottles.decline(ask.id)
     :accept => Server.my_bottles.accept(ask.id)
     :trade => Server.my_bottles.trade(ask.id)
-    :call_off => Server.swaps.call_off(ask.id)
-    :check_in => Server.counter.check_in(ask.code)
-    :turn_away => Server.counter.turn_away(ask.code)
-    :hand_over => Server.counter.hand_over(ask.code)
-    :give_back => Server.counter.give_back(ask.code)
+    :call_off => Server.swaps.call_off(ask.id, @ticket_shown(who, ask)?.undos else 0)
+    :check_in => Server.counter.check_in(ask.code, undos)
+    :turn_away => Server.counter.turn_away(ask.code, undos)
+    :hand_over => Server.counter.hand_over(ask.code, undos)
+    :give_back => Server.counter.give_back(ask.code, undos)
     :undo => Server.counter.undo_check_in(Seen.of(try swap))
     :end => Server.counter.end(Seen.of(try swap))
     :clear => Server.counter.clear(Seen.of(try swap))
   }
 
   Press { who, at, step, pressed_at: @model.now, call }
+}
+
+fn Shop.ticket_shown(self, who: Person, ask: PlainAsk) -> Ticket? {
+  if @model.disabled.has(who) { return none }
+  customer = @customers[Int(who)]
+  tickets = customer.send(Server.my_asks.list()).filter_map(it => it.ticket)
+    + customer.send(Server.my_bottles.list()).filter_map(it => it.ticket)
+  tickets.first_where(ticket => ticket.ask_id == ask.id)
 }
 
 fn Shop.deliver(edit self, press: Press) {

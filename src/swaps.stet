@@ -12,7 +12,7 @@ import ./state { State }
 import ./trades
 
 // What each of the two takes to the counter. `other_code` is for the other swap of a trade.
-pub data Ticket { ask_id: Text, code: Text, other_code: Text?, is_at_counter: Bool }
+pub data Ticket { ask_id: Text, code: Text, other_code: Text?, is_at_counter: Bool, undos: Int }
 
 // Returns none unless the swap is under way, or the user has a bottle to take back.
 pub fn ticket(db: State, user: User, ask_id: Str) -> Ticket? {
@@ -39,7 +39,13 @@ pub fn ticket(db: State, user: User, ask_id: Str) -> Ticket? {
     code: try code_in_use(db, user, ask_id),
     other_code: if ask.tied_to is some(other_id) { code_in_use(db, user, other_id) } else { none },
     is_at_counter: ask.stage.is_in_drawer(),
+    undos: undos_in_all(db, ask),
   }
+}
+
+// A trade is called off as a whole, from either of its swaps, so this counts both.
+fn undos_in_all(db: State, ask: Ask) -> Int {
+  ask.undos + (trades.other_swap(db, ask)?.1.undos else 0)
 }
 
 fn code_in_use(db: State, user: User, ask_id: Str) -> Text? {
@@ -50,9 +56,20 @@ fn code_in_use(db: State, user: User, ask_id: Str) -> Text? {
 }
 
 // Either of the two can do this. The code stops working, and the bottle goes back on the shelf
-// unless its owner has been disabled. In a trade, that goes for both bottles.
-export mutation call_off(user: User, edit db: State, edit tx: Tx, ask_id: Text) {
+// unless its owner has been disabled. In a trade, that goes for both bottles. `undos` is from the
+// ticket that they were shown.
+export mutation call_off(user: User, edit db: State, edit tx: Tx, ask_id: Text, undos: Int = 0) {
+  claim if succeeds {
+    (old db).asks.row(ask_id) is some(swap)
+      and if swap.tied_to is some(other_id) {
+        (old db).asks.row(other_id) is some(other) and undos == swap.undos + other.undos
+      } else {
+        undos == swap.undos
+      }
+  }
+
   ask = access.own_swap(db, user, ask_id)
+  check_not_undone_since(undos, undos_in_all(db, ask))
   check_stage(ask, :promised)
   if ask.tied_to is some(other_id) and access.own_swap(db, user, other_id).stage is not :promised {
     fail calls.invalid(
@@ -66,6 +83,16 @@ export mutation call_off(user: User, edit db: State, edit tx: Tx, ask_id: Text) 
 // Refuses a step if the ask isn't where the person's screen showed it, and says what has happened.
 pub fn check_stage(ask: Ask, expected: Stage) {
   if ask.stage != expected { fail calls.invalid(what_happened(ask.stage)) }
+}
+
+// An undo brings a stage round again, so a press that was held up on its way could pass for a new
+// one.
+pub fn check_not_undone_since(undos_shown: Int, undos: Int) {
+  if undos_shown != undos {
+    fail calls.invalid(
+      "A check-in was undone after your screen showed this swap, so that press was ignored. Check what it shows now."
+    )
+  }
 }
 
 table what_happened(stage: Stage) -> Str {

@@ -27,6 +27,11 @@ pub fn give_and_check_in(people: Traders) -> Text {
   code
 }
 
+// Looks the code up first, as a till does, so this works however often it has been undone.
+pub fn check_in(staff: TestClient, code: Str) {
+  staff.send(Server.counter.check_in(code, as_seen(staff, code).value.undos))
+}
+
 pub fn undo(staff: TestClient, code: Str) {
   staff.send(Server.counter.undo_check_in(as_seen(staff, code)))
 }
@@ -47,10 +52,11 @@ test "an undone swap is due in with the same code, and isn't handed over until i
 
     expect at_the_counter(sam) == ["ann's 3N promised"] and statuses(cy) == [:in_line]
     expect owners_code(ann) == code and askers_code(bo) == code
-    expect sam.send(Server.counter.hand_over(code)) fails e and e.message.contains("on its way")
+    expect sam.send(Server.counter.hand_over(code, undos: 1)) fails e
+      and e.message.contains("on its way")
 
-    sam.send(Server.counter.check_in(code))
-    sam.send(Server.counter.hand_over(code))
+    check_in(sam, code)
+    sam.send(Server.counter.hand_over(code, undos: 1))
     expect statuses(bo) == [:collected]
   })
 }
@@ -61,7 +67,7 @@ test "an undone swap can be called off, and its bottle then given to someone els
     Traders { sam, ann, bo, cy, anns_3n, bos_ask, .. } = people
     cys_ask = asked(cy, anns_3n)
     undo(sam, give_and_check_in(people))
-    bo.send(Server.swaps.call_off(bos_ask))
+    bo.send(Server.swaps.call_off(bos_ask, undos: 1))
     expect on_shelf(cy).has("3N") and at_the_counter(sam).is_empty()
     ann.send(Server.my_bottles.accept(cys_ask))
     expect statuses(cy) == [:promised]
@@ -105,7 +111,7 @@ test "an undo from a screen that's behind doesn't undo a later check-in" {
     (sam, code) = (copy people.sam, give_and_check_in(people))
     undoing = Server.counter.undo_check_in(as_seen(sam, code))
     undo(sam, code)
-    sam.send(Server.counter.check_in(code))
+    check_in(sam, code)
     expect sam.send(undoing) fails e and e.code == "changed_elsewhere"
     expect at_the_counter(sam) == ["ann's 3N at_counter"]
   })
@@ -149,7 +155,7 @@ test "once a trade's only check-in is undone, either person can call it off" {
     sam.send(Server.counter.check_in(for_2n))
     undo(sam, for_2n)
     expect at_the_counter(sam) == ["ann's 3N promised", "bo's 2N promised"]
-    each(ann, bo).send(Server.swaps.call_off(bos_ask))
+    each(ann, bo).send(Server.swaps.call_off(bos_ask, undos: 1))
     expect on_shelf(cy).sorted() == ["2N", "3N"]
   })
 }
@@ -161,12 +167,13 @@ test "undoing one of a trade's two check-ins leaves the other bottle held, and n
     (for_3n, for_2n) = bring_both(people)
     undo(sam, for_2n)
     expect at_the_counter(sam) == ["ann's 3N at_counter", "bo's 2N promised"]
-    expect sam.send(Server.counter.hand_over(for_2n)) fails e and e.message.contains("on its way")
+    expect sam.send(Server.counter.hand_over(for_2n, undos: 1)) fails e
+      and e.message.contains("on its way")
     expect sam.send(Server.counter.hand_over(for_3n)) fails e
       and e.message.contains("hasn't been checked in yet")
     for customer in [copy ann, bo] {
       for ask_id in [copy bos_ask, newest_ask(ann)] {
-        expect customer.send(Server.swaps.call_off(ask_id)) fails e and e.kind is :invalid
+        expect customer.send(Server.swaps.call_off(ask_id, undos: 1)) fails e and e.kind is :invalid
       }
     }
 
@@ -262,7 +269,7 @@ test "a question about an undo that's left open doesn't undo another till's late
     desk.click("Undo check-in of ann's 3N")
     other_till = signed_in("admin")
     undo(other_till, code)
-    other_till.send(Server.counter.check_in(code))
+    check_in(other_till, code)
     wait(5s)
     desk.click("Undo it")
     expect at_the_counter(people.sam) == ["ann's 3N at_counter"]
@@ -335,7 +342,7 @@ test "a check-in that's made at another till can be undone from an open list, ti
     people = traders()
     (code, desk, other_till) = (give(people), people.sam.open_tab("/counter"), signed_in("admin"))
     for _ in 0..2 {
-      other_till.send(Server.counter.check_in(code))
+      check_in(other_till, code)
       wait(5s)
       desk.click("Undo check-in of ann's 3N")
       desk.click("Undo it")

@@ -116,6 +116,7 @@ view Lookup(code: Str, on.done) {
   }
 }
 
+// A button notes `swap.undos` before it asks, since the swap may move while its question is open.
 view NextStep(swap: Swap, code: Str, on.done) {
   live turning_away = if swap.traded_for is none {
     "The swap ends, and the bottle won't go back on the shelf."
@@ -129,13 +130,14 @@ view NextStep(swap: Swap, code: Str, on.done) {
         <p class="step">"Check the shade on the label, and that the seal is intact."</p>
         <button
           on.click={
+            undos = swap.undos
             if await dialog.confirm(
               "Turn this bottle away?",
               detail: @turning_away,
               accept: "Turn it away",
               is_destructive: true,
             ) {
-              await Server.counter.turn_away(code)
+              await Server.counter.turn_away(code, undos)
               toasts.show("Turned away.")
               await on.done()
             }
@@ -146,7 +148,7 @@ view NextStep(swap: Swap, code: Str, on.done) {
         <button
           class="primary"
           on.click={
-            await Server.counter.check_in(code)
+            await Server.counter.check_in(code, swap.undos)
             toasts.show("Checked in. Keep it for {swap.asker}.", kind: :success)
             await on.done()
           }
@@ -172,8 +174,9 @@ view NextStep(swap: Swap, code: Str, on.done) {
         <button
           class="primary"
           on.click={
+            undos = swap.undos
             if await dialog.confirm("Give the bottle to {swap.asker}?", accept: "Give it") {
-              await Server.counter.hand_over(code)
+              await Server.counter.hand_over(code, undos)
               toasts.show("Handed over.", kind: :success)
               await on.done()
             }
@@ -190,7 +193,7 @@ view NextStep(swap: Swap, code: Str, on.done) {
           class="primary"
           on.click={
             if await dialog.confirm("Give the bottle back to {swap.owner}?", accept: "Give it") {
-              await Server.counter.give_back(code)
+              await Server.counter.give_back(code, swap.undos)
               toasts.show("Given back.", kind: :success)
               await on.done()
             }

@@ -104,6 +104,7 @@ view EndButton(swap: Swap) {
   } else {
     "End the swap of {swap.owner}'s {swap.shade.name} for {swap.asker}?"
   }
+
   live detail = if swap.traded_for is not none {
     "It's a trade, so both of its swaps end. A bottle that's held here stays on this list until its owner takes it back. Any other goes back on the shelf unless its owner is disabled."
   } else if swap.stage is :promised {

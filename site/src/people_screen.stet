@@ -32,8 +32,8 @@ fn PersonRow.new(person: Person) -> PersonRow {
   }
 }
 
-// The invitations that went when this tab removed an admin. The server doesn't keep them, so they're
-// kept here until they're dismissed, even if the admin's row or the whole screen has gone.
+// The invitations that went when this tab removed an admin. The server doesn't keep them, so
+// they're kept here until they're dismissed, even if the admin's row or the whole screen has gone.
 var withdrawn = List<Person>()
 
 action set_role(id: Text, role: Role) {
@@ -51,7 +51,10 @@ action set_disabled(id: Text, is_disabled: Bool) {
 fn tell_withdrawn(people: [Person]) {
   if people.is_empty() { return }
   @withdrawn.extend(people)
-  toasts.show("Some invitations were withdrawn. They're listed at the top of People.", kind: :warning)
+  toasts.show(
+    "Some invitations were withdrawn. They're listed at the top of People.",
+    kind: :warning,
+  )
 }
 
 view PeopleScreen() at "/people" in StaffArea {
@@ -101,7 +104,9 @@ view WithdrawnNotice() {
     <div class="stack">
       <p>"An admin was disabled or given a lower role, so these invitations were withdrawn:"</p>
       <ul>
-        for person in @withdrawn { <li>"{person.name} ({person.email}), as {person.role.name}"</li> }
+        for person in @withdrawn {
+          <li>"{person.name} ({person.email}), as {person.role.name}"</li>
+        }
       </ul>
       <p>"If you know whose address one is, you can send it again with “Invite someone”."</p>
       <p><button class="small" on.click={@withdrawn.clear()}>"Dismiss"</button></p>
@@ -128,14 +133,10 @@ view PersonMenu(person: Person, is_admin: Bool) {
   <menus.Menu class="ghost icon small" aria-label="Change {person.email}">
     view label() { <Icon name={icons.ellipsis}/> }
     for role in Role.all.filter(it => is_admin and it != person.role) key role {
-      <menus.MenuItem on.click={set_role(person.id, role)}>
-        "Make {role.name}"
-      </menus.MenuItem>
+      <menus.MenuItem on.click={set_role(person.id, role)}>"Make {role.name}"</menus.MenuItem>
     }
     if person.is_disabled {
-      <menus.MenuItem on.click={set_disabled(person.id, false)}>
-        "Enable"
-      </menus.MenuItem>
+      <menus.MenuItem on.click={set_disabled(person.id, false)}>"Enable"</menus.MenuItem>
     } else {
       <menus.MenuItem on.click={disable()}>"Disable"</menus.MenuItem>
     }

@@ -37,7 +37,7 @@ pub view TicketCard(ticket: Ticket, side: Side, shade: ShadeLabel) {
     </div>
   </div>
   if not ticket.is_at_counter {
-    <CallOffButton ask_id={ticket.ask_id} shade={shade}/>
+    <CallOffButton ticket={ticket} shade={shade}/>
   }
 }
 
@@ -69,7 +69,7 @@ pub view TradeCard(trade: Trade, ticket: Ticket, side: Side) {
     <p class="instructions">{trade_instructions(trade.status)}</p>
   </div>
   if trade.status is :waiting_for_both {
-    <CallOffButton ask_id={ticket.ask_id} shade={trade.giving} traded_for={trade.getting}/>
+    <CallOffButton ticket={ticket} shade={trade.giving} traded_for={trade.getting}/>
   }
 }
 
@@ -88,7 +88,7 @@ view TradeHalf(lead: Str, shade: ShadeLabel, purpose: Str, code: Text?) {
   </div>
 }
 
-view CallOffButton(ask_id: Str, shade: ShadeLabel, traded_for: ShadeLabel? = none) {
+view CallOffButton(ticket: Ticket, shade: ShadeLabel, traded_for: ShadeLabel? = none) {
   live kind = if traded_for is none { "swap" } else { "trade" }
   live detail = if traded_for is some(other) {
     "It's your {shade.product} {shade.name} for their {other.product} {other.name}. Both codes will stop working, and both bottles go back on the shelf."
@@ -100,6 +100,7 @@ view CallOffButton(ask_id: Str, shade: ShadeLabel, traded_for: ShadeLabel? = non
     class="ghost small quiet"
     aria-label="Call off the {@kind} of {shade.name}"
     on.click={
+      undos = ticket.undos  // A check-in may be undone while the question is open.
       if await dialog.confirm(
         "Call off this {@kind}?",
         detail: @detail,
@@ -107,7 +108,7 @@ view CallOffButton(ask_id: Str, shade: ShadeLabel, traded_for: ShadeLabel? = non
         decline: "Keep it",
         is_destructive: true,
       ) {
-        await Server.swaps.call_off(ask_id)
+        await Server.swaps.call_off(ticket.ask_id, undos)
       }
     }
   >
