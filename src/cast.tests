@@ -68,7 +68,7 @@ pub fn earlier_cast() -> Cast {
 }
 
 // A scene can't check a password that the real server hashed, so they choose theirs again.
-fn returning(name: Str) -> TestClient {
+pub fn returning(name: Str) -> TestClient {
   since = checkpoint()
   anonymous().send(Server.reset.send_link("{name}@example.com"))
   anonymous().send(Server.reset.set_password(mailed_code(name, since), "a-password"))
