@@ -1,5 +1,6 @@
 // Two names that people would take for one would split a product's scores.
-import calls { Edit }
+import calls { CallError, Edit }
+import sim
 import test_tabs { css }
 import server/scenarios { TestClient }
 import ./account { joined, signed_in }
@@ -25,8 +26,8 @@ fn rename(staff: TestClient, id: Str, brand: Name, name: Name) {
   _ = staff.send(Server.catalog.update_product(id, Edit.of(saved, ProductDetails { brand, name })))
 }
 
-fn add_shade(staff: TestClient, product_id: Str, name: Name) {
-  _ = staff.send(Server.catalog.add_shade(product_id, ShadeDetails { name }))
+fn add_shade(staff: TestClient, product_id: Str, name: Name) -> Text {
+  staff.send(Server.catalog.add_shade(product_id, ShadeDetails { name }))
 }
 
 fn edit_shade(staff: TestClient, shade: CatalogShade, details: ShadeDetails) {
@@ -44,8 +45,8 @@ test "a product or a shade can't be repeated with other apostrophes, accents or 
   play(() => {
     sam = signed_in("admin")
     true_match = add_product(sam, "L'Oréal", "True Match")
-    add_shade(sam, true_match, "3N")
-    add_shade(sam, true_match, "Rosé")
+    _ = add_shade(sam, true_match, "3N")
+    _ = add_shade(sam, true_match, "Rosé")
     brands: List<Name> = ["L’Oréal", "L'OREAL", "L'Oréal\u{200b}"]
     for brand in brands {
       expect add_product(sam, brand, "True Match") fails e and e.message == product_taken
@@ -55,8 +56,8 @@ test "a product or a shade can't be repeated with other apostrophes, accents or 
     expect rename(sam, infallible, "L’Oréal", "true match") fails e and e.message == product_taken
     expect add_shade(sam, true_match, "Rose") fails e and e.message == shade_taken
     expect add_shade(sam, true_match, "3N\u{200b}") fails e and e.message == shade_taken
-    add_shade(sam, true_match, "1.5")
-    add_shade(sam, true_match, "15")
+    _ = add_shade(sam, true_match, "1.5")
+    _ = add_shade(sam, true_match, "15")
     expect names(sam) == ["L'Oréal|True Match|1.5,15,3N,Rosé", "L’Oréal|Infallible|"]
   })
 }
@@ -66,7 +67,7 @@ test "a name with nothing visible is refused as blank, whether it's added or ren
   play(() => {
     sam = signed_in("admin")
     id = add_product(sam, "Nuvo", "Skin")
-    add_shade(sam, id, "3N")
+    _ = add_shade(sam, id, "3N")
     shade = copy sam.send(Server.catalog.product(id)).shades[0]
     expect add_product(sam, unseen, "Silk") fails e and e.message == blank and e.field == "brand"
     expect add_product(sam, "Nuvo", unseen) fails e and e.message == blank and e.field == "name"
@@ -139,5 +140,111 @@ test "the page lists them all, says why a name is refused, and lets staff name t
     tab.type("Brand", "Lancôme")
     tab.click("Save")
     expect tab.texts(css("main hgroup > *")) == ["Lancôme", "True Match"]
+  })
+}
+
+// ## However a name is typed
+
+// Each row has the ways to type one character.
+const spellings: List<List<Text>> = [
+  ["e", "E", "é", "É", "e\u{301}", "ệ", "e\u{200b}\u{302}"],
+  ["o", "O", "ô", "Ø", "ø", "ǿ"],
+  ["l", "L", "ľ", "Ł"],
+  ["i", "I", "ï", "İ", "ı"],
+  ["'", "’", "‘", "ʼ"],
+  ["1"],
+  ["."],
+  ["-"],
+  ["и", "И"],
+  ["й", "Й", "и\u{306}"],
+  ["か"],
+  ["が", "か\u{3099}"],
+]
+
+const gaps: List<Text> = [
+  "",
+  "",
+  " ",
+  "  ",
+  "\u{a0}",
+  "\t",
+  "\u{200b}",
+  "\u{ad}",
+  "\u{200d}",
+  "\u{fe0f}",
+  "\u{feff}",
+  "\u{202e}",
+]
+
+// These are all different names, though some are close. Only Latin letters lose their accents.
+const words: List<Text> = ["l'oie", "loie", "1.1", "11", "1-1", "и", "й", "か", "が", ""]
+
+// One of the ways to type a word, which all count as one name.
+fn typed(word: Str) -> Name {
+  var text = if word.is_empty() { "\u{200b}" } else { "" }
+  for c in word.chars {
+    ways = spellings.first_where(row => row[0] == "{c}") else panic("each character has a row")
+    text.add(sim.one_of(gaps) + sim.one_of(ways))
+  }
+
+  text + sim.one_of(gaps)
+}
+
+// By id, the words of a product's brand and name, or a shade's product and word.
+type Rows = Map<Text, (Text, Text)>
+
+// Expects `save` to be refused just if the name is blank or another row's. It returns the row's id.
+fn try_saving(edit rows: Rows, id: Text?, key: (Text, Text), save: fn() -> Text fails CallError) {
+  is_blank = key.0.is_empty() or key.1.is_empty()
+  is_taken = rows.any((other_id, other) => other == key and other_id != id)
+  saved_id = save() catch e {
+    expect if is_blank { e.message == blank } else { is_taken and e.message.contains("already") }
+    return
+  }
+
+  expect not is_blank and not is_taken
+  rows[saved_id] = key
+}
+
+// Half the time, this picks a row to rename.
+fn to_rename(rows: Rows) -> Text? {
+  if rows.is_empty() or Sim.below(2) == 0 { none } else { sim.one_of(rows.keys()) }
+}
+
+test "a name is refused just if it's blank or another row has it, however both were typed" {
+  set_time_limit(5m)
+  play(() => {
+    sam = signed_in("admin")
+    lines = [add_product(sam, "Nuvo", "Skin"), add_product(sam, "Nuvo", "Silk")]
+    simulate(only: [], () => {
+      var products = Rows(), shades = Rows()
+      for _ in 0..30 {
+        (word, product_id) = (sim.one_of(words), to_rename(products))
+        key = if Sim.below(2) == 0 {
+          (copy word, copy words[0])
+        } else {
+          (copy words[0], copy word)
+        }
+
+        try_saving(edit products, product_id, key, () => {
+          id = product_id else return add_product(sam, typed(key.0), typed(key.1))
+          rename(sam, id, typed(key.0), typed(key.1))
+          id
+        })
+
+        shade_id = to_rename(shades)
+        line = if shade_id is some(id) { copy shades[id].0 } else { sim.one_of(lines) }
+        try_saving(edit shades, shade_id, (line, word), () => {
+          id = shade_id else return add_shade(sam, line, typed(word))
+          saved = sam.send(Server.catalog.product(line)).shades
+          edit_shade(
+            sam,
+            saved.first_where(it => it.id == id) else panic("it's saved"),
+            ShadeDetails { name: typed(word) },
+          )
+          id
+        })
+      }
+    })
   })
 }
