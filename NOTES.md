@@ -4,6 +4,7 @@
 - **Should turning one of a trade's bottles away be refused if it was pressed before an undo of the other's check-in?** For now it isn't, since what happens to the other bottle is to refuse no such press. But it ends the whole trade, so it's the one way that an older press can move a swap after its undo.
 - **May an owner wait until their bottle is collected to tick its shade?** For now they have to, where they used to wait only for the check-in. An undo means that a held bottle could go back on the shelf, and nobody may come to wear the shade of such a bottle. Refusing the undo instead would tell staff that the owner wears it. For the same reason, a tick that the last release allowed on a held bottle doesn't stop its undo.
 - **What should staff do if they find a trade's check-in was a mistake after its other bottle is collected?** For now the undo is refused, since the trade could then be ended and the bottle put back on the shelf. They can still hand it over if it turns up, or clear it.
+- **Are "True Match" and "TrueMatch" one name?** For now they are, as are "3 N" and "3N", since they differ only in spacing. A name that's refused can be reworded, but two products can't be merged.
 
 ## Rules that must always hold
 Who may see and do what:
@@ -12,6 +13,9 @@ Who may see and do what:
 - Only staff change the catalog, take someone else's bottle off the shelf, or record what happens at the counter. Staff can be customers too.
 - Only admins give roles.
 - Once an admin is disabled or demoted, no invitation that was waiting then can make anyone staff or an admin.
+
+The catalog:
+- No change to it makes a new pair of names that count as one.
 
 Scores:
 - A bottle's score is the number of customers who wear both its shade and at least one of mine.
@@ -54,7 +58,9 @@ Trades:
 - In any 24 hours I can list up to 100 bottles and make up to 100 asks, including those that I take back. An ask counts from when it last moved, or from when staff ended its swap.
 - A listing can't be edited. Its owner withdraws it and lists it again.
 - Staff retire a shade and never delete it. While it's retired nobody can pick it, and "It suits me" isn't offered for it, but existing lists and bottles keep it. A correction to its name or color shows everywhere.
-- No two products have the same brand and name, and no product has two shades of one name, whatever their case. A name is saved with one space between its words.
+- Two names count as one if they differ only in case, spacing, accents on Latin letters, straight or curly apostrophes, or invisible characters. A stroke, as in ø or ł, counts as an accent. A product can't be added or renamed so that both its brand and its name count as another's, and nor can a shade within its product. A name with nothing visible is refused as blank.
+- A name is saved as it was typed, with one space between its words.
+- Look-alike or blank names that an earlier release saved all stay, and those rows can be used and edited. Any change to such a name has to set it apart and make it visible.
 - I can ask for a bottle again after taking my ask back or after a swap is called off, but not after being declined.
 - When one ask is accepted, the others stay in line until the bottle reaches the counter.
 - A swap has one code, which both people get. Staff tell the two apart by name, though two people can have the same one.

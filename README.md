@@ -6,6 +6,8 @@ An ask can offer one of your own bottles in return. The owner sees how it suits 
 
 It's only for wrong shades, so you can't list a spare bottle of one that you wear. Nor can you add a shade to your list while you have a bottle of it that's on the shelf or could go back there, as one that the counter is holding still can.
 
+The catalog refuses a product, or a shade of one, whose name differs from another's only in case, spacing, accents on Latin letters, the shape of an apostrophe, or invisible characters. Other misspellings aren't caught, so "Loreal" can be added beside "L'Oréal", and would split that product's scores. Pairs that an earlier release saved both stay, and staff can rename them apart but not merge them.
+
 ## Starting it
 It's written in Stet, and its tests and `stet run --watch` need Node 22.15 or later.
 
@@ -32,6 +34,7 @@ These hold for the server, whatever calls it's sent. The next section says where
 - **Trades.** An owner may trade whenever both bottles are on the shelf and the ask is waiting, within their limit of asks for the day. That promises each bottle to the other's owner, with two different codes. Neither is ever promised without the other, or handed over before both have been checked in. Once one is handed over, the other can only be held, handed over or cleared, and never goes back on the shelf. Nobody else's trade can replace an ask of yours.
 - **The counter's bottles.** A checked-in bottle stays in the list that staff are sent until they undo the check-in, hand it over, give it back or clear it. The last three are final. It can only be handed over before its swap is ended, and only given back or cleared afterwards. The exception is a trade's second bottle, which can be cleared once the first is collected.
 - **Undoing a check-in.** Only staff can. They may for any bottle that's held for its asker, unless its trade's other bottle has been collected. The swap is due in again from that moment, and no code or other swap changes. The bottle can't be handed over until it's checked in again. Each undo is counted, and a press at the counter only works if it comes with its swap's current count. So does a call-off, with that of both swaps in a trade. That the page sends the count that it showed at the press is only tested. An undo is refused if that swap has moved since the screen showed it. That it's also refused if the trade's other swap has moved isn't proved.
+- **The catalog.** Adding or renaming never gives a product a name that counts as another's, or a shade one that counts as that of another in its product. Working out which names count as one is only tested.
 - **Who changes what.** Only you change your shades, or list or ask in your name. Only staff change the catalog, set someone else's name, or check a bottle in and out. Only you can promise your bottle, by accepting an ask for it or by offering it in one that's still waiting. Nobody asks for their own bottle, and a bottle's owner and shade never change. Only an admin can give a role or invite staff. A change of role gives the one that they chose, but that an invitation does is only tested.
 - **Disabling.** It leaves none of that account's bottles on the shelf, and none of its asks waiting. A swap that's called off doesn't put a disabled owner's bottle back. Staff can't take back the ask of a customer who isn't disabled.
 
@@ -48,7 +51,7 @@ The compiler also checks that only the functions named in src/main.stet can look
 
 ## What's checked at run time
 Each named rule in src/state.stet is also checked at every save. These are checked there and not proved:
-- No two products have the same name, and no two shades of one product.
+- No two products have the same name, and no two shades of one product, whatever their case. That includes the rows of earlier releases.
 - Nobody has two standing asks for one bottle.
 - No account lists more than 100 bottles, or makes more than 100 asks, in a day.
 
@@ -60,7 +63,7 @@ Each named rule in src/state.stet is also checked at every save. These are check
 - That removing an admin withdraws just the invitations as staff or admin, and that their links never work again.
 - That no mail or log has a code in it, and that mail which was held up agrees with the screens.
 - That other people's withdrawn bottles and retracted asks don't add to the memory that a customer's screens need.
-- That a data folder from the release before the rule of wrong shades still opens and works. It's in src/earlier_disk.
+- That a data folder from the release before the rule of wrong shades still opens and works. It's in src/earlier_disk. So does one with look-alike and blank names, in src/lookalikes_disk.
 - Accounts, mail, limits and everything on the page.
 
 ## What isn't kept secret

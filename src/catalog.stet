@@ -4,6 +4,7 @@ import unicode
 import server/backend { Staff, Tx, User }
 import ../share/tones { Swatch, Undertone }
 import ./matching
+import ./rows/likeness
 import ./rows/products { Product, Shade }
 import ./state { State }
 
@@ -133,13 +134,37 @@ fn shade_details(saved: Shade) -> ShadeDetails {
   ShadeDetails { name, swatch, undertone, is_retired }
 }
 
-// A page shows any gap as one space, so names that differed only in their gaps would look alike.
-fn single_spaced(name: Name) -> Name { unicode.words(name).join(" ") }
+// Gives the name to save, with one space between its words. If that's all that was changed, the
+// saved one stays as it is.
+fn tidied(typed: Name, saved: Name?) -> Name {
+  words = unicode.words(typed)
+  if saved is some(name) and unicode.words(name) == words { name } else { words.join(" ") }
+}
 
+fn check_visible(name: Name, field: Str) {
+  if likeness.key_of(name).is_empty() {
+    fail calls.invalid("Enter a name of up to 60 characters.", field: field)
+  }
+}
+
+// This and the next only test a name that's new, so a row that an earlier release saved with a
+// blank or a look-alike one can still be edited.
 fn save_product(edit db: State, id: Str, details: ProductDetails) {
-  row = Product { brand: single_spaced(details.brand), name: single_spaced(details.name) }
-  if db.products.find(it => it.name, row.name_key()) is some((other_id, _)) and other_id != id {
-    fail calls.invalid("That product is already in the catalog.", field: "name")
+  saved = db.products.get(id)
+  row = Product {
+    brand: tidied(details.brand, saved?.brand),
+    name: tidied(details.name, saved?.name),
+  }
+
+  if saved != some(row) {
+    check_visible(row.brand, "brand")
+    check_visible(row.name, "name")
+    if db.products
+        .all_with_key(it => it.likeness, row.likeness_key())
+        .keys()
+        .any(other_id => other_id != id) {
+      fail calls.invalid("That product is already in the catalog.", field: "name")
+    }
   }
 
   db.products.put(id, row)
@@ -147,9 +172,16 @@ fn save_product(edit db: State, id: Str, details: ProductDetails) {
 
 fn save_shade(edit db: State, id: Str, product_id: Str, details: ShadeDetails) {
   ShadeDetails { name, swatch, undertone, is_retired } = details
-  row = Shade { product_id, name: single_spaced(name), swatch, undertone, is_retired }
-  if db.shades.find(it => it.name, row.name_key()) is some((other_id, _)) and other_id != id {
-    fail calls.invalid("This product already has a shade with that name.", field: "name")
+  saved = db.shades.get(id)
+  row = Shade { product_id, name: tidied(name, saved?.name), swatch, undertone, is_retired }
+  if saved?.name != row.name {
+    check_visible(row.name, "name")
+    if db.shades
+        .all_with_key(it => it.likeness, row.likeness_key())
+        .keys()
+        .any(other_id => other_id != id) {
+      fail calls.invalid("This product already has a shade with that name.", field: "name")
+    }
   }
 
   db.shades.put(id, row)

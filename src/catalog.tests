@@ -127,9 +127,9 @@ test "a product can't be added again with a second space in its name" {
 }
 
 test "however a name's words are spaced, adding or renaming can't repeat it" {
-  // A page shows each of these as a space.
+  // A page shows each of these as a space, or as none.
   first: Str = each(" ", "  ", "\u{a0}")
-  second: Str = each(" ", "\t", " \u{a0}", "\u{202f}", "\n")
+  second: Str = each("", " ", "\t", " \u{a0}", "\u{202f}", "\n")
   play(() => {
     staff = signed_in("admin")
     (name, again): (Name, Name) = ("Soft{first}Matte", "soft{second}matte{second}")
@@ -140,9 +140,8 @@ test "however a name's words are spaced, adding or renaming can't repeat it" {
     expect staff.send(Server.catalog.add_product(product)) fails e and e.message.contains("already")
     expect staff.send(Server.catalog.add_shade(id, shade)) fails e and e.message.contains("already")
 
-    // Without the space, it's another name.
     (other_product, other_shade) =
-      (ProductDetails { brand: name, name: "SoftMatte" }, ShadeDetails { name: "SoftMatte" })
+      (ProductDetails { brand: name, name: "Soft Glow" }, ShadeDetails { name: "Soft Glow" })
     other_id = staff.send(Server.catalog.add_product(other_product))
     saved = staff.send(Server.catalog.product(other_id)).details
     expect staff.send(Server.catalog.update_product(other_id, Edit.of(saved, product))) fails e

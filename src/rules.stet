@@ -3,6 +3,7 @@
 import server/members { Members }
 import ./rows/asks { Ask, Stage }
 import ./rows/bottles { Bottle }
+import ./rows/products { Product, Shade }
 import ./state { State }
 
 // Who a change is made for.
@@ -10,6 +11,20 @@ pub data Actor { id: Text, is_staff: Bool }
 
 pub fn is_disabled(accounts: Members, user_id: Str) -> Bool {
   accounts.get(user_id)?.disabled == true
+}
+
+// A row whose name is new or changed is the only one to have it. Pairs that an earlier release saved
+// can stay.
+pub fn product_stays_apart(db: State, id: Str, before: Product?, after: Product?) -> Bool {
+  product = after else return true
+  before == after
+    or db.products.all_with_key(it => it.likeness, product.likeness_key()).keys().all(it => it == id)
+}
+
+pub fn shade_stays_apart(db: State, id: Str, before: Shade?, after: Shade?) -> Bool {
+  shade = after else return true
+  (before?.product_id == shade.product_id and before?.name == shade.name)
+    or db.shades.all_with_key(it => it.likeness, shade.likeness_key()).keys().all(it => it == id)
 }
 
 // A bottle is listed in its owner's name. After that it only moves, and is never deleted.

@@ -72,6 +72,19 @@ pub State is saved_state.Stored {
       proved require if catalog.is_whole(before) { catalog.is_whole(after) }
     }
 
+    names_stay_apart = tx.keeps_rule(
+      "no change to the catalog makes a new pair of names that count as one",
+      products.all_changes(
+        before.products,
+        (id, was, now) => rules.product_stays_apart(after, id, was, now),
+      )
+        and shades.all_changes(
+          before.shades,
+          (id, was, now) => rules.shade_stays_apart(after, id, was, now),
+        ),
+    )
+    proved require names_stay_apart
+
     lists_are_own = tx.keeps_rule(
       "only a customer can change their own shades",
       shade_lists.all_changes(before.shade_lists, (id, _, list) => {

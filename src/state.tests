@@ -76,6 +76,20 @@ test "only staff change the catalog, and nothing is deleted from it" {
   expect not is_allowed("sam", Role.staff.rank(), db => db.shades.remove("sand"))
 }
 
+test "no change makes a new pair of names that count as one, but a saved pair can stay" {
+  (staff, twin) = (Role.staff.rank(), Product { brand: "Aurèlle", name: "Silk" })
+  expect not is_allowed("sam", staff, db => db.products.put("twin", twin))
+  expect not is_allowed("sam", staff, db => db.shades.put("twin", shade_named("Sänd")))
+
+  var before = sample_state()
+  before.shades.insert("twin", shade_named("Sänd"))
+  before.shades.insert("dune", shade_named("Dune"))
+  retired = Shade { ..shade_named("Sänd"), is_retired: true }
+  expect is_allowed_from(before, "sam", staff, db => db.shades.put("twin", retired))
+  expect is_allowed_from(before, "sam", staff, db => db.shades.put("twin", shade_named("Straw")))
+  expect not is_allowed_from(before, "sam", staff, db => db.shades.put("dune", shade_named("Sànd")))
+}
+
 test "only a customer can change their own shades" {
   list = ShadeList { shade_ids: ["sand"] }
   expect is_allowed("ann", db => db.shade_lists.put("ann", Private("ann", list)))
