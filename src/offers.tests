@@ -169,3 +169,25 @@ test "an asker still sees what they offered once they're given the bottle, or de
     }
   })
 }
+
+// ## A gift, when another swap needs the bottle that was offered for it
+
+const owes_nothing = "You offered your 2N, but this 3N is a gift, so you owe nothing for it."
+
+test "an asker who is given one bottle isn't told to leave behind what they traded for another" {
+  play(() => {
+    Traders { ann, bo, cy, anns_3n, bos_2n, bos_ask, n4, .. } = traders()
+    for_4n = offering(bo, listed(cy, n4), bos_2n)
+    is_gift_first = each(true, false)
+    if is_gift_first { ann.send(Server.my_bottles.accept(bos_ask)) }
+    cy.send(Server.my_bottles.trade(for_4n))
+    if not is_gift_first { ann.send(Server.my_bottles.accept(bos_ask)) }
+
+    tab = bo.open_tab("/my-asks")
+    expect tab.texts(css(".gift")) == [Text(owes_nothing)]
+    expect tab.has_text(css(".trade"), "Your Nuvo Skin 2N")
+      and tab.has_text(css(".trade"), "Bring yours to the counter")
+    tab.visit("/bottles/{anns_3n}")
+    expect tab.texts(css(".gift")) == [Text(owes_nothing)]
+  })
+}
