@@ -1,12 +1,14 @@
-import test_tabs { css }
+import test_tabs { BrowserTab, css }
 import server/scenarios { TestClient, becomes_true, wait }
+import ./account { joined }
 import ./cast { Traders, traders }
 import ./main { play }
 import ./my_asks { asked, offering, statuses }
 import ./my_bottles { listed }
 import ./my_shades { tick }
 import ./shelf
-import ./swaps
+import ./swaps { owners_code }
+import ./undo { check_in }
 
 with scenarios, test_tabs
 
@@ -188,6 +190,50 @@ test "an asker who is given one bottle isn't told to leave behind what they trad
     expect tab.has_text(css(".trade"), "Your Nuvo Skin 2N")
       and tab.has_text(css(".trade"), "Bring yours to the counter")
     tab.visit("/bottles/{anns_3n}")
+    expect tab.texts(css(".gift")) == [Text(owes_nothing)]
+  })
+}
+
+type Fate = on_shelf | withdrawn | given | traded
+
+// Every sentence on a screen that tells its reader to bring something, or not to.
+fn about_bringing(tab: BrowserTab, address: Str) -> List<Text> {
+  tab.visit(address)
+  sentences =
+    tab.texts(css("main p")).flat_map(text => text.split_text(". ").list().map(it => Text(it)))
+  sentences.filter(sentence => sentence.lower_ascii().contains("bring "))
+}
+
+test "whatever becomes of an offered bottle, only a swap that needs it speaks of bringing it" {
+  set_time_limit(3m)
+  (fate, is_gift_in) =
+    (each(Fate.on_shelf, Fate.withdrawn, Fate.given, Fate.traded), each(false, true))
+  play(() => {
+    Traders { sam, ann, bo, cy, anns_3n, bos_2n, bos_ask, n4, .. } = traders()
+    for_4n = offering(bo, listed(cy, n4), bos_2n)
+    ann.send(Server.my_bottles.accept(bos_ask))
+    if is_gift_in {
+      check_in(sam, owners_code(ann) else panic("accepting gives a code"))
+    }
+
+    match fate {
+      :on_shelf => {}
+      :withdrawn => bo.send(Server.my_bottles.withdraw(bos_2n))
+      :given => bo.send(Server.my_bottles.accept(asked(joined("di"), bos_2n)))
+      :traded => cy.send(Server.my_bottles.trade(for_4n))
+    }
+
+    needed: List<Text> = match fate {
+      :on_shelf | :withdrawn => []
+      :given => ["Bring the sealed bottle to the counter, and show this code."]
+      :traded => ["Bring yours to the counter, sealed, and show the code for bringing."]
+    }
+
+    tab = bo.open_tab("/")
+    expect about_bringing(tab, "/my-bottles") == needed
+    expect about_bringing(tab, "/my-asks") == if fate is :traded { needed } else { [] }
+    expect tab.texts(css(".gift")) == [Text(owes_nothing)]
+    expect about_bringing(tab, "/bottles/{anns_3n}").is_empty()
     expect tab.texts(css(".gift")) == [Text(owes_nothing)]
   })
 }
