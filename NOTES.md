@@ -93,6 +93,7 @@ Undoing a check-in:
 Offers:
 - An ask may offer one of my own bottles that's on the shelf. It stays there, and can be offered in several asks. An offer can't be edited.
 - Beside the ask, the owner sees the offered bottle's shade, note, score and "Your shade" mark, as their shelf gives them. They can trade, just give their bottle, or decline. The asker sees what they offered.
+- If the owner just gives, the asker is told that they owe nothing for that bottle. They're never told to leave the offered one at home, since another swap may need it.
 - While the offered bottle is off the shelf, both see just its shade and that it's unavailable, and the owner can only give or decline. If it comes back, they can trade again.
 
 Trades, where they differ from other swaps:

@@ -35,7 +35,7 @@ main header > input[type=search] { flex: 0 1 18rem; width: 18rem }
 .tight { --gap: 0.35rem }
 .tight input { width: 100% }
 .quiet { align-self: end; justify-self: end; color: var(--muted-foreground) }
-.withdrawn { overflow-wrap: anywhere }
+.withdrawn, .gift { overflow-wrap: anywhere }
 .short-form { max-width: 28rem }
 
 /* Swatches */

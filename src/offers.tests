@@ -163,8 +163,7 @@ test "an asker still sees what they offered once they're given the bottle, or de
     Traders { ann, bo, bos_ask, .. } = traders()
     if each(true, false) {
       ann.open_tab("/my-bottles").click("Just give it to ask 1 for 3N")
-      expect bo.open_tab("/my-asks").texts(css(".gift"))
-        == ["You offered your 2N, but this is a gift, so don't bring it."]
+      expect bo.open_tab("/my-asks").texts(css(".gift")) == [Text(owes_nothing)]
     } else {
       ann.send(Server.my_bottles.decline(bos_ask))
       expect bo.open_tab("/my-asks").texts(css(".detail")) == ["You offered your 2N"]

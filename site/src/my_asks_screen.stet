@@ -101,7 +101,7 @@ pub view AskProgress(ask: OwnAsk) {
     <TicketCard ticket={ticket} side={:getting} shade={ask.shade}/>
     if ask.offer is some(offer) {
       <p class="gift muted">
-        "You offered your {offer.shade.name}, but this is a gift, so don't bring it."
+        "You offered your {offer.shade.name}, but this {ask.shade.name} is a gift, so you owe nothing for it."
       </p>
     }
   } else if is_open(ask) {
