@@ -2,8 +2,6 @@
 
 ## Open questions about the spec
 - **Should turning one of a trade's bottles away be refused if it was pressed before an undo of the other's check-in?** For now it isn't, since what happens to the other bottle is to refuse no such press. But it ends the whole trade, so it's the one way that an older press can move a swap after its undo.
-- **May an owner wait until their bottle is collected to tick its shade?** For now they have to, where they used to wait only for the check-in. An undo means that a held bottle could go back on the shelf, and nobody may come to wear the shade of such a bottle. Refusing the undo instead would tell staff that the owner wears it. For the same reason, a tick that the last release allowed on a held bottle doesn't stop its undo.
-- **What should staff do if they find a trade's check-in was a mistake after its other bottle is collected?** For now the undo is refused, since the trade could then be ended and the bottle put back on the shelf. They can still hand it over if it turns up, or clear it.
 - **Are "True Match" and "TrueMatch" one name?** For now they are, as are "3 N" and "3N", since they differ only in spacing. A name that's refused can be reworded, but two products can't be merged.
 
 ## Rules that must always hold
@@ -51,6 +49,8 @@ Trades:
 ## Other rules
 - Anyone may join, with any address that gets mail.
 - The shelf shows bottles in my own shades first, then the highest scores, and then the newest. It leaves out my own bottles and those that are promised. Each card has its bottle's note, and when it was listed.
+- Scores are exact, and follow each change at once, though that can give a list away, as README.md explains.
+- Staff aren't told who listed a bottle on the shelf, even when they take it down.
 - A bottle in one of my own shades is recommended first, even if nobody else wears it. Every other customer who does counts in its score, apart from its owner.
 - I can keep up to 30 shades, and can't list a bottle while I have 20 on the shelf. A note or a message has up to 200 characters.
 - I can't list a bottle in one of my own shades. Nor can I tick a shade, or say that it suits me, while I have a bottle of it that's on the shelf, due in, or held with a check-in that staff could still undo. A refusal says why and changes nothing. I can always take a shade off my list.
@@ -73,6 +73,7 @@ Trades:
 - That code then only lets staff give the bottle back to its owner, and for an owner who never comes, they can clear it without the code, after confirming. Either way the code stops working, and the owner sees which it was. Neither sends mail or puts the bottle back on the shelf. A swap that an earlier release ended counts as given back.
 - An owner is mailed at each customer's first ask for a bottle. An asker is mailed when they're accepted, and when the bottle is checked in or turned away. Both are mailed when a swap is called off or ended, unless they did it. That mail has no names or codes.
 - Mail about a swap is dropped if the swap has moved on before it can be sent. So is mail about a call-off, if its reader has since agreed another swap of that bottle. An owner isn't told to come for a bottle that the counter no longer has, but its asker is still told that the swap ended.
+- Mail that can't be sent is tried again for three days, and is then given up.
 - Disabling an account takes its bottles off the shelf and takes back its waiting asks. Its shades still count in scores, and its swaps that are under way are left to the counter. It gets no mail about swaps, and no link to reset its password.
 
 Removing an admin:
@@ -81,7 +82,7 @@ Removing an admin:
 - Customers' invitations stay, and an admin can still give such a person a role.
 
 Undoing a check-in:
-- A bottle that's "Held here" has "Undo check-in" on the counter's list, where it needs no code, and in the look-up. Staff confirm first, and are told the shade and its owner. A bottle that's "To give back" has none, and nor has a trade's bottle once the other is collected.
+- A bottle that's "Held here" has "Undo check-in" on the counter's list, where it needs no code, and in the look-up. Staff confirm first, and are told the shade and its owner. A bottle that's "To give back" has none, and nor has a trade's bottle once the other is collected, even if its check-in was a mistake.
 - The swap is "Due in" again, with the same code, and "Since" is the time of the undo. It goes on like any other that's due in, and the bottle's other asks are in line again. In a trade, only that bottle's check-in is undone.
 - An undo is refused if the swap, or the other swap of its trade, has moved since the screen showed it, even if it has moved back. A refusal says why and changes nothing.
 - A check-in, turning away, hand-over or call-off is refused if that swap has had an undo since the screen showed it, as it has if the press came first. The refusal says why and changes nothing, and a fresh press works. A press that asks first counts from when its question opened.

@@ -1,4 +1,8 @@
 # Reviews
+Each review describes the program as it then was. Since the second:
+- **Fixed:** bugs 1 and 2 of the first, bugs 2 and 3 of the second, and the disabled admin's invitation.
+- **Settled:** the owner has kept the rest of "For the owner to decide" as the program has it.
+- **Still open:** bugs 3 and 4 of the first, and bugs 1 and 4 of the second.
 
 ## 2027-01-09, at 1184581
 I found four small bugs. Scores, codes, promises and access held in all that I tried, and no saved data was lost.

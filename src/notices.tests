@@ -52,6 +52,22 @@ test "an asker is mailed when they're accepted and when the bottle is in, withou
   })
 }
 
+test "mail outlasts an outage of up to three days, and is given up after that" {
+  set_time_limit(2m)
+  (outage, sent) = each((71h, 1), (73h, 0))
+  play(() => {
+    people = rivals()
+    wait(30s)
+    set_peer("smtp", :down)
+    _ = promise_to_bo(people)
+    wait(outage)
+    since = from_now()
+    set_peer("smtp", :ok)
+    wait(30m)
+    expect mail_to("bo", since).size == sent
+  })
+}
+
 test "when one of the two calls a swap off, the other is mailed, even after an outage" {
   play(() => {
     people = rivals()
