@@ -174,7 +174,7 @@ fn save_shade(edit db: State, id: Str, product_id: Str, details: ShadeDetails) {
   ShadeDetails { name, swatch, undertone, is_retired } = details
   saved = db.shades.get(id)
   row = Shade { product_id, name: tidied(name, saved?.name), swatch, undertone, is_retired }
-  if saved?.name != row.name {
+  if saved?.product_id != product_id or saved?.name != row.name {
     check_visible(row.name, "name")
     if db.shades
         .all_with_key(it => it.likeness, row.likeness_key())

@@ -11,8 +11,8 @@ const earlier_disk = embed "earlier_disk/"
 
 pub fn play_on_earlier_data(scene: fn()) { play_on(earlier_disk, scene) }
 
-// One that the last release to allow look-alike names saved, so don't remake this one either. Its only
-// account is the admin's, and lookalikes.tests says what's in its catalog.
+// One that the last release to allow look-alike names saved, so don't remake this one either. Its
+// only account is the admin's, and lookalikes.tests says what's in its catalog.
 const lookalikes_disk = embed "lookalikes_disk/"
 
 pub fn play_on_lookalikes(scene: fn()) { play_on(lookalikes_disk, scene) }

@@ -154,6 +154,13 @@ fn clear_away(edit db: State, now: Moment, user_id: Str) {
     identical(db.asks.row(id), (old db).asks.row(id)) or db.asks.row(id)?.asker_id == user_id
   }
 
+  claim every id: Text {
+    identical(db.bottles.row(id), (old db).bottles.row(id))
+      or ((old db).bottles.row(id) is some(was)
+        and was.place is :on_shelf
+        and db.bottles.row(id) == some(Bottle { ..was, place: :removed }))
+  }
+
   for id in db.bottles.all_with_key(it => it.owner, user_id).keys() {
     if db.bottles.get(id) is some(bottle) and bottle.place is :on_shelf {
       db.bottles.put(id, Bottle { ..bottle, place: :removed })

@@ -13,12 +13,15 @@ pub fn is_disabled(accounts: Members, user_id: Str) -> Bool {
   accounts.get(user_id)?.disabled == true
 }
 
-// A row whose name is new or changed is the only one to have it. Pairs that an earlier release saved
-// can stay.
+// A row whose name is new or changed is the only one to have it. Pairs that an earlier release
+// saved can stay.
 pub fn product_stays_apart(db: State, id: Str, before: Product?, after: Product?) -> Bool {
   product = after else return true
   before == after
-    or db.products.all_with_key(it => it.likeness, product.likeness_key()).keys().all(it => it == id)
+    or db.products
+      .all_with_key(it => it.likeness, product.likeness_key())
+      .keys()
+      .all(it => it == id)
 }
 
 pub fn shade_stays_apart(db: State, id: Str, before: Shade?, after: Shade?) -> Bool {

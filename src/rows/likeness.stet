@@ -25,19 +25,22 @@ pub fn key_of(name: Str) -> Text {
 
 // U+2800 is the Braille pattern with no dots.
 fn is_unseen(c: Char) -> Bool {
-  c.is_space() or unicode.is_default_ignorable(c) or unicode.category(c) is :control | :format or c == '\u{2800}'
+  c.is_space()
+    or unicode.is_default_ignorable(c)
+    or unicode.category(c) is :control | :format
+    or c == '\u{2800}'
 }
 
 // Unicode doesn't split these letters into a plain one and a mark.
 table plain(c: Char) -> Char {
   '‘' or '’' or '‛' or 'ʼ' => '\''
-  'đ' => 'd'
-  'ħ' => 'h'
-  'ı' => 'i'
-  'ł' or 'ŀ' => 'l'
-  'ø' => 'o'
-  'ŧ' => 't'
-  else => c
+  'đ'                      => 'd'
+  'ħ'                      => 'h'
+  'ı'                      => 'i'
+  'ł' or 'ŀ'               => 'l'
+  'ø'                      => 'o'
+  'ŧ'                      => 't'
+  else                     => c
 }
 
 expect key_of(" L’ORÉAL\u{200b} Paris") == "l'orealparis"

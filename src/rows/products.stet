@@ -16,7 +16,9 @@ pub fn Product.name_key(self) -> (Text, Text) {
   (unicode.name_key(@brand), unicode.name_key(@name))
 }
 
-pub fn Product.likeness_key(self) -> (Text, Text) { (likeness.key_of(@brand), likeness.key_of(@name)) }
+pub fn Product.likeness_key(self) -> (Text, Text) {
+  (likeness.key_of(@brand), likeness.key_of(@name))
+}
 
 // `likeness` can't be unique, since an earlier release saved names that now count as one. So
 // `State.rules` keeps out any more.
@@ -42,7 +44,11 @@ pub fn Shade.name_key(self) -> (Text, Text) { (@product_id, unicode.name_key(@na
 
 pub fn Shade.likeness_key(self) -> (Text, Text) { (@product_id, likeness.key_of(@name)) }
 
-pub data ShadeIndexes { product: store.Index<Text>, name: store.Index<(Text, Text)>, likeness: store.Index<(Text, Text)> }
+pub data ShadeIndexes {
+  product: store.Index<Text>,
+  name: store.Index<(Text, Text)>,
+  likeness: store.Index<(Text, Text)>,
+}
 
 pub ShadeIndexes is store.Indexes<Text, Shade> {
   fn add_keys(edit self, _id: Text, shade: Shade) {
