@@ -535,12 +535,9 @@ test "the server agrees with the model after a check-in is undone" (
   compare_after_each(outfits, gift_opening + undoing[..progress] + steps)
 }
 
-type Arrivals = List<Pick> where it.size <= 2
-
-// Everything is pressed on a gift or a trade, and Ann's bottle then has a check-in undone. The
-// presses arrive oldest first, after any that `first` picks.
-test "the server agrees with the model about presses that an undo overtakes" (first: Arrivals)
-    with scenarios {
+// Everything is pressed on a gift or a trade, and Ann's bottle then has a check-in undone. There
+// are up to ten presses, and each has a turn at arriving first.
+test "the server agrees with the model about presses that an undo overtakes" with scenarios {
   set_time_limit(5m)
   check_in: List<Step> = [:try_step(:ann, 0, :check_in)]
   opening = match each(0..3) {
@@ -551,7 +548,8 @@ test "the server agrees with the model about presses that an undo overtakes" (fi
 
   var steps = opening + [Step.press_offline] + check_in + [Step.try_step(:ann, 0, :undo)]
   if each(false, true) { steps += check_in }
-  for pick in first + List.filled(12, Pick(0)) { steps.push(:arrive(pick)) }
+  steps.push(:arrive(each(0..10)))
+  steps += List.filled(9, Step.arrive(0))
   compare_after_each([[false; 3]; 4], steps)
 }
 
