@@ -79,10 +79,10 @@ Trades:
 Removing an admin:
 - When an admin who has joined is disabled or given a lower role, every unaccepted invitation as staff or admin is withdrawn, whoever sent it. That includes demoting one who is already disabled, but not disabling them twice. Enabling or promoting them brings none back.
 - People shows the admin who did it each one's name, address and role, until they dismiss that or reload. They can invite those addresses again, and only the new link works.
-- Customers' invitations stay, and an admin can still give such a person a role.
+- Customers' invitations stay, and an admin can still choose to give such a person a role before they join. Their link then brings them in with it.
 
 Undoing a check-in:
-- A bottle that's "Held here" has "Undo check-in" on the counter's list, where it needs no code, and in the look-up. Staff confirm first, and are told the shade and its owner. A bottle that's "To give back" has none, and nor has a trade's bottle once the other is collected, even if its check-in was a mistake.
+- A bottle that's "Held here" has "Undo check-in" on the counter's list, where it needs no code, and in the look-up. Staff confirm first, and are told which swap it is. A bottle that's "To give back" has none, and nor has a trade's bottle once the other is collected, even if its check-in was a mistake.
 - The swap is "Due in" again, with the same code, and "Since" is the time of the undo. It goes on like any other that's due in, and the bottle's other asks are in line again. In a trade, only that bottle's check-in is undone.
 - An undo is refused if the swap, or the other swap of its trade, has moved since the screen showed it, even if it has moved back. A refusal says why and changes nothing.
 - A check-in, turning away, hand-over or call-off is refused if that swap has had an undo since the screen showed it, as it has if the press came first. The refusal says why and changes nothing, and a fresh press works. A press that asks first counts from when its question opened.

@@ -33,7 +33,7 @@ These hold for the server, whatever calls it's sent. The next section says where
 - **Offers.** You can only offer a bottle that's yours and on the shelf, and an offer never changes. Any note or score that the owner is sent with it is what their shelf would show, so they get neither once it has left the shelf.
 - **Trades.** An owner may trade whenever both bottles are on the shelf and the ask is waiting, within their limit of asks for the day. That promises each bottle to the other's owner, with two different codes. Neither is ever promised without the other, or handed over before both have been checked in. Once one is handed over, the other can only be held, handed over or cleared, and never goes back on the shelf. Nobody else's trade can replace an ask of yours.
 - **The counter's bottles.** A checked-in bottle stays in the list that staff are sent until they undo the check-in, hand it over, give it back or clear it. The last three are final. It can only be handed over before its swap is ended, and only given back or cleared afterwards. The exception is a trade's second bottle, which can be cleared once the first is collected.
-- **Undoing a check-in.** Only staff can. They may for any bottle that's held for its asker, unless its trade's other bottle has been collected. The swap is due in again from that moment, and no code or other swap changes. The bottle can't be handed over until it's checked in again. Each undo is counted, and a press at the counter only works if it comes with its swap's current count. So does a call-off, with that of both swaps in a trade. That the page sends the count that it showed at the press is only tested. An undo is refused if that swap has moved since the screen showed it. That it's also refused if the trade's other swap has moved isn't proved.
+- **Undoing a check-in.** Only staff can. They may for any bottle that's held for its asker, unless its trade's other bottle has been collected. The swap is due in again from that moment, and no code or other swap changes. The bottle can't be handed over until it's checked in again. Each undo is counted, and a press at the counter only works if it comes with its swap's current count. The same goes for a call-off, which in a trade needs the count of both swaps. That the page sends the count that it showed at the press, and that a trade's other bottle holds up no check-in, is only tested. An undo is refused if that swap has moved since the screen showed it. That it's also refused if the trade's other swap has moved isn't proved.
 - **The catalog.** Adding or renaming never gives a product a name that counts as another's, or a shade one that counts as that of another in its product. Working out which names count as one is only tested.
 - **Who changes what.** Only you change your shades, or list or ask in your name. Only staff change the catalog, set someone else's name, or check a bottle in and out. Only you can promise your bottle, by accepting an ask for it or by offering it in one that's still waiting. Nobody asks for their own bottle, and a bottle's owner and shade never change. Only an admin can give a role or invite staff. A change of role gives the one that they chose, but that an invitation does is only tested.
 - **Disabling.** It leaves none of that account's bottles on the shelf, and none of its asks waiting. A swap that's called off doesn't put a disabled owner's bottle back. Staff can't take back the ask of a customer who isn't disabled.
