@@ -73,7 +73,7 @@ Each named rule in src/state.stet is also checked at every save. These are check
 - Notes and messages are shown as they're typed, so people can name themselves in them.
 
 ## Finding your way
-- NOTES.md has the rules, and the open questions about the brief. REVIEWS.md has what reviews found.
+- NOTES.md has the rules.
 - src/ is the server. Begin with state.stet and rows/ for the data, rules.stet for how it may change, access.stet for who may see it, matching.stet for scores, and trades.stet for what ties two swaps together. privacy.stet and wrong_shades.stet prove that secrets are kept, and routes.tests has the plain model.
 - site/ is the page, which starts in site/src/app.stet. share/ has what both sides use.
 - After changing a saved type, run `stet accept`.
