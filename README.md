@@ -74,7 +74,7 @@ Each named rule in src/state.stet is also checked at every save. These are check
 
 ## Finding your way
 - NOTES.md has the rules.
-- src/ is the server. Begin with state.stet and rows/ for the data, rules.stet for how it may change, access.stet for who may see it, matching.stet for scores, and trades.stet for what ties two swaps together. privacy.stet and wrong_shades.stet prove that secrets are kept, and routes.tests has the plain model.
+- src/ is the server. Begin with state.stet and rows/ for the data, rules.stet for how it may change, access.stet for who may see it, matching.stet for scores, and trades.stet for what ties two swaps together. privacy.stet and wrong_shades.stet prove that secrets are kept, and plain_model.tests has the plain model.
 - site/ is the page, which starts in site/src/app.stet. share/ has what both sides use.
 - After changing a saved type, run `stet accept`.
 

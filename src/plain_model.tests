@@ -8,6 +8,10 @@ import ./main { play }
 import ./my_asks { AskStatus }
 import ./people { id_of }
 import ./swaps { Ticket }
+import ./my_shades
+import ./my_bottles
+import ./shelf
+import ./counter
 
 // With so few of each, steps often meet.
 type Person = ann | bo | cy | di
