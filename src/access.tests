@@ -1,16 +1,16 @@
 import server/access_test { Customer }
 import server/scenarios { TestClient, anonymous }
 import server/two_worlds
-import ./account { joined, signed_in }
 import ./catalog { ProductDetails, ShadeDetails }
+import ./counter
 import ./main { play }
-import ./my_asks { asked, offering }
-import ./my_bottles { listed }
-import ./people { invited }
-import ./swaps { askers_code }
+import ./my_bottles
 import ./my_shades
+import ./people
 import ./shelf
-import ./counter { as_seen }
+import ./helpers/accounts { invited, joined, signed_in }
+import ./helpers/shown { as_seen, askers_code }
+import ./helpers/steps { asked, listed, offering }
 
 // This fails if a user can see or change what's another's, or use what's only for staff. It finds
 // each export by itself, so only what's meant to be shared is listed.

@@ -1,53 +1,10 @@
 import test_tabs { css }
 import server/scenarios
-import ./account { joined, signed_in }
 import ./main { play }
+import ./helpers/accounts { joined, signed_in }
+import ./helpers/cast { stock_catalog }
 
 with scenarios, test_tabs
-
-// The ids of a small catalog's shades. The first two are Aurelle Silk's, and the rest Nuvo Matte's.
-pub data Shades { sand: Text, honey: Text, dune: Text, amber: Text, cocoa: Text }
-
-pub fn stock_catalog() -> Shades {
-  staff = signed_in("admin")
-  silk = staff.send(Server.catalog.add_product(ProductDetails { brand: "Aurelle", name: "Silk" }))
-  matte = staff.send(Server.catalog.add_product(ProductDetails { brand: "Nuvo", name: "Matte" }))
-  Shades {
-    honey: staff.send(Server.catalog.add_shade(silk, ShadeDetails {
-      name: "Honey",
-      swatch: "#c68e5f",
-    })),
-    sand: staff.send(Server.catalog.add_shade(silk, ShadeDetails {
-      name: "Sand",
-      swatch: "#e3bd97",
-    })),
-    dune: staff.send(Server.catalog.add_shade(matte, ShadeDetails {
-      name: "Dune",
-      swatch: "#e0b894",
-    })),
-    amber: staff.send(Server.catalog.add_shade(matte, ShadeDetails {
-      name: "Amber",
-      swatch: "#bf8757",
-    })),
-    cocoa: staff.send(Server.catalog.add_shade(matte, ShadeDetails {
-      name: "Cocoa",
-      swatch: "#6b4029",
-    })),
-  }
-}
-
-pub fn retire(shade_id: Str) { set_retired(shade_id, true) }
-
-pub fn set_retired(shade_id: Str, is_retired: Bool) {
-  staff = signed_in("admin")
-  for listed in staff.send(Server.catalog.list()) {
-    for shade in listed.shades {
-      if shade.id != shade_id { continue }
-      change = Edit.of(shade.details, ShadeDetails { ..shade.details, is_retired })
-      _ = staff.send(Server.catalog.update_shade(shade_id, change))
-    }
-  }
-}
 
 test "staff add a product and its shades, which run from fair to deep" {
   play(() => {

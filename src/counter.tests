@@ -1,37 +1,21 @@
 import tasks
-import test_tabs { BrowserTab, css }
-import server/scenarios { TestClient, becomes_true, kill, start, wait }
-import ./account { signed_in }
-import ./cast { Cast, earlier_cast, new_cast, traders }
+import test_tabs { css }
+import server/scenarios { becomes_true, kill, start, wait }
 import ./main { play, play_on_earlier_data }
-import ./my_asks { asked, statuses }
-import ./my_bottles { BottleStatus, listed }
-import ./notices { from_now, mail_to }
-import ./people { invited }
-import ./swaps { Rivals, askers_code, owners_code, rivals }
-import ./trades { agree, bring_both }
+import ./my_asks
+import ./my_bottles { BottleStatus }
 import ./my_shades
 import ./shelf
+import ./swaps
+import ./helpers/accounts { invited, signed_in }
+import ./helpers/cast {
+  Cast, agree, bring_both, earlier_cast, new_cast, promise_to_bo, rivals, traders,
+}
+import ./helpers/mail { from_now, mail_to }
+import ./helpers/shown { as_seen, askers_code, bottle_status, owners_code, statuses }
+import ./helpers/steps { asked, listed, look_up_by_form }
 
 with scenarios, test_tabs
-
-// Ann accepts Bo's ask. Returns their code.
-pub fn promise_to_bo(people: Rivals) -> Text {
-  people.ann.send(Server.my_bottles.accept(people.bos_ask))
-  owners_code(people.ann) else panic("accepting gives a code")
-}
-
-// Takes a bottle from the shelf to its new owner.
-pub fn collect(asker: TestClient, bottle_id: Str, owner: TestClient, staff: TestClient) {
-  owner.send(Server.my_bottles.accept(asked(asker, bottle_id)))
-  code = askers_code(asker) else panic("accepting gives a code")
-  staff.send(Server.counter.check_in(code))
-  staff.send(Server.counter.hand_over(code))
-}
-
-pub fn bottle_status(owner: TestClient) -> BottleStatus {
-  owner.send(Server.my_bottles.list())[0].status
-}
 
 test "a bottle is checked in and then handed over, and its code works no more" {
   play(() => {
@@ -142,11 +126,6 @@ test "a swap is called off as it's checked in, so the bottle is either held or o
 
 // ## Through the page
 
-pub fn look_up_by_form(desk: BrowserTab, code: Str) {
-  desk.type("Customer's code", code)
-  desk.click("Look up")
-}
-
 test "staff take a swap from drop-off to collection, and the new owner adds its shade" {
   play(() => {
     people = rivals()
@@ -223,10 +202,6 @@ fn leave_uncollected(cast: Cast) -> Text {
   wait(2m)  // so that the check-in and the end have different times
   cast.sam.send(Server.counter.end(as_seen(cast.sam, code)))
   code
-}
-
-pub fn as_seen(staff: TestClient, code: Str) -> Seen<Swap> {
-  Seen.of(staff.send(Server.counter.look_up(code)) else panic("no swap has that code"))
 }
 
 test "a bottle that isn't collected stays on the counter's screen, and its owner keeps the code" {

@@ -4,17 +4,19 @@ import tasks
 import test_tabs
 import server/backend { fake_user }
 import server/scenarios { wait }
-import ./account { joined }
-import ./catalog { stock_catalog }
 import ./main { play }
-import ./my_asks { asked }
-import ./my_bottles { listed }
+import ./my_asks
+import ./my_bottles
 import ./my_shades
 import ./rows/asks { Ask }
 import ./rows/bottles { Bottle }
 import ./rows/products { Product, Shade }
 import ./shelf
 import ./state { State }
+import ./helpers/accounts { joined }
+import ./helpers/cast { stock_catalog }
+import ./helpers/steps { asked, listed }
+import ./catalog
 
 // Stands in for the server's limit on one request. Each pile below is several times this.
 const small_request = tasks.Limits { memory: 256 << 10 }

@@ -1,31 +1,13 @@
 // What becomes of the waiting invitations when an admin is disabled or given a lower role.
 import tasks
 import test_tabs { css }
-import server/scenarios { TestClient, anonymous, checkpoint, kill, start, wait }
-import ./account { mailed_code, signed_in }
+import server/scenarios { TestClient, checkpoint, kill, start, wait }
 import ./main { play }
-import ./people { Person, id_of, invited }
-import ./reset
+import ./people { Person }
 import ./roles { Role }
+import ./helpers/accounts { follow_link, id_of, invite, invited, mailed_code, signed_in }
 
 with scenarios, test_tabs
-
-// Returns the code in the link that they're mailed.
-fn invite(staff: TestClient, name: Str, role: Role) -> Text {
-  since = checkpoint()
-  staff.send(Server.people.invite(name, "{name}@example.com", role))
-  mailed_code(name, since)
-}
-
-// Returns whether the link worked.
-fn follow_link(code: Str) -> Bool {
-  anonymous().send(Server.reset.set_password(code, "a-password")) catch e {
-    expect e.code == "bad-link"
-    return false
-  }
-
-  true
-}
 
 fn listed_people(staff: TestClient) -> List<Text> {
   staff.send(Server.people.list())

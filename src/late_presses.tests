@@ -1,16 +1,14 @@
 // A page goes on sending a press while its network is down, so one can arrive after an undo.
 import test_tabs { BrowserTab, css }
 import server/scenarios { TestClient, wait }
-import ./account { signed_in }
-import ./cast { Traders, traders }
-import ./counter { look_up_by_form }
+import ./counter
 import ./main { play }
-import ./my_asks { asked }
-import ./my_bottles { listed }
-import ./notices { from_now, mail_to }
-import ./swaps { askers_code }
-import ./trades { agree, at_the_counter, on_shelf }
-import ./undo { check_in, give, give_and_check_in, undo }
+import ./my_bottles
+import ./helpers/accounts { signed_in }
+import ./helpers/cast { Traders, agree, give, give_and_check_in, traders }
+import ./helpers/mail { from_now, mail_to }
+import ./helpers/shown { askers_code, at_the_counter, on_shelf }
+import ./helpers/steps { asked, check_in, listed, look_up_by_form, undo }
 
 with scenarios, test_tabs
 

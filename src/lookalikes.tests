@@ -3,13 +3,12 @@ import calls { CallError, Edit }
 import sim
 import test_tabs { css }
 import server/scenarios { TestClient }
-import ./account { joined, signed_in }
-import ./cast { returning }
 import ./catalog { CatalogShade, Name, ProductDetails, ShadeDetails }
 import ./main { play, play_on_lookalikes }
-import ./my_bottles { listed }
-import ./my_shades { names_worn, tick }
 import ./shelf
+import ./helpers/accounts { joined, returning, signed_in }
+import ./helpers/shown { names_worn }
+import ./helpers/steps { add_product, add_shade, listed, tick }
 
 with scenarios, test_tabs
 
@@ -17,17 +16,9 @@ const product_taken = "That product is already in the catalog."
 const shade_taken = "This product already has a shade with that name."
 const blank = "Enter a name of up to 60 characters."
 
-fn add_product(staff: TestClient, brand: Name, name: Name) -> Text {
-  staff.send(Server.catalog.add_product(ProductDetails { brand, name }))
-}
-
 fn rename(staff: TestClient, id: Str, brand: Name, name: Name) {
   saved = staff.send(Server.catalog.product(id)).details
   _ = staff.send(Server.catalog.update_product(id, Edit.of(saved, ProductDetails { brand, name })))
-}
-
-fn add_shade(staff: TestClient, product_id: Str, name: Name) -> Text {
-  staff.send(Server.catalog.add_shade(product_id, ShadeDetails { name }))
 }
 
 fn edit_shade(staff: TestClient, shade: CatalogShade, details: ShadeDetails) {

@@ -1,12 +1,13 @@
 // Scenes run the real main on a simulated network, disk and clock.
 import server/scenarios
-import ./account { joined }  // so that stet eval has it
+import ./helpers/accounts { joined }  // so that stet eval has it
 
 // Starts the server and runs a scene.
 pub fn play(scene: fn()) { play_on([], scene) }
 
 // A data folder that was saved by the release before owners were kept from wearing their bottles'
-// shades. cast.tests says what's in it. No later release could save these rows, so don't remake it.
+// shades. helpers/cast.tests says what's in it. No later release could save these rows, so don't
+// remake it.
 const earlier_disk = embed "earlier_disk/"
 
 pub fn play_on_earlier_data(scene: fn()) { play_on(earlier_disk, scene) }

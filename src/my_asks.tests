@@ -1,29 +1,14 @@
 import json
 import test_tabs { css }
 import server/scenarios { TestClient, becomes_true, wait }
-import ./account { joined }
-import ./cast { Cast, new_cast }
-import ./catalog { retire, set_retired, stock_catalog }
-import ./counter { collect }
 import ./main { play }
-import ./my_bottles { listed }
-import ./my_shades { names_worn }
+import ./my_bottles
+import ./helpers/accounts { joined }
+import ./helpers/cast { Cast, new_cast, stock_catalog }
+import ./helpers/shown { names_worn, statuses }
+import ./helpers/steps { asked, collect, listed, retire, set_retired }
 
 with scenarios
-
-// Asks for a bottle, and returns the ask's id.
-pub fn asked(asker: TestClient, bottle_id: Str, message: Str = "") -> Text {
-  asker.send(Server.my_asks.ask(bottle_id, message))
-}
-
-// Asks for a bottle and offers another for it. Returns the ask's id.
-pub fn offering(asker: TestClient, bottle_id: Str, offered_id: Str) -> Text {
-  asker.send(Server.my_asks.ask(bottle_id, "", Text(offered_id)))
-}
-
-pub fn statuses(asker: TestClient) -> List<AskStatus> {
-  asker.send(Server.my_asks.list()).map(it => it.status)
-}
 
 fn messages(owner: TestClient) -> List<Text> {
   owner.send(Server.my_bottles.list())[0].asks.map(it => it.message)

@@ -1,15 +1,11 @@
 import test_tabs { css }
-import server/scenarios { TestClient, kill, start, wait }
-import ./account { joined }
-import ./catalog { retire, stock_catalog }
+import server/scenarios { kill, start }
 import ./main { play }
+import ./helpers/accounts { joined }
+import ./helpers/cast { stock_catalog }
+import ./helpers/steps { listed, retire }
 
 with scenarios, test_tabs
-
-// Lists a bottle, and returns its id.
-pub fn listed(owner: TestClient, shade_id: Str, note: Str = "") -> Text {
-  owner.send(Server.my_bottles.add(shade_id, note, true))
-}
 
 test "a customer lists a bottle once they say that it's sealed, and then withdraws it" {
   play(() => {

@@ -1,25 +1,13 @@
 import test_tabs { css }
-import server/scenarios { TestClient, wait }
-import ./account { joined, signed_in }
-import ./catalog { ProductDetails, ShadeDetails, retire, stock_catalog }
+import server/scenarios { wait }
+import ./catalog { ProductDetails, ShadeDetails }
 import ./main { play }
+import ./helpers/accounts { joined, signed_in }
+import ./helpers/cast { stock_catalog }
+import ./helpers/shown { names_worn }
+import ./helpers/steps { retire, wearing }
 
 with scenarios, test_tabs
-
-// Returns a new customer who wears these shades.
-pub fn wearing(name: Str, shade_ids: [Text]) -> TestClient {
-  customer = joined(name)
-  tick(customer, shade_ids)
-  customer
-}
-
-pub fn tick(customer: TestClient, shade_ids: [Text]) {
-  for id in shade_ids { customer.send(Server.my_shades.set_worn(id, true)) }
-}
-
-pub fn names_worn(customer: TestClient) -> List<Text> {
-  customer.send(Server.my_shades.list()).map(shade => Text(shade.name))
-}
 
 test "a customer finds their shades, ticks them and takes one off" {
   play(() => {

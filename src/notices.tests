@@ -1,29 +1,20 @@
 import calls { Seen }
-import server/scenarios { TestClient, Checkpoint, checkpoint, last_as_reply, set_peer, wait }
-import ./account { joined, signed_in }
-import ./cast { Traders, traders }
-import ./counter { as_seen, bottle_status, promise_to_bo }
+import server/scenarios { TestClient, set_peer, wait }
+import ./counter
 import ./main { play }
-import ./my_asks { AskStatus, asked, statuses }
-import ./people { Ending, end_swap, id_of }
-import ./swaps { Rivals, rivals }
-import ./trades { agree, bring_both }
-import ./undo { check_in, give, give_and_check_in, undo }
+import ./my_asks { AskStatus }
 import ./my_bottles
+import ./people
+import ./swaps
+import ./helpers/accounts { id_of, joined, signed_in }
+import ./helpers/cast {
+  Rivals, Traders, agree, bring_both, give, give_and_check_in, promise_to_bo, rivals, traders,
+}
+import ./helpers/mail { from_now, mail_from, mail_held_up, mail_to, subjects_to }
+import ./helpers/shown { as_seen, bottle_status, statuses }
+import ./helpers/steps { Ending, asked, check_in, end_swap, undo }
 
 with scenarios
-
-// Lets any earlier mail go out first.
-pub fn from_now() -> Checkpoint {
-  wait(30s)
-  checkpoint()
-}
-
-pub fn mail_to(name: Str, since: Checkpoint) -> List<Text> {
-  wait(30s)
-  since.outgoing_calls("MAIL {name}@example.com")
-    .map(call => last_as_reply([call]).body.replace("\r", ""))
-}
 
 test "an owner is mailed once about each asker, however often they ask" {
   play(() => {
@@ -250,10 +241,6 @@ table news_for_asker(status: AskStatus) -> Str? {
   else         => none
 }
 
-fn subjects_to(name: Str, since: Checkpoint) -> List<Text> {
-  mail_to(name, since).map(text => Text(text.cut(':').0))
-}
-
 test "whatever happens during an outage, the mail that follows agrees with the screens" (
   progress: Progress,
   moves: Moves,
@@ -312,13 +299,6 @@ const fell_through = "Your trade has fallen through"
 const come_back = "Your trade has fallen through, so please come and take your bottle back"
 
 fn ready_with(shade: Str) -> Text { about("Your bottle is ready to collect", shade, "my-asks") }
-
-// The mail that a step sends to Ann, and to Bo.
-fn mail_from(step: fn()) -> (List<Text>, List<Text>) {
-  since = from_now()
-  step()
-  (mail_to("ann", since), mail_to("bo", since))
-}
 
 test "a trade mails whoever has to bring a bottle, and then both when theirs are ready" {
   play(() => {
@@ -386,17 +366,6 @@ test "staff aren't mailed about what they do to their own trade" {
     expect mail_from(() => bo.send(Server.counter.check_in(for_2n))) == ([ready_with("2N")], [])
     expect mail_from(() => bo.send(Server.counter.end(as_seen(bo, for_3n))))
       == ([about(come_back, "3N")], [])
-  })
-}
-
-// The mail that Ann and Bo get once an outage is over, if these steps are taken during it.
-fn mail_held_up(steps: fn()) -> (List<Text>, List<Text>) {
-  wait(30s)
-  set_peer("smtp", :down)
-  steps()
-  mail_from(() => {
-    set_peer("smtp", :ok)
-    wait(20m)
   })
 }
 

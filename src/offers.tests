@@ -1,14 +1,14 @@
 import test_tabs { BrowserTab, css }
 import server/scenarios { TestClient, becomes_true, wait }
-import ./account { joined }
-import ./cast { Traders, traders }
 import ./main { play }
-import ./my_asks { asked, offering, statuses }
-import ./my_bottles { listed }
-import ./my_shades { tick }
+import ./my_asks
+import ./my_bottles
 import ./shelf
-import ./swaps { owners_code }
-import ./undo { check_in }
+import ./swaps
+import ./helpers/accounts { joined }
+import ./helpers/cast { Traders, traders }
+import ./helpers/shown { owners_code, statuses }
+import ./helpers/steps { asked, check_in, listed, offering, tick }
 
 with scenarios, test_tabs
 

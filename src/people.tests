@@ -1,31 +1,19 @@
-import calls { Seen }
+import calls
 import tasks
 import test_tabs { css }
-import server/scenarios { TestClient, anonymous, checkpoint }
-import ./account { mailed_code, signed_in }
-import ./counter { bottle_status, promise_to_bo }
+import server/scenarios { anonymous, checkpoint }
 import ./main { play }
-import ./my_asks { AskStatus, statuses }
-import ./my_bottles { BottleStatus, listed }
-import ./notices { from_now, mail_to }
+import ./my_bottles { BottleStatus }
 import ./people
 import ./reset
 import ./roles { Role }
-import ./swaps { askers_code, owners_code, rivals }
 import ./shelf
-
-// Returns someone whom the admin has invited, and their account's id.
-pub fn invited(name: Str, role: Role = :customer) -> (TestClient, Text) {
-  (admin, since) = (signed_in("admin"), checkpoint())
-  admin.send(Server.people.invite(name, "{name}@example.com", role))
-  anonymous().send(Server.reset.set_password(mailed_code(name, since), "a-password"))
-  (signed_in(name), id_of(admin, name))
-}
-
-pub fn id_of(staff: TestClient, name: Str) -> Text {
-  everyone = staff.send(Server.people.list())
-  copy (everyone.first_where(it => it.email == "{name}@example.com") else panic("not listed")).id
-}
+import ./swaps
+import ./helpers/accounts { id_of, invited, mailed_code, set_disabled_by_name, signed_in }
+import ./helpers/cast { promise_to_bo, rivals }
+import ./helpers/mail { from_now, mail_to }
+import ./helpers/shown { askers_code, bottle_status, owners_code, statuses }
+import ./helpers/steps { Ending, end_swap, listed }
 
 test "an admin invites someone as staff, demotes them, and disables them"
     with scenarios, test_tabs {
@@ -95,34 +83,6 @@ test "a disabled customer's bottles and asks go, and nobody else's do" with scen
 }
 
 // ## Disabling someone whose swap is under way
-
-// Each way that Ann's swap with Bo can end, and what Bo is then shown.
-pub table Ending  | for_asker: AskStatus {
-  called_off      | :called_off
-  ended_by_staff  | :called_off
-  turned_away     | :turned_away
-  collected       | :collected
-  never_collected | :returned
-}
-
-// `customer` is the one of the two who calls it off, if that's how it ends.
-pub fn end_swap(ending: Ending, customer: TestClient, staff: TestClient, code: Str) {
-  if ending is :collected | :never_collected { staff.send(Server.counter.check_in(code)) }
-  swap = copy staff.send(Server.counter.overview()).under_way[0]
-  match ending {
-    :called_off => customer.send(Server.swaps.call_off(swap.id))
-    :ended_by_staff | :never_collected => staff.send(Server.counter.end(Seen.of(swap)))
-    :turned_away => staff.send(Server.counter.turn_away(code))
-    :collected => staff.send(Server.counter.hand_over(code))
-  }
-
-  expect staff.send(Server.counter.overview()).under_way.map(it => it.stage)
-    == if ending is :never_collected { [:to_give_back] } else { [] }
-}
-
-fn set_disabled_by_name(staff: TestClient, name: Str, is_disabled: Bool) {
-  _ = staff.send(Server.people.set_disabled(id_of(staff, name), is_disabled))
-}
 
 test "however a disabled owner's swap ends, their bottle stays off the shelf" with scenarios {
   set_time_limit(2m)

@@ -2,16 +2,16 @@
 // shares no code with it. After each step, it compares what everyone is shown.
 import calls { ExportCall, Seen }
 import server/scenarios { Reply, TestClient, kill, start }
-import ./account { joined, signed_in }
-import ./catalog { stock_catalog }
+import ./counter
 import ./main { play }
 import ./my_asks { AskStatus }
-import ./people { id_of }
-import ./swaps { Ticket }
-import ./my_shades
 import ./my_bottles
+import ./my_shades
+import ./people
 import ./shelf
-import ./counter
+import ./swaps { Ticket }
+import ./helpers/accounts { id_of, joined, signed_in }
+import ./helpers/cast { stock_catalog }
 
 // With so few of each, steps often meet.
 type Person = ann | bo | cy | di

@@ -2,14 +2,13 @@
 // the test fails if they're sent anything different.
 import server/scenarios { Reply, TestClient, anonymous, wait }
 import server/two_worlds
-import ./account { joined, signed_in }
-import ./cast { Cast, Traders, earlier_cast, traders }
-import ./catalog { stock_catalog }
 import ./main { play, play_on_earlier_data }
-import ./my_asks { asked, offering }
-import ./my_bottles { listed }
-import ./my_shades { wearing }
-import ./swaps { Rivals, rivals }
+import ./my_asks
+import ./my_bottles
+import ./my_shades
+import ./helpers/accounts { joined, signed_in }
+import ./helpers/cast { Cast, Rivals, Traders, earlier_cast, rivals, stock_catalog, traders }
+import ./helpers/steps { asked, listed, offering, wearing }
 
 with scenarios
 

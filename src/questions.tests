@@ -2,14 +2,13 @@
 // has to say which it was, and confirming it has to act on just that.
 import test_tabs { css }
 import server/scenarios { TestClient, wait }
-import ./account { joined, signed_in }
-import ./cast { Cast, new_cast, traders }
-import ./counter { Swap, as_seen }
+import ./counter { Swap }
 import ./main { play }
-import ./my_asks { asked, offering }
-import ./my_bottles { listed }
-import ./swaps { askers_code }
-import ./trades { agree, at_the_counter }
+import ./my_bottles
+import ./helpers/accounts { joined, signed_in }
+import ./helpers/cast { Cast, agree, new_cast, traders }
+import ./helpers/shown { as_seen, askers_code, at_the_counter }
+import ./helpers/steps { asked, listed, offering }
 
 with scenarios, test_tabs
 

@@ -1,15 +1,15 @@
 // What every screen has to do, whatever it shows.
 import test_tabs { css }
 import server/scenarios { wait }
-import ./account { joined, signed_in }
-import ./cast { Cast, new_cast }
-import ./catalog { ProductDetails, ShadeDetails, retire }
-import ./counter { as_seen, collect }
+import ./catalog { ProductDetails, ShadeDetails }
+import ./counter
 import ./main { play }
-import ./my_asks { asked, offering }
-import ./my_bottles { listed }
-import ./my_shades { tick }
-import ./swaps { askers_code }
+import ./my_bottles
+import ./my_shades
+import ./helpers/accounts { joined, signed_in }
+import ./helpers/cast { Cast, new_cast }
+import ./helpers/shown { as_seen, askers_code }
+import ./helpers/steps { asked, collect, listed, offering, retire, tick }
 
 with scenarios, test_tabs
 

@@ -1,10 +1,10 @@
 import test_tabs { css }
 import server/scenarios { TestClient, becomes_true, wait }
-import ./account { joined, signed_in }
-import ./catalog { Shades, stock_catalog }
 import ./main { play }
-import ./my_bottles { listed }
-import ./my_shades { wearing }
+import ./my_shades
+import ./helpers/accounts { joined, signed_in }
+import ./helpers/cast { Shades, stock_catalog }
+import ./helpers/steps { listed, wearing }
 
 with scenarios, test_tabs
 

@@ -1,38 +1,17 @@
 import tasks
 import test_tabs { css }
-import server/scenarios { TestClient, becomes_true, checkpoint, kill, start, wait }
-import ./account { joined, signed_in }
-import ./catalog { stock_catalog }
-import ./counter { promise_to_bo }
+import server/scenarios { becomes_true, checkpoint, kill, start, wait }
+import ./counter
 import ./main { play }
-import ./my_asks { asked, statuses }
-import ./my_bottles { listed }
+import ./my_asks
+import ./my_bottles
 import ./shelf
+import ./helpers/accounts { joined, signed_in }
+import ./helpers/cast { Rivals, promise_to_bo, rivals, stock_catalog }
+import ./helpers/shown { askers_code, owners_code, statuses }
+import ./helpers/steps { asked, listed }
 
 with scenarios, test_tabs
-
-// Ann has listed a bottle of Sand, and Bo and Cy have asked for it.
-pub data Rivals {
-  ann: TestClient,
-  bo: TestClient,
-  cy: TestClient,
-  bottle: Text,
-  bos_ask: Text,
-  cys_ask: Text,
-}
-
-pub fn rivals() -> Rivals {
-  (ann, bo, cy) = (joined("ann"), joined("bo"), joined("cy"))
-  bottle = listed(ann, stock_catalog().sand)
-  (bos_ask, cys_ask) = (asked(bo, bottle, "It's my summer shade"), asked(cy, bottle))
-  Rivals { ann, bo, cy, bottle, bos_ask, cys_ask }
-}
-
-pub fn owners_code(owner: TestClient) -> Text? {
-  owner.send(Server.my_bottles.list())[0].ticket?.code
-}
-
-pub fn askers_code(asker: TestClient) -> Text? { asker.send(Server.my_asks.list())[0].ticket?.code }
 
 test "accepting gives the two of them one code, and takes the bottle off the shelf" {
   play(() => {

@@ -1,36 +1,21 @@
 import tasks
 import test_tabs { css }
 import server/scenarios { TestClient, kill, start, wait }
-import ./cast { Traders, traders }
-import ./counter { as_seen, bottle_status }
+import ./counter
 import ./main { play }
-import ./my_asks { asked, offering, statuses }
+import ./my_asks
 import ./my_bottles
-import ./my_shades { tick }
-import ./people { id_of }
-import ./shelf
-import ./swaps { askers_code, owners_code }
+import ./people
+import ./swaps
+import ./helpers/accounts { id_of }
+import ./helpers/cast { Traders, agree, bring_both, traders }
+import ./helpers/shown {
+  as_seen, askers_code, at_the_counter, bottle_status, newest_ask, on_shelf, owners_code, statuses,
+  waiting_for,
+}
+import ./helpers/steps { asked, offering, tick }
 
 with scenarios, test_tabs
-
-// Ann trades. Returns the codes of her 3N and of Bo's 2N.
-pub fn agree(people: Traders) -> (Text, Text) {
-  people.ann.send(Server.my_bottles.trade(people.bos_ask))
-  [for_3n, for_2n] = [owners_code(people.ann), owners_code(people.bo)].filter_map(it => it)
-    else panic("trading gives each bottle a code")
-  (for_3n, for_2n)
-}
-
-pub fn newest_ask(asker: TestClient) -> Text { asker.send(Server.my_asks.list())[0].id }
-
-pub fn on_shelf(viewer: TestClient) -> List<Text> {
-  viewer.send(Server.shelf.list()).map(it => Text(it.shade.name))
-}
-
-pub fn at_the_counter(staff: TestClient) -> List<Text> {
-  swaps = staff.send(Server.counter.overview()).under_way
-  swaps.map(it => "{it.owner}'s {it.shade.name} {it.stage.name}").sorted()
-}
 
 // ## Agreeing
 
@@ -216,13 +201,6 @@ test "once one bottle is checked in, neither person can call off either swap" {
 }
 
 // ## At the counter
-
-// Ann trades, and Sam checks both bottles in. Returns the codes, as `agree` does.
-pub fn bring_both(people: Traders) -> (Text, Text) {
-  codes = agree(people)
-  for code in [copy codes.0, copy codes.1] { people.sam.send(Server.counter.check_in(code)) }
-  codes
-}
 
 test "neither bottle is handed over until both are in, whichever comes first" {
   play(() => {
@@ -426,15 +404,6 @@ test "a trade is called off from either screen" {
     tab.click("Call it off")
     expect on_shelf(people.cy).size == 2 and tab.count(css(".code")) == 0
     expect earlier(people.ann, "/my-asks") == ["2N", "In a trade for your 3N", "Called off"]
-  })
-}
-
-// What a trade is waiting for, as the first sentence on the customer's two screens has it.
-pub fn waiting_for(customer: TestClient) -> List<Text> {
-  ["/my-bottles", "/my-asks"].flat_map(address => {
-    tab = customer.open_tab(address)
-    expect tab.count(css("main .quiet")) == 0  // There's no calling it off by now.
-    tab.texts(css(".instructions")).map(text => Text(text.cut('.').0))
   })
 }
 

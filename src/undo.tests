@@ -1,40 +1,23 @@
 // Undoing a mistaken check-in.
 import tasks
 import test_tabs { css }
-import server/scenarios { TestClient, kill, start, wait }
-import ./account { signed_in }
-import ./cast { Cast, Traders, earlier_cast, traders }
-import ./counter { as_seen, bottle_status, look_up_by_form }
+import server/scenarios { kill, start, wait }
+import ./counter
 import ./main { play, play_on_earlier_data }
-import ./my_asks { asked, statuses }
 import ./my_bottles
-import ./people { id_of }
-import ./swaps { askers_code, owners_code }
-import ./trades { agree, at_the_counter, bring_both, newest_ask, on_shelf, waiting_for }
+import ./people
+import ./swaps
+import ./helpers/accounts { id_of, signed_in }
+import ./helpers/cast {
+  Cast, Traders, agree, bring_both, earlier_cast, give, give_and_check_in, traders,
+}
+import ./helpers/shown {
+  as_seen, askers_code, at_the_counter, bottle_status, newest_ask, on_shelf, owners_code, statuses,
+  waiting_for,
+}
+import ./helpers/steps { asked, check_in, look_up_by_form, undo }
 
 with scenarios, test_tabs
-
-// Ann just gives her 3N to Bo. Returns their code.
-pub fn give(people: Traders) -> Text {
-  people.ann.send(Server.my_bottles.accept(people.bos_ask))
-  owners_code(people.ann) else panic("accepting gives a code")
-}
-
-// The same, and Sam checks it in.
-pub fn give_and_check_in(people: Traders) -> Text {
-  code = give(people)
-  people.sam.send(Server.counter.check_in(code))
-  code
-}
-
-// Looks the code up first, as a till does, so this works however often it has been undone.
-pub fn check_in(staff: TestClient, code: Str) {
-  staff.send(Server.counter.check_in(code, as_seen(staff, code).value.undos))
-}
-
-pub fn undo(staff: TestClient, code: Str) {
-  staff.send(Server.counter.undo_check_in(as_seen(staff, code)))
-}
 
 test "an undone swap is due in with the same code, and isn't handed over until it's in again" {
   play(() => {

@@ -2,15 +2,15 @@
 import tasks
 import test_tabs { css }
 import server/scenarios { TestClient, becomes_true }
-import ./cast { Cast, earlier_cast, new_cast, traders }
-import ./counter { as_seen, collect }
+import ./counter
 import ./main { play, play_on_earlier_data }
-import ./my_asks { asked }
-import ./my_bottles { listed }
-import ./my_shades { names_worn, tick }
-import ./swaps { askers_code }
-import ./trades { bring_both }
+import ./my_bottles
+import ./my_shades
 import ./shelf
+import ./swaps
+import ./helpers/cast { Cast, bring_both, earlier_cast, new_cast, traders }
+import ./helpers/shown { as_seen, askers_code, names_worn }
+import ./helpers/steps { asked, collect, listed, tick }
 
 with scenarios, test_tabs
 
