@@ -31,17 +31,17 @@ test "staff rename a product and retire a shade, which the table then doesn't co
   play(() => {
     _ = stock_catalog()
     tab = signed_in("admin").open_tab("/catalog")
-    expect tab.texts(css("tbody td:last-child")) == ["2", "3"]
-    tab.click("Matte")
+    expect tab.texts(css("tbody td:last-child")) == ["2", "5"]
+    tab.click("Skin")
     tab.click("Rename")
     tab.type("Product name", "Velvet")
     tab.click("Save")
-    tab.click("Edit Dune")
+    tab.click("Edit 2N")
     tab.click("Retired")
     tab.click("Save")
     tab.click("Catalog")
     expect tab.texts(css("tbody a")) == ["Silk", "Velvet"]
-    expect tab.texts(css("tbody td:last-child")) == ["2", "2"]
+    expect tab.texts(css("tbody td:last-child")) == ["2", "4"]
   })
 }
 
@@ -113,13 +113,13 @@ test "a correction is saved with single spaces, and can be corrected again" {
   play(() => {
     _ = stock_catalog()
     tab = signed_in("admin").open_tab("/catalog")
-    tab.click("Matte")
-    for (shown, typed) in [("Dune", " Pale  Dune "), ("Pale Dune", "Warm  Dune")] {
+    tab.click("Skin")
+    for (shown, typed) in [("1N", " Pale  1N "), ("Pale 1N", "Warm  1N")] {
       tab.click("Edit {shown}")
       tab.type(css("dialog input[required]"), typed)
       tab.click("Save")
     }
 
-    expect signed_in("admin").send(Server.catalog.list())[1].shades[0].details.name == "Warm Dune"
+    expect signed_in("admin").send(Server.catalog.list())[1].shades[0].details.name == "Warm 1N"
   })
 }

@@ -7,7 +7,7 @@ import ./my_bottles { BottleStatus }
 import ./my_shades
 import ./shelf
 import ./swaps
-import ./helpers/accounts { invited, signed_in }
+import ./helpers/accounts { signed_in }
 import ./helpers/cast {
   Cast, agree, bring_both, earlier_cast, new_cast, promise_to_bo, rivals, traders,
 }
@@ -19,35 +19,35 @@ with scenarios, test_tabs
 
 test "a bottle is checked in and then handed over, and its code works no more" {
   play(() => {
-    (people, (sam, _)) = (rivals(), invited("sam", :staff))
-    code = promise_to_bo(people)
+    cast = rivals()
+    (sam, code) = (copy cast.sam, promise_to_bo(cast))
     expect sam.send(Server.counter.hand_over(code)) fails e and e.message.contains("on its way")
     sam.send(Server.counter.check_in(code.lower_ascii().replace("-", " ")))
-    expect statuses(people.bo) == [:at_counter] and bottle_status(people.ann) is :at_counter
-    expect askers_code(people.bo) == code and statuses(people.cy) == [:gone]
-    expect people.ann.send(Server.swaps.call_off(people.bos_ask)) fails e
+    expect statuses(cast.bo) == [:at_counter] and bottle_status(cast.ann) is :at_counter
+    expect askers_code(cast.bo) == code and statuses(cast.cy) == [:gone]
+    expect cast.ann.send(Server.swaps.call_off(cast.bos_ask)) fails e
       and e.message.contains("at the counter")
 
     sam.send(Server.counter.hand_over(code))
-    expect statuses(people.bo) == [:collected] and bottle_status(people.ann) is :collected
-    expect askers_code(people.bo) is none
+    expect statuses(cast.bo) == [:collected] and bottle_status(cast.ann) is :collected
+    expect askers_code(cast.bo) is none
     expect sam.send(Server.counter.hand_over(code)) fails e
       and e.message == "That bottle has already been collected."
-    expect people.ann.send(Server.my_bottles.accept(people.cys_ask)) fails e and e.kind is :invalid
+    expect cast.ann.send(Server.my_bottles.accept(cast.cys_ask)) fails e and e.kind is :invalid
   })
 }
 
 test "a code that's wrong or called off gets no bottle, and nor does a customer's own call" {
   play(() => {
-    (people, staff) = (rivals(), signed_in("admin"))
-    code = promise_to_bo(people)
+    (cast, staff) = (rivals(), signed_in("admin"))
+    code = promise_to_bo(cast)
     expect staff.send(Server.counter.check_in(each("", "000-000"))) fails e
       and e.message == "No swap has that code."
-    expect people.ann.send(Server.counter.check_in(code)) fails e and e.kind is :forbidden
-    expect people.cy.send(Server.counter.look_up(code)) fails e and e.kind is :forbidden
+    expect cast.ann.send(Server.counter.check_in(code)) fails e and e.kind is :forbidden
+    expect cast.cy.send(Server.counter.look_up(code)) fails e and e.kind is :forbidden
 
-    people.bo.send(Server.swaps.call_off(people.bos_ask))
-    people.ann.send(Server.my_bottles.accept(people.cys_ask))
+    cast.bo.send(Server.swaps.call_off(cast.bos_ask))
+    cast.ann.send(Server.my_bottles.accept(cast.cys_ask))
     expect staff.send(Server.counter.check_in(code)) fails e
       and e.message == "That swap has been called off."
   })
@@ -55,21 +55,21 @@ test "a code that's wrong or called off gets no bottle, and nor does a customer'
 
 test "an opened bottle is turned away, and doesn't go back on the shelf" {
   play(() => {
-    people = rivals()
-    signed_in("admin").send(Server.counter.turn_away(promise_to_bo(people)))
-    expect statuses(people.bo) == [:turned_away] and statuses(people.cy) == [:gone]
-    expect bottle_status(people.ann) is :turned_away
+    cast = rivals()
+    signed_in("admin").send(Server.counter.turn_away(promise_to_bo(cast)))
+    expect statuses(cast.bo) == [:turned_away] and statuses(cast.cy) == [:gone]
+    expect bottle_status(cast.ann) is :turned_away
   })
 }
 
 test "staff end a swap that nobody brought in, but not from a screen that's behind" {
   play(() => {
-    (people, staff) = (rivals(), signed_in("admin"))
-    code = promise_to_bo(people)
+    (cast, staff) = (rivals(), signed_in("admin"))
+    code = promise_to_bo(cast)
     ending = Server.counter.end(Seen.of(staff.send(Server.counter.overview()).under_way[0]))
     if each(true, false) {
       staff.send(ending)
-      expect statuses(people.bo) == [:called_off] and bottle_status(people.ann) is :on_shelf
+      expect statuses(cast.bo) == [:called_off] and bottle_status(cast.ann) is :on_shelf
     } else {
       staff.send(Server.counter.check_in(code))
       expect staff.send(ending) fails e and e.code == "changed_elsewhere"
@@ -79,25 +79,26 @@ test "staff end a swap that nobody brought in, but not from a screen that's behi
 
 test "a bottle that isn't collected goes back to its owner" {
   play(() => {
-    (people, staff) = (rivals(), signed_in("admin"))
-    code = promise_to_bo(people)
+    (cast, staff) = (rivals(), signed_in("admin"))
+    code = promise_to_bo(cast)
     staff.send(Server.counter.check_in(code))
     staff.send(Server.counter.end(Seen.of(staff.send(Server.counter.overview()).under_way[0])))
-    expect statuses(people.bo) == [:returned] and bottle_status(people.ann) is :to_take_back
+    expect statuses(cast.bo) == [:returned] and bottle_status(cast.ann) is :to_take_back
     expect staff.send(Server.counter.hand_over(code)) fails e
       and e.message.contains("wasn't collected")
-    expect people.ann.send(Server.my_bottles.accept(people.cys_ask)) fails e
+    expect cast.ann.send(Server.my_bottles.accept(cast.cys_ask)) fails e
       and e.message == "That bottle is no longer on the shelf."
 
     staff.send(Server.counter.give_back(code))
-    expect statuses(people.bo) == [:returned] and bottle_status(people.ann) is :returned
-    expect statuses(people.cy) == [:gone] and people.cy.send(Server.shelf.list()).is_empty()
+    expect statuses(cast.bo) == [:returned] and bottle_status(cast.ann) is :returned
+    expect statuses(cast.cy) == [:gone] and cast.cy.send(Server.shelf.list()).is_empty()
   })
 }
 
 test "two tills hand over the same bottle at once, and only one succeeds" {
   play(() => {
-    (code, tills) = (promise_to_bo(rivals()), [signed_in("admin"), invited("sam", :staff).0])
+    cast = rivals()
+    (code, tills) = (promise_to_bo(cast), [signed_in("admin"), copy cast.sam])
     tills[0].send(Server.counter.check_in(code))
     simulate(only: [], () => {
       replies = tasks.map_index(2, i => tills[i].post_call(Server.counter.hand_over(code)))
@@ -109,17 +110,17 @@ test "two tills hand over the same bottle at once, and only one succeeds" {
 test "a swap is called off as it's checked in, so the bottle is either held or on the shelf" {
   set_time_limit(2m)
   play(() => {
-    (people, staff) = (rivals(), signed_in("admin"))
+    (cast, staff) = (rivals(), signed_in("admin"))
     requests = [
-      staff.new_call(Server.counter.check_in(promise_to_bo(people))),
-      people.bo.new_call(Server.swaps.call_off(people.bos_ask)),
+      staff.new_call(Server.counter.check_in(promise_to_bo(cast))),
+      cast.bo.new_call(Server.swaps.call_off(cast.bos_ask)),
     ]
 
     simulate(only: [], () => {
       are_done = tasks.map_index(2, i => requests[i].send().status() == 200)
       expect are_done[0] != are_done[1]
-      expect bottle_status(people.ann) == if are_done[0] { :at_counter } else { :on_shelf }
-      expect statuses(people.bo) == [if are_done[0] { :at_counter } else { :called_off }]
+      expect bottle_status(cast.ann) == if are_done[0] { :at_counter } else { :on_shelf }
+      expect statuses(cast.bo) == [if are_done[0] { :at_counter } else { :called_off }]
     })
   })
 }
@@ -128,9 +129,9 @@ test "a swap is called off as it's checked in, so the bottle is either held or o
 
 test "staff take a swap from drop-off to collection, and the new owner adds its shade" {
   play(() => {
-    people = rivals()
-    code = promise_to_bo(people)
-    (desk, asker) = (signed_in("admin").open_tab("/counter"), people.bo.open_tab("/my-asks"))
+    cast = rivals()
+    code = promise_to_bo(cast)
+    (desk, asker) = (signed_in("admin").open_tab("/counter"), cast.bo.open_tab("/my-asks"))
     look_up_by_form(desk, "000-000")
     expect desk.is_visible("No swap has that code.") and not desk.received_text().contains(code)
 
@@ -140,43 +141,41 @@ test "staff take a swap from drop-off to collection, and the new owner adds its 
     expect desk.value("Customer's code") == ""
     expect becomes_true(5s, () => asker.has_text(css(".instructions"), "It's ready."))
     expect asker.texts(css(".steps .done")) == ["Accepted", "At the counter"]
-    expect not asker.is_visible("Call off the swap of Sand")
+    expect not asker.is_visible("Call off the swap of 3N")
 
     look_up_by_form(desk, code)
     desk.click("Hand over")
     desk.click("Give it")
     look_up_by_form(desk, code)
     expect desk.is_visible("Already collected") and not desk.is_visible("Hand over")
-    expect people.ann.open_tab("/my-bottles").texts(css(".outcome")) == ["Found a new home"]
+    expect cast.ann.open_tab("/my-bottles").texts(css(".outcome")) == ["Found a new home"]
 
     wait(2s)
-    asker.click("Sand suits me")
-    expect people.bo.send(Server.my_shades.list()).size == 1
-      and not asker.is_visible("Sand suits me")
+    asker.click("3N suits me")
+    expect cast.bo.send(Server.my_shades.list()).size == 1 and not asker.is_visible("3N suits me")
   })
 }
 
 test "staff turn a bottle away from the desk" {
   play(() => {
-    (people, desk) = (rivals(), signed_in("admin").open_tab("/counter"))
-    look_up_by_form(desk, promise_to_bo(people))
+    (cast, desk) = (rivals(), signed_in("admin").open_tab("/counter"))
+    look_up_by_form(desk, promise_to_bo(cast))
     desk.click("Turn away")
     desk.click("Turn it away")
-    expect statuses(people.bo) == [:turned_away] and desk.is_visible("No swaps are under way.")
+    expect statuses(cast.bo) == [:turned_away] and desk.is_visible("No swaps are under way.")
   })
 }
 
 test "the counter counts the bottles at each stage, and lists the oldest swap first" {
   play(() => {
-    (people, staff) = (rivals(), signed_in("admin"))
-    sand = people.ann.send(Server.my_bottles.list())[0].shade.id
-    for _ in 0..3 { _ = listed(people.bo, sand) }
-    people.bo.send(Server.my_bottles.withdraw(listed(people.bo, sand)))
+    (cast, staff) = (rivals(), signed_in("admin"))
+    for _ in 0..3 { _ = listed(cast.bo, cast.n3) }
+    cast.bo.send(Server.my_bottles.withdraw(listed(cast.bo, cast.n3)))
 
     // Of six swaps, the first three are collected, the next is held, and two are due in.
     for number in 0..6 {
-      people.cy.send(Server.my_bottles.accept(asked(people.ann, listed(people.cy, sand))))
-      code = askers_code(people.ann) else "none"
+      cast.cy.send(Server.my_bottles.accept(asked(cast.ann, listed(cast.cy, cast.n3))))
+      code = askers_code(cast.ann) else "none"
       if number < 4 { staff.send(Server.counter.check_in(code)) }
       if number < 3 { staff.send(Server.counter.hand_over(code)) }
       wait(1m)
@@ -185,7 +184,7 @@ test "the counter counts the bottles at each stage, and lists the oldest swap fi
     desk = staff.open_tab("/counter")
     expect desk.texts(css(".stats dd")) == ["4", "2", "1", "3"]
     expect desk.texts(css("tbody .badge")) == ["Held here", "Due in", "Due in"]
-    expect desk.texts(css("tbody tr:first-child td"))[..3] == ["Aurelle Silk Sand", "cy", "ann"]
+    expect desk.texts(css("tbody tr:first-child td"))[..3] == ["Nuvo Skin 3N", "cy", "ann"]
     desk.click(css("tbody tr:last-child button"))
     desk.click("End it")
     expect desk.texts(css(".stats dd")) == ["5", "1", "1", "3"]
@@ -299,8 +298,8 @@ test "the question about clearing a bottle goes away if another till gives it ba
 
 test "only staff give a bottle back or clear it, and not while it's waiting for its asker" {
   play(() => {
-    (people, staff) = (rivals(), signed_in("admin"))
-    code = promise_to_bo(people)
+    (cast, staff) = (rivals(), signed_in("admin"))
+    code = promise_to_bo(cast)
     staff.send(Server.counter.check_in(code))
     for call in [Server.counter.give_back(code), Server.counter.clear(as_seen(staff, code))] {
       expect staff.send(call) fails e and e.message == "That bottle is already at the counter."
@@ -308,11 +307,11 @@ test "only staff give a bottle back or clear it, and not while it's waiting for 
 
     staff.send(Server.counter.end(as_seen(staff, code)))
     for call in [Server.counter.give_back(code), Server.counter.clear(as_seen(staff, code))] {
-      expect people.ann.send(call) fails e and e.kind is :forbidden
-      expect people.bo.send(call) fails e and e.kind is :forbidden
+      expect cast.ann.send(call) fails e and e.kind is :forbidden
+      expect cast.bo.send(call) fails e and e.kind is :forbidden
     }
 
-    expect bottle_status(people.ann) is :to_take_back
+    expect bottle_status(cast.ann) is :to_take_back
   })
 }
 
@@ -352,8 +351,8 @@ test "a swap that an earlier release ended counts as given back, and one that it
 test "the counter marks a trade, and offers to hand a bottle over only once both are in" {
   set_time_limit(2m)
   play(() => {
-    people = traders()
-    ((for_3n, for_2n), desk) = (agree(people), people.sam.open_tab("/counter"))
+    cast = traders()
+    ((for_3n, for_2n), desk) = (agree(cast), cast.sam.open_tab("/counter"))
     expect desk.texts(css(".stats dd")) == ["0", "2", "0", "0"]
     look_up_by_form(desk, for_3n)
     expect desk.texts(css(".desk .trade-mark")) == ["Trade for Nuvo Skin 2N · Due in"]
@@ -379,10 +378,10 @@ test "the counter marks a trade, and offers to hand a bottle over only once both
 
 test "a trade's checked-in bottle waits for its owner once the other is turned away or ended" {
   play(() => {
-    people = traders()
-    (for_3n, for_2n) = agree(people)
-    people.sam.send(Server.counter.check_in(for_3n))
-    (desk, is_turned_away) = (people.sam.open_tab("/counter"), each(true, false))
+    cast = traders()
+    (for_3n, for_2n) = agree(cast)
+    cast.sam.send(Server.counter.check_in(for_3n))
+    (desk, is_turned_away) = (cast.sam.open_tab("/counter"), each(true, false))
     if is_turned_away {
       look_up_by_form(desk, for_2n)
       desk.click("Turn away")
@@ -402,13 +401,13 @@ test "a trade's checked-in bottle waits for its owner once the other is turned a
 
 test "staff can only clear a trade's second bottle, and confirm that first" {
   play(() => {
-    people = traders()
-    (for_3n, for_2n) = bring_both(people)
-    expect people.sam.open_tab("/counter").texts(css("tbody button"))
+    cast = traders()
+    (for_3n, for_2n) = bring_both(cast)
+    expect cast.sam.open_tab("/counter").texts(css("tbody button"))
       == ["Undo check-in", "End", "Undo check-in", "End"]
-    people.sam.send(Server.counter.hand_over(for_2n))
+    cast.sam.send(Server.counter.hand_over(for_2n))
 
-    desk = people.sam.open_tab("/counter")
+    desk = cast.sam.open_tab("/counter")
     expect desk.texts(css("tbody button")) == ["Clear"]
     desk.click("Clear bo's 3N")
     desk.click("Cancel")

@@ -4,6 +4,7 @@ import tasks
 import test_tabs
 import server/backend { fake_user }
 import server/scenarios { wait }
+import ./catalog
 import ./main { play }
 import ./my_asks
 import ./my_bottles
@@ -16,7 +17,6 @@ import ./state { State }
 import ./helpers/accounts { joined }
 import ./helpers/cast { stock_catalog }
 import ./helpers/steps { asked, listed }
-import ./catalog
 
 // Stands in for the server's limit on one request. Each pile below is several times this.
 const small_request = tasks.Limits { memory: 256 << 10 }

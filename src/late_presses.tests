@@ -5,7 +5,7 @@ import ./counter
 import ./main { play }
 import ./my_bottles
 import ./helpers/accounts { signed_in }
-import ./helpers/cast { Traders, agree, give, give_and_check_in, traders }
+import ./helpers/cast { Cast, agree, give, give_and_check_in, traders }
 import ./helpers/mail { from_now, mail_to }
 import ./helpers/shown { askers_code, at_the_counter, on_shelf }
 import ./helpers/steps { asked, check_in, listed, look_up_by_form, undo }
@@ -33,12 +33,12 @@ test "a check-in or a turning away that was pressed before an undo is refused, a
   set_time_limit(2m)
   buttons: List<Text> = each(["Check in"], ["Turn away", "Turn it away"])
   play(() => {
-    people = traders()
-    (code, desk, other_till) = (give(people), people.sam.open_tab("/counter"), signed_in("admin"))
+    cast = traders()
+    (code, desk, other_till) = (give(cast), cast.sam.open_tab("/counter"), signed_in("admin"))
     look_up_by_form(desk, code)
     since = from_now()
     press_offline(desk, buttons, () => check_in_by_mistake(other_till, code))
-    expect at_the_counter(people.sam) == ["ann's 3N promised"] and desk.is_visible(undone_since)
+    expect at_the_counter(cast.sam) == ["ann's 3N promised"] and desk.is_visible(undone_since)
     expect desk.texts(css(".desk .badge")) == ["Due in"]
     expect mail_to("bo", since).map(text => Text(text.cut(':').0))
       == ["Your bottle is ready to collect", "The bottle isn't at the counter after all"]
@@ -47,19 +47,19 @@ test "a check-in or a turning away that was pressed before an undo is refused, a
       and e.message.contains("on its way")
 
     desk.click("Check in")
-    expect at_the_counter(people.sam) == ["ann's 3N at_counter"]
+    expect at_the_counter(cast.sam) == ["ann's 3N at_counter"]
     look_up_by_form(desk, code)
     desk.click("Hand over")
     desk.click("Give it")
-    expect at_the_counter(people.sam).is_empty()
+    expect at_the_counter(cast.sam).is_empty()
   })
 }
 
 test "what happens to a trade's other bottle doesn't stop a check-in that's on its way" {
   set_time_limit(2m)
   play(() => {
-    people = traders()
-    ((for_3n, for_2n), desk) = (agree(people), people.sam.open_tab("/counter"))
+    cast = traders()
+    ((for_3n, for_2n), desk) = (agree(cast), cast.sam.open_tab("/counter"))
     (other_till, is_undone) = (signed_in("admin"), each(false, true))
     look_up_by_form(desk, for_3n)
     press_offline(desk, ["Check in"], () => {
@@ -67,57 +67,53 @@ test "what happens to a trade's other bottle doesn't stop a check-in that's on i
       if is_undone { undo(other_till, for_2n) }
     })
 
-    expect at_the_counter(people.sam)
+    expect at_the_counter(cast.sam)
       == ["ann's 3N at_counter", if is_undone { "bo's 2N promised" } else { "bo's 2N at_counter" }]
   })
 }
 
 test "nor does it stop a turning away, which ends the whole trade" {
   play(() => {
-    people = traders()
-    ((for_3n, for_2n), desk) = (agree(people), people.sam.open_tab("/counter"))
+    cast = traders()
+    ((for_3n, for_2n), desk) = (agree(cast), cast.sam.open_tab("/counter"))
     look_up_by_form(desk, for_3n)
-    press_offline(
-      desk,
-      ["Turn away", "Turn it away"],
-      () => check_in_by_mistake(people.sam, for_2n),
-    )
-    expect at_the_counter(people.sam).is_empty() and on_shelf(people.cy) == ["2N"]
+    press_offline(desk, ["Turn away", "Turn it away"], () => check_in_by_mistake(cast.sam, for_2n))
+    expect at_the_counter(cast.sam).is_empty() and on_shelf(cast.cy) == ["2N"]
   })
 }
 
 test "a hand-over that was pressed before an undo is refused, though the bottle is in again" {
   play(() => {
-    people = traders()
-    (code, desk) = (give_and_check_in(people), people.sam.open_tab("/counter"))
+    cast = traders()
+    (code, desk) = (give_and_check_in(cast), cast.sam.open_tab("/counter"))
     look_up_by_form(desk, code)
     press_offline(desk, ["Hand over", "Give it"], () => {
-      undo(people.sam, code)
-      check_in(people.sam, code)
+      undo(cast.sam, code)
+      check_in(cast.sam, code)
     })
 
-    expect at_the_counter(people.sam) == ["ann's 3N at_counter"] and desk.is_visible(undone_since)
+    expect at_the_counter(cast.sam) == ["ann's 3N at_counter"] and desk.is_visible(undone_since)
   })
 }
 
 test "a call-off that was pressed before an undo of either bottle is refused, and works afresh" {
   set_time_limit(2m)
   play(() => {
-    people = traders()
+    cast = traders()
     (code, button): (Text, Text) = if each(true, false) {
-      (give(people), "Call off the swap of 3N")
+      (give(cast), "Call off the swap of 3N")
     } else {
-      (for_3n, for_2n) = agree(people)
+      (for_3n, for_2n) = agree(cast)
       (each(for_3n, for_2n), "Call off the trade of 2N")
     }
 
-    (tab, due_in) = (people.bo.open_tab("/my-asks"), at_the_counter(people.sam))
-    press_offline(tab, [copy button, "Call it off"], () => check_in_by_mistake(people.sam, code))
-    expect at_the_counter(people.sam) == due_in and tab.is_visible(undone_since)
+    (tab, due_in) = (cast.bo.open_tab("/my-asks"), at_the_counter(cast.sam))
+    press_offline(tab, [copy button, "Call it off"], () => check_in_by_mistake(cast.sam, code))
+    expect at_the_counter(cast.sam) == due_in and tab.is_visible(undone_since)
 
     tab.click(button)
     tab.click("Call it off")
-    expect at_the_counter(people.sam).is_empty()
+    expect at_the_counter(cast.sam).is_empty()
   })
 }
 
@@ -134,10 +130,10 @@ test "a question that was opened before an undo can't be confirmed after it" {
   )
 
   play(() => {
-    people = traders()
-    (sam, code) = (copy people.sam, if is_held { give_and_check_in(people) } else { give(people) })
+    cast = traders()
+    (sam, code) = (copy cast.sam, if is_held { give_and_check_in(cast) } else { give(cast) })
     is_customers = answer == "Call it off"
-    tab = if is_customers { people.bo.open_tab("/my-asks") } else { sam.open_tab("/counter") }
+    tab = if is_customers { cast.bo.open_tab("/my-asks") } else { sam.open_tab("/counter") }
     if not is_customers { look_up_by_form(tab, code) }
     shown = at_the_counter(sam)
     press_offline(tab, [copy button], () => {
@@ -157,9 +153,9 @@ test "nor can it if news of the undo comes with the reply to another press" {
   (button, answer, is_held): (Text, Text, Bool) =
     each(("End the swap for bo", "End it", false), ("Undo check-in of ann's 3N", "Undo it", true))
   play(() => {
-    people = traders()
-    Traders { sam, ann, cy, n4, .. } = people
-    code = if is_held { give_and_check_in(people) } else { give(people) }
+    cast = traders()
+    Cast { sam, ann, cy, n4, .. } = cast
+    code = if is_held { give_and_check_in(cast) } else { give(cast) }
     ann.send(Server.my_bottles.accept(asked(cy, listed(ann, n4))))
     desk = sam.open_tab("/counter")
     look_up_by_form(desk, askers_code(cy) else panic("accepting gives a code"))

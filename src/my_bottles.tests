@@ -9,7 +9,7 @@ with scenarios, test_tabs
 
 test "a customer lists a bottle once they say that it's sealed, and then withdraws it" {
   play(() => {
-    _ = listed(joined("bo"), stock_catalog().cocoa)
+    _ = listed(joined("bo"), stock_catalog().n5)
     tab = joined("ann").open_tab("/my-bottles")
     expect tab.is_visible("You have no bottles on the shelf.")
     tab.click("List a bottle")

@@ -11,17 +11,17 @@ with scenarios, test_tabs
 
 test "a customer finds their shades, ticks them and takes one off" {
   play(() => {
-    _ = wearing("bo", [stock_catalog().cocoa])
+    _ = wearing("bo", [stock_catalog().n5])
     tab = joined("ann").open_tab("/my-shades")
-    expect tab.count(css(".worn li")) == 0 and tab.count(css(".tile")) == 5
+    expect tab.count(css(".worn li")) == 0 and tab.count(css(".tile")) == 7
     tab.click("Aurelle Silk Sand")
-    tab.type("Search", "dune nuvo")
+    tab.type("Search", "2n nuvo")
     expect tab.count(css(".tile")) == 1
-    tab.click("Nuvo Matte Dune")
-    expect tab.texts(css(".worn b")) == ["Sand", "Dune"]
+    tab.click("Nuvo Skin 2N")
+    expect tab.texts(css(".worn b")) == ["Sand", "2N"]
     tab.click("Remove Aurelle Silk Sand")
-    expect tab.texts(css(".worn b")) == ["Dune"]
-    tab.click("Nuvo Matte Dune")
+    expect tab.texts(css(".worn b")) == ["2N"]
+    tab.click("Nuvo Skin 2N")
     expect tab.count(css(".worn li")) == 0
   })
 }

@@ -8,7 +8,7 @@ import ./people
 import ./swaps
 import ./helpers/accounts { id_of, joined, signed_in }
 import ./helpers/cast {
-  Rivals, Traders, agree, bring_both, give, give_and_check_in, promise_to_bo, rivals, traders,
+  Cast, agree, bring_both, give, give_and_check_in, promise_to_bo, rivals, traders,
 }
 import ./helpers/mail { from_now, mail_from, mail_held_up, mail_to, subjects_to }
 import ./helpers/shown { as_seen, bottle_status, statuses }
@@ -18,26 +18,25 @@ with scenarios
 
 test "an owner is mailed once about each asker, however often they ask" {
   play(() => {
-    (people, di) = (rivals(), joined("di"))
+    (cast, di) = (rivals(), joined("di"))
     since = from_now()
-    for _ in 0..3 { di.send(Server.my_asks.retract(asked(di, people.bottle))) }
-    expect mail_to("ann", since) == [
-      "Someone has asked for your bottle: Aurelle Silk Sand.\n\nhttps://app.example/my-bottles\n",
-    ]
+    for _ in 0..3 { di.send(Server.my_asks.retract(asked(di, cast.anns_3n))) }
+    expect mail_to("ann", since)
+      == ["Someone has asked for your bottle: Nuvo Skin 3N.\n\nhttps://app.example/my-bottles\n"]
     expect mail_to("di", since).is_empty()
   })
 }
 
 test "an asker is mailed when they're accepted and when the bottle is in, without the code" {
   play(() => {
-    people = rivals()
+    cast = rivals()
     since = from_now()
-    code = promise_to_bo(people)
+    code = promise_to_bo(cast)
     wait(1m)
     signed_in("admin").send(Server.counter.check_in(code))
     expect mail_to("bo", since) == [
-      "The owner said yes, and your code is ready: Aurelle Silk Sand.\n\nhttps://app.example/my-asks\n",
-      "Your bottle is ready to collect: Aurelle Silk Sand.\n\nhttps://app.example/my-asks\n",
+      "The owner said yes, and your code is ready: Nuvo Skin 3N.\n\nhttps://app.example/my-asks\n",
+      "Your bottle is ready to collect: Nuvo Skin 3N.\n\nhttps://app.example/my-asks\n",
     ]
     expect mail_to("ann", since).is_empty() and mail_to("cy", since).is_empty()
   })
@@ -47,10 +46,10 @@ test "mail outlasts an outage of up to three days, and is given up after that" {
   set_time_limit(2m)
   (outage, sent) = each((71h, 1), (73h, 0))
   play(() => {
-    people = rivals()
+    cast = rivals()
     wait(30s)
     set_peer("smtp", :down)
-    _ = promise_to_bo(people)
+    _ = promise_to_bo(cast)
     wait(outage)
     since = from_now()
     set_peer("smtp", :ok)
@@ -61,11 +60,11 @@ test "mail outlasts an outage of up to three days, and is given up after that" {
 
 test "when one of the two calls a swap off, the other is mailed, even after an outage" {
   play(() => {
-    people = rivals()
-    _ = promise_to_bo(people)
+    cast = rivals()
+    _ = promise_to_bo(cast)
     wait(30s)
     set_peer("smtp", :down)
-    people.bo.send(Server.swaps.call_off(people.bos_ask))
+    cast.bo.send(Server.swaps.call_off(cast.bos_ask))
     since = from_now()
     set_peer("smtp", :ok)
     wait(20m)
@@ -91,9 +90,9 @@ test "each end of a swap mails just the people who need to know, and names nobod
   )
 
   play(() => {
-    people = rivals()
-    (code, since) = (promise_to_bo(people), from_now())
-    end_swap(ending, people.ann, signed_in("admin"), code)
+    cast = rivals()
+    (code, since) = (promise_to_bo(cast), from_now())
+    end_swap(ending, cast.ann, signed_in("admin"), code)
     expect mail_to("ann", since) == to_owner.map(subject => mail_text(subject, "my-bottles"))
     expect mail_to("bo", since) == to_asker.map(subject => mail_text(subject, "my-asks"))
     expect mail_to("cy", since).is_empty()
@@ -101,19 +100,19 @@ test "each end of a swap mails just the people who need to know, and names nobod
 }
 
 fn mail_text(subject: Str, screen: Str) -> Text {
-  "{subject}: Aurelle Silk Sand.\n\nhttps://app.example/{screen}\n"
+  "{subject}: Nuvo Skin 3N.\n\nhttps://app.example/{screen}\n"
 }
 
 // ## Mail that's held up
 
 test "after an outage, an asker isn't told that a swap is on once it's been called off" {
   play(() => {
-    people = rivals()
+    cast = rivals()
     wait(30s)
     set_peer("smtp", :down)
-    _ = promise_to_bo(people)
+    _ = promise_to_bo(cast)
     wait(5m)
-    people.ann.send(Server.swaps.call_off(people.bos_ask))
+    cast.ann.send(Server.swaps.call_off(cast.bos_ask))
     since = from_now()
     set_peer("smtp", :ok)
     wait(20m)
@@ -123,12 +122,12 @@ test "after an outage, an asker isn't told that a swap is on once it's been call
 
 test "after an outage, an owner isn't told that a swap is off once they've agreed another" {
   play(() => {
-    people = rivals()
-    _ = promise_to_bo(people)
+    cast = rivals()
+    _ = promise_to_bo(cast)
     wait(30s)
     set_peer("smtp", :down)
-    people.bo.send(Server.swaps.call_off(people.bos_ask))
-    people.ann.send(Server.my_bottles.accept(people.cys_ask))
+    cast.bo.send(Server.swaps.call_off(cast.bos_ask))
+    cast.ann.send(Server.my_bottles.accept(cast.cys_ask))
     since = from_now()
     set_peer("smtp", :ok)
     wait(20m)
@@ -138,12 +137,12 @@ test "after an outage, an owner isn't told that a swap is off once they've agree
 
 test "after an outage, an asker still hears of a call-off if the bottle went to someone else" {
   play(() => {
-    people = rivals()
-    _ = promise_to_bo(people)
+    cast = rivals()
+    _ = promise_to_bo(cast)
     wait(30s)
     set_peer("smtp", :down)
-    people.ann.send(Server.swaps.call_off(people.bos_ask))
-    people.ann.send(Server.my_bottles.accept(people.cys_ask))
+    cast.ann.send(Server.swaps.call_off(cast.bos_ask))
+    cast.ann.send(Server.my_bottles.accept(cast.cys_ask))
     since = from_now()
     set_peer("smtp", :ok)
     wait(20m)
@@ -153,11 +152,11 @@ test "after an outage, an asker still hears of a call-off if the bottle went to 
 
 test "after an outage, an owner isn't called in for a bottle that the counter no longer has" {
   play(() => {
-    (people, staff) = (rivals(), signed_in("admin"))
-    code = promise_to_bo(people)
+    (cast, staff) = (rivals(), signed_in("admin"))
+    code = promise_to_bo(cast)
     wait(30s)
     set_peer("smtp", :down)
-    end_swap(:never_collected, people.ann, staff, code)
+    end_swap(:never_collected, cast.ann, staff, code)
     staff.send(each(Server.counter.give_back(code), Server.counter.clear(as_seen(staff, code))))
     since = from_now()
     set_peer("smtp", :ok)
@@ -204,20 +203,20 @@ const up_to_an_undo: List<Move> = [:accept_oldest, :check_in, :undo]
 type Progress = Int where 0 <= it <= 3
 
 // Makes a move if it's possible. Bo and Cy ask again whenever they can.
-fn try_move(people: Rivals, staff: TestClient, move: Move) {
-  for asker in [copy people.bo, copy people.cy] {
-    _ = asker.post_call(Server.my_asks.ask(people.bottle, ""))
+fn try_move(cast: Cast, staff: TestClient, move: Move) {
+  for asker in [copy cast.bo, copy cast.cy] {
+    _ = asker.post_call(Server.my_asks.ask(cast.anns_3n, ""))
   }
 
-  bottle = copy people.ann.send(Server.my_bottles.list())[0]
+  bottle = copy cast.ann.send(Server.my_bottles.list())[0]
   if bottle.ticket is some(ticket) {
     calling_off = Server.swaps.call_off(ticket.ask_id, ticket.undos)
     swap = copy staff.send(Server.counter.overview()).under_way[0]
     _ = match move {
       :accept_oldest | :accept_newest => return
-      :owner_calls_off => people.ann.post_call(calling_off)
+      :owner_calls_off => cast.ann.post_call(calling_off)
       :asker_calls_off =>
-        (if swap.asker == "bo" { people.bo } else { people.cy }).post_call(calling_off)
+        (if swap.asker == "bo" { cast.bo } else { cast.cy }).post_call(calling_off)
       :check_in => staff.post_call(Server.counter.check_in(ticket.code, swap.undos))
       :undo => staff.post_call(Server.counter.undo_check_in(Seen.of(swap)))
       :turn_away => staff.post_call(Server.counter.turn_away(ticket.code, swap.undos))
@@ -228,7 +227,7 @@ fn try_move(people: Rivals, staff: TestClient, move: Move) {
     }
   } else if bottle.status is :on_shelf {
     ask = bottle.asks[if move is :accept_newest { bottle.asks.size - 1 } else { 0 }]
-    people.ann.send(Server.my_bottles.accept(ask.id))
+    cast.ann.send(Server.my_bottles.accept(ask.id))
   }
 }
 
@@ -247,14 +246,14 @@ test "whatever happens during an outage, the mail that follows agrees with the s
 ) {
   set_time_limit(5m)
   play(() => {
-    (people, staff) = (rivals(), signed_in("admin"))
+    (cast, staff) = (rivals(), signed_in("admin"))
     wait(30s)
     set_peer("smtp", :down)
     var is_undone = false  // Whether the bottle is due in, and an undo was its last move.
     for move in up_to_an_undo[..progress] + moves {
-      was_held = bottle_status(people.ann) is :at_counter
-      try_move(people, staff, move)
-      is_undone = bottle_status(people.ann) is :promised and (was_held or is_undone)
+      was_held = bottle_status(cast.ann) is :at_counter
+      try_move(cast, staff, move)
+      is_undone = bottle_status(cast.ann) is :promised and (was_held or is_undone)
       wait(1m)
     }
 
@@ -263,7 +262,7 @@ test "whatever happens during an outage, the mail that follows agrees with the s
     wait(30m)
 
     called_off = "Your swap has been called off"
-    for (name, asker) in [("bo", copy people.bo), ("cy", copy people.cy)] {
+    for (name, asker) in [("bo", copy cast.bo), ("cy", copy cast.cy)] {
       latest = statuses(asker).first_where(it => it is not :waiting | :in_line | :gone)
       subjects = subjects_to(name, since)
       if latest is some(:called_off) {
@@ -278,7 +277,7 @@ test "whatever happens during an outage, the mail that follows agrees with the s
     }
 
     subjects = subjects_to("ann", since)
-    match bottle_status(people.ann) {
+    match bottle_status(cast.ann) {
       :on_shelf => expect subjects.all(it => it == called_off)
       :promised if is_undone => expect subjects == [Text(mistake)]
       :to_take_back => expect subjects == ["Your bottle wasn't collected, so please take it back"]
@@ -302,9 +301,9 @@ fn ready_with(shade: Str) -> Text { about("Your bottle is ready to collect", sha
 
 test "a trade mails whoever has to bring a bottle, and then both when theirs are ready" {
   play(() => {
-    people = traders()
+    cast = traders()
     since = from_now()
-    (sam, (for_3n, for_2n)) = (copy people.sam, agree(people))
+    (sam, (for_3n, for_2n)) = (copy cast.sam, agree(cast))
     expect mail_to("ann", since).is_empty() and mail_to("bo", since) == [about(agreed, "2N")]
 
     is_3n_first = each(true, false)
@@ -322,9 +321,9 @@ test "a trade mails whoever has to bring a bottle, and then both when theirs are
 
 test "when one person calls a trade off, the other gets one mail" {
   play(() => {
-    people = traders()
-    _ = agree(people)
-    expect mail_from(() => people.bo.send(Server.swaps.call_off(people.bos_ask)))
+    cast = traders()
+    _ = agree(cast)
+    expect mail_from(() => cast.bo.send(Server.swaps.call_off(cast.bos_ask)))
       == ([about(fell_through, "3N")], [])
   })
 }
@@ -332,8 +331,8 @@ test "when one person calls a trade off, the other gets one mail" {
 test "when a trade falls through at the counter, each gets one mail, and comes if their bottle is in" {
   set_time_limit(3m)
   play(() => {
-    people = traders()
-    (sam, (for_3n, for_2n)) = (copy people.sam, agree(people))
+    cast = traders()
+    (sam, (for_3n, for_2n)) = (copy cast.sam, agree(cast))
     (is_3n_in, is_2n_in) = (each(true, false), each(true, false))
     if is_3n_in { sam.send(Server.counter.check_in(for_3n)) }
     if is_2n_in { sam.send(Server.counter.check_in(for_2n)) }
@@ -358,10 +357,10 @@ test "when a trade falls through at the counter, each gets one mail, and comes i
 
 test "staff aren't mailed about what they do to their own trade" {
   play(() => {
-    people = traders()
+    cast = traders()
     admin = signed_in("admin")
     _ = admin.send(Server.people.set_role(id_of(admin, "bo"), :staff))
-    (bo, (for_3n, for_2n)) = (signed_in("bo"), agree(people))
+    (bo, (for_3n, for_2n)) = (signed_in("bo"), agree(cast))
     expect mail_from(() => bo.send(Server.counter.check_in(for_3n))) == ([], [])
     expect mail_from(() => bo.send(Server.counter.check_in(for_2n))) == ([ready_with("2N")], [])
     expect mail_from(() => bo.send(Server.counter.end(as_seen(bo, for_3n))))
@@ -372,10 +371,10 @@ test "staff aren't mailed about what they do to their own trade" {
 test "after an outage, each person hears only where their trade now stands" {
   set_time_limit(3m)
   play(() => {
-    people = traders()
-    (sam, steps_taken) = (copy people.sam, each(0..4))
+    cast = traders()
+    (sam, steps_taken) = (copy cast.sam, each(0..4))
     mail = mail_held_up(() => {
-      (for_3n, for_2n) = agree(people)
+      (for_3n, for_2n) = agree(cast)
       steps = [
         Server.counter.check_in(for_3n),
         Server.counter.check_in(for_2n),
@@ -396,11 +395,11 @@ test "after an outage, each person hears only where their trade now stands" {
 
 test "after an outage, nobody is called in for a trade's bottle that they already have back" {
   play(() => {
-    people = traders()
+    cast = traders()
     mail = mail_held_up(() => {
-      (for_3n, _) = bring_both(people)
-      people.sam.send(Server.counter.end(as_seen(people.sam, for_3n)))
-      people.sam.send(Server.counter.give_back(for_3n))
+      (for_3n, _) = bring_both(cast)
+      cast.sam.send(Server.counter.end(as_seen(cast.sam, for_3n)))
+      cast.sam.send(Server.counter.give_back(for_3n))
     })
 
     expect mail == ([], [about(come_back, "2N")])
@@ -409,11 +408,11 @@ test "after an outage, nobody is called in for a trade's bottle that they alread
 
 test "after an outage, a trade isn't called off to someone who has since swapped either bottle" {
   play(() => {
-    people = traders()
-    Traders { sam, ann, bo, cy, anns_3n, .. } = people
+    cast = traders()
+    Cast { sam, ann, bo, cy, anns_3n, .. } = cast
     is_for_bo = each(true, false)
     mail = mail_held_up(() => {
-      sam.send(Server.counter.turn_away(agree(people).1))
+      sam.send(Server.counter.turn_away(agree(cast).1))
       ann.send(Server.my_bottles.accept(asked(if is_for_bo { bo } else { cy }, anns_3n)))
     })
 
@@ -436,9 +435,9 @@ fn not_here_with(shade: Str) -> Text { about(not_here, shade, "my-asks") }
 
 test "an undo mails each of the two once, and the next check-in sends its usual mail" {
   play(() => {
-    people = traders()
-    _ = asked(people.cy, people.anns_3n)
-    (sam, code, since) = (copy people.sam, give_and_check_in(people), from_now())
+    cast = traders()
+    _ = asked(cast.cy, cast.anns_3n)
+    (sam, code, since) = (copy cast.sam, give_and_check_in(cast), from_now())
     expect mail_from(() => undo(sam, code)) == ([about(mistake, "3N")], [not_here_with("3N")])
     expect mail_from(() => check_in(sam, code)) == ([], [ready_with("3N")])
     expect mail_to("cy", since).is_empty()
@@ -447,8 +446,8 @@ test "an undo mails each of the two once, and the next check-in sends its usual 
 
 test "an undo in a trade mails each of the two once, and only asks for that bottle" {
   play(() => {
-    people = traders()
-    (sam, (for_3n, for_2n), is_3n_in) = (copy people.sam, agree(people), each(false, true))
+    cast = traders()
+    (sam, (for_3n, for_2n), is_3n_in) = (copy cast.sam, agree(cast), each(false, true))
     if is_3n_in { sam.send(Server.counter.check_in(for_3n)) }
     sam.send(Server.counter.check_in(for_2n))
     expect mail_from(() => undo(sam, for_2n)) == ([not_here_with("2N")], [about(mistake, "2N")])
@@ -463,8 +462,8 @@ test "an undo in a trade mails each of the two once, and only asks for that bott
 
 test "staff aren't mailed about undoing their own swap's check-in" {
   play(() => {
-    people = traders()
-    (admin, code, name) = (signed_in("admin"), give_and_check_in(people), each("ann", "bo"))
+    cast = traders()
+    (admin, code, name) = (signed_in("admin"), give_and_check_in(cast), each("ann", "bo"))
     _ = admin.send(Server.people.set_role(id_of(admin, name), :staff))
     expect mail_from(() => undo(signed_in(name), code))
       == if name == "ann" { ([], [not_here_with("3N")]) } else { ([about(mistake, "3N")], []) }
@@ -473,9 +472,9 @@ test "staff aren't mailed about undoing their own swap's check-in" {
 
 test "an undo that's refused sends no mail" {
   play(() => {
-    people = traders()
-    Traders { sam, ann, bo, cy, .. } = people
-    code = give(people)
+    cast = traders()
+    Cast { sam, ann, bo, cy, .. } = cast
+    code = give(cast)
     expect mail_from(() => { expect undo(sam, code) fails e and e.kind is :invalid }) == ([], [])
     sam.send(Server.counter.check_in(code))
     undoing = Server.counter.undo_check_in(as_seen(sam, code))
@@ -491,8 +490,8 @@ test "an undo that's refused sends no mail" {
 test "after an outage, only the last of a bottle's check-ins and undos is told, and just once" {
   set_time_limit(2m)
   play(() => {
-    people = traders()
-    (sam, code, steps_taken) = (copy people.sam, give(people), each(2..=5))
+    cast = traders()
+    (sam, code, steps_taken) = (copy cast.sam, give(cast), each(2..=5))
     mail = mail_held_up(() => {
       for step in 0..steps_taken {
         if step % 2 == 0 { check_in(sam, code) } else { undo(sam, code) }
@@ -510,10 +509,10 @@ test "after an outage, only the last of a bottle's check-ins and undos is told, 
 
 test "after an outage, neither of a trade's bottles is called ready if one's check-in was undone" {
   play(() => {
-    people = traders()
-    (sam, is_in_again) = (copy people.sam, each(false, true))
+    cast = traders()
+    (sam, is_in_again) = (copy cast.sam, each(false, true))
     mail = mail_held_up(() => {
-      (_, for_2n) = bring_both(people)
+      (_, for_2n) = bring_both(cast)
       undo(sam, for_2n)
       if is_in_again { check_in(sam, for_2n) }
     })
@@ -529,8 +528,8 @@ test "after an outage, neither of a trade's bottles is called ready if one's che
 
 test "after an outage, news of an undo outlasts a check-in of the trade's other bottle" {
   play(() => {
-    people = traders()
-    (sam, (for_3n, for_2n)) = (copy people.sam, agree(people))
+    cast = traders()
+    (sam, (for_3n, for_2n)) = (copy cast.sam, agree(cast))
     (to_ann, to_bo) = mail_held_up(() => {
       sam.send(Server.counter.check_in(for_2n))
       undo(sam, for_2n)
@@ -544,8 +543,8 @@ test "after an outage, news of an undo outlasts a check-in of the trade's other 
 
 test "after an outage, someone is told once that a trade is waiting for them, despite an undo" {
   play(() => {
-    people = traders()
-    (sam, (for_3n, _)) = (copy people.sam, agree(people))
+    cast = traders()
+    (sam, (for_3n, _)) = (copy cast.sam, agree(cast))
     mail = mail_held_up(() => {
       sam.send(Server.counter.check_in(for_3n))
       undo(sam, for_3n)

@@ -6,7 +6,7 @@ import ./my_bottles
 import ./shelf
 import ./swaps
 import ./helpers/accounts { joined }
-import ./helpers/cast { Traders, traders }
+import ./helpers/cast { Cast, traders }
 import ./helpers/shown { owners_code, statuses }
 import ./helpers/steps { asked, check_in, listed, offering, tick }
 
@@ -31,7 +31,7 @@ fn screens_of(customer: TestClient, bottle_id: Str) -> List<Text> {
 
 test "an owner sees an offer as their shelf gives it, and its asker only what they offered" {
   play(() => {
-    Traders { ann, bo, anns_3n, bos_2n, n2, .. } = traders()
+    Cast { ann, bo, anns_3n, bos_2n, n2, .. } = traders()
     expect offers_received(ann) == [some("2N")]
     expect ann.send(Server.shelf.offers()).map(it => (it.id, it.note, it.score, it.is_my_shade))
       == [(bos_2n, Text("Boxed"), 1, false)]
@@ -47,7 +47,7 @@ test "an owner sees an offer as their shelf gives it, and its asker only what th
 
 test "an ask can only offer a bottle of the asker's own that's on the shelf" {
   play(() => {
-    Traders { ann, cy, anns_3n, bos_2n, n5, .. } = traders()
+    Cast { ann, cy, anns_3n, bos_2n, n5, .. } = traders()
     withdrawn = listed(cy, n5)
     cy.send(Server.my_bottles.withdraw(withdrawn))
     for not_cys in [copy bos_2n, copy anns_3n, "none"] {
@@ -66,7 +66,7 @@ test "an ask can only offer a bottle of the asker's own that's on the shelf" {
 
 test "an offered bottle stays on the shelf, and can be offered in several asks" {
   play(() => {
-    Traders { ann, bo, cy, bos_2n, n4, n5, .. } = traders()
+    Cast { ann, bo, cy, bos_2n, n4, n5, .. } = traders()
     _ = offering(bo, listed(ann, n4), bos_2n)
     _ = offering(bo, listed(cy, n5), bos_2n)
     for owner in [ann, cy] {
@@ -79,7 +79,7 @@ test "an offered bottle stays on the shelf, and can be offered in several asks" 
 
 test "an offer is unavailable, and has no score, while its bottle is off the shelf" {
   play(() => {
-    Traders { ann, bo, cy, bos_2n, .. } = traders()
+    Cast { ann, bo, cy, bos_2n, .. } = traders()
     cys_ask = asked(cy, bos_2n)
     bo.send(Server.my_bottles.accept(cys_ask))
     expect offers_received(ann) == [some("2N unavailable")]
@@ -95,7 +95,7 @@ test "an offer is unavailable, and has no score, while its bottle is off the she
 
 test "an asker picks a bottle to offer from those that they have on the shelf, or none" {
   play(() => {
-    Traders { ann, cy, anns_3n, n4, n5, .. } = traders()
+    Cast { ann, cy, anns_3n, n4, n5, .. } = traders()
     tab = cy.open_tab("/bottles/{anns_3n}")
     expect tab.texts(css("option")) == ["No bottle"]
       and tab.is_visible("You have none on the shelf.")
@@ -118,7 +118,7 @@ test "an asker picks a bottle to offer from those that they have on the shelf, o
 
 test "if the bottle that was picked leaves the shelf, the asker has to choose again" {
   play(() => {
-    Traders { ann, cy, anns_3n, n4, n5, .. } = traders()
+    Cast { ann, cy, anns_3n, n4, n5, .. } = traders()
     if each(true, false) { _ = listed(cy, n4) }
     picked = listed(cy, n5)
     tab = cy.open_tab("/bottles/{anns_3n}")
@@ -136,7 +136,7 @@ test "if the bottle that was picked leaves the shelf, the asker has to choose ag
 
 test "the owner's screen shows how each offer suits them, until it's unavailable" {
   play(() => {
-    Traders { ann, bo, cy, anns_3n, bos_2n, n2, n5, .. } = traders()
+    Cast { ann, bo, cy, anns_3n, bos_2n, n2, n5, .. } = traders()
     _ = offering(cy, anns_3n, listed(cy, n5))
     (owner, asker) = (ann.open_tab("/my-bottles"), bo.open_tab("/my-asks"))
     expect owner.texts(css(".offered")) == ["They offer Nuvo Skin 2N", "They offer Nuvo Skin 5N"]
@@ -160,7 +160,7 @@ test "the owner's screen shows how each offer suits them, until it's unavailable
 
 test "an asker still sees what they offered once they're given the bottle, or declined" {
   play(() => {
-    Traders { ann, bo, bos_ask, .. } = traders()
+    Cast { ann, bo, bos_ask, .. } = traders()
     if each(true, false) {
       ann.open_tab("/my-bottles").click("Just give it to ask 1 for 3N")
       expect bo.open_tab("/my-asks").texts(css(".gift")) == [Text(owes_nothing)]
@@ -177,7 +177,7 @@ const owes_nothing = "You offered your 2N, but this 3N is a gift, so you owe not
 
 test "an asker who is given one bottle isn't told to leave behind what they traded for another" {
   play(() => {
-    Traders { ann, bo, cy, anns_3n, bos_2n, bos_ask, n4, .. } = traders()
+    Cast { ann, bo, cy, anns_3n, bos_2n, bos_ask, n4, .. } = traders()
     for_4n = offering(bo, listed(cy, n4), bos_2n)
     is_gift_first = each(true, false)
     if is_gift_first { ann.send(Server.my_bottles.accept(bos_ask)) }
@@ -208,7 +208,7 @@ test "whatever becomes of an offered bottle, only a swap that needs it speaks of
   (fate, is_gift_in) =
     (each(Fate.on_shelf, Fate.withdrawn, Fate.given, Fate.traded), each(false, true))
   play(() => {
-    Traders { sam, ann, bo, cy, anns_3n, bos_2n, bos_ask, n4, .. } = traders()
+    Cast { sam, ann, bo, cy, anns_3n, bos_2n, bos_ask, n4, .. } = traders()
     for_4n = offering(bo, listed(cy, n4), bos_2n)
     ann.send(Server.my_bottles.accept(bos_ask))
     if is_gift_in {

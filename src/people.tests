@@ -74,11 +74,11 @@ test "an admin can disable another, even the first, but not themselves" with sce
 
 test "a disabled customer's bottles and asks go, and nobody else's do" with scenarios {
   play(() => {
-    (people, staff) = (rivals(), signed_in("admin"))
-    _ = listed(people.bo, people.ann.send(Server.my_bottles.list())[0].shade.id)
+    (cast, staff) = (rivals(), signed_in("admin"))
+    _ = listed(cast.bo, cast.n3)
     _ = staff.send(Server.people.set_disabled(id_of(staff, "bo"), true))
-    expect people.cy.send(Server.shelf.list()).map(it => it.id) == [people.bottle]
-    expect people.ann.send(Server.my_bottles.list())[0].asks.map(it => it.id) == [people.cys_ask]
+    expect cast.cy.send(Server.shelf.list()).map(it => it.id) == [cast.anns_3n]
+    expect cast.ann.send(Server.my_bottles.list())[0].asks.map(it => it.id) == [cast.cys_ask]
   })
 }
 
@@ -95,14 +95,14 @@ test "however a disabled owner's swap ends, their bottle stays off the shelf" wi
   )
 
   play(() => {
-    (people, staff) = (rivals(), signed_in("admin"))
-    (code, since) = (promise_to_bo(people), from_now())
+    (cast, staff) = (rivals(), signed_in("admin"))
+    (code, since) = (promise_to_bo(cast), from_now())
     set_disabled_by_name(staff, "ann", true)
-    expect statuses(people.bo) == [:promised] and askers_code(people.bo) == code
+    expect statuses(cast.bo) == [:promised] and askers_code(cast.bo) == code
 
-    end_swap(ending, people.bo, staff, code)
-    expect people.bo.send(Server.shelf.list()).is_empty()
-    expect statuses(people.bo) == [ending.for_asker] and statuses(people.cy) == [:gone]
+    end_swap(ending, cast.bo, staff, code)
+    expect cast.bo.send(Server.shelf.list()).is_empty()
+    expect statuses(cast.bo) == [ending.for_asker] and statuses(cast.cy) == [:gone]
     expect mail_to("ann", since).is_empty()
 
     set_disabled_by_name(staff, "ann", false)
@@ -121,14 +121,14 @@ test "a disabled asker's swap ends like any other, and they aren't mailed" with 
   )
 
   play(() => {
-    (people, staff) = (rivals(), signed_in("admin"))
-    (code, since) = (promise_to_bo(people), from_now())
+    (cast, staff) = (rivals(), signed_in("admin"))
+    (code, since) = (promise_to_bo(cast), from_now())
     set_disabled_by_name(staff, "bo", true)
-    expect bottle_status(people.ann) is :promised and owners_code(people.ann) == code
+    expect bottle_status(cast.ann) is :promised and owners_code(cast.ann) == code
 
-    end_swap(ending, people.ann, staff, code)
-    expect bottle_status(people.ann) == for_owner
-    expect statuses(people.cy) == [if for_owner is :on_shelf { :waiting } else { :gone }]
+    end_swap(ending, cast.ann, staff, code)
+    expect bottle_status(cast.ann) == for_owner
+    expect statuses(cast.cy) == [if for_owner is :on_shelf { :waiting } else { :gone }]
     expect mail_to("bo", since).is_empty()
 
     set_disabled_by_name(staff, "bo", false)
@@ -138,30 +138,29 @@ test "a disabled asker's swap ends like any other, and they aren't mailed" with 
 
 test "if its owner is enabled again in time, a bottle goes back on the shelf" with scenarios {
   play(() => {
-    (people, staff) = (rivals(), signed_in("admin"))
-    _ = promise_to_bo(people)
+    (cast, staff) = (rivals(), signed_in("admin"))
+    _ = promise_to_bo(cast)
     for is_disabled in [true, false] { set_disabled_by_name(staff, "ann", is_disabled) }
-    people.bo.send(Server.swaps.call_off(people.bos_ask))
-    expect people.bo.send(Server.shelf.list()).map(it => it.id) == [people.bottle]
+    cast.bo.send(Server.swaps.call_off(cast.bos_ask))
+    expect cast.bo.send(Server.shelf.list()).map(it => it.id) == [cast.anns_3n]
   })
 }
 
 test "an owner is disabled as they list a bottle and as their swap is called off" with scenarios {
   set_time_limit(2m)
   play(() => {
-    (people, staff) = (rivals(), signed_in("admin"))
-    _ = promise_to_bo(people)
-    sand = people.ann.send(Server.my_bottles.list())[0].shade.id
+    (cast, staff) = (rivals(), signed_in("admin"))
+    _ = promise_to_bo(cast)
     requests = [
       staff.new_call(Server.people.set_disabled(id_of(staff, "ann"), true)),
-      people.bo.new_call(Server.swaps.call_off(people.bos_ask)),
-      people.ann.new_call(Server.my_bottles.add(sand, "", true)),
+      cast.bo.new_call(Server.swaps.call_off(cast.bos_ask)),
+      cast.ann.new_call(Server.my_bottles.add(cast.n3, "", true)),
     ]
 
     simulate(only: [], () => {
       outcomes = tasks.map_index(3, i => requests[i].send().status())
       expect outcomes == [200, 200, 200] or outcomes == [200, 200, 401]
-      expect people.cy.send(Server.shelf.list()).is_empty()
+      expect cast.cy.send(Server.shelf.list()).is_empty()
     })
   })
 }

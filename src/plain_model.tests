@@ -15,7 +15,7 @@ import ./helpers/cast { stock_catalog }
 
 // With so few of each, steps often meet.
 type Person = ann | bo | cy | di
-type Tone = sand | honey | dune
+type Tone = sand | honey | n2
 type Pick = Int where 0 <= it < 12  // This picks one of the bottles or asks so far.
 
 type AskStep =
@@ -485,7 +485,7 @@ fn Shop.compare_counter(self) {
 }
 
 // These come before anyone picks their shades, which could have them refused.
-const first_bottles: List<Step> = [:list(:ann, :sand), :list(:bo, :dune)]
+const first_bottles: List<Step> = [:list(:ann, :sand), :list(:bo, :n2)]
 
 // Ann has promised her bottle to Bo, and Cy is in line for it. Ann has asked for Bo's.
 const gift_opening: List<Step> = [
@@ -563,7 +563,7 @@ fn compare_after_each(outfits: [[Bool; 3]; 4], steps: [Step]) {
     var shop = Shop {
       staff: signed_in("admin"),
       customers: Person.all.map(who => joined(who.name)),
-      shade_ids: [shades.sand, shades.honey, shades.dune],
+      shade_ids: [shades.sand, shades.honey, shades.n2],
       model: Model {},
     }
 

@@ -7,7 +7,7 @@ import ./my_asks
 import ./my_bottles
 import ./my_shades
 import ./helpers/accounts { joined, signed_in }
-import ./helpers/cast { Cast, Rivals, Traders, earlier_cast, rivals, stock_catalog, traders }
+import ./helpers/cast { Cast, earlier_cast, rivals, stock_catalog, traders }
 import ./helpers/steps { asked, listed, offering, wearing }
 
 with scenarios
@@ -28,16 +28,16 @@ test "neither customers nor staff can tell which of two people wears a shade" {
     (ann, bo, cy) =
       (wearing("ann", [shades.sand]), wearing("bo", [shades.sand]), wearing("cy", [shades.sand]))
     _ = put_on(staff, shades.sand)
-    _ = listed(joined("di"), shades.dune)
+    _ = listed(joined("di"), shades.n2)
 
     // Bo is in a swap with Ann, so the counter has both of their names.
     ann.send(Server.my_bottles.accept(asked(bo, listed(ann, shades.honey))))
-    offer_a_trade(bo, ann, shades.amber)
+    offer_a_trade(bo, ann, shades.n3)
     _ = worlds.secretly_either(
       owner: bo,
       outsiders: [ann, staff, anonymous()],
-      () => put_on(bo, shades.dune),
-      () => put_on(cy, shades.dune),
+      () => put_on(bo, shades.n2),
+      () => put_on(cy, shades.n2),
     )
   })
 }
@@ -45,7 +45,7 @@ test "neither customers nor staff can tell which of two people wears a shade" {
 test "an asker can't tell whether the bottle that they offer suits its owner" {
   set_time_limit(5m)
   two_worlds.run(play, worlds => {
-    Traders { ann, bo, n2, .. } = traders()
+    Cast { ann, bo, n2, .. } = traders()
     _ = worlds.secretly(owner: ann, outsiders: [bo], () => put_on(ann, n2))
   })
 }
@@ -100,8 +100,8 @@ test "an owner can't tell who is asking, or whose bottle they're offered" {
 test "another asker can't tell what a swap's code is, or try one" {
   set_time_limit(5m)
   two_worlds.run(play, worlds => {
-    Rivals { ann, bo, cy, bos_ask, .. } = rivals()
-    offer_a_trade(joined("di"), cy, ann.send(Server.my_bottles.list())[0].shade.id)
+    Cast { ann, bo, cy, n3, bos_ask, .. } = rivals()
+    offer_a_trade(joined("di"), cy, n3)
     _ = worlds.secretly_either(
       owner: bo,
       outsiders: [cy, anonymous()],
@@ -124,11 +124,11 @@ test "staff can't tell what a swap's code is until they're shown it" {
       outsiders: [staff],
       () => {
         _ = accept_after([2s], ann, bos_ask)
-        put_on(di, shades.dune)
+        put_on(di, shades.n2)
       },
       () => {
         _ = accept_after([1s, 1s], ann, bos_ask)
-        put_on(di, shades.amber)
+        put_on(di, shades.n3)
       },
     )
   })

@@ -42,13 +42,13 @@ test "on either row of a trade, the question about ending it names both bottles 
   )
 
   play(() => {
-    people = traders()
-    _ = agree(people)
-    desk = people.sam.open_tab("/counter")
+    cast = traders()
+    _ = agree(cast)
+    desk = cast.sam.open_tab("/counter")
     desk.click(button)
     expect desk.has_text(css("dialog"), named)
     desk.click("End it")
-    expect at_the_counter(people.sam).is_empty()
+    expect at_the_counter(cast.sam).is_empty()
   })
 }
 
@@ -57,7 +57,7 @@ test "on either row of a trade, the question about ending it names both bottles 
 // Between them, these swaps have a row of each kind. Returns the code of the oldest, which is due
 // in.
 fn fill_the_counter(cast: Cast) -> Text {
-  Cast { sam, ann, bo, cy, n1, n2, n3, n4, n5 } = cast
+  Cast { sam, ann, bo, cy, n1, n2, n3, n4, n5, .. } = cast
   oldest = promise(ann, n1, cy)
   sam.send(Server.counter.check_in(promise(bo, n2, cy)))
   uncollected = promise(cy, n5, ann)

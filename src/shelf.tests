@@ -5,32 +5,34 @@ import ./my_shades
 import ./helpers/accounts { joined, signed_in }
 import ./helpers/cast { Shades, stock_catalog }
 import ./helpers/steps { listed, wearing }
+import ./my_bottles
 
 with scenarios, test_tabs
 
-pub data Shop { shades: Shades, ann: TestClient, bo: TestClient, dis_honey: Text }
-
-// Ann's scores, worked out by hand. Each likely mistake gives a different one.
+// Returns Ann and the shades. These are her scores, worked out by hand. Each likely mistake
+// gives a different one.
 // - Di's Honey is Ann's own shade. Bo and Cy wear it, and Ann doesn't count: 2.
-// - Ed's Dune has Bo, Cy and Pia. Bo shares two shades but counts once, and Di shares none: 3.
-// - Ola's Dune has the same people: 3.
-// - Ola's Amber has Cy: 1.
-// - Bo's Cocoa is worn only by Di: 0.
-pub fn busy_shop() -> Shop {
+// - Ed's 2N has Bo, Cy and Pia. Bo shares two shades but counts once, and Di shares none: 3.
+// - Ola's 2N has the same people: 3.
+// - Ola's 3N has Cy: 1.
+// - Bo's 5N is worn only by Di: 0.
+fn busy_shelf() -> (TestClient, Shades) {
   shades = stock_catalog()
-  Shades { sand, honey, dune, amber, cocoa } = shades
-  (ann, bo) = (wearing("ann", [sand, honey]), wearing("bo", [sand, honey, dune]))
-  _ = wearing("cy", [honey, dune, amber])
-  (di, ed, ola) = (wearing("di", [dune, cocoa]), wearing("ed", [sand]), wearing("ola", [sand]))
-  _ = wearing("pia", [sand, dune])
-  _ = listed(ola, amber, "Ola's")
-  _ = listed(ed, dune, "Ed's")
-  dis_honey = listed(di, honey, "Di's")
-  _ = listed(ola, dune, "Ola's")
-  _ = listed(bo, cocoa, "Bo's")
-  _ = listed(ann, amber, "Ann's")
-  Shop { shades, ann, bo, dis_honey }
+  Shades { sand, honey, n2, n3, n5, .. } = shades
+  (ann, bo) = (wearing("ann", [sand, honey]), wearing("bo", [sand, honey, n2]))
+  _ = wearing("cy", [honey, n2, n3])
+  (di, ed, ola) = (wearing("di", [n2, n5]), wearing("ed", [sand]), wearing("ola", [sand]))
+  _ = wearing("pia", [sand, n2])
+  _ = listed(ola, n3, "Ola's")
+  _ = listed(ed, n2, "Ed's")
+  _ = listed(di, honey, "Di's")
+  _ = listed(ola, n2, "Ola's")
+  _ = listed(bo, n5, "Bo's")
+  _ = listed(ann, n3, "Ann's")
+  (ann, shades)
 }
+
+fn dis_honey() -> Text { signed_in("di").send(Server.my_bottles.list())[0].id }
 
 fn scores(viewer: TestClient) -> List<Text> {
   viewer.send(Server.shelf.list()).map(it => "{it.note} {it.shade.name} {it.score}")
@@ -38,25 +40,25 @@ fn scores(viewer: TestClient) -> List<Text> {
 
 test "a score counts each twin once, and never the viewer" {
   play(() => {
-    expect scores(busy_shop().ann)
-      == ["Di's Honey 2", "Ola's Dune 3", "Ed's Dune 3", "Ola's Amber 1", "Bo's Cocoa 0"]
+    expect scores(busy_shelf().0)
+      == ["Di's Honey 2", "Ola's 2N 3", "Ed's 2N 3", "Ola's 3N 1", "Bo's 5N 0"]
   })
 }
 
 test "scores follow what people wear now, and a tie goes to the newer bottle" {
   play(() => {
-    shop = busy_shop()
-    shop.bo.send(Server.my_shades.set_worn(shop.shades.dune, false))
-    shop.ann.send(Server.my_shades.set_worn(shop.shades.honey, false))
-    expect scores(shop.ann)
-      == ["Ola's Dune 1", "Di's Honey 1", "Ed's Dune 1", "Bo's Cocoa 0", "Ola's Amber 0"]
+    (ann, shades) = busy_shelf()
+    signed_in("bo").send(Server.my_shades.set_worn(shades.n2, false))
+    ann.send(Server.my_shades.set_worn(shades.honey, false))
+    expect scores(ann) == ["Ola's 2N 1", "Di's Honey 1", "Ed's 2N 1", "Bo's 5N 0", "Ola's 3N 0"]
   })
 }
 
 test "a bottle's page says which of the viewer's shades its score comes through" {
   play(() => {
-    shop = busy_shop()
-    page = shop.ann.send(Server.shelf.bottle(shop.dis_honey))
+    (ann, _) = busy_shelf()
+    honey_id = dis_honey()
+    page = ann.send(Server.shelf.bottle(honey_id))
     expect page.listing?.score == 2
     expect page.links.map(link => "{link.shade.name} {link.count}") == ["Honey 2", "Sand 1"]
   })
@@ -64,7 +66,7 @@ test "a bottle's page says which of the viewer's shades its score comes through"
 
 test "each bottle's split leaves out the shades that nobody links to it" {
   play(() => {
-    ann = busy_shop().ann
+    ann = busy_shelf().0
     splits = ann.send(Server.shelf.list()).map(listing => {
       links = ann.send(Server.shelf.bottle(listing.id)).links
       "{listing.note} {listing.shade.name}: "
@@ -73,22 +75,23 @@ test "each bottle's split leaves out the shades that nobody links to it" {
 
     expect splits == [
       "Di's Honey: Honey 2, Sand 1",
-      "Ola's Dune: Sand 2, Honey 2",
-      "Ed's Dune: Sand 2, Honey 2",
-      "Ola's Amber: Honey 1",
-      "Bo's Cocoa: ",
+      "Ola's 2N: Sand 2, Honey 2",
+      "Ed's 2N: Sand 2, Honey 2",
+      "Ola's 3N: Honey 1",
+      "Bo's 5N: ",
     ]
   })
 }
 
 test "only staff take a bottle down, and it then has no listing" {
   play(() => {
-    shop = busy_shop()
-    taking_down = Server.shelf.take_down(shop.dis_honey)
-    expect shop.ann.send(taking_down) fails e and e.kind is :forbidden
+    (ann, _) = busy_shelf()
+    honey_id = dis_honey()
+    taking_down = Server.shelf.take_down(honey_id)
+    expect ann.send(taking_down) fails e and e.kind is :forbidden
     signed_in("admin").send(taking_down)
-    expect not scores(shop.ann).has("Di's Honey 2")
-    expect shop.ann.send(Server.shelf.bottle(shop.dis_honey)).listing is none
+    expect not scores(ann).has("Di's Honey 2")
+    expect ann.send(Server.shelf.bottle(honey_id)).listing is none
   })
 }
 
@@ -96,17 +99,17 @@ test "only staff take a bottle down, and it then has no listing" {
 
 test "the shelf recommends the bottles that twins wear, and keeps up with other people" {
   play(() => {
-    shop = busy_shop()
-    tab = shop.ann.open_tab("/")
-    expect tab.texts(css(".recommended h3")) == ["Honey", "Dune", "Dune", "Amber"]
+    (ann, shades) = busy_shelf()
+    tab = ann.open_tab("/")
+    expect tab.texts(css(".recommended h3")) == ["Honey", "2N", "2N", "3N"]
     expect tab.texts(css(".score"))
       == ["2 twins wear it", "3 twins wear it", "3 twins wear it", "1 twin wears it"]
-    expect tab.texts(css(".others h3")) == ["Cocoa"] and tab.texts(css(".badge")) == ["Your shade"]
+    expect tab.texts(css(".others h3")) == ["5N"] and tab.texts(css(".badge")) == ["Your shade"]
 
-    _ = wearing("flo", [shop.shades.sand, shop.shades.cocoa])
+    _ = wearing("flo", [shades.sand, shades.n5])
     expect becomes_true(5s, () => tab.count(css(".recommended h3")) == 5)
-    tab.type("Search", "nuvo amb")
-    expect tab.texts(css("h3")) == ["Amber"]
+    tab.type("Search", "nuvo 3")
+    expect tab.texts(css("h3")) == ["3N"]
   })
 }
 
@@ -155,8 +158,9 @@ test "a newcomer is asked for their shades, and can see the whole of a long shel
 
 test "a bottle's screen explains its score, and offers staff a way to take it down" {
   play(() => {
-    shop = busy_shop()
-    tab = shop.ann.open_tab("/bottles/{shop.dis_honey}")
+    (ann, _) = busy_shelf()
+    honey_id = dis_honey()
+    tab = ann.open_tab("/bottles/{honey_id}")
     expect tab.texts(css(".headline")) == ["2 customers wear both this shade and one of yours"]
     expect tab.texts(css(".evidence li"))
       == ["2 wear your Aurelle Silk Honey", "1 wears your Aurelle Silk Sand"]
@@ -164,7 +168,7 @@ test "a bottle's screen explains its score, and offers staff a way to take it do
       and tab.count(css(".bar div[style*='50%']")) == 1
     expect not tab.is_visible("Take down")
 
-    desk = signed_in("admin").open_tab("/bottles/{shop.dis_honey}")
+    desk = signed_in("admin").open_tab("/bottles/{honey_id}")
     desk.click("Take down")
     desk.click("Take it down")
     expect becomes_true(5s, () => tab.is_visible("This bottle is no longer on the shelf."))

@@ -7,7 +7,7 @@ import ./my_asks
 import ./my_bottles
 import ./shelf
 import ./helpers/accounts { joined, signed_in }
-import ./helpers/cast { Rivals, promise_to_bo, rivals, stock_catalog }
+import ./helpers/cast { Cast, promise_to_bo, rivals, stock_catalog }
 import ./helpers/shown { askers_code, owners_code, statuses }
 import ./helpers/steps { asked, listed }
 
@@ -15,7 +15,7 @@ with scenarios, test_tabs
 
 test "accepting gives the two of them one code, and takes the bottle off the shelf" {
   play(() => {
-    Rivals { ann, bo, cy, bottle, bos_ask, cys_ask } = rivals()
+    Cast { ann, bo, cy, anns_3n, bos_ask, cys_ask, .. } = rivals()
     expect owners_code(ann) is none and askers_code(bo) is none
     ann.send(Server.my_bottles.accept(bos_ask))
     expect owners_code(ann)?.size == 7 and askers_code(bo) == owners_code(ann)
@@ -24,16 +24,16 @@ test "accepting gives the two of them one code, and takes the bottle off the she
     di = joined("di")
     expect di.send(Server.shelf.list()).is_empty()
     promised = "That bottle has already been promised to someone."
-    expect asked(di, bottle) fails e and e.message == promised
+    expect asked(di, anns_3n) fails e and e.message == promised
     expect ann.send(Server.my_bottles.accept(cys_ask)) fails e and e.message == promised
-    expect ann.send(Server.my_bottles.withdraw(bottle)) fails e and e.message == promised
+    expect ann.send(Server.my_bottles.withdraw(anns_3n)) fails e and e.message == promised
     expect bo.send(Server.my_asks.retract(bos_ask)) fails e and e.message.contains("accepted")
   })
 }
 
 test "only the owner accepts, and not an ask that has been taken back" {
   play(() => {
-    Rivals { ann, bo, bos_ask, .. } = rivals()
+    Cast { ann, bo, bos_ask, .. } = rivals()
     expect bo.send(Server.my_bottles.accept(bos_ask)) fails e and e.kind is :not_found
     bo.send(Server.my_asks.retract(bos_ask))
     expect ann.send(Server.my_bottles.accept(bos_ask)) fails e
@@ -43,7 +43,7 @@ test "only the owner accepts, and not an ask that has been taken back" {
 
 test "either of the two can call a swap off, and the next in line gets a new code" {
   play(() => {
-    Rivals { ann, bo, cy, bos_ask, cys_ask, .. } = rivals()
+    Cast { ann, bo, cy, bos_ask, cys_ask, .. } = rivals()
     ann.send(Server.my_bottles.accept(bos_ask))
     (first_code, calling_off) = (owners_code(ann), Server.swaps.call_off(bos_ask))
     expect cy.send(calling_off) fails e and e.kind is :not_found
@@ -61,7 +61,7 @@ test "either of the two can call a swap off, and the next in line gets a new cod
 
 test "an owner accepts two asks at once, and only one person is promised the bottle" {
   play(() => {
-    Rivals { ann, bo, cy, bos_ask, cys_ask, .. } = rivals()
+    Cast { ann, bo, cy, bos_ask, cys_ask, .. } = rivals()
     simulate(only: [], () => {
       ids = [copy bos_ask, copy cys_ask]
       replies = tasks.map_index(2, i => ann.post_call(Server.my_bottles.accept(ids[i])))
@@ -74,7 +74,7 @@ test "an owner accepts two asks at once, and only one person is promised the bot
 
 test "an ask is accepted as it's taken back, and both people end up with the same story" {
   play(() => {
-    Rivals { ann, bo, bos_ask, .. } = rivals()
+    Cast { ann, bo, bos_ask, .. } = rivals()
     simulate(only: [], () => {
       replies = tasks.map_index(2, i => {
         if i == 0 {
@@ -96,7 +96,7 @@ test "an ask is accepted as it's taken back, and both people end up with the sam
 
 test "an acceptance is saved once through a crash, and its code outlasts a restart" {
   play(() => {
-    Rivals { ann, bo, cy, bos_ask, .. } = rivals()
+    Cast { ann, bo, cy, bos_ask, .. } = rivals()
     same_call = ann.with_header("idempotency-key", "accept")
     _ = simulate(() => same_call.post_call(Server.my_bottles.accept(bos_ask)))
     same_call.send(Server.my_bottles.accept(bos_ask))
@@ -134,14 +134,14 @@ test "a trade's second code is thrown back if it's the same as the first, or as 
 
 test "a code is in no mail and no log, from the acceptance to the collection" {
   play(() => {
-    (people, staff, since) = (rivals(), signed_in("admin"), checkpoint())
-    code = promise_to_bo(people)
+    (cast, staff, since) = (rivals(), signed_in("admin"), checkpoint())
+    code = promise_to_bo(cast)
     _ = staff.send(Server.counter.look_up(code))
     expect staff.send(Server.counter.hand_over(code)) fails e and e.kind is :invalid
     staff.send(Server.counter.check_in(code))
     staff.send(Server.counter.hand_over(code))
     wait(1m)
-    expect since.places_reached("Aurelle Silk Sand").has(:mail("bo@example.com"))
+    expect since.places_reached("Nuvo Skin 3N").has(:mail("bo@example.com"))
     expect since.places_reached(code).is_empty()
   })
 }
@@ -174,28 +174,28 @@ test "a customer asks, the owner accepts, and both screens show the same code" {
 
 test "the others stay in line, and are back to waiting when the swap is called off" {
   play(() => {
-    Rivals { ann, bo, cy, bos_ask, .. } = rivals()
+    Cast { ann, bo, cy, bos_ask, .. } = rivals()
     ann.send(Server.my_bottles.accept(bos_ask))
     (bos_tab, cys_tab) = (bo.open_tab("/my-asks"), cy.open_tab("/my-asks"))
     expect cys_tab.has_text(css(".progress"), "still in line")
       and cys_tab.count(css(".code, .to-do")) == 0
 
-    bos_tab.click("Call off the swap of Sand")
+    bos_tab.click("Call off the swap of 3N")
     bos_tab.click("Call it off")
     expect bos_tab.texts(css(".outcome")) == ["Called off"] and bos_tab.count(css(".code")) == 0
     expect becomes_true(5s, () => cys_tab.is_visible("Waiting for the owner's answer"))
     wait(1s)
-    cys_tab.click("Take back the ask for Sand")
+    cys_tab.click("Take back the ask for 3N")
     expect cys_tab.has_text(css("main"), "You aren't waiting for anything.")
   })
 }
 
 test "an owner declines the ask that they pressed" {
   play(() => {
-    Rivals { ann, bo, cy, .. } = rivals()
+    Cast { ann, bo, cy, .. } = rivals()
     tab = ann.open_tab("/my-bottles")
     expect tab.is_visible("2 customers are asking")
-    tab.click("Decline ask 2 for Sand")
+    tab.click("Decline ask 2 for 3N")
     tab.click(css("dialog button", text: "Decline"))
     expect tab.texts(css(".message")) == ["“It's my summer shade”"] and statuses(bo) == [:waiting]
     expect cy.open_tab("/my-asks").texts(css(".outcome")) == ["The owner declined"]
@@ -204,10 +204,10 @@ test "an owner declines the ask that they pressed" {
 
 test "an owner whose screen is behind is told that the bottle is already promised" {
   play(() => {
-    Rivals { ann, cy, bos_ask, .. } = rivals()
+    Cast { ann, cy, bos_ask, .. } = rivals()
     tab = ann.open_tab("/my-bottles")
     tab.set_network(:late_request(2s))
-    tab.click("Accept ask 2 for Sand")
+    tab.click("Accept ask 2 for 3N")
     ann.send(Server.my_bottles.accept(bos_ask))
     expect becomes_true(10s, () => tab.has_text(css("body"), "already been promised to someone"))
     expect statuses(cy) == [:in_line]
@@ -216,10 +216,10 @@ test "an owner whose screen is behind is told that the bottle is already promise
 
 test "an owner sees their code, whatever the network does to their acceptance" {
   play(() => {
-    Rivals { ann, bo, .. } = rivals()
+    Cast { ann, bo, .. } = rivals()
     tab = ann.open_tab("/my-bottles")
     tab.set_network(each(:lost_request(1), :lost_reply(1), :repeat(5s)))
-    tab.click("Accept ask 1 for Sand")
+    tab.click("Accept ask 1 for 3N")
     wait(45s)
     expect tab.texts(css(".code")) == [askers_code(bo) else "none"]
     expect not tab.has_text(css("body"), "That ask")

@@ -8,7 +8,7 @@ import ./my_bottles
 import ./people
 import ./swaps
 import ./helpers/accounts { id_of }
-import ./helpers/cast { Traders, agree, bring_both, traders }
+import ./helpers/cast { Cast, agree, bring_both, traders }
 import ./helpers/shown {
   as_seen, askers_code, at_the_counter, bottle_status, newest_ask, on_shelf, owners_code, statuses,
   waiting_for,
@@ -21,10 +21,10 @@ with scenarios, test_tabs
 
 test "trading promises both bottles, each with a code that only the two of them see" {
   play(() => {
-    people = traders()
-    Traders { sam, ann, bo, cy, anns_3n, bos_2n, .. } = people
+    cast = traders()
+    Cast { sam, ann, bo, cy, anns_3n, bos_2n, .. } = cast
     _ = (asked(cy, anns_3n), asked(cy, bos_2n))
-    (for_3n, for_2n) = agree(people)
+    (for_3n, for_2n) = agree(cast)
     expect for_3n != for_2n and askers_code(bo) == for_3n and askers_code(ann) == for_2n
     expect on_shelf(cy).is_empty()
     expect at_the_counter(sam) == ["ann's 3N promised", "bo's 2N promised"]
@@ -35,7 +35,7 @@ test "trading promises both bottles, each with a code that only the two of them 
 
 test "only the owner trades, and only on an ask that offers a bottle" {
   play(() => {
-    Traders { sam, ann, bo, cy, anns_3n, bos_ask, .. } = traders()
+    Cast { sam, ann, bo, cy, anns_3n, bos_ask, .. } = traders()
     for other in [sam, bo, copy cy] {
       expect other.send(Server.my_bottles.trade(bos_ask)) fails e and e.kind is :not_found
     }
@@ -48,17 +48,17 @@ test "only the owner trades, and only on an ask that offers a bottle" {
 
 test "a trade is refused while the offered bottle is off the shelf, and the owner can just give" {
   play(() => {
-    people = traders()
-    Traders { sam, ann, bo, cy, bos_2n, bos_ask, .. } = people
+    cast = traders()
+    Cast { sam, ann, bo, cy, bos_2n, bos_ask, .. } = cast
     cys_ask = asked(cy, bos_2n)
     bo.send(Server.my_bottles.accept(cys_ask))
-    expect agree(people) fails e
+    expect agree(cast) fails e
       and e.message == "The bottle that they offered is no longer on the shelf."
     expect on_shelf(cy) == ["3N"] and statuses(bo) == [:waiting] and statuses(ann).is_empty()
 
     cy.send(Server.swaps.call_off(cys_ask))
     if each(true, false) {
-      expect agree(people) succeeds
+      expect agree(cast) succeeds
       return
     }
 
@@ -72,18 +72,17 @@ test "a trade is refused while the offered bottle is off the shelf, and the owne
 
 test "a trade is refused once the owner's own bottle has left the shelf" {
   play(() => {
-    people = traders()
-    people.ann.send(Server.my_bottles.accept(asked(people.cy, people.anns_3n)))
-    expect agree(people) fails e
-      and e.message == "That bottle has already been promised to someone."
-    expect on_shelf(people.cy) == ["2N"] and statuses(people.ann).is_empty()
+    cast = traders()
+    cast.ann.send(Server.my_bottles.accept(asked(cast.cy, cast.anns_3n)))
+    expect agree(cast) fails e and e.message == "That bottle has already been promised to someone."
+    expect on_shelf(cast.cy) == ["2N"] and statuses(cast.ann).is_empty()
   })
 }
 
 test "an offered bottle is traded as it's given to someone else, and only one of those works" {
   set_time_limit(2m)
   play(() => {
-    Traders { ann, bo, cy, bos_2n, bos_ask, .. } = traders()
+    Cast { ann, bo, cy, bos_2n, bos_ask, .. } = traders()
     requests = [
       ann.new_call(Server.my_bottles.trade(bos_ask)),
       bo.new_call(Server.my_bottles.accept(asked(cy, bos_2n))),
@@ -106,7 +105,7 @@ test "an offered bottle is traded as it's given to someone else, and only one of
 test "two people each trade on the other's offer at once, and one trade is made" {
   set_time_limit(2m)
   play(() => {
-    Traders { sam, ann, bo, anns_3n, bos_2n, bos_ask, .. } = traders()
+    Cast { sam, ann, bo, anns_3n, bos_2n, bos_ask, .. } = traders()
     requests = [
       ann.new_call(Server.my_bottles.trade(bos_ask)),
       bo.new_call(Server.my_bottles.trade(offering(ann, bos_2n, anns_3n))),
@@ -122,11 +121,11 @@ test "two people each trade on the other's offer at once, and one trade is made"
 
 test "the owner's side replaces their waiting or declined ask, which doesn't come back" {
   play(() => {
-    people = traders()
-    Traders { ann, bo, anns_3n, bos_2n, bos_ask, .. } = people
+    cast = traders()
+    Cast { ann, bo, anns_3n, bos_2n, bos_ask, .. } = cast
     anns_ask = offering(ann, bos_2n, anns_3n)
     if each(true, false) { bo.send(Server.my_bottles.decline(anns_ask)) }
-    _ = agree(people)
+    _ = agree(cast)
     expect ann.send(Server.my_asks.list()).map(it => (it.status, it.offer)) == [(:promised, none)]
 
     bo.send(Server.swaps.call_off(bos_ask))
@@ -140,10 +139,10 @@ test "the owner's side replaces their waiting or declined ask, which doesn't com
 test "the owner's side counts toward their daily asks" {
   set_time_limit(2m)
   play(() => {
-    people = traders()
-    Traders { ann, bo, cy, anns_3n, bos_2n, bos_ask, .. } = people
+    cast = traders()
+    Cast { ann, bo, cy, anns_3n, bos_2n, bos_ask, .. } = cast
     for _ in 0..99 { ann.send(Server.my_asks.retract(asked(ann, bos_2n))) }
-    _ = agree(people)
+    _ = agree(cast)
     bo.send(Server.swaps.call_off(bos_ask))
     trading = Server.my_bottles.trade(offering(bo, anns_3n, bos_2n))
     expect ann.send(trading) fails e and e.message.contains("100 asks in a day")
@@ -156,7 +155,7 @@ test "the owner's side counts toward their daily asks" {
 test "a trade is saved whole and once through a crash" {
   set_time_limit(2m)
   play(() => {
-    Traders { sam, ann, bos_ask, .. } = traders()
+    Cast { sam, ann, bos_ask, .. } = traders()
     same_call = ann.with_header("idempotency-key", "trade")
     _ = simulate(() => same_call.post_call(Server.my_bottles.trade(bos_ask)))
     expect at_the_counter(sam).size is 0 | 2
@@ -170,9 +169,9 @@ test "a trade is saved whole and once through a crash" {
 
 test "either person calls off both swaps, by either one" {
   play(() => {
-    people = traders()
-    Traders { sam, ann, bo, cy, bos_ask, .. } = people
-    (for_3n, for_2n) = agree(people)
+    cast = traders()
+    Cast { sam, ann, bo, cy, bos_ask, .. } = cast
+    (for_3n, for_2n) = agree(cast)
     calling_off = Server.swaps.call_off(each(copy bos_ask, newest_ask(ann)))
     expect cy.send(calling_off) fails e and e.kind is :not_found
     each(copy ann, copy bo).send(calling_off)
@@ -187,9 +186,9 @@ test "either person calls off both swaps, by either one" {
 
 test "once one bottle is checked in, neither person can call off either swap" {
   play(() => {
-    people = traders()
-    Traders { sam, ann, bo, bos_ask, .. } = people
-    sam.send(Server.counter.check_in(agree(people).0))
+    cast = traders()
+    Cast { sam, ann, bo, bos_ask, .. } = cast
+    sam.send(Server.counter.check_in(agree(cast).0))
     for customer in [copy ann, bo] {
       expect customer.send(Server.swaps.call_off(bos_ask)) fails e
         and e.message == "That bottle is already at the counter."
@@ -204,9 +203,9 @@ test "once one bottle is checked in, neither person can call off either swap" {
 
 test "neither bottle is handed over until both are in, whichever comes first" {
   play(() => {
-    people = traders()
-    Traders { sam, ann, bo, .. } = people
-    (for_3n, for_2n) = agree(people)
+    cast = traders()
+    Cast { sam, ann, bo, .. } = cast
+    (for_3n, for_2n) = agree(cast)
     (first, second) = each((copy for_3n, copy for_2n), (copy for_2n, copy for_3n))
     sam.send(Server.counter.check_in(first))
     if each(false, true) {
@@ -227,9 +226,9 @@ test "neither bottle is handed over until both are in, whichever comes first" {
 
 test "when one bottle is turned away, the other is given back or goes back on the shelf" {
   play(() => {
-    people = traders()
-    Traders { sam, ann, bo, cy, n2, .. } = people
-    ((for_3n, for_2n), is_3n_in) = (agree(people), each(true, false))
+    cast = traders()
+    Cast { sam, ann, bo, cy, n2, .. } = cast
+    ((for_3n, for_2n), is_3n_in) = (agree(cast), each(true, false))
     if is_3n_in { sam.send(Server.counter.check_in(for_3n)) }
     expect tick(bo, [n2]) fails e and e.message.contains("as a wrong one")
 
@@ -246,9 +245,9 @@ test "when one bottle is turned away, the other is given back or goes back on th
 test "ending either swap ends both, and a disabled owner's bottle isn't put back" {
   set_time_limit(2m)
   play(() => {
-    people = traders()
-    Traders { sam, cy, .. } = people
-    ((for_3n, for_2n), is_bo_disabled) = (agree(people), each(false, true))
+    cast = traders()
+    Cast { sam, cy, .. } = cast
+    ((for_3n, for_2n), is_bo_disabled) = (agree(cast), each(false, true))
     sam.send(Server.counter.check_in(for_3n))
     _ = sam.send(Server.people.set_disabled(id_of(sam, "bo"), is_bo_disabled))
     sam.send(Server.counter.end(as_seen(sam, each(for_3n, for_2n))))
@@ -259,19 +258,19 @@ test "ending either swap ends both, and a disabled owner's bottle isn't put back
 
 test "staff can't end a trade from a screen that hasn't seen its other bottle come in" {
   play(() => {
-    people = traders()
-    (for_3n, for_2n) = agree(people)
-    ending = Server.counter.end(as_seen(people.sam, for_2n))
-    people.sam.send(Server.counter.check_in(for_3n))
-    expect people.sam.send(ending) fails e and e.code == "changed_elsewhere"
+    cast = traders()
+    (for_3n, for_2n) = agree(cast)
+    ending = Server.counter.end(as_seen(cast.sam, for_2n))
+    cast.sam.send(Server.counter.check_in(for_3n))
+    expect cast.sam.send(ending) fails e and e.code == "changed_elsewhere"
   })
 }
 
 test "if a trade is ended with both bottles in, each goes back to its own owner" {
   play(() => {
-    people = traders()
-    Traders { sam, ann, bo, .. } = people
-    (for_3n, for_2n) = bring_both(people)
+    cast = traders()
+    Cast { sam, ann, bo, .. } = cast
+    (for_3n, for_2n) = bring_both(cast)
     sam.send(Server.counter.end(as_seen(sam, each(copy for_3n, copy for_2n))))
     expect at_the_counter(sam) == ["ann's 3N to_give_back", "bo's 2N to_give_back"]
     expect owners_code(ann) == for_3n and owners_code(bo) == for_2n
@@ -291,9 +290,9 @@ test "if a trade is ended with both bottles in, each goes back to its own owner"
 
 test "once one bottle is collected, the other is held until it's collected or cleared" {
   play(() => {
-    people = traders()
-    Traders { sam, ann, bo, cy, .. } = people
-    (for_3n, for_2n) = bring_both(people)
+    cast = traders()
+    Cast { sam, ann, bo, cy, .. } = cast
+    (for_3n, for_2n) = bring_both(cast)
     for code in [copy for_3n, copy for_2n] {
       expect sam.send(Server.counter.clear(as_seen(sam, code))) fails e
         and e.message == "That bottle is already at the counter."
@@ -323,8 +322,8 @@ test "once one bottle is collected, the other is held until it's collected or cl
 test "one till hands a bottle over as another ends the trade, and only one succeeds" {
   set_time_limit(2m)
   play(() => {
-    people = traders()
-    (sam, (for_3n, for_2n)) = (copy people.sam, bring_both(people))
+    cast = traders()
+    (sam, (for_3n, for_2n)) = (copy cast.sam, bring_both(cast))
     requests = [
       sam.new_call(Server.counter.hand_over(for_2n)),
       sam.new_call(Server.counter.end(as_seen(sam, for_3n))),
@@ -342,10 +341,10 @@ test "one till hands a bottle over as another ends the trade, and only one succe
 test "one swap is called off as the other is checked in, and only one of those works" {
   set_time_limit(2m)
   play(() => {
-    people = traders()
-    Traders { sam, bo, cy, bos_ask, .. } = people
+    cast = traders()
+    Cast { sam, bo, cy, bos_ask, .. } = cast
     requests = [
-      sam.new_call(Server.counter.check_in(agree(people).1)),
+      sam.new_call(Server.counter.check_in(agree(cast).1)),
       bo.new_call(Server.swaps.call_off(bos_ask)),
     ]
 
@@ -371,7 +370,7 @@ fn earlier(customer: TestClient, address: Str) -> List<Text> {
 
 test "an owner trades, and both see both shades and which code is for what, on every screen" {
   play(() => {
-    Traders { ann, bo, anns_3n, bos_2n, .. } = traders()
+    Cast { ann, bo, anns_3n, bos_2n, .. } = traders()
     ann.open_tab("/my-bottles").click("Trade on ask 1 for 3N")
     (for_3n, for_2n) = (askers_code(bo) else "none", askers_code(ann) else "none")
     for (customer, wanted, own, own_code, other, other_code) in [
@@ -397,22 +396,22 @@ test "an owner trades, and both see both shades and which code is for what, on e
 
 test "a trade is called off from either screen" {
   play(() => {
-    people = traders()
-    _ = agree(people)
-    tab = people.bo.open_tab(each("/my-bottles", "/my-asks"))
+    cast = traders()
+    _ = agree(cast)
+    tab = cast.bo.open_tab(each("/my-bottles", "/my-asks"))
     tab.click("Call off the trade of 2N")
     tab.click("Call it off")
-    expect on_shelf(people.cy).size == 2 and tab.count(css(".code")) == 0
-    expect earlier(people.ann, "/my-asks") == ["2N", "In a trade for your 3N", "Called off"]
+    expect on_shelf(cast.cy).size == 2 and tab.count(css(".code")) == 0
+    expect earlier(cast.ann, "/my-asks") == ["2N", "In a trade for your 3N", "Called off"]
   })
 }
 
 test "both people see what their trade is waiting for, and it's only ready once both are in" {
   set_time_limit(2m)
   play(() => {
-    people = traders()
-    Traders { sam, ann, bo, .. } = people
-    (for_3n, for_2n) = agree(people)
+    cast = traders()
+    Cast { sam, ann, bo, .. } = cast
+    (for_3n, for_2n) = agree(cast)
     sam.send(Server.counter.check_in(for_3n))
     expect waiting_for(ann)
       == List.filled(2, Text("The counter has your bottle, and it's waiting for theirs"))
@@ -436,10 +435,10 @@ test "both people see what their trade is waiting for, and it's only ready once 
 
 test "when a trade is ended, each person has just the code that takes their own bottle back" {
   play(() => {
-    people = traders()
-    (for_3n, _) = bring_both(people)
-    people.sam.send(Server.counter.end(as_seen(people.sam, for_3n)))
-    expect trade_card(people.ann, "/my-bottles") == [
+    cast = traders()
+    (for_3n, _) = bring_both(cast)
+    cast.sam.send(Server.counter.end(as_seen(cast.sam, for_3n)))
+    expect trade_card(cast.ann, "/my-bottles") == [
       "Trade",
       "Your Nuvo Skin 3N",
       "Code for taking back",
@@ -448,7 +447,7 @@ test "when a trade is ended, each person has just the code that takes their own 
       "The trade fell through, and your bottle is waiting at the counter. Show this code to take it back.",
     ]
 
-    expect earlier(people.ann, "/my-asks")
+    expect earlier(cast.ann, "/my-asks")
       == ["2N", "In a trade for your 3N", "The trade fell through"]
   })
 }

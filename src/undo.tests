@@ -8,9 +8,7 @@ import ./my_bottles
 import ./people
 import ./swaps
 import ./helpers/accounts { id_of, signed_in }
-import ./helpers/cast {
-  Cast, Traders, agree, bring_both, earlier_cast, give, give_and_check_in, traders,
-}
+import ./helpers/cast { Cast, agree, bring_both, earlier_cast, give, give_and_check_in, traders }
 import ./helpers/shown {
   as_seen, askers_code, at_the_counter, bottle_status, newest_ask, on_shelf, owners_code, statuses,
   waiting_for,
@@ -21,10 +19,10 @@ with scenarios, test_tabs
 
 test "an undone swap is due in with the same code, and isn't handed over until it's in again" {
   play(() => {
-    people = traders()
-    Traders { sam, ann, bo, cy, anns_3n, .. } = people
+    cast = traders()
+    Cast { sam, ann, bo, cy, anns_3n, .. } = cast
     _ = asked(cy, anns_3n)
-    code = give_and_check_in(people)
+    code = give_and_check_in(cast)
     expect statuses(cy) == [:gone]
 
     undo(sam, code)
@@ -46,10 +44,10 @@ test "an undone swap is due in with the same code, and isn't handed over until i
 
 test "an undone swap can be called off, and its bottle then given to someone else" {
   play(() => {
-    people = traders()
-    Traders { sam, ann, bo, cy, anns_3n, bos_ask, .. } = people
+    cast = traders()
+    Cast { sam, ann, bo, cy, anns_3n, bos_ask, .. } = cast
     cys_ask = asked(cy, anns_3n)
-    undo(sam, give_and_check_in(people))
+    undo(sam, give_and_check_in(cast))
     bo.send(Server.swaps.call_off(bos_ask, undos: 1))
     expect on_shelf(cy).has("3N") and at_the_counter(sam).is_empty()
     ann.send(Server.my_bottles.accept(cys_ask))
@@ -59,20 +57,20 @@ test "an undone swap can be called off, and its bottle then given to someone els
 
 test "ending an undone swap leaves nothing to give back, and shelves no disabled owner's bottle" {
   play(() => {
-    people = traders()
-    (sam, code, is_disabled) = (copy people.sam, give_and_check_in(people), each(false, true))
+    cast = traders()
+    (sam, code, is_disabled) = (copy cast.sam, give_and_check_in(cast), each(false, true))
     _ = sam.send(Server.people.set_disabled(id_of(sam, "ann"), is_disabled))
     undo(sam, code)
     sam.send(Server.counter.end(as_seen(sam, code)))
-    expect at_the_counter(sam).is_empty() and on_shelf(people.cy).has("3N") == not is_disabled
+    expect at_the_counter(sam).is_empty() and on_shelf(cast.cy).has("3N") == not is_disabled
   })
 }
 
 test "only staff undo a check-in, and only while the bottle is held for its asker" {
   play(() => {
-    people = traders()
-    Traders { sam, ann, bo, cy, .. } = people
-    code = give(people)
+    cast = traders()
+    Cast { sam, ann, bo, cy, .. } = cast
+    code = give(cast)
     expect undo(sam, code) fails e
       and e.message == "That bottle is due in, so it has no check-in to undo."
 
@@ -90,8 +88,8 @@ test "only staff undo a check-in, and only while the bottle is held for its aske
 
 test "an undo from a screen that's behind doesn't undo a later check-in" {
   play(() => {
-    people = traders()
-    (sam, code) = (copy people.sam, give_and_check_in(people))
+    cast = traders()
+    (sam, code) = (copy cast.sam, give_and_check_in(cast))
     undoing = Server.counter.undo_check_in(as_seen(sam, code))
     undo(sam, code)
     check_in(sam, code)
@@ -103,8 +101,8 @@ test "an undo from a screen that's behind doesn't undo a later check-in" {
 test "one till undoes a check-in as another hands the bottle over, and only one succeeds" {
   set_time_limit(2m)
   play(() => {
-    people = traders()
-    (sam, code) = (copy people.sam, give_and_check_in(people))
+    cast = traders()
+    (sam, code) = (copy cast.sam, give_and_check_in(cast))
     requests = [
       sam.new_call(Server.counter.undo_check_in(as_seen(sam, code))),
       signed_in("admin").new_call(Server.counter.hand_over(code)),
@@ -132,9 +130,9 @@ test "a check-in that an earlier release saved can be undone" {
 
 test "once a trade's only check-in is undone, either person can call it off" {
   play(() => {
-    people = traders()
-    Traders { sam, ann, bo, cy, bos_ask, .. } = people
-    (_, for_2n) = agree(people)
+    cast = traders()
+    Cast { sam, ann, bo, cy, bos_ask, .. } = cast
+    (_, for_2n) = agree(cast)
     sam.send(Server.counter.check_in(for_2n))
     undo(sam, for_2n)
     expect at_the_counter(sam) == ["ann's 3N promised", "bo's 2N promised"]
@@ -145,9 +143,9 @@ test "once a trade's only check-in is undone, either person can call it off" {
 
 test "undoing one of a trade's two check-ins leaves the other bottle held, and neither can go" {
   play(() => {
-    people = traders()
-    Traders { sam, ann, bo, cy, bos_ask, .. } = people
-    (for_3n, for_2n) = bring_both(people)
+    cast = traders()
+    Cast { sam, ann, bo, cy, bos_ask, .. } = cast
+    (for_3n, for_2n) = bring_both(cast)
     undo(sam, for_2n)
     expect at_the_counter(sam) == ["ann's 3N at_counter", "bo's 2N promised"]
     expect sam.send(Server.counter.hand_over(for_2n, undos: 1)) fails e
@@ -168,8 +166,8 @@ test "undoing one of a trade's two check-ins leaves the other bottle held, and n
 test "one till undoes a check-in as another hands over the trade's other bottle, and one succeeds" {
   set_time_limit(2m)
   play(() => {
-    people = traders()
-    (sam, (for_3n, for_2n)) = (copy people.sam, bring_both(people))
+    cast = traders()
+    (sam, (for_3n, for_2n)) = (copy cast.sam, bring_both(cast))
     requests = [
       sam.new_call(Server.counter.undo_check_in(as_seen(sam, for_2n))),
       signed_in("admin").new_call(Server.counter.hand_over(for_3n)),
@@ -186,8 +184,8 @@ test "one till undoes a check-in as another hands over the trade's other bottle,
 
 test "a check-in isn't undone once the trade's other bottle has been collected" {
   play(() => {
-    people = traders()
-    (sam, (for_3n, for_2n)) = (copy people.sam, bring_both(people))
+    cast = traders()
+    (sam, (for_3n, for_2n)) = (copy cast.sam, bring_both(cast))
     sam.send(Server.counter.hand_over(for_3n))
     expect undo(sam, for_2n) fails e
       and e.message == "The other bottle has been collected, so this check-in can't be undone."
@@ -200,10 +198,10 @@ test "a check-in isn't undone once the trade's other bottle has been collected" 
 test "staff undo a check-in from the list, once they've confirmed, and everyone's screen follows" {
   set_time_limit(2m)
   play(() => {
-    people = traders()
-    Traders { sam, ann, bo, cy, anns_3n, .. } = people
+    cast = traders()
+    Cast { sam, ann, bo, cy, anns_3n, .. } = cast
     _ = asked(cy, anns_3n)
-    code = give_and_check_in(people)
+    code = give_and_check_in(cast)
     wait(20m)
     desk = sam.open_tab("/counter")
     desk.click("Undo check-in of ann's 3N")
@@ -231,8 +229,8 @@ test "staff undo a check-in from the list, once they've confirmed, and everyone'
 
 test "staff undo a check-in from the look-up, which then offers to check it in again" {
   play(() => {
-    people = traders()
-    (code, desk) = (give_and_check_in(people), people.sam.open_tab("/counter"))
+    cast = traders()
+    (code, desk) = (give_and_check_in(cast), cast.sam.open_tab("/counter"))
     look_up_by_form(desk, code)
     expect desk.texts(css(".desk .card button")) == ["Undo check-in", "Hand over"]
     desk.click(css(".desk .card button", text: "Undo check-in"))
@@ -247,31 +245,31 @@ test "staff undo a check-in from the look-up, which then offers to check it in a
 
 test "a question about an undo that's left open doesn't undo another till's later check-in" {
   play(() => {
-    people = traders()
-    (code, desk) = (give_and_check_in(people), people.sam.open_tab("/counter"))
+    cast = traders()
+    (code, desk) = (give_and_check_in(cast), cast.sam.open_tab("/counter"))
     desk.click("Undo check-in of ann's 3N")
     other_till = signed_in("admin")
     undo(other_till, code)
     check_in(other_till, code)
     wait(5s)
     desk.click("Undo it")
-    expect at_the_counter(people.sam) == ["ann's 3N at_counter"]
+    expect at_the_counter(cast.sam) == ["ann's 3N at_counter"]
   })
 }
 
 test "once a trade's only check-in is undone, both see that it's waiting for both bottles" {
   play(() => {
-    people = traders()
-    (_, for_2n) = agree(people)
-    people.sam.send(Server.counter.check_in(for_2n))
-    desk = people.sam.open_tab("/counter")
+    cast = traders()
+    (_, for_2n) = agree(cast)
+    cast.sam.send(Server.counter.check_in(for_2n))
+    desk = cast.sam.open_tab("/counter")
     look_up_by_form(desk, for_2n)
     desk.click(css(".desk .card button", text: "Undo check-in"))
     expect desk.is_visible("Undo the check-in of bo's 2N?")
     desk.click("Undo it")
     expect desk.value("Customer's code") == ""
     expect desk.texts(css(".stats dd")) == ["0", "2", "0", "0"]
-    for (customer, shade) in [(copy people.ann, "3N"), (copy people.bo, "2N")] {
+    for (customer, shade) in [(copy cast.ann, "3N"), (copy cast.bo, "2N")] {
       tab = customer.open_tab("/my-asks")
       expect tab.has_text(css(".instructions"), "It's waiting for both bottles.")
       expect tab.is_visible("Call off the trade of {shade}")
@@ -282,15 +280,15 @@ test "once a trade's only check-in is undone, both see that it's waiting for bot
 test "once one of a trade's two check-ins is undone, neither bottle is called ready" {
   set_time_limit(2m)
   play(() => {
-    people = traders()
-    _ = bring_both(people)
-    desk = people.sam.open_tab("/counter")
+    cast = traders()
+    _ = bring_both(cast)
+    desk = cast.sam.open_tab("/counter")
     desk.click("Undo check-in of bo's 2N")
     desk.click("Undo it")
     expect desk.texts(css(".stats dd")) == ["0", "1", "1", "0"]
-    expect waiting_for(people.ann)
+    expect waiting_for(cast.ann)
       == List.filled(2, Text("The counter has your bottle, and it's waiting for theirs"))
-    expect waiting_for(people.bo)
+    expect waiting_for(cast.bo)
       == List.filled(2, Text("Theirs is in, and it's waiting for your bottle"))
   })
 }
@@ -304,8 +302,8 @@ test "after their own undo in a trade, staff's next press on either row works th
   )
 
   play(() => {
-    people = traders()
-    ((_, for_2n), desk) = (bring_both(people), people.sam.open_tab("/counter"))
+    cast = traders()
+    ((_, for_2n), desk) = (bring_both(cast), cast.sam.open_tab("/counter"))
     if each(true, false) {
       desk.click("Undo check-in of bo's 2N")
     } else {
@@ -316,28 +314,28 @@ test "after their own undo in a trade, staff's next press on either row works th
     desk.click("Undo it")
     desk.click(button)
     desk.click(answer)
-    expect at_the_counter(people.sam) == left
+    expect at_the_counter(cast.sam) == left
   })
 }
 
 test "a check-in that's made at another till can be undone from an open list, time after time" {
   play(() => {
-    people = traders()
-    (code, desk, other_till) = (give(people), people.sam.open_tab("/counter"), signed_in("admin"))
+    cast = traders()
+    (code, desk, other_till) = (give(cast), cast.sam.open_tab("/counter"), signed_in("admin"))
     for _ in 0..2 {
       check_in(other_till, code)
       wait(5s)
       desk.click("Undo check-in of ann's 3N")
       desk.click("Undo it")
-      expect at_the_counter(people.sam) == ["ann's 3N promised"]
+      expect at_the_counter(cast.sam) == ["ann's 3N promised"]
     }
   })
 }
 
 test "the question about ending a trade goes away if another till undoes its other check-in" {
   play(() => {
-    people = traders()
-    ((_, for_2n), desk) = (bring_both(people), people.sam.open_tab("/counter"))
+    cast = traders()
+    ((_, for_2n), desk) = (bring_both(cast), cast.sam.open_tab("/counter"))
     desk.click("End the swap for bo")
     undo(signed_in("admin"), for_2n)
     wait(5s)
@@ -347,10 +345,10 @@ test "the question about ending a trade goes away if another till undoes its oth
 
 test "the look-up offers no undo once the trade's other bottle has been collected" {
   play(() => {
-    people = traders()
-    (for_3n, for_2n) = bring_both(people)
-    people.sam.send(Server.counter.hand_over(for_3n))
-    desk = people.sam.open_tab("/counter")
+    cast = traders()
+    (for_3n, for_2n) = bring_both(cast)
+    cast.sam.send(Server.counter.hand_over(for_3n))
+    desk = cast.sam.open_tab("/counter")
     look_up_by_form(desk, for_2n)
     expect desk.texts(css(".desk .card button")) == ["Hand over"]
   })

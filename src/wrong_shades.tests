@@ -26,7 +26,8 @@ fn counts(viewer: TestClient, bottle_id: Str) -> Text {
 
 test "a bottle in its owner's shade is refused, so two of one shade have the same counts" {
   play(() => {
-    Cast { sam, ann, bo, cy, n1, n2, n3, .. } = new_cast()
+    Cast { sam, ann, bo, cy, n1, n2, n3, n4, .. } = new_cast()
+    tick(sam, [n2, n3, n4])
     tick(ann, [n1, n2, n3])
     expect listed(ann, n1) fails e and e.message == listing_refused
     expect ann.send(Server.my_bottles.list()).is_empty() and names_worn(ann) == ["1N", "2N", "3N"]
@@ -77,12 +78,12 @@ test "an owner can't tick a promised bottle's shade until it's collected, but it
 
 test "in a trade, an owner can tick their bottle's shade once they've collected the other" {
   play(() => {
-    people = traders()
-    (for_3n, _) = bring_both(people)
-    expect tick(people.bo, [people.n2]) fails e and e.message == tick_refused
-    people.sam.send(Server.counter.hand_over(for_3n))
-    tick(people.bo, [people.n2])
-    expect names_worn(people.bo) == ["3N", "2N"]
+    cast = traders()
+    (for_3n, _) = bring_both(cast)
+    expect tick(cast.bo, [cast.n2]) fails e and e.message == tick_refused
+    cast.sam.send(Server.counter.hand_over(for_3n))
+    tick(cast.bo, [cast.n2])
+    expect names_worn(cast.bo) == ["3N", "2N"]
   })
 }
 
@@ -139,7 +140,9 @@ test "such an owner can do anything but list that shade again, or tick it again"
 
 test "the form says why a bottle in one's own shade is refused, and takes another shade" {
   play(() => {
-    tab = new_cast().sam.open_tab("/my-bottles")
+    Cast { sam, n2, n3, n4, .. } = new_cast()
+    tick(sam, [n2, n3, n4])
+    tab = sam.open_tab("/my-bottles")
     tab.click("List a bottle")
     tab.type("Shade", "2N")
     tab.click("Nuvo Skin 2N")

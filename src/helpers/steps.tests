@@ -2,6 +2,7 @@
 import calls { Edit, Seen }
 import test_tabs { BrowserTab }
 import server/scenarios { TestClient }
+import ../../share/tones { Swatch }
 import ../catalog { Name, ProductDetails, ShadeDetails }
 import ../counter
 import ../my_asks { AskStatus }
@@ -17,8 +18,13 @@ pub fn add_product(staff: TestClient, brand: Name, name: Name) -> Text {
   staff.send(Server.catalog.add_product(ProductDetails { brand, name }))
 }
 
-pub fn add_shade(staff: TestClient, product_id: Str, name: Name) -> Text {
-  staff.send(Server.catalog.add_shade(product_id, ShadeDetails { name }))
+pub fn add_shade(
+  staff: TestClient,
+  product_id: Str,
+  name: Name,
+  swatch: Swatch = "#c99a74",
+) -> Text {
+  staff.send(Server.catalog.add_shade(product_id, ShadeDetails { name, swatch }))
 }
 
 pub fn retire(shade_id: Str) { set_retired(shade_id, true) }
