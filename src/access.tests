@@ -4,13 +4,14 @@ import server/two_worlds
 import ./catalog { ProductDetails, ShadeDetails }
 import ./counter
 import ./main { play }
-import ./my_bottles
 import ./my_shades
 import ./people
 import ./shelf
 import ./helpers/accounts { invited, joined, signed_in }
-import ./helpers/shown { as_seen, askers_code }
-import ./helpers/steps { asked, listed, offering }
+import ./helpers/shown { as_seen }
+import ./helpers/steps {
+  asked, check_in, collect, leave_uncollected, listed, offering, promise, undo,
+}
 
 // This fails if a user can see or change what's another's, or use what's only for staff. It finds
 // each export by itself, so only what's meant to be shared is listed.
@@ -84,20 +85,14 @@ fn set_up_swaps(name: Str, user: TestClient, clerk: TestClient, admin: TestClien
 
   var codes = List<Text>()
   for _ in 0..5 {
-    clerk.send(Server.my_bottles.accept(asked(user, listed(clerk, shade_id))))
-    codes.push(askers_code(user) else panic("accepting gives a code"))
+    codes.push(promise(clerk, asked(user, listed(clerk, shade_id))))
   }
 
   admin.send(Server.counter.turn_away(codes[0]))
-  admin.send(Server.counter.check_in(codes[1]))
-  admin.send(Server.counter.hand_over(codes[1]))
-  for code in codes[2..4] {
-    admin.send(Server.counter.check_in(code))
-    admin.send(Server.counter.end(as_seen(admin, code)))
-  }
-
-  admin.send(Server.counter.check_in(codes[4]))
-  admin.send(Server.counter.undo_check_in(as_seen(admin, codes[4])))
+  collect(admin, codes[1])
+  for code in codes[2..4] { leave_uncollected(admin, code) }
+  check_in(admin, codes[4])
+  undo(admin, codes[4])
   admin.send(Server.counter.give_back(codes[2]))
   admin.send(Server.counter.clear(as_seen(admin, codes[3])))
 }

@@ -8,19 +8,17 @@ import ./my_shades
 import ./shelf
 import ./swaps
 import ./helpers/accounts { signed_in }
-import ./helpers/cast {
-  Cast, agree, bring_both, earlier_cast, new_cast, promise_to_bo, rivals, traders,
-}
+import ./helpers/cast { Cast, agree, bring_both, earlier_cast, new_cast, rivals, traders }
 import ./helpers/mail { from_now, mail_to }
 import ./helpers/shown { as_seen, askers_code, bottle_status, owners_code, statuses }
-import ./helpers/steps { asked, listed, look_up_by_form }
+import ./helpers/steps { asked, end, leave_uncollected, listed, look_up_by_form, promise }
 
 with scenarios, test_tabs
 
 test "a bottle is checked in and then handed over, and its code works no more" {
   play(() => {
     cast = rivals()
-    (sam, code) = (copy cast.sam, promise_to_bo(cast))
+    (sam, code) = (copy cast.sam, promise(cast.ann, cast.bos_ask))
     expect sam.send(Server.counter.hand_over(code)) fails e and e.message.contains("on its way")
     sam.send(Server.counter.check_in(code.lower_ascii().replace("-", " ")))
     expect statuses(cast.bo) == [:at_counter] and bottle_status(cast.ann) is :at_counter
@@ -40,7 +38,7 @@ test "a bottle is checked in and then handed over, and its code works no more" {
 test "a code that's wrong or called off gets no bottle, and nor does a customer's own call" {
   play(() => {
     (cast, staff) = (rivals(), signed_in("admin"))
-    code = promise_to_bo(cast)
+    code = promise(cast.ann, cast.bos_ask)
     expect staff.send(Server.counter.check_in(each("", "000-000"))) fails e
       and e.message == "No swap has that code."
     expect cast.ann.send(Server.counter.check_in(code)) fails e and e.kind is :forbidden
@@ -56,7 +54,7 @@ test "a code that's wrong or called off gets no bottle, and nor does a customer'
 test "an opened bottle is turned away, and doesn't go back on the shelf" {
   play(() => {
     cast = rivals()
-    signed_in("admin").send(Server.counter.turn_away(promise_to_bo(cast)))
+    signed_in("admin").send(Server.counter.turn_away(promise(cast.ann, cast.bos_ask)))
     expect statuses(cast.bo) == [:turned_away] and statuses(cast.cy) == [:gone]
     expect bottle_status(cast.ann) is :turned_away
   })
@@ -65,7 +63,7 @@ test "an opened bottle is turned away, and doesn't go back on the shelf" {
 test "staff end a swap that nobody brought in, but not from a screen that's behind" {
   play(() => {
     (cast, staff) = (rivals(), signed_in("admin"))
-    code = promise_to_bo(cast)
+    code = promise(cast.ann, cast.bos_ask)
     ending = Server.counter.end(Seen.of(staff.send(Server.counter.overview()).under_way[0]))
     if each(true, false) {
       staff.send(ending)
@@ -80,7 +78,7 @@ test "staff end a swap that nobody brought in, but not from a screen that's behi
 test "a bottle that isn't collected goes back to its owner" {
   play(() => {
     (cast, staff) = (rivals(), signed_in("admin"))
-    code = promise_to_bo(cast)
+    code = promise(cast.ann, cast.bos_ask)
     staff.send(Server.counter.check_in(code))
     staff.send(Server.counter.end(Seen.of(staff.send(Server.counter.overview()).under_way[0])))
     expect statuses(cast.bo) == [:returned] and bottle_status(cast.ann) is :to_take_back
@@ -98,7 +96,7 @@ test "a bottle that isn't collected goes back to its owner" {
 test "two tills hand over the same bottle at once, and only one succeeds" {
   play(() => {
     cast = rivals()
-    (code, tills) = (promise_to_bo(cast), [signed_in("admin"), copy cast.sam])
+    (code, tills) = (promise(cast.ann, cast.bos_ask), [signed_in("admin"), copy cast.sam])
     tills[0].send(Server.counter.check_in(code))
     simulate(only: [], () => {
       replies = tasks.map_index(2, i => tills[i].post_call(Server.counter.hand_over(code)))
@@ -112,7 +110,7 @@ test "a swap is called off as it's checked in, so the bottle is either held or o
   play(() => {
     (cast, staff) = (rivals(), signed_in("admin"))
     requests = [
-      staff.new_call(Server.counter.check_in(promise_to_bo(cast))),
+      staff.new_call(Server.counter.check_in(promise(cast.ann, cast.bos_ask))),
       cast.bo.new_call(Server.swaps.call_off(cast.bos_ask)),
     ]
 
@@ -130,7 +128,7 @@ test "a swap is called off as it's checked in, so the bottle is either held or o
 test "staff take a swap from drop-off to collection, and the new owner adds its shade" {
   play(() => {
     cast = rivals()
-    code = promise_to_bo(cast)
+    code = promise(cast.ann, cast.bos_ask)
     (desk, asker) = (signed_in("admin").open_tab("/counter"), cast.bo.open_tab("/my-asks"))
     look_up_by_form(desk, "000-000")
     expect desk.is_visible("No swap has that code.") and not desk.received_text().contains(code)
@@ -159,7 +157,7 @@ test "staff take a swap from drop-off to collection, and the new owner adds its 
 test "staff turn a bottle away from the desk" {
   play(() => {
     (cast, desk) = (rivals(), signed_in("admin").open_tab("/counter"))
-    look_up_by_form(desk, promise_to_bo(cast))
+    look_up_by_form(desk, promise(cast.ann, cast.bos_ask))
     desk.click("Turn away")
     desk.click("Turn it away")
     expect statuses(cast.bo) == [:turned_away] and desk.is_visible("No swaps are under way.")
@@ -174,8 +172,7 @@ test "the counter counts the bottles at each stage, and lists the oldest swap fi
 
     // Of six swaps, the first three are collected, the next is held, and two are due in.
     for number in 0..6 {
-      cast.cy.send(Server.my_bottles.accept(asked(cast.ann, listed(cast.cy, cast.n3))))
-      code = askers_code(cast.ann) else "none"
+      code = promise(cast.cy, asked(cast.ann, listed(cast.cy, cast.n3)))
       if number < 4 { staff.send(Server.counter.check_in(code)) }
       if number < 3 { staff.send(Server.counter.hand_over(code)) }
       wait(1m)
@@ -194,19 +191,16 @@ test "the counter counts the bottles at each stage, and lists the oldest swap fi
 // ## A bottle that isn't collected
 
 // Bo's 5N is checked in for Cy, and Sam ends the swap. Returns its code.
-fn leave_uncollected(cast: Cast) -> Text {
-  cast.bo.send(Server.my_bottles.accept(asked(cast.cy, listed(cast.bo, cast.n5))))
-  code = askers_code(cast.cy) else panic("accepting gives a code")
-  cast.sam.send(Server.counter.check_in(code))
-  wait(2m)  // so that the check-in and the end have different times
-  cast.sam.send(Server.counter.end(as_seen(cast.sam, code)))
+fn uncollected_5n(cast: Cast) -> Text {
+  code = promise(cast.bo, asked(cast.cy, listed(cast.bo, cast.n5)))
+  leave_uncollected(cast.sam, code)
   code
 }
 
 test "a bottle that isn't collected stays on the counter's screen, and its owner keeps the code" {
   play(() => {
     cast = new_cast()
-    code = leave_uncollected(cast)
+    code = uncollected_5n(cast)
     wait(5m)
     if each(false, true) {
       kill()
@@ -231,7 +225,7 @@ test "a bottle that isn't collected stays on the counter's screen, and its owner
 test "staff give a bottle back by its code, once, and nobody is mailed" {
   play(() => {
     cast = new_cast()
-    code = leave_uncollected(cast)
+    code = uncollected_5n(cast)
     (since, asks_before) = (from_now(), cast.cy.send(Server.my_asks.list()))
     desk = cast.sam.open_tab("/counter")
     look_up_by_form(desk, code)
@@ -259,7 +253,7 @@ test "staff give a bottle back by its code, once, and nobody is mailed" {
 test "staff clear a bottle without its code, once they've confirmed, and nobody is mailed" {
   play(() => {
     cast = new_cast()
-    code = leave_uncollected(cast)
+    code = uncollected_5n(cast)
     (since, asks_before) = (from_now(), cast.cy.send(Server.my_asks.list()))
     desk = cast.sam.open_tab("/counter")
     desk.click("Clear bo's 5N")
@@ -286,9 +280,9 @@ test "staff clear a bottle without its code, once they've confirmed, and nobody 
 test "the question about clearing a bottle goes away if another till gives it back" {
   play(() => {
     cast = new_cast()
-    (code, desk) = (leave_uncollected(cast), cast.sam.open_tab("/counter"))
+    (code, desk) = (uncollected_5n(cast), cast.sam.open_tab("/counter"))
     desk.click("Clear bo's 5N")
-    _ = leave_uncollected(cast)
+    _ = uncollected_5n(cast)
     cast.sam.send(Server.counter.give_back(code))
     wait(5s)
     expect not desk.is_visible("Clear it")
@@ -299,13 +293,13 @@ test "the question about clearing a bottle goes away if another till gives it ba
 test "only staff give a bottle back or clear it, and not while it's waiting for its asker" {
   play(() => {
     (cast, staff) = (rivals(), signed_in("admin"))
-    code = promise_to_bo(cast)
+    code = promise(cast.ann, cast.bos_ask)
     staff.send(Server.counter.check_in(code))
     for call in [Server.counter.give_back(code), Server.counter.clear(as_seen(staff, code))] {
       expect staff.send(call) fails e and e.message == "That bottle is already at the counter."
     }
 
-    staff.send(Server.counter.end(as_seen(staff, code)))
+    end(staff, code)
     for call in [Server.counter.give_back(code), Server.counter.clear(as_seen(staff, code))] {
       expect cast.ann.send(call) fails e and e.kind is :forbidden
       expect cast.bo.send(call) fails e and e.kind is :forbidden
@@ -318,7 +312,7 @@ test "only staff give a bottle back or clear it, and not while it's waiting for 
 test "one till gives a bottle back as another clears it, and only one succeeds" {
   play(() => {
     cast = new_cast()
-    code = leave_uncollected(cast)
+    code = uncollected_5n(cast)
     requests = [
       cast.sam.new_call(Server.counter.give_back(code)),
       signed_in("admin").new_call(Server.counter.clear(as_seen(cast.sam, code))),
@@ -338,7 +332,7 @@ test "a swap that an earlier release ended counts as given back, and one that it
     expect sam.send(Server.counter.give_back("VN8-VR6")) fails e
       and e.message.contains("has gone back to its owner")
 
-    sam.send(Server.counter.end(as_seen(sam, askers_code(cy) else "none")))
+    end(sam, askers_code(cy) else "none")
     expect sam.send(Server.counter.overview()).under_way.map(it => (Text(it.shade.name), it.stage))
       == [("3N", Stage.to_give_back)]
     expect bo.send(Server.my_bottles.list()).map(it => (it.status, it.ticket is none))

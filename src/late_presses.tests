@@ -3,12 +3,11 @@ import test_tabs { BrowserTab, css }
 import server/scenarios { TestClient, wait }
 import ./counter
 import ./main { play }
-import ./my_bottles
 import ./helpers/accounts { signed_in }
-import ./helpers/cast { Cast, agree, give, give_and_check_in, traders }
+import ./helpers/cast { Cast, agree, give_and_check_in, traders }
 import ./helpers/mail { from_now, mail_to }
-import ./helpers/shown { askers_code, at_the_counter, on_shelf }
-import ./helpers/steps { asked, check_in, listed, look_up_by_form, undo }
+import ./helpers/shown { at_the_counter, on_shelf }
+import ./helpers/steps { asked, check_in, listed, look_up_by_form, promise, undo }
 
 with scenarios, test_tabs
 
@@ -34,7 +33,8 @@ test "a check-in or a turning away that was pressed before an undo is refused, a
   buttons: List<Text> = each(["Check in"], ["Turn away", "Turn it away"])
   play(() => {
     cast = traders()
-    (code, desk, other_till) = (give(cast), cast.sam.open_tab("/counter"), signed_in("admin"))
+    (code, desk, other_till) =
+      (promise(cast.ann, cast.bos_ask), cast.sam.open_tab("/counter"), signed_in("admin"))
     look_up_by_form(desk, code)
     since = from_now()
     press_offline(desk, buttons, () => check_in_by_mistake(other_till, code))
@@ -101,7 +101,7 @@ test "a call-off that was pressed before an undo of either bottle is refused, an
   play(() => {
     cast = traders()
     (code, button): (Text, Text) = if each(true, false) {
-      (give(cast), "Call off the swap of 3N")
+      (promise(cast.ann, cast.bos_ask), "Call off the swap of 3N")
     } else {
       (for_3n, for_2n) = agree(cast)
       (each(for_3n, for_2n), "Call off the trade of 2N")
@@ -131,7 +131,10 @@ test "a question that was opened before an undo can't be confirmed after it" {
 
   play(() => {
     cast = traders()
-    (sam, code) = (copy cast.sam, if is_held { give_and_check_in(cast) } else { give(cast) })
+    (sam, code) = (
+      copy cast.sam,
+      if is_held { give_and_check_in(cast) } else { promise(cast.ann, cast.bos_ask) },
+    )
     is_customers = answer == "Call it off"
     tab = if is_customers { cast.bo.open_tab("/my-asks") } else { sam.open_tab("/counter") }
     if not is_customers { look_up_by_form(tab, code) }
@@ -155,10 +158,9 @@ test "nor can it if news of the undo comes with the reply to another press" {
   play(() => {
     cast = traders()
     Cast { sam, ann, cy, n4, .. } = cast
-    code = if is_held { give_and_check_in(cast) } else { give(cast) }
-    ann.send(Server.my_bottles.accept(asked(cy, listed(ann, n4))))
-    desk = sam.open_tab("/counter")
-    look_up_by_form(desk, askers_code(cy) else panic("accepting gives a code"))
+    code = if is_held { give_and_check_in(cast) } else { promise(cast.ann, cast.bos_ask) }
+    (for_4n, desk) = (promise(ann, asked(cy, listed(ann, n4))), sam.open_tab("/counter"))
+    look_up_by_form(desk, for_4n)
     press_offline(desk, ["Check in", copy button], () => {
       if not is_held { check_in(sam, code) }
       undo(sam, code)

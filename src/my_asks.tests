@@ -6,7 +6,7 @@ import ./my_bottles
 import ./helpers/accounts { joined }
 import ./helpers/cast { Cast, new_cast, stock_catalog }
 import ./helpers/shown { names_worn, statuses }
-import ./helpers/steps { asked, collect, listed, retire, set_retired }
+import ./helpers/steps { asked, collect, listed, promise, retire, set_retired }
 
 with scenarios
 
@@ -88,7 +88,7 @@ test "a note and a message have up to 200 characters, whatever the page allows" 
 test "\"It suits me\" isn't offered while the shade is retired" with test_tabs {
   play(() => {
     Cast { sam, bo, cy, n4, .. } = new_cast()
-    collect(bo, listed(cy, n4), cy, sam)
+    collect(sam, promise(cy, asked(bo, listed(cy, n4))))
     retire(n4)
     tab = bo.open_tab("/my-asks")
     expect tab.texts(css(".outcome")) == ["Collected"] and not tab.is_visible("4N suits me")

@@ -7,12 +7,10 @@ import ./my_bottles
 import ./people
 import ./swaps
 import ./helpers/accounts { id_of, joined, signed_in }
-import ./helpers/cast {
-  Cast, agree, bring_both, give, give_and_check_in, promise_to_bo, rivals, traders,
-}
+import ./helpers/cast { Cast, agree, bring_both, give_and_check_in, rivals, traders }
 import ./helpers/mail { from_now, mail_from, mail_held_up, mail_to, subjects_to }
 import ./helpers/shown { as_seen, bottle_status, statuses }
-import ./helpers/steps { Ending, asked, check_in, end_swap, undo }
+import ./helpers/steps { Ending, asked, check_in, end, end_swap, promise, undo }
 
 with scenarios
 
@@ -31,7 +29,7 @@ test "an asker is mailed when they're accepted and when the bottle is in, withou
   play(() => {
     cast = rivals()
     since = from_now()
-    code = promise_to_bo(cast)
+    code = promise(cast.ann, cast.bos_ask)
     wait(1m)
     signed_in("admin").send(Server.counter.check_in(code))
     expect mail_to("bo", since) == [
@@ -49,7 +47,7 @@ test "mail outlasts an outage of up to three days, and is given up after that" {
     cast = rivals()
     wait(30s)
     set_peer("smtp", :down)
-    _ = promise_to_bo(cast)
+    _ = promise(cast.ann, cast.bos_ask)
     wait(outage)
     since = from_now()
     set_peer("smtp", :ok)
@@ -61,7 +59,7 @@ test "mail outlasts an outage of up to three days, and is given up after that" {
 test "when one of the two calls a swap off, the other is mailed, even after an outage" {
   play(() => {
     cast = rivals()
-    _ = promise_to_bo(cast)
+    _ = promise(cast.ann, cast.bos_ask)
     wait(30s)
     set_peer("smtp", :down)
     cast.bo.send(Server.swaps.call_off(cast.bos_ask))
@@ -91,7 +89,7 @@ test "each end of a swap mails just the people who need to know, and names nobod
 
   play(() => {
     cast = rivals()
-    (code, since) = (promise_to_bo(cast), from_now())
+    (code, since) = (promise(cast.ann, cast.bos_ask), from_now())
     end_swap(ending, cast.ann, signed_in("admin"), code)
     expect mail_to("ann", since) == to_owner.map(subject => mail_text(subject, "my-bottles"))
     expect mail_to("bo", since) == to_asker.map(subject => mail_text(subject, "my-asks"))
@@ -110,7 +108,7 @@ test "after an outage, an asker isn't told that a swap is on once it's been call
     cast = rivals()
     wait(30s)
     set_peer("smtp", :down)
-    _ = promise_to_bo(cast)
+    _ = promise(cast.ann, cast.bos_ask)
     wait(5m)
     cast.ann.send(Server.swaps.call_off(cast.bos_ask))
     since = from_now()
@@ -123,7 +121,7 @@ test "after an outage, an asker isn't told that a swap is on once it's been call
 test "after an outage, an owner isn't told that a swap is off once they've agreed another" {
   play(() => {
     cast = rivals()
-    _ = promise_to_bo(cast)
+    _ = promise(cast.ann, cast.bos_ask)
     wait(30s)
     set_peer("smtp", :down)
     cast.bo.send(Server.swaps.call_off(cast.bos_ask))
@@ -138,7 +136,7 @@ test "after an outage, an owner isn't told that a swap is off once they've agree
 test "after an outage, an asker still hears of a call-off if the bottle went to someone else" {
   play(() => {
     cast = rivals()
-    _ = promise_to_bo(cast)
+    _ = promise(cast.ann, cast.bos_ask)
     wait(30s)
     set_peer("smtp", :down)
     cast.ann.send(Server.swaps.call_off(cast.bos_ask))
@@ -153,7 +151,7 @@ test "after an outage, an asker still hears of a call-off if the bottle went to 
 test "after an outage, an owner isn't called in for a bottle that the counter no longer has" {
   play(() => {
     (cast, staff) = (rivals(), signed_in("admin"))
-    code = promise_to_bo(cast)
+    code = promise(cast.ann, cast.bos_ask)
     wait(30s)
     set_peer("smtp", :down)
     end_swap(:never_collected, cast.ann, staff, code)
@@ -398,7 +396,7 @@ test "after an outage, nobody is called in for a trade's bottle that they alread
     cast = traders()
     mail = mail_held_up(() => {
       (for_3n, _) = bring_both(cast)
-      cast.sam.send(Server.counter.end(as_seen(cast.sam, for_3n)))
+      end(cast.sam, for_3n)
       cast.sam.send(Server.counter.give_back(for_3n))
     })
 
@@ -474,7 +472,7 @@ test "an undo that's refused sends no mail" {
   play(() => {
     cast = traders()
     Cast { sam, ann, bo, cy, .. } = cast
-    code = give(cast)
+    code = promise(cast.ann, cast.bos_ask)
     expect mail_from(() => { expect undo(sam, code) fails e and e.kind is :invalid }) == ([], [])
     sam.send(Server.counter.check_in(code))
     undoing = Server.counter.undo_check_in(as_seen(sam, code))
@@ -482,7 +480,7 @@ test "an undo that's refused sends no mail" {
       expect mail_from(() => { expect customer.post_call(undoing).status() == 403 }) == ([], [])
     }
 
-    sam.send(Server.counter.end(as_seen(sam, code)))
+    end(sam, code)
     expect mail_from(() => { expect undo(sam, code) fails e and e.kind is :invalid }) == ([], [])
   })
 }
@@ -491,7 +489,7 @@ test "after an outage, only the last of a bottle's check-ins and undos is told, 
   set_time_limit(2m)
   play(() => {
     cast = traders()
-    (sam, code, steps_taken) = (copy cast.sam, give(cast), each(2..=5))
+    (sam, code, steps_taken) = (copy cast.sam, promise(cast.ann, cast.bos_ask), each(2..=5))
     mail = mail_held_up(() => {
       for step in 0..steps_taken {
         if step % 2 == 0 { check_in(sam, code) } else { undo(sam, code) }

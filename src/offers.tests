@@ -7,8 +7,8 @@ import ./shelf
 import ./swaps
 import ./helpers/accounts { joined }
 import ./helpers/cast { Cast, traders }
-import ./helpers/shown { owners_code, statuses }
-import ./helpers/steps { asked, check_in, listed, offering, tick }
+import ./helpers/shown { statuses }
+import ./helpers/steps { asked, check_in, listed, offering, promise, tick }
 
 with scenarios, test_tabs
 
@@ -210,10 +210,8 @@ test "whatever becomes of an offered bottle, only a swap that needs it speaks of
   play(() => {
     Cast { sam, ann, bo, cy, anns_3n, bos_2n, bos_ask, n4, .. } = traders()
     for_4n = offering(bo, listed(cy, n4), bos_2n)
-    ann.send(Server.my_bottles.accept(bos_ask))
-    if is_gift_in {
-      check_in(sam, owners_code(ann) else panic("accepting gives a code"))
-    }
+    code = promise(ann, bos_ask)
+    if is_gift_in { check_in(sam, code) }
 
     match fate {
       :on_shelf => {}

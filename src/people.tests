@@ -10,10 +10,10 @@ import ./roles { Role }
 import ./shelf
 import ./swaps
 import ./helpers/accounts { id_of, invited, mailed_code, set_disabled_by_name, signed_in }
-import ./helpers/cast { promise_to_bo, rivals }
+import ./helpers/cast { rivals }
 import ./helpers/mail { from_now, mail_to }
 import ./helpers/shown { askers_code, bottle_status, owners_code, statuses }
-import ./helpers/steps { Ending, end_swap, listed }
+import ./helpers/steps { Ending, end_swap, listed, promise }
 
 test "an admin invites someone as staff, demotes them, and disables them"
     with scenarios, test_tabs {
@@ -96,7 +96,7 @@ test "however a disabled owner's swap ends, their bottle stays off the shelf" wi
 
   play(() => {
     (cast, staff) = (rivals(), signed_in("admin"))
-    (code, since) = (promise_to_bo(cast), from_now())
+    (code, since) = (promise(cast.ann, cast.bos_ask), from_now())
     set_disabled_by_name(staff, "ann", true)
     expect statuses(cast.bo) == [:promised] and askers_code(cast.bo) == code
 
@@ -122,7 +122,7 @@ test "a disabled asker's swap ends like any other, and they aren't mailed" with 
 
   play(() => {
     (cast, staff) = (rivals(), signed_in("admin"))
-    (code, since) = (promise_to_bo(cast), from_now())
+    (code, since) = (promise(cast.ann, cast.bos_ask), from_now())
     set_disabled_by_name(staff, "bo", true)
     expect bottle_status(cast.ann) is :promised and owners_code(cast.ann) == code
 
@@ -139,7 +139,7 @@ test "a disabled asker's swap ends like any other, and they aren't mailed" with 
 test "if its owner is enabled again in time, a bottle goes back on the shelf" with scenarios {
   play(() => {
     (cast, staff) = (rivals(), signed_in("admin"))
-    _ = promise_to_bo(cast)
+    _ = promise(cast.ann, cast.bos_ask)
     for is_disabled in [true, false] { set_disabled_by_name(staff, "ann", is_disabled) }
     cast.bo.send(Server.swaps.call_off(cast.bos_ask))
     expect cast.bo.send(Server.shelf.list()).map(it => it.id) == [cast.anns_3n]
@@ -150,7 +150,7 @@ test "an owner is disabled as they list a bottle and as their swap is called off
   set_time_limit(2m)
   play(() => {
     (cast, staff) = (rivals(), signed_in("admin"))
-    _ = promise_to_bo(cast)
+    _ = promise(cast.ann, cast.bos_ask)
     requests = [
       staff.new_call(Server.people.set_disabled(id_of(staff, "ann"), true)),
       cast.bo.new_call(Server.swaps.call_off(cast.bos_ask)),

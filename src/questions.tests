@@ -1,28 +1,25 @@
 // Rows move as other people work, so a press can land on the wrong one. The question that follows
 // has to say which it was, and confirming it has to act on just that.
 import test_tabs { css }
-import server/scenarios { TestClient, wait }
+import server/scenarios { wait }
 import ./counter { Swap }
 import ./main { play }
 import ./my_bottles
 import ./helpers/accounts { joined, signed_in }
 import ./helpers/cast { Cast, agree, new_cast, traders }
-import ./helpers/shown { as_seen, askers_code, at_the_counter }
-import ./helpers/steps { asked, listed, offering }
+import ./helpers/shown { askers_code, at_the_counter }
+import ./helpers/steps { asked, leave_uncollected, listed, offering, promise }
 
 with scenarios, test_tabs
-
-// Returns the swap's code.
-fn promise(owner: TestClient, shade_id: Str, asker: TestClient) -> Text {
-  owner.send(Server.my_bottles.accept(asked(asker, listed(owner, shade_id))))
-  askers_code(asker) else panic("accepting gives a code")
-}
 
 test "the question about ending a swap names it, and only that one ends though the rows move" {
   play(() => {
     Cast { sam, ann, bo, cy, n3, n4, n5, .. } = new_cast()
-    for_3n = promise(ann, n3, bo)
-    _ = (promise(ann, n4, cy), promise(ann, n5, joined("di")))
+    for_3n = promise(ann, asked(bo, listed(ann, n3)))
+    _ = (
+      promise(ann, asked(cy, listed(ann, n4))),
+      promise(ann, asked(joined("di"), listed(ann, n5))),
+    )
     desk = sam.open_tab("/counter")
     desk.click("End the swap for di")
     expect desk.has_text(css("dialog"), "Nuvo Skin 5N, from ann for di.")
@@ -58,11 +55,9 @@ test "on either row of a trade, the question about ending it names both bottles 
 // in.
 fn fill_the_counter(cast: Cast) -> Text {
   Cast { sam, ann, bo, cy, n1, n2, n3, n4, n5, .. } = cast
-  oldest = promise(ann, n1, cy)
-  sam.send(Server.counter.check_in(promise(bo, n2, cy)))
-  uncollected = promise(cy, n5, ann)
-  sam.send(Server.counter.check_in(uncollected))
-  sam.send(Server.counter.end(as_seen(sam, uncollected)))
+  oldest = promise(ann, asked(cy, listed(ann, n1)))
+  sam.send(Server.counter.check_in(promise(bo, asked(cy, listed(bo, n2)))))
+  leave_uncollected(sam, promise(cy, asked(ann, listed(cy, n5))))
   ann.send(Server.my_bottles.trade(offering(bo, listed(ann, n3), listed(bo, n4))))
   sam.send(Server.counter.check_in(askers_code(bo) else panic("trading gives a code")))
   oldest
@@ -100,7 +95,11 @@ test "each question on a customer's cards names that card's product and shade" {
   play(() => {
     cast = new_cast()
     Cast { ann, bo, cy, n1, n2, n3, n4, n5, .. } = cast
-    _ = (promise(ann, n1, cy), promise(cy, n5, ann), asked(cy, listed(ann, n2)))
+    _ = (
+      promise(ann, asked(cy, listed(ann, n1))),
+      promise(cy, asked(ann, listed(cy, n5))),
+      asked(cy, listed(ann, n2)),
+    )
     ann.send(Server.my_bottles.trade(offering(bo, listed(ann, n3), listed(bo, n4))))
     (address, questions): (Text, Int) = each(("/my-bottles", 4), ("/my-asks", 2))
     tab = ann.open_tab(address)

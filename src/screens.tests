@@ -2,14 +2,14 @@
 import test_tabs { css }
 import server/scenarios { wait }
 import ./catalog { ProductDetails, ShadeDetails }
-import ./counter
 import ./main { play }
 import ./my_bottles
 import ./my_shades
 import ./helpers/accounts { joined, signed_in }
 import ./helpers/cast { Cast, new_cast }
-import ./helpers/shown { as_seen, askers_code }
-import ./helpers/steps { asked, collect, listed, offering, retire, tick }
+import ./helpers/steps {
+  asked, check_in, collect, leave_uncollected, listed, offering, promise, retire, tick,
+}
 
 with scenarios, test_tabs
 
@@ -24,13 +24,9 @@ test "no screen spills off a phone or a tablet, even with the longest names and 
     staff.send(Server.my_shades.set_worn(shade_id, true))
     _ = asked(bo, listed(staff, wrong_id, note), note)
     staff.send(Server.my_bottles.withdraw(listed(staff, wrong_id)))
-    bo.send(Server.my_bottles.accept(asked(staff, listed(bo, shade_id))))
-    staff.send(Server.my_bottles.accept(asked(bo, listed(staff, wrong_id))))
-    code = askers_code(bo) else panic("accepting gives a code")
-    staff.send(Server.counter.check_in(code))
-    staff.send(Server.counter.end(as_seen(staff, code)))
-    staff.send(Server.my_bottles.accept(asked(bo, listed(staff, wrong_id))))
-    staff.send(Server.counter.check_in(askers_code(bo) else panic("accepting gives a code")))
+    _ = promise(bo, asked(staff, listed(bo, shade_id)))
+    leave_uncollected(staff, promise(staff, asked(bo, listed(staff, wrong_id))))
+    check_in(staff, promise(staff, asked(bo, listed(staff, wrong_id))))
     bottle_id = listed(bo, shade_id, note)
     _ = offering(bo, listed(staff, wrong_id), bottle_id)
     _ = offering(staff, listed(bo, shade_id), listed(staff, wrong_id, note))
@@ -67,7 +63,7 @@ test "no button on a customer's screen is refused because its shade is retired" 
     tick(bo, [n1])
     _ = listed(bo, n2)
     on_shelf = listed(cy, n3)
-    collect(bo, listed(cy, n4), cy, sam)
+    collect(sam, promise(cy, asked(bo, listed(cy, n4))))
     for shade_id in [n1, n2, n3, n4] { retire(shade_id) }
 
     tab = bo.open_tab("/")

@@ -1,11 +1,11 @@
 import test_tabs { css }
 import server/scenarios { TestClient, becomes_true, wait }
 import ./main { play }
+import ./my_bottles
 import ./my_shades
 import ./helpers/accounts { joined, signed_in }
 import ./helpers/cast { Shades, stock_catalog }
 import ./helpers/steps { listed, wearing }
-import ./my_bottles
 
 with scenarios, test_tabs
 

@@ -7,9 +7,9 @@ import ./my_asks
 import ./my_bottles
 import ./shelf
 import ./helpers/accounts { joined, signed_in }
-import ./helpers/cast { Cast, promise_to_bo, rivals, stock_catalog }
+import ./helpers/cast { Cast, rivals, stock_catalog }
 import ./helpers/shown { askers_code, owners_code, statuses }
-import ./helpers/steps { asked, listed }
+import ./helpers/steps { asked, listed, promise }
 
 with scenarios, test_tabs
 
@@ -135,7 +135,7 @@ test "a trade's second code is thrown back if it's the same as the first, or as 
 test "a code is in no mail and no log, from the acceptance to the collection" {
   play(() => {
     (cast, staff, since) = (rivals(), signed_in("admin"), checkpoint())
-    code = promise_to_bo(cast)
+    code = promise(cast.ann, cast.bos_ask)
     _ = staff.send(Server.counter.look_up(code))
     expect staff.send(Server.counter.hand_over(code)) fails e and e.kind is :invalid
     staff.send(Server.counter.check_in(code))

@@ -13,7 +13,7 @@ import ./helpers/shown {
   as_seen, askers_code, at_the_counter, bottle_status, newest_ask, on_shelf, owners_code, statuses,
   waiting_for,
 }
-import ./helpers/steps { asked, offering, tick }
+import ./helpers/steps { asked, collect, end, offering, promise, tick }
 
 with scenarios, test_tabs
 
@@ -62,10 +62,7 @@ test "a trade is refused while the offered bottle is off the shelf, and the owne
       return
     }
 
-    ann.send(Server.my_bottles.accept(bos_ask))
-    code = askers_code(bo) else "none"
-    sam.send(Server.counter.check_in(code))
-    sam.send(Server.counter.hand_over(code))
+    collect(sam, promise(ann, bos_ask))
     expect on_shelf(cy) == ["2N"] and statuses(bo) == [:collected] and statuses(ann).is_empty()
   })
 }
@@ -250,7 +247,7 @@ test "ending either swap ends both, and a disabled owner's bottle isn't put back
     ((for_3n, for_2n), is_bo_disabled) = (agree(cast), each(false, true))
     sam.send(Server.counter.check_in(for_3n))
     _ = sam.send(Server.people.set_disabled(id_of(sam, "bo"), is_bo_disabled))
-    sam.send(Server.counter.end(as_seen(sam, each(for_3n, for_2n))))
+    end(sam, each(for_3n, for_2n))
     expect at_the_counter(sam) == ["ann's 3N to_give_back"]
     expect on_shelf(cy) == if is_bo_disabled { [] } else { ["2N"] }
   })
@@ -271,7 +268,7 @@ test "if a trade is ended with both bottles in, each goes back to its own owner"
     cast = traders()
     Cast { sam, ann, bo, .. } = cast
     (for_3n, for_2n) = bring_both(cast)
-    sam.send(Server.counter.end(as_seen(sam, each(copy for_3n, copy for_2n))))
+    end(sam, each(copy for_3n, copy for_2n))
     expect at_the_counter(sam) == ["ann's 3N to_give_back", "bo's 2N to_give_back"]
     expect owners_code(ann) == for_3n and owners_code(bo) == for_2n
     for (customer, others_code) in [(ann, copy for_2n), (bo, copy for_3n)] {
@@ -437,7 +434,7 @@ test "when a trade is ended, each person has just the code that takes their own 
   play(() => {
     cast = traders()
     (for_3n, _) = bring_both(cast)
-    cast.sam.send(Server.counter.end(as_seen(cast.sam, for_3n)))
+    end(cast.sam, for_3n)
     expect trade_card(cast.ann, "/my-bottles") == [
       "Trade",
       "Your Nuvo Skin 3N",

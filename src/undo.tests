@@ -8,12 +8,12 @@ import ./my_bottles
 import ./people
 import ./swaps
 import ./helpers/accounts { id_of, signed_in }
-import ./helpers/cast { Cast, agree, bring_both, earlier_cast, give, give_and_check_in, traders }
+import ./helpers/cast { Cast, agree, bring_both, earlier_cast, give_and_check_in, traders }
 import ./helpers/shown {
   as_seen, askers_code, at_the_counter, bottle_status, newest_ask, on_shelf, owners_code, statuses,
   waiting_for,
 }
-import ./helpers/steps { asked, check_in, look_up_by_form, undo }
+import ./helpers/steps { asked, check_in, end, look_up_by_form, promise, undo }
 
 with scenarios, test_tabs
 
@@ -61,7 +61,7 @@ test "ending an undone swap leaves nothing to give back, and shelves no disabled
     (sam, code, is_disabled) = (copy cast.sam, give_and_check_in(cast), each(false, true))
     _ = sam.send(Server.people.set_disabled(id_of(sam, "ann"), is_disabled))
     undo(sam, code)
-    sam.send(Server.counter.end(as_seen(sam, code)))
+    end(sam, code)
     expect at_the_counter(sam).is_empty() and on_shelf(cast.cy).has("3N") == not is_disabled
   })
 }
@@ -70,7 +70,7 @@ test "only staff undo a check-in, and only while the bottle is held for its aske
   play(() => {
     cast = traders()
     Cast { sam, ann, bo, cy, .. } = cast
-    code = give(cast)
+    code = promise(cast.ann, cast.bos_ask)
     expect undo(sam, code) fails e
       and e.message == "That bottle is due in, so it has no check-in to undo."
 
@@ -80,7 +80,7 @@ test "only staff undo a check-in, and only while the bottle is held for its aske
         and e.kind is :forbidden
     }
 
-    sam.send(Server.counter.end(as_seen(sam, code)))
+    end(sam, code)
     expect undo(sam, code) fails e and e.message.contains("is going back to its owner")
     expect bottle_status(ann) is :to_take_back
   })
@@ -158,7 +158,7 @@ test "undoing one of a trade's two check-ins leaves the other bottle held, and n
       }
     }
 
-    sam.send(Server.counter.end(as_seen(sam, for_2n)))
+    end(sam, for_2n)
     expect at_the_counter(sam) == ["ann's 3N to_give_back"] and on_shelf(cy) == ["2N"]
   })
 }
@@ -321,7 +321,8 @@ test "after their own undo in a trade, staff's next press on either row works th
 test "a check-in that's made at another till can be undone from an open list, time after time" {
   play(() => {
     cast = traders()
-    (code, desk, other_till) = (give(cast), cast.sam.open_tab("/counter"), signed_in("admin"))
+    (code, desk, other_till) =
+      (promise(cast.ann, cast.bos_ask), cast.sam.open_tab("/counter"), signed_in("admin"))
     for _ in 0..2 {
       check_in(other_till, code)
       wait(5s)

@@ -9,8 +9,8 @@ import ./my_shades
 import ./shelf
 import ./swaps
 import ./helpers/cast { Cast, bring_both, earlier_cast, new_cast, traders }
-import ./helpers/shown { as_seen, askers_code, names_worn }
-import ./helpers/steps { asked, collect, listed, tick }
+import ./helpers/shown { as_seen, names_worn }
+import ./helpers/steps { asked, collect, listed, promise, tick }
 
 with scenarios, test_tabs
 
@@ -64,8 +64,7 @@ test "an owner can't tick a promised bottle's shade until it's collected, but it
     cy.send(Server.swaps.call_off(ask))
     expect tick(bo, [n1]) fails e and e.message == tick_refused
 
-    bo.send(Server.my_bottles.accept(asked(cy, bottle)))
-    code = askers_code(cy) else "none"
+    code = promise(bo, asked(cy, bottle))
     sam.send(Server.counter.check_in(code))
     expect tick(bo, [n1]) fails e and e.message == tick_refused
 
@@ -162,7 +161,7 @@ test "a tick and \"It suits me\" both say why a listed shade can't be added" {
   (address, button) = each(("/my-shades", "Nuvo Skin 1N"), ("/my-asks", "1N suits me"))
   play(() => {
     Cast { sam, bo, cy, n1, .. } = new_cast()
-    collect(bo, listed(cy, n1), cy, sam)
+    collect(sam, promise(cy, asked(bo, listed(cy, n1))))
     _ = listed(bo, n1)
 
     tab = bo.open_tab(address)

@@ -1,11 +1,10 @@
 // The catalog and the people that scenes share, and the openings that they begin from.
 import server/scenarios { TestClient }
 import ../catalog
-import ../counter
 import ../my_bottles
 import ./accounts { invited, joined, returning, signed_in }
 import ./shown { owners_code }
-import ./steps { add_product, add_shade, asked, listed, offering, tick }
+import ./steps { add_product, add_shade, asked, check_in, listed, offering, promise, tick }
 
 // The ids of Nuvo Skin's 1N to 5N, and of Aurelle Silk's Sand and Honey.
 pub data Shades { n1: Text, n2: Text, n3: Text, n4: Text, n5: Text, sand: Text, honey: Text }
@@ -86,22 +85,10 @@ pub fn earlier_cast() -> Cast {
 
 // ## Going on from an opening
 
-// Ann accepts Bo's ask. Returns their code.
-pub fn promise_to_bo(cast: Cast) -> Text {
-  cast.ann.send(Server.my_bottles.accept(cast.bos_ask))
-  owners_code(cast.ann) else panic("accepting gives a code")
-}
-
-// Ann just gives her 3N to Bo. Returns their code.
-pub fn give(cast: Cast) -> Text {
-  cast.ann.send(Server.my_bottles.accept(cast.bos_ask))
-  owners_code(cast.ann) else panic("accepting gives a code")
-}
-
-// The same, and Sam checks it in.
+// Ann just gives her 3N to Bo, and Sam checks it in. Returns their code.
 pub fn give_and_check_in(cast: Cast) -> Text {
-  code = give(cast)
-  cast.sam.send(Server.counter.check_in(code))
+  code = promise(cast.ann, cast.bos_ask)
+  check_in(cast.sam, code)
   code
 }
 
@@ -116,6 +103,6 @@ pub fn agree(cast: Cast) -> (Text, Text) {
 // Ann trades, and Sam checks both bottles in. Returns the codes, as `agree` does.
 pub fn bring_both(cast: Cast) -> (Text, Text) {
   codes = agree(cast)
-  for code in [copy codes.0, copy codes.1] { cast.sam.send(Server.counter.check_in(code)) }
+  for code in [copy codes.0, copy codes.1] { check_in(cast.sam, code) }
   codes
 }

@@ -1,7 +1,7 @@
 // The steps that people take, as a scene's set-up needs them.
-import calls { Edit, Seen }
+import calls { Edit }
 import test_tabs { BrowserTab }
-import server/scenarios { TestClient }
+import server/scenarios { TestClient, wait }
 import ../../share/tones { Swatch }
 import ../catalog { Name, ProductDetails, ShadeDetails }
 import ../counter
@@ -10,7 +10,7 @@ import ../my_bottles
 import ../my_shades
 import ../swaps
 import ./accounts { joined, signed_in }
-import ./shown { as_seen, askers_code }
+import ./shown { as_seen }
 
 // ## The catalog
 
@@ -68,6 +68,13 @@ pub fn offering(asker: TestClient, bottle_id: Str, offered_id: Str) -> Text {
   asker.send(Server.my_asks.ask(bottle_id, "", Text(offered_id)))
 }
 
+// Accepts an ask, as a gift. Returns the swap's code.
+pub fn promise(owner: TestClient, ask_id: Str) -> Text {
+  owner.send(Server.my_bottles.accept(ask_id))
+  tickets = owner.send(Server.my_bottles.list()).filter_map(bottle => bottle.ticket)
+  tickets.first_where(ticket => ticket.ask_id == ask_id)?.code else panic("accepting gives a code")
+}
+
 // ## The counter
 
 // Looks the code up first, as a till does, so this works however often it has been undone.
@@ -79,12 +86,19 @@ pub fn undo(staff: TestClient, code: Str) {
   staff.send(Server.counter.undo_check_in(as_seen(staff, code)))
 }
 
-// Takes a bottle from the shelf to its new owner.
-pub fn collect(asker: TestClient, bottle_id: Str, owner: TestClient, staff: TestClient) {
-  owner.send(Server.my_bottles.accept(asked(asker, bottle_id)))
-  code = askers_code(asker) else panic("accepting gives a code")
-  staff.send(Server.counter.check_in(code))
+pub fn end(staff: TestClient, code: Str) { staff.send(Server.counter.end(as_seen(staff, code))) }
+
+// Takes a promised bottle through the counter to its new owner.
+pub fn collect(staff: TestClient, code: Str) {
+  check_in(staff, code)
   staff.send(Server.counter.hand_over(code))
+}
+
+// Checks a promised bottle in, and then ends its swap.
+pub fn leave_uncollected(staff: TestClient, code: Str) {
+  check_in(staff, code)
+  wait(2m)  // so that the check-in and the end have different times
+  end(staff, code)
 }
 
 pub fn look_up_by_form(desk: BrowserTab, code: Str) {
@@ -103,13 +117,12 @@ pub table Ending  | for_asker: AskStatus {
 
 // `customer` is the one of the two who calls it off, if that's how it ends.
 pub fn end_swap(ending: Ending, customer: TestClient, staff: TestClient, code: Str) {
-  if ending is :collected | :never_collected { staff.send(Server.counter.check_in(code)) }
-  swap = copy staff.send(Server.counter.overview()).under_way[0]
   match ending {
-    :called_off => customer.send(Server.swaps.call_off(swap.id))
-    :ended_by_staff | :never_collected => staff.send(Server.counter.end(Seen.of(swap)))
+    :called_off => customer.send(Server.swaps.call_off(as_seen(staff, code).value.id))
+    :ended_by_staff => end(staff, code)
     :turned_away => staff.send(Server.counter.turn_away(code))
-    :collected => staff.send(Server.counter.hand_over(code))
+    :collected => collect(staff, code)
+    :never_collected => leave_uncollected(staff, code)
   }
 
   expect staff.send(Server.counter.overview()).under_way.map(it => it.stage)
