@@ -5,7 +5,7 @@ import ./counter
 import ./main { play }
 import ./helpers/accounts { signed_in }
 import ./helpers/cast { Cast, agree, give_and_check_in, traders }
-import ./helpers/mail { from_now, mail_to }
+import ./helpers/mail { from_now, mail_to, subjects_to }
 import ./helpers/shown { at_the_counter, on_shelf }
 import ./helpers/steps { asked, check_in, listed, look_up_by_form, promise, undo }
 
@@ -40,7 +40,7 @@ test "a check-in or a turning away that was pressed before an undo is refused, a
     press_offline(desk, buttons, () => check_in_by_mistake(other_till, code))
     expect at_the_counter(cast.sam) == ["ann's 3N promised"] and desk.is_visible(undone_since)
     expect desk.texts(css(".desk .badge")) == ["Due in"]
-    expect mail_to("bo", since).map(text => Text(text.cut(':').0))
+    expect subjects_to("bo", since)
       == ["Your bottle is ready to collect", "The bottle isn't at the counter after all"]
     expect mail_to("ann", since).size == 1
     expect other_till.send(Server.counter.hand_over(code, undos: 1)) fails e

@@ -1,5 +1,5 @@
 import calls { Seen }
-import server/scenarios { TestClient, set_peer, wait }
+import server/scenarios { TestClient, wait }
 import ./counter
 import ./main { play }
 import ./my_asks { AskStatus }
@@ -8,19 +8,40 @@ import ./people
 import ./swaps
 import ./helpers/accounts { id_of, joined, signed_in }
 import ./helpers/cast { Cast, agree, bring_both, give_and_check_in, rivals, traders }
-import ./helpers/mail { from_now, mail_from, mail_held_up, mail_to, subjects_to }
+import ./helpers/mail { during_outage, from_now, mail_from, mail_held_up, mail_to, subjects_to }
 import ./helpers/shown { as_seen, bottle_status, statuses }
 import ./helpers/steps { Ending, asked, check_in, end, end_swap, promise, undo }
 
 with scenarios
+
+// The whole of a mail about a Nuvo Skin bottle, which links to the screen that shows it.
+fn about(subject: Str, shade: Str, screen: Str = "my-bottles") -> Text {
+  "{subject}: Nuvo Skin {shade}.\n\nhttps://app.example/{screen}\n"
+}
+
+fn ready_with(shade: Str) -> Text { about(ready, shade, "my-asks") }
+
+fn not_here_with(shade: Str) -> Text { about(not_here, shade, "my-asks") }
+
+const accepted = "The owner said yes, and your code is ready"
+const ready = "Your bottle is ready to collect"
+const called_off = "Your swap has been called off"
+const turned_away = "The bottle didn't pass the counter's check"
+const take_back = "Your bottle wasn't collected, so please take it back"
+const not_held = "The counter is no longer holding your bottle"
+const agreed = "Your trade is agreed, so please bring your bottle to the counter"
+const awaited = "Your trade is waiting for your bottle"
+const fell_through = "Your trade has fallen through"
+const come_back = "Your trade has fallen through, so please come and take your bottle back"
+const mistake = "The check-in was a mistake, so please bring your bottle to the counter"
+const not_here = "The bottle isn't at the counter after all"
 
 test "an owner is mailed once about each asker, however often they ask" {
   play(() => {
     (cast, di) = (rivals(), joined("di"))
     since = from_now()
     for _ in 0..3 { di.send(Server.my_asks.retract(asked(di, cast.anns_3n))) }
-    expect mail_to("ann", since)
-      == ["Someone has asked for your bottle: Nuvo Skin 3N.\n\nhttps://app.example/my-bottles\n"]
+    expect mail_to("ann", since) == [about("Someone has asked for your bottle", "3N")]
     expect mail_to("di", since).is_empty()
   })
 }
@@ -32,10 +53,7 @@ test "an asker is mailed when they're accepted and when the bottle is in, withou
     code = promise(cast.ann, cast.bos_ask)
     wait(1m)
     signed_in("admin").send(Server.counter.check_in(code))
-    expect mail_to("bo", since) == [
-      "The owner said yes, and your code is ready: Nuvo Skin 3N.\n\nhttps://app.example/my-asks\n",
-      "Your bottle is ready to collect: Nuvo Skin 3N.\n\nhttps://app.example/my-asks\n",
-    ]
+    expect mail_to("bo", since) == [about(accepted, "3N", "my-asks"), ready_with("3N")]
     expect mail_to("ann", since).is_empty() and mail_to("cy", since).is_empty()
   })
 }
@@ -45,14 +63,12 @@ test "mail outlasts an outage of up to three days, and is given up after that" {
   (outage, sent) = each((71h, 1), (73h, 0))
   play(() => {
     cast = rivals()
-    wait(30s)
-    set_peer("smtp", :down)
-    _ = promise(cast.ann, cast.bos_ask)
-    wait(outage)
-    since = from_now()
-    set_peer("smtp", :ok)
-    wait(30m)
-    expect mail_to("bo", since).size == sent
+    mail = mail_held_up(() => {
+      _ = promise(cast.ann, cast.bos_ask)
+      wait(outage)
+    })
+
+    expect mail.1.size == sent
   })
 }
 
@@ -60,45 +76,29 @@ test "when one of the two calls a swap off, the other is mailed, even after an o
   play(() => {
     cast = rivals()
     _ = promise(cast.ann, cast.bos_ask)
-    wait(30s)
-    set_peer("smtp", :down)
-    cast.bo.send(Server.swaps.call_off(cast.bos_ask))
-    since = from_now()
-    set_peer("smtp", :ok)
-    wait(20m)
-    expect mail_to("ann", since).map(text => text.starts_with("Your swap has been called off"))
-      == [true]
-    expect mail_to("bo", since).is_empty()
+    mail = mail_held_up(() => { cast.bo.send(Server.swaps.call_off(cast.bos_ask)) })
+    expect mail == ([about(called_off, "3N")], [])
   })
 }
 
 test "each end of a swap mails just the people who need to know, and names nobody" {
   set_time_limit(2m)
-  (called_off, ready) = ("Your swap has been called off", "Your bottle is ready to collect")
   (ending, to_owner, to_asker): (Ending, List<Text>, List<Text>) = each(
     (Ending.called_off, [], [called_off]),
     (Ending.ended_by_staff, [called_off], [called_off]),
-    (Ending.turned_away, [], ["The bottle didn't pass the counter's check"]),
+    (Ending.turned_away, [], [turned_away]),
     (Ending.collected, [], [ready]),
-    (
-      Ending.never_collected,
-      ["Your bottle wasn't collected, so please take it back"],
-      [ready, "The counter is no longer holding your bottle"],
-    ),
+    (Ending.never_collected, [take_back], [ready, not_held]),
   )
 
   play(() => {
     cast = rivals()
     (code, since) = (promise(cast.ann, cast.bos_ask), from_now())
     end_swap(ending, cast.ann, signed_in("admin"), code)
-    expect mail_to("ann", since) == to_owner.map(subject => mail_text(subject, "my-bottles"))
-    expect mail_to("bo", since) == to_asker.map(subject => mail_text(subject, "my-asks"))
+    expect mail_to("ann", since) == to_owner.map(subject => about(subject, "3N"))
+    expect mail_to("bo", since) == to_asker.map(subject => about(subject, "3N", "my-asks"))
     expect mail_to("cy", since).is_empty()
   })
-}
-
-fn mail_text(subject: Str, screen: Str) -> Text {
-  "{subject}: Nuvo Skin 3N.\n\nhttps://app.example/{screen}\n"
 }
 
 // ## Mail that's held up
@@ -106,15 +106,13 @@ fn mail_text(subject: Str, screen: Str) -> Text {
 test "after an outage, an asker isn't told that a swap is on once it's been called off" {
   play(() => {
     cast = rivals()
-    wait(30s)
-    set_peer("smtp", :down)
-    _ = promise(cast.ann, cast.bos_ask)
-    wait(5m)
-    cast.ann.send(Server.swaps.call_off(cast.bos_ask))
-    since = from_now()
-    set_peer("smtp", :ok)
-    wait(20m)
-    expect mail_to("bo", since) == [mail_text("Your swap has been called off", "my-asks")]
+    mail = mail_held_up(() => {
+      _ = promise(cast.ann, cast.bos_ask)
+      wait(5m)
+      cast.ann.send(Server.swaps.call_off(cast.bos_ask))
+    })
+
+    expect mail == ([], [about(called_off, "3N", "my-asks")])
   })
 }
 
@@ -122,14 +120,12 @@ test "after an outage, an owner isn't told that a swap is off once they've agree
   play(() => {
     cast = rivals()
     _ = promise(cast.ann, cast.bos_ask)
-    wait(30s)
-    set_peer("smtp", :down)
-    cast.bo.send(Server.swaps.call_off(cast.bos_ask))
-    cast.ann.send(Server.my_bottles.accept(cast.cys_ask))
-    since = from_now()
-    set_peer("smtp", :ok)
-    wait(20m)
-    expect mail_to("ann", since).is_empty()
+    mail = mail_held_up(() => {
+      cast.bo.send(Server.swaps.call_off(cast.bos_ask))
+      cast.ann.send(Server.my_bottles.accept(cast.cys_ask))
+    })
+
+    expect mail == ([], [])
   })
 }
 
@@ -137,14 +133,12 @@ test "after an outage, an asker still hears of a call-off if the bottle went to 
   play(() => {
     cast = rivals()
     _ = promise(cast.ann, cast.bos_ask)
-    wait(30s)
-    set_peer("smtp", :down)
-    cast.ann.send(Server.swaps.call_off(cast.bos_ask))
-    cast.ann.send(Server.my_bottles.accept(cast.cys_ask))
-    since = from_now()
-    set_peer("smtp", :ok)
-    wait(20m)
-    expect mail_to("bo", since) == [mail_text("Your swap has been called off", "my-asks")]
+    mail = mail_held_up(() => {
+      cast.ann.send(Server.swaps.call_off(cast.bos_ask))
+      cast.ann.send(Server.my_bottles.accept(cast.cys_ask))
+    })
+
+    expect mail == ([], [about(called_off, "3N", "my-asks")])
   })
 }
 
@@ -152,16 +146,12 @@ test "after an outage, an owner isn't called in for a bottle that the counter no
   play(() => {
     (cast, staff) = (rivals(), signed_in("admin"))
     code = promise(cast.ann, cast.bos_ask)
-    wait(30s)
-    set_peer("smtp", :down)
-    end_swap(:never_collected, cast.ann, staff, code)
-    staff.send(each(Server.counter.give_back(code), Server.counter.clear(as_seen(staff, code))))
-    since = from_now()
-    set_peer("smtp", :ok)
-    wait(20m)
-    expect mail_to("ann", since).is_empty()
-    expect mail_to("bo", since)
-      == [mail_text("The counter is no longer holding your bottle", "my-asks")]
+    mail = mail_held_up(() => {
+      end_swap(:never_collected, cast.ann, staff, code)
+      staff.send(each(Server.counter.give_back(code), Server.counter.clear(as_seen(staff, code))))
+    })
+
+    expect mail == ([], [about(not_held, "3N", "my-asks")])
   })
 }
 
@@ -231,10 +221,10 @@ fn try_move(cast: Cast, staff: TestClient, move: Move) {
 
 // What an asker has to be told, if their latest swap stands here.
 table news_for_asker(status: AskStatus) -> Str? {
-  :promised    => "The owner said yes, and your code is ready"
-  :at_counter  => "Your bottle is ready to collect"
-  :turned_away => "The bottle didn't pass the counter's check"
-  :returned    => "The counter is no longer holding your bottle"
+  :promised    => accepted
+  :at_counter  => ready
+  :turned_away => turned_away
+  :returned    => not_held
   else         => none
 }
 
@@ -245,21 +235,16 @@ test "whatever happens during an outage, the mail that follows agrees with the s
   set_time_limit(5m)
   play(() => {
     (cast, staff) = (rivals(), signed_in("admin"))
-    wait(30s)
-    set_peer("smtp", :down)
     var is_undone = false  // Whether the bottle is due in, and an undo was its last move.
-    for move in up_to_an_undo[..progress] + moves {
-      was_held = bottle_status(cast.ann) is :at_counter
-      try_move(cast, staff, move)
-      is_undone = bottle_status(cast.ann) is :promised and (was_held or is_undone)
-      wait(1m)
-    }
+    since = during_outage(() => {
+      for move in up_to_an_undo[..progress] + moves {
+        was_held = bottle_status(cast.ann) is :at_counter
+        try_move(cast, staff, move)
+        is_undone = bottle_status(cast.ann) is :promised and (was_held or is_undone)
+        wait(1m)
+      }
+    })
 
-    since = from_now()
-    set_peer("smtp", :ok)
-    wait(30m)
-
-    called_off = "Your swap has been called off"
     for (name, asker) in [("bo", copy cast.bo), ("cy", copy cast.cy)] {
       latest = statuses(asker).first_where(it => it is not :waiting | :in_line | :gone)
       subjects = subjects_to(name, since)
@@ -278,24 +263,13 @@ test "whatever happens during an outage, the mail that follows agrees with the s
     match bottle_status(cast.ann) {
       :on_shelf => expect subjects.all(it => it == called_off)
       :promised if is_undone => expect subjects == [Text(mistake)]
-      :to_take_back => expect subjects == ["Your bottle wasn't collected, so please take it back"]
+      :to_take_back => expect subjects == [Text(take_back)]
       else => expect subjects.is_empty()
     }
   })
 }
 
 // ## Trades
-
-fn about(subject: Str, shade: Str, screen: Str = "my-bottles") -> Text {
-  "{subject}: Nuvo Skin {shade}.\n\nhttps://app.example/{screen}\n"
-}
-
-const agreed = "Your trade is agreed, so please bring your bottle to the counter"
-const awaited = "Your trade is waiting for your bottle"
-const fell_through = "Your trade has fallen through"
-const come_back = "Your trade has fallen through, so please come and take your bottle back"
-
-fn ready_with(shade: Str) -> Text { about("Your bottle is ready to collect", shade, "my-asks") }
 
 test "a trade mails whoever has to bring a bottle, and then both when theirs are ready" {
   play(() => {
@@ -416,20 +390,11 @@ test "after an outage, a trade isn't called off to someone who has since swapped
 
     expect mail.0.all(it => it.starts_with("Someone has asked"))
     expect mail.1
-      == if is_for_bo {
-        [about("The owner said yes, and your code is ready", "3N", "my-asks")]
-      } else {
-        [about(fell_through, "2N")]
-      }
+      == if is_for_bo { [about(accepted, "3N", "my-asks")] } else { [about(fell_through, "2N")] }
   })
 }
 
 // ## Undoing a check-in
-
-const mistake = "The check-in was a mistake, so please bring your bottle to the counter"
-const not_here = "The bottle isn't at the counter after all"
-
-fn not_here_with(shade: Str) -> Text { about(not_here, shade, "my-asks") }
 
 test "an undo mails each of the two once, and the next check-in sends its usual mail" {
   play(() => {

@@ -24,13 +24,19 @@ pub fn mail_from(step: fn()) -> (List<Text>, List<Text>) {
   (mail_to("ann", since), mail_to("bo", since))
 }
 
-// The mail that Ann and Bo get once an outage is over, if these steps are taken during it.
-pub fn mail_held_up(steps: fn()) -> (List<Text>, List<Text>) {
+// Takes these steps while mail is down. Returns the outage's end, once the held-up mail has gone.
+pub fn during_outage(steps: fn()) -> Checkpoint {
   wait(30s)
   set_peer("smtp", :down)
   steps()
-  mail_from(() => {
-    set_peer("smtp", :ok)
-    wait(20m)
-  })
+  since = from_now()
+  set_peer("smtp", :ok)
+  wait(30m)
+  since
+}
+
+// The mail that Ann and Bo get after an outage, if these steps are taken during it.
+pub fn mail_held_up(steps: fn()) -> (List<Text>, List<Text>) {
+  since = during_outage(steps)
+  (mail_to("ann", since), mail_to("bo", since))
 }
