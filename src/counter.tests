@@ -413,3 +413,39 @@ test "staff can only clear a trade's second bottle, and confirm that first" {
     expect desk.is_visible("Cleared") and desk.count(css(".desk .card button")) == 0
   })
 }
+
+test "once a trade's bottle is turned away, each code says what became of both, and does nothing" {
+  play(() => {
+    cast = traders()
+    (for_3n, for_2n) = agree(cast)
+    cast.sam.send(Server.counter.turn_away(for_3n))
+    desk = cast.sam.open_tab("/counter")
+    shown: List<(Text, List<Text>)> = [
+      (for_3n, ["Turned away", "Trade for Nuvo Skin 2N · Called off"]),
+      (for_2n, ["Called off", "Trade for Nuvo Skin 3N · Turned away"]),
+    ]
+    for (code, stages) in shown {
+      look_up_by_form(desk, code)
+      expect desk.texts(css(".desk :is(.badge, .trade-mark)")) == stages
+      expect desk.is_visible("This swap is over, so its code no longer works.")
+      expect desk.count(css(".desk .card button")) == 0
+    }
+  })
+}
+
+test "a search of the counter's list goes by each row's own bottle and people, and keeps the counts" {
+  play(() => {
+    cast = traders()
+    _ = (agree(cast), promise(cast.ann, asked(cast.cy, listed(cast.ann, cast.n5))))
+    desk = cast.sam.open_tab("/counter")
+    searches: List<(Text, List<Text>)> = [
+      ("cy", ["Nuvo Skin 5N", "ann", "cy"]),
+      ("2N", ["Nuvo Skin 2N", "bo", "ann"]),
+    ]
+    for (search, row) in searches {
+      desk.type(css("input[type=search]"), search)
+      expect desk.texts(css("tbody :is(.named-dot, td:nth-child(2), td:nth-child(3))")) == row
+      expect desk.texts(css(".stats dd")) == ["0", "3", "0", "0"]
+    }
+  })
+}

@@ -1,11 +1,13 @@
 // What becomes of the waiting invitations when an admin is disabled or given a lower role.
 import tasks
-import test_tabs { css }
+import test_tabs { css, open_tab }
 import server/scenarios { TestClient, checkpoint, kill, start, wait }
 import ./main { play }
 import ./people { Person }
 import ./roles { Role }
-import ./helpers/accounts { follow_link, id_of, invite, invited, mailed_code, signed_in }
+import ./helpers/accounts {
+  follow_link, id_of, invite, invited, join_by_form, mailed_code, signed_in,
+}
 
 with scenarios, test_tabs
 
@@ -96,6 +98,20 @@ test "People says which invitations were withdrawn, until that's dismissed" {
 
     office.click("Dismiss")
     expect office.count(css(".withdrawn")) == 0
+  })
+}
+
+test "staff withdraw a customer's invitation, and she can then join by herself" {
+  play(() => {
+    (sam, _) = invited("sam", :staff)
+    (link, office) = (invite(sam, "flo", :customer), sam.open_tab("/people"))
+    expect office.texts(css("tbody td:first-child")) == ["Admin", "flo", "sam"]
+    office.click("Change flo@example.com")
+    office.click("Withdraw the invitation")
+    expect office.texts(css("tbody td:first-child")) == ["Admin", "sam"] and not follow_link(link)
+
+    join_by_form(open_tab("/", browser: "flo's"), "flo")
+    expect listed_people(sam) == ["Admin admin", "flo customer", "sam staff"]
   })
 }
 

@@ -117,6 +117,23 @@ test "a call-off that was pressed before an undo of either bottle is refused, an
   })
 }
 
+test "a call-off that saw one bottle's undo is refused after the other's, and works afresh" {
+  set_time_limit(2m)
+  play(() => {
+    cast = traders()
+    (for_3n, for_2n) = agree(cast)
+    check_in_by_mistake(cast.sam, for_3n)
+    (tab, buttons): (BrowserTab, List<Text>) =
+      (cast.bo.open_tab("/my-asks"), ["Call off the trade of 2N", "Call it off"])
+    press_offline(tab, buttons, () => check_in_by_mistake(cast.sam, for_2n))
+    expect tab.is_visible(undone_since)
+    expect cast.sam.open_tab("/counter").texts(css("tbody .badge")) == ["Due in", "Due in"]
+
+    for button in buttons { tab.click(button) }
+    expect on_shelf(cast.cy).sorted() == ["2N", "3N"]
+  })
+}
+
 // The screen misses the stage in between, so the question stays open while the swap behind it
 // changes.
 test "a question that was opened before an undo can't be confirmed after it" {

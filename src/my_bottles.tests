@@ -2,7 +2,7 @@ import test_tabs { css }
 import server/scenarios { kill, start }
 import ./main { play }
 import ./helpers/accounts { joined }
-import ./helpers/cast { stock_catalog }
+import ./helpers/cast { stock_catalog, traders }
 import ./helpers/steps { listed, retire }
 
 with scenarios, test_tabs
@@ -40,7 +40,7 @@ test "a bottle is listed once, even if it's sent again after the server is kille
   })
 }
 
-test "a bottle needs a shade that's on offer, and only its owner can withdraw it" {
+test "a bottle needs a shade that isn't retired, and only its owner can withdraw it" {
   play(() => {
     (sand, ann) = (stock_catalog().sand, joined("ann"))
     bottle = listed(ann, sand)
@@ -59,6 +59,18 @@ test "a retired shade isn't offered for a new bottle" {
     tab.click("List a bottle")
     tab.type("Shade", "silk")
     expect tab.texts(css("[role=option]")) == ["Aurelle Silk Honey"]
+  })
+}
+
+test "a new bottle's shade is found by words in any order, and a missing one is explained" {
+  play(() => {
+    tab = traders().ann.open_tab("/my-bottles")
+    tab.click("List a bottle")
+    tab.type("Shade", "5n nuvo")
+    expect tab.texts(css("[role=option]")) == ["Nuvo Skin 5N"]
+    tab.type("Shade", "6N")
+    expect tab.is_visible("No such shade. The counter's staff can add it.")
+    expect tab.count(css("[role=option]")) == 0
   })
 }
 

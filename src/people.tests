@@ -1,7 +1,7 @@
 import calls
 import tasks
 import test_tabs { css }
-import server/scenarios { anonymous, checkpoint }
+import server/scenarios { anonymous, becomes_true, checkpoint }
 import ./main { play }
 import ./my_bottles { BottleStatus }
 import ./people
@@ -9,8 +9,10 @@ import ./reset
 import ./roles { Role }
 import ./shelf
 import ./swaps
-import ./helpers/accounts { id_of, invited, mailed_code, set_disabled_by_name, signed_in }
-import ./helpers/cast { rivals }
+import ./helpers/accounts {
+  id_of, invited, mailed_code, set_disabled_by_name, sign_in_by_form, signed_in,
+}
+import ./helpers/cast { Cast, rivals, traders }
 import ./helpers/mail { from_now, mail_to }
 import ./helpers/shown { askers_code, bottle_status, owners_code, statuses }
 import ./helpers/steps { Ending, end_swap, listed, promise }
@@ -79,6 +81,23 @@ test "a disabled customer's bottles and asks go, and nobody else's do" with scen
     _ = staff.send(Server.people.set_disabled(id_of(staff, "bo"), true))
     expect cast.cy.send(Server.shelf.list()).map(it => it.id) == [cast.anns_3n]
     expect cast.ann.send(Server.my_bottles.list())[0].asks.map(it => it.id) == [cast.cys_ask]
+  })
+}
+
+test "a disabled customer's open screen is hidden, and is theirs again once they can sign in"
+    with scenarios, test_tabs {
+  play(() => {
+    Cast { sam, bo, .. } = traders()
+    tab = bo.open_tab("/my-asks")
+    expect tab.is_visible("Waiting for the owner's answer")
+    set_disabled_by_name(sam, "bo", true)
+    expect becomes_true(1m, () => tab.is_visible("Your session has ended."))
+    expect tab.is_visible("Sign in") and not tab.is_visible("Waiting for the owner's answer")
+
+    set_disabled_by_name(sam, "bo", false)
+    sign_in_by_form(tab, "bo", "a-password")
+    expect tab.address() == "/my-asks" and not tab.is_visible("Your session has ended.")
+    expect tab.has_text(css("main"), "You aren't waiting for anything.")
   })
 }
 

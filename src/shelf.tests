@@ -4,7 +4,7 @@ import ./main { play }
 import ./my_bottles
 import ./my_shades
 import ./helpers/accounts { joined, signed_in }
-import ./helpers/cast { Shades, stock_catalog }
+import ./helpers/cast { Cast, Shades, stock_catalog, traders }
 import ./helpers/steps { listed, wearing }
 
 with scenarios, test_tabs
@@ -172,5 +172,23 @@ test "a bottle's screen explains its score, and offers staff a way to take it do
     desk.click("Take down")
     desk.click("Take it down")
     expect becomes_true(5s, () => tab.is_visible("This bottle is no longer on the shelf."))
+  })
+}
+
+test "a bottle's screen gives its owner no score or form, and tells the others once it has gone" {
+  play(() => {
+    Cast { ann, bo, cy, anns_3n, .. } = traders()
+    (address, yours) = ("/bottles/{anns_3n}", "This one is yours. Go to my bottles")
+    tab = ann.open_tab(address)
+    expect tab.texts(css("main .alert")) == [Text(yours)]
+    expect tab.count(css("main .evidence, main form")) == 0
+
+    ann.send(Server.my_bottles.withdraw(anns_3n))
+    tab.reload()
+    expect tab.texts(css("main .alert")) == [Text(yours)]
+    expect tab.count(css("main .evidence, main form")) == 0
+    expect cy.open_tab(address).texts(css("main .alert"))
+      == ["This bottle is no longer on the shelf."]
+    expect bo.open_tab(address).texts(css("main .alert")) == ["No longer available"]
   })
 }
