@@ -21,7 +21,7 @@ pub fn own_shades(db: State, user: User) -> List<Text> {
   stored.read(private_rows.read_as(user.id))?.shade_ids else []
 }
 
-// Nobody may wear a shade and offer a bottle of it, and wrong_shades.stet says why. This check and
+// Nobody may wear a shade and list a bottle of it, and wrong_shades.stet says why. This check and
 // the next keep to that, whichever comes first.
 pub fn check_may_list(db: State, user: User, shade_id: Str) {
   claim succeeds == not matching.worn_by(db, user.id).has(shade_id)
@@ -36,7 +36,7 @@ pub fn check_may_list(db: State, user: User, shade_id: Str) {
 
 pub fn check_may_wear(db: State, user: User, shade_id: Str) {
   if own_bottles(db, user)
-      .any(((_, bottle)) => bottle.shade_id == shade_id and is_on_offer(db, bottle)) {
+      .any(((_, bottle)) => bottle.shade_id == shade_id and is_or_could_be_on_shelf(db, bottle)) {
     fail calls.invalid(
       "You've listed a bottle of that shade as a wrong one. You can add it once that's withdrawn or collected."
     )
@@ -45,7 +45,7 @@ pub fn check_may_wear(db: State, user: User, shade_id: Str) {
 
 // A promised bottle can go back on the shelf while it's due in, or its check-in could be undone.
 // Refusing the undo instead would tell staff that the owner wears its shade.
-fn is_on_offer(db: State, bottle: Bottle) -> Bool {
+fn is_or_could_be_on_shelf(db: State, bottle: Bottle) -> Bool {
   match bottle.place {
     :on_shelf => true
     :promised_to(ask_id) => db.asks.get(ask_id) is some(ask)
@@ -74,18 +74,19 @@ pub fn any_bottle(db: State, id: Str) -> Bottle {
   db.bottles.get(id) else fail calls.not_found("There's no such bottle.")
 }
 
-pub fn is_offered_to(user: User, bottle: Bottle) -> Bool {
+// A customer's shelf leaves out their own bottles.
+pub fn is_on_shelf_for(user: User, bottle: Bottle) -> Bool {
   bottle.place is :on_shelf and not owns(user, bottle)
 }
 
 // The bottles that the user could ask for, with their ids, oldest first.
-pub fn offered_bottles(db: State, user: User) -> List<(Text, Bottle)> {
+pub fn shelf_for(db: State, user: User) -> List<(Text, Bottle)> {
   claim every (id, bottle) in result {
-    db.bottles.row(id) == bottle and is_offered_to(user, bottle)
+    db.bottles.row(id) == bottle and is_on_shelf_for(user, bottle)
   }
 
   claim every (id, bottle) in db.bottles.entries() {
-    if is_offered_to(user, bottle) { result.has((id, bottle)) }
+    if is_on_shelf_for(user, bottle) { result.has((id, bottle)) }
   }
 
   claim every later in 0..result.size {
@@ -95,7 +96,7 @@ pub fn offered_bottles(db: State, user: User) -> List<(Text, Bottle)> {
   db.bottles
     .all_with_key(it => it.is_on_shelf, true)
     .to_list()
-    .filter(((_, bottle)) => is_offered_to(user, bottle))
+    .filter(((_, bottle)) => is_on_shelf_for(user, bottle))
 }
 
 // ## Asks
@@ -170,7 +171,7 @@ pub fn offered_in_return(db: State, user: User) -> List<(Text, Bottle)> {
 
   ids.into_list()
     .map(id => (id, any_bottle(db, id)))
-    .filter(((_, bottle)) => is_offered_to(user, bottle))
+    .filter(((_, bottle)) => is_on_shelf_for(user, bottle))
 }
 
 pub fn ask_received(db: State, user: User, id: Str) -> Ask {

@@ -9,7 +9,9 @@ import ./people
 import ./shelf
 import ./helpers/accounts { invited, joined, signed_in }
 import ./helpers/shown { as_seen }
-import ./helpers/steps { asked, check_in, collect, leave_uncollected, listed, offering, promise, undo }
+import ./helpers/steps {
+  asked, check_in, collect, leave_uncollected, listed, offering, promise, undo,
+}
 
 // This fails if a user can see or change what's another's, or use what's only for staff. It finds
 // each export by itself, so only what's meant to be shared is listed.

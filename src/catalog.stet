@@ -100,8 +100,7 @@ pub fn label(db: State, id: Str) -> ShadeLabel {
 
 pub fn is_retired(db: State, shade_id: Str) -> Bool { saved_shade(db, shade_id).is_retired }
 
-// Refuses a shade that customers can't pick.
-pub fn check_offered(db: State, shade_id: Str) {
+pub fn check_not_retired(db: State, shade_id: Str) {
   if is_retired(db, shade_id) { fail calls.invalid("The counter has retired that shade.") }
 }
 

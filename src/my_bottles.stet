@@ -103,7 +103,7 @@ export mutation add(
   note: Note,
   is_sealed: Bool,
 ) -> Text {
-  catalog.check_offered(db, shade_id)
+  catalog.check_not_retired(db, shade_id)
   access.check_may_list(db, user, shade_id)
   if not is_sealed {
     fail calls.invalid("Only unopened bottles can be swapped.", field: "is_sealed")
@@ -214,7 +214,7 @@ fn ask_to_trade(db: State, user: User, ask_id: Str) -> (Ask, Text) {
   offered_id = ask.offered_id else fail calls.invalid("That ask doesn't offer a bottle.")
   offered = access.any_bottle(db, offered_id)
   if offered.owner_id != ask.asker_id { panic("an ask only offers its asker's own bottle") }
-  if not access.is_offered_to(user, offered) {
+  if not access.is_on_shelf_for(user, offered) {
     fail calls.invalid("The bottle that they offered is no longer on the shelf.")
   }
 

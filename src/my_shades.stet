@@ -34,7 +34,7 @@ export mutation set_worn(user: User, edit db: State, shade_id: Text, is_worn: Bo
   if shade_ids.has(shade_id) == is_worn { return }
 
   if is_worn {
-    catalog.check_offered(db, shade_id)
+    catalog.check_not_retired(db, shade_id)
     access.check_may_wear(db, user, shade_id)
     if shade_ids.size >= max_shades {
       fail calls.invalid("You can keep up to {max_shades} shades. Remove one first.")

@@ -198,7 +198,7 @@ fn try_move(cast: Cast, staff: TestClient, move: Move) {
 
   bottle = copy cast.ann.send(Server.my_bottles.list())[0]
   if bottle.ticket is some(ticket) {
-    calling_off = Server.swaps.call_off(ticket.ask_id, ticket.undos)
+    calling_off = Server.swaps.call_off(ticket.ask_id, ticket.total_undos)
     swap = copy staff.send(Server.counter.overview()).under_way[0]
     _ = match move {
       :accept_oldest | :accept_newest => return

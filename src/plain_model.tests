@@ -86,7 +86,7 @@ fn Model.is_on_shelf(self, bottle: Int) -> Bool {
   not @bottles[bottle].is_gone and not @has_ask_at(bottle, :promised)
 }
 
-fn Model.is_offering(self, who: Person, tone: Tone) -> Bool {
+fn Model.has_listed(self, who: Person, tone: Tone) -> Bool {
   for at, bottle in @bottles {
     could_go_back = not bottle.is_gone or @asks.any(ask => ask.bottle == at and @may_undo(ask))
     if bottle.owner == who and bottle.tone == tone and could_go_back { return true }
@@ -244,7 +244,7 @@ fn Shop.take_step(edit self, step: Step) {
     :wear(who, tone, is_worn) => {
       reply =
         @customers[Int(who)].post_call(Server.my_shades.set_worn(@shade_ids[Int(tone)], is_worn))
-      is_clash = is_worn and @model.is_offering(who, tone)
+      is_clash = is_worn and @model.has_listed(who, tone)
       if not is_done(reply, not @model.disabled.has(who) and not is_clash) { return }
       if is_worn { @model.worn.add((who, tone)) } else { @model.worn.swap_remove((who, tone)) }
     }
@@ -336,7 +336,7 @@ fn Shop.press(self, who: Person, at: Int, step: AskStep) -> Press? {
     :decline => Server.my_bottles.decline(ask.id)
     :accept => Server.my_bottles.accept(ask.id)
     :trade => Server.my_bottles.trade(ask.id)
-    :call_off => Server.swaps.call_off(ask.id, @ticket_shown(who, ask)?.undos else 0)
+    :call_off => Server.swaps.call_off(ask.id, @ticket_shown(who, ask)?.total_undos else 0)
     :check_in => Server.counter.check_in(ask.code, undos)
     :turn_away => Server.counter.turn_away(ask.code, undos)
     :hand_over => Server.counter.hand_over(ask.code, undos)
@@ -398,16 +398,16 @@ fn is_done(reply: Reply, is_allowed: Bool) -> Bool {
 
 fn Shop.compare_shelf(self, who: Person) {
   (customer, own) = (@customers[Int(who)], Tone.all.filter(tone => @model.worn.has((who, tone))))
-  var offered = List<PlainBottle>()
+  var on_shelf = List<PlainBottle>()
   for at, bottle in reverse @model.bottles {
-    if @model.is_on_shelf(at) and bottle.owner != who { offered.push(bottle) }
+    if @model.is_on_shelf(at) and bottle.owner != who { on_shelf.push(bottle) }
   }
 
-  offered.sort_by(bottle => (not own.has(bottle.tone), -@model.twins(who, bottle, own)))
+  on_shelf.sort_by(bottle => (not own.has(bottle.tone), -@model.twins(who, bottle, own)))
   expect customer.send(Server.shelf.list()).map(it => (it.id, it.score))
-    == offered.map(bottle => (bottle.id, @model.twins(who, bottle, own)))
+    == on_shelf.map(bottle => (bottle.id, @model.twins(who, bottle, own)))
 
-  in_return = offered.filter(bottle => {
+  in_return = on_shelf.filter(bottle => {
     @model.asks.any(ask => {
       ask.status == some(:waiting)
         and ask.offered.map(at => @model.bottles[at].id) == bottle.id
@@ -420,7 +420,7 @@ fn Shop.compare_shelf(self, who: Person) {
     == in_return.map(it => (it.id, @model.twins(who, it, own), own.has(it.tone))).sorted()
 
   var counts_by_tone = Map<Tone, (Int?, List<(Text, Int)>)>()
-  for bottle in offered {
+  for bottle in on_shelf {
     split = own.map(tone => (@shade_ids[Int(tone)], @model.twins(who, bottle, [tone])))
     page = customer.send(Server.shelf.bottle(bottle.id))
     links = page.links.map(link => (link.shade.id, link.count)).sorted()

@@ -7,7 +7,9 @@ import ./my_bottles
 import ./my_shades
 import ./helpers/accounts { joined, signed_in }
 import ./helpers/cast { Cast, new_cast }
-import ./helpers/steps { asked, check_in, collect, leave_uncollected, listed, offering, promise, retire, tick }
+import ./helpers/steps {
+  asked, check_in, collect, leave_uncollected, listed, offering, promise, retire, tick,
+}
 
 with scenarios, test_tabs
 

@@ -38,7 +38,7 @@ export query list(user: User, db: State) -> List<Listing> {
 
   claim if succeeds {
     every (id, saved) in db.bottles.entries() {
-      if is_offered(user.id, saved) {
+      if belongs_on_shelf_of(user.id, saved) {
         any listing in result { listing.id == id }
       }
     }
@@ -54,7 +54,7 @@ export query list(user: User, db: State) -> List<Listing> {
   twins = matching.twins_of(db, user)
   own_shades = access.own_shades(db, user)
   in_shelf_order(
-    access.offered_bottles(db, user)
+    access.shelf_for(db, user)
       .map(((id, saved)) => listing_of(db, user, twins, own_shades, id, saved))
   )
 }
@@ -97,7 +97,7 @@ export query bottle(user: User, db: State, id: Text) -> BottlePage {
   }
 
   claim if succeeds and db.bottles.row(id) is some(found) {
-    if is_offered(user.id, found) {
+    if belongs_on_shelf_of(user.id, found) {
       result.listing is some(listing)
         and listing.id == id
         and is_listed_right(db, user, listing)
@@ -110,7 +110,7 @@ export query bottle(user: User, db: State, id: Text) -> BottlePage {
   saved = access.any_bottle(db, id)
   (shade, is_mine) = (catalog.label(db, saved.shade_id), access.owns(user, saved))
   ask = my_asks.for_bottle(db, user, id)
-  if not access.is_offered_to(user, saved) {
+  if not access.is_on_shelf_for(user, saved) {
     return BottlePage { shade, is_mine, listing: none, links: [], ask }
   }
 
@@ -200,7 +200,7 @@ fn listing_of(
 // ## What the shelf has to be
 // These are only for proofs, and share no code with the functions above.
 
-spec fn is_offered(viewer_id: Str, saved: Bottle) -> Bool {
+spec fn belongs_on_shelf_of(viewer_id: Str, saved: Bottle) -> Bool {
   saved.place is :on_shelf and saved.owner_id != viewer_id
 }
 
@@ -208,7 +208,7 @@ spec fn is_offered(viewer_id: Str, saved: Bottle) -> Bool {
 spec fn is_listed_right(db: State, viewer: User, listing: Listing) -> Bool {
   Listing { id, shade, note, listed_at, score, is_my_shade, has_asked } = listing
   db.bottles.row(id) is some(saved)
-    and is_offered(viewer.id, saved)
+    and belongs_on_shelf_of(viewer.id, saved)
     and shade.id == saved.shade_id
     and catalog.is_label(db, shade)
     and note == saved.note

@@ -118,7 +118,7 @@ pub State is saved_state.Stored {
 
       // This has no guard, since one would have to look inside everyone's shades.
       proved require if promises.are_recorded(before) {
-        wrong_shades.nobody_comes_to_wear_and_offer(before, after)
+        wrong_shades.nobody_comes_to_wear_and_list(before, after)
       }
     }
 

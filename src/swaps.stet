@@ -1,5 +1,6 @@
 // Moving an ask along, and what its two people share once it's accepted.
 import calls
+import json { Json }
 import server/backend { Tx, User }
 import server/private_rows { Private }
 import ./access
@@ -11,8 +12,20 @@ import ./rules
 import ./state { State }
 import ./trades
 
-// What each of the two takes to the counter. `other_code` is for the other swap of a trade.
-pub data Ticket { ask_id: Text, code: Text, other_code: Text?, is_at_counter: Bool, undos: Int }
+// What each of the two takes to the counter.
+pub data Ticket {
+  ask_id: Text,
+  code: Text,
+  other_code: Text?,   // For the other swap of a trade.
+  is_in_drawer: Bool,  // The counter has the bottle, to hand over or to give back.
+  total_undos: Int,    // In a trade, this adds up those of both swaps.
+}
+
+// A tab that's still on an earlier release reads these two by their old names.
+pub Ticket is Json {
+  is_in_drawer as "is_at_counter"
+  total_undos as "undos"
+}
 
 // Returns none unless the swap is under way, or the user has a bottle to take back.
 pub fn ticket(db: State, user: User, ask_id: Str) -> Ticket? {
@@ -38,13 +51,13 @@ pub fn ticket(db: State, user: User, ask_id: Str) -> Ticket? {
     ask_id,
     code: try code_in_use(db, user, ask_id),
     other_code: if ask.tied_to is some(other_id) { code_in_use(db, user, other_id) } else { none },
-    is_at_counter: ask.stage.is_in_drawer(),
-    undos: undos_in_all(db, ask),
+    is_in_drawer: ask.stage.is_in_drawer(),
+    total_undos: total_undos(db, ask),
   }
 }
 
 // A trade is called off as a whole, from either of its swaps, so this counts both.
-fn undos_in_all(db: State, ask: Ask) -> Int {
+fn total_undos(db: State, ask: Ask) -> Int {
   ask.undos + (trades.other_swap(db, ask)?.1.undos else 0)
 }
 
@@ -56,8 +69,8 @@ fn code_in_use(db: State, user: User, ask_id: Str) -> Text? {
 }
 
 // Either of the two can do this. The code stops working, and the bottle goes back on the shelf
-// unless its owner has been disabled. In a trade, that goes for both bottles. `undos` is from the
-// ticket that they were shown.
+// unless its owner has been disabled. In a trade, that goes for both bottles. `undos` is the
+// `total_undos` of the ticket that they were shown.
 export mutation call_off(user: User, edit db: State, edit tx: Tx, ask_id: Text, undos: Int = 0) {
   claim if succeeds {
     (old db).asks.row(ask_id) is some(swap)
@@ -69,7 +82,7 @@ export mutation call_off(user: User, edit db: State, edit tx: Tx, ask_id: Text, 
   }
 
   ask = access.own_swap(db, user, ask_id)
-  check_not_undone_since(undos, undos_in_all(db, ask))
+  check_not_undone_since(undos, total_undos(db, ask))
   check_stage(ask, :promised)
   if ask.tied_to is some(other_id) and access.own_swap(db, user, other_id).stage is not :promised {
     fail calls.invalid(

@@ -225,3 +225,12 @@ test "an owner sees their code, whatever the network does to their acceptance" {
     expect not tab.has_text(css("body"), "That ask")
   })
 }
+
+test "a ticket is sent under the names that an earlier release's tabs read" {
+  play(() => {
+    cast = rivals()
+    code = promise(cast.ann, cast.bos_ask)
+    expect cast.bo.post_call(Server.my_asks.list()).json_at("0.ticket")
+      == json.fill(`{"ask_id":?,"code":?,"is_at_counter":false,"undos":0}`, cast.bos_ask, code)
+  })
+}

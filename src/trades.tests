@@ -9,7 +9,10 @@ import ./people
 import ./swaps
 import ./helpers/accounts { id_of }
 import ./helpers/cast { Cast, agree, bring_both, traders }
-import ./helpers/shown { as_seen, askers_code, at_the_counter, bottle_status, newest_ask, on_shelf, owners_code, statuses, waiting_for }
+import ./helpers/shown {
+  as_seen, askers_code, at_the_counter, bottle_status, newest_ask, on_shelf, owners_code, statuses,
+  waiting_for,
+}
 import ./helpers/steps { asked, collect, end, offering, promise, tick }
 
 with scenarios, test_tabs

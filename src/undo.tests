@@ -9,7 +9,10 @@ import ./people
 import ./swaps
 import ./helpers/accounts { id_of, signed_in }
 import ./helpers/cast { Cast, agree, bring_both, earlier_cast, give_and_check_in, traders }
-import ./helpers/shown { as_seen, askers_code, at_the_counter, bottle_status, newest_ask, on_shelf, owners_code, statuses, waiting_for }
+import ./helpers/shown {
+  as_seen, askers_code, at_the_counter, bottle_status, newest_ask, on_shelf, owners_code, statuses,
+  waiting_for,
+}
 import ./helpers/steps { asked, check_in, end, look_up_by_form, promise, undo }
 
 with scenarios, test_tabs

@@ -7,7 +7,7 @@ import ./state { State }
 
 // Whether a bottle's owner wears its shade, while it's on the shelf or a call-off could put it
 // back. That includes a call-off that follows the undoing of a check-in.
-spec fn is_worn_and_offered(db: State, id: Str) -> Bool {
+spec fn is_worn_and_listed(db: State, id: Str) -> Bool {
   bottle = db.bottles.row(id) else return false
   could_go_back = bottle.place is :promised_to(ask_id)
     and db.asks.row(ask_id) is some(ask)
@@ -24,9 +24,9 @@ spec fn is_other_collected(db: State, ask: Ask) -> Bool {
 
 // `State.rules` has this proved of every change. It allows for the lists and bottles that an
 // earlier release saved together.
-pub spec fn nobody_comes_to_wear_and_offer(before: State, after: State) -> Bool {
+pub spec fn nobody_comes_to_wear_and_list(before: State, after: State) -> Bool {
   every id: Text {
-    if is_worn_and_offered(after, id) { is_worn_and_offered(before, id) }
+    if is_worn_and_listed(after, id) { is_worn_and_listed(before, id) }
   }
 }
 
@@ -44,7 +44,7 @@ pub proof fn owners_make_no_difference(
   require db.bottles.row(first_id) == some(first) and first.place is :on_shelf
   require db.bottles.row(second_id) == some(second) and second.place is :on_shelf
   require first.shade_id == second.shade_id
-  require not is_worn_and_offered(db, first_id) and not is_worn_and_offered(db, second_id)
+  require not is_worn_and_listed(db, first_id) and not is_worn_and_listed(db, second_id)
 
   claim score_by_the_brief(db, viewer_id, first) == score_by_the_brief(db, viewer_id, second)
   claim share_of_score(db, viewer_id, first, own_shade_id)

@@ -1,4 +1,4 @@
-// Nobody wears a shade and offers a bottle of it, since its counts would give away their list.
+// Nobody wears a shade and lists a bottle of it, since its counts would give away their list.
 import tasks
 import test_tabs { css }
 import server/scenarios { TestClient, becomes_true }

@@ -14,13 +14,13 @@ data ProductRow { id: Text, name: Text, brand: Text, shade_count: Int, range: Li
 ProductRow is fields.Fields
 
 fn ProductRow.new(product: CatalogProduct) -> ProductRow {
-  offered = product.shades.filter(shade => not shade.details.is_retired)
+  in_use = product.shades.filter(shade => not shade.details.is_retired)
   ProductRow {
     id: product.id,
     name: product.details.name,
     brand: product.details.brand,
-    shade_count: offered.size,
-    range: offered.map(shade => shade.details.swatch),
+    shade_count: in_use.size,
+    range: in_use.map(shade => shade.details.swatch),
   }
 }
 

@@ -1,4 +1,4 @@
-.invitation { display: flex; flex-wrap: wrap; align-items: center; justify-content: space-between; gap: 1rem; padding: 1.5rem; border-radius: var(--radius); background: var(--blush) }
+.shades-prompt { display: flex; flex-wrap: wrap; align-items: center; justify-content: space-between; gap: 1rem; padding: 1.5rem; border-radius: var(--radius); background: var(--blush) }
 .my-range { display: flex; align-items: center; gap: 0.5rem; font-size: 0.875rem }
 
 .cards { --bottle-height: 8.5rem; display: grid; grid-template-columns: repeat(auto-fill, minmax(12rem, 1fr)); gap: 1.75rem 1.25rem; padding: 0; list-style: none }

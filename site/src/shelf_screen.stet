@@ -27,7 +27,7 @@ view ShelfScreen(edit search: Text = "") at "/" in Shell {
       value={edit @search}
     />
   </header>
-  if @worn.is_empty() { <Invitation/> }
+  if @worn.is_empty() { <ShadesPrompt/> }
   if @listings.is_empty() {
     <p class="empty">
       "There's nothing on the shelf for you right now. " <a href="/my-bottles">"List a bottle"</a>
@@ -69,8 +69,8 @@ view ShelfScreen(edit search: Text = "") at "/" in Shell {
 
 fn is_recommended(listing: Listing) -> Bool { listing.score > 0 or listing.is_my_shade }
 
-view Invitation() {
-  <div class="invitation">
+view ShadesPrompt() {
+  <div class="shades-prompt">
     <div>
       <h2>"Which foundation suits you?"</h2>
       <p>"Tell us one shade that you wear, and we'll show you what your shade twins wear too."</p>

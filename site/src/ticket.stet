@@ -7,7 +7,7 @@ import ./swatches { Dot }
 
 pub type Side = giving | getting | taking_back
 
-table instructions(side: Side, is_at_counter: Bool) -> Str {
+table instructions(side: Side, is_in_drawer: Bool) -> Str {
   :giving      | false => "Bring the sealed bottle to the counter, and show this code."
   :getting     | false => "It's promised to you. The owner is bringing it to the counter."
   :giving      | true  => "The counter has your bottle, so your part is done. Thank you!"
@@ -22,12 +22,12 @@ pub view TicketCard(ticket: Ticket, side: Side, shade: ShadeLabel) {
       <strong class="code">{ticket.code}</strong>
     </div>
     <div class="stack">
-      <p class="instructions">{instructions(side, ticket.is_at_counter)}</p>
+      <p class="instructions">{instructions(side, ticket.is_in_drawer)}</p>
       <ol class="steps">
-        <li class="done" aria-current={if not ticket.is_at_counter { "step" }}>
+        <li class="done" aria-current={if not ticket.is_in_drawer { "step" }}>
           "Accepted"
         </li>
-        <li class.done={ticket.is_at_counter} aria-current={if ticket.is_at_counter { "step" }}>
+        <li class.done={ticket.is_in_drawer} aria-current={if ticket.is_in_drawer { "step" }}>
           "At the counter"
         </li>
         <li>
@@ -36,7 +36,7 @@ pub view TicketCard(ticket: Ticket, side: Side, shade: ShadeLabel) {
       </ol>
     </div>
   </div>
-  if not ticket.is_at_counter {
+  if not ticket.is_in_drawer {
     <CallOffButton ticket={ticket} shade={shade}/>
   }
 }
@@ -100,7 +100,7 @@ view CallOffButton(ticket: Ticket, shade: ShadeLabel, traded_for: ShadeLabel? = 
     class="ghost small quiet"
     aria-label="Call off the {@kind} of {shade.name}"
     on.click={
-      undos = ticket.undos  // A check-in may be undone while the question is open.
+      undos = ticket.total_undos  // A check-in may be undone while the question is open.
       if await dialog.confirm(
         "Call off this {@kind}?",
         detail: @detail,

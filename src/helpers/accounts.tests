@@ -1,6 +1,8 @@
 // Getting a client for someone, and changing their account.
 import test_tabs { BrowserTab }
-import server/scenarios { Checkpoint, Reply, TestClient, anonymous, as_user, becomes_true, checkpoint, last_as_reply }
+import server/scenarios {
+  Checkpoint, Reply, TestClient, anonymous, as_user, becomes_true, checkpoint, last_as_reply,
+}
 import ../account
 import ../people
 import ../reset
