@@ -9,7 +9,6 @@ import ./rows/bottles { Bottle }
 import ./rows/codes
 import ./state { State }
 import ./swaps
-import ./trades
 
 // ## Shades
 
@@ -49,8 +48,7 @@ fn is_or_could_be_on_shelf(db: State, bottle: Bottle) -> Bool {
   match bottle.place {
     :on_shelf => true
     :promised_to(ask_id) => db.asks.get(ask_id) is some(ask)
-      and (ask.stage is :promised
-        or (ask.stage is :at_counter and trades.other_stage(db, ask) != some(:collected)))
+      and (ask.stage is :promised or swaps.may_undo_check_in(db, ask))
     :withdrawn | :removed => false
   }
 }

@@ -83,7 +83,8 @@ export mutation check_in(staff: Staff, edit db: State, edit tx: Tx, code: Text, 
     moves_by_code(old db, db, code, undos, :promised, :at_counter)
   }
 
-  step(edit db, edit tx, staff, code, undos, :promised, :at_counter)
+  (id, ask) = swap_to_move(db, staff, code, undos, :promised)
+  swaps.advance(edit db, edit tx, id, ask, :at_counter)
 }
 
 // The bottle was checked in by mistake. The customer has usually gone, so this needs no code.
@@ -113,14 +114,15 @@ fn check_may_undo(db: State, ask: Ask) {
     == (ask.stage is :at_counter
       and not (ask.tied_to is some(other_id) and db.asks.row(other_id)?.stage == some(:collected)))
 
+  if swaps.may_undo_check_in(db, ask) { return }
+
+  // The rest only says why not.
   if ask.stage is :promised {
     fail calls.invalid("That bottle is due in, so it has no check-in to undo.")
   }
 
   swaps.check_stage(ask, :at_counter)
-  if trades.other_stage(db, ask) == some(:collected) {
-    fail calls.invalid("The other bottle has been collected, so this check-in can't be undone.")
-  }
+  fail calls.invalid("The other bottle has been collected, so this check-in can't be undone.")
 }
 
 // The owner has brought it in, but it's opened or isn't the shade that was listed.
@@ -129,7 +131,8 @@ export mutation turn_away(staff: Staff, edit db: State, edit tx: Tx, code: Text,
     moves_by_code(old db, db, code, undos, :promised, :turned_away)
   }
 
-  step(edit db, edit tx, staff, code, undos, :promised, :turned_away)
+  (id, ask) = swap_to_move(db, staff, code, undos, :promised)
+  swaps.advance(edit db, edit tx, id, ask, :turned_away)
 }
 
 export mutation hand_over(staff: Staff, edit db: State, edit tx: Tx, code: Text, undos: Int = 0) {
@@ -137,7 +140,9 @@ export mutation hand_over(staff: Staff, edit db: State, edit tx: Tx, code: Text,
     moves_by_code(old db, db, code, undos, :at_counter, :collected)
   }
 
-  step(edit db, edit tx, staff, code, undos, :at_counter, :collected)
+  (id, ask) = swap_to_move(db, staff, code, undos, :at_counter)
+  trades.check_may_hand_over(db, ask)
+  swaps.advance(edit db, edit tx, id, ask, :collected)
 }
 
 // The owner has come for a bottle that wasn't collected.
@@ -146,7 +151,8 @@ export mutation give_back(staff: Staff, edit db: State, edit tx: Tx, code: Text,
     moves_by_code(old db, db, code, undos, :to_give_back, :returned)
   }
 
-  step(edit db, edit tx, staff, code, undos, :to_give_back, :returned)
+  (id, ask) = swap_to_move(db, staff, code, undos, :to_give_back)
+  swaps.advance(edit db, edit tx, id, ask, :returned)
 }
 
 // Ends a swap that nobody has come in for, and so needs no code.
@@ -158,10 +164,7 @@ export mutation end(_: Staff, edit db: State, edit tx: Tx, seen: Seen<Swap>) {
   }
 
   (id, ask) = (seen.value.id, saved_swap(db, seen.value.id))
-  if trades.other_stage(db, ask) == some(:collected) {
-    fail calls.invalid("The other bottle has been collected, so this trade can't be ended.")
-  }
-
+  trades.check_may_end(db, ask)
   ended = swaps.stage_once_ended(ask)
   seen.check_unchanged(shown(db, id, ask))
   swaps.advance(edit db, edit tx, id, ask, ended)
@@ -180,26 +183,28 @@ export mutation clear(_: Staff, edit db: State, edit tx: Tx, seen: Seen<Swap>) {
   }
 
   (id, ask) = (seen.value.id, saved_swap(db, seen.value.id))
-  is_left_behind = trades.other_stage(db, ask) == some(:collected)
-  swaps.check_stage(ask, if is_left_behind { :at_counter } else { :to_give_back })
+  (from, to): (Stage, Stage) = if trades.is_other_collected(db, ask) {
+    (:at_counter, :unclaimed)
+  } else {
+    (:to_give_back, :cleared)
+  }
+
+  swaps.check_stage(ask, from)
   seen.check_unchanged(shown(db, id, ask))
-  swaps.advance(edit db, edit tx, id, ask, if is_left_behind { :unclaimed } else { :cleared })
+  swaps.advance(edit db, edit tx, id, ask, to)
 }
 
 fn saved_swap(db: State, id: Str) -> Ask {
   db.asks.get(id) else fail calls.not_found("There's no such swap.")
 }
 
-fn step(edit db: State, edit tx: Tx, staff: Staff, code: Str, undos: Int, from: Stage, to: Stage) {
+// The swap that has this code, with its id. This refuses one that isn't as the screen showed it.
+fn swap_to_move(db: State, staff: Staff, code: Str, undos: Int, from: Stage) -> (Text, Ask) {
   (id, ask) =
     access.swap_with_code(db, staff, code) else fail calls.not_found("No swap has that code.")
   swaps.check_not_undone_since(undos, ask.undos)
   swaps.check_stage(ask, from)
-  if to is :collected and trades.other_stage(db, ask) == some(:promised) {
-    fail calls.invalid("This is a trade, and its other bottle hasn't been checked in yet.")
-  }
-
-  swaps.advance(edit db, edit tx, id, ask, to)
+  (id, ask)
 }
 
 fn shown(db: State, id: Str, ask: Ask) -> Swap {

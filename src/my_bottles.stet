@@ -181,18 +181,18 @@ export mutation trade(user: User, edit db: State, edit tx: Tx, ask_id: Text) {
     swaps.move(edit db, tx, earlier_id, earlier, :replaced)
   }
 
+  // The asker agreed to this one by offering the bottle, so it's promised from the start.
   own_id = tx.new_id()
-  own = Ask {
+  db.asks.insert(own_id, Ask {
     bottle_id: offered_id,
     asker_id: user.id,
     message: "",
-    stage: :waiting,
+    stage: :promised,
     changed_at: tx.now,
     tied_to: ask_id,
-  }
+  })
 
-  db.asks.insert(own_id, own)
-  swaps.move(edit db, tx, own_id, own, :promised)
+  swaps.place_bottle(edit db, tx, offered_id, own_id, :promised)
   swaps.advance(edit db, edit tx, ask_id, Ask { ..ask, tied_to: own_id }, :promised)
   swaps.issue_two_codes(edit db, ask_id, own_id)
 }

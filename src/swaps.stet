@@ -123,6 +123,10 @@ table what_happened(stage: Stage) -> Str {
   :collected             => "That bottle has already been collected."
 }
 
+pub fn may_undo_check_in(db: State, ask: Ask) -> Bool {
+  ask.stage is :at_counter and not trades.is_other_collected(db, ask)
+}
+
 // Where a swap goes if it's ended now. This refuses one that isn't under way.
 pub fn stage_once_ended(ask: Ask) -> Stage {
   if ask.stage is :promised { return :called_off }
@@ -152,9 +156,15 @@ pub fn move(edit db: State, tx: Tx, id: Str, ask: Ask, stage: Stage) {
   }
 
   db.asks.put(id, Ask { ..ask, stage, changed_at })
-  bottle = access.any_bottle(db, ask.bottle_id)
-  if bottles_new_place(id, stage, rules.is_disabled(tx.members, bottle.owner_id)) is some(place) {
-    db.bottles.put(ask.bottle_id, Bottle { ..bottle, place })
+  place_bottle(edit db, tx, ask.bottle_id, id, stage)
+}
+
+// Puts a bottle where it belongs now that this ask has reached `stage`.
+pub fn place_bottle(edit db: State, tx: Tx, bottle_id: Str, ask_id: Str, stage: Stage) {
+  bottle = access.any_bottle(db, bottle_id)
+  is_owner_disabled = rules.is_disabled(tx.members, bottle.owner_id)
+  if bottles_new_place(ask_id, stage, is_owner_disabled) is some(place) {
+    db.bottles.put(bottle_id, Bottle { ..bottle, place })
   }
 }
 

@@ -1,4 +1,5 @@
 // A trade is two swaps, one for each bottle, whose asks name each other.
+import calls
 import ./access
 import ./catalog { ShadeLabel }
 import ./promises
@@ -12,6 +13,24 @@ pub fn other_swap(db: State, ask: Ask) -> (Text, Ask)? {
 }
 
 pub fn other_stage(db: State, ask: Ask) -> Stage? { other_swap(db, ask)?.1.stage }
+
+// ## What the other bottle means at the counter
+
+// From then on there's no going back, so this bottle can only be handed over or cleared.
+pub fn is_other_collected(db: State, ask: Ask) -> Bool { other_stage(db, ask) == some(:collected) }
+
+// These two pass any swap that isn't part of a trade.
+pub fn check_may_hand_over(db: State, ask: Ask) {
+  if other_stage(db, ask) == some(:promised) {
+    fail calls.invalid("This is a trade, and its other bottle hasn't been checked in yet.")
+  }
+}
+
+pub fn check_may_end(db: State, ask: Ask) {
+  if is_other_collected(db, ask) {
+    fail calls.invalid("The other bottle has been collected, so this trade can't be ended.")
+  }
+}
 
 // ## As one of its two people sees it
 
