@@ -136,8 +136,14 @@ pub fn may_be_taken_back(accounts: Members, actor: Actor, after: Ask?) -> Bool {
 }
 
 // Anyone can join, and no bottle or ask is ever deleted, so this keeps one account from filling the
-// server. It's enough to list a full shelf of 20 five times. The messages in state.stet name it.
+// server. It's enough to list a full shelf of 20 five times.
 const max_in_a_day = 100
+
+// A rule's message can't have a hole in it, so a test keeps these two in step with the limit.
+pub const too_many_bottles: Literal = "You can list up to 100 bottles in a day. Try again tomorrow."
+pub const too_many_asks: Literal = "You can make up to 100 asks in a day. Try again tomorrow."
+
+expect each(too_many_bottles, too_many_asks).contains("up to {max_in_a_day} ")
 
 pub fn bottles_are_within_limit(db: State, owner_id: Str, now: Moment) -> Bool {
   newest = db.bottles.all_with_key(it => it.owner, owner_id).reversed().limit(max_in_a_day + 1)
