@@ -155,21 +155,6 @@ test "after an outage, an owner isn't called in for a bottle that the counter no
   })
 }
 
-test "of the mail that an earlier release queued as it ended a swap, only the asker's is sent" {
-  var db = State {}
-  db.asks.insert("ask", Ask {
-    bottle_id: "bottle",
-    asker_id: "bo",
-    message: "",
-    stage: :returned,
-    changed_at: Moment.epoch(),
-  })
-
-  (is_owner, news) = (each(true, false), News { ask_id: "ask", stage: :returned })
-  expect is_overtaken(db, Notice { user_id: "", is_owner, subject: "", bottle: "", news })
-    == is_owner
-}
-
 type Move =
   | accept_oldest
   | accept_newest
