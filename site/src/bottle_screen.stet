@@ -10,6 +10,7 @@ import ../../src/my_bottles { OwnBottle }
 import ../../src/shelf { Link, Listing }
 import ./layout { Shell }
 import ./my_asks_screen { AskProgress }
+import ./names { full_name }
 import ./swatches { BottlePicture, Dot }
 
 view BottleScreen(id: Text) at "/bottles/{id}" in Shell {
@@ -17,7 +18,7 @@ view BottleScreen(id: Text) at "/bottles/{id}" in Shell {
   live own_bottles = await Server.my_bottles.list()
   live is_staff = await Server.account.is_staff()
 
-  <title>"{@page.shade.product} {@page.shade.name}"</title>
+  <title>{full_name(@page.shade)}</title>
   <a href="/" class="back"><Icon name={icons.arrow_left}/>"The shelf"</a>
   <div class="bottle">
     <BottlePicture swatch={@page.shade.swatch}/>
@@ -81,7 +82,7 @@ view AskForm(bottle_id: Str, spare: [OwnBottle]) {
 }
 
 fn described(own: OwnBottle) -> Text {
-  "{own.shade.product} {own.shade.name}" + if own.note.is_blank() { "" } else { " “{own.note}”" }
+  full_name(own.shade) + if own.note.is_blank() { "" } else { " “{own.note}”" }
 }
 
 view Evidence(listing: Listing, links: [Link]) {
@@ -117,7 +118,7 @@ view LinkRow(link: Link, swatch: Swatch, score: Int) {
   <li>
     <span class="pair"><Dot swatch={link.shade.swatch}/><Dot swatch={swatch}/></span>
     <div>
-      <p>{link.count.with_noun("wears", "wear")} " your {link.shade.product} {link.shade.name}"</p>
+      <p>{link.count.with_noun("wears", "wear")} " your {full_name(link.shade)}"</p>
       <div class="bar"><div style.width="{100 * link.count / max(1, score)}%"></div></div>
     </div>
   </li>

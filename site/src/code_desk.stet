@@ -3,6 +3,7 @@ import calls
 import widgets/dialog
 import widgets/toasts
 import ../../src/counter { OtherBottle, Stage, Swap }
+import ./names { full_name }
 import ./swatches { BottleHeading }
 
 pub table stage_label(stage: Stage) -> Str {
@@ -20,15 +21,15 @@ pub table stage_label(stage: Stage) -> Str {
 pub view TradeMark(other: OtherBottle) {
   <p class="trade-mark">
     <span class="tag">"Trade"</span>
-    " for {other.shade.product} {other.shade.name} · {stage_label(other.stage)}"
+    " for {full_name(other.shade)} · {stage_label(other.stage)}"
   </p>
 }
 
 // Rows move as other tills work, so each question about one has to say which was pressed.
 pub fn described(swap: Swap) -> Text {
-  named = "{swap.shade.product} {swap.shade.name}, from {swap.owner} for {swap.asker}"
+  named = "{full_name(swap.shade)}, from {swap.owner} for {swap.asker}"
   other = swap.traded_for else return "{named}."
-  "{named}, in a trade for {swap.asker}'s {other.shade.product} {other.shade.name}."
+  "{named}, in a trade for {swap.asker}'s {full_name(other.shade)}."
 }
 
 pub view UndoButton(swap: Swap, on.done, ...button) {

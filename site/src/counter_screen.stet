@@ -7,6 +7,7 @@ import widgets/relative_time { RelativeTime }
 import ../../src/counter { Swap }
 import ./code_desk { CodeDesk, TradeMark, UndoButton, described, stage_label }
 import ./layout { StaffArea }
+import ./names { full_name }
 import ./swatches { Dot }
 
 data SwapRow { bottle: Text, owner: Text, asker: Text, stage: Text, since: Moment, id: Text }
@@ -15,7 +16,7 @@ SwapRow is fields.Fields
 
 fn SwapRow.new(swap: Swap) -> SwapRow {
   SwapRow {
-    bottle: "{swap.shade.product} {swap.shade.name}",
+    bottle: full_name(swap.shade),
     owner: swap.owner,
     asker: if swap.stage is :to_give_back { "Its owner" } else { swap.asker },
     stage: stage_label(swap.stage),

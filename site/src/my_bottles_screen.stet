@@ -6,6 +6,7 @@ import ../../src/catalog { ShadeLabel }
 import ../../src/my_bottles { BottleStatus, OwnBottle, ReceivedAsk }
 import ../../src/shelf { Listing }
 import ./layout { Shell }
+import ./names { full_name }
 import ./new_bottle { NewBottle }
 import ./offer { OfferedBottle }
 import ./to_do { needs_owner }
@@ -119,7 +120,7 @@ view AskRow(ask: ReceivedAsk, number: Int, shade: ShadeLabel, listing: Listing?)
       on.click={
         if await dialog.confirm(
           "Decline this ask?",
-          detail: "It's ask {number} for your {shade.product} {shade.name} ({@message}). They won't be able to ask for this bottle again.",
+          detail: "It's ask {number} for your {full_name(shade)} ({@message}). They won't be able to ask for this bottle again.",
           accept: "Decline",
           is_destructive: true,
         ) {
@@ -158,7 +159,7 @@ view WithdrawButton(bottle: OwnBottle) {
     on.click={
       if await dialog.confirm(
         "Take {bottle.shade.name} off the shelf?",
-        detail: "It's your {bottle.shade.product} {bottle.shade.name}.",
+        detail: "It's your {full_name(bottle.shade)}.",
         accept: "Withdraw it",
         decline: "Leave it",
         is_destructive: true,

@@ -3,6 +3,7 @@ import icons { Icon }
 import ../../src/catalog { CatalogProduct, CatalogShade, ShadeLabel }
 import ../../src/my_shades
 import ./layout { Shell }
+import ./names { full_name, full_name_in, product_name }
 import ./searching { matches }
 import ./swatches { Dot }
 
@@ -48,11 +49,9 @@ view MyShades(edit search: Text = "") at "/my-shades" in Shell {
 
 // Keeps the shades that can be picked and that match the search.
 fn narrowed(product: CatalogProduct, search: Str) -> CatalogProduct {
-  shades = product.shades.filter(shade => {
-    name = "{product.details.brand} {product.details.name} {shade.details.name}"
-    not shade.details.is_retired and matches(name, search)
-  })
-
+  shades = product.shades.filter(
+    shade => not shade.details.is_retired and matches(full_name_in(product, shade), search)
+  )
   CatalogProduct { ..product, shades }
 }
 
@@ -62,7 +61,7 @@ view WornShade(shade: ShadeLabel) {
     <div><b>{shade.name}</b><small class="muted">{shade.product}</small></div>
     <button
       class="ghost icon small"
-      aria-label="Remove {shade.product} {shade.name}"
+      aria-label="Remove {full_name(shade)}"
       on.click={await Server.my_shades.set_worn(shade.id, false)}
     >
       <Icon name={icons.x}/>
@@ -71,25 +70,27 @@ view WornShade(shade: ShadeLabel) {
 }
 
 view ProductShades(product: CatalogProduct, worn_ids: [Text]) {
-  live name = "{product.details.brand} {product.details.name}"
-
   <div class="product">
     <div><p class="eyebrow">{product.details.brand}</p><h3>{product.details.name}</h3></div>
-    <div class="tiles" role="group" aria-label={@name}>
+    <div class="tiles" role="group" aria-label={product_name(product)}>
       for shade in product.shades {
-        <ShadeTile shade={shade} product={@name} is_saved={worn_ids.has(shade.id)}/>
+        <ShadeTile
+          shade={shade}
+          label={full_name_in(product, shade)}
+          is_saved={worn_ids.has(shade.id)}
+        />
       }
     </div>
   </div>
 }
 
-view ShadeTile(shade: CatalogShade, product: Str, is_saved: Bool) {
+view ShadeTile(shade: CatalogShade, label: Str, is_saved: Bool) {
   // A tap shows at once, and goes back if the server refuses it.
   live is_worn = Server.my_shades.set_worn.pending_for(shade.id)?.is_worn else is_saved
 
   <button
     class="plain tile"
-    aria-label="{product} {shade.details.name}"
+    aria-label={label}
     aria-pressed={@is_worn}
     on.click={Server.my_shades.set_worn(shade.id, not @is_worn)}
   >

@@ -4,6 +4,7 @@ import widgets/dialog
 import widgets/toasts
 import ../../src/catalog { CatalogProduct }
 import ../../src/my_bottles
+import ./names { full_name_in }
 import ./searching { matches }
 
 pub view NewBottle(products: [CatalogProduct], on.close) {
@@ -53,7 +54,7 @@ fn shade_options(products: [CatalogProduct], search: Str) -> List<Option> {
   var options = List<Option>()
   for product in products {
     for shade in product.shades {
-      label = "{product.details.brand} {product.details.name} {shade.details.name}"
+      label = full_name_in(product, shade)
       if not shade.details.is_retired and matches(label, search) {
         options.push(Option { value: shade.id, label })
       }

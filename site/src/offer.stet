@@ -2,6 +2,7 @@
 import icons { Icon }
 import ../../src/offers { Offer }
 import ../../src/shelf { Listing }
+import ./names { full_name }
 import ./swatches { Dot }
 
 // `listing` is how it suits the viewer, which only the owner who is offered it has.
@@ -9,7 +10,7 @@ pub view OfferedBottle(offer: Offer, lead: Str, listing: Listing? = none) {
   <div class="offer">
     <Dot swatch={offer.shade.swatch}/>
     <div>
-      <p class="offered">"{lead} " <b>"{offer.shade.product} {offer.shade.name}"</b></p>
+      <p class="offered">"{lead} " <b>{full_name(offer.shade)}</b></p>
       if not offer.is_available {
         <p><span class="badge">"Unavailable"</span></p>
       } else if listing is some(found) {

@@ -4,13 +4,14 @@ import widgets/relative_time { RelativeTime }
 import ../../src/my_shades
 import ../../src/shelf { Listing }
 import ./layout { Shell }
+import ./names { full_name }
 import ./searching { matches }
 import ./swatches { BottlePicture, Dot }
 
 view ShelfScreen(edit search: Text = "") at "/" in Shell {
   live listings = await Server.shelf.list()
   live worn = await Server.my_shades.list()
-  live found = @listings.filter(it => matches("{it.shade.product} {it.shade.name}", @search))
+  live found = @listings.filter(it => matches(full_name(it.shade), @search))
   live recommended = @found.filter(it => is_recommended(it))
   live others = @found.filter(it => not is_recommended(it))
 

@@ -3,6 +3,7 @@ import widgets/dialog
 import ../../src/catalog { ShadeLabel }
 import ../../src/swaps { Ticket }
 import ../../src/trades { Trade, TradeStatus }
+import ./names { full_name }
 import ./swatches { Dot }
 
 pub type Side = giving | getting | taking_back
@@ -77,7 +78,7 @@ view TradeHalf(lead: Str, shade: ShadeLabel, purpose: Str, code: Text?) {
   <div class="half">
     <p class="named-dot">
       <Dot swatch={shade.swatch}/>
-      <span class="traded">"{lead} " <b>"{shade.product} {shade.name}"</b></span>
+      <span class="traded">"{lead} " <b>{full_name(shade)}</b></span>
     </p>
     if code is some(shown) {
       <div class="half-code">
@@ -91,9 +92,9 @@ view TradeHalf(lead: Str, shade: ShadeLabel, purpose: Str, code: Text?) {
 view CallOffButton(ticket: Ticket, shade: ShadeLabel, traded_for: ShadeLabel? = none) {
   live kind = if traded_for is none { "swap" } else { "trade" }
   live detail = if traded_for is some(other) {
-    "It's your {shade.product} {shade.name} for their {other.product} {other.name}. Both codes will stop working, and both bottles go back on the shelf."
+    "It's your {full_name(shade)} for their {full_name(other)}. Both codes will stop working, and both bottles go back on the shelf."
   } else {
-    "It's for {shade.product} {shade.name}. The code will stop working, and the bottle goes back on the shelf."
+    "It's for {full_name(shade)}. The code will stop working, and the bottle goes back on the shelf."
   }
 
   <button
