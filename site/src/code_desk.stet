@@ -1,9 +1,7 @@
 // Where staff type a customer's code, and record what happens to the bottle.
-import calls
-import widgets/dialog
-import widgets/toasts
 import ../../src/counter { OtherBottle, Stage, Swap }
 import ./names { full_name }
+import ./swap_buttons { StepButton, UndoButton, is_other_collected, is_other_due_in }
 import ./swatches { BottleHeading }
 
 pub table stage_label(stage: Stage) -> Str {
@@ -23,35 +21,6 @@ pub view TradeMark(other: OtherBottle) {
     <span class="tag">"Trade"</span>
     " for {full_name(other.shade)} · {stage_label(other.stage)}"
   </p>
-}
-
-// Rows move as other tills work, so each question about one has to say which was pressed.
-pub fn described(swap: Swap) -> Text {
-  named = "{full_name(swap.shade)}, from {swap.owner} for {swap.asker}"
-  other = swap.traded_for else return "{named}."
-  "{named}, in a trade for {swap.asker}'s {full_name(other.shade)}."
-}
-
-pub view UndoButton(swap: Swap, on.done, ...button) {
-  live decision = calls.deciding_on(swap)
-
-  <button
-    on.click={
-      if await dialog.confirm(
-        "Undo the check-in of {swap.owner}'s {swap.shade.name}?",
-        detail: "{described(swap)} This is for a bottle that the counter doesn't have. It will be due in again, with the same code.",
-        accept: "Undo it",
-        is_destructive: true,
-      ) {
-        await Server.counter.undo_check_in(@decision.seen)
-        toasts.show("Check-in undone.")
-        await on.done()
-      }
-    }
-    ...
-  >
-    "Undo check-in"
-  </button>
 }
 
 pub view CodeDesk() {
@@ -117,48 +86,16 @@ view Lookup(code: Str, on.done) {
   }
 }
 
-// A button notes `swap.undos` before it asks, since the swap may move while its question is open.
 view NextStep(swap: Swap, code: Str, on.done) {
-  live turning_away = if swap.traded_for is none {
-    "The swap ends, and the bottle won't go back on the shelf."
-  } else {
-    "The whole trade ends, and this bottle won't go back on the shelf."
-  }
-
   match swap.stage {
     :promised => {
       <div class="row">
         <p class="step">"Check the shade on the label, and that the seal is intact."</p>
-        <button
-          on.click={
-            undos = swap.undos
-            if await dialog.confirm(
-              "Turn this bottle away?",
-              detail: @turning_away,
-              accept: "Turn it away",
-              is_destructive: true,
-            ) {
-              await Server.counter.turn_away(code, undos)
-              toasts.show("Turned away.")
-              await on.done()
-            }
-          }
-        >
-          "Turn away"
-        </button>
-        <button
-          class="primary"
-          on.click={
-            await Server.counter.check_in(code, swap.undos)
-            toasts.show("Checked in. Keep it for {swap.asker}.", kind: :success)
-            await on.done()
-          }
-        >
-          "Check in"
-        </button>
+        <StepButton step={:turn_away} swap={swap} code={code} on.done={on.done()}/>
+        <StepButton step={:check_in} swap={swap} code={code} on.done={on.done()}/>
       </div>
     }
-    :at_counter if swap.traded_for?.stage == some(:promised) => {
+    :at_counter if is_other_due_in(swap) => {
       <div class="row">
         <p class="step alert warning">
           "Keep this one until the trade's other bottle has been checked in."
@@ -169,39 +106,14 @@ view NextStep(swap: Swap, code: Str, on.done) {
     :at_counter => {
       <div class="row">
         <p class="step">"Check that this is {swap.asker}."</p>
-        if swap.traded_for?.stage != some(:collected) {
-          <UndoButton swap={swap} on.done={on.done()}/>
-        }
-        <button
-          class="primary"
-          on.click={
-            undos = swap.undos
-            if await dialog.confirm("Give the bottle to {swap.asker}?", accept: "Give it") {
-              await Server.counter.hand_over(code, undos)
-              toasts.show("Handed over.", kind: :success)
-              await on.done()
-            }
-          }
-        >
-          "Hand over"
-        </button>
+        if not is_other_collected(swap) { <UndoButton swap={swap} on.done={on.done()}/> }
+        <StepButton step={:hand_over} swap={swap} code={code} on.done={on.done()}/>
       </div>
     }
     :to_give_back => {
       <div class="row">
         <p class="step">"This swap has ended. Check that this is {swap.owner}."</p>
-        <button
-          class="primary"
-          on.click={
-            if await dialog.confirm("Give the bottle back to {swap.owner}?", accept: "Give it") {
-              await Server.counter.give_back(code, swap.undos)
-              toasts.show("Given back.", kind: :success)
-              await on.done()
-            }
-          }
-        >
-          "Give back"
-        </button>
+        <StepButton step={:give_back} swap={swap} code={code} on.done={on.done()}/>
       </div>
     }
     else => <p class="alert warning">"This swap is over, so its code no longer works."</p>

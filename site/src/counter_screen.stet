@@ -1,13 +1,12 @@
 // The counter: a code to look up, and the swaps that are under way.
-import calls
 import fields
 import extra/data_table
-import widgets/dialog
 import widgets/relative_time { RelativeTime }
 import ../../src/counter { Swap }
-import ./code_desk { CodeDesk, TradeMark, UndoButton, described, stage_label }
+import ./code_desk { CodeDesk, TradeMark, stage_label }
 import ./layout { StaffArea }
 import ./names { full_name }
+import ./swap_buttons { ClearButton, EndButton, UndoButton, is_other_collected, is_other_due_in }
 import ./swatches { Dot }
 
 data SwapRow { bottle: Text, owner: Text, asker: Text, stage: Text, since: Moment, id: Text }
@@ -67,13 +66,13 @@ view SwapTable(swaps: [Swap]) {
         </div>
         "stage" => <span
           class="badge"
-          class.success={swap.stage is :at_counter and swap.traded_for?.stage != some(:promised)}
+          class.success={swap.stage is :at_counter and not is_other_due_in(swap)}
           class.warning={swap.stage is :to_give_back}
         >
           {row.stage}
         </span>
         "since" => <RelativeTime at={row.since} is_past={true}/>
-        "actions" => if swap.stage is :to_give_back or swap.traded_for?.stage == some(:collected) {
+        "actions" => if swap.stage is :to_give_back or is_other_collected(swap) {
           <ClearButton swap={swap}/>
         } else {
           // An undo changes both rows of a trade. With this key the other row starts afresh, and
@@ -96,65 +95,4 @@ view UnderWayButtons(swap: Swap) {
     />
   }
   <EndButton swap={swap}/>
-}
-
-view EndButton(swap: Swap) {
-  live decision = calls.deciding_on(swap)
-  live question = if swap.traded_for is some(other) {
-    "End the trade of {swap.owner}'s {swap.shade.name} for {swap.asker}'s {other.shade.name}?"
-  } else {
-    "End the swap of {swap.owner}'s {swap.shade.name} for {swap.asker}?"
-  }
-
-  live detail = if swap.traded_for is not none {
-    "It's a trade, so both of its swaps end. A bottle that's held here stays on this list until its owner takes it back. Any other goes back on the shelf unless its owner is disabled."
-  } else if swap.stage is :promised {
-    "The code will stop working, and the bottle goes back on the shelf unless its owner is disabled."
-  } else {
-    "{swap.asker} won't be able to collect the bottle. It stays on this list until {swap.owner} takes it back."
-  }
-
-  <button
-    class="ghost small"
-    aria-label="End the swap for {swap.asker}"
-    on.click={
-      if await dialog.confirm(
-        @question,
-        detail: "{described(swap)} {@detail}",
-        accept: "End it",
-        is_destructive: true,
-      ) {
-        await Server.counter.end(@decision.seen)
-      }
-    }
-  >
-    "End"
-  </button>
-}
-
-view ClearButton(swap: Swap) {
-  live decision = calls.deciding_on(swap)
-  live held_for = if swap.stage is :to_give_back { swap.owner } else { swap.asker }
-  live detail = if swap.stage is :to_give_back {
-    "This is for an owner who never comes. The code will stop working, and they'll see that the counter no longer holds the bottle."
-  } else {
-    "This is for someone who never comes for what they traded for. The code will stop working, and both people will see that the counter no longer holds the bottle."
-  }
-
-  <button
-    class="ghost small"
-    aria-label="Clear {@held_for}'s {swap.shade.name}"
-    on.click={
-      if await dialog.confirm(
-        "Clear {@held_for}'s {swap.shade.name}?",
-        detail: "{described(swap)} {@detail}",
-        accept: "Clear it",
-        is_destructive: true,
-      ) {
-        await Server.counter.clear(@decision.seen)
-      }
-    }
-  >
-    "Clear"
-  </button>
 }
