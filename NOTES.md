@@ -35,7 +35,7 @@ The counter:
 ## Other rules
 Accounts:
 - Anyone may join, with any address that gets mail.
-- Disabling an account takes back its waiting asks, and leaves its swaps that are under way to the counter. It gets no mail, not even a link to reset its password.
+- Disabling an account takes back its waiting asks, and leaves its swaps that are under way to the counter. It gets no mail about swaps, and no link to reset its password.
 - When an admin who has joined is disabled or given a lower role, every unaccepted invitation as staff or admin is withdrawn, whoever sent it. That includes demoting one who is already disabled, but not disabling them twice, and enabling or promoting them brings none back.
 - People shows the admin who did that each invitation's name, address and role, until they dismiss it or reload. They can invite those addresses again, and only the new link works.
 - An admin can give a role to someone who was invited as a customer. Their link then brings them in with it.
@@ -64,6 +64,7 @@ Asks and offers:
 - A customer's question before a call-off, a decline or a withdrawal names the product and the shade.
 
 Trades:
+- A trade is refused, and nothing changes, if either bottle has left the shelf.
 - The owner's side of a trade is an ask of theirs, which is in My asks. It replaces any waiting or declined ask of theirs for that bottle, along with that ask's offer. The replaced ask doesn't come back if the trade is called off, and they may then ask again.
 - Both people see that it's a trade, both shades, which code is for bringing and which for collecting, and what it's waiting for. The counter's list and look-up mark it, and show the other bottle's shade and status.
 - The bottles are checked in separately, in either order, and neither is called ready until both are in. Then each person collects when they like.
@@ -92,7 +93,7 @@ Mail about swaps:
 - In a trade, the asker is told to bring their bottle when it's agreed. At the first check-in, the other person is told that it's waiting for theirs, and at the second, each is told that theirs is ready. If it falls through, each gets one mail, which tells them to come only if their bottle is to be given back.
 - At an undo, the owner is told that the check-in was a mistake, and to bring the bottle. The other person is told that it isn't at the counter after all. The next check-in sends its usual mail.
 - Mail that can't be sent is tried again for three days, and is then given up. Meanwhile, mail that tells someone to bring, collect or take back a bottle, or that it's promised to them or isn't in after all, is dropped if that bottle's swap moves at all. "Agreed" and "waiting for your bottle" are also dropped if the trade's other bottle is no longer where it was, and "waiting" and "ready" if that one's check-in has been undone.
-- Held-up news of a call-off, or that a trade fell through with nothing to take back, is dropped if its reader has since agreed another swap of one of its bottles. Any other mail is sent however late it is.
+- Held-up news of a call-off, or that a trade fell through with nothing to take back, is dropped if its reader has since agreed another swap of one of its bottles, and that one hasn't been called off too. Other mail isn't dropped for being late.
 
 Data from earlier releases:
 - A list and a bottle in one of its shades both stay, and nothing else is refused because of them, not even an undo of that bottle's check-in.
