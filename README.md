@@ -67,7 +67,7 @@ Who changes what:
 
 The compiler also checks that only the functions named in src/main.stet can look inside a saved shade list or code, and that queries find bottles and asks by id or by an index.
 
-The proofs take Stet's store and sign-in on trust, and say nothing of a call that panics, or of how long one takes. Those about secrets cover every query that's handed the saved rows, with its refusals. Those about saved rows cover each change that this release makes, starting from an empty server. When a new release starts, it checks another's rows only for the rule of one promise and the rule that keeps a trade's swaps in step.
+The proofs take Stet's store and sign-in on trust, and say nothing of a call that panics, or of how long one takes. Those about secrets cover every query that's handed the saved rows, with its refusals, but not the replies to changes, the log or the staff's list of people. Those about saved rows cover each change that this release makes, starting from an empty server. When a new release starts, it checks another's rows only for the rule of one promise and the rule that keeps a trade's swaps in step.
 
 ## What's only tested
 `stet test --scripts` runs the tests. They compare the server with a plain model on generated steps, and play scenes with races, lost replies, crashes and restarts.
@@ -77,9 +77,9 @@ These three aren't proved, but the server checks them at every save, as it does 
 - Nobody has two standing asks for one bottle.
 - No account lists more than 100 bottles, or makes more than 100 asks, in a day.
 
-The rest have only their tests:
-- Everything on the page is only tested, including that a press carries the count of undos that its screen showed. So are the steps under "Trying it".
-- So is all mail, including that held-up mail agrees with the screens, and that no mail or log has a code in it.
+Only tests show the rest:
+- The page shows and sends what it should, including the count of undos that its screen showed at a press. One test follows the steps under "Trying it".
+- The right people are mailed, held-up mail agrees with the screens, and no mail or log has a swap's code in it.
 - An allowed call succeeds and saves what was asked for.
 - My asks and My bottles have the right rows, stages, offers and tickets, and the counter has the right names and counts.
 - An undo is refused if its trade's other swap has moved, and that other swap holds up no check-in.
