@@ -101,7 +101,11 @@ test "another asker can't tell what a swap's code is, or try one" {
   set_time_limit(5m)
   two_worlds.run(play, worlds => {
     Cast { ann, bo, cy, n3, bos_ask, .. } = rivals()
-    offer_a_trade(joined("di"), cy, n3)
+    di = joined("di")
+
+    // The search for arguments doesn't find a trade here unless Cy has made one.
+    cy.send(Server.my_bottles.trade(offering(di, listed(cy, n3), listed(di, n3))))
+    offer_a_trade(di, cy, n3)
     _ = worlds.secretly_either(
       owner: bo,
       outsiders: [cy, anonymous()],
